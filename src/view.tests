@@ -1,0 +1,26 @@
+// A Session runs the view with no terminal. The cursor starts at 20 m east and 20 m south, and
+// moves 10 m at a step.
+
+// Returns the text on an 80 by 24 screen after these keys are typed.
+fn screen_after(keys: Str) -> Text {
+  var app = App.new(), session = ui.Session.new((80, 24))
+  session.send_keys(keys)
+  frame = session.render((edit provider) => with ui.View = edit provider { show(edit app) })
+  frame.text()
+}
+
+test "arrows and letters move the cursor, and Shift moves it further" {
+  expect screen_after("").contains("20 m east, 20 m south")
+  expect screen_after("l\x1b[B").contains("30 m east, 30 m south")
+  expect screen_after("L\x1b[1;2B").contains("70 m east, 70 m south")
+}
+
+test "the cursor stops at the edge of the map" {
+  expect screen_after("HK").contains("0 m east, 0 m south")
+  expect screen_after("------LLLLL").contains("10,000 m east, 0 m south")
+}
+
+test "zooming changes the size of a step" {
+  expect screen_after("+l").contains("25 m east")
+  expect screen_after("-l").contains("40 m east")
+}

@@ -1,0 +1,103 @@
+// The part of the map that's on the screen, and the cursor in it. The screen shows the map as
+// square cells, each of which is two characters wide and one tall.
+import ./geometry { Point, extent, metre }
+
+// The sizes that a cell can have. Each divides the map's extent.
+const cell_sizes = [1, 2, 5, 10, 20, 50, 100, 200, 500]
+
+type Zoom = Int where 0 <= it < cell_sizes.size
+
+// How many cells stay in sight beyond the cursor, if there's room.
+const margin = 2
+
+// A cell is centred on its column and row times the size of a cell.
+pub data Cell { column: Int, row: Int }
+
+pub type Viewport {
+  pub readonly cursor: Point = Point { x: 20 * metre, y: 20 * metre },
+  pub readonly top_left: Cell = Cell { column: 0, row: 0 },
+  pub readonly columns: Size = 0,
+  pub readonly rows: Size = 0,
+  zoom: Zoom = 3,
+}
+
+pub fn Viewport.new() -> Viewport { Viewport {} }
+
+pub fn Viewport.cell_size(self) -> Size { cell_sizes[@zoom] * metre }
+
+pub fn Viewport.cell_of(self, point: Point) -> Cell {
+  size = @cell_size()
+  Cell { column: (point.x + size / 2) / size, row: (point.y + size / 2) / size }
+}
+
+// Returns none for a cell that's off the map.
+pub fn Viewport.centre_of(self, cell: Cell) -> Point? {
+  (x, y) = (cell.column * @cell_size(), cell.row * @cell_size())
+  if 0 <= x <= extent and 0 <= y <= extent { Point { x, y } } else { none }
+}
+
+// Moves the cursor by whole cells. It stops at the edge of the map.
+pub fn Viewport.move_cursor(edit self, east: Int, south: Int) {
+  cell = @cell_of(@cursor)
+  size = @cell_size()
+  @cursor = Point {
+    x: ((cell.column + east) * size).clamp(0, extent),
+    y: ((cell.row + south) * size).clamp(0, extent),
+  }
+
+  @follow_cursor()
+}
+
+pub fn Viewport.zoom_in(edit self) { @zoom_to(Zoom.of(@zoom - 1) else return) }
+
+pub fn Viewport.zoom_out(edit self) { @zoom_to(Zoom.of(@zoom + 1) else return) }
+
+// Keeps the cursor at the same place on the screen, as far as the map's edges allow.
+fn Viewport.zoom_to(edit self, zoom: Zoom) {
+  before = @cell_of(@cursor)
+  @zoom = zoom
+  after = @cell_of(@cursor)
+  @top_left.column += after.column - before.column
+  @top_left.row += after.row - before.row
+  @move_cursor(0, 0)
+}
+
+pub fn Viewport.resize(edit self, columns: Size, rows: Size) {
+  (@columns, @rows) = (columns, rows)
+  @follow_cursor()
+}
+
+fn Viewport.follow_cursor(edit self) {
+  cell = @cell_of(@cursor)
+  @top_left = Cell {
+    column: scrolled(@top_left.column, @columns, cell.column),
+    row: scrolled(@top_left.row, @rows, cell.row),
+  }
+}
+
+// Returns the first of `count` cells to show, as near to `first` as keeps `wanted` in sight.
+fn scrolled(first: Int, count: Size, wanted: Int) -> Int {
+  if count == 0 { return first }
+  spare = min(margin, (count - 1) / 2)
+  max(first.clamp(wanted + spare + 1 - count, wanted - spare), -spare)
+}
+
+type Move = step(i8, i8) | zoom_in | zoom_out | resize(u8, u8)
+
+test "the cursor stays in sight, in the middle of a cell" (moves: List<Move>) {
+  var viewport = Viewport.new()
+  viewport.resize(20, 10)
+  for move in moves {
+    match move {
+      :step(east, south) => viewport.move_cursor(east, south)
+      :zoom_in => viewport.zoom_in()
+      :zoom_out => viewport.zoom_out()
+      :resize(columns, rows) => viewport.resize(Int(columns) + 1, Int(rows) + 1)
+    }
+
+    cell = viewport.cell_of(viewport.cursor)
+    expect viewport.centre_of(cell) == viewport.cursor
+    expect 0 <= cell.column - viewport.top_left.column < viewport.columns
+    expect 0 <= cell.row - viewport.top_left.row < viewport.rows
+  }
+}
