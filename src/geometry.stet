@@ -22,3 +22,23 @@ pub fn metres(length: Size) -> Text {
 }
 
 expect metres(0) == "0 m" and metres(65) == "6.5 m" and metres(12_340) == "1,234 m"
+
+// An upright rectangle, including its edges.
+pub data Area { low: Point, high: Point } where low.x <= high.x and low.y <= high.y
+
+// The smallest area that holds both points.
+pub fn Area.around(a: Point, b: Point) -> Area {
+  Area {
+    low: Point { x: min(a.x, b.x), y: min(a.y, b.y) },
+    high: Point { x: max(a.x, b.x), y: max(a.y, b.y) },
+  }
+}
+
+// The smallest area that holds both areas.
+pub fn Area.joined(self, other: Area) -> Area {
+  Area.around(Area.around(@low, other.low).low, Area.around(@high, other.high).high)
+}
+
+pub fn Area.holds(self, point: Point) -> Bool {
+  @low.x <= point.x <= @high.x and @low.y <= point.y <= @high.y
+}

@@ -1,7 +1,7 @@
 // What the screen shows, and what each key does.
 import extra/term_ui as ui
 import extra/tui
-import ./app { App }
+import ./app { App, Tool }
 import ./geometry { metres }
 import ./map
 
@@ -15,11 +15,18 @@ table Direction | arrow: tui.Key | letter: Char | capital: Char | dx: Int | dy: 
   east          | :right         | 'l'          | 'L'           | 1       | 0
 }
 
+table tool_key(tool: Tool) -> Char {
+  :stream => 'w'
+  :rock   => 'r'
+  :grass  => 'c'
+}
+
 // This runs again after every key, so it changes the farm only inside a handler.
 pub fn show(edit app: App) {
   map_panel(edit app)
-  ui.label("{app.viewport.cursor}")
+  ui.label(status(app))
   movement_keys(edit app)
+  drawing_keys(edit app)
   if ui.is_pressed(:char('q'), help: "quit") { ui.quit() }
   ui.key_help()
 }
@@ -45,4 +52,19 @@ fn movement_keys(edit app: App) {
 
   if ui.is_pressed(:char('+')) or ui.is_pressed(:char('=')) { app.viewport.zoom_in() }
   if ui.is_pressed(:char('-')) { app.viewport.zoom_out() }
+}
+
+fn drawing_keys(edit app: App) {
+  for tool in Tool.all {
+    if ui.is_pressed(:char(tool_key(tool))) { app.choose(tool) }
+  }
+
+  if ui.is_pressed(:char(' '), help: "peg") or ui.is_pressed(:enter) { app.place_peg() }
+  if ui.is_pressed(:escape) { app.lift_peg() }
+  if ui.is_pressed(:char('t'), help: "trough") { app.toggle_trough() }
+}
+
+fn status(app: App) -> Text {
+  cursor = app.viewport.cursor
+  "Drawing {app.tool.title} at {cursor}, on {app.farm.terrain.at(cursor)}"
 }

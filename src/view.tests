@@ -1,10 +1,12 @@
 // A Session runs the view with no terminal. The cursor starts at 20 m east and 20 m south, and
 // moves 10 m at a step.
 
+const escape = "\x1b"
+
 // Returns the text on an 80 by 24 screen after these keys are typed.
 fn screen_after(keys: Str) -> Text {
   var app = App.new(), session = ui.Session.new((80, 24))
-  session.send_keys(keys)
+  session.send_keys(keys, uses_alt: false)
   frame = session.render((edit provider) => with ui.View = edit provider { show(edit app) })
   frame.text()
 }
@@ -23,4 +25,19 @@ test "the cursor stops at the edge of the map" {
 test "zooming changes the size of a step" {
   expect screen_after("+l").contains("25 m east")
   expect screen_after("-l").contains("40 m east")
+}
+
+test "a stream goes on from peg to peg, until Esc" {
+  expect screen_after("w ll ll {escape}ll ").contains("· ~~~~~~~~~~· ")
+}
+
+test "rock is drawn as a patch, and grass clears it" {
+  expect screen_after("r lllj ").count("· ▲▲▲▲▲▲▲▲· ") == 2
+  expect screen_after("r lllj ").contains("on rock")
+  expect screen_after("r lllj c hh ").count("· ▲▲· ") == 1
+}
+
+test "t places a trough, and takes it away again" {
+  expect screen_after("t").contains("· T · ")
+  expect not screen_after("tt").contains("· T · ")
 }

@@ -1,6 +1,6 @@
 // The part of the map that's on the screen, and the cursor in it. The screen shows the map as
 // square cells, each of which is two characters wide and one tall.
-import ./geometry { Point, extent, metre }
+import ./geometry { Area, Point, extent, metre }
 
 // The sizes that a cell can have. Each divides the map's extent.
 const cell_sizes = [1, 2, 5, 10, 20, 50, 100, 200, 500]
@@ -35,6 +35,18 @@ pub fn Viewport.centre_of(self, cell: Cell) -> Point? {
   (x, y) = (cell.column * @cell_size(), cell.row * @cell_size())
   if 0 <= x <= extent and 0 <= y <= extent { Point { x, y } } else { none }
 }
+
+// The part of the map that's in the same cell as this point.
+pub fn Viewport.area_around(self, point: Point) -> Area {
+  (cell, size) = (@cell_of(point), @cell_size())
+  (x, y) = (cell.column * size - size / 2, cell.row * size - size / 2)
+  Area {
+    low: Point { x: max(x, 0), y: max(y, 0) },
+    high: Point { x: min(x + size - 1, extent), y: min(y + size - 1, extent) },
+  }
+}
+
+pub fn Viewport.cursor_area(self) -> Area { @area_around(@cursor) }
 
 // Moves the cursor by whole cells. It stops at the edge of the map.
 pub fn Viewport.move_cursor(edit self, east: Int, south: Int) {
