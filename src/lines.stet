@@ -1,0 +1,105 @@
+// Straight lines between points, and the ways in which they can meet.
+import ./geometry { Area, Point, extent }
+
+type Offset = Int where -extent <= it <= extent
+
+// The way from one point to another.
+pub data Vector { x: Offset, y: Offset }
+
+pub fn vector(from: Point, to: Point) -> Vector { Vector { x: to.x - from.x, y: to.y - from.y } }
+
+pub fn Vector.dot(self, other: Vector) -> Int { @x * other.x + @y * other.y }
+
+// This is positive if `other` is clockwise from this vector, as the map is drawn.
+pub fn Vector.cross(self, other: Vector) -> Int { @x * other.y - @y * other.x }
+
+// The ends are in reading order, so that a line is the same value whichever way it was drawn.
+pub data Line { a: Point, b: Point } where a.y < b.y or (a.y == b.y and a.x < b.x)
+
+// Returns none if the points are the same.
+pub fn Line.between(p: Point, q: Point) -> Line? {
+  if p == q { return none }
+  if p.y < q.y or (p.y == q.y and p.x < q.x) { Line { a: p, b: q } } else { Line { a: q, b: p } }
+}
+
+// The line between two points that are known to differ.
+pub fn joining(p: Point, q: Point) -> Line {
+  Line.between(p, q) else panic("a line needs two ends")
+}
+
+pub fn Line.direction(self) -> Vector { vector(@a, @b) }
+
+pub fn Line.bounds(self) -> Area { Area.around(@a, @b) }
+
+pub fn Line.ends_at(self, point: Point) -> Bool { point == @a or point == @b }
+
+// This is rounded up, so that wire is never short and a gap is never longer than it's said to be.
+pub fn Line.length(self) -> Size {
+  squared = @direction().dot(@direction())
+  root = squared.isqrt()
+  if root * root == squared { root } else { root + 1 }
+}
+
+// The point that's `part / whole` of the way from a to b, to the nearest decimetre.
+fn Line.fraction(self, part: Int, whole: Int) -> Point {
+  require 0 <= part <= whole and whole > 0
+
+  Point {
+    x: (2 * (@a.x * (whole - part) + @b.x * part) + whole) / (2 * whole),
+    y: (2 * (@a.y * (whole - part) + @b.y * part) + whole) / (2 * whole),
+  }
+}
+
+pub fn Line.point_at(self, distance: Int) -> Point { @fraction(distance, @length()) }
+
+// How far from a the line comes closest to this point.
+pub fn Line.distance_along(self, point: Point) -> Int {
+  length = @length()
+  along = @direction().dot(vector(@a, point))
+  squared = @direction().dot(@direction())
+  (2 * along.clamp(0, squared) * length + squared) / (2 * squared)
+}
+
+pub fn Line.nearest_point(self, point: Point) -> Point { @point_at(@distance_along(point)) }
+
+// Whether the point is beside the line, not beyond its ends, and within this distance of it.
+pub fn Line.passes_near(self, point: Point, distance: Int) -> Bool {
+  (direction, offset) = (@direction(), vector(@a, point))
+  0 < direction.dot(offset) < direction.dot(direction)
+    and direction.cross(offset).abs() <= distance * @length()
+}
+
+// Whether some spot on the line, other than near its ends, rounds to this point.
+pub fn Line.runs_over(self, point: Point) -> Bool {
+  if @ends_at(point) or not @bounds().holds(point) { return false }
+  direction = @direction()
+  side = 2 * direction.cross(vector(@a, point))
+
+  // Halves round up, so of the four corners of the point's square only the north-west one counts.
+  side.abs() < direction.x.abs() + direction.y or side == direction.x - direction.y
+}
+
+// Whether the other line's ends are on opposite sides of this one.
+fn Line.separates(self, other: Line) -> Bool {
+  first = @direction().cross(vector(@a, other.a))
+  second = @direction().cross(vector(@a, other.b))
+  (first < 0 and second > 0) or (first > 0 and second < 0)
+}
+
+fn Line.crosses(self, other: Line) -> Bool { @separates(other) and other.separates(self) }
+
+// Where each line passes from one side of the other to its other side, to the nearest decimetre.
+pub fn Line.crossing(self, other: Line) -> Point? {
+  if not @crosses(other) { return none }
+  part = vector(@a, other.a).cross(other.direction())
+  @fraction(part.abs(), @direction().cross(other.direction()).abs())
+}
+
+// Whether two different lines meet anywhere but at an end of both.
+pub fn Line.clashes(self, other: Line) -> Bool {
+  @crosses(other)
+    or @runs_over(other.a)
+    or @runs_over(other.b)
+    or other.runs_over(@a)
+    or other.runs_over(@b)
+}
