@@ -1,0 +1,124 @@
+// The farm's fences, as pieces that meet only at their ends. A line that's drawn across or along
+// others is cut up until that's so, and so each stretch of fence is in just one piece.
+import ./geometry { Point }
+import ./lines { Line, joining, vector }
+
+// A new line is led through any end that it misses by no more than this. That way, a line drawn
+// along a slanting fence follows it, though the fence's joints have been rounded.
+const joining_distance = 5
+
+// A joint that's no further than this from the straight line is only there by rounding.
+const rounding_distance = 2
+
+// An opening is a gap that's left in a fence, with no gate.
+pub type Kind = wire | gate | opening
+
+// `standing` is what's there today, if anything is.
+pub data Piece { planned: Kind, standing: Kind? = none }
+
+pub type Fences { pub readonly pieces: Map<Line, Piece> = Map() }
+  // No two pieces cross or overlap.
+  claim every first, _ in @pieces {
+    every second, _ in @pieces { not first.clashes(second) }
+  }
+
+pub fn Fences.new() -> Fences { Fences {} }
+
+// Each point where a piece ends, with the other ends of the pieces that meet there.
+pub fn Fences.joints(self) -> Map<Point, List<Point>> {
+  var joints = Map<Point, List<Point>>()
+  for line, _ in @pieces {
+    joints.get_or_insert(line.a, []).push(line.b)
+    joints.get_or_insert(line.b, []).push(line.a)
+  }
+
+  joints
+}
+
+// Adds a piece just as it is. Returns false if there's a fence in its way.
+pub fn Fences.insert(edit self, line: Line, piece: Piece) -> Bool {
+  if @pieces.has(line) or @pieces.any((other, _) => line.clashes(other)) { return false }
+  @pieces[line] = piece
+  true
+}
+
+// Draws a wire fence. Where there's a fence already, that stays as it's planned.
+pub fn Fences.draw(edit self, line: Line, is_standing: Bool) {
+  piece = Piece { planned: :wire, standing: if is_standing { :wire } else { none } }
+  passed = @joints().keys().filter(joint => line.passes_near(joint, joining_distance))
+  for leg in legs(line, passed) {
+    _ = @cut_at([leg.a, leg.b])
+    crossings = @pieces.filter_map((other, _) => leg.crossing(other))
+    stops = @cut_at([leg.a, leg.b] + crossings)
+    @lay(leg, piece, stops)
+  }
+
+  @straighten()
+}
+
+pub fn Fences.erase(edit self, line: Line) {
+  _ = @pieces.swap_remove(line)
+  @straighten()
+}
+
+// The line, led through these points in order of their distance along it.
+fn legs(line: Line, points: [Point]) -> List<Line> {
+  ordered = points.sorted_by(point => line.direction().dot(vector(line.a, point)))
+  path = [line.a] + ordered + [line.b]
+  List.filled_by(path.size - 1, i => joining(path[i], path[i + 1]))
+}
+
+// Cuts each piece that runs over one of these points. Returns them, and all the other joints.
+fn Fences.cut_at(edit self, points: [Point]) -> List<Point> {
+  var stops = Set.of(@joints().keys())
+  stops.extend(points)
+  all_stops = stops.keys()
+
+  cut = @pieces.filter((line, _) => points.any(point => line.runs_over(point)))
+  for line, _ in cut { _ = @pieces.swap_remove(line) }
+  for line, piece in cut { @lay(line, piece, all_stops) }
+  all_stops
+}
+
+// Rounding a crossing to a decimetre moves both lines a little, which could make them cross others.
+// Leading each line through every stop that it runs over, and then doing the same to its legs,
+// prevents that. This is Halperin and Packer's iterated snap rounding.
+fn Fences.lay(edit self, line: Line, piece: Piece, stops: [Point]) {
+  passed = stops.filter(stop => line.runs_over(stop))
+  if not passed.is_empty() {
+    for leg in legs(line, passed) { @lay(leg, piece, stops) }
+  } else if @pieces.get(line) is some(there) {
+    @pieces[line] = Piece { planned: there.planned, standing: there.standing else piece.standing }
+  } else if not @insert(line, piece) {
+    panic("snap rounding left two fences that cross")
+  }
+}
+
+// Removes each joint at which one wire fence just carries straight on, so that its posts can be
+// spaced evenly over the whole run.
+fn Fences.straighten(edit self) {
+  var joints = @joints()
+  for joint in joints.keys() {
+    [before, after] = joints[joint] else continue
+    if not @merge(before, joint, after) { continue }
+    joints[before] = joints[before].map(end => if end == joint { after } else { end })
+    joints[after] = joints[after].map(end => if end == joint { before } else { end })
+  }
+}
+
+// Returns false if the two pieces have to stay as they are.
+fn Fences.merge(edit self, before: Point, joint: Point, after: Point) -> Bool {
+  (first, second, whole) = (joining(before, joint), joining(joint, after), joining(before, after))
+  piece = @pieces[first]
+  if piece.planned is not :wire or piece != @pieces[second] { return false }
+  if not whole.passes_near(joint, rounding_distance) { return false }
+  is_blocked = @pieces.any((other, _) => {
+    other != first and other != second and (other == whole or whole.clashes(other))
+  })
+
+  if is_blocked { return false }
+  _ = @pieces.swap_remove(first)
+  _ = @pieces.swap_remove(second)
+  @pieces[whole] = piece
+  true
+}

@@ -1,0 +1,82 @@
+import ./helpers { at }
+
+const new_wire = Piece { planned: :wire }
+const old_wire = Piece { planned: :wire, standing: :wire }
+
+fn drawn(ends: [(Point, Point)]) -> Fences {
+  var fences = Fences.new()
+  for (from, to) in ends { fences.draw(joining(from, to), false) }
+  fences
+}
+
+fn Fences.length(self) -> Int { @pieces.keys().sum(line => line.length()) }
+
+test "fences that cross are cut where they meet" {
+  fences = drawn([(at(0, 0), at(30, 10)), (at(10, 0), at(10, 20))])
+  expect fences.pieces.size == 4
+  expect fences.joints()[Point { x: 100, y: 33 }].size == 4
+}
+
+test "a stretch that's drawn twice is there once" {
+  fences = drawn([(at(0, 0), at(60, 0)), (at(100, 0), at(40, 0))])
+  expect fences.pieces.keys() == [joining(at(0, 0), at(100, 0))]
+}
+
+test "drawing along part of a slanting fence adds nothing" (line: Line, from: Point, to: Point) {
+  part = Line.between(line.nearest_point(from), line.nearest_point(to)) else return
+  expect drawn([(line.a, line.b), (part.a, part.b)]).pieces.keys() == [line]
+}
+
+test "drawing along a slanting fence follows it through its junctions" {
+  line = joining(at(0, 0), at(170, 70))
+  var fences = drawn([(line.a, line.b), (at(50, 0), at(50, 70)), (at(110, 0), at(110, 70))])
+  before = fences.pieces.keys()
+  fences.draw(joining(line.point_at(133), line.point_at(1700)), false)
+  expect Set.of(fences.pieces.keys()) == Set.of(before)
+}
+
+test "a stretch is standing if it was ever drawn as standing" {
+  var fences = Fences.new()
+  order = each([true, false], [false, true])
+  for is_standing in order {
+    fences.draw(joining(at(if is_standing { 40 } else { 0 }, 0), at(100, 0)), is_standing)
+  }
+
+  expect fences.pieces == Map.of_pairs([
+    (joining(at(0, 0), at(40, 0)), new_wire),
+    (joining(at(40, 0), at(100, 0)), old_wire),
+  ])
+}
+
+test "erasing a branch leaves the fence that it met in one piece" {
+  line = joining(at(0, 0), at(170, 70))
+  branch = joining(line.point_at(777), at(10, 90))
+  var fences = drawn([(line.a, line.b), (branch.a, branch.b)])
+  expect fences.pieces.size == 3
+  fences.erase(branch)
+  expect fences.pieces.keys() == [line]
+}
+
+// In a yard this small, nearly every crossing is rounded past some other fence.
+type Crowded = Int where 0 <= it <= 24
+
+test "fences never clash, however crowded they are" (
+  ends: List<(Crowded, Crowded, Crowded, Crowded)>,
+) {
+  var fences = Fences.new()
+  for (ax, ay, bx, by) in ends.first_items(20) {
+    line = Line.between(Point { x: ax, y: ay }, Point { x: bx, y: by }) else continue
+    fences.draw(line, ax % 2 == 0)
+    lines = fences.pieces.keys()
+    expect lines.all(first => lines.all(second => not first.clashes(second)))
+  }
+}
+
+test "fences on different lines keep their whole length" {
+  // A star of 12 lines, in which each crosses most of the others.
+  ends = List.filled_by(12, i => (at(17 * i, 0), at(300 - i * i * 2, 200)))
+  fences = drawn(ends)
+  expected = ends.sum(((from, to)) => joining(from, to).length())
+  expect fences.pieces.size > 100
+  expect 0 <= fences.length() - expected <= fences.pieces.size
+}
