@@ -1,22 +1,29 @@
 // The state of the interface, and what the farmer can do to it. It knows nothing about keys.
-import ./farm { Farm }
+import ./farm { Farm, NoFooting }
 import ./geometry { Area, Point }
+import ./lines { Line, vector }
 import ./viewport { Viewport }
 
 // A line goes on from each peg to the next, while a patch is a rectangle between two pegs.
-pub table Tool | title: Str | draws_lines: Bool {
-  stream       | "stream"   | true
-  rock         | "rock"     | false
-  grass        | "grass"    | false
+pub table Tool   | title: Str       | draws_lines: Bool {
+  new_fence      | "new fence"      | true
+  standing_fence | "standing fence" | true
+  stream         | "stream"         | true
+  rock           | "rock"           | false
+  grass          | "grass"          | false
 }
 
 // The state is copied for every key, so its large parts are frozen.
 pub type App {
   pub readonly farm: Frozen<Farm> = Frozen.of(Farm.new()),
-  pub readonly tool: Tool = :stream,
+  pub readonly tool: Tool = :new_fence,
   // Where the line or patch that's being drawn begins.
   pub readonly peg: Point? = none,
   pub viewport: Viewport = Viewport.new(),
+  // Why the last key did nothing.
+  pub notice: Text = "",
+  undone: List<Frozen<Farm>> = [],
+  earlier: List<Frozen<Farm>> = [],
 }
 
 pub fn App.new() -> App { App {} }
@@ -24,6 +31,29 @@ pub fn App.new() -> App { App {} }
 pub fn App.choose(edit self, tool: Tool) { (@tool, @peg) = (tool, none) }
 
 pub fn App.lift_peg(edit self) { @peg = none }
+
+fn App.distance_from_cursor(self, point: Point) -> Int {
+  offset = vector(@viewport.cursor, point)
+  offset.dot(offset)
+}
+
+// The piece of fence under the cursor.
+pub fn App.line_here(self) -> Line? {
+  (area, cursor) = (@viewport.cursor_area(), @viewport.cursor)
+  here = @farm.fences.pieces.keys().filter(line => area.holds(line.nearest_point(cursor)))
+  try here.min_by(line => @distance_from_cursor(line.nearest_point(cursor)))
+}
+
+// The point that the cursor stands for. It snaps to a joint in its cell, or else to a fence, so
+// that fences which look joined are joined.
+pub fn App.aim(self) -> Point {
+  (area, cursor) = (@viewport.cursor_area(), @viewport.cursor)
+  if @tool is :stream | :rock | :grass { return cursor }
+  ends =
+    @farm.fences.pieces.keys().flat_map(line => [line.a, line.b].filter(end => area.holds(end)))
+  if ends.min_by(end => @distance_from_cursor(end)) is some(joint) { return joint }
+  if @line_here() is some(line) { line.nearest_point(cursor) } else { cursor }
+}
 
 // The cells between the peg and the cursor.
 pub fn App.patch(self, peg: Point) -> Area {
@@ -33,29 +63,63 @@ pub fn App.patch(self, peg: Point) -> Area {
 // Begins a line or a patch, or draws it as far as the cursor. A second peg in the same place ends
 // a line.
 pub fn App.place_peg(edit self) {
-  to = @viewport.cursor
+  to = @aim()
   from = @peg else {
     @peg = to
     return
   }
 
-  patch = @patch(from)
-  match @tool {
-    :stream => @change(farm => farm.add_stream(from, to))
-    :rock => @change(farm => farm.fill(patch, :rock))
-    :grass => @change(farm => farm.fill(patch, :grass))
-  }
+  (tool, patch) = (@tool, @patch(from))
+  is_drawn = @change(farm => match tool {
+    :new_fence | :standing_fence => if Line.between(from, to) is some(line) {
+      farm.draw_fence(line, tool is :standing_fence)
+    }
+    :stream => farm.add_stream(from, to)
+    :rock => farm.fill(patch, :rock)
+    :grass => farm.fill(patch, :grass)
+  })
 
-  @peg = if @tool.draws_lines and from != to { to } else { none }
+  if is_drawn {
+    @peg = if tool.draws_lines and from != to { to } else { none }
+  }
+}
+
+pub fn App.erase(edit self) {
+  line = @line_here() else return @notice.add("There's no fence here.")
+  _ = @change(farm => farm.erase_fence(line))
 }
 
 pub fn App.toggle_trough(edit self) {
-  (area, point) = (@viewport.cursor_area(), @viewport.cursor)
-  if @farm.troughs.any(trough => area.holds(trough)) {
-    @change(farm => farm.remove_troughs(area))
-  } else {
-    @change(farm => farm.add_trough(point))
-  }
+  (area, point) = (@viewport.cursor_area(), @aim())
+  has_trough = @farm.troughs.any(trough => area.holds(trough))
+  _ = @change(farm => if has_trough { farm.remove_troughs(area) } else { farm.add_trough(point) })
 }
 
-fn App.change(edit self, apply: fn(edit Farm)) { @farm.edit_value(apply) }
+// Makes a change that can be undone. If it's refused, this says why and returns false.
+fn App.change(edit self, apply: fn(edit Farm) fails NoFooting) -> Bool {
+  var changed = @farm.value
+  apply(edit changed) catch refusal {
+    @notice = "{refusal}"
+    return false
+  }
+
+  if changed != @farm.value {
+    @earlier.push(@farm)
+    @undone.clear()
+    @farm = Frozen.of(changed)
+  }
+
+  true
+}
+
+pub fn App.undo(edit self) {
+  previous = @earlier.pop() else return @notice.add("There's nothing to undo.")
+  @undone.push(@farm)
+  (@farm, @peg) = (previous, none)
+}
+
+pub fn App.redo(edit self) {
+  next = @undone.pop() else return @notice.add("There's nothing to redo.")
+  @earlier.push(@farm)
+  (@farm, @peg) = (next, none)
+}

@@ -1,21 +1,80 @@
-// Everything that the farmer has drawn.
+// Everything that the farmer has drawn. A change that's refused leaves the farm as it was.
+import ./fences { Fences }
 import ./geometry { Area, Point }
+import ./lines { Line }
 import ./terrain { Ground, Terrain }
 
 // The terrain is frozen so that copies of a farm can share it.
 pub type Farm {
   pub readonly terrain: Frozen<Terrain> = Frozen.of(Terrain.new()),
+  pub readonly fences: Fences = Fences.new(),
   pub readonly troughs: Set<Point> = Set(),
+}
+  // There's a post at each end of a piece of fence, so both are on grass.
+  claim every line, _ in @fences.pieces {
+    @terrain.at(line.a) is :grass and @terrain.at(line.b) is :grass
+  }
+
+// A post would have to stand on rock or in a stream.
+pub data NoFooting { point: Point, ground: Ground }
+
+pub NoFooting is Shown {
+  fn text(self) -> Text {
+    place = if @ground is :stream { "in a stream" } else { "on rock" }
+    "That would put a post {place}, at {@point}."
+  }
+}
+
+fn check_footings(terrain: Terrain, fences: Fences) {
+  claim succeeds == every line, _ in fences.pieces {
+    terrain.at(line.a) is :grass and terrain.at(line.b) is :grass
+  }
+
+  for line, _ in fences.pieces {
+    check_footing(terrain, line.a)
+    check_footing(terrain, line.b)
+  }
+}
+
+fn check_footing(terrain: Terrain, point: Point) {
+  ground = terrain.at(point)
+  if ground is not :grass { fail NoFooting { point, ground } }
 }
 
 pub fn Farm.new() -> Farm { Farm {} }
 
+fn Farm.set_terrain(edit self, take terrain: Terrain) {
+  check_footings(terrain, @fences)
+  @terrain = Frozen.of(terrain)
+}
+
+fn Farm.set_fences(edit self, take fences: Fences) {
+  check_footings(@terrain.value, fences)
+  @fences = fences
+}
+
 pub fn Farm.fill(edit self, area: Area, ground: Ground) {
-  @terrain.edit_value(terrain => terrain.fill(area, ground))
+  var terrain = @terrain.value
+  terrain.fill(area, ground)
+  @set_terrain(terrain)
 }
 
 pub fn Farm.add_stream(edit self, from: Point, to: Point) {
-  @terrain.edit_value(terrain => terrain.add_stream(from, to))
+  var terrain = @terrain.value
+  terrain.add_stream(from, to)
+  @set_terrain(terrain)
+}
+
+pub fn Farm.draw_fence(edit self, line: Line, is_standing: Bool) {
+  var fences = @fences
+  fences.draw(line, is_standing)
+  @set_fences(fences)
+}
+
+pub fn Farm.erase_fence(edit self, line: Line) {
+  var fences = @fences
+  fences.erase(line)
+  @set_fences(fences)
 }
 
 pub fn Farm.add_trough(edit self, point: Point) { @troughs.add(point) }

@@ -1,13 +1,20 @@
 // Draws the map in layers, from the ground up.
 import extra/tui { Color, Frame, Style }
 import ./app { App }
-import ./geometry { Point }
+import ./canvas { Canvas, Pen }
+import ./lines { Line }
 import ./terrain { Ground }
-import ./viewport { Cell, Viewport }
+import ./viewport { Cell }
 
 const pasture = Color.numbered(234)
 const trough_style = Style { color: :numbered(231), background: :numbered(27), bold: true }
+const new_style = Style { color: :numbered(220) }
+const standing_style = Style { color: :numbered(252) }
 const peg_style = Style { color: :numbered(213), bold: true }
+
+const new_pen = Pen { level: "─", upright: "│", style: new_style }
+const standing_pen = Pen { level: "═", upright: "║", style: standing_style }
+const peg_pen = Pen { level: "┄", upright: "┆", style: peg_style }
 
 table ground_look(ground: Ground) -> (Str, Style) {
   :grass  => ("· ", Style { color: :numbered(240), background: pasture })
@@ -15,33 +22,14 @@ table ground_look(ground: Ground) -> (Str, Style) {
   :stream => ("~~", Style { color: :numbered(75), background: :numbered(24) })
 }
 
-// A frame that remembers the ground's colour, so that it shows behind whatever is drawn on it.
-type Canvas { frame: Frame, viewport: Viewport, backgrounds: Map<Cell, Color> = Map() }
-
-// The character at the centre of the cell that holds this point.
-fn Canvas.place_of(self, point: Point) -> (Int, Int) {
-  cell = @viewport.cell_of(point)
-  (2 * (cell.column - @viewport.top_left.column), cell.row - @viewport.top_left.row)
-}
-
-fn Canvas.put(edit self, place: (Int, Int), text: Str, style: Style) {
-  (column, row) = place
-  behind = @backgrounds.get(Cell { column: column.floor_div(2), row }) else return
-  background = if style.background is :usual { behind } else { style.background }
-  @frame.put(column, row, text, Style { ..style, background })
-}
-
-fn Canvas.mark(edit self, point: Point, text: Str, style: Style) {
-  @put(@place_of(point), text, style)
-}
-
 pub fn draw(edit frame: Frame, app: App) {
-  var canvas = Canvas { frame: Frame.new((frame.columns, frame.rows)), viewport: app.viewport }
+  var canvas = Canvas.new(app.viewport)
   draw_ground(edit canvas, app)
+  draw_fences(edit canvas, app)
   for trough in app.farm.troughs { canvas.mark(trough, "T", trough_style) }
-  if app.peg is some(peg) { canvas.mark(peg, "×", peg_style) }
+  draw_peg(edit canvas, app)
   frame.put_frame(0, 0, canvas.frame)
-  frame.cursor = canvas.place_of(app.viewport.cursor)
+  frame.cursor = canvas.place_of(app.aim())
 }
 
 fn draw_ground(edit canvas: Canvas, app: App) {
@@ -53,8 +41,24 @@ fn draw_ground(edit canvas: Canvas, app: App) {
       centre = viewport.centre_of(cell) else continue
       (text, style) = ground_look(app.farm.terrain.feature_in(viewport.area_around(centre)))
       is_chosen = patch is some(area) and area.holds(centre)
-      canvas.frame.put(2 * column, row, text, Style { ..style, reverse: is_chosen })
-      canvas.backgrounds[Cell { column, row }] = style.background
+      canvas.fill(centre, text, Style { ..style, reverse: is_chosen })
     }
   }
+}
+
+fn draw_fences(edit canvas: Canvas, app: App) {
+  for line, piece in app.farm.fences.pieces {
+    canvas.trace(line, if piece.standing is none { new_pen } else { standing_pen })
+  }
+
+  for joint, _ in app.farm.fences.joints() { canvas.mark(joint, "■", new_style) }
+}
+
+fn draw_peg(edit canvas: Canvas, app: App) {
+  peg = app.peg else return
+  if app.tool.draws_lines and Line.between(peg, app.aim()) is some(line) {
+    canvas.trace(line, peg_pen)
+  }
+
+  canvas.mark(peg, "×", peg_style)
 }

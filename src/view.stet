@@ -3,10 +3,13 @@ import extra/term_ui as ui
 import extra/tui
 import ./app { App, Tool }
 import ./geometry { metres }
+import ./lines { Line }
 import ./map
 
 // How many cells the cursor moves with Shift.
 const stride = 5
+
+const warning_style = tui.Style { color: :red, bold: true }
 
 table Direction | arrow: tui.Key | letter: Char | capital: Char | dx: Int | dy: Int {
   west          | :left          | 'h'          | 'H'           | -1      | 0
@@ -16,15 +19,22 @@ table Direction | arrow: tui.Key | letter: Char | capital: Char | dx: Int | dy: 
 }
 
 table tool_key(tool: Tool) -> Char {
-  :stream => 'w'
-  :rock   => 'r'
-  :grass  => 'c'
+  :new_fence      => 'f'
+  :standing_fence => 's'
+  :stream         => 'w'
+  :rock           => 'r'
+  :grass          => 'c'
 }
 
 // This runs again after every key, so it changes the farm only inside a handler.
 pub fn show(edit app: App) {
+  ui.intercept_keys(_ => {
+    app.notice.clear()
+    false
+  })
+
   map_panel(edit app)
-  ui.label(status(app))
+  status_line(app)
   movement_keys(edit app)
   drawing_keys(edit app)
   if ui.is_pressed(:char('q'), help: "quit") { ui.quit() }
@@ -62,9 +72,18 @@ fn drawing_keys(edit app: App) {
   if ui.is_pressed(:char(' '), help: "peg") or ui.is_pressed(:enter) { app.place_peg() }
   if ui.is_pressed(:escape) { app.lift_peg() }
   if ui.is_pressed(:char('t'), help: "trough") { app.toggle_trough() }
+  if ui.is_pressed(:char('x'), help: "erase") or ui.is_pressed(:delete) { app.erase() }
+  if ui.is_pressed(:char('u'), help: "undo") { app.undo() }
+  if ui.is_pressed(:char('U')) { app.redo() }
 }
 
-fn status(app: App) -> Text {
-  cursor = app.viewport.cursor
-  "Drawing {app.tool.title} at {cursor}, on {app.farm.terrain.at(cursor)}"
+fn status_line(app: App) {
+  if not app.notice.is_empty() { return ui.label(app.notice, style: warning_style) }
+  aim = app.aim()
+  var status = "Drawing {app.tool.title} at {aim}, on {app.farm.terrain.at(aim)}"
+  if app.peg is some(peg) and Line.between(peg, aim) is some(line) {
+    status.add(", {metres(line.length())} from the peg")
+  }
+
+  ui.label(status)
 }

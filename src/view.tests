@@ -41,3 +41,28 @@ test "t places a trough, and takes it away again" {
   expect screen_after("t").contains("· T · ")
   expect not screen_after("tt").contains("· T · ")
 }
+
+test "new and standing fences look different" {
+  expect screen_after(" lll  ").contains("· ■─────■ ·")
+  expect screen_after("s lll  ").contains("· ■═════■ ·")
+  expect screen_after(" llljjjj").contains("50 m from the peg")
+}
+
+test "the cursor snaps to a slanting fence" {
+  expect screen_after(" Lj  hh").contains("at 50.8 m east, 26.2 m south")
+}
+
+test "a fence that would end on rock is refused, and the peg stays" {
+  expect screen_after("r  fL H ")
+    .contains("That would put a post on rock, at 20 m east, 20 m south.")
+  expect screen_after("r  fL H l  ").contains("▲▲■───────■")
+}
+
+test "a fence can be erased, and that can be undone and redone" {
+  drawn = "■─────■"
+  expect not screen_after(" lll  hx").contains(drawn)
+  expect screen_after(" lll  hxu").contains(drawn)
+  expect not screen_after(" lll  hxuU").contains(drawn)
+  expect screen_after("x").contains("There's no fence here.")
+  expect screen_after("tutU").contains("There's nothing to redo.")
+}
