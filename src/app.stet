@@ -1,5 +1,6 @@
 // The state of the interface, and what the farmer can do to it. It knows nothing about keys.
 import ./farm { Farm, NoFooting }
+import ./fences { GatewayInTheWay, Kind }
 import ./geometry { Area, Point }
 import ./lines { Line, vector }
 import ./viewport { Viewport }
@@ -37,11 +38,14 @@ fn App.distance_from_cursor(self, point: Point) -> Int {
   offset.dot(offset)
 }
 
-// The piece of fence under the cursor.
+// The piece of fence under the cursor. A gateway comes before the wire beside it.
 pub fn App.line_here(self) -> Line? {
   (area, cursor) = (@viewport.cursor_area(), @viewport.cursor)
   here = @farm.fences.pieces.keys().filter(line => area.holds(line.nearest_point(cursor)))
-  try here.min_by(line => @distance_from_cursor(line.nearest_point(cursor)))
+  try here.min_by(line => {
+    is_gateway = @farm.fences.pieces[line].planned is not :wire and area.holds(line.middle())
+    (not is_gateway, @distance_from_cursor(line.nearest_point(cursor)))
+  })
 }
 
 // The point that the cursor stands for. It snaps to a joint in its cell, or else to a fence, so
@@ -84,6 +88,12 @@ pub fn App.place_peg(edit self) {
   }
 }
 
+pub fn App.add_gateway(edit self, kind: Kind, is_standing: Bool) {
+  line = @line_here() else return @notice.add("Put the cursor on a fence first.")
+  cursor = @viewport.cursor
+  _ = @change(farm => farm.add_gateway(line, cursor, kind, is_standing))
+}
+
 pub fn App.erase(edit self) {
   line = @line_here() else return @notice.add("There's no fence here.")
   _ = @change(farm => farm.erase_fence(line))
@@ -96,7 +106,7 @@ pub fn App.toggle_trough(edit self) {
 }
 
 // Makes a change that can be undone. If it's refused, this says why and returns false.
-fn App.change(edit self, apply: fn(edit Farm) fails NoFooting) -> Bool {
+fn App.change(edit self, apply: fn(edit Farm) fails NoFooting | GatewayInTheWay) -> Bool {
   var changed = @farm.value
   apply(edit changed) catch refusal {
     @notice = "{refusal}"

@@ -1,5 +1,5 @@
 // Everything that the farmer has drawn. A change that's refused leaves the farm as it was.
-import ./fences { Fences }
+import ./fences { Fences, Kind }
 import ./geometry { Area, Point }
 import ./lines { Line }
 import ./terrain { Ground, Terrain }
@@ -68,6 +68,12 @@ pub fn Farm.add_stream(edit self, from: Point, to: Point) {
 pub fn Farm.draw_fence(edit self, line: Line, is_standing: Bool) {
   var fences = @fences
   fences.draw(line, is_standing)
+  @set_fences(fences)
+}
+
+pub fn Farm.add_gateway(edit self, line: Line, near: Point, kind: Kind, is_standing: Bool) {
+  var fences = @fences
+  fences.add_gateway(line, near, kind, is_standing)
   @set_fences(fences)
 }
 

@@ -37,3 +37,14 @@ test "rock and streams can be drawn under a fence, but not under its end" {
   farm.fill(Area.around(at(70, 40), at(90, 60)), :rock)
   expect farm.terrain.at(at(80, 50)) == :rock
 }
+
+test "a gate can't hang in a stream" {
+  var farm = farm_with_stream()
+  expect farm.add_gateway(
+    joining(at(0, 50), at(100, 50)),
+    at(53, 50),
+    :gate,
+    false,
+  ) fails NoFooting { .. }
+  expect farm == farm_with_stream()
+}

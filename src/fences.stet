@@ -1,6 +1,6 @@
 // The farm's fences, as pieces that meet only at their ends. A line that's drawn across or along
 // others is cut up until that's so, and so each stretch of fence is in just one piece.
-import ./geometry { Point }
+import ./geometry { Point, metre }
 import ./lines { Line, joining, vector }
 
 // A new line is led through any end that it misses by no more than this. That way, a line drawn
@@ -10,11 +10,23 @@ const joining_distance = 5
 // A joint that's no further than this from the straight line is only there by rounding.
 const rounding_distance = 2
 
+pub const gateway_width = 4 * metre
+
+// A gateway goes right up to a piece's end, and doesn't leave less wire than this beside it.
+const shortest_stub = metre
+
 // An opening is a gap that's left in a fence, with no gate.
 pub type Kind = wire | gate | opening
 
 // `standing` is what's there today, if anything is.
 pub data Piece { planned: Kind, standing: Kind? = none }
+
+// A gate or an opening is never cut, since each half would then count as a whole one.
+pub data GatewayInTheWay {}
+
+pub GatewayInTheWay is Shown {
+  fn text(self) -> Text { "A fence can't run into a gate or an opening." }
+}
 
 pub type Fences { pub readonly pieces: Map<Line, Piece> = Map() }
   // No two pieces cross or overlap.
@@ -56,8 +68,44 @@ pub fn Fences.draw(edit self, line: Line, is_standing: Bool) {
   @straighten()
 }
 
+// Puts a gate or an opening in one of the pieces, as near to this point as it fits. If the piece is
+// a gateway already, it just changes its kind.
+pub fn Fences.add_gateway(edit self, line: Line, near: Point, kind: Kind, is_standing: Bool) {
+  piece = @pieces[line]
+  gateway = if piece.planned is :wire { gateway_in(line, near) } else { line }
+  _ = @cut_at([gateway.a, gateway.b])
+  if not @pieces.has(gateway) { fail GatewayInTheWay {} }
+  @pieces[gateway] = Piece {
+    planned: kind,
+    standing: if is_standing { kind } else { piece.standing },
+  }
+}
+
+fn gateway_in(line: Line, near: Point) -> Line {
+  room = line.length() - gateway_width
+  if room < shortest_stub { return line }
+  centred = line.distance_along(near) - gateway_width / 2
+  start = if centred < shortest_stub {
+    0
+  } else if centred > room - shortest_stub {
+    room
+  } else {
+    centred
+  }
+
+  joining(line.point_at(start), line.point_at(start + gateway_width))
+}
+
+// Takes back a gateway that's planned in one of the pieces, or if there's none, removes the piece.
 pub fn Fences.erase(edit self, line: Line) {
-  _ = @pieces.swap_remove(line)
+  piece = @pieces[line]
+  before = piece.standing else :wire
+  if piece.planned == before {
+    _ = @pieces.swap_remove(line)
+  } else {
+    @pieces[line] = Piece { ..piece, planned: before }
+  }
+
   @straighten()
 }
 
@@ -75,6 +123,7 @@ fn Fences.cut_at(edit self, points: [Point]) -> List<Point> {
   all_stops = stops.keys()
 
   cut = @pieces.filter((line, _) => points.any(point => line.runs_over(point)))
+  if cut.any((_, piece) => piece.planned is not :wire) { fail GatewayInTheWay {} }
   for line, _ in cut { _ = @pieces.swap_remove(line) }
   for line, piece in cut { @lay(line, piece, all_stops) }
   all_stops

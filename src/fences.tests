@@ -80,3 +80,47 @@ test "fences on different lines keep their whole length" {
   expect fences.pieces.size > 100
   expect 0 <= fences.length() - expected <= fences.pieces.size
 }
+
+const road_side = joining(at(0, 0), at(100, 0))
+
+// A standing fence with a new gate in it.
+fn with_gate(near: Point) -> Fences {
+  var fences = Fences.new()
+  fences.draw(road_side, true)
+  fences.add_gateway(road_side, near, :gate, false)
+  fences
+}
+
+fn Fences.gates(self) -> List<Line> { @pieces.filter((_, piece) => piece.planned is :gate).keys() }
+
+test "a gate is centred on the point, unless that's too near an end" {
+  expect with_gate(at(50, 3)).gates() == [joining(at(48, 0), at(52, 0))]
+  expect with_gate(at(3, 0)).gates() == [joining(at(1, 0), at(5, 0))]
+  expect with_gate(at(2, 0)).gates() == [joining(at(0, 0), at(4, 0))]
+  expect with_gate(at(99, 0)).gates() == [joining(at(96, 0), at(100, 0))]
+}
+
+test "any fence can have a gate anywhere" (line: Line, near: Point) {
+  var fences = drawn([(line.a, line.b)])
+  fences.add_gateway(line, near, :gate, false)
+  [gate] = fences.gates() else panic("there should be one gate")
+  expect gate == line or (gate.length() - gateway_width).abs() <= 2
+}
+
+test "drawing over a gate leaves it there" {
+  var fences = with_gate(at(50, 0))
+  fences.draw(road_side, each(true, false))
+  expect fences == with_gate(at(50, 0))
+}
+
+test "a fence can't cross a gate, or end in one" {
+  var fences = with_gate(at(50, 0))
+  line = each(joining(at(50, 0), at(50, 30)), joining(at(0, 0), at(50, 0)))
+  expect fences.draw(line, false) fails GatewayInTheWay {}
+}
+
+test "erasing a new gate puts back the fence that was there" {
+  var fences = with_gate(at(50, 0))
+  fences.erase(fences.gates()[0])
+  expect fences.pieces == Map.of_pairs([(road_side, old_wire)])
+}

@@ -52,6 +52,8 @@ fn Line.fraction(self, part: Int, whole: Int) -> Point {
 
 pub fn Line.point_at(self, distance: Int) -> Point { @fraction(distance, @length()) }
 
+pub fn Line.middle(self) -> Point { @fraction(1, 2) }
+
 // How far from a the line comes closest to this point.
 pub fn Line.distance_along(self, point: Point) -> Int {
   length = @length()

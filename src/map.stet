@@ -10,6 +10,7 @@ const pasture = Color.numbered(234)
 const trough_style = Style { color: :numbered(231), background: :numbered(27), bold: true }
 const new_style = Style { color: :numbered(220) }
 const standing_style = Style { color: :numbered(252) }
+const warning_style = Style { color: :numbered(231), background: :numbered(160), bold: true }
 const peg_style = Style { color: :numbered(213), bold: true }
 
 const new_pen = Pen { level: "─", upright: "│", style: new_style }
@@ -26,6 +27,7 @@ pub fn draw(edit frame: Frame, app: App) {
   var canvas = Canvas.new(app.viewport)
   draw_ground(edit canvas, app)
   draw_fences(edit canvas, app)
+  draw_gateways(edit canvas, app)
   for trough in app.farm.troughs { canvas.mark(trough, "T", trough_style) }
   draw_peg(edit canvas, app)
   frame.put_frame(0, 0, canvas.frame)
@@ -48,10 +50,22 @@ fn draw_ground(edit canvas: Canvas, app: App) {
 
 fn draw_fences(edit canvas: Canvas, app: App) {
   for line, piece in app.farm.fences.pieces {
-    canvas.trace(line, if piece.standing is none { new_pen } else { standing_pen })
+    if piece.planned is :opening { continue }
+    canvas.trace(line, if piece.standing == piece.planned { standing_pen } else { new_pen })
   }
 
   for joint, _ in app.farm.fences.joints() { canvas.mark(joint, "■", new_style) }
+}
+
+fn draw_gateways(edit canvas: Canvas, app: App) {
+  for line, piece in app.farm.fences.pieces {
+    style = if piece.standing == piece.planned { standing_style } else { new_style }
+    match piece.planned {
+      :wire => {}
+      :gate => canvas.mark(line.middle(), "G", Style { ..style, bold: true })
+      :opening => canvas.mark(line.middle(), "O", warning_style)
+    }
+  }
 }
 
 fn draw_peg(edit canvas: Canvas, app: App) {

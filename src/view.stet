@@ -71,6 +71,10 @@ fn drawing_keys(edit app: App) {
 
   if ui.is_pressed(:char(' '), help: "peg") or ui.is_pressed(:enter) { app.place_peg() }
   if ui.is_pressed(:escape) { app.lift_peg() }
+  if ui.is_pressed(:char('g'), help: "gate") { app.add_gateway(:gate, is_standing: false) }
+  if ui.is_pressed(:char('G')) { app.add_gateway(:gate, is_standing: true) }
+  if ui.is_pressed(:char('o')) { app.add_gateway(:opening, is_standing: false) }
+  if ui.is_pressed(:char('O')) { app.add_gateway(:opening, is_standing: true) }
   if ui.is_pressed(:char('t'), help: "trough") { app.toggle_trough() }
   if ui.is_pressed(:char('x'), help: "erase") or ui.is_pressed(:delete) { app.erase() }
   if ui.is_pressed(:char('u'), help: "undo") { app.undo() }

@@ -66,3 +66,10 @@ test "a fence can be erased, and that can be undone and redone" {
   expect screen_after("x").contains("There's no fence here.")
   expect screen_after("tutU").contains("There's nothing to redo.")
 }
+
+test "a gate or an opening goes in the fence under the cursor" {
+  expect screen_after(" llll  hhg").contains("■───G───■")
+  expect screen_after(" llll  hhgo").contains("■───O───■")
+  expect screen_after(" llll  hhgx").contains("■───────■")
+  expect screen_after("g").contains("Put the cursor on a fence first.")
+}
