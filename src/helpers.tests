@@ -1,4 +1,24 @@
+import ./farm { Farm }
 import ./geometry { Point, metre }
+import ./lines { joining }
 
 // A point, in metres.
 pub fn at(east: Int, south: Int) -> Point { Point { x: east * metre, y: south * metre } }
+
+// Draws fence through these corners, which are in metres.
+pub fn draw_path(edit farm: Farm, corners: [(Int, Int)], is_standing: Bool = false) {
+  for index in 1..corners.size {
+    (from, to) = (corners[index - 1], corners[index])
+    farm.draw_fence(joining(at(from.0, from.1), at(to.0, to.1)), is_standing)
+  }
+}
+
+pub fn box(left: Int, top: Int, right: Int, bottom: Int) -> List<(Int, Int)> {
+  [(left, top), (right, top), (right, bottom), (left, bottom), (left, top)]
+}
+
+pub fn fenced(paths: [List<(Int, Int)>]) -> Farm {
+  var farm = Farm.new()
+  for path in paths { draw_path(edit farm, path) }
+  farm
+}
