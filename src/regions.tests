@@ -1,3 +1,5 @@
+import random
+import ./lines { joining }
 import ./helpers { at, box, fenced }
 
 fn areas(paths: [List<(Int, Int)>]) -> List<Int> {
@@ -34,4 +36,29 @@ test "a point is found in its region, even if it's level with a corner" {
   expect [45, 55].map(east => regions.region_at(at(east, 10))) == [0, 0]
   expect [45, 55].map(east => regions.region_at(at(east, 90))) == [0, 0]
   expect regions.beside(at(70, 30), 1).sorted() == [0, 1]
+}
+
+test "among slanting fences, only a fence changes the region that you're in" (seed: u64) {
+  var rng = random.new(seed), fences = Fences.new()
+  for _ in 0..10 {
+    ends = List.filled_by(2, _ => at(rng.below(20), rng.below(20)))
+    fences.draw(Line.between(ends[0], ends[1]) else continue, false)
+  }
+
+  regions = Regions.of(fences)
+  for _ in 0..50 {
+    from = Point { x: rng.below(200), y: rng.below(200) }
+    walk = joining(from, Point { x: from.x + 1 + rng.below(30), y: from.y + rng.below(30) })
+    if fences.pieces.any(
+      (line, _) => line.clashes(walk) or line.ends_at(walk.a) or line.ends_at(walk.b)
+    ) {
+      continue
+    }
+
+    expect regions.region_at(walk.a) == regions.region_at(walk.b)
+  }
+
+  // Euler's formula. Each group of joined fences has one ring that isn't a region's outline.
+  groups = regions.owners.size - regions.all.size
+  expect regions.all.size == fences.pieces.size - fences.joints().size + groups
 }

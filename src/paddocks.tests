@@ -1,0 +1,129 @@
+import random
+import ./fences { Kind }
+import ./helpers { at, box, fenced }
+import ./lines { joining }
+
+fn paddocks_of(farm: Farm) -> List<Paddock> { find(farm, Regions.of(farm.fences)) }
+
+fn two_paddocks() -> Farm { fenced([box(0, 0, 100, 50), [(40, 0), (40, 50)]]) }
+
+test "an opening leaves both of its paddocks open, until it has a gate" {
+  var farm = two_paddocks()
+  farm.add_gateway(joining(at(40, 0), at(40, 50)), at(40, 20), :opening, each(true, false))
+  expect paddocks_of(farm).map(paddock => paddock.is_enclosed) == [false, false]
+  farm.add_gateway(joining(at(40, 18), at(40, 22)), at(40, 20), :gate, false)
+  expect paddocks_of(farm).map(paddock => paddock.is_enclosed) == [true, true]
+}
+
+test "an opening into a pen leaves the paddock around it open" {
+  var farm = fenced([box(0, 0, 100, 100), box(40, 40, 60, 60)])
+  farm.add_gateway(joining(at(40, 40), at(60, 40)), at(50, 40), :opening, false)
+  expect paddocks_of(farm).map(paddock => paddock.is_enclosed) == [false, false]
+}
+
+fn water(farm: Farm) -> List<Water> { paddocks_of(farm).map(paddock => paddock.water) }
+
+test "a paddock has water only if it's inside" {
+  var farm = two_paddocks()
+  farm.add_trough(at(101, 20))
+  farm.add_stream(at(0, 55), at(100, 55))
+  expect water(farm) == [:dry, :dry]
+  farm.add_stream(at(70, 55), at(70, 45))
+  expect water(farm) == [:dry, :stream]
+  farm.add_trough(at(41, 20))
+  expect water(farm) == [:dry, :trough]
+}
+
+test "a trough in a fence waters both sides" {
+  var farm = two_paddocks()
+  farm.add_trough(at(40, 20))
+  expect water(farm) == [:trough, :trough]
+}
+
+// The model is a board of squares with walls between them, over which stock wander. Its outermost
+// squares are open country.
+const board_size = 6
+const square_metres = 20
+
+type Square = (Int, Int)
+
+// The walls on the north and west sides of each square.
+type Board { north: Map<Square, Kind> = Map(), west: Map<Square, Kind> = Map() }
+
+fn Board.sides(self, square: Square) -> List<(Square, Kind?)> {
+  (x, y) = square
+  [
+    ((x, y - 1), @north.get((x, y))),
+    ((x, y + 1), @north.get((x, y + 1))),
+    ((x - 1, y), @west.get((x, y))),
+    ((x + 1, y), @west.get((x + 1, y))),
+  ]
+}
+
+// The squares that stock can reach without passing a wall of any kind, or none if they get out.
+fn Board.range_from(self, start: Square) -> List<Square>? {
+  var reached: List<Square> = [start], done = 0
+  while done < reached.size {
+    (x, y) = reached[done]
+    if not (0 < x < board_size - 1 and 0 < y < board_size - 1) { return none }
+    for (next, wall) in @sides((x, y)) {
+      if wall is none { reached.push_unique(next) }
+    }
+
+    done += 1
+  }
+
+  reached
+}
+
+fn random_wall(edit farm: Farm, from: Square, to: Square, edit rng: random.Rng) -> Kind? {
+  kind: Kind = match rng.below(16) {
+    0..=3 => return none
+    4 => :opening
+    5 => :gate
+    else => :wire
+  }
+
+  wall = joining(
+    at(from.0 * square_metres, from.1 * square_metres),
+    at(to.0 * square_metres, to.1 * square_metres),
+  )
+
+  farm.draw_fence(wall, rng.below(2) == 0)
+  if kind is :wire { return kind }
+  piece = farm.fences.pieces.keys().first_where(line => line.runs_over(wall.middle()))
+  farm.add_gateway(piece else panic("it was just drawn"), wall.middle(), kind, false)
+  kind
+}
+
+test "paddocks agree with where stock can wander on a board" (seed: u64) {
+  var rng = random.new(seed), farm = Farm.new(), board = Board {}
+  for line in 1..board_size {
+    for step in 1..board_size - 1 {
+      if random_wall(edit farm, (step, line), (step + 1, line), edit rng) is some(kind) {
+        board.north[(step, line)] = kind
+      }
+
+      if random_wall(edit farm, (line, step), (line, step + 1), edit rng) is some(kind) {
+        board.west[(line, step)] = kind
+      }
+    }
+  }
+
+  regions = Regions.of(farm.fences)
+  paddocks = find(farm, regions)
+  for x in 0..board_size {
+    for y in 0..board_size {
+      found = regions.region_at(at(x * square_metres + 10, y * square_metres + 10))
+      range = board.range_from((x, y)) else {
+        expect found is none
+        continue
+      }
+
+      paddock = paddocks[found else panic("no paddock was found at {x}, {y}")]
+      has_opening = range.any(square => board.sides(square).any(((_, wall)) => wall == :opening))
+      expect paddock.square_metres == range.size * square_metres * square_metres
+      expect paddock.is_enclosed == not has_opening
+    }
+  }
+}
