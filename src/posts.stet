@@ -1,0 +1,108 @@
+// Chooses the post for each joint, and works out what of it is standing already.
+import ./fences { Kind, Piece }
+import ./geometry { Point }
+import ./lines { Vector }
+
+// A bend is sharp if the fence turns by more than 20 degrees. This is its tangent, in thousandths.
+const sharp_tangent = 364
+
+// A bend post is as stout as a braced one, but has no brace.
+pub table PostKind | title: Str | is_braced: Bool {
+  end              | "end"      | true
+  corner           | "corner"   | true
+  junction         | "junction" | true
+  gate             | "gate"     | true
+  bend             | "bend"     | false
+}
+
+// A piece of fence, and the way that it leaves a joint.
+pub data Arm { way: Vector, piece: Piece }
+
+pub data JointPost {
+  point: Point,
+  kind: PostKind,
+  // Whether a post that's there today will do.
+  is_standing: Bool,
+  new_braces: Size,
+}
+
+// The wires and gates that a post holds.
+data Load { wires: List<Vector>, has_gate: Bool }
+
+fn load_of(arms: [Arm], kind_of: fn(Piece) -> Kind?) -> Load {
+  Load {
+    wires: arms.filter(arm => kind_of(arm.piece) == :wire).map(arm => arm.way),
+    has_gate: arms.any(arm => kind_of(arm.piece) == :gate),
+  }
+}
+
+// Whether a wire that comes in one way and leaves the other turns by no more than a gentle bend.
+fn carries_on(one: Vector, other: Vector) -> Bool {
+  one.dot(other) < 0 and 1000 * one.cross(other).abs() <= -one.dot(other) * sharp_tangent
+}
+
+// Returns none if there's nothing to hold, as at the loose end of an opening.
+fn Load.post_kind(self) -> PostKind? {
+  if @has_gate { return :gate }
+  match @wires {
+    [] => none
+    [_] => :end
+    [one, other] => if carries_on(one, other) { :bend } else { :corner }
+    else => :junction
+  }
+}
+
+// The wires that pull on the post with no other wire to balance them. Each needs its own brace.
+fn Load.pulls(self) -> List<Vector> {
+  @wires.filter(wire => not @wires.any(other => carries_on(wire, other)))
+}
+
+spec fn wire_count(arms: [Arm]) -> Int { arms.count(arm => arm.piece.planned is :wire) }
+
+// A standing fence is taken to have the posts and braces that it would be given if it were new.
+pub fn post_for(point: Point, arms: [Arm]) -> JointPost? {
+  claim (result is none) == arms.all(arm => arm.piece.planned is :opening)
+  claim if result is some(post) { post.point == point }
+
+  // Every gate and end is braced, and so is every post but a gentle bend between two wires.
+  claim if result is some(post) and not post.kind.is_braced {
+    wire_count(arms) == 2 and not arms.any(arm => arm.piece.planned is :gate)
+  }
+
+  claim if result is some(post) and not post.kind.is_braced {
+    every arm in arms {
+      if arm.piece.planned is :wire {
+        any other in arms {
+          other.piece.planned is :wire and carries_on(arm.way, other.way)
+        }
+      }
+    }
+  }
+
+  claim if result is some(post) and post.kind.is_braced and not post.is_standing {
+    post.new_braces >= 1
+  }
+
+  // Nothing is bought where nothing changes, and nothing is reused where nothing stands.
+  claim if result is some(post) and arms.all(arm => arm.piece.standing == arm.piece.planned) {
+    post.is_standing and post.new_braces == 0
+  }
+
+  claim if result is some(post) and arms.all(arm => arm.piece.standing is none) {
+    not post.is_standing
+  }
+
+  planned = load_of(arms, piece => piece.planned)
+  standing = load_of(arms, piece => piece.standing)
+  kind = try planned.post_kind()
+  is_standing = standing.post_kind() is some(there) and (there.is_braced or not kind.is_braced)
+  new_braces = if not kind.is_braced {
+    0
+  } else if is_standing {
+    planned.pulls().count(pull => not standing.pulls().has(pull))
+  } else {
+    max(planned.pulls().size, 1)
+  }
+
+  JointPost { point, kind, is_standing, new_braces }
+}
