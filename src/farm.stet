@@ -1,14 +1,19 @@
 // Everything that the farmer has drawn. A change that's refused leaves the farm as it was.
 import ./fences { Fences, Kind }
-import ./geometry { Area, Point }
+import ./geometry { Area, Point, metre }
 import ./lines { Line }
+import ./spacing { GapLimit }
 import ./terrain { Ground, Terrain }
+
+// How new fence is built.
+pub data Rules { gap_limit: GapLimit = 6 * metre }
 
 // The terrain is frozen so that copies of a farm can share it.
 pub type Farm {
   pub readonly terrain: Frozen<Terrain> = Frozen.of(Terrain.new()),
   pub readonly fences: Fences = Fences.new(),
   pub readonly troughs: Set<Point> = Set(),
+  pub rules: Rules = Rules {},
 }
   // There's a post at each end of a piece of fence, so both are on grass.
   claim every line, _ in @fences.pieces {

@@ -47,6 +47,11 @@ pub fn Fences.joints(self) -> Map<Point, List<Point>> {
   joints
 }
 
+// The pieces that need wire and don't have it yet.
+pub fn Fences.new_wire(self) -> List<Line> {
+  @pieces.keys().filter(line => @pieces[line].planned is :wire and @pieces[line].standing != :wire)
+}
+
 // Adds a piece just as it is. Returns false if there's a fence in its way.
 pub fn Fences.insert(edit self, line: Line, piece: Piece) -> Bool {
   if @pieces.has(line) or @pieces.any((other, _) => line.clashes(other)) { return false }

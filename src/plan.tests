@@ -1,0 +1,62 @@
+import random
+import ./geometry { Area }
+import ./helpers { at, box, draw_path, fenced }
+
+test "a wide stream stretches a gap, which is flagged until the limit allows it" {
+  var farm = fenced([[(0, 0), (100, 0)]])
+  farm.fill(Area.around(at(50, 0), at(55, 0)), :stream)
+  expect Plan.of(farm).long_gaps()
+    == [Gap { from: Point { x: 474, y: 0 }, to: Point { x: 575, y: 0 }, length: 101 }]
+
+  farm.rules.gap_limit = 101
+  expect Plan.of(farm).long_gaps() == []
+}
+
+test "a standing fence gets no ordinary posts, and has no gaps to flag" {
+  var farm = Farm.new()
+  draw_path(edit farm, box(0, 0, 100, 100), is_standing: true)
+  farm.fill(Area.around(at(40, 0), at(60, 0)), :rock)
+  plan = Plan.of(farm)
+  expect plan.runs == [] and plan.joint_posts.map(post => post.is_standing) == [true; 4]
+}
+
+test "a fence drawn in two goes is spaced as one" {
+  plan = Plan.of(fenced([[(0, 0), (7, 0), (18, 0)]]))
+  expect plan.runs.map(run => run.line_posts) == [[at(6, 0), at(12, 0)]]
+}
+
+fn distance(from: Point, to: Point) -> F64 { F64(vector(from, to).dot(vector(from, to))).sqrt() }
+
+test "on rough ground, a tape measure finds no long gap that isn't flagged" (
+  seed: u64,
+  limit: GapLimit,
+) {
+  var rng = random.new(seed), farm = Farm.new()
+  farm.rules.gap_limit = limit
+  for _ in 0..30 {
+    (from, to) = (at(rng.below(200), rng.below(200)), at(rng.below(200), rng.below(200)))
+
+    // Some of these are refused, which is as it should be.
+    {
+      match rng.below(6) {
+        0 => farm.add_stream(from, to)
+        1 => farm.fill(Area.around(from, Point { x: from.x + 120, y: from.y + 70 }), :rock)
+        else => farm.draw_fence(Line.between(from, to) else continue, false)
+      }
+    } catch _ {}
+  }
+
+  plan = Plan.of(farm)
+  expect plan.joint_posts.size == farm.fences.joints().size
+  for run in plan.runs {
+    stops = [run.line.a] + run.line_posts + [run.line.b]
+    for i in 1..stops.size {
+      expect farm.terrain.at(stops[i]) is :grass
+      is_flagged = run.long_gaps.any(gap => gap.from == stops[i - 1] and gap.to == stops[i])
+
+      // Each post's position is rounded to a decimetre, both east and south.
+      measured = distance(stops[i - 1], stops[i])
+      expect if is_flagged { measured > F64(limit) - 1.5 } else { measured < F64(limit) + 1.5 }
+    }
+  }
+}
