@@ -5,8 +5,10 @@ import ./lines { Line }
 import ./spacing { GapLimit }
 import ./terrain { Ground, Terrain }
 
+pub type Strands = Int where 1 <= it <= 50
+
 // How new fence is built.
-pub data Rules { gap_limit: GapLimit = 6 * metre }
+pub data Rules { gap_limit: GapLimit = 6 * metre, strands: Strands = 4 }
 
 // The terrain is frozen so that copies of a farm can share it.
 pub type Farm {

@@ -1,0 +1,79 @@
+import ./helpers { at, box, draw_path, fenced }
+import ./lines { joining }
+
+fn list_for(farm: Farm) -> Shopping { Shopping.of(farm, Plan.of(farm)) }
+
+test "a paddock with a gate" {
+  var farm = fenced([box(0, 0, 120, 60)])
+  farm.add_gateway(joining(at(0, 0), at(120, 0)), at(62, 0), :gate, false)
+  expect list_for(farm) == Shopping {
+    new_fence: 3560,
+    wire_metres: 1424,
+    braced_posts: 6,
+    bend_posts: 0,
+    line_posts: 9 + 9 + 9 + 19 + 9,
+    braces: 10,
+    gates: 1,
+    reused: Reused { fence: 0, posts: 0, gates: 0 },
+  }
+}
+
+test "a fence that two paddocks share is bought once" {
+  both = list_for(fenced([box(0, 0, 60, 60), box(60, 0, 120, 60)]))
+  expect both == list_for(fenced([box(0, 0, 120, 60), [(60, 0), (60, 60)]]))
+  expect both.new_fence == 4200 and both.braced_posts == 6 and both.braces == 10
+}
+
+test "dividing a standing paddock buys only the new fence and its ends" {
+  var farm = Farm.new()
+  draw_path(edit farm, box(0, 0, 120, 60), is_standing: true)
+  farm.add_gateway(joining(at(0, 0), at(120, 0)), at(20, 0), :gate, true)
+  draw_path(edit farm, box(0, 0, 60, 60))
+  expect list_for(farm) == Shopping {
+    new_fence: 600,
+    wire_metres: 240,
+    braced_posts: 2,
+    bend_posts: 0,
+    line_posts: 9,
+    braces: 2,
+    gates: 0,
+    reused: Reused { fence: 3560, posts: 6, gates: 1 },
+  }
+}
+
+test "an opening takes no wire, and a gentle bend no brace" {
+  var farm = fenced([[(0, 0), (96, 28), (196, 28)]])
+  farm.add_gateway(joining(at(96, 28), at(196, 28)), at(150, 28), :opening, false)
+  farm.rules.strands = 1
+  list = list_for(farm)
+  expect (list.wire_metres, list.braced_posts, list.bend_posts, list.braces, list.gates)
+    == (196, 4, 1, 4, 0)
+}
+
+type Step = Int where 0 <= it <= 5
+
+// The model lists the 10 m lengths of a grid that have been drawn over.
+test "boxes that overlap cost just the lengths that aren't standing" (
+  boxes: List<(Step, Step, Step, Step, Bool)>,
+) {
+  var farm = Farm.new(), drawn = Set<(Int, Int)>(), standing = Set<(Int, Int)>()
+  for (left, top, width, height, is_standing) in boxes.first_items(12) {
+    (right, bottom) = (left + width + 1, top + height + 1)
+    draw_path(edit farm, box(10 * left, 10 * top, 10 * right, 10 * bottom), is_standing)
+    var middles = List<(Int, Int)>()
+    for x in left..right {
+      middles.extend([(10 * x + 5, 10 * top), (10 * x + 5, 10 * bottom)])
+    }
+
+    for y in top..bottom {
+      middles.extend([(10 * left, 10 * y + 5), (10 * right, 10 * y + 5)])
+    }
+
+    drawn.extend(middles)
+    if is_standing { standing.extend(middles) }
+  }
+
+  list = list_for(farm)
+  expect list.wire_metres == 4 * 10 * drawn.difference(standing).size
+  expect list.reused.fence == 100 * standing.size
+}
