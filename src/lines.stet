@@ -105,3 +105,19 @@ pub fn Line.clashes(self, other: Line) -> Bool {
     or other.runs_over(@a)
     or other.runs_over(@b)
 }
+
+// The point is exactly on the line, perhaps at an end.
+spec fn is_on(line: Line, point: Point) -> Bool {
+  (line.b.x - line.a.x) * (point.y - line.a.y) == (line.b.y - line.a.y) * (point.x - line.a.x)
+    and line.a.y <= point.y <= line.b.y
+    and (line.a.x <= point.x <= line.b.x or line.b.x <= point.x <= line.a.x)
+}
+
+// Two different lines that don't clash never share a stretch, so no fence can be counted twice.
+// A shared stretch would run between two of their four ends, and both would be on both lines.
+pub proof fn never_share_a_stretch(first: Line, second: Line, from: Point, to: Point) {
+  require first != second and not first.clashes(second)
+  require from != to and [from, to].all(end => first.ends_at(end) or second.ends_at(end))
+
+  claim not (is_on(first, from) and is_on(first, to) and is_on(second, from) and is_on(second, to))
+}
