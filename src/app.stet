@@ -3,6 +3,8 @@ import ./farm { Farm, NoFooting }
 import ./fences { GatewayInTheWay, Kind }
 import ./geometry { Area, Point }
 import ./lines { Line, vector }
+import ./plan { Plan }
+import ./shopping { Shopping }
 import ./viewport { Viewport }
 
 // A line goes on from each peg to the next, while a patch is a rectangle between two pegs.
@@ -14,9 +16,21 @@ pub table Tool   | title: Str       | draws_lines: Bool {
   grass          | "grass"          | false
 }
 
+// A farm, and what's worked out from it. That's done once for each change, and not for each key.
+pub type Design {
+  pub readonly farm: Farm,
+  pub readonly plan: Plan,
+  pub readonly shopping: Shopping,
+}
+
+pub fn Design.of(take farm: Farm) -> Design {
+  plan = Plan.of(farm)
+  Design { shopping: Shopping.of(farm, plan), farm, plan }
+}
+
 // The state is copied for every key, so its large parts are frozen.
 pub type App {
-  pub readonly farm: Frozen<Farm> = Frozen.of(Farm.new()),
+  pub readonly design: Frozen<Design>,
   pub readonly tool: Tool = :new_fence,
   // Where the line or patch that's being drawn begins.
   pub readonly peg: Point? = none,
@@ -27,7 +41,7 @@ pub type App {
   earlier: List<Frozen<Farm>> = [],
 }
 
-pub fn App.new() -> App { App {} }
+pub fn App.new(take farm: Farm) -> App { App { design: Frozen.of(Design.of(farm)) } }
 
 pub fn App.choose(edit self, tool: Tool) { (@tool, @peg) = (tool, none) }
 
@@ -41,9 +55,9 @@ fn App.distance_from_cursor(self, point: Point) -> Int {
 // The piece of fence under the cursor. A gateway comes before the wire beside it.
 pub fn App.line_here(self) -> Line? {
   (area, cursor) = (@viewport.cursor_area(), @viewport.cursor)
-  here = @farm.fences.pieces.keys().filter(line => area.holds(line.nearest_point(cursor)))
+  here = @design.farm.fences.pieces.keys().filter(line => area.holds(line.nearest_point(cursor)))
   try here.min_by(line => {
-    is_gateway = @farm.fences.pieces[line].planned is not :wire and area.holds(line.middle())
+    is_gateway = @design.farm.fences.pieces[line].planned is not :wire and area.holds(line.middle())
     (not is_gateway, @distance_from_cursor(line.nearest_point(cursor)))
   })
 }
@@ -53,8 +67,8 @@ pub fn App.line_here(self) -> Line? {
 pub fn App.aim(self) -> Point {
   (area, cursor) = (@viewport.cursor_area(), @viewport.cursor)
   if @tool is :stream | :rock | :grass { return cursor }
-  ends =
-    @farm.fences.pieces.keys().flat_map(line => [line.a, line.b].filter(end => area.holds(end)))
+  ends = @design.farm.fences.pieces.keys()
+    .flat_map(line => [line.a, line.b].filter(end => area.holds(end)))
   if ends.min_by(end => @distance_from_cursor(end)) is some(joint) { return joint }
   if @line_here() is some(line) { line.nearest_point(cursor) } else { cursor }
 }
@@ -101,35 +115,41 @@ pub fn App.erase(edit self) {
 
 pub fn App.toggle_trough(edit self) {
   (area, point) = (@viewport.cursor_area(), @aim())
-  has_trough = @farm.troughs.any(trough => area.holds(trough))
+  has_trough = @design.farm.troughs.any(trough => area.holds(trough))
   _ = @change(farm => if has_trough { farm.remove_troughs(area) } else { farm.add_trough(point) })
 }
 
 // Makes a change that can be undone. If it's refused, this says why and returns false.
 fn App.change(edit self, apply: fn(edit Farm) fails NoFooting | GatewayInTheWay) -> Bool {
-  var changed = @farm.value
+  var changed = @design.farm
   apply(edit changed) catch refusal {
     @notice = "{refusal}"
     return false
   }
 
-  if changed != @farm.value {
-    @earlier.push(@farm)
+  if changed != @design.farm {
+    @earlier.push(@switch_to(changed))
     @undone.clear()
-    @farm = Frozen.of(changed)
   }
 
   true
 }
 
+// Returns the farm that's replaced.
+fn App.switch_to(edit self, take farm: Farm) -> Frozen<Farm> {
+  replaced = Frozen.of(@design.farm)
+  @design = Frozen.of(Design.of(farm))
+  replaced
+}
+
 pub fn App.undo(edit self) {
   previous = @earlier.pop() else return @notice.add("There's nothing to undo.")
-  @undone.push(@farm)
-  (@farm, @peg) = (previous, none)
+  @undone.push(@switch_to(previous.value))
+  @peg = none
 }
 
 pub fn App.redo(edit self) {
   next = @undone.pop() else return @notice.add("There's nothing to redo.")
-  @earlier.push(@farm)
-  (@farm, @peg) = (next, none)
+  @earlier.push(@switch_to(next.value))
+  @peg = none
 }

@@ -2,63 +2,123 @@
 import extra/tui { Color, Frame, Style }
 import ./app { App }
 import ./canvas { Canvas, Pen }
-import ./lines { Line }
+import ./geometry { Point }
+import ./lines { Line, vector }
+import ./paddocks { Paddock }
+import ./posts { PostKind }
 import ./terrain { Ground }
 import ./viewport { Cell }
 
-const pasture = Color.numbered(234)
+const open_country = Color.numbered(234)
 const trough_style = Style { color: :numbered(231), background: :numbered(27), bold: true }
 const new_style = Style { color: :numbered(220) }
 const standing_style = Style { color: :numbered(252) }
 const warning_style = Style { color: :numbered(231), background: :numbered(160), bold: true }
+const number_style = Style { color: :numbered(231), bold: true }
 const peg_style = Style { color: :numbered(213), bold: true }
 
 const new_pen = Pen { level: "─", upright: "│", style: new_style }
 const standing_pen = Pen { level: "═", upright: "║", style: standing_style }
 const peg_pen = Pen { level: "┄", upright: "┆", style: peg_style }
 
-table ground_look(ground: Ground) -> (Str, Style) {
-  :grass  => ("· ", Style { color: :numbered(240), background: pasture })
-  :rock   => ("▲▲", Style { color: :numbered(247), background: :numbered(239) })
-  :stream => ("~~", Style { color: :numbered(75), background: :numbered(24) })
+fn ground_look(ground: Ground, grass_color: Color) -> (Str, Style) {
+  match ground {
+    :grass => ("· ", Style { color: :numbered(242), background: grass_color })
+    :rock => ("▲▲", Style { color: :numbered(247), background: :numbered(239) })
+    :stream => ("~~", Style { color: :numbered(75), background: :numbered(24) })
+  }
+}
+
+// Red if it's open, brown if it's dry, and otherwise green.
+fn paddock_color(paddock: Paddock) -> Color {
+  :numbered(if not paddock.is_enclosed { 52 } else if paddock.water is :dry { 58 } else { 22 })
+}
+
+table post_mark(kind: PostKind) -> Str {
+  :end                          => "●"
+  :corner or :junction or :gate => "■"
+  :bend                         => "◆"
 }
 
 pub fn draw(edit frame: Frame, app: App) {
   var canvas = Canvas.new(app.viewport)
-  draw_ground(edit canvas, app)
+  paddock_cells = draw_ground(edit canvas, app)
   draw_fences(edit canvas, app)
+  draw_posts(edit canvas, app)
+  for index, cells in paddock_cells {
+    canvas.mark(most_central(cells), "{index + 1}", number_style)
+  }
+
   draw_gateways(edit canvas, app)
-  for trough in app.farm.troughs { canvas.mark(trough, "T", trough_style) }
+  for trough in app.design.farm.troughs { canvas.mark(trough, "T", trough_style) }
+  for gap in app.design.plan.long_gaps() { canvas.mark(gap.middle(), "!", warning_style) }
   draw_peg(edit canvas, app)
   frame.put_frame(0, 0, canvas.frame)
   frame.cursor = canvas.place_of(app.aim())
 }
 
-fn draw_ground(edit canvas: Canvas, app: App) {
+// Returns the centres of the cells that are in each paddock.
+fn draw_ground(edit canvas: Canvas, app: App) -> Map<Size, List<Point>> {
   viewport = app.viewport
+  plan = app.design.plan
   patch = if app.tool.draws_lines { none } else { app.peg.map(peg => app.patch(peg)) }
-  for row in 0..viewport.rows {
-    for column in 0..viewport.columns {
-      cell = Cell { column: viewport.top_left.column + column, row: viewport.top_left.row + row }
-      centre = viewport.centre_of(cell) else continue
-      (text, style) = ground_look(app.farm.terrain.feature_in(viewport.area_around(centre)))
+  var paddock_cells = Map<Size, List<Point>>()
+  for row in viewport.top_left.row..viewport.top_left.row + viewport.rows {
+    transect = plan.regions.transect(row * viewport.cell_size())
+    for column in viewport.top_left.column..viewport.top_left.column + viewport.columns {
+      centre = viewport.centre_of(Cell { column, row }) else continue
+      var grass_color = open_country
+      if transect.region_at(centre) is some(index) {
+        grass_color = paddock_color(plan.paddocks[index])
+        paddock_cells.get_or_insert(index, []).push(centre)
+      }
+
+      ground = app.design.farm.terrain.feature_in(viewport.area_around(centre))
+      (text, style) = ground_look(ground, grass_color)
       is_chosen = patch is some(area) and area.holds(centre)
       canvas.fill(centre, text, Style { ..style, reverse: is_chosen })
     }
   }
+
+  paddock_cells
+}
+
+fn most_central(points: [Point]) -> Point {
+  mean = Point {
+    x: points.sum(point => Int(point.x)) / points.size,
+    y: points.sum(point => Int(point.y)) / points.size,
+  }
+
+  points.min_by(point => vector(mean, point).dot(vector(mean, point)))
+    else panic("there are points")
 }
 
 fn draw_fences(edit canvas: Canvas, app: App) {
-  for line, piece in app.farm.fences.pieces {
+  for line, piece in app.design.farm.fences.pieces {
     if piece.planned is :opening { continue }
     canvas.trace(line, if piece.standing == piece.planned { standing_pen } else { new_pen })
   }
+}
 
-  for joint, _ in app.farm.fences.joints() { canvas.mark(joint, "■", new_style) }
+fn draw_posts(edit canvas: Canvas, app: App) {
+  // From further off, the ordinary posts would hide the wire.
+  if app.design.farm.rules.gap_limit >= 2 * app.viewport.cell_size() {
+    for run in app.design.plan.runs {
+      for post in run.line_posts { canvas.mark(post, "•", new_style) }
+    }
+  }
+
+  for post in app.design.plan.joint_posts {
+    canvas.mark(
+      post.point,
+      post_mark(post.kind),
+      if post.is_standing { standing_style } else { new_style },
+    )
+  }
 }
 
 fn draw_gateways(edit canvas: Canvas, app: App) {
-  for line, piece in app.farm.fences.pieces {
+  for line, piece in app.design.farm.fences.pieces {
     style = if piece.standing == piece.planned { standing_style } else { new_style }
     match piece.planned {
       :wire => {}

@@ -11,7 +11,7 @@ const trough_reach = metre / 2
 
 pub table Water | title: Str {
   trough        | "trough"
-  stream        | "stream only"
+  stream        | "stream"
   dry           | "NO WATER"
 }
 

@@ -11,6 +11,8 @@ import ./terrain { Terrain }
 // The space between two neighbouring posts.
 pub data Gap { from: Point, to: Point, length: Int }
 
+pub fn Gap.middle(self) -> Point { Point { x: (@from.x + @to.x) / 2, y: (@from.y + @to.y) / 2 } }
+
 // A piece of new wire fence, with the ordinary posts between its ends.
 pub data Run { line: Line, line_posts: List<Point>, long_gaps: List<Gap> }
 

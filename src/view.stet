@@ -5,9 +5,11 @@ import ./app { App, Tool }
 import ./geometry { metres }
 import ./lines { Line }
 import ./map
+import ./report
 
 // How many cells the cursor moves with Shift.
 const stride = 5
+const sidebar_width = 28
 
 const warning_style = tui.Style { color: :red, bold: true }
 
@@ -33,7 +35,14 @@ pub fn show(edit app: App) {
     false
   })
 
-  map_panel(edit app)
+  ui.row(height: :fill, () => {
+    map_panel(edit app)
+    ui.column(width: :fixed(sidebar_width), () => {
+      shopping_panel(app)
+      paddock_panel(app)
+    })
+  })
+
   status_line(app)
   movement_keys(edit app)
   drawing_keys(edit app)
@@ -47,6 +56,36 @@ fn map_panel(edit app: App) {
     app.viewport.resize(columns / 2, rows)
     ui.canvas((edit frame) => map.draw(edit frame, app))
   }))
+}
+
+fn shopping_panel(app: App) {
+  ui.panel("To buy", () => {
+    for (item, amount) in report.purchases(app.design.shopping) {
+      ui.row(() => {
+        ui.label(item)
+        ui.label(amount, align: :right, width: :fill)
+      })
+    }
+  })
+}
+
+fn paddock_panel(app: App) {
+  ui.panel("Paddocks", height: :fill, () => {
+    if app.design.plan.paddocks.is_empty() {
+      ui.text("None yet. Close a loop of fence to make one.")
+    }
+
+    for index, paddock in app.design.plan.paddocks {
+      ui.row(gap: 1, () => {
+        ui.label("{index + 1} {report.area(paddock.square_metres)}", width: :fill)
+        if not paddock.is_enclosed { ui.label(report.enclosure(paddock), style: warning_style) }
+        ui.label(
+          paddock.water.title,
+          style: if paddock.water is :dry { warning_style } else { tui.Style {} },
+        )
+      })
+    }
+  })
 }
 
 fn movement_keys(edit app: App) {
@@ -84,7 +123,7 @@ fn drawing_keys(edit app: App) {
 fn status_line(app: App) {
   if not app.notice.is_empty() { return ui.label(app.notice, style: warning_style) }
   aim = app.aim()
-  var status = "Drawing {app.tool.title} at {aim}, on {app.farm.terrain.at(aim)}"
+  var status = "Drawing {app.tool.title} at {aim}, on {app.design.farm.terrain.at(aim)}"
   if app.peg is some(peg) and Line.between(peg, aim) is some(line) {
     status.add(", {metres(line.length())} from the peg")
   }

@@ -1,11 +1,13 @@
 // A Session runs the view with no terminal. The cursor starts at 20 m east and 20 m south, and
 // moves 10 m at a step.
 
+import ./farm { Farm }
+
 const escape = "\x1b"
 
 // Returns the text on an 80 by 24 screen after these keys are typed.
 fn screen_after(keys: Str) -> Text {
-  var app = App.new(), session = ui.Session.new((80, 24))
+  var app = App.new(Farm.new()), session = ui.Session.new((80, 24))
   session.send_keys(keys, uses_alt: false)
   frame = session.render((edit provider) => with ui.View = edit provider { show(edit app) })
   frame.text()
@@ -43,8 +45,8 @@ test "t places a trough, and takes it away again" {
 }
 
 test "new and standing fences look different" {
-  expect screen_after(" lll  ").contains("· ■─────■ ·")
-  expect screen_after("s lll  ").contains("· ■═════■ ·")
+  expect screen_after(" lll  ").contains("· ●─────● ·")
+  expect screen_after("s lll  ").contains("· ●═════● ·")
   expect screen_after(" llljjjj").contains("50 m from the peg")
 }
 
@@ -55,11 +57,11 @@ test "the cursor snaps to a slanting fence" {
 test "a fence that would end on rock is refused, and the peg stays" {
   expect screen_after("r  fL H ")
     .contains("That would put a post on rock, at 20 m east, 20 m south.")
-  expect screen_after("r  fL H l  ").contains("▲▲■───────■")
+  expect screen_after("r  fL H l  ").contains("▲▲●───────●")
 }
 
 test "a fence can be erased, and that can be undone and redone" {
-  drawn = "■─────■"
+  drawn = "●─────●"
   expect not screen_after(" lll  hx").contains(drawn)
   expect screen_after(" lll  hxu").contains(drawn)
   expect not screen_after(" lll  hxuU").contains(drawn)
@@ -68,8 +70,27 @@ test "a fence can be erased, and that can be undone and redone" {
 }
 
 test "a gate or an opening goes in the fence under the cursor" {
-  expect screen_after(" llll  hhg").contains("■───G───■")
-  expect screen_after(" llll  hhgo").contains("■───O───■")
-  expect screen_after(" llll  hhgx").contains("■───────■")
+  expect screen_after(" llll  hhg").contains("●───G───●")
+  expect screen_after(" llll  hhgo").contains("●───O───●")
+  expect screen_after(" llll  hhgx").contains("●───────●")
   expect screen_after("g").contains("Put the cursor on a fence first.")
+}
+
+test "closing a loop makes a paddock, and the lists follow each change" {
+  loop_keys = " LL J HH K  "
+  screen = screen_after(loop_keys)
+  expect screen.contains("1 0.50 ha         NO WATER") and screen.contains("1,200 m")
+  expect screen_after("{loop_keys}ljt").contains("1 0.50 ha           trough")
+  expect screen_after("{loop_keys}Lo").contains("1 0.50 ha    OPEN NO WATER")
+  expect not screen_after("{loop_keys}Log").contains("OPEN")
+  expect screen_after("{loop_keys}u").contains("None yet")
+}
+
+test "posts are marked by their kind, and ordinary ones show from close up" {
+  expect screen_after(" L Lj  ").contains("●─────────◆")
+  expect screen_after("+++ LL Lj  ").contains("●─────────•─────────◆")
+}
+
+test "a gap that's too long is marked" {
+  expect screen_after("llr l hhh f L  ").contains("●───!─────●")
 }
