@@ -4,6 +4,7 @@ import ./fences { GatewayInTheWay, Kind }
 import ./geometry { Area, Point }
 import ./lines { Line, vector }
 import ./plan { Plan }
+import ./report
 import ./shopping { Shopping }
 import ./viewport { Viewport }
 
@@ -15,6 +16,8 @@ pub table Tool   | title: Str       | draws_lines: Bool {
   rock           | "rock"           | false
   grass          | "grass"          | false
 }
+
+pub type Page = map | report | help
 
 // A farm, and what's worked out from it. That's done once for each change, and not for each key.
 pub type Design {
@@ -35,8 +38,10 @@ pub type App {
   // Where the line or patch that's being drawn begins.
   pub readonly peg: Point? = none,
   pub viewport: Viewport = Viewport.new(),
-  // Why the last key did nothing.
+  pub page: Page = :map,
+  // A message about the last key.
   pub notice: Text = "",
+  next_warning: Size = 0,
   undone: List<Frozen<Farm>> = [],
   earlier: List<Frozen<Farm>> = [],
 }
@@ -117,6 +122,16 @@ pub fn App.toggle_trough(edit self) {
   (area, point) = (@viewport.cursor_area(), @aim())
   has_trough = @design.farm.troughs.any(trough => area.holds(trough))
   _ = @change(farm => if has_trough { farm.remove_troughs(area) } else { farm.add_trough(point) })
+}
+
+// Takes the cursor to each warning in turn.
+pub fn App.visit_warning(edit self) {
+  warnings = report.warnings(@design.plan)
+  if warnings.is_empty() { return @notice.add("There are no warnings.") }
+  index = @next_warning % warnings.size
+  @viewport.go_to(warnings[index].place)
+  @notice = "{index + 1} of {warnings.size}: {warnings[index].text}"
+  @next_warning = index + 1
 }
 
 // Makes a change that can be undone. If it's refused, this says why and returns false.

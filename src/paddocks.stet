@@ -2,7 +2,7 @@
 import ./farm { Farm }
 import ./fences { Fences }
 import ./geometry { Point, metre }
-import ./lines { Line }
+import ./lines { Line, joining }
 import ./regions { Regions, Ring }
 import ./terrain { square_size }
 
@@ -15,7 +15,17 @@ pub table Water | title: Str {
   dry           | "NO WATER"
 }
 
-pub data Paddock { rings: List<Ring>, square_metres: Size, is_enclosed: Bool, water: Water }
+pub data Paddock {
+  rings: List<Ring>,
+  square_metres: Size,
+  is_enclosed: Bool,
+  // The middle of each opening in its fences.
+  openings: List<Point>,
+  water: Water,
+}
+
+// The most northerly corner, by which the farmer can find the paddock on the map.
+pub fn Paddock.top_corner(self) -> Point { @rings[0][0] }
 
 // Wire or a gate runs all the way from one point to the other.
 spec fn is_barred(fences: Fences, from: Point, to: Point) -> Bool {
@@ -46,6 +56,7 @@ pub fn find(farm: Farm, regions: Regions) -> List<Paddock> {
       rings: region.rings,
       square_metres: region.square_metres(),
       is_enclosed: region.rings.all(ring => holds_stock(farm.fences, ring)),
+      openings: openings_in(farm.fences, region.rings),
       water: water[index],
     })
   }
@@ -61,6 +72,18 @@ fn holds_stock(fences: Fences, ring: Ring) -> Bool {
   }
 
   true
+}
+
+fn openings_in(fences: Fences, rings: [Ring]) -> List<Point> {
+  var openings = List<Point>()
+  for ring in rings {
+    for index, corner in ring {
+      line = joining(corner, ring[(index + 1) % ring.size])
+      if fences.pieces[line].planned is :opening { openings.push_unique(line.middle()) }
+    }
+  }
+
+  openings
 }
 
 fn water_in(farm: Farm, regions: Regions) -> List<Water> {

@@ -1,7 +1,6 @@
 import random
 import ./fences { Kind }
 import ./helpers { at, box, fenced }
-import ./lines { joining }
 
 fn paddocks_of(farm: Farm) -> List<Paddock> { find(farm, Regions.of(farm.fences)) }
 
@@ -124,6 +123,7 @@ test "paddocks agree with where stock can wander on a board" (seed: u64) {
       has_opening = range.any(square => board.sides(square).any(((_, wall)) => wall == :opening))
       expect paddock.square_metres == range.size * square_metres * square_metres
       expect paddock.is_enclosed == not has_opening
+      expect paddock.openings.is_empty() == not has_opening
     }
   }
 }

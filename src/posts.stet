@@ -8,11 +8,11 @@ const sharp_tangent = 364
 
 // A bend post is as stout as a braced one, but has no brace.
 pub table PostKind | title: Str | is_braced: Bool {
-  end              | "end"      | true
-  corner           | "corner"   | true
-  junction         | "junction" | true
-  gate             | "gate"     | true
-  bend             | "bend"     | false
+  end              | "End"      | true
+  corner           | "Corner"   | true
+  junction         | "Junction" | true
+  gate             | "Gate"     | true
+  bend             | "Bend"     | false
 }
 
 // A piece of fence, and the way that it leaves a joint.

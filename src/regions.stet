@@ -6,7 +6,8 @@ import ./lines { Line, Vector, vector }
 // The corners that you pass if you keep a fence on your left until you're back where you began.
 pub type Ring = List<Point>
 
-// The first ring goes round the outside, and any others go round the islands of fence within it.
+// The first ring goes round the outside, from its topmost corner. Any others go round the islands
+// of fence within it.
 pub data Region { rings: List<Ring> }
 
 // A piece of fence, and the rings on its right and left as you go from its end a to its end b.

@@ -1,5 +1,9 @@
 // Puts a plan into words.
+import ./farm { Farm, Rules }
+import ./geometry { Point, metres }
 import ./paddocks { Paddock }
+import ./plan { Plan }
+import ./posts { PostKind }
 import ./shopping { Shopping }
 
 const hectare = 10_000
@@ -27,4 +31,87 @@ pub fn purchases(list: Shopping) -> List<(Text, Text)> {
     ("Line posts", list.line_posts.with_commas()),
     ("Gates", list.gates.with_commas()),
   ]
+}
+
+pub fn rules(chosen: Rules) -> Text {
+  "{chosen.strands.with_noun("strand", "strands")}, posts at most {metres(chosen.gap_limit)} apart"
+}
+
+// Something that the farmer should look at, and where it is.
+pub data Warning { place: Point, text: Text }
+
+pub fn warnings(plan: Plan) -> List<Warning> {
+  var found = List<Warning>()
+  for index, paddock in plan.paddocks {
+    for place in paddock.openings {
+      found.push(Warning { place, text: "Paddock {index + 1} is open: no gate at {place}." })
+    }
+
+    if paddock.water is :dry {
+      found.push(Warning { place: paddock.top_corner(), text: "Paddock {index + 1} has no water." })
+    }
+  }
+
+  for gap in plan.long_gaps() {
+    place = gap.middle()
+    found.push(Warning { place, text: "Posts are {metres(gap.length)} apart at {place}." })
+  }
+
+  found
+}
+
+// The whole report, as lines that fit a screen or a page.
+pub fn full(farm: Farm, plan: Plan, list: Shopping) -> List<Text> {
+  sections = [
+    section("Paddocks", paddock_lines(plan)),
+    section("Warnings", warnings(plan).map(warning => warning.text)),
+    section("New posts", post_lines(plan, list)),
+    section(
+      "To buy for {metres(list.new_fence)} of new fence ({rules(farm.rules)})",
+      amounts(purchases(list)),
+    ),
+    section("Standing, and reused", amounts([
+      ("Fence", metres(list.reused.fence)),
+      ("Joint posts", list.reused.posts.with_commas()),
+      ("Gates", list.reused.gates.with_commas()),
+    ])),
+  ]
+
+  sections.join([""])
+}
+
+fn section(title: Str, lines: [Text]) -> List<Text> {
+  var all: List<Text> = [title]
+  for line in lines { all.push("  {line}") }
+  if lines.is_empty() { all.push("  None") }
+  all
+}
+
+fn amounts(items: [(Text, Text)]) -> List<Text> {
+  items.map(((item, amount)) => "{item.pad_end(14)}{amount.pad_start(12)}")
+}
+
+fn paddock_lines(plan: Plan) -> List<Text> {
+  List.filled_by(plan.paddocks.size, index => {
+    paddock = plan.paddocks[index]
+    columns = [
+      "{index + 1}".pad_end(4),
+      area(paddock.square_metres).pad_start(10),
+      enclosure(paddock).pad_end(8),
+      paddock.water.title.pad_end(8),
+      "from {paddock.top_corner()}",
+    ]
+
+    columns.join("  ")
+  })
+}
+
+// The posts to put in. Those that are standing are left out.
+fn post_lines(plan: Plan, list: Shopping) -> List<Text> {
+  at_joints = PostKind.all.map(kind => {
+    count = plan.joint_posts.count(post => post.kind == kind and not post.is_standing)
+    ("{kind.title}", count.with_commas())
+  })
+
+  amounts(at_joints + [("Line", list.line_posts.with_commas())])
 }

@@ -11,6 +11,10 @@ import ./report
 const stride = 5
 const sidebar_width = 28
 
+const help: Str = embed "help.txt"
+const map_hints = "Space peg  g gate  t trough  x erase  u undo  p report  ? help  q quit"
+
+const hint_style = tui.Style { dim: true }
 const warning_style = tui.Style { color: :red, bold: true }
 
 table Direction | arrow: tui.Key | letter: Char | capital: Char | dx: Int | dy: Int {
@@ -35,19 +39,51 @@ pub fn show(edit app: App) {
     false
   })
 
+  match app.page {
+    :map => map_page(edit app)
+    :report => text_page(
+      edit app,
+      "Report",
+      report.full(app.design.farm, app.design.plan, app.design.shopping),
+    )
+    :help => text_page(edit app, "Help", help.lines().map(line => "{line}"))
+  }
+
+  if ui.is_pressed(:char('p')) {
+    app.page = if app.page is :report { :map } else { :report }
+  }
+
+  if ui.is_pressed(:char('?')) {
+    app.page = if app.page is :help { :map } else { :help }
+  }
+
+  if ui.is_pressed(:char('q')) { ui.quit() }
+}
+
+fn map_page(edit app: App) {
   ui.row(height: :fill, () => {
     map_panel(edit app)
     ui.column(width: :fixed(sidebar_width), () => {
       shopping_panel(app)
       paddock_panel(app)
+      warning_count(app)
     })
   })
 
   status_line(app)
+  ui.label(map_hints, style: hint_style)
   movement_keys(edit app)
   drawing_keys(edit app)
-  if ui.is_pressed(:char('q'), help: "quit") { ui.quit() }
-  ui.key_help()
+  if ui.is_pressed(:char('n')) { app.visit_warning() }
+}
+
+fn text_page(edit app: App, title: Str, lines: [Text]) {
+  ui.panel(title, height: :fill, padding: (1, 0), () => {
+    ui.scroll_list(title, lines.size, index => ui.label(lines[index]))
+  })
+
+  ui.label("↑↓ scroll  Esc map  q quit", style: hint_style)
+  if ui.is_pressed(:escape) { app.page = :map }
 }
 
 fn map_panel(edit app: App) {
@@ -88,6 +124,13 @@ fn paddock_panel(app: App) {
   })
 }
 
+fn warning_count(app: App) {
+  count = report.warnings(app.design.plan).size
+  if count > 0 {
+    ui.label(" {count.with_noun("warning", "warnings")}: press n", style: warning_style)
+  }
+}
+
 fn movement_keys(edit app: App) {
   for way in Direction.all {
     if ui.is_pressed(way.arrow) or ui.is_pressed(:char(way.letter)) {
@@ -108,15 +151,15 @@ fn drawing_keys(edit app: App) {
     if ui.is_pressed(:char(tool_key(tool))) { app.choose(tool) }
   }
 
-  if ui.is_pressed(:char(' '), help: "peg") or ui.is_pressed(:enter) { app.place_peg() }
+  if ui.is_pressed(:char(' ')) or ui.is_pressed(:enter) { app.place_peg() }
   if ui.is_pressed(:escape) { app.lift_peg() }
-  if ui.is_pressed(:char('g'), help: "gate") { app.add_gateway(:gate, is_standing: false) }
+  if ui.is_pressed(:char('g')) { app.add_gateway(:gate, is_standing: false) }
   if ui.is_pressed(:char('G')) { app.add_gateway(:gate, is_standing: true) }
   if ui.is_pressed(:char('o')) { app.add_gateway(:opening, is_standing: false) }
   if ui.is_pressed(:char('O')) { app.add_gateway(:opening, is_standing: true) }
-  if ui.is_pressed(:char('t'), help: "trough") { app.toggle_trough() }
-  if ui.is_pressed(:char('x'), help: "erase") or ui.is_pressed(:delete) { app.erase() }
-  if ui.is_pressed(:char('u'), help: "undo") { app.undo() }
+  if ui.is_pressed(:char('t')) { app.toggle_trough() }
+  if ui.is_pressed(:char('x')) or ui.is_pressed(:delete) { app.erase() }
+  if ui.is_pressed(:char('u')) { app.undo() }
   if ui.is_pressed(:char('U')) { app.redo() }
 }
 

@@ -94,3 +94,20 @@ test "posts are marked by their kind, and ordinary ones show from close up" {
 test "a gap that's too long is marked" {
   expect screen_after("llr l hhh f L  ").contains("●───!─────●")
 }
+
+test "n visits each warning in turn" {
+  open_and_dry = " LL J HH K  Lo"
+  expect screen_after(open_and_dry).contains("2 warnings")
+  expect screen_after("{open_and_dry}Jn").contains("1 of 2: Paddock 1 is open")
+  expect screen_after("{open_and_dry}Jnn").contains("2 of 2: Paddock 1 has no water.")
+  expect screen_after("{open_and_dry}Jnnng").contains("1 warning:")
+  expect screen_after("n").contains("There are no warnings.")
+}
+
+test "the report and the help cover the map, and scroll" {
+  expect screen_after(" L  p").contains("To buy for 50 m of new fence")
+  expect screen_after("?").contains("Moving") and not screen_after("?").contains("Map:")
+  expect screen_after("?\x1b[F").contains("too far apart")
+  expect screen_after(each("pp", "??", "p{escape}", "?p{escape}")) == screen_after("")
+  expect screen_after("pt{escape}") == screen_after("")
+}

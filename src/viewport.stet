@@ -60,6 +60,12 @@ pub fn Viewport.move_cursor(edit self, east: Int, south: Int) {
   @follow_cursor()
 }
 
+// Moves the cursor to the cell that holds this point.
+pub fn Viewport.go_to(edit self, point: Point) {
+  @cursor = point
+  @move_cursor(0, 0)
+}
+
 pub fn Viewport.zoom_in(edit self) { @zoom_to(Zoom.of(@zoom - 1) else return) }
 
 pub fn Viewport.zoom_out(edit self) { @zoom_to(Zoom.of(@zoom + 1) else return) }

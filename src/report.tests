@@ -1,0 +1,44 @@
+import ./geometry { Area }
+import ./helpers { at, box, draw_path }
+import ./lines { joining }
+
+test "a report has the paddocks, the warnings and the shopping list" {
+  var farm = Farm.new()
+  draw_path(edit farm, box(0, 0, 120, 60), is_standing: true)
+  draw_path(edit farm, [(60, 0), (60, 60)])
+  farm.add_gateway(joining(at(60, 0), at(120, 0)), at(90, 0), :opening, true)
+  farm.fill(Area.around(at(60, 30), at(60, 35)), :rock)
+  farm.add_trough(at(100, 30))
+  plan = Plan.of(farm)
+  expect full(farm, plan, Shopping.of(farm, plan)).join("\n") == """
+    Paddocks
+      1        0.36 ha  enclosed  NO WATER  from 0 m east, 0 m south
+      2        0.36 ha  OPEN      trough    from 60 m east, 0 m south
+
+    Warnings
+      Paddock 1 has no water.
+      Paddock 2 is open: no gate at 90 m east, 0 m south.
+      Posts are 10.1 m apart at 60 m east, 32.4 m south.
+
+    New posts
+      End                      0
+      Corner                   0
+      Junction                 2
+      Gate                     0
+      Bend                     0
+      Line                     9
+
+    To buy for 60 m of new fence (4 strands, posts at most 6 m apart)
+      Wire                 240 m
+      Braced posts             2
+      Braces                   2
+      Bend posts               0
+      Line posts               9
+      Gates                    0
+
+    Standing, and reused
+      Fence                356 m
+      Joint posts              6
+      Gates                    0
+    """
+}
