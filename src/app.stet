@@ -1,11 +1,12 @@
 // The state of the interface, and what the farmer can do to it. It knows nothing about keys.
-import ./farm { Farm, NoFooting }
+import ./farm { Farm, NoFooting, Strands }
 import ./fences { GatewayInTheWay, Kind }
 import ./geometry { Area, Point }
 import ./lines { Line, vector }
 import ./plan { Plan }
 import ./report
 import ./shopping { Shopping }
+import ./spacing { GapLimit }
 import ./viewport { Viewport }
 
 // A line goes on from each peg to the next, while a patch is a rectangle between two pegs.
@@ -122,6 +123,18 @@ pub fn App.toggle_trough(edit self) {
   (area, point) = (@viewport.cursor_area(), @aim())
   has_trough = @design.farm.troughs.any(trough => area.holds(trough))
   _ = @change(farm => if has_trough { farm.remove_troughs(area) } else { farm.add_trough(point) })
+}
+
+pub fn App.adjust_gap_limit(edit self, by: Int) {
+  limit = GapLimit.of(@design.farm.rules.gap_limit + by)
+    else return @notice.add("The longest gap can be from 0.5 m to 100 m.")
+  _ = @change(farm => farm.rules.gap_limit = limit)
+}
+
+pub fn App.adjust_strands(edit self, by: Int) {
+  strands = Strands.of(@design.farm.rules.strands + by)
+    else return @notice.add("A fence has from 1 to 50 strands.")
+  _ = @change(farm => farm.rules.strands = strands)
 }
 
 // Takes the cursor to each warning in turn.

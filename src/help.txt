@@ -17,6 +17,7 @@ At the cursor
   x  take back a new gate or opening, or else erase the piece of fence
 
 Other keys
+  [ ]  the longest gap between posts        < >  strands of wire
   u  undo      U  redo      p  report      q  quit
 
 On the map

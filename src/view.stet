@@ -2,13 +2,14 @@
 import extra/term_ui as ui
 import extra/tui
 import ./app { App, Tool }
-import ./geometry { metres }
+import ./geometry { metre, metres }
 import ./lines { Line }
 import ./map
 import ./report
 
 // How many cells the cursor moves with Shift.
 const stride = 5
+const gap_step = metre / 2
 const sidebar_width = 28
 
 const help: Str = embed "help.txt"
@@ -74,6 +75,7 @@ fn map_page(edit app: App) {
   ui.label(map_hints, style: hint_style)
   movement_keys(edit app)
   drawing_keys(edit app)
+  rule_keys(edit app)
   if ui.is_pressed(:char('n')) { app.visit_warning() }
 }
 
@@ -95,7 +97,12 @@ fn map_panel(edit app: App) {
 }
 
 fn shopping_panel(app: App) {
+  rules = app.design.farm.rules
   ui.panel("To buy", () => {
+    ui.label(
+      "{rules.strands.with_noun("strand", "strands")}, gaps to {metres(rules.gap_limit)}",
+      style: hint_style,
+    )
     for (item, amount) in report.purchases(app.design.shopping) {
       ui.row(() => {
         ui.label(item)
@@ -161,6 +168,13 @@ fn drawing_keys(edit app: App) {
   if ui.is_pressed(:char('x')) or ui.is_pressed(:delete) { app.erase() }
   if ui.is_pressed(:char('u')) { app.undo() }
   if ui.is_pressed(:char('U')) { app.redo() }
+}
+
+fn rule_keys(edit app: App) {
+  if ui.is_pressed(:char('[')) { app.adjust_gap_limit(-gap_step) }
+  if ui.is_pressed(:char(']')) { app.adjust_gap_limit(gap_step) }
+  if ui.is_pressed(:char('<')) { app.adjust_strands(-1) }
+  if ui.is_pressed(:char('>')) { app.adjust_strands(1) }
 }
 
 fn status_line(app: App) {

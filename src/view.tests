@@ -111,3 +111,11 @@ test "the report and the help cover the map, and scroll" {
   expect screen_after(each("pp", "??", "p{escape}", "?p{escape}")) == screen_after("")
   expect screen_after("pt{escape}") == screen_after("")
 }
+
+test "the strands and the longest gap can be changed, within their ranges" {
+  expect screen_after(" L  >]").contains("5 strands, gaps to 6.5 m")
+  expect screen_after(" L  >").contains("250 m") and screen_after(" L  >u").contains("200 m")
+  expect screen_after(" L  [[").contains("Line posts               9")
+  expect screen_after("<<<<").contains("A fence has from 1 to 50 strands.")
+  expect screen_after("[".repeat(12)).contains("The longest gap can be from 0.5 m to 100 m.")
+}
