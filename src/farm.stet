@@ -50,6 +50,11 @@ fn check_footing(terrain: Terrain, point: Point) {
 
 pub fn Farm.new() -> Farm { Farm {} }
 
+pub fn Farm.of(take terrain: Terrain, take fences: Fences) -> Farm {
+  check_footings(terrain, fences)
+  Farm { terrain: Frozen.of(terrain), fences }
+}
+
 fn Farm.set_terrain(edit self, take terrain: Terrain) {
   check_footings(terrain, @fences)
   @terrain = Frozen.of(terrain)

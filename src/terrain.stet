@@ -3,8 +3,10 @@ import ./geometry { Area, Coordinate, Point, extent, metre }
 
 pub const square_size = 5 * metre
 
+pub const max_squares = extent / square_size + 1
+
 // A square's column or row.
-type Index = Int where 0 <= it <= extent / square_size
+type Index = Int where 0 <= it < max_squares
 
 pub type Ground = grass | rock | stream
 
@@ -12,6 +14,12 @@ pub type Ground = grass | rock | stream
 pub type Terrain { pub readonly rows: List<List<Ground>> = [] }
 
 pub fn Terrain.new() -> Terrain { Terrain {} }
+
+pub fn Terrain.of(take rows: List<List<Ground>>) -> Terrain {
+  require rows.size <= max_squares and rows.all(row => row.size <= max_squares)
+
+  Terrain { rows }
+}
 
 fn index_of(coordinate: Coordinate) -> Index { (coordinate + square_size / 2) / square_size }
 
