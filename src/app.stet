@@ -42,6 +42,10 @@ pub type App {
   pub page: Page = :map,
   // A message about the last key.
   pub notice: Text = "",
+  // Why the farm isn't saved, if saving it has failed.
+  pub save_problem: Text = "",
+  // This goes up with each change to the farm.
+  pub readonly revision: Int = 0,
   next_warning: Size = 0,
   undone: List<Frozen<Farm>> = [],
   earlier: List<Frozen<Farm>> = [],
@@ -167,6 +171,7 @@ fn App.change(edit self, apply: fn(edit Farm) fails NoFooting | GatewayInTheWay)
 fn App.switch_to(edit self, take farm: Farm) -> Frozen<Farm> {
   replaced = Frozen.of(@design.farm)
   @design = Frozen.of(Design.of(farm))
+  @revision += 1
   replaced
 }
 

@@ -1,38 +1,106 @@
-// These tests run the real main on a fake terminal. Time is simulated, so waiting takes no time.
-import sockets { FakeSignals }
-import system { FakeEnv, FakeLog, FakeStdin, FakeStdout }
-import unix { FakeTerminal }
+// These tests run the real main on a simulated machine, on which waiting takes no time.
+import extra/tui
+import server/scenarios {
+  HostProcess, becomes_true, read_file, run_command, start_command, write_file,
+}
+import ./helpers { box, fenced }
 
-with Env = FakeEnv.new(),
-  Log = FakeLog.new(),
-  Signals = FakeSignals.new(),
-  Stdin = FakeStdin { input: [], stays_open: true },
-  Stdout, Console = FakeStdout.new(),
-  Terminal = FakeTerminal.new()
+// Draws a paddock of half a hectare.
+const paddock_keys = " LL J HH K  "
 
-test "q quits, and the terminal is put back" {
-  // If the q were lost, the program would rightly keep running.
-  run_as_written()
-  Stdin.after(1s, "l")
-  Stdin.after(2s, "q")
-  expect main() == 0 and Terminal.mode is :normal
-  expect Stdout.out.contains("Map")
+fn paddock_farm() -> Farm { fenced([box(20, 20, 120, 70)]) }
+
+fn on_machine(scene: fn()) { scenarios.run(main, autostart: false, scene) }
+
+fn screen(process: HostProcess) -> Text {
+  var pane = tui.Pane.new(80, 24, 0)
+  _ = pane.push(process.terminal_output().bytes)
+  pane.frame(0).text()
 }
 
-test "Ctrl-C isn't a success" {
-  run_as_written()
-  Stdin.after(1s, "\x03")
-  expect main() == 130
+// Types the keys, and waits for the screen to show the text.
+fn press(process: HostProcess, keys: Str, expected: Str) {
+  process.type_text(keys)
+  expect becomes_true(2s, () => screen(process).contains(expected))
 }
 
-test "the terminal is put back after SIGTERM" {
-  run_as_written()  // If the signal were lost, the program would rightly keep running.
-  Signals.after(1s, :term)
-  _ = main()
-  expect Terminal.mode is :normal and Signals.exit_signal == :term
+fn start() -> HostProcess {
+  process = start_command("farm.json", has_terminal: true)
+  press(process, "", "Map")
+  process
 }
 
-test "it says so if there's no terminal" {
-  Terminal.attached = false
-  expect main() == 1 and Log.lines.any(line => line.contains("can't use the terminal"))
+fn saved_farm() -> Farm? {
+  saved.decode(try read_file("farm.json")) catch e { panic("{e}") }
+}
+
+test "a farm is saved however the program ends, and is there the next time" with scenarios {
+  on_machine(() => {
+    first = start()
+    press(first, paddock_keys, "0.50 ha")
+    (key, code) = each(("q", 0), ("\x03", 130))
+    first.type_text(key)
+    expect first.wait_for_exit(5s) == code and saved_farm() == paddock_farm()
+    press(start(), "", "0.50 ha")
+  })
+}
+
+test "a farm is saved after SIGTERM" with scenarios {
+  on_machine(() => {
+    process = start()
+    press(process, paddock_keys, "0.50 ha")
+    process.signal(:term)
+    _ = process.wait_for_exit(10s)
+    expect saved_farm() == paddock_farm()
+  })
+}
+
+test "a farm is saved as it changes" with scenarios {
+  on_machine(() => {
+    process = start()
+    press(process, paddock_keys, "0.50 ha")
+    expect becomes_true(1s, () => saved_farm() == paddock_farm())
+    press(process, "u", "None yet")
+    expect becomes_true(1s, () => saved_farm() != paddock_farm())
+  })
+}
+
+test "two copies don't overwrite each other" with scenarios {
+  on_machine(() => {
+    (first, second) = (start(), start())
+    press(first, paddock_keys, "0.50 ha")
+    expect becomes_true(1s, () => saved_farm() == paddock_farm())
+    press(second, "t", "Not saved: another program has changed the file")
+    second.type_text("q")
+    expect second.wait_for_exit(5s) == 1 and saved_farm() == paddock_farm()
+    expect second.terminal_output().contains(`"troughs"`)
+  })
+}
+
+test "drawing goes on while the disk is full, and is saved once there's room" with scenarios {
+  on_machine(() => {
+    process = start()
+    scenarios.main_host().edit_disk(disk => disk.free_bytes = 0)
+    press(process, paddock_keys, "Not saved")
+    scenarios.main_host().edit_disk(disk => disk.free_bytes = 1 << 30)
+    expect becomes_true(1s, () => saved_farm() == paddock_farm())
+    expect becomes_true(1s, () => not screen(process).contains("Not saved"))
+  })
+}
+
+test "a file that isn't a farm is left alone" with scenarios {
+  on_machine(() => {
+    write_file("farm.json", "shopping list")
+    process = start_command("farm.json", has_terminal: true)
+    expect process.wait_for_exit(5s) == 1 and read_file("farm.json") == "shopping list"
+    expect process.terminal_output().contains("can't read the farm")
+  })
+}
+
+test "it says so if there's no terminal" with scenarios {
+  on_machine(() => {
+    result = run_command("farm.json")
+    expect result.exit_code == 1 and result.stderr.contains("can't use the terminal")
+    expect read_file("farm.json") is none
+  })
 }

@@ -1,5 +1,6 @@
 // A farm as JSON, in a form that people can read and write. Lengths are in metres.
 import json { Json }
+import system
 import ./farm { Farm, Rules, Strands }
 import ./fences { Fences, Kind, Piece }
 import ./geometry { Coordinate, Point }
@@ -31,6 +32,10 @@ table symbol(ground: Ground) -> Char {
 
 // Why a file doesn't hold a farm.
 pub data Invalid { reason: Text }
+
+pub Invalid is Shown {
+  fn text(self) -> LogLine { "{system.unquoted_line(@reason)}" }
+}
 
 pub fn encode(farm: Farm) -> Text {
   saved = SavedFarm {

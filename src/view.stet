@@ -72,7 +72,7 @@ fn map_page(edit app: App) {
   })
 
   status_line(app)
-  ui.label(map_hints, style: hint_style)
+  hint_line(app, map_hints)
   movement_keys(edit app)
   drawing_keys(edit app)
   rule_keys(edit app)
@@ -84,7 +84,7 @@ fn text_page(edit app: App, title: Str, lines: [Text]) {
     ui.scroll_list(title, lines.size, index => ui.label(lines[index]))
   })
 
-  ui.label("↑↓ scroll  Esc map  q quit", style: hint_style)
+  hint_line(app, "↑↓ scroll  Esc map  q quit")
   if ui.is_pressed(:escape) { app.page = :map }
 }
 
@@ -175,6 +175,14 @@ fn rule_keys(edit app: App) {
   if ui.is_pressed(:char(']')) { app.adjust_gap_limit(gap_step) }
   if ui.is_pressed(:char('<')) { app.adjust_strands(-1) }
   if ui.is_pressed(:char('>')) { app.adjust_strands(1) }
+}
+
+fn hint_line(app: App, hints: Str) {
+  if app.save_problem.is_empty() {
+    ui.label(hints, style: hint_style)
+  } else {
+    ui.label(app.save_problem, style: warning_style)
+  }
 }
 
 fn status_line(app: App) {
