@@ -1,4 +1,4 @@
-// fenceplan FILE
+// fenceplan [--report] FILE
 //
 // Plans the fences of a farm, on a map that fills the terminal. The farm is saved in FILE as it
 // changes.
@@ -7,14 +7,18 @@ import io
 import screen_io { ScreenIo }
 import terminal
 import extra/term_ui as ui
-import ./app { App }
+import ./app { App, Design }
 import ./farm { Farm }
 import ./farm_file { FarmFile }
+import ./report
 import ./saved
 import ./view
 
 // Plans the fences of the farm in FILE, or starts a new one there.
-data Options { file: cli.File }
+data Options {
+  file: cli.File,
+  report: Bool,  // print the report, and don't show the map
+}
 
 Options is cli.Cli { file as "FILE" }
 
@@ -73,11 +77,17 @@ fn plan_on_screen(take file: FarmFile, take farm: Farm) -> u8 {
   code
 }
 
+fn print_report(design: Design) {
+  for line in report.full(design.farm, design.plan, design.shopping) { Console.print(line) }
+}
+
 fn main() -> u8 {
   options = cli.read<Options>("fenceplan") catch e { return cli.report(e) }
   (file, farm) = farm_file.open(options.file.path()) catch e {
     return io.report(1, "fenceplan: can't read the farm: {e}")
   }
 
-  plan_on_screen(file, farm else Farm.new())
+  if not options.report { return plan_on_screen(file, farm else Farm.new()) }
+  print_report(Design.of(farm else return io.report(1, "fenceplan: there's no such file")))
+  0
 }

@@ -104,3 +104,14 @@ test "it says so if there's no terminal" with scenarios {
     expect read_file("farm.json") is none
   })
 }
+
+test "--report prints the report of a farm that exists, with no terminal" with scenarios {
+  on_machine(() => {
+    missing = run_command("--report farm.json")
+    expect missing.exit_code == 1 and missing.stderr == "fenceplan: there's no such file\n"
+    write_file("farm.json", saved.encode(paddock_farm()))
+    result = run_command("--report farm.json")
+    expect result.exit_code == 0 and result.stdout.contains("0.50 ha  enclosed  NO WATER")
+    expect result.stdout.contains("1,200 m")
+  })
+}
