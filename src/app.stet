@@ -53,6 +53,15 @@ pub type App {
 
 pub fn App.new(take farm: Farm) -> App { App { design: Frozen.of(Design.of(farm)) } }
 
+pub fn App.show_whole_farm(edit self) { @viewport.show(@design.farm.bounds() else return) }
+
+// The first time that the map has any room, it shows the whole farm.
+pub fn App.resize_map(edit self, columns: Size, rows: Size) {
+  is_first = @viewport.columns == 0 or @viewport.rows == 0
+  @viewport.resize(columns, rows)
+  if is_first { @show_whole_farm() }
+}
+
 pub fn App.choose(edit self, tool: Tool) { (@tool, @peg) = (tool, none) }
 
 pub fn App.lift_peg(edit self) { @peg = none }

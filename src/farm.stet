@@ -55,6 +55,15 @@ pub fn Farm.of(take terrain: Terrain, take fences: Fences) -> Farm {
   Farm { terrain: Frozen.of(terrain), fences }
 }
 
+// The smallest area that holds the fences and troughs, or none if there aren't any.
+pub fn Farm.bounds(self) -> Area? {
+  points = @fences.joints().keys() + @troughs.keys()
+  first = try points.first()
+  var area = Area.around(first, first)
+  for point in points { area = area.joined(Area.around(point, point)) }
+  area
+}
+
 fn Farm.set_terrain(edit self, take terrain: Terrain) {
   check_footings(terrain, @fences)
   @terrain = Frozen.of(terrain)

@@ -1,6 +1,7 @@
 Moving
   arrows or h j k l   move one step, or five with Shift
-  + -                 zoom in and out, from 1 m to 500 m a step
+  + -                 zoom in and out, from 1 m to 1 km a step
+  z                   show the whole farm
   n                   go to the next warning
 
 Drawing

@@ -41,7 +41,9 @@ test "a farm is saved however the program ends, and is there the next time" with
     (key, code) = each(("q", 0), ("\x03", 130))
     first.type_text(key)
     expect first.wait_for_exit(5s) == code and saved_farm() == paddock_farm()
-    press(start(), "", "0.50 ha")
+    second = start()
+    press(second, "", "0.50 ha")
+    expect screen(second).contains("Map: 5 m a step")
   })
 }
 

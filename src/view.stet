@@ -91,7 +91,7 @@ fn text_page(edit app: App, title: Str, lines: [Text]) {
 fn map_panel(edit app: App) {
   title = "Map: {metres(app.viewport.cell_size())} a step"
   ui.panel(title, width: :fill, height: :fill, () => ui.with_size((columns, rows) => {
-    app.viewport.resize(columns / 2, rows)
+    app.resize_map(columns / 2, rows)
     ui.canvas((edit frame) => map.draw(edit frame, app))
   }))
 }
@@ -150,6 +150,7 @@ fn movement_keys(edit app: App) {
   }
 
   if ui.is_pressed(:char('+')) or ui.is_pressed(:char('=')) { app.viewport.zoom_in() }
+  if ui.is_pressed(:char('z')) { app.show_whole_farm() }
   if ui.is_pressed(:char('-')) { app.viewport.zoom_out() }
 }
 

@@ -119,3 +119,8 @@ test "the strands and the longest gap can be changed, within their ranges" {
   expect screen_after("<<<<").contains("A fence has from 1 to 50 strands.")
   expect screen_after("[".repeat(12)).contains("The longest gap can be from 0.5 m to 100 m.")
 }
+
+test "z shows the whole farm" {
+  screen = screen_after(" LLLLLLLL  z")
+  expect screen.contains("Map: 20 m a step") and screen.count("●") == 2
+}

@@ -3,7 +3,7 @@
 import ./geometry { Area, Point, extent, metre }
 
 // The sizes that a cell can have. Each divides the map's extent.
-const cell_sizes = [1, 2, 5, 10, 20, 50, 100, 200, 500]
+const cell_sizes = [1, 2, 5, 10, 20, 50, 100, 200, 500, 1000]
 
 type Zoom = Int where 0 <= it < cell_sizes.size
 
@@ -80,6 +80,20 @@ fn Viewport.zoom_to(edit self, zoom: Zoom) {
   @move_cursor(0, 0)
 }
 
+// Centres an area on the screen, from as close as shows all of it.
+pub fn Viewport.show(edit self, area: Area) {
+  for zoom in 0..cell_sizes.size {
+    @zoom = zoom
+    (low, high) = (@cell_of(area.low), @cell_of(area.high))
+    spare_columns = @columns - (high.column - low.column + 1)
+    spare_rows = @rows - (high.row - low.row + 1)
+    @top_left = Cell { column: low.column - spare_columns / 2, row: low.row - spare_rows / 2 }
+    if spare_columns >= 0 and spare_rows >= 0 { break }
+  }
+
+  @go_to(Point { x: (area.low.x + area.high.x) / 2, y: (area.low.y + area.high.y) / 2 })
+}
+
 pub fn Viewport.resize(edit self, columns: Size, rows: Size) {
   (@columns, @rows) = (columns, rows)
   @follow_cursor()
@@ -97,7 +111,7 @@ fn Viewport.follow_cursor(edit self) {
 fn scrolled(first: Int, count: Size, wanted: Int) -> Int {
   if count == 0 { return first }
   spare = min(margin, (count - 1) / 2)
-  max(first.clamp(wanted + spare + 1 - count, wanted - spare), -spare)
+  max(first.clamp(wanted + spare + 1 - count, wanted - spare), 0)
 }
 
 type Move = step(i8, i8) | zoom_in | zoom_out | resize(u8, u8)
@@ -115,6 +129,16 @@ test "the cursor stays in sight, in the middle of a cell" (moves: List<Move>) {
 
     cell = viewport.cell_of(viewport.cursor)
     expect viewport.centre_of(cell) == viewport.cursor
+    expect 0 <= cell.column - viewport.top_left.column < viewport.columns
+    expect 0 <= cell.row - viewport.top_left.row < viewport.rows
+  }
+}
+
+test "an area that's shown is all in sight" (a: Point, b: Point) {
+  var viewport = Viewport.new()
+  viewport.resize(25, 20)
+  viewport.show(Area.around(a, b))
+  for cell in [viewport.cell_of(a), viewport.cell_of(b)] {
     expect 0 <= cell.column - viewport.top_left.column < viewport.columns
     expect 0 <= cell.row - viewport.top_left.row < viewport.rows
   }
