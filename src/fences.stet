@@ -60,7 +60,8 @@ pub fn Fences.insert(edit self, line: Line, piece: Piece) -> Bool {
 }
 
 // Draws a wire fence. Where there's a fence already, that stays as it's planned.
-pub fn Fences.draw(edit self, line: Line, is_standing: Bool) {
+pub fn Fences.draw(edit self, drawn: Line, is_standing: Bool) {
+  line = Line.between(@attached(drawn.a), @attached(drawn.b)) else return
   piece = Piece { planned: :wire, standing: if is_standing { :wire } else { none } }
   passed = @joints().keys().filter(joint => line.passes_near(joint, joining_distance))
   for leg in legs(line, passed) {
@@ -71,6 +72,15 @@ pub fn Fences.draw(edit self, line: Line, is_standing: Bool) {
   }
 
   @straighten()
+}
+
+// Moves a point onto a piece that it misses only by rounding, as it does if it was a joint that has
+// since been straightened away.
+fn Fences.attached(self, point: Point) -> Point {
+  if @pieces.any((line, _) => line.ends_at(point) or line.runs_over(point)) { return point }
+  missed =
+    @pieces.keys().first_where(line => line.passes_near(point, rounding_distance)) else return point
+  missed.nearest_point(point)
 }
 
 // Puts a gate or an opening in one of the pieces, as near to this point as it fits. If the piece is

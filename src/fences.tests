@@ -124,3 +124,9 @@ test "erasing a new gate puts back the fence that was there" {
   fences.erase(fences.gates()[0])
   expect fences.pieces == Map.of_pairs([(road_side, old_wire)])
 }
+
+test "a line from a joint that was straightened away still meets the fence" {
+  joint = Point { x: 500, y: 102 }
+  fences = drawn([(joint, at(100, 10)), (at(0, 10), joint), (joint, at(50, 60))])
+  expect fences.joints()[at(50, 10)].size == 3
+}
