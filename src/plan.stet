@@ -32,6 +32,9 @@ pub fn Plan.of(farm: Farm) -> Plan {
 
   // Each piece of new wire is laid out, and nothing else is.
   claim result.runs.map(run => run.line) == farm.fences.new_wire()
+  claim every run in result.runs {
+    run == lay_out(farm.terrain.value, run.line, farm.rules.gap_limit)
+  }
 
   claim every paddock in result.paddocks {
     paddock.is_enclosed == paddocks.is_barred_all_round(farm.fences, paddock.rings)

@@ -1,6 +1,7 @@
 // A Session runs the view with no terminal. The cursor starts at 20 m east and 20 m south, and
 // moves 10 m at a step.
 
+import random
 import ./farm { Farm }
 
 const escape = "\x1b"
@@ -123,4 +124,20 @@ test "the strands and the longest gap can be changed, within their ranges" {
 test "z shows the whole farm" {
   screen = screen_after(" LLLLLLLL  z")
   expect screen.contains("Map: 20 m a step") and screen.count("●") == 2
+}
+
+// Moves and pegs are listed several times, so that random typing builds something.
+const common_keys = "hjklHJKLhjklJL      ffswrcgGoOtxuUnz+-[]<>pp"
+
+test "no keys make the view panic, on a screen of any size" (seed: u64, columns: u8, rows: u8) {
+  var rng = random.new(seed), app = App.new(Farm.new())
+  var session = ui.Session.new((columns % 100, rows % 30))
+  for _ in 0..15 {
+    for _ in 0..10 {
+      session.send_keys("{Char(common_keys[rng.below(common_keys.size)])}")
+    }
+
+    _ = session.render((edit provider) => with ui.View = edit provider { show(edit app) })
+    if app.page is :report { session.send_keys("p") }
+  }
 }
