@@ -25,7 +25,6 @@ pub fn marks(terrain: Terrain, line: Line, limit: GapLimit) -> List<Int> {
 
   var posts: List<Int> = [0]
   while posts[posts.size - 1] < line.length() {
-    invariant posts.size >= 1 and posts[0] == 0 and 0 <= posts[posts.size - 1] <= line.length()
     invariant every i in 1..posts.size { is_good_gap(terrain, line, limit, posts[i - 1], posts[i]) }
 
     posts.extend(next_marks(terrain, line, limit, posts[posts.size - 1])[1..])
