@@ -13,3 +13,20 @@
 5. A paddock with an ungated opening is never reported as enclosed.
 6. Every end, gate and sharp bend has a braced post.
 7. What I drew isn't lost, and a file that can't be read isn't overwritten.
+
+## Other rules
+- The map is 10 km each way, measured east and south from its north-west corner. Fences are placed to 0.1 m, and the ground is mapped in 5 m squares.
+- A new farm has 4 strands and a longest gap of 6 m. They can be from 1 to 50, and from 0.5 m to 100 m.
+- With a fence tool, the cursor snaps to a joint or a fence in its cell. A line that passes within 0.5 m of a joint is led through it.
+- A joint at which a fence carries straight on, to within 0.2 m, is removed, so that its posts are spaced over the whole run.
+- A bend is sharp if the fence turns by more than 20 degrees. A gentler one has a stout post with no brace. Every junction is braced.
+- A braced post has a brace for each wire that no other wire balances, and at least one.
+- Where even spacing would put a post on rock or in a stream, a post goes on the edge, and each side is spaced evenly by itself.
+- A gate or an opening is 4 m wide, or fills a piece of fence that's under 5 m. A fence can't cross one, and drawing over one leaves it there.
+- An opening makes the paddocks on both sides of it open, even if they're the same paddock. A loop of fence that isn't closed makes no paddock, and two paddocks become one if a piece between them is erased.
+- A paddock's area includes its rock and streams, but not the pens inside it.
+- A trough within 0.5 m of a fence waters both sides. A stream waters a paddock that has the centre of one of its squares.
+- A stretch that's drawn both as new and as standing is standing. Erasing standing fence means that it was never there.
+- Standing fence is taken to be sound, and braced as a new one would be. Its ordinary posts aren't known, so its gaps aren't flagged. A gate, an opening or a junction in the middle of it takes new braced posts.
+- Wire is the length of the strands, with nothing added for tying off. Wire that's cut out for a gate isn't reused.
+- If another program changes the file, this one stops saving and says so. A farm that can't be saved by the end is printed, and the exit code is 1.

@@ -82,3 +82,9 @@ test "a file that breaks a rule is refused, with the reason" {
   expect reason(`{"cows":3}`).contains("isn't known to this version")
   expect reason(`{"strands":0}`).contains("strands")
 }
+
+const brook_farm: [u8] = embed "../examples/brook-farm.json"
+
+test "the example farm reads, and is written back the same" {
+  expect encode(decode(brook_farm)).bytes == brook_farm
+}
