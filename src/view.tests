@@ -2,17 +2,23 @@
 // moves 10 m at a step.
 
 import random
+import ./app { Design }
 import ./farm { Farm }
+import ./geometry { Point }
 
 const escape = "\x1b"
 
-// Returns the text on an 80 by 24 screen after these keys are typed.
-fn screen_after(keys: Str) -> Text {
+// Returns the state and the text on an 80 by 24 screen after these keys are typed.
+fn type_keys(keys: Str) -> (App, Text) {
   var app = App.new(Farm.new()), session = ui.Session.new((80, 24))
   session.send_keys(keys, uses_alt: false)
   frame = session.render((edit provider) => with ui.View = edit provider { show(edit app) })
-  frame.text()
+  (app, frame.text())
 }
+
+fn screen_after(keys: Str) -> Text { type_keys(keys).1 }
+
+fn design_after(keys: Str) -> Design { type_keys(keys).0.design.value }
 
 test "arrows and letters move the cursor, and Shift moves it further" {
   expect screen_after("").contains("20 m east, 20 m south")
@@ -53,6 +59,73 @@ test "new and standing fences look different" {
 
 test "the cursor snaps to a slanting fence" {
   expect screen_after(" Lj  hh").contains("at 50.8 m east, 26.2 m south")
+}
+
+// The keys that go to a place, in metres, from anywhere within 250 m of the map's corner.
+fn to(east: Int, south: Int) -> Text {
+  "HHHHHKKKKK"
+    + "L".repeat(east / 50)
+    + "l".repeat(east % 50 / 10)
+    + "J".repeat(south / 50)
+    + "j".repeat(south % 50 / 10)
+}
+
+// A standing fence round 2.80 ha. Its north side slants across a corner of the cell at 130, 70.
+const pasture = "s {to(220, 100)} {to(220, 200)} {to(20, 200)} {to(20, 20)} f"
+
+fn Design.areas(self) -> List<Text> {
+  @plan.paddocks
+    .filter(paddock => paddock.is_enclosed)
+    .map(paddock => report.area(paddock.square_metres))
+}
+
+test "the cursor snaps to a fence that crosses a corner of its cell" {
+  expect design_after(pasture).areas() == ["2.80 ha"]
+  expect screen_after("{pasture}{to(130, 70)}").contains("at 132.1 m east, 64.8 m south")
+}
+
+test "the cursor snaps to a fence that's outside its cell, but has a dot under it" {
+  expect screen_after("s {to(220, 60)} f{to(90, 40)}").contains("at 91.2 m east, 34.2 m south")
+}
+
+test "the cursor stays where it is beside a slanting fence" {
+  expect screen_after("{pasture}{to(130, 80)}").contains("at 130 m east, 80 m south")
+  expect screen_after("{pasture}{to(130, 70)}+++").contains("at 130 m east, 70 m south")
+}
+
+test "a fence that's run up to a slanting side divides the pasture" {
+  design = design_after("{pasture}{to(130, 200)} {to(130, 70)} ")
+  expect design.areas() == ["1.75 ha", "1.05 ha"]
+  expect design.plan.joint_posts.filter(post => not post.is_standing).map(post => post.kind)
+    == [:junction, :junction]
+  list = design.shopping
+  expect (list.wire_metres, list.braces, list.line_posts) == (542, 2, 22)
+}
+
+test "tracing over part of a slanting side costs nothing" {
+  design = design_after("{pasture}{to(30, 30)} {to(180, 90)} ")
+  expect design.shopping == design_after(pasture).shopping
+  expect design.shopping.wire_metres == 0 and design.areas() == ["2.80 ha"]
+}
+
+test "a gate goes in a fence that crosses a corner of the cell" {
+  design = design_after("{pasture}{to(130, 70)}g")
+  list = design.shopping
+  expect (list.gates, list.braced_posts, list.braces, list.wire_metres) == (1, 2, 2, 0)
+  expect design.areas() == ["2.80 ha"]
+}
+
+test "x erases a fence that crosses a corner of the cell" {
+  design = design_after("{pasture}{to(130, 70)}x")
+  expect design.plan.paddocks.is_empty() and design.shopping.reused.fence == 480 * metre
+}
+
+test "a trough goes on a fence that crosses a corner of the cell, and comes off again" {
+  once = design_after("{pasture}{to(130, 70)}t")
+  expect once.farm.troughs.keys() == [Point { x: 1321, y: 648 }]
+  expect once.plan.paddocks[0].water == :trough
+  twice = design_after("{pasture}{to(130, 70)}tt")
+  expect twice.farm.troughs.is_empty() and twice.plan.paddocks[0].water == :dry
 }
 
 test "a fence that would end on rock is refused, and the peg stays" {
