@@ -1,0 +1,231 @@
+// These draw fences at random, at every angle and zoom, and try the cursor in the cells round them.
+import random { Rng }
+import extra/tui { Frame }
+import ./geometry { extent }
+import ./lines { joining }
+import ./map
+import ./viewport { Cell }
+
+// A plot is this many cells each way. At the furthest zoom, it's the whole map.
+const plot_cells = 10
+
+// An empty farm, and the centres of the cells of a plot somewhere on it.
+fn new_plot(edit rng: Rng) -> (App, List<Point>) {
+  var app = App.new(Farm.new())
+  app.resize_map(plot_cells + 5, plot_cells + 5)
+  for _ in 0..3 { app.viewport.zoom_in() }
+
+  // Close views come up most, since that's where rounding to 0.1 m shows.
+  for _ in 0..rng.below(1 + rng.below(13)) { app.viewport.zoom_out() }
+  size = app.viewport.cell_size()
+  spare = extent / size - plot_cells
+  (left, top) = (rng.between(0, spare), rng.between(0, spare))
+  side = plot_cells + 1
+  centres = List.filled_by(side * side, i => {
+    Point { x: (left + i % side) * size, y: (top + i / side) * size }
+  })
+
+  for centre in centres { app.viewport.go_to(centre) }
+  (app, centres)
+}
+
+// An end is at a cell's centre, or else anywhere, as it may be if it was placed at another zoom.
+fn some_end(edit rng: Rng, centres: [Point]) -> Point {
+  if rng.chance(0.5) { return centres[rng.below(centres.size)] }
+  (low, high) = (centres[0], centres[centres.size - 1])
+  Point { x: rng.between(low.x, high.x), y: rng.between(low.y, high.y) }
+}
+
+fn App.add_some_fence(edit self, edit rng: Rng, centres: [Point], is_standing: Bool) -> Line {
+  loop {
+    (from, to) = (some_end(edit rng, centres), some_end(edit rng, centres))
+    line = Line.between(from, to) else continue
+    expect @change(farm => farm.draw_fence(line, is_standing))
+    return line
+  }
+}
+
+// The same view, with the cursor moved.
+fn App.at(self, centre: Point) -> App {
+  var moved = self
+  moved.viewport.go_to(centre)
+  moved
+}
+
+// Whether any spot on the line is in the cell with this centre. The line is split into so many
+// steps that it meets each edge of the cell at a step, and it's tried on both sides of those.
+fn enters_cell(line: Line, centre: Point, size: Int) -> Bool {
+  (dx, dy) = (line.b.x - line.a.x, line.b.y - line.a.y)
+  steps = 2 * max(dx.abs(), 1) * max(dy, 1)
+  (left, top) = (centre.x - size / 2 - line.a.x, centre.y - size / 2 - line.a.y)
+  var edges: List<Int> = [0, steps]
+  if dx != 0 {
+    edges.extend([left * steps / dx, (left + size) * steps / dx])
+  }
+
+  if dy != 0 { edges.extend([top * steps / dy, (top + size) * steps / dy]) }
+  edges.any(edge => [edge - 1, edge, edge + 1].any(step => {
+    0 <= step <= steps
+      and left * steps <= dx * step < (left + size) * steps
+      and top * steps <= dy * step < (top + size) * steps
+  }))
+}
+
+// The cells in which the cursor is on the farm's only fence, going by the map as it's drawn.
+fn App.cells_on(self, line: Line, centres: [Point]) -> List<Point> {
+  viewport = @viewport
+  var frame = Frame.new((2 * viewport.columns, viewport.rows))
+  map.draw(edit frame, self)
+  rows = frame.text().lines().map(row => row.char_list())
+  centres.filter(centre => {
+    Cell { column, row } = viewport.cell_of(centre)
+    shown = rows[row - viewport.top_left.row][2 * (column - viewport.top_left.column)]
+    shown != '·' or enters_cell(line, centre, viewport.cell_size())
+  })
+}
+
+// The exact point of the line that's nearest to this one.
+fn foot(line: Line, point: Point) -> (F64, F64) {
+  way = line.direction()
+  share = (F64(way.dot(vector(line.a, point))) / F64(way.dot(way))).clamp(0.0, 1.0)
+  (F64(line.a.x) + share * F64(way.x), F64(line.a.y) + share * F64(way.y))
+}
+
+fn distance(point: Point, spot: (F64, F64)) -> F64 {
+  ((F64(point.x) - spot.0).powi(2) + (F64(point.y) - spot.1).powi(2)).sqrt()
+}
+
+fn is_within_a_decimetre(point: Point, spot: (F64, F64)) -> Bool {
+  (F64(point.x) - spot.0).abs() <= 1.0 and (F64(point.y) - spot.1).abs() <= 1.0
+}
+
+// Whether you can walk along fences from this joint to all of the others.
+fn App.is_all_joined_to(self, from: Point) -> Bool {
+  joints = @design.farm.fences.joints()
+  var reached: List<Point> = [from], next = 0
+  while next < reached.size {
+    for end in joints[reached[next]] { reached.push_unique(end) }
+    next += 1
+  }
+
+  reached.size == joints.size
+}
+
+test "the cursor is on a fence just where it enters the cell or is drawn under the cursor" (
+  seed: u64,
+) {
+  var rng = random.new(seed)
+  for _ in 0..10 {
+    var (app, centres) = new_plot(edit rng)
+    line = app.add_some_fence(edit rng, centres, rng.chance(0.5))
+    on = app.cells_on(line, centres)
+    for centre in centres {
+      here = app.at(centre)
+      ends = [line.a, line.b].filter(end => here.viewport.cursor_area().holds(end))
+      if not on.has(centre) {
+        expect here.line_here() is none and here.aim() == centre
+      } else if ends.is_empty() {
+        expect here.line_here() == line and is_within_a_decimetre(here.aim(), foot(line, centre))
+      } else {
+        expect here.line_here() == line and ends.has(here.aim())
+      }
+    }
+  }
+}
+
+test "among several fences, the cursor takes a joint in its cell, or else the nearest" (seed: u64) {
+  var rng = random.new(seed)
+  (empty, centres) = new_plot(edit rng)
+  var app = copy empty
+  for _ in 0..4 { _ = app.add_some_fence(edit rng, centres, rng.chance(0.5)) }
+  fences = app.design.farm.fences
+  var under = Map<Point, List<Line>>()
+  for line, piece in fences.pieces {
+    var alone = copy empty
+    expect alone.change(farm => farm.draw_fence(line, piece.standing is not none))
+    for centre in alone.cells_on(line, centres) { under.get_or_insert(centre, []).push(line) }
+  }
+
+  for centre, candidates in under {
+    here = app.at(centre)
+    joints = fences.joints().keys().filter(joint => here.viewport.cursor_area().holds(joint))
+    chosen = here.line_here() else panic("the cursor is on a fence at {centre}")
+    expect candidates.has(chosen)
+    expect if joints.is_empty() {
+      is_within_a_decimetre(here.aim(), foot(chosen, centre))
+    } else {
+      joints.has(here.aim())
+    }
+
+    // Each of the two nearest points is rounded, by up to 0.071 m.
+    expect candidates.all(other => {
+      distance(centre, foot(chosen, centre)) <= distance(centre, foot(other, centre)) + 1.5
+    })
+  }
+}
+
+test "what's drawn from or to a place on a fence joins it, and a second peg ends it" (seed: u64) {
+  var rng = random.new(seed)
+  var (app, centres) = new_plot(edit rng)
+  app.choose(if rng.chance(0.5) { :new_fence } else { :standing_fence })
+  line = app.add_some_fence(edit rng, centres, rng.chance(0.5))
+  on = app.cells_on(line, centres)
+  for centre in on {
+    away = rng.choice(centres.filter(other => not on.has(other))) else panic("there's room")
+    (from, to) = if rng.chance(0.5) { (centre, away) } else { (away, centre) }
+    var drawing = app.at(from)
+    drawing.place_peg()
+    drawing.viewport.go_to(to)
+    drawing.place_peg()
+    expect drawing.is_all_joined_to(away)
+
+    drawn = drawing.design.farm
+    drawing.place_peg()
+    expect drawing.peg is none and drawing.design.farm == drawn
+  }
+}
+
+test "tracing over standing fence from one place on it to another costs nothing" (seed: u64) {
+  var rng = random.new(seed)
+  var (app, centres) = new_plot(edit rng)
+  line = app.add_some_fence(edit rng, centres, true)
+  var on = app.cells_on(line, centres)
+  rng.shuffle(edit on)
+  before = app.design.shopping
+  for centre in on {
+    app.viewport.go_to(centre)
+    app.place_peg()
+    expect app.design.shopping == before and app.notice == ""
+  }
+}
+
+test "troughs, gateways and erasing go where the cursor stands" (seed: u64) {
+  var rng = random.new(seed)
+  var (app, centres) = new_plot(edit rng)
+  line = app.add_some_fence(edit rng, centres, rng.chance(0.5))
+  for centre in app.cells_on(line, centres) {
+    var here = app.at(centre)
+    aim = here.aim()
+    here.toggle_trough()
+    expect here.design.farm.troughs.keys() == [aim]
+    here.toggle_trough()
+    expect here.design.farm == app.design.farm
+
+    kind: Kind = if rng.chance(0.5) { :gate } else { :opening }
+    here.add_gateway(kind, false)
+    [gateway] = here.design.farm.fences.pieces.filter((_, piece) => piece.planned == kind).keys()
+      else panic("there should be one gateway at {centre}")
+    spot = line.nearest_point(centre)
+    expect distance(spot, foot(gateway, spot)) <= 1.5
+
+    // Cutting the fence may move its dots from under the cursor.
+    if here.line_here() is not none {
+      here.erase()
+      expect here.design.farm == app.design.farm
+    }
+
+    here = app.at(centre)
+    here.erase()
+    expect here.design.farm == Farm.new()
+  }
+}
