@@ -13,11 +13,18 @@
 5. A paddock with an ungated opening is never reported as enclosed.
 6. Every end, gate and sharp bend has a braced post.
 7. What I drew isn't lost, and a file that can't be read isn't overwritten.
+8. If the cursor is on a fence, what I draw from or to there joins that fence.
+9. I never pay for tracing over a straight piece of standing fence from one place on it to another.
 
 ## Other rules
 - The map is 10 km each way, measured east and south from its north-west corner. Fences are placed to 0.1 m, and the ground is mapped in 5 m squares.
 - A new farm has 4 strands and a longest gap of 6 m. They can be from 1 to 50, and from 0.5 m to 100 m.
-- With a fence tool, the cursor snaps to a joint or a fence in its cell. A line that passes within 0.5 m of a joint is led through it.
+- The cursor is on a fence that passes through its cell, even across a corner, or whose dots or posts are drawn in the character under it. A cell includes its north and west edges, and not the other two.
+- With a fence tool, the cursor stands for a joint in its cell, or else for the nearest point of the nearest fence that it's on, which may be outside the cell. Anywhere else it stays where it is.
+- Gates, openings and erasing take the nearest piece that the cursor is on, with any tool. A gate or an opening comes first if its middle is in the cell, or if the cursor is past the end of the wire beside it.
+- `t` takes away the troughs that are in the cursor's cell or at the point that it snaps to, and places one if there are none.
+- A second peg in the same cell ends the line, wherever the cursor now snaps to.
+- A line that passes within 0.5 m of a joint is led through it.
 - A joint at which a fence carries straight on, to within 0.2 m, is removed, so that its posts are spaced over the whole run.
 - A bend is sharp if the fence turns by more than 20 degrees. A gentler one has a stout post with no brace. Every junction is braced.
 - A braced post has a brace for each wire that no other wire balances, and at least one.

@@ -1,4 +1,5 @@
 // The state of the interface, and what the farmer can do to it. It knows nothing about keys.
+import ./canvas { has_dot_in, place_of }
 import ./farm { Farm, NoFooting, Strands }
 import ./fences { GatewayInTheWay, Kind }
 import ./geometry { Area, Point }
@@ -46,6 +47,8 @@ pub type App {
   pub save_problem: Text = "",
   // This goes up with each change to the farm.
   pub readonly revision: Int = 0,
+  // The cell that the cursor was in when the peg was placed. The peg may be just outside it.
+  peg_cell: Area? = none,
   next_warning: Size = 0,
   undone: List<Frozen<Farm>> = [],
   earlier: List<Frozen<Farm>> = [],
@@ -71,25 +74,71 @@ fn App.distance_from_cursor(self, point: Point) -> Int {
   offset.dot(offset)
 }
 
-// The piece of fence under the cursor. A gateway comes before the wire beside it.
-pub fn App.line_here(self) -> Line? {
+// From further off, the ordinary posts would hide the wire.
+pub fn App.shows_line_posts(self) -> Bool {
+  @design.farm.rules.gap_limit >= 2 * @viewport.cell_size()
+}
+
+// The pieces that the cursor is on: those that enter its cell, or are drawn in its character. Dots
+// and marks are rounded, so they can be drawn in a cell that their fence only comes close to.
+fn App.lines_here(self) -> List<Line> {
+  (area, place) = (@viewport.cursor_area(), place_of(@viewport, @viewport.cursor))
+  var here = @design.farm.fences.pieces.filter_map((line, piece) => {
+    is_here = line.enters(area)
+      or (piece.planned is not :opening and has_dot_in(@viewport, line, place))
+      or (piece.planned is not :wire and area.holds(line.middle()))
+    if is_here { line } else { none }
+  })
+
+  if @shows_line_posts() {
+    for run in @design.plan.runs {
+      if run.line_posts.any(post => place_of(@viewport, post) == place) {
+        here.push_unique(run.line)
+      }
+    }
+  }
+
+  here
+}
+
+// The nearest piece that the cursor is on. A gateway that's marked in its cell comes first.
+fn App.nearest_line(self) -> Line? {
   (area, cursor) = (@viewport.cursor_area(), @viewport.cursor)
-  here = @design.farm.fences.pieces.keys().filter(line => area.holds(line.nearest_point(cursor)))
-  try here.min_by(line => {
+  try @lines_here().min_by(line => {
     is_gateway = @design.farm.fences.pieces[line].planned is not :wire and area.holds(line.middle())
     (not is_gateway, @distance_from_cursor(line.nearest_point(cursor)))
   })
 }
 
-// The point that the cursor stands for. It snaps to a joint in its cell, or else to a fence, so
-// that fences which look joined are joined.
-pub fn App.aim(self) -> Point {
+// The piece to erase or put a gateway in. A gateway comes before the wire beside it, even from
+// outside the cell, since that's where it goes if the fence only crosses a corner.
+pub fn App.line_here(self) -> Line? {
+  (pieces, line) = (@design.farm.fences.pieces, try @nearest_line())
+  if pieces[line].planned is not :wire { return line }
+  post = line.end_before(@viewport.cursor) else return line
+  pieces.keys().first_where(other => other.ends_at(post) and pieces[other].planned is not :wire)
+    else line
+}
+
+// The cursor snaps to a joint in its cell, or else to the nearest point of a fence that it's on, so
+// that fences which look joined are joined. That point may be outside the cell.
+fn App.snapped(self) -> Point {
   (area, cursor) = (@viewport.cursor_area(), @viewport.cursor)
-  if @tool is :stream | :rock | :grass { return cursor }
   ends = @design.farm.fences.pieces.keys()
     .flat_map(line => [line.a, line.b].filter(end => area.holds(end)))
   if ends.min_by(end => @distance_from_cursor(end)) is some(joint) { return joint }
-  if @line_here() is some(line) { line.nearest_point(cursor) } else { cursor }
+  if @nearest_line() is some(line) { line.nearest_point(cursor) } else { cursor }
+}
+
+// The point that the cursor stands for.
+pub fn App.aim(self) -> Point {
+  if @tool is :stream | :rock | :grass { @viewport.cursor } else { @snapped() }
+}
+
+// Where the next peg would go. In the last one's cell that's the same place, even if the fence that
+// was drawn to it has changed what the cursor snaps to.
+pub fn App.next_peg(self) -> Point {
+  if @peg is some(peg) and @peg_cell == @viewport.cursor_area() { peg } else { @aim() }
 }
 
 // The cells between the peg and the cursor.
@@ -100,9 +149,9 @@ pub fn App.patch(self, peg: Point) -> Area {
 // Begins a line or a patch, or draws it as far as the cursor. A second peg in the same place ends
 // a line.
 pub fn App.place_peg(edit self) {
-  to = @aim()
+  (to, cell) = (@next_peg(), @viewport.cursor_area())
   from = @peg else {
-    @peg = to
+    (@peg, @peg_cell) = (to, cell)
     return
   }
 
@@ -118,6 +167,7 @@ pub fn App.place_peg(edit self) {
 
   if is_drawn {
     @peg = if tool.draws_lines and from != to { to } else { none }
+    @peg_cell = cell
   }
 }
 
@@ -132,10 +182,15 @@ pub fn App.erase(edit self) {
   _ = @change(farm => farm.erase_fence(line))
 }
 
+// Takes away the troughs that are in the cursor's cell or where it snaps to, or else places one.
 pub fn App.toggle_trough(edit self) {
-  (area, point) = (@viewport.cursor_area(), @aim())
-  has_trough = @design.farm.troughs.any(trough => area.holds(trough))
-  _ = @change(farm => if has_trough { farm.remove_troughs(area) } else { farm.add_trough(point) })
+  (area, snapped, aim) = (@viewport.cursor_area(), @snapped(), @aim())
+  here = @design.farm.troughs.keys().filter(trough => area.holds(trough) or trough == snapped)
+  _ = @change(farm => if here.is_empty() {
+    farm.add_trough(aim)
+  } else {
+    farm.remove_troughs(here)
+  })
 }
 
 pub fn App.adjust_gap_limit(edit self, by: Int) {

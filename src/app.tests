@@ -133,6 +133,18 @@ test "the cursor is on a fence just where it enters the cell or is drawn under t
   }
 }
 
+test "the cursor is on a fence whose post is rounded into its character" {
+  line = joining(Point { x: 0, y: 14 }, Point { x: 600, y: 17 })
+  centre = Point { x: 110, y: 20 }
+  var app = App.new(Farm.new())
+  expect app.change(farm => farm.draw_fence(line, false))
+  app.resize_map(20, 20)
+  for _ in 0..3 { app.viewport.zoom_in() }
+  app.viewport.go_to(centre)
+  expect app.cells_on(line, [centre]) == [centre] and not enters_cell(line, centre, 10)
+  expect app.aim() == Point { x: 110, y: 15 }
+}
+
 test "among several fences, the cursor takes a joint in its cell, or else the nearest" (seed: u64) {
   var rng = random.new(seed)
   (empty, centres) = new_plot(edit rng)

@@ -7,6 +7,9 @@ import ./viewport { Cell, Viewport }
 // A character's column and row.
 type Place = (Int, Int)
 
+// A dot's x and y. A character is two dots wide and four tall.
+type Dot = (Int, Int)
+
 // The bit for each dot of a Braille character, by its row and then its column.
 const dot_bits: [[u32; 2]; 4] = [[0x01, 0x08], [0x02, 0x10], [0x04, 0x20], [0x40, 0x80]]
 const blank_braille: u32 = 0x2800
@@ -27,22 +30,22 @@ pub fn Canvas.new(viewport: Viewport) -> Canvas {
 }
 
 // The dot that holds this point. A cell's centre is in the middle of its first character.
-fn Canvas.dot_of(self, point: Point) -> (Int, Int) {
-  (size, corner) = (@viewport.cell_size(), @viewport.top_left)
+fn dot_of(viewport: Viewport, point: Point) -> Dot {
+  (size, corner) = (viewport.cell_size(), viewport.top_left)
   (
     cell_dots * point.x / size + 1 - cell_dots * corner.column,
     cell_dots * point.y / size + 2 - cell_dots * corner.row,
   )
 }
 
-pub fn Canvas.place_of(self, point: Point) -> Place {
-  (x, y) = @dot_of(point)
+pub fn place_of(viewport: Viewport, point: Point) -> Place {
+  (x, y) = dot_of(viewport, point)
   (x.floor_div(2), y.floor_div(4))
 }
 
 // Fills the cell whose centre this is.
 pub fn Canvas.fill(edit self, centre: Point, text: Str, style: Style) {
-  (column, row) = @place_of(centre)
+  (column, row) = place_of(@viewport, centre)
   @frame.put(column, row, text, style)
   @backgrounds[Cell { column: column / 2, row }] = style.background
 }
@@ -55,31 +58,48 @@ fn Canvas.put(edit self, place: Place, text: Str, style: Style) {
 }
 
 pub fn Canvas.mark(edit self, point: Point, text: Str, style: Style) {
-  @put(@place_of(point), text, style)
+  @put(place_of(@viewport, point), text, style)
 }
 
 // A line that's level or upright is drawn with these characters, and any other with dots.
 pub data Pen { level: Str, upright: Str, style: Style }
 
 pub fn Canvas.trace(edit self, line: Line, pen: Pen) {
-  ((left, top), (right, bottom)) = (@place_of(line.a), @place_of(line.b))
+  ((left, top), (right, bottom)) = (place_of(@viewport, line.a), place_of(@viewport, line.b))
   if line.a.y == line.b.y {
-    for column in in_sight(left, right, @frame.columns) {
+    for column in overlap(left, right, 0, @frame.columns) {
       @put((column, top), pen.level, pen.style)
     }
   } else if line.a.x == line.b.x {
-    for row in in_sight(top, bottom, @frame.rows) { @put((left, row), pen.upright, pen.style) }
+    for row in overlap(top, bottom, 0, @frame.rows) { @put((left, row), pen.upright, pen.style) }
   } else {
-    @trace_dots(line, pen.style)
+    for (x, y) in dots_in(@viewport, line, (0, 0), @frame.columns, @frame.rows) {
+      @add_dot(x, y, pen.style)
+    }
   }
 }
 
-fn Canvas.trace_dots(edit self, line: Line, style: Style) {
-  ((ax, ay), (bx, by)) = (@dot_of(line.a), @dot_of(line.b))
+// Whether tracing the line puts a dot in this character.
+pub fn has_dot_in(viewport: Viewport, line: Line, place: Place) -> Bool {
+  line.a.x != line.b.x
+    and line.a.y != line.b.y
+    and not dots_in(viewport, line, place, 1, 1).is_empty()
+}
+
+// The dots of a slanting line that are in a block of characters, given its top left one.
+fn dots_in(viewport: Viewport, line: Line, corner: Place, columns: Size, rows: Size) -> List<Dot> {
+  ((ax, ay), (bx, by)) = (dot_of(viewport, line.a), dot_of(viewport, line.b))
+  (left, top, width, height) = (2 * corner.0, 4 * corner.1, 2 * columns, 4 * rows)
   if (bx - ax).abs() > (by - ay).abs() {
-    for x in in_sight(ax, bx, 2 * @frame.columns) { @add_dot(x, between(ax, ay, bx, by, x), style) }
+    overlap(ax, bx, left, width)
+      .map(x => (x, between(ax, ay, bx, by, x)))
+      .filter(((_, y)) => top <= y < top + height)
   } else if ay != by {
-    for y in in_sight(ay, by, 4 * @frame.rows) { @add_dot(between(ay, ax, by, bx, y), y, style) }
+    overlap(ay, by, top, height)
+      .map(y => (between(ay, ax, by, bx, y), y))
+      .filter(((x, _)) => left <= x < left + width)
+  } else {
+    []
   }
 }
 
@@ -90,13 +110,11 @@ fn Canvas.add_dot(edit self, x: Int, y: Int, style: Style) {
   @put(place, "{Char.of(bits) else panic("every pattern of dots is a character")}", style)
 }
 
-// The numbers from one end to the other that are in 0..count.
-fn in_sight(one_end: Int, other_end: Int, count: Size) -> List<Int> {
+// The numbers from one end to the other that are among the `count` that begin at `first`.
+fn overlap(one_end: Int, other_end: Int, first: Int, count: Size) -> List<Int> {
+  (low, high) = (min(one_end, other_end), max(one_end, other_end))
   var numbers = List<Int>()
-  for number in max(min(one_end, other_end), 0)..min(max(one_end, other_end) + 1, count) {
-    numbers.push(number)
-  }
-
+  for number in max(low, first)..min(high + 1, first + count) { numbers.push(number) }
   numbers
 }
 

@@ -106,6 +106,6 @@ pub fn Farm.erase_fence(edit self, line: Line) {
 
 pub fn Farm.add_trough(edit self, point: Point) { @troughs.add(point) }
 
-pub fn Farm.remove_troughs(edit self, area: Area) {
-  @troughs.retain(trough => not area.holds(trough))
+pub fn Farm.remove_troughs(edit self, points: [Point]) {
+  @troughs.retain(trough => not points.has(trough))
 }

@@ -71,6 +71,31 @@ pub fn Line.passes_near(self, point: Point, distance: Int) -> Bool {
     and direction.cross(offset).abs() <= distance * @length()
 }
 
+// The end that this point is beyond, if it isn't beside the line.
+pub fn Line.end_before(self, point: Point) -> Point? {
+  along = @direction().dot(vector(@a, point))
+  if along < 0 { @a } else if along > @direction().dot(@direction()) { @b } else { none }
+}
+
+// Whether any spot on the line is in the area, which is taken to reach up to the next decimetre
+// east and south. That way, each spot is in just one of the map's cells.
+pub fn Line.enters(self, area: Area) -> Bool {
+  (Area { low, high }, bounds) = (area, @bounds())
+  if bounds.high.x < low.x or bounds.low.x > high.x { return false }
+  if bounds.high.y < low.y or bounds.low.y > high.y { return false }
+  (left, top, right, bottom) = (low.x - @a.x, low.y - @a.y, high.x + 1 - @a.x, high.y + 1 - @a.y)
+  way = @direction()
+  north_west = way.x * top - way.y * left
+  others = [
+    way.x * top - way.y * right,
+    way.x * bottom - way.y * left,
+    way.x * bottom - way.y * right,
+  ]
+
+  // It goes between two corners, or through the only one that's in the area.
+  north_west == 0 or others.any(side => side.sign() == -north_west.sign())
+}
+
 // Whether some spot on the line, other than near its ends, rounds to this point.
 pub fn Line.runs_over(self, point: Point) -> Bool {
   if @ends_at(point) or not @bounds().holds(point) { return false }

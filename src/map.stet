@@ -1,7 +1,7 @@
 // Draws the map in layers, from the ground up.
 import extra/tui { Color, Frame, Style }
 import ./app { App }
-import ./canvas { Canvas, Pen }
+import ./canvas { Canvas, Pen, place_of }
 import ./geometry { Point }
 import ./lines { Line, vector }
 import ./paddocks { Paddock }
@@ -54,7 +54,7 @@ pub fn draw(edit frame: Frame, app: App) {
   for gap in app.design.plan.long_gaps() { canvas.mark(gap.middle(), "!", warning_style) }
   draw_peg(edit canvas, app)
   frame.put_frame(0, 0, canvas.frame)
-  frame.cursor = canvas.place_of(app.aim())
+  frame.cursor = place_of(app.viewport, app.aim())
 }
 
 // Returns the centres of the cells that are in each paddock.
@@ -101,8 +101,7 @@ fn draw_fences(edit canvas: Canvas, app: App) {
 }
 
 fn draw_posts(edit canvas: Canvas, app: App) {
-  // From further off, the ordinary posts would hide the wire.
-  if app.design.farm.rules.gap_limit >= 2 * app.viewport.cell_size() {
+  if app.shows_line_posts() {
     for run in app.design.plan.runs {
       for post in run.line_posts { canvas.mark(post, "•", new_style) }
     }
@@ -130,7 +129,7 @@ fn draw_gateways(edit canvas: Canvas, app: App) {
 
 fn draw_peg(edit canvas: Canvas, app: App) {
   peg = app.peg else return
-  if app.tool.draws_lines and Line.between(peg, app.aim()) is some(line) {
+  if app.tool.draws_lines and Line.between(peg, app.next_peg()) is some(line) {
     canvas.trace(line, peg_pen)
   }
 

@@ -190,7 +190,7 @@ fn status_line(app: App) {
   if not app.notice.is_empty() { return ui.label(app.notice, style: warning_style) }
   aim = app.aim()
   var status = "Drawing {app.tool.title} at {aim}, on {app.design.farm.terrain.at(aim)}"
-  if app.peg is some(peg) and Line.between(peg, aim) is some(line) {
+  if app.peg is some(peg) and Line.between(peg, app.next_peg()) is some(line) {
     status.add(", {metres(line.length())} from the peg")
   }
 

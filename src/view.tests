@@ -128,6 +128,23 @@ test "a trough goes on a fence that crosses a corner of the cell, and comes off 
   expect twice.farm.troughs.is_empty() and twice.plan.paddocks[0].water == :dry
 }
 
+test "a second t takes the trough away, even with another tool" {
+  expect design_after("{pasture}{to(130, 70)}trt").farm.troughs.is_empty()
+}
+
+test "a second peg ends a line whose first is outside the cell" {
+  drawn = "{pasture}{to(130, 200)} {to(130, 70)} "
+  expect not screen_after(drawn).contains("from the peg")
+  expect screen_after("{drawn} jjj") == screen_after("{drawn}{escape}jjj")
+}
+
+test "x takes back a gate that went in outside the cell, and leaves the wire beside it" {
+  // This is the pasture's slanting side at ten times the size, so both gate posts are outside too.
+  on_fence = "---s LLLLJjjj fHHHHKKLLlJ"
+  expect design_after("{on_fence}g").shopping.gates == 1
+  expect design_after("{on_fence}gx").farm == design_after(on_fence).farm
+}
+
 test "a fence that would end on rock is refused, and the peg stays" {
   expect screen_after("r  fL H ")
     .contains("That would put a post on rock, at 20 m east, 20 m south.")
