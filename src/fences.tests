@@ -35,6 +35,17 @@ test "drawing along a slanting fence follows it through its junctions" {
   expect Set.of(fences.pieces.keys()) == Set.of(before)
 }
 
+test "tracing over a standing fence isn't led off it by another fence's gate post" {
+  // The two fences part so slowly that the gate's far post is 0.4 m from the first.
+  (side, lane) = (joining(at(0, 0), at(100, 0)), joining(at(0, 0), at(100, 10)))
+  var fences = Fences.new()
+  for line in [side, lane] { fences.draw(line, true) }
+  fences.add_gateway(lane, at(0, 0), :gate, true)
+  before = copy fences
+  fences.draw(joining(at(each(0, 2), 0), at(90, 0)), each(false, true))
+  expect fences.new_wire() == [] and fences == before
+}
+
 test "a stretch is standing if it was ever drawn as standing" {
   var fences = Fences.new()
   order = each([true, false], [false, true])
