@@ -1,5 +1,9 @@
+import random { Rng }
+import ./fences { GatewayInTheWay }
+import ./geometry { Point }
 import ./helpers { at, box, draw_path, fenced }
-import ./lines { joining }
+import ./lines { Line, joining }
+import ./report { purchases }
 
 fn list_for(farm: Farm) -> Shopping { Shopping.of(farm, Plan.of(farm)) }
 
@@ -76,4 +80,63 @@ test "boxes that overlap cost just the lengths that aren't standing" (
   list = list_for(farm)
   expect list.wire_metres == 4 * 10 * drawn.difference(standing).size
   expect list.reused.fence == 100 * standing.size
+}
+
+// A point within a metre of the line, each way.
+fn beside(edit rng: Rng, line: Line) -> Point {
+  point = line.point_at(rng.between(0, line.length()))
+  Point { x: point.x + rng.between(-10, 10), y: point.y + rng.between(-10, 10) }
+}
+
+// A straight fence that's standing, with gates in it and other fences crowded along it. Some of
+// those meet it or cross it, and some only come close.
+fn crowded_fence(edit rng: Rng, others_may_stand: Bool) -> Farm {
+  line = joining(at(50, 50), Point { x: rng.between(100, 900), y: rng.between(501, 900) })
+  var farm = Farm.new()
+  farm.draw_fence(line, true)
+  for _ in 0..rng.below(8) {
+    far = if rng.chance(0.3) { beside(edit rng, line) } else { at(rng.below(100), rng.below(100)) }
+    other = Line.between(beside(edit rng, line), far) else continue
+    farm.draw_fence(other, others_may_stand and rng.chance(0.5)) catch _ {}
+    if rng.chance(0.2) and rng.choice(farm.fences.pieces.keys()) is some(piece) {
+      farm.add_gateway(piece, beside(edit rng, line), :gate, false) catch _ {}
+    }
+  }
+
+  farm
+}
+
+fn standing_wire(farm: Farm) -> List<Line> {
+  farm.fences.pieces.filter((_, piece) => piece.planned is :wire and piece.standing == :wire).keys()
+}
+
+// Traces from somewhere on one piece to somewhere on the other, and expects to buy no more.
+fn expect_free_tracing(farm: Farm, edit rng: Rng, first: Line, last: Line) {
+  from = first.point_at(rng.between(0, first.length()))
+  line = Line.between(from, last.point_at(rng.between(0, last.length()))) else return
+  var traced = copy farm
+
+  // A gate can be so close to the wire that a point is in both.
+  gates = farm.fences.pieces.filter((_, piece) => piece.planned is :gate).keys()
+  if gates.any(gate => gate.runs_over(line.a) or gate.runs_over(line.b)) {
+    expect traced.draw_fence(line, false) fails GatewayInTheWay {}
+  } else {
+    traced.draw_fence(line, false)
+  }
+
+  expect purchases(list_for(traced)) == purchases(list_for(farm))
+}
+
+test "tracing a piece of standing fence costs nothing, whatever is near it" (seed: u64) {
+  var rng = random.new(seed)
+  farm = crowded_fence(edit rng, others_may_stand: true)
+  for piece in standing_wire(farm) { expect_free_tracing(farm, edit rng, piece, piece) }
+}
+
+test "tracing a straight standing fence through its junctions and gates costs nothing" (seed: u64) {
+  var rng = random.new(seed)
+  farm = crowded_fence(edit rng, others_may_stand: false)
+  for first in standing_wire(farm) {
+    for last in standing_wire(farm) { expect_free_tracing(farm, edit rng, first, last) }
+  }
 }
