@@ -24,7 +24,7 @@
 - Gates, openings and erasing take the nearest piece that the cursor is on, with any tool. A gate or an opening comes first if its middle is in the cell, or if the cursor is past the end of the wire beside it.
 - `t` takes away the troughs that are in the cursor's cell or at the point that it snaps to, and places one if there are none.
 - A second peg in the same cell ends the line, wherever the cursor now snaps to.
-- A line that passes within 0.5 m of a joint is led through it.
+- A line that passes within 0.5 m of a joint is led through it, unless it's following a fence that goes past that joint. A line that adds nothing leaves the farm as it was.
 - A joint at which a fence carries straight on, to within 0.2 m, is removed, so that its posts are spaced over the whole run.
 - A bend is sharp if the fence turns by more than 20 degrees. A gentler one has a stout post with no brace. Every junction is braced.
 - A braced post has a brace for each wire that no other wire balances, and at least one.

@@ -21,6 +21,11 @@ pub type Kind = wire | gate | opening
 // `standing` is what's there today, if anything is.
 pub data Piece { planned: Kind, standing: Kind? = none }
 
+// A piece that's drawn over stays as it's planned, but may turn out to be standing.
+fn Piece.drawn_over(self, other: Piece) -> Piece {
+  Piece { planned: @planned, standing: @standing else other.standing }
+}
+
 // A gate or an opening is never cut, since each half would then count as a whole one.
 pub data GatewayInTheWay {}
 
@@ -63,8 +68,17 @@ pub fn Fences.insert(edit self, line: Line, piece: Piece) -> Bool {
 pub fn Fences.draw(edit self, drawn: Line, is_standing: Bool) {
   line = Line.between(@attached(drawn.a), @attached(drawn.b)) else return
   piece = Piece { planned: :wire, standing: if is_standing { :wire } else { none } }
-  passed = @joints().keys().filter(joint => line.passes_near(joint, joining_distance))
-  for leg in legs(line, passed) {
+  uncut = copy @pieces
+  _ = @cut_at([line.a, line.b])
+  route = @route(line)
+
+  // Cuts are rounded, so a line that adds nothing mustn't leave any.
+  if route.all(leg => @pieces.get(leg) is some(there) and there.drawn_over(piece) == there) {
+    @pieces = uncut
+    return
+  }
+
+  for leg in route {
     _ = @cut_at([leg.a, leg.b])
     crossings = @pieces.filter_map((other, _) => leg.crossing(other))
     stops = @cut_at([leg.a, leg.b] + crossings)
@@ -72,6 +86,34 @@ pub fn Fences.draw(edit self, drawn: Line, is_standing: Bool) {
   }
 
   @straighten()
+}
+
+// The legs of a line that's led through the joints near it. Where a fence already runs from one of
+// those to a later one, it may follow that and miss any between, so as to add the least fence.
+fn Fences.route(self, line: Line) -> List<Line> {
+  path =
+    path_through(line, @joints().keys().filter(joint => line.passes_near(joint, joining_distance)))
+
+  // The best route to each point of the path.
+  var routes: List<List<Line>> = [[]]
+  for to in 1..path.size {
+    var choices = List<List<Line>>()
+    for from in 0..to {
+      leg = joining(path[from], path[to])
+      if from == to - 1 or @pieces.has(leg) { choices.push(routes[from] + [leg]) }
+    }
+
+    routes.push(
+      choices.min_by(route => @length_added_by(route))
+        else panic("there's a leg from the last point")
+    )
+  }
+
+  routes[path.size - 1]
+}
+
+fn Fences.length_added_by(self, route: [Line]) -> Int {
+  route.sum(leg => if @pieces.has(leg) { 0 } else { leg.length() })
 }
 
 // Moves a point onto a piece that it misses only by rounding, as it does if it was a joint that has
@@ -124,10 +166,14 @@ pub fn Fences.erase(edit self, line: Line) {
   @straighten()
 }
 
-// The line, led through these points in order of their distance along it.
+// The line's ends, with these points between them in order of their distance along it.
+fn path_through(line: Line, points: [Point]) -> List<Point> {
+  [line.a] + points.sorted_by(point => line.direction().dot(vector(line.a, point))) + [line.b]
+}
+
+// The line, led through these points.
 fn legs(line: Line, points: [Point]) -> List<Line> {
-  ordered = points.sorted_by(point => line.direction().dot(vector(line.a, point)))
-  path = [line.a] + ordered + [line.b]
+  path = path_through(line, points)
   List.filled_by(path.size - 1, i => joining(path[i], path[i + 1]))
 }
 
@@ -152,7 +198,7 @@ fn Fences.lay(edit self, line: Line, piece: Piece, stops: [Point]) {
   if not passed.is_empty() {
     for leg in legs(line, passed) { @lay(leg, piece, stops) }
   } else if @pieces.get(line) is some(there) {
-    @pieces[line] = Piece { planned: there.planned, standing: there.standing else piece.standing }
+    @pieces[line] = there.drawn_over(piece)
   } else if not @insert(line, piece) {
     panic("snap rounding left two fences that cross")
   }

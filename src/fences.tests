@@ -35,15 +35,31 @@ test "drawing along a slanting fence follows it through its junctions" {
   expect Set.of(fences.pieces.keys()) == Set.of(before)
 }
 
-test "tracing over a standing fence isn't led off it by another fence's gate post" {
-  // The two fences part so slowly that the gate's far post is 0.4 m from the first.
-  (side, lane) = (joining(at(0, 0), at(100, 0)), joining(at(0, 0), at(100, 10)))
+// A fence 100 m long, and a standing one that parts from it so slowly that the far post of its gate
+// is only 0.4 m away.
+fn beside_a_gate_post(is_standing: Bool) -> Fences {
+  lane = joining(at(0, 0), at(100, 10))
   var fences = Fences.new()
-  for line in [side, lane] { fences.draw(line, true) }
+  fences.draw(joining(at(0, 0), at(100, 0)), is_standing)
+  fences.draw(lane, true)
   fences.add_gateway(lane, at(0, 0), :gate, true)
-  before = copy fences
+  fences
+}
+
+test "tracing over a standing fence isn't led off it by another fence's gate post" {
+  var fences = beside_a_gate_post(is_standing: true)
   fences.draw(joining(at(each(0, 2), 0), at(90, 0)), each(false, true))
-  expect fences.new_wire() == [] and fences == before
+  expect fences.new_wire() == [] and fences == beside_a_gate_post(is_standing: true)
+}
+
+test "a line follows a fence past a nearby post to extend it, or to mark it as standing" {
+  var longer = beside_a_gate_post(is_standing: true)
+  longer.draw(joining(at(2, 0), at(120, 0)), false)
+  expect longer.new_wire() == [joining(at(100, 0), at(120, 0))]
+
+  var marked = beside_a_gate_post(is_standing: false)
+  marked.draw(joining(at(0, 0), at(100, 0)), true)
+  expect marked == beside_a_gate_post(is_standing: true)
 }
 
 test "a stretch is standing if it was ever drawn as standing" {
