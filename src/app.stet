@@ -92,6 +92,7 @@ fn App.lines_here(self) -> List<Line> {
 
   if @shows_line_posts() {
     for run in @design.plan.runs {
+      if not run.line.bounds().overlaps(area) { continue }
       if run.line_posts.any(post => place_of(@viewport, post) == place) {
         here.push_unique(run.line)
       }
@@ -135,10 +136,13 @@ pub fn App.aim(self) -> Point {
   if @tool is :stream | :rock | :grass { @viewport.cursor } else { @snapped() }
 }
 
-// Where the next peg would go. In the last one's cell that's the same place, even if the fence that
-// was drawn to it has changed what the cursor snaps to.
-pub fn App.next_peg(self) -> Point {
-  if @peg is some(peg) and @peg_cell == @viewport.cursor_area() { peg } else { @aim() }
+// In the cell where the peg was placed, the cursor is at the peg, even if the fence that was drawn
+// to it has changed what the cursor snaps to.
+fn App.is_at_peg(self) -> Bool { @peg is not none and @peg_cell == @viewport.cursor_area() }
+
+// The line that the next peg would draw, given the point that the cursor stands for.
+pub fn App.line_from_peg(self, aim: Point) -> Line? {
+  if @is_at_peg() { none } else { Line.between(try @peg, aim) }
 }
 
 // The cells between the peg and the cursor.
@@ -149,12 +153,13 @@ pub fn App.patch(self, peg: Point) -> Area {
 // Begins a line or a patch, or draws it as far as the cursor. A second peg in the same place ends
 // a line.
 pub fn App.place_peg(edit self) {
-  (to, cell) = (@next_peg(), @viewport.cursor_area())
+  (aim, cell) = (@aim(), @viewport.cursor_area())
   from = @peg else {
-    (@peg, @peg_cell) = (to, cell)
+    (@peg, @peg_cell) = (aim, cell)
     return
   }
 
+  to = if @is_at_peg() { from } else { aim }
   (tool, patch) = (@tool, @patch(from))
   is_drawn = @change(farm => match tool {
     :new_fence | :standing_fence => if Line.between(from, to) is some(line) {

@@ -42,3 +42,10 @@ pub fn Area.joined(self, other: Area) -> Area {
 pub fn Area.holds(self, point: Point) -> Bool {
   @low.x <= point.x <= @high.x and @low.y <= point.y <= @high.y
 }
+
+pub fn Area.overlaps(self, other: Area) -> Bool {
+  @low.x <= other.high.x
+    and other.low.x <= @high.x
+    and @low.y <= other.high.y
+    and other.low.y <= @high.y
+}

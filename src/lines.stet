@@ -80,9 +80,8 @@ pub fn Line.end_before(self, point: Point) -> Point? {
 // Whether any spot on the line is in the area, which is taken to reach up to the next decimetre
 // east and south. That way, each spot is in just one of the map's cells.
 pub fn Line.enters(self, area: Area) -> Bool {
-  (Area { low, high }, bounds) = (area, @bounds())
-  if bounds.high.x < low.x or bounds.low.x > high.x { return false }
-  if bounds.high.y < low.y or bounds.low.y > high.y { return false }
+  if not @bounds().overlaps(area) { return false }
+  Area { low, high } = area
   (left, top, right, bottom) = (low.x - @a.x, low.y - @a.y, high.x + 1 - @a.x, high.y + 1 - @a.y)
   way = @direction()
   north_west = way.x * top - way.y * left

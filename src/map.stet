@@ -3,7 +3,7 @@ import extra/tui { Color, Frame, Style }
 import ./app { App }
 import ./canvas { Canvas, Pen, place_of }
 import ./geometry { Point }
-import ./lines { Line, vector }
+import ./lines { vector }
 import ./paddocks { Paddock }
 import ./posts { PostKind }
 import ./terrain { Ground }
@@ -129,7 +129,7 @@ fn draw_gateways(edit canvas: Canvas, app: App) {
 
 fn draw_peg(edit canvas: Canvas, app: App) {
   peg = app.peg else return
-  if app.tool.draws_lines and Line.between(peg, app.next_peg()) is some(line) {
+  if app.tool.draws_lines and app.line_from_peg(app.aim()) is some(line) {
     canvas.trace(line, peg_pen)
   }
 

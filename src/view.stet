@@ -3,7 +3,6 @@ import extra/term_ui as ui
 import extra/tui
 import ./app { App, Tool }
 import ./geometry { metre, metres }
-import ./lines { Line }
 import ./map
 import ./report
 
@@ -190,9 +189,7 @@ fn status_line(app: App) {
   if not app.notice.is_empty() { return ui.label(app.notice, style: warning_style) }
   aim = app.aim()
   var status = "Drawing {app.tool.title} at {aim}, on {app.design.farm.terrain.at(aim)}"
-  if app.peg is some(peg) and Line.between(peg, app.next_peg()) is some(line) {
-    status.add(", {metres(line.length())} from the peg")
-  }
+  if app.line_from_peg(aim) is some(line) { status.add(", {metres(line.length())} from the peg") }
 
   ui.label(status)
 }
