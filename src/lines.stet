@@ -145,3 +145,17 @@ pub proof fn never_share_a_stretch(first: Line, second: Line, from: Point, to: P
 
   claim not (is_on(first, from) and is_on(first, to) and is_on(second, from) and is_on(second, to))
 }
+
+// A line enters an area if any spot on it is there, however small a corner it cuts. The spot is
+// `part / whole` of the way from a to b.
+pub proof fn misses_no_corner(line: Line, area: Area, part: Int, whole: Int) {
+  require 0 <= part <= whole and whole > 0
+  require area.low.x * whole
+    <= line.a.x * whole + (line.b.x - line.a.x) * part
+    < (area.high.x + 1) * whole
+  require area.low.y * whole
+    <= line.a.y * whole + (line.b.y - line.a.y) * part
+    < (area.high.y + 1) * whole
+
+  claim line.enters(area)
+}
