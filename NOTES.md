@@ -1,9 +1,7 @@
 # Notes
 
 ## Open questions
-- **Does a stream count as water?** The spec doesn't say. A paddock is reported as having a trough, as having only a stream, or as having no water. Only the last is a warning.
-- **Is a paddock enclosed where a gap between posts is too long?** Here it is, since the wire still crosses the gap. The gap is flagged by itself.
-- **What if an end, a corner or a gate post would be on rock or in a stream?** It can't be moved without moving the fence, so the change is refused, and the farmer chooses another spot.
+- **Is a fence still straight once it's been led through a joint?** Here it isn't, since it has a bend of up to 0.5 m. A line that's traced along it follows only the joints that it passes within 0.5 m of. So if the fence was led to both sides, tracing across both bends can buy wire. Tracing within one piece never does.
 
 ## Rules that must always hold
 1. I never pay twice for a fence, however many paddocks share it and however often I draw over it.
@@ -18,6 +16,9 @@
 
 ## Other rules
 - The map is 10 km each way, measured east and south from its north-west corner. Fences are placed to 0.1 m, and the ground is mapped in 5 m squares.
+- A stream counts as water. A paddock is reported as having a trough, as having only a stream, or as having no water, and only the last is a warning.
+- A paddock is still enclosed where a gap between posts is too long. The gap is flagged by itself.
+- A change that would put an end, corner, junction or gate post on rock or in a stream is refused.
 - A new farm has 4 strands and a longest gap of 6 m. They can be from 1 to 50, and from 0.5 m to 100 m.
 - The cursor is on a fence that passes through its cell, even across a corner, or whose dots or posts are drawn in the character under it. A cell includes its north and west edges, and not the other two.
 - With a fence tool, the cursor stands for a joint in its cell, or else for the nearest point of the nearest fence that it's on, which may be outside the cell. Anywhere else it stays where it is.

@@ -36,7 +36,7 @@ Space peg  g gate  t trough  x erase  u undo  p report  ? help  q quit
     tmp/main tmp/farm.json             # opens the map. A new name starts an empty farm
     tmp/main --report tmp/farm.json    # prints the paddocks, the warnings and the shopping list
 
-The farm is saved in its file as you change it. Move with the arrows, and press Space at each corner of a fence. Press `?` for all of the keys and marks.
+The farm is saved in its file as you change it. Move with the arrows, and press Space at each corner of a fence. The cursor snaps to a fence that passes through its cell or is drawn under it, so what you draw there joins that fence. Press `?` for all of the keys and marks.
 
 | Key | |
 |-|-|
@@ -55,8 +55,11 @@ The farm is saved in its file as you change it. Move with the arrows, and press 
 - **Gaps.** On a new fence, the plan flags each gap that's over the limit. A gap is over the limit only if there's nowhere in it that a post could stand.
 - **Enclosure.** A paddock is called enclosed exactly when wire or a gate runs from each of its corners to the next, all the way round it and round any pen inside it. Finding those corners is only tested.
 - **Braces.** Given the fences that meet at a post, it's braced unless it just carries one wire round a gentle bend, and a new braced post comes with a brace. No post or brace is bought where those fences are all standing unchanged. Gathering those fences and measuring the bend are only tested.
+- **Corners.** A fence with any spot in a cell counts as passing through it, however small a corner it cuts. Working out the cursor's cell, and the rest of snapping, are only tested.
 
 ## What's only tested
+- Where the cursor snaps to, at every angle and zoom, which is compared with the map as it's drawn. Pegs, gates, openings, troughs and erasing are tried at those places.
+- That tracing over a straight standing fence costs nothing, even with other fences crowded along it.
 - Joining a drawn line to the fences that it meets, measuring lengths, and reading the ground at a spot.
 - Areas and the finding of paddocks, which are compared with a flood fill, and their water.
 - That posts are evenly spaced, the rest of the shopping list, and the wording of the report.
