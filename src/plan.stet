@@ -1,9 +1,12 @@
 // Everything that's worked out from a farm.
+part proofs/plan
+
 import ./farm { Farm }
+import ./fences { Fences, Piece }
 import ./geometry { Point }
 import ./lines { Line, vector }
 import ./paddocks { Paddock }
-import ./posts { Arm, JointPost }
+import ./posts { Arm, JointPost, PostKind, is_gentle }
 import ./regions { Regions }
 import ./spacing { GapLimit }
 import ./terrain { Terrain }
@@ -23,7 +26,54 @@ pub data Plan {
   runs: List<Run>,
 }
 
+// The piece as it's seen from one of its ends.
+spec fn arm_from(end: Point, line: Line, piece: Piece) -> Arm {
+  Arm { way: vector(end, if end == line.a { line.b } else { line.a }), piece }
+}
+
+spec fn arms_among(entries: [MapEntry<Line, Piece>], point: Point) -> [Arm] {
+  entries
+    .filter(entry => entry.key.ends_at(point))
+    .map(entry => arm_from(point, entry.key, entry.value))
+}
+
+// The pieces that meet at a point.
+spec fn arms_at(fences: Fences, point: Point) -> [Arm] {
+  arms_among(fences.pieces.entry_list(), point)
+}
+
+// There's a post at this end of the piece. It's braced, unless the piece is wire and another wire
+// carries on from it with no sharp bend.
+spec fn is_held(fences: Fences, joint_posts: [JointPost], line: Line, end: Point) -> Bool {
+  piece = fences.pieces.get(line) else return false
+  is_carried_on = piece.planned is :wire and any other, next in fences.pieces {
+    other != line
+      and other.ends_at(end)
+      and next.planned is :wire
+      and is_gentle(arm_from(end, line, piece).way, arm_from(end, other, next).way)
+  }
+
+  any post in joint_posts { post.point == end and (post.kind.is_braced or is_carried_on) }
+}
+
 pub fn Plan.of(farm: Farm) -> Plan {
+  // Every end, gate and sharp bend has a braced post.
+  claim every line, piece in farm.fences.pieces {
+    if piece.planned is not :opening {
+      is_held(farm.fences, result.joint_posts, line, line.a)
+        and is_held(farm.fences, result.joint_posts, line, line.b)
+    }
+  }
+
+  // Each joint post is the one for the pieces that meet there, and no joint has two.
+  claim every post in result.joint_posts {
+    posts.post_for(post.point, arms_at(farm.fences, post.point)) == post
+  }
+
+  claim every i in 0..result.joint_posts.size {
+    every j in 0..i { result.joint_posts[i].point != result.joint_posts[j].point }
+  }
+
   // No post is on rock or in a stream.
   claim every post in result.joint_posts { farm.terrain.at(post.point) is :grass }
   claim every run in result.runs {
@@ -54,16 +104,68 @@ pub fn Plan.long_gaps(self) -> List<Gap> { @runs.flat_map(run => run.long_gaps) 
 
 fn joint_posts(farm: Farm) -> List<JointPost> {
   claim every post in result { farm.terrain.at(post.point) is :grass }
+  claim every post in result {
+    posts.post_for(post.point, arms_at(farm.fences, post.point)) == post
+  }
+
+  claim every i in 0..result.size {
+    every j in 0..i { result[i].point != result[j].point }
+  }
+
+  claim every line, piece in farm.fences.pieces {
+    if piece.planned is not :opening {
+      is_held(farm.fences, result, line, line.a) and is_held(farm.fences, result, line, line.b)
+    }
+  }
+
+  var found = List<JointPost>()
+  joints = arms_by_joint(farm.fences)
+  for point, arms in joints {
+    invariant every post in found { not _rest.has(post.point) and joints.has(post.point) }
+    invariant every post in found { posts.post_for(post.point, joints[post.point]) == post }
+    invariant every i in 0..found.size {
+      every j in 0..i { found[i].point != found[j].point }
+    }
+
+    invariant every joint, meeting in joints {
+      _rest.has(joint) or has_post(found, joint, posts.kind_for(meeting))
+    }
+
+    if posts.post_for(point, arms) is some(post) { found.push(post) }
+  }
+
+  prove every line, piece in farm.fences.pieces {
+    if piece.planned is not :opening {
+      is_held(farm.fences, found, line, line.a) and is_held(farm.fences, found, line, line.b)
+    }
+  } by {
+    right_kind_holds(farm.fences, found, line, line.a)
+    right_kind_holds(farm.fences, found, line, line.b)
+  }
+
+  found
+}
+
+fn arms_by_joint(fences: Fences) -> Map<Point, List<Arm>> {
+  claim every line, _ in fences.pieces { result.has(line.a) and result.has(line.b) }
+  claim every point, _ in result {
+    any line, _ in fences.pieces { line.ends_at(point) }
+  }
+
+  claim every point, arms in result { arms == arms_at(fences, point) }
 
   var joints = Map<Point, List<Arm>>()
-  for line, piece in farm.fences.pieces {
-    invariant every point, _ in joints { farm.terrain.at(point) is :grass }
+  spec entries = fences.pieces.entry_list()
+  for line, piece in fences.pieces {
+    invariant every point: Point {
+      (joints.get(point) else []) == arms_among(entries[..entries.size - _rest.size()], point)
+    }
 
     joints.get_or_insert(line.a, []).push(Arm { way: vector(line.a, line.b), piece })
     joints.get_or_insert(line.b, []).push(Arm { way: vector(line.b, line.a), piece })
   }
 
-  joints.filter_map((point, arms) => posts.post_for(point, arms))
+  joints
 }
 
 fn lay_out(terrain: Terrain, line: Line, limit: GapLimit) -> Run {

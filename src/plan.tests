@@ -1,6 +1,7 @@
 import random
 import ./geometry { Area }
 import ./helpers { at, box, draw_path, fenced }
+import ./lines { joining }
 
 test "a wide stream stretches a gap, which is flagged until the limit allows it" {
   var farm = fenced([[(0, 0), (100, 0)]])
@@ -23,6 +24,23 @@ test "a standing fence gets no ordinary posts, and has no gaps to flag" {
 test "a fence drawn in two goes is spaced as one" {
   plan = Plan.of(fenced([[(0, 0), (7, 0), (18, 0)]]))
   expect plan.runs.map(run => run.line_posts) == [[at(6, 0), at(12, 0)]]
+}
+
+test "each joint gets the post for the fences that meet there, whichever way they run" {
+  var farm = fenced([[(0, 50), (50, 50), (100, 40), (100, 0)], [(25, 50), (25, 90)]])
+  farm.add_gateway(joining(at(100, 0), at(100, 40)), at(100, 20), :gate, false)
+  farm.add_gateway(joining(at(25, 50), at(25, 90)), at(25, 90), :opening, false)
+  found = Map.of(Plan.of(farm).joint_posts, post => (post.point, (post.kind, post.new_braces)))
+  expect found == Map.of_pairs([
+    (at(0, 50), (PostKind.end, 1)),
+    (at(25, 50), (:junction, 1)),
+    (at(25, 86), (:end, 1)),
+    (at(50, 50), (:bend, 0)),
+    (at(100, 40), (:corner, 2)),
+    (at(100, 22), (:gate, 1)),
+    (at(100, 18), (:gate, 1)),
+    (at(100, 0), (:end, 1)),
+  ])
 }
 
 fn distance(from: Point, to: Point) -> F64 { F64(vector(from, to).dot(vector(from, to))).sqrt() }
