@@ -1,4 +1,6 @@
 // Straight lines between points, and the ways in which they can meet.
+part proofs/lines
+
 import ./geometry { Area, Point, extent }
 
 type Offset = Int where -extent <= it <= extent
@@ -33,16 +35,32 @@ pub fn Line.bounds(self) -> Area { Area.around(@a, @b) }
 
 pub fn Line.ends_at(self, point: Point) -> Bool { point == @a or point == @b }
 
+pub spec fn squared_distance(p: Point, q: Point) -> Int {
+  (q.x - p.x) * (q.x - p.x) + (q.y - p.y) * (q.y - p.y)
+}
+
 // This is rounded up, so that wire is never short and a gap is never longer than it's said to be.
 pub fn Line.length(self) -> Size {
+  spec exact = squared_distance(@a, @b)
+  claim result > 0 and (result - 1) * (result - 1) < exact <= result * result
+
   squared = @direction().dot(@direction())
   root = squared.isqrt()
   if root * root == squared { root } else { root + 1 }
 }
 
+// The point is the nearest to the spot that's `part / whole` of the way from a to b.
+pub spec fn is_rounded_from(line: Line, part: Int, whole: Int, point: Point) -> Bool {
+  opaque
+  -whole < 2 * ((point.x - line.a.x) * whole - (line.b.x - line.a.x) * part) <= whole
+    and -whole < 2 * ((point.y - line.a.y) * whole - (line.b.y - line.a.y) * part) <= whole
+}
+
 // The point that's `part / whole` of the way from a to b, to the nearest decimetre.
 fn Line.fraction(self, part: Int, whole: Int) -> Point {
   require 0 <= part <= whole and whole > 0
+
+  claim is_rounded_from(self, part, whole, result)
 
   Point {
     x: (2 * (@a.x * (whole - part) + @b.x * part) + whole) / (2 * whole),
@@ -50,7 +68,11 @@ fn Line.fraction(self, part: Int, whole: Int) -> Point {
   }
 }
 
-pub fn Line.point_at(self, distance: Int) -> Point { @fraction(distance, @length()) }
+pub fn Line.point_at(self, distance: Int) -> Point {
+  claim is_rounded_from(self, distance, @length(), result)
+
+  @fraction(distance, @length())
+}
 
 pub fn Line.middle(self) -> Point { @fraction(1, 2) }
 
@@ -158,4 +180,18 @@ pub proof fn misses_no_corner(line: Line, area: Area, part: Int, whole: Int) {
     < (area.high.y + 1) * whole
 
   claim line.enters(area)
+}
+
+// Points are rounded to a decimetre, so two of them may be further apart than their distances along
+// the line say, but by no more than 0.15 m.
+pub proof fn rounding_adds_little(line: Line, from: Int, to: Int, p: Point, q: Point) {
+  require from <= to
+  require is_rounded_from(line, from, line.length(), p)
+    and is_rounded_from(line, to, line.length(), q)
+
+  spec doubled = 2 * (to - from) + 3
+  claim 4 * squared_distance(p, q) <= doubled * doubled
+
+  (dx, dy) = (line.b.x - line.a.x, line.b.y - line.a.y)
+  rounded_step_is_short(dx, dy, line.length(), to - from, q.x - p.x, q.y - p.y)
 }

@@ -4,7 +4,7 @@ part proofs/plan
 import ./farm { Farm }
 import ./fences { Fences, Piece }
 import ./geometry { Point }
-import ./lines { Line, vector }
+import ./lines { Line, squared_distance, vector }
 import ./paddocks { Paddock }
 import ./posts { Arm, JointPost, PostKind, is_gentle }
 import ./regions { Regions }
@@ -56,6 +56,21 @@ spec fn is_held(fences: Fences, joint_posts: [JointPost], line: Line, end: Point
   any post in joint_posts { post.point == end and (post.kind.is_braced or is_carried_on) }
 }
 
+// A tape measure would find the posts within the limit, plus the 0.15 m that rounding can add.
+spec fn is_within_reach(from: Point, to: Point, limit: Int) -> Bool {
+  opaque
+  4 * squared_distance(from, to) <= (2 * limit + 3) * (2 * limit + 3)
+}
+
+// From one end of the run to the other, each post is in reach of the next, or the gap is flagged.
+spec fn hides_no_gap(run: Run, limit: Int) -> Bool {
+  stops = [run.line.a] + run.line_posts + [run.line.b]
+  every i in 1..stops.size {
+    is_within_reach(stops[i - 1], stops[i], limit)
+      or any gap in run.long_gaps { gap.from == stops[i - 1] and gap.to == stops[i] }
+  }
+}
+
 pub fn Plan.of(farm: Farm) -> Plan {
   // Every end, gate and sharp bend has a braced post.
   claim every line, piece in farm.fences.pieces {
@@ -86,6 +101,8 @@ pub fn Plan.of(farm: Farm) -> Plan {
     run == lay_out(farm.terrain.value, run.line, farm.rules.gap_limit)
   }
 
+  claim every run in result.runs { hides_no_gap(run, farm.rules.gap_limit) }
+
   claim every paddock in result.paddocks {
     paddock.is_enclosed == paddocks.is_barred_all_round(farm.fences, paddock.rings)
   }
@@ -100,7 +117,15 @@ pub fn Plan.of(farm: Farm) -> Plan {
   }
 }
 
-pub fn Plan.long_gaps(self) -> List<Gap> { @runs.flat_map(run => run.long_gaps) }
+pub fn Plan.long_gaps(self) -> List<Gap> {
+  claim every run in @runs {
+    every gap in run.long_gaps { result.has(gap) }
+  }
+
+  claim result.size == @runs.sum(run => run.long_gaps.size)
+
+  @runs.flat_map(run => run.long_gaps)
+}
 
 fn joint_posts(farm: Farm) -> List<JointPost> {
   claim every post in result { farm.terrain.at(post.point) is :grass }
@@ -182,15 +207,26 @@ fn lay_out(terrain: Terrain, line: Line, limit: GapLimit) -> Run {
     }
   }
 
+  claim hides_no_gap(result, limit)
+
   marks = spacing.marks(terrain, line, limit)
   var long_gaps = List<Gap>()
   for i in 1..marks.size {
     if marks[i] - marks[i - 1] > limit { long_gaps.push(gap_between(line, marks[i - 1], marks[i])) }
   }
 
-  Run { line, line_posts: marks[1..marks.size - 1].map(mark => line.point_at(mark)), long_gaps }
+  run = Run {
+    line,
+    line_posts: marks[1..marks.size - 1].map(mark => line.point_at(mark)),
+    long_gaps,
+  }
+
+  proof flags_are_enough(run, marks, limit)
+  run
 }
 
 fn gap_between(line: Line, from: Int, to: Int) -> Gap {
+  claim is_at(line, from, result.from) and is_at(line, to, result.to) and result.length == to - from
+
   Gap { from: line.point_at(from), to: line.point_at(to), length: to - from }
 }

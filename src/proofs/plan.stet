@@ -23,3 +23,48 @@ proof fn right_kind_holds(fences: Fences, joint_posts: [JointPost], line: Line, 
     prove second != own and arms.has(second)
   }
 }
+
+spec fn is_at(line: Line, mark: Int, point: Point) -> Bool {
+  lines.is_rounded_from(line, mark, line.length(), point)
+}
+
+proof fn marks_have_one_point(line: Line, mark: Int, p: Point, q: Point) {
+  require is_at(line, mark, p) and is_at(line, mark, q)
+
+  claim p == q
+}
+
+// Flagging the gaps by their marks is enough to satisfy a tape measure.
+proof fn flags_are_enough(run: Run, marks: [Int], limit: GapLimit) {
+  require marks.size >= 2 and marks[0] == 0 and marks[marks.size - 1] == run.line.length()
+  require every i in 1..marks.size { marks[i - 1] < marks[i] }
+  require run.line_posts.size == marks.size - 2
+  require every i, post in run.line_posts { is_at(run.line, marks[i + 1], post) }
+  require every i in 1..marks.size {
+    marks[i] - marks[i - 1] <= limit or any gap in run.long_gaps {
+      is_at(run.line, marks[i - 1], gap.from) and is_at(run.line, marks[i], gap.to)
+    }
+  }
+
+  claim hides_no_gap(run, limit)
+
+  stops = [run.line.a] + run.line_posts + [run.line.b]
+  prove is_at(run.line, 0, run.line.a) and is_at(run.line, run.line.length(), run.line.b)
+  prove every i in 0..marks.size { is_at(run.line, marks[i], stops[i]) }
+  prove every i in 1..marks.size {
+    is_within_reach(stops[i - 1], stops[i], limit)
+      or any gap in run.long_gaps { gap.from == stops[i - 1] and gap.to == stops[i] }
+  } by {
+    lines.rounding_adds_little(run.line, marks[i - 1], marks[i], stops[i - 1], stops[i])
+    prove every gap in run.long_gaps {
+      if is_at(run.line, marks[i - 1], gap.from) and is_at(run.line, marks[i], gap.to) {
+        gap.from == stops[i - 1] and gap.to == stops[i]
+      }
+    } by {
+      marks_have_one_point(run.line, marks[i - 1], gap.from, stops[i - 1])
+      marks_have_one_point(run.line, marks[i], gap.to, stops[i])
+    }
+
+    prove if marks[i] - marks[i - 1] <= limit { is_within_reach(stops[i - 1], stops[i], limit) }
+  }
+}
