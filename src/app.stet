@@ -27,8 +27,12 @@ pub type Design {
   pub readonly plan: Plan,
   pub readonly shopping: Shopping,
 }
+  // What's shown is never left over from another farm.
+  claim identical(@plan, Plan.of(@farm)) and @shopping == Shopping.of(@farm, @plan)
 
 pub fn Design.of(take farm: Farm) -> Design {
+  claim identical(result.farm, old farm)
+
   plan = Plan.of(farm)
   Design { shopping: Shopping.of(farm, plan), farm, plan }
 }

@@ -2,7 +2,7 @@
 import ./farm { Farm, Rules }
 import ./geometry { Point, metres }
 import ./paddocks { Paddock }
-import ./plan { Plan }
+import ./plan { Gap, Plan }
 import ./posts { PostKind }
 import ./shopping { Shopping }
 
@@ -18,6 +18,8 @@ pub fn area(square_metres: Size) -> Text {
 expect [999, 1000, 12_349, 12_350].map(area) == ["999 m²", "0.10 ha", "1.23 ha", "1.24 ha"]
 
 pub fn enclosure(paddock: Paddock) -> Str {
+  claim (result == "enclosed") == paddock.is_enclosed
+
   if paddock.is_enclosed { "enclosed" } else { "OPEN" }
 }
 
@@ -40,28 +42,53 @@ pub fn rules(chosen: Rules) -> Text {
 // Something that the farmer should look at, and where it is.
 pub data Warning { place: Point, text: Text }
 
+fn opening_warning(index: Size, place: Point) -> Warning {
+  Warning { place, text: "Paddock {index + 1} is open: no gate at {place}." }
+}
+
+fn dry_warning(index: Size, paddock: Paddock) -> Warning {
+  Warning { place: paddock.top_corner(), text: "Paddock {index + 1} has no water." }
+}
+
+fn gap_warning(gap: Gap) -> Warning {
+  place = gap.middle()
+  Warning { place, text: "Posts are {metres(gap.length)} apart at {place}." }
+}
+
+spec fn warnings_due(paddock: Paddock) -> Int {
+  paddock.openings.size + if paddock.water is :dry { 1 } else { 0 }
+}
+
 pub fn warnings(plan: Plan) -> List<Warning> {
+  // Every opening, dry paddock and long gap has its warning, and there are no others.
+  claim every index, paddock in plan.paddocks {
+    every place in paddock.openings { result.has(opening_warning(index, place)) }
+  }
+
+  claim every index, paddock in plan.paddocks {
+    if paddock.water is :dry { result.has(dry_warning(index, paddock)) }
+  }
+
+  claim every run in plan.runs {
+    every gap in run.long_gaps { result.has(gap_warning(gap)) }
+  }
+
+  claim result.size == plan.paddocks.sum(warnings_due) + plan.runs.sum(run => run.long_gaps.size)
+
   var found = List<Warning>()
   for index, paddock in plan.paddocks {
-    for place in paddock.openings {
-      found.push(Warning { place, text: "Paddock {index + 1} is open: no gate at {place}." })
-    }
-
-    if paddock.water is :dry {
-      found.push(Warning { place: paddock.top_corner(), text: "Paddock {index + 1} has no water." })
-    }
+    for place in paddock.openings { found.push(opening_warning(index, place)) }
+    if paddock.water is :dry { found.push(dry_warning(index, paddock)) }
   }
 
-  for gap in plan.long_gaps() {
-    place = gap.middle()
-    found.push(Warning { place, text: "Posts are {metres(gap.length)} apart at {place}." })
-  }
-
+  for gap in plan.long_gaps() { found.push(gap_warning(gap)) }
   found
 }
 
 // The whole report, as lines that fit a screen or a page.
 pub fn full(farm: Farm, plan: Plan, list: Shopping) -> List<Text> {
+  claim every warning in warnings(plan) { result.has(indented(warning.text)) }
+
   sections = [
     section("Paddocks", paddock_lines(plan)),
     section("Warnings", warnings(plan).map(warning => warning.text)),
@@ -77,13 +104,32 @@ pub fn full(farm: Farm, plan: Plan, list: Shopping) -> List<Text> {
     ])),
   ]
 
-  sections.join([""])
+  prove every warning in warnings(plan) { sections[1].has(indented(warning.text)) }
+  spaced_apart(sections)
 }
 
+fn spaced_apart(sections: [List<Text>]) -> List<Text> {
+  claim every lines in sections {
+    every line in lines { result.has(line) }
+  }
+
+  var all = List<Text>()
+  for index, lines in sections {
+    if index > 0 { all.push("") }
+    all.extend(lines)
+  }
+
+  all
+}
+
+fn indented(line: Str) -> Text { "  {line}" }
+
 fn section(title: Str, lines: [Text]) -> List<Text> {
+  claim every line in lines { result.has(indented(line)) }
+
   var all: List<Text> = [title]
-  for line in lines { all.push("  {line}") }
-  if lines.is_empty() { all.push("  None") }
+  for line in lines { all.push(indented(line)) }
+  if lines.is_empty() { all.push(indented("None")) }
   all
 }
 

@@ -42,3 +42,33 @@ test "a report has the paddocks, the warnings and the shopping list" {
       Gates                    0
     """
 }
+
+test "each warning names its own paddock or gap, and says where to look" {
+  var farm = Farm.new()
+  draw_path(edit farm, box(0, 0, 120, 60) + [(60, 0), (60, 60)])
+  farm.add_gateway(joining(at(60, 0), at(60, 60)), at(60, 20), :opening, false)
+  farm.add_gateway(joining(at(0, 0), at(0, 60)), at(0, 40), :opening, false)
+  for (east, south) in [(20, 0), (40, 0), (90, 60)] {
+    farm.fill(Area.around(at(east, south), at(east + 5, south)), :rock)
+  }
+
+  found = warnings(Plan.of(farm))
+  expect found.map(warning => warning.text).sorted() == [
+    "Paddock 1 has no water.",
+    "Paddock 1 is open: no gate at 0 m east, 40 m south.",
+    "Paddock 1 is open: no gate at 60 m east, 20 m south.",
+    "Paddock 2 has no water.",
+    "Paddock 2 is open: no gate at 60 m east, 20 m south.",
+    "Posts are 10.1 m apart at 22.4 m east, 0 m south.",
+    "Posts are 10.1 m apart at 42.4 m east, 0 m south.",
+    "Posts are 10.1 m apart at 92.4 m east, 60 m south.",
+  ]
+
+  (dry, others) = (
+    found.filter(warning => warning.text.ends_with("no water.")),
+    found.filter(warning => not warning.text.ends_with("no water.")),
+  )
+
+  expect dry.map(warning => warning.place) == [at(0, 0), at(60, 0)]
+  expect others.all(warning => warning.text.ends_with("at {warning.place}."))
+}
