@@ -42,9 +42,16 @@ spec fn arms_at(fences: Fences, point: Point) -> [Arm] {
   arms_among(fences.pieces.entry_list(), point)
 }
 
+pub spec fn is_unchanged_at(fences: Fences, point: Point) -> Bool {
+  every line, piece in fences.pieces {
+    if line.ends_at(point) { piece.standing == piece.planned }
+  }
+}
+
 // There's a post at this end of the piece. It's braced, unless the piece is wire and another wire
 // carries on from it with no sharp bend.
 spec fn is_held(fences: Fences, joint_posts: [JointPost], line: Line, end: Point) -> Bool {
+  opaque
   piece = fences.pieces.get(line) else return false
   is_carried_on = piece.planned is :wire and any other, next in fences.pieces {
     other != line
@@ -83,6 +90,11 @@ pub fn Plan.of(farm: Farm) -> Plan {
   // Each joint post is the one for the pieces that meet there, and no joint has two.
   claim every post in result.joint_posts {
     posts.post_for(post.point, arms_at(farm.fences, post.point)) == post
+  }
+
+  // Nothing is bought for a joint where nothing changes.
+  claim every post in result.joint_posts {
+    if is_unchanged_at(farm.fences, post.point) { post.is_standing and post.new_braces == 0 }
   }
 
   claim every i in 0..result.joint_posts.size {
@@ -133,6 +145,10 @@ fn joint_posts(farm: Farm) -> List<JointPost> {
     posts.post_for(post.point, arms_at(farm.fences, post.point)) == post
   }
 
+  claim every post in result {
+    if is_unchanged_at(farm.fences, post.point) { post.is_standing and post.new_braces == 0 }
+  }
+
   claim every i in 0..result.size {
     every j in 0..i { result[i].point != result[j].point }
   }
@@ -148,12 +164,20 @@ fn joint_posts(farm: Farm) -> List<JointPost> {
   for point, arms in joints {
     invariant every post in found { not _rest.has(post.point) and joints.has(post.point) }
     invariant every post in found { posts.post_for(post.point, joints[post.point]) == post }
+    invariant every post in found {
+      if is_unchanged_at(farm.fences, post.point) { post.is_standing and post.new_braces == 0 }
+    }
+
     invariant every i in 0..found.size {
       every j in 0..i { found[i].point != found[j].point }
     }
 
     invariant every joint, meeting in joints {
       _rest.has(joint) or has_post(found, joint, posts.kind_for(meeting))
+    }
+
+    prove if is_unchanged_at(farm.fences, point) {
+      arms.all(arm => arm.piece.standing == arm.piece.planned)
     }
 
     if posts.post_for(point, arms) is some(post) { found.push(post) }
@@ -164,6 +188,8 @@ fn joint_posts(farm: Farm) -> List<JointPost> {
       is_held(farm.fences, found, line, line.a) and is_held(farm.fences, found, line, line.b)
     }
   } by {
+    prove has_post(found, line.a, posts.kind_for(joints[line.a]))
+    prove has_post(found, line.b, posts.kind_for(joints[line.b]))
     right_kind_holds(farm.fences, found, line, line.a)
     right_kind_holds(farm.fences, found, line, line.b)
   }

@@ -1,6 +1,7 @@
 import ./geometry { Area }
 import ./helpers { at, box, draw_path }
 import ./lines { joining }
+import ./shopping { Reused }
 
 test "a report has the paddocks, the warnings and the shopping list" {
   var farm = Farm.new()
@@ -71,4 +72,20 @@ test "each warning names its own paddock or gap, and says where to look" {
 
   expect dry.map(warning => warning.place) == [at(0, 0), at(60, 0)]
   expect others.all(warning => warning.text.ends_with("at {warning.place}."))
+}
+
+test "each amount to buy is beside its own name" {
+  list = Shopping {
+    new_fence: 2500,
+    wire_metres: 1000,
+    braced_posts: 2,
+    braces: 3,
+    bend_posts: 4,
+    line_posts: 5000,
+    gates: 6,
+    reused: Reused { fence: 70, posts: 8, gates: 9 },
+  }
+
+  expect purchases(list).map(((item, amount)) => "{item} {amount}")
+    == ["Wire 1,000 m", "Braced posts 2", "Braces 3", "Bend posts 4", "Line posts 5,000", "Gates 6"]
 }

@@ -1,8 +1,8 @@
 // What has to be bought to build a plan, and what's reused.
 import ./farm { Farm }
-import ./fences { Fences }
+import ./fences { Fences, Piece }
 import ./geometry { metre }
-import ./plan { Plan }
+import ./plan { Plan, is_unchanged_at }
 
 // Lengths of fence are in decimetres.
 pub data Shopping {
@@ -27,6 +27,11 @@ spec fn length_to_build(fences: Fences) -> Int {
   })
 }
 
+spec fn length_of_wire(fences: Fences) -> Int {
+  fences.pieces.keys()
+    .sum(line => if fences.pieces[line].planned is :wire { line.length() } else { 0 })
+}
+
 pub fn Shopping.of(farm: Farm, plan: Plan) -> Shopping {
   claim result.new_fence == length_to_build(farm.fences)
 
@@ -35,10 +40,23 @@ pub fn Shopping.of(farm: Farm, plan: Plan) -> Shopping {
 
   // Each of the plan's posts is either bought or reused.
   claim result.braced_posts + result.bend_posts + result.reused.posts == plan.joint_posts.size
+  claim result.reused.posts == plan.joint_posts.count(post => post.is_standing)
+  claim result.bend_posts
+    == plan.joint_posts.count(post => post.kind is :bend and not post.is_standing)
+  claim result.braces == plan.joint_posts.sum(post => post.new_braces)
+  claim result.line_posts == plan.runs.sum(run => run.line_posts.size)
+
+  // So is each length of wire fence, and each gate. A gate is reused just if it hangs there today.
+  claim result.new_fence + result.reused.fence == length_of_wire(farm.fences)
+  spec gates = farm.fences.pieces.values().filter(piece => piece.planned is :gate)
+  claim result.gates + result.reused.gates == gates.size
+  claim result.reused.gates == gates.count(piece => piece.standing is some(:gate))
 
   pieces = farm.fences.pieces
   new_fence = farm.fences.new_wire().sum(line => line.length())
-  kept = pieces.filter((_, piece) => piece.standing == piece.planned)
+  kept_wire =
+    pieces.keys().filter(line => pieces[line] == Piece { planned: :wire, standing: :wire })
+  gate_pieces = pieces.values().filter(piece => piece.planned is :gate)
   Shopping {
     new_fence,
     wire_metres: (new_fence * farm.rules.strands).ceil_div(metre),
@@ -46,11 +64,24 @@ pub fn Shopping.of(farm: Farm, plan: Plan) -> Shopping {
     bend_posts: plan.joint_posts.count(post => not post.is_standing and not post.kind.is_braced),
     line_posts: plan.runs.sum(run => run.line_posts.size),
     braces: plan.joint_posts.sum(post => post.new_braces),
-    gates: pieces.count((_, piece) => piece.planned is :gate and piece.standing != :gate),
+    gates: gate_pieces.count(piece => piece.standing != :gate),
     reused: Reused {
-      fence: kept.filter((_, piece) => piece.planned is :wire).keys().sum(line => line.length()),
+      fence: kept_wire.sum(line => line.length()),
       posts: plan.joint_posts.count(post => post.is_standing),
-      gates: kept.count((_, piece) => piece.planned is :gate),
+      gates: gate_pieces.count(piece => piece.standing == :gate),
     },
   }
+}
+
+// A farm that's all standing as it's planned has nothing at all to buy.
+pub proof fn standing_farm_is_free(farm: Farm, plan: Plan, list: Shopping) {
+  require every _, piece in farm.fences.pieces { piece.standing == piece.planned }
+  require identical(plan, Plan.of(farm)) and list == Shopping.of(farm, plan)
+
+  claim list.wire_metres == 0 and list.gates == 0 and list.braces == 0
+  claim list.braced_posts == 0 and list.bend_posts == 0 and list.line_posts == 0
+
+  prove every post in plan.joint_posts { is_unchanged_at(farm.fences, post.point) }
+  prove every post in plan.joint_posts { post.is_standing and post.new_braces == 0 }
+  prove plan.runs.size == 0
 }
