@@ -1,4 +1,6 @@
 // Spaces the ordinary posts along one piece of fence. A mark is a post's distance from the end a.
+part proofs/spacing
+
 import ./geometry { metre }
 import ./lines { Line }
 import ./terrain { Terrain }
@@ -23,11 +25,23 @@ pub fn marks(terrain: Terrain, line: Line, limit: GapLimit) -> List<Int> {
     if result[i] - result[i - 1] > limit { is_blocked(terrain, line, result[i - 1], result[i]) }
   }
 
+  claim is_even_between_edges(terrain, line, result)
+
+  // Unless the ground is in the way, the gaps are the fewest that the limit allows.
+  claim if is_clear(terrain, line, limit) { is_divided(result, 0, line.length(), limit) }
+
   var posts: List<Int> = [0]
   while posts[posts.size - 1] < line.length() {
     invariant every i in 1..posts.size { is_good_gap(terrain, line, limit, posts[i - 1], posts[i]) }
+    invariant is_even_between_edges(terrain, line, posts)
+    invariant posts.size == 1 or is_end_or_edge(terrain, line, posts[posts.size - 1])
+    invariant if is_clear(terrain, line, limit) {
+      posts == [0] or is_divided(posts, 0, line.length(), limit)
+    }
 
-    posts.extend(next_marks(terrain, line, limit, posts[posts.size - 1])[1..])
+    next = next_marks(terrain, line, limit, posts[posts.size - 1])
+    proof stretches_join(terrain, line, posts, next)
+    posts.extend(next[1..])
   }
 
   posts
@@ -35,6 +49,45 @@ pub fn marks(terrain: Terrain, line: Line, limit: GapLimit) -> List<Int> {
 
 spec fn is_blocked(terrain: Terrain, line: Line, from: Int, to: Int) -> Bool {
   every mark in from + 1..to { not is_firm(terrain, line, mark) }
+}
+
+// The mark is at an end of the line, or there's rock or a stream right beside it.
+spec fn is_end_or_edge(terrain: Terrain, line: Line, mark: Int) -> Bool {
+  mark <= 0
+    or mark >= line.length()
+    or not is_firm(terrain, line, mark - 1)
+    or not is_firm(terrain, line, mark + 1)
+}
+
+// Two gaps differ by no more than 0.1 m, unless there's a post on an edge between them.
+spec fn is_even_between_edges(terrain: Terrain, line: Line, posts: [Int]) -> Bool {
+  opaque
+  every j in 1..posts.size {
+    every i in 1..j {
+      are_alike(posts, i, j) or any k in i..j { is_end_or_edge(terrain, line, posts[k]) }
+    }
+  }
+}
+
+spec fn are_alike(posts: [Int], i: Int, j: Int) -> Bool {
+  not (0 < i < posts.size and 0 < j < posts.size)
+    or -1 <= (posts[i] - posts[i - 1]) - (posts[j] - posts[j - 1]) <= 1
+}
+
+// The posts divide the stretch into as few equal gaps as the limit allows, rounding down.
+spec fn is_divided(posts: [Int], from: Int, end: Int, limit: GapLimit) -> Bool {
+  opaque
+  gaps = (end - from).ceil_div(limit)
+  gaps > 0
+    and posts.size == gaps + 1
+    and every step, mark in posts { mark == from + (end - from) * step / gaps }
+}
+
+// Dividing the whole line like that would put no post on rock or in a stream.
+spec fn is_clear(terrain: Terrain, line: Line, limit: GapLimit) -> Bool {
+  opaque
+  gaps = line.length().ceil_div(limit)
+  every step in 1..gaps { is_firm(terrain, line, line.length() * step / gaps) }
 }
 
 spec fn is_good_gap(terrain: Terrain, line: Line, limit: Int, from: Int, to: Int) -> Bool {
@@ -51,11 +104,26 @@ fn next_marks(terrain: Terrain, line: Line, limit: GapLimit, from: Int) -> List<
   claim result.size >= 2 and result[0] == from
   claim every i in 1..result.size { is_good_gap(terrain, line, limit, result[i - 1], result[i]) }
 
+  claim is_end_or_edge(terrain, line, result[result.size - 1]) and are_all_alike(result)
+  claim if from == 0 and is_clear(terrain, line, limit) {
+    is_divided(result, 0, line.length(), limit)
+  }
+
   var end = line.length()
   loop {
+    invariant is_end_or_edge(terrain, line, end)
+    invariant if from == 0 and is_clear(terrain, line, limit) { end == line.length() }
     invariant from < end <= line.length() and (end == line.length() or is_firm(terrain, line, end))
 
     even = even_marks(from, end, limit)
+    prove if from == 0 and is_clear(terrain, line, limit) {
+      every mark in even {
+        if from < mark < end { is_firm(terrain, line, mark) }
+      }
+    } by {
+      clear_marks_are_firm(terrain, line, limit, even)
+    }
+
     blocked = even.first_where(mark => from < mark < end and not is_firm(terrain, line, mark))
       else return even
 
@@ -86,6 +154,10 @@ fn even_marks(from: Int, end: Int, limit: GapLimit) -> List<Int> {
     from <= result[i - 1] < result[i] <= end and result[i] - result[i - 1] <= limit
   }
 
+  claim is_divided(result, from, end, limit) and are_all_alike(result)
+
   gaps = (end - from).ceil_div(limit)
-  List.filled_by(gaps + 1, step => from + (end - from) * step / gaps)
+  even = List.filled_by(gaps + 1, step => from + (end - from) * step / gaps)
+  proof divided_gaps_are_alike(even, from, end, limit)
+  even
 }
