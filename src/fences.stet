@@ -41,10 +41,28 @@ pub type Fences { pub readonly pieces: Map<Line, Piece> = Map() }
 
 pub fn Fences.new() -> Fences { Fences {} }
 
+// A piece runs from one point to the other.
+pub spec fn Fences.joins(self, from: Point, to: Point) -> Bool {
+  Line.between(from, to) is some(line) and @pieces.has(line)
+}
+
 // Each point where a piece ends, with the other ends of the pieces that meet there.
 pub fn Fences.joints(self) -> Map<Point, List<Point>> {
+  claim every point: Point {
+    ends = result.get(point) else []
+    ends.all_distinct(end => end) and every end: Point { ends.has(end) == @joins(point, end) }
+  }
+
   var joints = Map<Point, List<Point>>()
   for line, _ in @pieces {
+    invariant every point: Point { (joints.get(point) else []).all_distinct(end => end) }
+    invariant every point: Point {
+      every end: Point {
+        (joints.get(point) else []).has(end)
+          == (Line.between(point, end) is some(done) and @pieces.has(done) and not _rest.has(done))
+      }
+    }
+
     joints.get_or_insert(line.a, []).push(line.b)
     joints.get_or_insert(line.b, []).push(line.a)
   }
