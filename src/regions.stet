@@ -2,7 +2,7 @@
 part proofs/regions
 
 import ./fences { Fences }
-import ./geometry { Point }
+import ./geometry { Coordinate, Point }
 import ./lines { Line, Vector, vector }
 
 // The corners that you pass if you keep a fence on your left until you're back where you began.
@@ -23,11 +23,116 @@ pub type Regions {
   owners: List<Size?>,
 }
 
+// One of the region's rings goes from one point to the other, so the region is on the right.
+pub spec fn Region.has_side(self, from: Point, to: Point) -> Bool {
+  any ring in @rings { has_side(ring, from, to) }
+}
+
+// The region is the one on the right or the left of this piece, as the map is coloured.
+pub spec fn Regions.is_beside(self, index: Int, line: Line) -> Bool {
+  any border in @borders {
+    border.line == line
+      and (is_owner(@owners, border.right, index) or is_owner(@owners, border.left, index))
+  }
+}
+
+spec fn is_owner(owners: [Size?], ring: Int, index: Int) -> Bool {
+  owners.get(ring) is some(some(owner)) and owner == index
+}
+
+// You'd cross the line on a walk west from a hair south of the point.
+spec fn is_west_of(line: Line, point: Point) -> Bool {
+  line.a.y <= point.y < line.b.y
+    and (line.b.x - line.a.x) * (point.y - line.a.y) < (line.b.y - line.a.y) * (point.x - line.a.x)
+}
+
+// The owner is that of the ring on the near side of the first piece that's west of the point. If
+// there's no such piece, the point is in open country.
+spec fn is_owner_at(borders: [Border], owners: [Size?], point: Point, owner: Size?) -> Bool {
+  opaque
+  (owner is none and every border in borders { not is_west_of(border.line, point) })
+    or any border in borders {
+      is_first_west(borders, border.line, point) and owners.get(border.left) == some(owner)
+    }
+}
+
+spec fn is_first_west(borders: [Border], line: Line, point: Point) -> Bool {
+  opaque
+  is_west_of(line, point) and every other in borders {
+    not (is_west_of(other.line, point) and lies_west(line, other.line, point.y))
+  }
+}
+
+// A hair south of this y, the first line is west of the second.
+spec fn lies_west(first: Line, second: Line, y: Int) -> Bool {
+  opaque
+  (run, rise) = (first.b.x - first.a.x, first.b.y - first.a.y)
+  (other_run, other_rise) = (second.b.x - second.a.x, second.b.y - second.a.y)
+  x = (first.a.x * rise + run * (y - first.a.y)) * other_rise
+  other_x = (second.a.x * other_rise + other_run * (y - second.a.y)) * rise
+  x < other_x or (x == other_x and run * other_rise < other_run * rise)
+}
+
+spec fn is_westmost(ring: Ring, corner: Point) -> Bool {
+  ring.has(corner) and every other in ring { corner.x <= other.x }
+}
+
 pub fn Regions.of(fences: Fences) -> Regions {
+  claim every region in result.all {
+    every ring in region.rings { hugs_the_fence(fences, ring) }
+  }
+
+  // A region's rings take in every piece that it's beside.
+  claim every line, _ in fences.pieces {
+    every index, region in result.all {
+      if result.is_beside(index, line) {
+        region.has_side(line.a, line.b) or region.has_side(line.b, line.a)
+      }
+    }
+  }
+
+  // No piece and no ring is left out. A clockwise ring is the outline of a region, and any other
+  // belongs to the region that it stands in.
+  spec traced = trace_rings(fences).0
+  spec sides = trace_rings(fences).1
+  claim result.borders == sides and result.owners.size == traced.size
+  claim are_owned(traced, result.owners, result.all)
+  claim every index, ring in traced {
+    if doubled_area(ring) > 0 {
+      result.owners[index] is some(owner) and result.all[owner].rings.first() == ring
+    } else {
+      any corner in ring {
+        is_westmost(ring, corner)
+          and is_owner_at(sides, result.owners, corner, result.owners[index])
+      }
+    }
+  }
+
   (rings, borders) = trace_rings(fences)
   var regions = Regions { all: [], borders, owners: List.filled(rings.size, none) }
   var islands = List<(Point, Size)>()
   for index, ring in rings {
+    invariant regions.borders == sides and regions.owners.size == rings.size
+    invariant are_owned(rings, regions.owners, regions.all)
+    invariant every region in regions.all {
+      every own in region.rings { hugs_the_fence(fences, own) }
+    }
+
+    invariant every k in 0..index {
+      if doubled_area(rings[k]) > 0 {
+        regions.owners[k] is some(owner) and regions.all[owner].rings.first() == rings[k]
+      } else {
+        any island in islands { island.1 == k }
+      }
+    }
+
+    invariant every k in index..rings.size { regions.owners[k] is none }
+    invariant every (corner, k) in islands {
+      k < index and is_westmost(rings[k], corner) and regions.owners[k] is none
+    }
+
+    invariant islands.all_distinct(island => island.1)
+
     if doubled_area(ring) > 0 {
       regions.owners[index] = regions.all.size
       regions.all.push(Region { rings: [ring] })
@@ -36,15 +141,85 @@ pub fn Regions.of(fences: Fences) -> Regions {
     }
   }
 
-  // An island is in the region that's just west of it. Going from west to east, the fence that
-  // says which region that is has always been placed already.
-  for (westmost, index) in islands.sorted_by(((corner, _)) => corner.x) {
-    owner = regions.region_at(westmost) else continue
-    regions.owners[index] = owner
-    regions.all[owner].rings.push(rings[index])
+  spec unsorted = islands
+  west_to_east = islands.sorted_by(((corner, _)) => corner.x)
+  proof permutation_distinct(west_to_east, unsorted, island => island.1)
+  proof permutation_has_same_items(west_to_east, unsorted)
+  regions.place_islands(rings, west_to_east)
+  regions
+}
+
+// Each ring that has an owner is among that region's rings.
+spec fn are_owned(rings: [Ring], owners: [Size?], all: [Region]) -> Bool {
+  owners.size == rings.size and every index, ring in rings {
+    if owners[index] is some(owner) { owner < all.size and all[owner].rings.has(ring) }
+  }
+}
+
+// An island is in the region that's just west of it. Going from west to east, the fence that says
+// which region that is has always been placed already.
+fn Regions.place_islands(edit self, rings: [Ring], islands: [(Point, Size)]) {
+  proved require are_owned(rings, @owners, @all)
+  proved require every border in @borders {
+    border.left < rings.size
+      and rings[border.left].has(border.line.a)
+      and rings[border.left].has(border.line.b)
   }
 
-  regions
+  proved require every (corner, k) in islands {
+    k < rings.size and is_westmost(rings[k], corner) and @owners[k] is none
+  }
+
+  proved require every i in 0..islands.size {
+    every j in 0..i {
+      islands[j].0.x <= islands[i].0.x and islands[j].1 != islands[i].1
+    }
+  }
+
+  claim @borders == old @borders
+    and are_owned(rings, @owners, @all)
+    and @all.size == (old @all).size
+  claim every i, region in @all { (old @all)[i].rings.is_prefix_of(region.rings) }
+  claim every i, region in @all {
+    every ring in region.rings { (old @all)[i].rings.has(ring) or rings.has(ring) }
+  }
+
+  claim every k, owner in old @owners { owner is none or @owners[k] == owner }
+  claim every (corner, k) in islands { is_owner_at(@borders, @owners, corner, @owners[k]) }
+
+  for done, (westmost, index) in islands {
+    invariant @borders == old @borders
+      and are_owned(rings, @owners, @all)
+      and @all.size == (old @all).size
+    invariant every i, region in @all { (old @all)[i].rings.is_prefix_of(region.rings) }
+    invariant every i, region in @all {
+      every ring in region.rings { (old @all)[i].rings.has(ring) or rings.has(ring) }
+    }
+
+    invariant every k, owner in old @owners { owner is none or @owners[k] == owner }
+    invariant every i in done..islands.size { @owners[islands[i].1] is none }
+    invariant every i in 0..done {
+      is_owner_at(@borders, @owners, islands[i].0, @owners[islands[i].1])
+    }
+
+    owner = @region_at(westmost) else continue
+    spec before = @owners
+    @owners[index] = owner
+    @all[owner].rings.push(rings[index])
+    prove every i in 0..=done {
+      is_owner_at(@borders, @owners, islands[i].0, @owners[islands[i].1])
+    } by {
+      later_island_changes_nothing(
+        @borders,
+        rings,
+        before,
+        index,
+        owner,
+        islands[i].0,
+        @owners[islands[i].1],
+      )
+    }
+  }
 }
 
 // The corner after this one, going round the ring.
@@ -245,26 +420,79 @@ pub fn Regions.beside(self, point: Point, distance: Int) -> List<Size> {
   near.flat_map(border => [border.right, border.left].filter_map(ring => @owners[ring]))
 }
 
-pub fn Regions.region_at(self, point: Point) -> Size? { @transect(point.y).region_at(point) }
+pub fn Regions.region_at(self, point: Point) -> Size? {
+  claim is_owner_at(@borders, @owners, point, result)
+
+  transect = @transect(point.y)
+  proof crossings_give_the_owner(
+    @borders,
+    @owners,
+    transect.crossings,
+    point,
+    transect.region_at(point),
+  )
+  transect.region_at(point)
+}
 
 // The fences that you'd cross on a walk from west to east, each with the region beyond it. The walk
 // is a hair south of its y, so it never runs along a fence or through a joint.
 pub type Transect { crossings: List<(Line, Size?)> }
 
 pub fn Regions.transect(self, y: Int) -> Transect {
+  claim are_crossings(@borders, @owners, y, result.crossings)
+
   var crossed = @borders.filter(border => border.line.a.y <= y < border.line.b.y)
+  spec unsorted = crossed
+  prove every a in crossed {
+    every b in crossed {
+      every c in crossed {
+        not lies_west(a.line, c.line, y)
+          or lies_west(a.line, b.line, y)
+          or lies_west(b.line, c.line, y)
+      }
+    }
+  } by {
+    west_is_an_order(a.line, b.line, c.line, y)
+  }
+
+  prove every a in crossed {
+    every b in crossed {
+      not (lies_west(a.line, b.line, y) and lies_west(b.line, a.line, y))
+    }
+  }
+
+  prove is_strict_weak_order(
+    crossed,
+    (first, second) => is_further_west(first.line, second.line, y),
+  )
   crossed.sort_with((first, second) => is_further_west(first.line, second.line, y))
+  proof permutation_has_same_items(crossed, unsorted)
+  prove crossed.sorted((first, second) => is_further_west(first.line, second.line, y))
+  prove every i in 0..crossed.size {
+    every j in 0..i { not is_further_west(crossed[i].line, crossed[j].line, y) }
+  }
+
+  prove every i in 0..crossed.size {
+    every j in 0..i { not lies_west(crossed[i].line, crossed[j].line, y) }
+  }
+
   Transect { crossings: crossed.map(border => (border.line, @owners[border.left])) }
 }
 
 // A point that's on a fence counts as being just west of it.
 pub fn Transect.region_at(self, point: Point) -> Size? {
+  claim any passed in 0..=@crossings.size { is_turning_point(@crossings, point, passed, result) }
+
   passed =
     @crossings.partition_point(((line, _)) => line.direction().cross(vector(line.a, point)) < 0)
-  if passed == 0 { none } else { @crossings[passed - 1].1 }
+  owner = if passed == 0 { none } else { @crossings[passed - 1].1 }
+  prove is_turning_point(@crossings, point, passed, owner)
+  owner
 }
 
-fn is_further_west(first: Line, second: Line, y: Int) -> Bool {
+fn is_further_west(first: Line, second: Line, y: Coordinate) -> Bool {
+  claim result == lies_west(first, second, y)
+
   (one, other) = (first.direction(), second.direction())
 
   // Each line's x at that y, multiplied by both of their heights.

@@ -185,3 +185,157 @@ proof fn every_side_has_one_ring(
 
   claim every (from, to), number in ring_of { is_only_ring(rings, number, from, to) }
 }
+
+// The crossings are the borders that reach this y, from west to east, each with the region beyond.
+spec fn are_crossings(
+  borders: [Border],
+  owners: [Size?],
+  y: Int,
+  crossings: [(Line, Size?)],
+) -> Bool {
+  (every (line, owner) in crossings {
+    line.a.y <= y < line.b.y and any border in borders {
+      border.line == line and owners.get(border.left) == some(owner)
+    }
+  })
+    and (every border in borders {
+      if border.line.a.y <= y < border.line.b.y {
+        any (line, _) in crossings { line == border.line }
+      }
+    })
+    and every i in 0..crossings.size {
+      every j in 0..i { not lies_west(crossings[i].0, crossings[j].0, y) }
+    }
+}
+
+spec fn is_passed(line: Line, point: Point) -> Bool {
+  (line.b.x - line.a.x) * (point.y - line.a.y) < (line.b.y - line.a.y) * (point.x - line.a.x)
+}
+
+spec fn is_turning_point(
+  crossings: [(Line, Size?)],
+  point: Point,
+  passed: Int,
+  owner: Size?,
+) -> Bool {
+  0 <= passed <= crossings.size
+    and (passed == crossings.size or not is_passed(crossings[passed].0, point))
+    and if passed == 0 {
+      owner is none
+    } else {
+      is_passed(crossings[passed - 1].0, point) and owner == crossings[passed - 1].1
+    }
+}
+
+// Fractions that are compared by multiplying out have a proper order.
+proof fn fractions_are_ordered(a: Int, a_under: Int, b: Int, b_under: Int, c: Int, c_under: Int) {
+  require a_under > 0 and b_under > 0 and c_under > 0
+  require b * a_under <= a * b_under and c * b_under <= b * c_under
+
+  claim c * a_under <= a * c_under
+  claim if c * a_under == a * c_under { b * a_under == a * b_under and c * b_under == b * c_under }
+
+  prove (a * c_under - c * a_under) * b_under
+    == (a * b_under - b * a_under) * c_under + (b * c_under - c * b_under) * a_under
+}
+
+// The line's x at this y, multiplied by its height.
+spec fn scaled_x(line: Line, y: Int) -> Int {
+  line.a.x * (line.b.y - line.a.y) + (line.b.x - line.a.x) * (y - line.a.y)
+}
+
+proof fn west_is_an_order(a: Line, b: Line, c: Line, y: Int) {
+  require a.a.y < a.b.y and b.a.y < b.b.y and c.a.y < c.b.y
+
+  claim not lies_west(a, c, y) or lies_west(a, b, y) or lies_west(b, c, y)
+
+  (a_rise, b_rise, c_rise) = (a.b.y - a.a.y, b.b.y - b.a.y, c.b.y - c.a.y)
+  if not lies_west(a, b, y) and not lies_west(b, c, y) {
+    fractions_are_ordered(scaled_x(a, y), a_rise, scaled_x(b, y), b_rise, scaled_x(c, y), c_rise)
+    if scaled_x(c, y) * a_rise == scaled_x(a, y) * c_rise {
+      fractions_are_ordered(a.b.x - a.a.x, a_rise, b.b.x - b.a.x, b_rise, c.b.x - c.a.x, c_rise)
+    }
+  }
+}
+
+proof fn further_west_is_passed_too(first: Line, second: Line, point: Point) {
+  require first.a.y < first.b.y and second.a.y < second.b.y
+  require not lies_west(second, first, point.y) and is_passed(second, point)
+
+  claim is_passed(first, point)
+
+  fractions_are_ordered(
+    point.x,
+    1,
+    scaled_x(second, point.y),
+    second.b.y - second.a.y,
+    scaled_x(first, point.y),
+    first.b.y - first.a.y,
+  )
+}
+
+proof fn crossings_give_the_owner(
+  borders: [Border],
+  owners: [Size?],
+  crossings: [(Line, Size?)],
+  point: Point,
+  owner: Size?,
+) {
+  require are_crossings(borders, owners, point.y, crossings)
+  require any passed in 0..=crossings.size { is_turning_point(crossings, point, passed, owner) }
+
+  claim is_owner_at(borders, owners, point, owner)
+
+  prove every passed in 0..=crossings.size {
+    if is_turning_point(crossings, point, passed, owner) {
+      is_owner_at(borders, owners, point, owner)
+    }
+  } by {
+    prove every i in passed..crossings.size { not is_passed(crossings[i].0, point) } by {
+      if i > passed and is_passed(crossings[i].0, point) {
+        further_west_is_passed_too(crossings[passed].0, crossings[i].0, point)
+      }
+    }
+
+    if passed > 0 {
+      prove not lies_west(crossings[passed - 1].0, crossings[passed - 1].0, point.y)
+      prove is_first_west(borders, crossings[passed - 1].0, point)
+    }
+  }
+}
+
+proof fn west_line_has_a_west_end(line: Line, point: Point) {
+  require is_west_of(line, point)
+
+  claim line.a.x < point.x or line.b.x < point.x
+}
+
+// No piece that's west of the point is on a ring that's wholly east of it.
+proof fn later_island_changes_nothing(
+  borders: [Border],
+  rings: [Ring],
+  owners: [Size?],
+  island: Size,
+  placed: Size,
+  point: Point,
+  owner: Size?,
+) {
+  require island < owners.size
+    and owners.size == rings.size
+    and is_owner_at(borders, owners, point, owner)
+  require every border in borders {
+    border.left < rings.size
+      and rings[border.left].has(border.line.a)
+      and rings[border.left].has(border.line.b)
+  }
+
+  require every corner in rings[island] { point.x <= corner.x }
+
+  claim is_owner_at(borders, owners.with_item_at(island, placed), point, owner)
+
+  prove every border in borders {
+    if is_first_west(borders, border.line, point) { border.left != island }
+  } by {
+    west_line_has_a_west_end(border.line, point)
+  }
+}
