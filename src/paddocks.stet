@@ -3,7 +3,7 @@ import ./farm { Farm }
 import ./fences { Fences }
 import ./geometry { Point, metre }
 import ./lines { Line, joining }
-import ./regions { Regions, Ring }
+import ./regions { Regions, Ring, has_side, next_index }
 import ./terrain { square_size }
 
 // Stock on both sides of a fence can drink from a trough that's this close to it.
@@ -41,6 +41,12 @@ pub spec fn is_barred_all_round(fences: Fences, rings: [Ring]) -> Bool {
   }
 }
 
+pub spec fn is_on_rings(rings: [Ring], line: Line) -> Bool {
+  any ring in rings {
+    has_side(ring, line.a, line.b) or has_side(ring, line.b, line.a)
+  }
+}
+
 // The paddocks are in the same order as the regions.
 pub fn find(farm: Farm, regions: Regions) -> List<Paddock> {
   claim result.size == regions.all.size
@@ -48,6 +54,18 @@ pub fn find(farm: Farm, regions: Regions) -> List<Paddock> {
   claim every paddock in result {
     paddock.is_enclosed == is_barred_all_round(farm.fences, paddock.rings)
   }
+
+  // An opening on either side of any of its rings leaves a paddock open, and is listed.
+  claim every paddock in result {
+    every line, piece in farm.fences.pieces {
+      if piece.planned is :opening and is_on_rings(paddock.rings, line) {
+        not paddock.is_enclosed and paddock.openings.has(line.middle())
+      }
+    }
+  }
+
+  // Only an opening does that.
+  claim every paddock in result { paddock.is_enclosed == paddock.openings.is_empty() }
 
   water = water_in(farm, regions)
   var paddocks = List<Paddock>()
@@ -75,9 +93,35 @@ fn holds_stock(fences: Fences, ring: Ring) -> Bool {
 }
 
 fn openings_in(fences: Fences, rings: [Ring]) -> List<Point> {
+  claim result.is_empty() == is_barred_all_round(fences, rings)
+  claim every line, piece in fences.pieces {
+    if piece.planned is :opening and is_on_rings(rings, line) { result.has(line.middle()) }
+  }
+
   var openings = List<Point>()
-  for ring in rings {
+  for done, ring in rings {
+    invariant openings.is_empty() == is_barred_all_round(fences, rings[..done])
+    invariant every line, piece in fences.pieces {
+      if piece.planned is :opening and is_on_rings(rings[..done], line) {
+        openings.has(line.middle())
+      }
+    }
+
+    spec earlier = openings
     for index, corner in ring {
+      invariant every place in earlier { openings.has(place) }
+      invariant openings.is_empty()
+        == (earlier.is_empty()
+          and every i in 0..index { is_barred(fences, ring[i], ring[(i + 1) % ring.size]) })
+      invariant every i in 0..index {
+        if Line.between(ring[i], ring[next_index(ring, i)]) is some(side)
+            and fences.pieces.get(side) is some(piece)
+            and piece.planned is :opening {
+          openings.has(side.middle())
+        }
+      }
+
+      prove (index + 1) % ring.size == next_index(ring, index)
       line = joining(corner, ring[(index + 1) % ring.size])
       if fences.pieces[line].planned is :opening { openings.push_unique(line.middle()) }
     }

@@ -1,6 +1,7 @@
 import random
-import ./fences { Kind }
+import ./fences { GatewayInTheWay, Kind }
 import ./helpers { at, box, fenced }
+import ./lines { vector }
 
 fn paddocks_of(farm: Farm) -> List<Paddock> { find(farm, Regions.of(farm.fences)) }
 
@@ -45,6 +46,10 @@ const board_size = 6
 const square_metres = 20
 
 type Square = (Int, Int)
+
+fn centre_of(square: Square) -> Point {
+  at(square.0 * square_metres + 10, square.1 * square_metres + 10)
+}
 
 // The walls on the north and west sides of each square.
 type Board { north: Map<Square, Kind> = Map(), west: Map<Square, Kind> = Map() }
@@ -109,11 +114,16 @@ test "paddocks agree with where stock can wander on a board" (seed: u64) {
     }
   }
 
+  troughs = List.filled_by(3, _ => (rng.below(board_size), rng.below(board_size)))
+  ponds = List.filled_by(3, _ => (rng.below(board_size), rng.below(board_size)))
+  for square in troughs { farm.add_trough(centre_of(square)) }
+  for square in ponds { farm.add_stream(centre_of(square), centre_of(square)) }
+
   regions = Regions.of(farm.fences)
   paddocks = find(farm, regions)
   for x in 0..board_size {
     for y in 0..board_size {
-      found = regions.region_at(at(x * square_metres + 10, y * square_metres + 10))
+      found = regions.region_at(centre_of((x, y)))
       range = board.range_from((x, y)) else {
         expect found is none
         continue
@@ -124,6 +134,79 @@ test "paddocks agree with where stock can wander on a board" (seed: u64) {
       expect paddock.square_metres == range.size * square_metres * square_metres
       expect paddock.is_enclosed == not has_opening
       expect paddock.openings.is_empty() == not has_opening
+      expect paddock.water
+        == if range.any(square => troughs.has(square)) {
+          :trough
+        } else if range.any(square => ponds.has(square)) {
+          :stream
+        } else {
+          :dry
+        }
+    }
+  }
+}
+
+// Three-cornered pens of all sizes, which overlap, nest or stand alone, with a few openings.
+fn slanting_pens(edit rng: random.Rng) -> Farm {
+  var farm = fenced([[(0, 3), (200, 0), (197, 200), (2, 195), (0, 3)]])
+  for _ in 0..rng.between(1, 6) {
+    size = rng.between(10, 10 + rng.below(150))
+    (left, top) = (rng.below(200 - size), rng.below(200 - size))
+    corners = List.filled_by(3, _ => at(left + rng.below(size), top + rng.below(size)))
+    for i in 0..3 {
+      farm.draw_fence(Line.between(corners[i], corners[(i + 1) % 3]) else continue, false)
+    }
+  }
+
+  for _ in 0..rng.below(4) {
+    line = rng.choice(farm.fences.pieces.keys()) else panic("there's a boundary")
+    kind: Kind = if rng.chance(0.7) { :opening } else { :gate }
+    farm.add_gateway(line, line.middle(), kind, false) catch GatewayInTheWay(_) {}
+  }
+
+  farm
+}
+
+// You're in a paddock if a walk due north crosses its fences an odd number of times.
+fn is_inside(paddock: Paddock, point: Point) -> Bool {
+  crossings = paddock.rings.sum(ring => {
+    sides = List.filled_by(ring.size, i => (ring[i], ring[(i + 1) % ring.size]))
+    sides.count(((p, q)) => {
+      (west, east) = if p.x < q.x { (p, q) } else { (q, p) }
+      west.x <= point.x < east.x and vector(west, east).cross(vector(west, point)) > 0
+    })
+  })
+
+  crossings % 2 == 1
+}
+
+test "among slanting pens, stock can't walk out of a paddock that's called enclosed" (seed: u64) {
+  var rng = random.new(seed)
+  farm = slanting_pens(edit rng)
+  (pieces, regions) = (farm.fences.pieces, Regions.of(farm.fences))
+  paddocks = find(farm, regions)
+
+  // Each walk passes through the middle of a piece, or ends just short of it.
+  for line, _ in pieces {
+    for _ in 0..4 {
+      (middle, x, y) = (line.middle(), rng.between(-30, 30), rng.between(-30, 30))
+      from = Point { x: max(middle.x + 3 * x, 0), y: max(middle.y + 3 * y, 0) }
+      onward = if rng.chance(0.7) { -1 } else { 1 }
+      to = Point { x: max(middle.x + onward * x, 0), y: max(middle.y + onward * y, 0) }
+      walk = Line.between(from, to) else continue
+      if pieces.any(
+        (other, _) => [from, to].any(end => other.runs_over(end) or other.ends_at(end))
+      ) {
+        continue
+      }
+
+      here = paddocks.find_where(paddock => is_inside(paddock, from))
+      expect regions.region_at(from) == here and paddocks.count(each => is_inside(each, from)) <= 1
+      paddock = paddocks[here else continue]
+      met = pieces.filter((other, _) => other.clashes(walk))
+      if paddock.is_enclosed and met.all((_, piece) => piece.planned is :opening) {
+        expect is_inside(paddock, to) and met.all((other, _) => other.crossing(walk) is none)
+      }
     }
   }
 }

@@ -119,6 +119,18 @@ pub fn Plan.of(farm: Farm) -> Plan {
     paddock.is_enclosed == paddocks.is_barred_all_round(farm.fences, paddock.rings)
   }
 
+  // No paddock beside an opening is called enclosed, and each lists that opening.
+  claim every line, piece in farm.fences.pieces {
+    every index, paddock in result.paddocks {
+      if piece.planned is :opening and result.regions.is_beside(index, line) {
+        not paddock.is_enclosed and paddock.openings.has(line.middle())
+      }
+    }
+  }
+
+  claim identical(result.regions, Regions.of(farm.fences))
+  claim result.paddocks == paddocks.find(farm, result.regions)
+
   regions = Regions.of(farm.fences)
   Plan {
     paddocks: paddocks.find(farm, regions),
