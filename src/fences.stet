@@ -23,7 +23,8 @@ pub data Piece { planned: Kind, standing: Kind? = none }
 
 // A piece that's drawn over stays as it's planned, but may turn out to be standing.
 fn Piece.drawn_over(self, other: Piece) -> Piece {
-  Piece { planned: @planned, standing: @standing else other.standing }
+  if @planned is :wire and other.standing == :wire { return Piece { ..self, standing: :wire } }
+  Piece { ..self, standing: @standing else other.standing }
 }
 
 // A gate or an opening is never cut, since each half would then count as a whole one.
@@ -146,13 +147,14 @@ fn Fences.attached(self, point: Point) -> Point {
 // Puts a gate or an opening in one of the pieces, as near to this point as it fits. If the piece is
 // a gateway already, it just changes its kind.
 pub fn Fences.add_gateway(edit self, line: Line, near: Point, kind: Kind, is_standing: Bool) {
-  piece = @pieces[line]
-  gateway = if piece.planned is :wire { gateway_in(line, near) } else { line }
+  gateway = if @pieces[line].planned is :wire { gateway_in(line, near) } else { line }
   _ = @cut_at([gateway.a, gateway.b])
-  if not @pieces.has(gateway) { fail GatewayInTheWay {} }
+
+  // The cuts can bring another fence to the same place, and that one may be standing.
+  there = @pieces.get(gateway) else fail GatewayInTheWay {}
   @pieces[gateway] = Piece {
     planned: kind,
-    standing: if is_standing { kind } else { piece.standing },
+    standing: if is_standing { kind } else { there.standing },
   }
 }
 

@@ -157,3 +157,24 @@ test "a line from a joint that was straightened away still meets the fence" {
   fences = drawn([(joint, at(100, 10)), (at(0, 10), joint), (joint, at(50, 60))])
   expect fences.joints()[at(50, 10)].size == 3
 }
+
+test "a gate in new fence doesn't forget the standing fence that shares its place" {
+  // These part so slowly that they're one fence for the width of the gate.
+  (old_line, new_line) = (joining(at(0, 0), at(100, 0)), joining(at(0, 0), at(100, 1)))
+  var fences = Fences.new()
+  fences.draw(old_line, true)
+  fences.draw(new_line, false)
+  fences.add_gateway(new_line, at(0, 0), each(Kind.gate, :opening), false)
+  gateway = joining(at(0, 0), at(4, 0))
+  expect fences.pieces[gateway].standing == :wire
+
+  fences.erase(gateway)
+  expect fences.pieces[gateway] == old_wire
+}
+
+test "wire that's planned for a gap can be marked as standing" {
+  var fences = Fences.new()
+  expect fences.insert(road_side, Piece { planned: :wire, standing: each(Kind.gate, :opening) })
+  fences.draw(road_side, true)
+  expect fences.pieces == Map.of_pairs([(road_side, old_wire)])
+}
