@@ -224,24 +224,36 @@ fn Fences.lay(edit self, line: Line, piece: Piece, stops: [Point]) {
   }
 }
 
+// The joints that have been taken out of each piece.
+type Removed = Map<Line, List<Point>>
+
 // Removes each joint at which one wire fence just carries straight on, so that its posts can be
 // spaced evenly over the whole run.
 fn Fences.straighten(edit self) {
-  var joints = @joints()
+  var joints = @joints(), removed = Removed()
   for joint in joints.keys() {
     [before, after] = joints[joint] else continue
-    if not @merge(before, joint, after) { continue }
+    if not @merge(before, joint, after, edit removed) { continue }
     joints[before] = joints[before].map(end => if end == joint { after } else { end })
     joints[after] = joints[after].map(end => if end == joint { before } else { end })
   }
 }
 
 // Returns false if the two pieces have to stay as they are.
-fn Fences.merge(edit self, before: Point, joint: Point, after: Point) -> Bool {
+fn Fences.merge(
+  edit self,
+  before: Point,
+  joint: Point,
+  after: Point,
+  edit removed: Removed,
+) -> Bool {
   (first, second, whole) = (joining(before, joint), joining(joint, after), joining(before, after))
   piece = @pieces[first]
   if piece.planned is not :wire or piece != @pieces[second] { return false }
-  if not whole.passes_near(joint, rounding_distance) { return false }
+
+  // The joints that are gone already count too, or a curve would be pulled straight bit by bit.
+  passed = (removed.get(first) else []) + [joint] + (removed.get(second) else [])
+  if not passed.all(point => whole.passes_near(point, rounding_distance)) { return false }
   is_blocked = @pieces.any((other, _) => {
     other != first and other != second and (other == whole or whole.clashes(other))
   })
@@ -250,5 +262,6 @@ fn Fences.merge(edit self, before: Point, joint: Point, after: Point) -> Bool {
   _ = @pieces.swap_remove(first)
   _ = @pieces.swap_remove(second)
   @pieces[whole] = piece
+  removed[whole] = passed
   true
 }

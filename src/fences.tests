@@ -178,3 +178,16 @@ test "wire that's planned for a gap can be marked as standing" {
   fences.draw(road_side, true)
   expect fences.pieces == Map.of_pairs([(road_side, old_wire)])
 }
+
+test "a curve that was surveyed every 2 m isn't pulled straight by changes elsewhere" {
+  corners = List.filled_by(101, i => Point { x: 20 * i, y: (i - 50) * (i - 50) / 50 })
+  var fences = Fences.new()
+  for i in 1..corners.size {
+    expect fences.insert(joining(corners[i - 1], corners[i]), old_wire)
+  }
+
+  for south in 100..105 { fences.draw(joining(at(0, south), at(50, south)), false) }
+  for corner in corners {
+    expect fences.pieces.any((line, _) => line.ends_at(corner) or line.passes_near(corner, 2))
+  }
+}
