@@ -1,0 +1,142 @@
+// These make changes at random in a small yard, and look at the fences before and after each one.
+// They measure with floats, and use none of the code's own geometry.
+import random { Rng }
+import ./fences { Fences, GatewayInTheWay, Kind, Piece }
+import ./geometry { Point }
+import ./lines { Line }
+
+// How far, in decimetres, a change may move a fence that it cuts and straightens.
+const drift = 4.0
+
+// A line that's drawn may also be led through a joint that's 0.5 m away.
+const lead = 5.0
+
+type Spot = (F64, F64)
+
+fn spot_on(line: Line, share: F64) -> Spot {
+  (
+    F64(line.a.x) + share * F64(line.b.x - line.a.x),
+    F64(line.a.y) + share * F64(line.b.y - line.a.y),
+  )
+}
+
+fn spots(line: Line) -> List<Spot> { List.filled_by(5, i => spot_on(line, F64(i) / 4.0)) }
+
+fn distance(spot: Spot, line: Line) -> F64 {
+  (east, south) = (F64(line.b.x - line.a.x), F64(line.b.y - line.a.y))
+  along = (spot.0 - F64(line.a.x)) * east + (spot.1 - F64(line.a.y)) * south
+  nearest = spot_on(line, (along / (east * east + south * south)).clamp(0.0, 1.0))
+  ((spot.0 - nearest.0).powi(2) + (spot.1 - nearest.1).powi(2)).sqrt()
+}
+
+fn is_near(spot: Spot, lines: [Line], reach: F64) -> Bool {
+  lines.any(line => distance(spot, line) <= reach)
+}
+
+// Whether each of the lines runs along the others, or else along the one that was drawn.
+fn all_follow(lines: [Line], others: [Line], drawn: Line? = none) -> Bool {
+  lines.filter(line => not others.has(line)).all(line => spots(line).all(spot => {
+    is_near(spot, others, drift) or (drawn is some(new) and is_near(spot, [new], drift + lead))
+  }))
+}
+
+fn standing(fences: Fences) -> List<Line> {
+  fences.pieces.filter((_, piece) => piece.standing is not none).keys()
+}
+
+fn gateways(fences: Fences) -> Map<Line, Kind> {
+  Map.of_pairs(fences.pieces.filter_map((line, piece) => {
+    if piece.planned is :wire { none } else { (line, piece.planned) }
+  }))
+}
+
+fn check_drawing(before: Fences, after: Fences, line: Line, is_standing: Bool) {
+  expect gateways(after) == gateways(before)
+  expect all_follow(before.pieces.keys(), after.pieces.keys())
+  expect all_follow(standing(before), standing(after))
+
+  // The line is there, and nothing else is new. One that's under half a metre long marks nothing as
+  // standing if both of its ends are joined to the same point of a fence.
+  is_a_point = line.length() <= 5 and after == before
+  own = if is_standing and not is_a_point { standing(after) } else { after.pieces.keys() }
+  expect spots(line).all(spot => is_near(spot, own, drift + lead))
+  expect all_follow(after.pieces.keys(), before.pieces.keys(), line)
+  expect all_follow(standing(after), standing(before), if is_standing { line } else { none })
+}
+
+fn check_gateway(before: Fences, after: Fences, line: Line, kind: Kind, is_standing: Bool) {
+  var others = gateways(before)
+  _ = others.swap_remove(line)
+  [gateway] = gateways(after).keys().filter(each => not others.has(each))
+    else panic("there should be one new gateway")
+  others[gateway] = kind
+  expect gateways(after) == others and all_follow([gateway], [line])
+  expect all_follow(before.pieces.keys(), after.pieces.keys())
+  expect all_follow(after.pieces.keys(), before.pieces.keys())
+  expect all_follow(standing(before), standing(after))
+
+  if is_standing {
+    expect after.pieces[gateway].standing == kind
+    expect all_follow(standing(after), standing(before) + [gateway])
+  } else {
+    expect all_follow(standing(after), standing(before))
+  }
+}
+
+fn check_erasing(before: Fences, after: Fences, line: Line) {
+  var left = copy before.pieces
+  Piece { planned, standing: today } = left[line]
+  if planned == (today else :wire) {
+    _ = left.swap_remove(line)
+
+    // Another fence between the same two joints may be straightened into its place.
+    expect not after.pieces.has(line) or [line.a, line.b].all(end => left.any((other, _) => {
+      other.ends_at(end) and not after.pieces.has(other) and all_follow([other], [line])
+    }))
+  } else {
+    left[line].planned = today else :wire
+  }
+
+  expect after.pieces.size <= left.size
+  for piece in Set.of(left.values() + after.pieces.values()) {
+    (was, now) = (
+      left.filter((_, each) => each == piece).keys(),
+      after.pieces.filter((_, each) => each == piece).keys(),
+    )
+    expect all_follow(was, now) and all_follow(now, was)
+  }
+}
+
+fn change_and_check(edit rng: Rng, before: Fences, width: Int, height: Int) -> Fences {
+  var after = copy before
+  is_standing = rng.chance(0.4)
+  chosen = if rng.chance(0.4) { rng.choice(before.pieces.keys()) } else { none }
+  ends = List.filled_by(2, _ => {
+    joint = if rng.chance(0.3) { rng.choice(before.joints().keys()) } else { none }
+    joint else Point { x: rng.below(width), y: rng.below(height) }
+  })
+
+  if chosen is some(line) and rng.chance(0.5) {
+    after.erase(line)
+    check_erasing(before, after, line)
+  } else if chosen is some(line) {
+    kind: Kind = if rng.chance(0.5) { :gate } else { :opening }
+    after.add_gateway(line, ends[0], kind, is_standing)
+    check_gateway(before, after, line, kind, is_standing)
+  } else if Line.between(ends[0], ends[1]) is some(line) {
+    after.draw(line, is_standing)
+    check_drawing(before, after, line, is_standing)
+  }
+
+  after
+}
+
+test "a change loses no fence and invents none, standing or not" (seed: u64) {
+  var rng = random.new(seed), fences = Fences.new()
+
+  // In a narrow yard, fences run so close together that rounding joins them.
+  (width, height) = (rng.between(20, 600), rng.between(2, 2 + rng.below(300)))
+  for _ in 0..20 {
+    fences = change_and_check(edit rng, fences, width, height) catch GatewayInTheWay(_) { continue }
+  }
+}
