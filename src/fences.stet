@@ -1,5 +1,7 @@
 // The farm's fences, as pieces that meet only at their ends. A line that's drawn across or along
 // others is cut up until that's so, and so each stretch of fence is in just one piece.
+part promises, proofs/fences
+
 import ./geometry { Point, metre }
 import ./lines { Line, joining, vector }
 
@@ -175,6 +177,9 @@ fn gateway_in(line: Line, near: Point) -> Line {
 
 // Takes back a gateway that's planned in one of the pieces, or if there's none, removes the piece.
 pub fn Fences.erase(edit self, line: Line) {
+  claim is_erased(old @pieces, @pieces, line)
+
+  spec at_first = @pieces
   piece = @pieces[line]
   before = piece.standing else :wire
   if piece.planned == before {
@@ -183,7 +188,10 @@ pub fn Fences.erase(edit self, line: Line) {
     @pieces[line] = Piece { ..piece, planned: before }
   }
 
+  spec left = @pieces
+  prove left.get(line) == erased(at_first[line]) and differs_only_at(line, at_first, left)
   @straighten()
+  prove is_straightened(left, @pieces)
 }
 
 // The line's ends, with these points between them in order of their distance along it.
@@ -230,12 +238,33 @@ type Removed = Map<Line, List<Point>>
 // Removes each joint at which one wire fence just carries straight on, so that its posts can be
 // spaced evenly over the whole run.
 fn Fences.straighten(edit self) {
+  claim is_straightened(old @pieces, @pieces)
+
   var joints = @joints(), removed = Removed()
   for joint in joints.keys() {
+    invariant is_merged(old @pieces, @pieces, removed)
+    invariant lists_every_piece(joints, @pieces)
+
     [before, after] = joints[joint] else continue
+    spec pieces = @pieces
+    spec gone = removed
     if not @merge(before, joint, after, edit removed) { continue }
+    proof merging_loses_nothing(old @pieces, pieces, gone, @pieces, removed, before, joint, after)
+    spec listed = joints
     joints[before] = joints[before].map(end => if end == joint { after } else { end })
     joints[after] = joints[after].map(end => if end == joint { before } else { end })
+    prove lists(listed, before, joint) and lists(listed, after, joint)
+    prove lists(joints, before, after) and lists(joints, after, before)
+    prove every from: Point {
+      every to: Point {
+        if to != joint and lists(listed, from, to) { lists(joints, from, to) }
+      }
+    }
+
+    prove not is_joint(@pieces, joint)
+    prove every line, _ in @pieces {
+      pieces.has(line) or (line.ends_at(before) and line.ends_at(after))
+    }
   }
 }
 
@@ -247,6 +276,12 @@ fn Fences.merge(
   after: Point,
   edit removed: Removed,
 ) -> Bool {
+  claim if result {
+    is_one_merge(old @pieces, old removed, @pieces, removed, before, joint, after)
+  } else {
+    identical(self, old self) and identical(removed, old removed)
+  }
+
   (first, second, whole) = (joining(before, joint), joining(joint, after), joining(before, after))
   piece = @pieces[first]
   if piece.planned is not :wire or piece != @pieces[second] { return false }
@@ -259,6 +294,7 @@ fn Fences.merge(
   })
 
   if is_blocked { return false }
+  prove every point in passed { is_alongside(whole, point) }
   _ = @pieces.swap_remove(first)
   _ = @pieces.swap_remove(second)
   @pieces[whole] = piece
