@@ -87,6 +87,9 @@ pub fn Fences.insert(edit self, line: Line, piece: Piece) -> Bool {
 
 // Draws a wire fence. Where there's a fence already, that stays as it's planned.
 pub fn Fences.draw(edit self, drawn: Line, is_standing: Bool) {
+  claim if succeeds { is_drawn_over(old @pieces, @pieces) }
+
+  proof nothing_changed(@pieces)
   line = Line.between(@attached(drawn.a), @attached(drawn.b)) else return
   piece = Piece { planned: :wire, standing: if is_standing { :wire } else { none } }
   uncut = copy @pieces
@@ -100,13 +103,35 @@ pub fn Fences.draw(edit self, drawn: Line, is_standing: Bool) {
   }
 
   for leg in route {
-    _ = @cut_at([leg.a, leg.b])
-    crossings = @pieces.filter_map((other, _) => leg.crossing(other))
-    stops = @cut_at([leg.a, leg.b] + crossings)
-    @lay(leg, piece, stops)
+    invariant is_recut(old @pieces, @pieces)
+
+    spec earlier = @pieces
+    @lay_across(leg, piece)
+    proof recutting_twice(old @pieces, earlier, @pieces)
   }
 
+  spec cut = @pieces
   @straighten()
+  proof straightening_ends_a_drawing(old @pieces, cut, @pieces)
+}
+
+// Lays one leg of a new line, and cuts it and the pieces that it meets where they meet.
+fn Fences.lay_across(edit self, leg: Line, piece: Piece) {
+  proved require piece.planned is :wire
+
+  claim if succeeds {
+    is_recut(old @pieces, @pieces) and survives(@pieces, leg, piece)
+  }
+
+  _ = @cut_at([leg.a, leg.b])
+  spec cut_once = @pieces
+  crossings = @pieces.filter_map((other, _) => leg.crossing(other))
+  stops = @cut_at([leg.a, leg.b] + crossings)
+  spec cut_twice = @pieces
+  @lay(leg, piece, stops)
+  proof recutting_twice(old @pieces, cut_once, cut_twice)
+  proof adding_loses_nothing(cut_twice, @pieces)
+  proof recutting_twice(old @pieces, cut_twice, @pieces)
 }
 
 // The legs of a line that's led through the joints near it. Where a fence already runs from one of
@@ -196,25 +221,44 @@ pub fn Fences.erase(edit self, line: Line) {
 
 // The line's ends, with these points between them in order of their distance along it.
 fn path_through(line: Line, points: [Point]) -> List<Point> {
-  [line.a] + points.sorted_by(point => line.direction().dot(vector(line.a, point))) + [line.b]
-}
+  claim result.size == points.size + 2 and result[0] == line.a and result[result.size - 1] == line.b
+  claim every i in 1..result.size - 1 { points.has(result[i]) }
 
-// The line, led through these points.
-fn legs(line: Line, points: [Point]) -> List<Line> {
-  path = path_through(line, points)
-  List.filled_by(path.size - 1, i => joining(path[i], path[i + 1]))
+  [line.a] + points.sorted_by(point => line.direction().dot(vector(line.a, point))) + [line.b]
 }
 
 // Cuts each piece that runs over one of these points. Returns them, and all the other joints.
 fn Fences.cut_at(edit self, points: [Point]) -> List<Point> {
+  claim if succeeds { is_recut(old @pieces, @pieces) }
+
   var stops = Set.of(@joints().keys())
   stops.extend(points)
   all_stops = stops.keys()
 
   cut = @pieces.filter((line, _) => points.any(point => line.runs_over(point)))
   if cut.any((_, piece) => piece.planned is not :wire) { fail GatewayInTheWay {} }
-  for line, _ in cut { _ = @pieces.swap_remove(line) }
-  for line, piece in cut { @lay(line, piece, all_stops) }
+  prove every line, piece in cut { @pieces.get(line) == piece and piece.planned is :wire }
+  for line, _ in cut {
+    invariant every other: Line {
+      @pieces.get(other)
+        == if cut.has(other) and not _rest.has(other) { none } else { (old @pieces).get(other) }
+    }
+
+    _ = @pieces.swap_remove(line)
+  }
+
+  spec uncut = @pieces
+  for line, piece in cut {
+    invariant only_adds(uncut, @pieces)
+    invariant every other, was in cut { _rest.has(other) or survives(@pieces, other, was) }
+
+    spec earlier = @pieces
+    @lay(line, piece, all_stops)
+    proof adding_loses_nothing(earlier, @pieces)
+  }
+
+  prove all_survive(old @pieces, @pieces)
+  prove has_same_gateways(old @pieces, @pieces)
   all_stops
 }
 
@@ -222,9 +266,23 @@ fn Fences.cut_at(edit self, points: [Point]) -> List<Point> {
 // Leading each line through every stop that it runs over, and then doing the same to its legs,
 // prevents that. This is Halperin and Packer's iterated snap rounding.
 fn Fences.lay(edit self, line: Line, piece: Piece, stops: [Point]) {
+  proved require piece.planned is :wire
+
+  claim only_adds(old @pieces, @pieces) and survives(@pieces, line, piece)
+
   passed = stops.filter(stop => line.runs_over(stop))
   if not passed.is_empty() {
-    for leg in legs(line, passed) { @lay(leg, piece, stops) }
+    path = path_through(line, passed)
+    for next in 1..path.size {
+      invariant only_adds(old @pieces, @pieces)
+      invariant every i in 1..next { leg_survives(@pieces, path[i - 1], path[i], piece) }
+
+      spec earlier = @pieces
+      @lay(joining(path[next - 1], path[next]), piece, stops)
+      proof adding_loses_nothing(earlier, @pieces)
+    }
+
+    proof legs_make_the_line(@pieces, line, piece, path)
   } else if @pieces.get(line) is some(there) {
     @pieces[line] = there.drawn_over(piece)
   } else if not @insert(line, piece) {

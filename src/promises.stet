@@ -61,3 +61,60 @@ pub spec fn is_erased(before: Pieces, after: Pieces, line: Line) -> Bool {
 spec fn differs_only_at(line: Line, before: Pieces, after: Pieces) -> Bool {
   every other: Line { other == line or after.get(other) == before.get(other) }
 }
+
+// What stands still stands, a gateway is still of its kind, and no wire is bought for wire that's
+// standing. Wire gives way to a gateway, where there's one already.
+spec fn preserves(now: Piece, was: Piece) -> Bool {
+  (was.planned is :wire or now.planned == was.planned)
+    and (was.standing is none or now.standing is not none)
+    and (was.standing != :wire or now.standing == :wire or now.planned is not :wire)
+}
+
+// How far the line goes east or west, plus how far it goes south.
+spec fn span(line: Line) -> Int { (line.b.x - line.a.x).abs() + line.b.y - line.a.y }
+
+// The path goes from one end of the line to the other, by points that the line runs over.
+spec fn is_cut_into(line: Line, path: [Point]) -> Bool {
+  path.size > 2
+    and path[0] == line.a
+    and path[path.size - 1] == line.b
+    and every i in 1..path.size - 1 { line.runs_over(path[i]) }
+}
+
+// The piece is still there. Or it's wire that has been cut, and each of its legs is still there.
+spec fn survives(pieces: Pieces, line: Line, was: Piece) -> Bool {
+  decreases span(line)
+
+  (pieces.get(line) is some(now) and preserves(now, was))
+    or (was.planned is :wire and any path: List<Point> {
+      is_cut_into(line, path) and every i in 1..path.size {
+        Line.between(path[i - 1], path[i]) is some(leg)
+          and span(leg) < span(line)
+          and survives(pieces, leg, was)
+      }
+    })
+}
+
+spec fn all_survive(before: Pieces, after: Pieces) -> Bool {
+  every line, was in before { survives(after, line, was) }
+}
+
+// No gate or opening is added, lost, moved or changed into the other, and none stops standing.
+pub spec fn has_same_gateways(before: Pieces, after: Pieces) -> Bool {
+  (every line, was in before {
+    was.planned is :wire
+      or (after.get(line) is some(now)
+        and now.planned == was.planned
+        and (was.standing is none or now.standing == was.standing))
+  })
+    and every line, now in after {
+      now.planned is :wire or (before.get(line) is some(was) and was.planned == now.planned)
+    }
+}
+
+// Every piece survives the cuts that a new line makes, and then the fences are straightened.
+pub spec fn is_drawn_over(before: Pieces, after: Pieces) -> Bool {
+  opaque
+  has_same_gateways(before, after)
+    and any cut: Pieces { all_survive(before, cut) and is_straightened(cut, after) }
+}

@@ -102,3 +102,140 @@ proof fn merging_loses_nothing(
     }
   }
 }
+
+// Each piece is still in its place, and any new one is wire.
+spec fn only_adds(before: Pieces, after: Pieces) -> Bool {
+  has_same_gateways(before, after)
+    and every line, was in before { after.get(line) is some(now) and preserves(now, was) }
+}
+
+spec fn is_recut(before: Pieces, after: Pieces) -> Bool {
+  opaque
+  all_survive(before, after) and has_same_gateways(before, after)
+}
+
+spec fn leg_survives(pieces: Pieces, from: Point, to: Point, was: Piece) -> Bool {
+  Line.between(from, to) is some(leg) and survives(pieces, leg, was)
+}
+
+proof fn legs_are_shorter(line: Line, from: Point, to: Point, leg: Line) {
+  require Line.between(from, to) == leg and line.runs_over(from)
+  require line.runs_over(to) or line.ends_at(to)
+
+  claim span(leg) < span(line)
+}
+
+proof fn legs_make_the_line(pieces: Pieces, line: Line, was: Piece, path: List<Point>) {
+  require was.planned is :wire and is_cut_into(line, path)
+  require every i in 1..path.size { leg_survives(pieces, path[i - 1], path[i], was) }
+
+  claim survives(pieces, line, was)
+
+  prove every i in 1..path.size {
+    Line.between(path[i - 1], path[i]) is some(leg)
+      and span(leg) < span(line)
+      and survives(pieces, leg, was)
+  } by {
+    if Line.between(path[i - 1], path[i]) is some(leg) {
+      if i == 1 {
+        legs_are_shorter(line, path[i], path[i - 1], leg)
+      } else {
+        legs_are_shorter(line, path[i - 1], path[i], leg)
+      }
+    }
+  }
+}
+
+// Whatever keeps a piece also keeps what that piece kept.
+proof fn survival_passes_back(pieces: Pieces, line: Line, now: Piece, was: Piece) {
+  require survives(pieces, line, now) and preserves(now, was)
+  decreases span(line)
+
+  claim survives(pieces, line, was)
+
+  prove every path: List<Point> {
+    if now.planned is :wire and is_cut_into(line, path) and every i in 1..path.size {
+      Line.between(path[i - 1], path[i]) is some(leg)
+        and span(leg) < span(line)
+        and survives(pieces, leg, now)
+    } {
+      survives(pieces, line, was)
+    }
+  } by {
+    prove every i in 1..path.size { leg_survives(pieces, path[i - 1], path[i], was) } by {
+      if Line.between(path[i - 1], path[i]) is some(leg) {
+        survival_passes_back(pieces, leg, now, was)
+      }
+    }
+
+    legs_make_the_line(pieces, line, was, path)
+  }
+}
+
+proof fn survives_again(before: Pieces, after: Pieces, line: Line, was: Piece) {
+  require survives(before, line, was) and all_survive(before, after)
+  decreases span(line)
+
+  claim survives(after, line, was)
+
+  if before.get(line) is some(now) and preserves(now, was) {
+    survival_passes_back(after, line, now, was)
+  } else {
+    prove every path: List<Point> {
+      if is_cut_into(line, path) and every i in 1..path.size {
+        Line.between(path[i - 1], path[i]) is some(leg)
+          and span(leg) < span(line)
+          and survives(before, leg, was)
+      } {
+        survives(after, line, was)
+      }
+    } by {
+      prove every i in 1..path.size { leg_survives(after, path[i - 1], path[i], was) } by {
+        if Line.between(path[i - 1], path[i]) is some(leg) {
+          survives_again(before, after, leg, was)
+        }
+      }
+
+      legs_make_the_line(after, line, was, path)
+    }
+  }
+}
+
+proof fn adding_loses_nothing(before: Pieces, after: Pieces) {
+  require only_adds(before, after)
+
+  claim is_recut(before, after)
+  claim every line: Line {
+    every was: Piece {
+      if survives(before, line, was) { survives(after, line, was) }
+    }
+  } by {
+    survives_again(before, after, line, was)
+  }
+
+  prove all_survive(before, after)
+}
+
+proof fn recutting_twice(first: Pieces, second: Pieces, third: Pieces) {
+  require is_recut(first, second) and is_recut(second, third)
+
+  claim is_recut(first, third)
+
+  prove every line, was in first { survives(third, line, was) } by {
+    survives_again(second, third, line, was)
+  }
+}
+
+proof fn straightening_ends_a_drawing(before: Pieces, cut: Pieces, after: Pieces) {
+  require is_recut(before, cut) and is_straightened(cut, after)
+
+  claim is_drawn_over(before, after)
+
+  prove has_same_gateways(cut, after)
+}
+
+proof fn nothing_changed(pieces: Pieces) {
+  claim is_drawn_over(pieces, pieces)
+
+  prove all_survive(pieces, pieces) and is_straightened(pieces, pieces)
+}
