@@ -1,5 +1,5 @@
 // Everything that the farmer has drawn. A change that's refused leaves the farm as it was.
-import ./fences { Fences, Kind }
+import ./fences { Fences, Kind, has_gateway_put_in, is_drawn_over, is_erased }
 import ./geometry { Area, Point, metre }
 import ./lines { Line }
 import ./spacing { GapLimit }
@@ -21,6 +21,22 @@ pub type Farm {
   claim every line, _ in @fences.pieces {
     @terrain.at(line.a) is :grass and @terrain.at(line.b) is :grass
   }
+  // A change that's refused leaves the farm as it was.
+  claim every method {
+    succeeds or identical((@terrain, @fences, @troughs), (old @terrain, old @fences, old @troughs))
+  }
+
+spec fn is_same_but_for_fences(before: Farm, after: Farm) -> Bool {
+  identical(after.terrain, before.terrain)
+    and identical(after.troughs, before.troughs)
+    and after.rules == before.rules
+}
+
+spec fn is_same_but_for_terrain(before: Farm, after: Farm) -> Bool {
+  identical(after.fences, before.fences)
+    and identical(after.troughs, before.troughs)
+    and after.rules == before.rules
+}
 
 // A post would have to stand on rock or in a stream.
 pub data NoFooting { point: Point, ground: Ground }
@@ -75,30 +91,46 @@ fn Farm.set_fences(edit self, take fences: Fences) {
 }
 
 pub fn Farm.fill(edit self, area: Area, ground: Ground) {
+  claim is_same_but_for_terrain(old self, self)
+
   var terrain = @terrain.value
   terrain.fill(area, ground)
   @set_terrain(terrain)
 }
 
 pub fn Farm.add_stream(edit self, from: Point, to: Point) {
+  claim is_same_but_for_terrain(old self, self)
+
   var terrain = @terrain.value
   terrain.add_stream(from, to)
   @set_terrain(terrain)
 }
 
 pub fn Farm.draw_fence(edit self, line: Line, is_standing: Bool) {
+  claim if succeeds { is_drawn_over(old @fences.pieces, @fences.pieces) }
+  claim is_same_but_for_fences(old self, self)
+
   var fences = @fences
   fences.draw(line, is_standing)
   @set_fences(fences)
 }
 
 pub fn Farm.add_gateway(edit self, line: Line, near: Point, kind: Kind, is_standing: Bool) {
+  claim if succeeds {
+    has_gateway_put_in(old @fences.pieces, @fences.pieces, line, kind, is_standing)
+  }
+
+  claim is_same_but_for_fences(old self, self)
+
   var fences = @fences
   fences.add_gateway(line, near, kind, is_standing)
   @set_fences(fences)
 }
 
 pub fn Farm.erase_fence(edit self, line: Line) {
+  claim if succeeds { is_erased(old @fences.pieces, @fences.pieces, line) }
+  claim is_same_but_for_fences(old self, self)
+
   var fences = @fences
   fences.erase(line)
   @set_fences(fences)

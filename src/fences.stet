@@ -174,8 +174,15 @@ fn Fences.attached(self, point: Point) -> Point {
 // Puts a gate or an opening in one of the pieces, as near to this point as it fits. If the piece is
 // a gateway already, it just changes its kind.
 pub fn Fences.add_gateway(edit self, line: Line, near: Point, kind: Kind, is_standing: Bool) {
+  claim if succeeds {
+    has_gateway_put_in(old @pieces, @pieces, line, kind, is_standing)
+  }
+
   gateway = if @pieces[line].planned is :wire { gateway_in(line, near) } else { line }
+  prove is_stretch_of(line, gateway) and (gateway == line or not @pieces.has(gateway))
   _ = @cut_at([gateway.a, gateway.b])
+  spec cut = @pieces
+  prove all_survive(old @pieces, cut) and has_same_gateways(old @pieces, cut)
 
   // The cuts can bring another fence to the same place, and that one may be standing.
   there = @pieces.get(gateway) else fail GatewayInTheWay {}
@@ -183,9 +190,13 @@ pub fn Fences.add_gateway(edit self, line: Line, near: Point, kind: Kind, is_sta
     planned: kind,
     standing: if is_standing { kind } else { there.standing },
   }
+
+  prove differs_only_at(gateway, cut, @pieces)
 }
 
 fn gateway_in(line: Line, near: Point) -> Line {
+  claim is_stretch_of(line, result)
+
   room = line.length() - gateway_width
   if room < shortest_stub { return line }
   centred = line.distance_along(near) - gateway_width / 2

@@ -70,8 +70,11 @@ fn Line.fraction(self, part: Int, whole: Int) -> Point {
 
 pub fn Line.point_at(self, distance: Int) -> Point {
   claim is_rounded_from(self, distance, @length(), result)
+  claim @ends_at(result) or @runs_over(result)
 
-  @fraction(distance, @length())
+  point = @fraction(distance, @length())
+  proof rounded_spot_is_run_over(self, distance, @length(), point)
+  point
 }
 
 pub fn Line.middle(self) -> Point { @fraction(1, 2) }

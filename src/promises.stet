@@ -118,3 +118,29 @@ pub spec fn is_drawn_over(before: Pieces, after: Pieces) -> Bool {
   has_same_gateways(before, after)
     and any cut: Pieces { all_survive(before, cut) and is_straightened(cut, after) }
 }
+
+// Every piece survives the cuts for the gateway's posts. Then one stretch of this piece becomes the
+// gateway, and what stands there is kept, unless the gateway is itself marked as standing.
+pub spec fn has_gateway_put_in(
+  before: Pieces,
+  after: Pieces,
+  line: Line,
+  kind: Kind,
+  is_standing: Bool,
+) -> Bool {
+  opaque
+  any cut: Pieces {
+    all_survive(before, cut) and has_same_gateways(before, cut) and any gateway, there in cut {
+      is_stretch_of(line, gateway)
+        and (gateway == line or there.planned is :wire)
+        and differs_only_at(gateway, cut, after)
+        and after.get(gateway)
+          == Piece { planned: kind, standing: if is_standing { kind } else { there.standing } }
+    }
+  }
+}
+
+spec fn is_stretch_of(line: Line, part: Line) -> Bool {
+  (line.ends_at(part.a) or line.runs_over(part.a))
+    and (line.ends_at(part.b) or line.runs_over(part.b))
+}

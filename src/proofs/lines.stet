@@ -40,3 +40,30 @@ proof fn scaling_keeps_order(a: Int, b: Int, scale: Int) {
   claim if scale >= 0 and a <= b { a * scale <= b * scale }
   claim if scale > 0 and a > b { a * scale > b * scale }
 }
+
+proof fn rounded_spot_is_run_over(line: Line, part: Int, whole: Int, point: Point) {
+  require 0 <= part <= whole and whole > 0 and is_rounded_from(line, part, whole, point)
+
+  claim line.ends_at(point) or line.runs_over(point)
+
+  (dx, dy) = (line.b.x - line.a.x, line.b.y - line.a.y)
+  (x, y) = (point.x - line.a.x, point.y - line.a.y)
+  rounding_stays_between(dx, part, whole, x)
+  rounding_stays_between(dy, part, whole, y)
+  (ex, ey) = (2 * (x * whole - dx * part), 2 * (y * whole - dy * part))
+  prove 2 * (dx * y - dy * x) * whole == dx * ey - dy * ex
+  side_is_small(dx, dy, ex, ey, whole, 2 * (dx * y - dy * x))
+}
+
+proof fn rounding_stays_between(far: Int, part: Int, whole: Int, rounded: Int) {
+  require 0 <= part <= whole and -whole < 2 * (rounded * whole - far * part) <= whole
+
+  claim min(0, far) <= rounded <= max(0, far)
+}
+
+proof fn side_is_small(dx: Int, dy: Int, ex: Int, ey: Int, whole: Int, side: Int) {
+  require dy >= 0 and -whole < ex <= whole and -whole < ey <= whole
+  require side * whole == dx * ey - dy * ex
+
+  claim side.abs() < dx.abs() + dy or side == dx - dy
+}
