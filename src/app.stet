@@ -57,6 +57,10 @@ pub type App {
   undone: List<Frozen<Farm>> = [],
   earlier: List<Frozen<Farm>> = [],
 }
+  // Saving goes by the revision, so no change may leave that as it was.
+  claim every method {
+    @revision > old @revision or (@revision == old @revision and identical(@design, old @design))
+  }
 
 pub fn App.new(take farm: Farm) -> App { App { design: Frozen.of(Design.of(farm)) } }
 
@@ -226,6 +230,10 @@ pub fn App.visit_warning(edit self) {
 
 // Makes a change that can be undone. If it's refused, this says why and returns false.
 fn App.change(edit self, apply: fn(edit Farm) fails NoFooting | GatewayInTheWay) -> Bool {
+  claim result or identical(@design, old @design)
+  claim identical(@design, old @design)
+    or (@earlier.last() is some(kept) and identical(kept.value, old @design.farm))
+
   var changed = @design.farm
   apply(edit changed) catch refusal {
     @notice = "{refusal}"
@@ -249,12 +257,24 @@ fn App.switch_to(edit self, take farm: Farm) -> Frozen<Farm> {
 }
 
 pub fn App.undo(edit self) {
+  claim if (old @earlier).last() is some(farm) {
+    identical(@design.farm, farm.value)
+      and @undone.last() is some(kept)
+      and identical(kept.value, old @design.farm)
+  }
+
   previous = @earlier.pop() else return @notice.add("There's nothing to undo.")
   @undone.push(@switch_to(previous.value))
   @peg = none
 }
 
 pub fn App.redo(edit self) {
+  claim if (old @undone).last() is some(farm) {
+    identical(@design.farm, farm.value)
+      and @earlier.last() is some(kept)
+      and identical(kept.value, old @design.farm)
+  }
+
   next = @undone.pop() else return @notice.add("There's nothing to redo.")
   @earlier.push(@switch_to(next.value))
   @peg = none

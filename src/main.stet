@@ -22,6 +22,9 @@ data Options {
 
 Options is cli.Cli { file as "FILE" }
 
+// The only way to change a file is the one that first checks what's in it.
+claim never uses files except [files.read, FarmFile.save]
+
 // How long the program has to finish after a signal such as SIGTERM.
 const time_to_stop = 5s
 const save_delay = 250ms

@@ -231,3 +231,28 @@ test "no keys make the view panic, on a screen of any size" (seed: u64, columns:
     if app.page is :report { session.send_keys("p") }
   }
 }
+
+test "undo goes back through every farm that was drawn, and redo comes forward again" (seed: u64) {
+  var rng = random.new(seed), app = App.new(Farm.new()), session = ui.Session.new((80, 24))
+  var farms: List<Farm> = [Farm.new()]
+  keys = "hjklHJKLhjklJL      ffswrcgGoOtx[]<>"
+  for _ in 0..60 {
+    press(edit app, edit session, "{Char(keys[rng.below(keys.size)])}")
+    if app.design.farm != farms[farms.size - 1] { farms.push(app.design.farm) }
+  }
+
+  for farm in reverse farms {
+    expect app.design.farm == farm
+    press(edit app, edit session, "u")
+  }
+
+  for farm in farms {
+    expect app.design.farm == farm
+    press(edit app, edit session, "U")
+  }
+}
+
+fn press(edit app: App, edit session: ui.Session, key: Str) {
+  session.send_keys(key)
+  _ = session.render((edit provider) => with ui.View = edit provider { show(edit app) })
+}
