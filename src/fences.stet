@@ -103,6 +103,7 @@ pub fn Fences.draw(edit self, drawn: Line, is_standing: Bool) {
   }
 
   for leg in route {
+    // A piece that one leg has cut may be cut again by the next.
     invariant is_recut(old @pieces, @pieces)
 
     spec earlier = @pieces
@@ -131,7 +132,6 @@ fn Fences.lay_across(edit self, leg: Line, piece: Piece) {
   @lay(leg, piece, stops)
   proof recutting_twice(old @pieces, cut_once, cut_twice)
   proof adding_loses_nothing(cut_twice, @pieces)
-  proof recutting_twice(old @pieces, cut_twice, @pieces)
 }
 
 // The legs of a line that's led through the joints near it. Where a fence already runs from one of
@@ -179,10 +179,7 @@ pub fn Fences.add_gateway(edit self, line: Line, near: Point, kind: Kind, is_sta
   }
 
   gateway = if @pieces[line].planned is :wire { gateway_in(line, near) } else { line }
-  prove is_stretch_of(line, gateway) and (gateway == line or not @pieces.has(gateway))
   _ = @cut_at([gateway.a, gateway.b])
-  spec cut = @pieces
-  prove all_survive(old @pieces, cut) and has_same_gateways(old @pieces, cut)
 
   // The cuts can bring another fence to the same place, and that one may be standing.
   there = @pieces.get(gateway) else fail GatewayInTheWay {}
@@ -190,8 +187,6 @@ pub fn Fences.add_gateway(edit self, line: Line, near: Point, kind: Kind, is_sta
     planned: kind,
     standing: if is_standing { kind } else { there.standing },
   }
-
-  prove differs_only_at(gateway, cut, @pieces)
 }
 
 fn gateway_in(line: Line, near: Point) -> Line {

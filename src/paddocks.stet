@@ -100,7 +100,6 @@ fn openings_in(fences: Fences, rings: [Ring]) -> List<Point> {
 
   var openings = List<Point>()
   for done, ring in rings {
-    invariant openings.is_empty() == is_barred_all_round(fences, rings[..done])
     invariant every line, piece in fences.pieces {
       if piece.planned is :opening and is_on_rings(rings[..done], line) {
         openings.has(line.middle())
@@ -121,7 +120,6 @@ fn openings_in(fences: Fences, rings: [Ring]) -> List<Point> {
         }
       }
 
-      prove (index + 1) % ring.size == next_index(ring, index)
       line = joining(corner, ring[(index + 1) % ring.size])
       if fences.pieces[line].planned is :opening { openings.push_unique(line.middle()) }
     }

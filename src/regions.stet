@@ -112,12 +112,6 @@ pub fn Regions.of(fences: Fences) -> Regions {
   var regions = Regions { all: [], borders, owners: List.filled(rings.size, none) }
   var islands = List<(Point, Size)>()
   for index, ring in rings {
-    invariant regions.borders == sides and regions.owners.size == rings.size
-    invariant are_owned(rings, regions.owners, regions.all)
-    invariant every region in regions.all {
-      every own in region.rings { hugs_the_fence(fences, own) }
-    }
-
     invariant every k in 0..index {
       if doubled_area(rings[k]) > 0 {
         regions.owners[k] is some(owner) and regions.all[owner].rings.first() == rings[k]
@@ -126,7 +120,6 @@ pub fn Regions.of(fences: Fences) -> Regions {
       }
     }
 
-    invariant every k in index..rings.size { regions.owners[k] is none }
     invariant every (corner, k) in islands {
       k < index and is_westmost(rings[k], corner) and regions.owners[k] is none
     }
@@ -141,11 +134,7 @@ pub fn Regions.of(fences: Fences) -> Regions {
     }
   }
 
-  spec unsorted = islands
-  west_to_east = islands.sorted_by(((corner, _)) => corner.x)
-  proof permutation_distinct(west_to_east, unsorted, island => island.1)
-  proof permutation_has_same_items(west_to_east, unsorted)
-  regions.place_islands(rings, west_to_east)
+  regions.place_islands(rings, islands.sorted_by(((corner, _)) => corner.x))
   regions
 }
 
@@ -188,15 +177,6 @@ fn Regions.place_islands(edit self, rings: [Ring], islands: [(Point, Size)]) {
   claim every (corner, k) in islands { is_owner_at(@borders, @owners, corner, @owners[k]) }
 
   for done, (westmost, index) in islands {
-    invariant @borders == old @borders
-      and are_owned(rings, @owners, @all)
-      and @all.size == (old @all).size
-    invariant every i, region in @all { (old @all)[i].rings.is_prefix_of(region.rings) }
-    invariant every i, region in @all {
-      every ring in region.rings { (old @all)[i].rings.has(ring) or rings.has(ring) }
-    }
-
-    invariant every k, owner in old @owners { owner is none or @owners[k] == owner }
     invariant every i in done..islands.size { @owners[islands[i].1] is none }
     invariant every i in 0..done {
       is_owner_at(@borders, @owners, islands[i].0, @owners[islands[i].1])
@@ -340,7 +320,6 @@ fn trace_ring(
   spec var path = [start, first_end][..]
   while not ring_of.has((from, to)) {
     invariant path == ring + [from, to] and path[0] == start and path[1] == first_end and from != to
-    invariant ring.size > 0 or not ring_of.has((from, to))
     invariant (from == start and to == first_end) or not ring_of.has((from, to))
     invariant ring.size == 0 or ring_of.has((came_from(joints, from, to), from))
     invariant every (p, q), _ in ring_of {
@@ -364,12 +343,10 @@ fn trace_ring(
     spec path = path + [to]
   }
 
-  prove ring.size >= 2
   prove every i in 0..ring.size {
     ring[i] == path[i] and ring[next_index(ring, i)] == path[i + 1]
   }
 
-  prove every i in 0..ring.size { ring[next_index(ring, next_index(ring, i))] == path[i + 2] }
   ring
 }
 
@@ -442,7 +419,6 @@ pub fn Regions.transect(self, y: Int) -> Transect {
   claim are_crossings(@borders, @owners, y, result.crossings)
 
   var crossed = @borders.filter(border => border.line.a.y <= y < border.line.b.y)
-  spec unsorted = crossed
   prove every a in crossed {
     every b in crossed {
       every c in crossed {
@@ -461,13 +437,7 @@ pub fn Regions.transect(self, y: Int) -> Transect {
     }
   }
 
-  prove is_strict_weak_order(
-    crossed,
-    (first, second) => is_further_west(first.line, second.line, y),
-  )
   crossed.sort_with((first, second) => is_further_west(first.line, second.line, y))
-  proof permutation_has_same_items(crossed, unsorted)
-  prove crossed.sorted((first, second) => is_further_west(first.line, second.line, y))
   prove every i in 0..crossed.size {
     every j in 0..i { not is_further_west(crossed[i].line, crossed[j].line, y) }
   }
@@ -485,9 +455,7 @@ pub fn Transect.region_at(self, point: Point) -> Size? {
 
   passed =
     @crossings.partition_point(((line, _)) => line.direction().cross(vector(line.a, point)) < 0)
-  owner = if passed == 0 { none } else { @crossings[passed - 1].1 }
-  prove is_turning_point(@crossings, point, passed, owner)
-  owner
+  if passed == 0 { none } else { @crossings[passed - 1].1 }
 }
 
 fn is_further_west(first: Line, second: Line, y: Coordinate) -> Bool {

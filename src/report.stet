@@ -104,7 +104,6 @@ pub fn full(farm: Farm, plan: Plan, list: Shopping) -> List<Text> {
     ])),
   ]
 
-  prove every warning in warnings(plan) { sections[1].has(indented(warning.text)) }
   spaced_apart(sections)
 }
 

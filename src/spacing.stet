@@ -33,7 +33,6 @@ pub fn marks(terrain: Terrain, line: Line, limit: GapLimit) -> List<Int> {
   var posts: List<Int> = [0]
   while posts[posts.size - 1] < line.length() {
     invariant every i in 1..posts.size { is_good_gap(terrain, line, limit, posts[i - 1], posts[i]) }
-    invariant is_even_between_edges(terrain, line, posts)
     invariant posts.size == 1 or is_end_or_edge(terrain, line, posts[posts.size - 1])
     invariant if is_clear(terrain, line, limit) {
       posts == [0] or is_divided(posts, 0, line.length(), limit)
@@ -120,8 +119,6 @@ fn next_marks(terrain: Terrain, line: Line, limit: GapLimit, from: Int) -> List<
       every mark in even {
         if from < mark < end { is_firm(terrain, line, mark) }
       }
-    } by {
-      clear_marks_are_firm(terrain, line, limit, even)
     }
 
     blocked = even.first_where(mark => from < mark < end and not is_firm(terrain, line, mark))

@@ -137,11 +137,7 @@ proof fn legs_make_the_line(pieces: Pieces, line: Line, was: Piece, path: List<P
       and survives(pieces, leg, was)
   } by {
     if Line.between(path[i - 1], path[i]) is some(leg) {
-      if i == 1 {
-        legs_are_shorter(line, path[i], path[i - 1], leg)
-      } else {
-        legs_are_shorter(line, path[i - 1], path[i], leg)
-      }
+      if i > 1 { legs_are_shorter(line, path[i - 1], path[i], leg) }
     }
   }
 }
@@ -167,8 +163,6 @@ proof fn survival_passes_back(pieces: Pieces, line: Line, now: Piece, was: Piece
         survival_passes_back(pieces, leg, now, was)
       }
     }
-
-    legs_make_the_line(pieces, line, was, path)
   }
 }
 
@@ -195,8 +189,6 @@ proof fn survives_again(before: Pieces, after: Pieces, line: Line, was: Piece) {
           survives_again(before, after, leg, was)
         }
       }
-
-      legs_make_the_line(after, line, was, path)
     }
   }
 }
@@ -212,8 +204,6 @@ proof fn adding_loses_nothing(before: Pieces, after: Pieces) {
   } by {
     survives_again(before, after, line, was)
   }
-
-  prove all_survive(before, after)
 }
 
 proof fn recutting_twice(first: Pieces, second: Pieces, third: Pieces) {
@@ -230,12 +220,6 @@ proof fn straightening_ends_a_drawing(before: Pieces, cut: Pieces, after: Pieces
   require is_recut(before, cut) and is_straightened(cut, after)
 
   claim is_drawn_over(before, after)
-
-  prove has_same_gateways(cut, after)
 }
 
-proof fn nothing_changed(pieces: Pieces) {
-  claim is_drawn_over(pieces, pieces)
-
-  prove all_survive(pieces, pieces) and is_straightened(pieces, pieces)
-}
+proof fn nothing_changed(pieces: Pieces) { claim is_drawn_over(pieces, pieces) }

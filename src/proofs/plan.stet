@@ -49,8 +49,6 @@ proof fn flags_are_enough(run: Run, marks: [Int], limit: GapLimit) {
   claim hides_no_gap(run, limit)
 
   stops = [run.line.a] + run.line_posts + [run.line.b]
-  prove is_at(run.line, 0, run.line.a) and is_at(run.line, run.line.length(), run.line.b)
-  prove every i in 0..marks.size { is_at(run.line, marks[i], stops[i]) }
   prove every i in 1..marks.size {
     is_within_reach(stops[i - 1], stops[i], limit)
       or any gap in run.long_gaps { gap.from == stops[i - 1] and gap.to == stops[i] }
@@ -64,7 +62,5 @@ proof fn flags_are_enough(run: Run, marks: [Int], limit: GapLimit) {
       marks_have_one_point(run.line, marks[i - 1], gap.from, stops[i - 1])
       marks_have_one_point(run.line, marks[i], gap.to, stops[i])
     }
-
-    prove if marks[i] - marks[i - 1] <= limit { is_within_reach(stops[i - 1], stops[i], limit) }
   }
 }

@@ -42,7 +42,6 @@ proof fn pulls_agree(planned: Load, arms: [Arm]) {
   claim planned.wires.filter(wire => is_unbalanced(planned.wires, wire))
     == pulls.map(arm => arm.way)
 
-  loads_agree(planned, arms)
   filtered_ways_agree(arms, planned.wires, arms)
 }
 

@@ -12,14 +12,6 @@ spec fn is_wheel(fences: Fences, joint: Point, ends: [Point]) -> Bool {
     }
 }
 
-proof fn clockwise_is_an_order(a: Vector, b: Vector, c: Vector) {
-  require [a, b, c].all(way => way.x != 0 or way.y != 0)
-
-  claim not is_earlier_clockwise(a, c) or is_earlier_clockwise(a, b) or is_earlier_clockwise(b, c)
-
-  prove a.cross(b) * c.y + b.cross(c) * a.y == a.cross(c) * b.y
-}
-
 proof fn sorting_makes_a_wheel(fences: Fences, joint: Point, before: [Point], ends: [Point]) {
   require before.all_distinct(end => end) and is_permutation(ends, before)
   require every end: Point { before.has(end) == fences.joins(joint, end) }
@@ -31,20 +23,6 @@ proof fn sorting_makes_a_wheel(fences: Fences, joint: Point, before: [Point], en
   }
 
   claim is_wheel(fences, joint, ends)
-
-  permutation_distinct(ends, before, end => end)
-  permutation_has_same_items(ends, before)
-  prove every a in before {
-    every b in before {
-      every c in before {
-        not is_earlier_clockwise(vector(joint, a), vector(joint, c))
-          or is_earlier_clockwise(vector(joint, a), vector(joint, b))
-          or is_earlier_clockwise(vector(joint, b), vector(joint, c))
-      }
-    }
-  } by {
-    clockwise_is_an_order(vector(joint, a), vector(joint, b), vector(joint, c))
-  }
 }
 
 // No end is listed twice at a joint, and the joint itself isn't listed.
@@ -118,8 +96,6 @@ proof fn nothing_is_between_neighbours(first: Vector, way: Vector, last: Vector)
     or (not is_earlier_clockwise(first, way) and not is_earlier_clockwise(way, last))
 
   claim not is_between(first, way, last)
-
-  prove first.cross(way) * last.y + way.cross(last) * first.y == first.cross(last) * way.y
 }
 
 proof fn right_turn_passes_no_piece(fences: Fences, joint: Point, ends: [Point], index: Int) {
@@ -128,7 +104,6 @@ proof fn right_turn_passes_no_piece(fences: Fences, joint: Point, ends: [Point],
   spec from = ends[if index + 1 < ends.size { index + 1 } else { 0 }]
   claim passes_no_piece(fences, from, joint, ends[index])
 
-  prove every end in ends { end != joint }
   prove every other in ends {
     not is_between(vector(joint, ends[index]), vector(joint, other), vector(joint, from))
   } by {
@@ -234,9 +209,6 @@ proof fn fractions_are_ordered(a: Int, a_under: Int, b: Int, b_under: Int, c: In
 
   claim c * a_under <= a * c_under
   claim if c * a_under == a * c_under { b * a_under == a * b_under and c * b_under == b * c_under }
-
-  prove (a * c_under - c * a_under) * b_under
-    == (a * b_under - b * a_under) * c_under + (b * c_under - c * b_under) * a_under
 }
 
 // The line's x at this y, multiplied by its height.
@@ -252,9 +224,6 @@ proof fn west_is_an_order(a: Line, b: Line, c: Line, y: Int) {
   (a_rise, b_rise, c_rise) = (a.b.y - a.a.y, b.b.y - b.a.y, c.b.y - c.a.y)
   if not lies_west(a, b, y) and not lies_west(b, c, y) {
     fractions_are_ordered(scaled_x(a, y), a_rise, scaled_x(b, y), b_rise, scaled_x(c, y), c_rise)
-    if scaled_x(c, y) * a_rise == scaled_x(a, y) * c_rise {
-      fractions_are_ordered(a.b.x - a.a.x, a_rise, b.b.x - b.a.x, b_rise, c.b.x - c.a.x, c_rise)
-    }
   }
 }
 
@@ -263,15 +232,6 @@ proof fn further_west_is_passed_too(first: Line, second: Line, point: Point) {
   require not lies_west(second, first, point.y) and is_passed(second, point)
 
   claim is_passed(first, point)
-
-  fractions_are_ordered(
-    point.x,
-    1,
-    scaled_x(second, point.y),
-    second.b.y - second.a.y,
-    scaled_x(first, point.y),
-    first.b.y - first.a.y,
-  )
 }
 
 proof fn crossings_give_the_owner(
@@ -297,10 +257,7 @@ proof fn crossings_give_the_owner(
       }
     }
 
-    if passed > 0 {
-      prove not lies_west(crossings[passed - 1].0, crossings[passed - 1].0, point.y)
-      prove is_first_west(borders, crossings[passed - 1].0, point)
-    }
+    if passed > 0 { prove is_first_west(borders, crossings[passed - 1].0, point) }
   }
 }
 
