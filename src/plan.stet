@@ -238,7 +238,11 @@ fn lay_out(terrain: Terrain, line: Line, limit: GapLimit) -> Run {
   // There's a post at each mark between the ends, and just the gaps over the limit are flagged.
   spec placed = spacing.marks(terrain, line, limit)
   claim result.line_posts == placed[1..placed.size - 1].map(mark => line.point_at(mark))
-  claim every gap in result.long_gaps { gap.length > limit }
+  claim every gap in result.long_gaps {
+    gap.length > limit
+      and any i in 1..placed.size { gap == gap_between(line, placed[i - 1], placed[i]) }
+  }
+
   claim every i in 1..placed.size {
     if placed[i] - placed[i - 1] > limit {
       result.long_gaps.has(gap_between(line, placed[i - 1], placed[i]))

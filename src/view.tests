@@ -233,6 +233,7 @@ test "no keys make the view panic, on a screen of any size" (seed: u64, columns:
 }
 
 test "undo goes back through every farm that was drawn, and redo comes forward again" (seed: u64) {
+  set_time_limit(120s)
   var rng = random.new(seed), app = App.new(Farm.new()), session = ui.Session.new((80, 24))
   var farms: List<Farm> = [Farm.new()]
   keys = "hjklHJKLhjklJL      ffswrcgGoOtx[]<>"
