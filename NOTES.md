@@ -1,6 +1,7 @@
 # Notes
 
 ## Open questions
+- **Should a peg of my own ever be straightened away if the fence bends there?** Here it is, if the bend is within 0.2 m. One change moves a fence no further than that, but many can add up. Draw from 0 m east, 0 m south to 500 m east, 10 m south, and then peg every 10 m due east to 1,000 m. You get one straight fence, 5 m from where the bend was. Preventing that means either keeping such bends, each with its own post, or saving the old pegs with the farm.
 - **Is a fence still straight once it's been led through a joint?** Here it isn't, since it has a bend of up to 0.5 m. A line that's traced along it follows only the joints that it passes within 0.5 m of. So if the fence was led to both sides, tracing across both bends can buy wire. Tracing within one piece never does.
 
 ## Rules that must always hold
@@ -17,6 +18,7 @@
 ## Other rules
 - The map is 10 km each way, measured east and south from its north-west corner. Fences are placed to 0.1 m, and the ground is mapped in 5 m squares.
 - A stream counts as water. A paddock is reported as having a trough, as having only a stream, or as having no water, and only the last is a warning.
+- A gap is measured along the wire, and the width of a gate or an opening isn't one.
 - A paddock is still enclosed where a gap between posts is too long. The gap is flagged by itself.
 - A change that would put an end, corner, junction or gate post on rock or in a stream is refused.
 - A new farm has 4 strands and a longest gap of 6 m. They can be from 1 to 50, and from 0.5 m to 100 m.
@@ -26,7 +28,7 @@
 - `t` takes away the troughs that are in the cursor's cell or at the point that it snaps to, and places one if there are none.
 - A second peg in the same cell ends the line, wherever the cursor now snaps to.
 - A line that passes within 0.5 m of a joint is led through it, unless it's following a fence that goes past that joint. A line that adds nothing leaves the farm as it was.
-- A joint at which a fence carries straight on, to within 0.2 m, is removed, so that its posts are spaced over the whole run.
+- A joint at which a fence carries straight on, to within 0.2 m, is removed, so that its posts are spaced over the whole run. It stays if that would take the fence more than 0.2 m from a joint that the same change has removed, so a closely surveyed curve keeps its shape.
 - A bend is sharp if the fence turns by more than 20 degrees. A gentler one has a stout post with no brace. Every junction is braced.
 - A braced post has a brace for each wire that no other wire balances, and at least one.
 - Where even spacing would put a post on rock or in a stream, a post goes on the edge, and each side is spaced evenly by itself.
@@ -34,7 +36,7 @@
 - An opening makes the paddocks on both sides of it open, even if they're the same paddock. A loop of fence that isn't closed makes no paddock, and two paddocks become one if a piece between them is erased.
 - A paddock's area includes its rock and streams, but not the pens inside it.
 - A trough within 0.5 m of a fence waters both sides. A stream waters a paddock that has the centre of one of its squares.
-- A stretch that's drawn both as new and as standing is standing. Erasing standing fence means that it was never there.
+- A stretch that's drawn both as new and as standing is standing, and so is one where a new fence and a standing one are rounded together. Erasing standing fence means that it was never there.
 - Standing fence is taken to be sound, and braced as a new one would be. Its ordinary posts aren't known, so its gaps aren't flagged. A gate, an opening or a junction in the middle of it takes new braced posts.
 - Wire is the length of the strands, with nothing added for tying off. Wire that's cut out for a gate isn't reused.
 - If another program changes the file, this one stops saving and says so. A farm that can't be saved by the end is printed, and the exit code is 1.

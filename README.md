@@ -50,20 +50,40 @@ The farm is saved in its file as you change it. Move with the arrows, and press 
 | `n` `p` `q` | next warning, report, quit |
 
 ## What's proved
-- **Wire.** It's enough for every strand of the pieces of fence that aren't standing, counting each once, with less than a metre over. No two pieces share a stretch, which is checked whenever one is added.
-- **Footing.** No post in a plan is on a spot that the map gives as rock or stream.
-- **Gaps.** On a new fence, the plan flags each gap that's over the limit. A gap is over the limit only if there's nowhere in it that a post could stand.
-- **Enclosure.** A paddock is called enclosed exactly when wire or a gate runs from each of its corners to the next, all the way round it and round any pen inside it. Finding those corners is only tested.
-- **Braces.** Given the fences that meet at a post, it's braced unless it just carries one wire round a gentle bend, and a new braced post comes with a brace. No post or brace is bought where those fences are all standing unchanged. Gathering those fences and measuring the bend are only tested.
+Each proof covers every farm, and each says below where it stops. None of them rules out a crash or a hang.
+
+- **Changes lose no fence.** Which change a key makes, and to which piece, is only tested.
+  - *Drawing* leaves every gate and opening where it was, and adds none. Every piece of wire still runs unbroken from end to end, though each cut in it is rounded to 0.1 m. What was standing is still standing. Wire that's rounded onto an existing gate or opening gives way to it.
+  - *A gate or an opening* takes one stretch of the chosen piece, and everything else survives in the same way. Unless it's marked as already there, what stood in its place is remembered.
+  - *Erasing* removes the chosen piece, or takes back the gateway that's planned in it, and no other.
+  - After drawing or erasing, pieces of wire are joined into one only if they're alike, standing or new. That moves none of them by more than about 0.2 m in one change, and leaves no other fence hanging.
+  - A change that's refused leaves the farm as it was. One that's made keeps the farm before it for undo.
+  - That a fair change is accepted, that a new line or gate goes where it was put, and that nothing else is added or marked as standing, are only tested.
+- **Enclosure.** A paddock with an opening in any piece that it's beside is never called enclosed. One with wire or gates all the way round it, and round the pens inside it, always is.
+  - Each side of every piece is on exactly one ring. A ring closes on itself, and at each corner it takes the next piece round, so it passes none by.
+  - Each clockwise ring is a paddock's outline. Any other, such as the outside of a pen, goes to the paddock that's on the near side of the first fence to its west. Points on the map are placed by the same rule.
+  - That these rules pick out just the fences round a piece of ground is geometry that's only tested, and so is telling which way a ring goes.
+- **Braced posts.** Both ends of every piece of wire and of every gate have a post in the plan, and no joint has two. It's braced unless just two wires meet there, with a bend of 20 degrees or less. Its kind, its braces and whether a standing post will do all follow from the pieces that meet there, by the rules in NOTES.md.
+- **Footing.** No post in a plan is on a spot that the map gives as rock or stream. Reading the map at a spot is only tested.
+- **Gaps.** On new wire, the plan flags each gap that's over the limit, and no other. The limit is measured along the fence, and rounding can put two posts up to 0.15 m further apart than that. A gap is over the limit only if there's nowhere in it that a post could stand.
+- **Spacing.** Two gaps in a piece differ by at most 0.1 m, unless there's a post on the edge of rock or a stream between them. Where the ground allows it, the whole piece has the fewest equal gaps that the limit does. That no post is wasted beside rock or a stream is only tested.
+- **Warnings.** Every flagged gap, every opening in a paddock's fence and every paddock that's found to be dry has a warning, and each warning is a line of the report. Finding the water, the wording and the screen are only tested.
+- **Shopping.** The wire is enough for every strand of the pieces that aren't standing, counting each once, with less than a metre over. Each piece's length is rounded up to 0.1 m. The posts and braces are just those of the plan. Each joint post, gate and length of wire is either bought or reused, and a farm that's all standing has nothing to buy. The plan and the list are always those of the farm as it is now. Putting the numbers on the page is only tested.
+- **Saving.** Every change marks the farm as due to be saved, and only one function can write a file. The rest of saving is only tested.
 - **Corners.** A fence with any spot in a cell counts as passing through it, however small a corner it cuts. Working out the cursor's cell, and the rest of snapping, are only tested.
+
+## What's checked as it runs
+The proofs rely on these two checks, and show that no change and no file gets past them.
+- No two pieces cross or share a stretch. That's checked whenever one is added. A file that breaks it is refused, and if drawing ever did, that key would end in a panic.
+- No piece ends on rock or in a stream. That's checked at each change to the fences or the ground, which is refused if it fails.
 
 ## What's only tested
 - Where the cursor snaps to, at every angle and zoom, which is compared with the map as it's drawn. Pegs, gates, openings, troughs and erasing are tried at those places.
 - That tracing over a straight standing fence costs nothing, even with other fences crowded along it.
-- Joining a drawn line to the fences that it meets, measuring lengths, and reading the ground at a spot.
-- Areas and the finding of paddocks, which are compared with a flood fill, and their water.
-- That posts are evenly spaced, the rest of the shopping list, and the wording of the report.
-- The screen and its keys, and saving, including a failing disk and two copies that share a file.
-- A farm of 10,000 paddocks that fills the map, which takes about a second to report on.
+- Joining a drawn line to the fences that it meets. Random changes in a crowded yard are measured, to see that each adds what it should, and neither moves nor invents other fence.
+- Areas and water, which are compared with a flood fill, and that stock can't walk out of an enclosed paddock among slanting pens.
+- The wording of the report, and the screen and its keys, including undo and redo through a whole history.
+- That a saved farm reads back the same, that a file that can't be read is left alone, and saving with a failing disk or two copies that share a file.
+- A farm of 10,000 paddocks that fills the map, which takes a second or two to report on.
 
 NOTES.md has the rules that were chosen where SPEC.md is silent.
