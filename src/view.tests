@@ -257,3 +257,9 @@ fn press(edit app: App, edit session: ui.Session, key: Str) {
   session.send_keys(key)
   _ = session.render((edit provider) => with ui.View = edit provider { show(edit app) })
 }
+
+test "rock that's marked from close up goes under the cursor, and can be cleared there" {
+  expect screen_after("++hkr  ").contains("18 m east, 18 m south, on rock")
+  expect screen_after("+++r llll ").contains("24 m east, 20 m south, on rock")
+  expect screen_after("w  ++hkc  ").contains("18 m east, 18 m south, on grass")
+}
