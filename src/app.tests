@@ -4,6 +4,7 @@ import extra/tui { Frame }
 import ./geometry { extent }
 import ./lines { joining }
 import ./map
+import ./terrain { Ground, square_size }
 import ./viewport { Cell }
 
 // A plot is this many cells each way. At the furthest zoom, it's the whole map.
@@ -239,5 +240,27 @@ test "troughs, gateways and erasing go where the cursor stands" (seed: u64) {
     here = app.at(centre)
     here.erase()
     expect here.design.farm == Farm.new()
+  }
+}
+
+test "a patch covers each of its cells, and from close up a cell shows its own ground" (seed: u64) {
+  var rng = random.new(seed)
+  var (app, centres) = new_plot(edit rng)
+  for _ in 0..3 {
+    (tool, ground) = if rng.chance(0.7) { (Tool.rock, Ground.rock) } else { (:grass, :grass) }
+    corners = List.filled_by(2, _ => centres[rng.below(centres.size)])
+    app.choose(tool)
+    for corner in corners {
+      app.viewport.go_to(corner)
+      app.place_peg()
+    }
+
+    terrain = app.design.farm.terrain
+    patch = Area.around(corners[0], corners[1])
+    for centre in centres {
+      shown = terrain.feature_in(app.viewport.area_around(centre))
+      if patch.holds(centre) { expect terrain.at(centre) == ground and shown == ground }
+      if app.viewport.cell_size() <= square_size { expect shown == terrain.at(centre) }
+    }
   }
 }
