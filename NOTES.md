@@ -17,6 +17,7 @@
 
 ## Other rules
 - The map is 10 km each way, measured east and south from its north-west corner. Fences are placed to 0.1 m, and the ground is mapped in 5 m squares.
+- A patch of rock or grass takes every square that has its centre in the patch, and the squares that its two pegs are on.
 - A stream counts as water. A paddock is reported as having a trough, as having only a stream, or as having no water, and only the last is a warning.
 - A gap is measured along the wire, and the width of a gate or an opening isn't one.
 - A paddock is still enclosed where a gap between posts is too long. The gap is flagged by itself.

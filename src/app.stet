@@ -8,6 +8,7 @@ import ./plan { Plan }
 import ./report
 import ./shopping { Shopping }
 import ./spacing { GapLimit }
+import ./terrain { square_centre }
 import ./viewport { Viewport }
 
 // A line goes on from each peg to the next, while a patch is a rectangle between two pegs.
@@ -153,9 +154,11 @@ pub fn App.line_from_peg(self, aim: Point) -> Line? {
   if @is_at_peg() { none } else { Line.between(try @peg, aim) }
 }
 
-// The cells between the peg and the cursor.
+// The cells between the peg and the cursor. From close up a cell is only part of a square of
+// ground, so the patch also takes in the centres of the squares that those two are on.
 pub fn App.patch(self, peg: Point) -> Area {
-  @viewport.area_around(peg).joined(@viewport.cursor_area())
+  cells = @viewport.area_around(peg).joined(@viewport.cursor_area())
+  cells.joined(Area.around(square_centre(peg), square_centre(@viewport.cursor)))
 }
 
 // Begins a line or a patch, or draws it as far as the cursor. A second peg in the same place ends

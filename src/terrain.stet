@@ -24,10 +24,16 @@ pub fn Terrain.of(take rows: List<List<Ground>>) -> Terrain {
 fn index_of(coordinate: Coordinate) -> Index { (coordinate + square_size / 2) / square_size }
 
 // Returns the first and last of the squares whose centres are between `low` and `high`, or if
-// there are none, the square that the stretch begins in.
+// there are none, the square that the middle of the stretch is in.
 fn indexes_in(low: Coordinate, high: Coordinate) -> (Index, Index) {
   (first, last) = (low.ceil_div(square_size), high / square_size)
-  if first <= last { (first, last) } else { (index_of(low), index_of(low)) }
+  middle = index_of((low + high) / 2)
+  if first <= last { (first, last) } else { (middle, middle) }
+}
+
+// The centre of the square that this point is in.
+pub fn square_centre(point: Point) -> Point {
+  Point { x: index_of(point.x) * square_size, y: index_of(point.y) * square_size }
 }
 
 fn Terrain.square(self, column: Index, row: Index) -> Ground {
