@@ -191,3 +191,9 @@ test "a curve that was surveyed every 2 m isn't pulled straight by changes elsew
     expect fences.pieces.any((line, _) => line.ends_at(corner) or line.passes_near(corner, 2))
   }
 }
+
+test "wire that's planned over a standing gate isn't cut into two gates" {
+  var fences = Fences.new()
+  expect fences.insert(joining(at(18, 0), at(22, 0)), Piece { planned: :wire, standing: :gate })
+  expect fences.draw(joining(at(20, 0), at(20, 20)), false) fails GatewayInTheWay {}
+}
