@@ -140,3 +140,32 @@ test "a change loses no fence and invents none, standing or not" (seed: u64) {
     fences = change_and_check(edit rng, fences, width, height) catch GatewayInTheWay(_) { continue }
   }
 }
+
+// Pieces of every sort that a file can have, end to end.
+fn fences_from_a_file(edit rng: Rng) -> Fences {
+  var fences = Fences.new(), from = Point { x: 0, y: 50 }
+  for _ in 0..6 {
+    to = Point { x: from.x + rng.between(20, 100), y: from.y }
+    planned: Kind = if rng.chance(0.7) { :wire } else { Kind.all[rng.below(3)] }
+    today = if rng.chance(0.8) { rng.choice(Kind.all) } else { none }
+    expect fences.insert(Line { a: from, b: to }, Piece { planned, standing: today })
+    from = to
+  }
+
+  fences
+}
+
+test "a gate or an opening that stands is never divided, or joined to the next" (seed: u64) {
+  var rng = random.new(seed)
+  before = fences_from_a_file(edit rng)
+  for _ in 0..10 {
+    after = change_and_check(edit rng, before, 600, 100) catch GatewayInTheWay(_) { continue }
+
+    // One that isn't where it was has just been marked as standing.
+    for line, piece in after.pieces {
+      if piece.standing is some(:gate | :opening) and not before.pieces.has(line) {
+        expect piece.planned == piece.standing
+      }
+    }
+  }
+}
