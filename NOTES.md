@@ -33,7 +33,7 @@
 - A bend is sharp if the fence turns by more than 20 degrees. A gentler one has a stout post with no brace. Every junction is braced.
 - A braced post has a brace for each wire that no other wire balances, and at least one.
 - Where even spacing would put a post on rock or in a stream, a post goes on the edge, and each side is spaced evenly by itself.
-- A gate or an opening is 4 m wide, or fills a piece of fence that's under 5 m. A fence can't cross one, and drawing over one leaves it there.
+- A gate or an opening is 4 m wide, or fills a piece of fence that's under 5 m. A fence can't cross one, even where a file plans wire in place of one that stands. Drawing over one leaves it there.
 - An opening makes the paddocks on both sides of it open, even if they're the same paddock. A loop of fence that isn't closed makes no paddock, and two paddocks become one if a piece between them is erased.
 - A paddock's area includes its rock and streams, but not the pens inside it.
 - A trough within 0.5 m of a fence waters both sides. A stream waters a paddock that has the centre of one of its squares.

@@ -23,6 +23,9 @@ pub type Kind = wire | gate | opening
 // `standing` is what's there today, if anything is.
 pub data Piece { planned: Kind, standing: Kind? = none }
 
+// It's a gate or an opening, either in the plan or as it stands today.
+fn Piece.has_gateway(self) -> Bool { @planned is not :wire or @standing is some(:gate | :opening) }
+
 // A piece that's drawn over stays as it's planned, but may turn out to be standing.
 fn Piece.drawn_over(self, other: Piece) -> Piece {
   if @planned is :wire and other.standing == :wire { return Piece { ..self, standing: :wire } }
@@ -178,7 +181,7 @@ pub fn Fences.add_gateway(edit self, line: Line, near: Point, kind: Kind, is_sta
     has_gateway_put_in(old @pieces, @pieces, line, kind, is_standing)
   }
 
-  gateway = if @pieces[line].planned is :wire { gateway_in(line, near) } else { line }
+  gateway = if @pieces[line].has_gateway() { line } else { gateway_in(line, near) }
   _ = @cut_at([gateway.a, gateway.b])
 
   // The cuts can bring another fence to the same place, and that one may be standing.
@@ -242,7 +245,7 @@ fn Fences.cut_at(edit self, points: [Point]) -> List<Point> {
   all_stops = stops.keys()
 
   cut = @pieces.filter((line, _) => points.any(point => line.runs_over(point)))
-  if cut.any((_, piece) => piece.planned is not :wire) { fail GatewayInTheWay {} }
+  if cut.any((_, piece) => piece.has_gateway()) { fail GatewayInTheWay {} }
   prove every line, piece in cut { @pieces.get(line) == piece and piece.planned is :wire }
   for line, _ in cut {
     invariant every other: Line {
@@ -348,7 +351,7 @@ fn Fences.merge(
 
   (first, second, whole) = (joining(before, joint), joining(joint, after), joining(before, after))
   piece = @pieces[first]
-  if piece.planned is not :wire or piece != @pieces[second] { return false }
+  if piece.has_gateway() or piece != @pieces[second] { return false }
 
   // The joints that are gone already count too, or a curve would be pulled straight bit by bit.
   passed = (removed.get(first) else []) + [joint] + (removed.get(second) else [])
