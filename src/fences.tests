@@ -197,3 +197,10 @@ test "wire that's planned over a standing gate isn't cut into two gates" {
   expect fences.insert(joining(at(18, 0), at(22, 0)), Piece { planned: :wire, standing: :gate })
   expect fences.draw(joining(at(20, 0), at(20, 20)), false) fails GatewayInTheWay {}
 }
+
+test "pegging onward from a slight bend leaves the bend where it is" {
+  var fences = drawn([(at(0, 0), at(500, 10))])
+  for east in 500..1000 by 10 { fences.draw(joining(at(east, 10), at(east + 10, 10)), false) }
+  expect Set.of(fences.pieces.keys())
+    == Set.of([joining(at(0, 0), at(500, 10)), joining(at(500, 10), at(1000, 10))])
+}
