@@ -3,7 +3,7 @@
 import random { Rng }
 import ./fences { Fences, GatewayInTheWay, Kind, Piece }
 import ./geometry { Point }
-import ./lines { Line }
+import ./lines { Line, joining }
 
 // How far, in decimetres, a change may move a fence that it cuts and straightens.
 const drift = 4.0
@@ -167,5 +167,30 @@ test "a gate or an opening that stands is never divided, or joined to the next" 
         expect piece.planned == piece.standing
       }
     }
+  }
+}
+
+// A long fence, and the pegs of one that goes on from it at a slight bend, or at none.
+fn pegs_past_a_bend(edit rng: Rng) -> List<Point> {
+  (length, step) = (rng.between(100, 5000), rng.between(10, 100))
+  (rise, climb) = (rng.between(-3, 3) * length / step, rng.between(-1, 1))
+  onward = List.filled_by(40, i => Point { x: length + i * step, y: 2000 + i * climb })
+  [Point { x: 0, y: 2000 + rise }] + onward
+}
+
+test "however a fence is pegged out, it stays within 0.3 m of every peg" (seed: u64) {
+  var rng = random.new(seed), fences = Fences.new()
+  pegs = pegs_past_a_bend(edit rng)
+  overlaps = rng.chance(0.3)
+
+  // It's drawn as new, and then pegged out again as standing.
+  for is_standing in [false, true] {
+    for i in 1..pegs.size {
+      back = if overlaps and i > 2 { 2 } else { 1 }
+      fences.draw(joining(pegs[i - back], pegs[i]), is_standing)
+    }
+
+    lines = fences.pieces.keys()
+    expect pegs.all(peg => is_near((F64(peg.x), F64(peg.y)), lines, 3.0))
   }
 }
