@@ -9,7 +9,7 @@ import ./lines { Line, joining, vector }
 // along a slanting fence follows it, though the fence's joints have been rounded.
 const joining_distance = 5
 
-// A joint that's no further than this from the straight line is only there by rounding.
+// A cut that's no further than this from the straight line is only off it by rounding.
 const rounding_distance = 2
 
 pub const gateway_width = 4 * metre
@@ -96,6 +96,7 @@ pub fn Fences.draw(edit self, drawn: Line, is_standing: Bool) {
   line = Line.between(@attached(drawn.a), @attached(drawn.b)) else return
   piece = Piece { planned: :wire, standing: if is_standing { :wire } else { none } }
   uncut = copy @pieces
+  pegs = @pegs()
   _ = @cut_at([line.a, line.b])
   route = @route(line)
 
@@ -115,8 +116,19 @@ pub fn Fences.draw(edit self, drawn: Line, is_standing: Bool) {
   }
 
   spec cut = @pieces
-  @straighten()
+  @straighten(cuts: Set.of(@joints().keys()).difference(pegs))
   proof straightening_ends_a_drawing(old @pieces, cut, @pieces)
+}
+
+// The joints that give the fences their shape. That's all but those where a straight fence only
+// changes its sort, as from new to standing.
+fn Fences.pegs(self) -> Set<Point> {
+  Set.of(@joints().filter_map((joint, ends) => {
+    is_seam = ends is [before, after]
+      and @pieces[joining(before, joint)] != @pieces[joining(joint, after)]
+      and joining(before, after).passes_near(joint, rounding_distance)
+    if is_seam { none } else { joint }
+  }))
 }
 
 // Lays one leg of a new line, and cuts it and the pieces that it meets where they meet.
@@ -224,7 +236,7 @@ pub fn Fences.erase(edit self, line: Line) {
 
   spec left = @pieces
   prove left.get(line) == erased(at_first[line]) and differs_only_at(line, at_first, left)
-  @straighten()
+  @straighten(cuts: Set.of([line.a, line.b]))
   prove is_straightened(left, @pieces)
 }
 
@@ -303,16 +315,21 @@ fn Fences.lay(edit self, line: Line, piece: Piece, stops: [Point]) {
 type Removed = Map<Line, List<Point>>
 
 // Removes each joint at which one wire fence just carries straight on, so that its posts can be
-// spaced evenly over the whole run.
-fn Fences.straighten(edit self) {
+// spaced evenly over the whole run. The cuts may have been rounded off the line, and they go first,
+// so that any other joint is judged by the whole pieces on either side of it.
+fn Fences.straighten(edit self, cuts: Set<Point>) {
   claim is_straightened(old @pieces, @pieces)
 
   var joints = @joints(), removed = Removed()
-  for joint in joints.keys() {
+  for joint in joints.keys().sorted_by(point => not cuts.has(point)) {
     invariant is_merged(old @pieces, @pieces, removed)
     invariant lists_every_piece(joints, @pieces)
 
     [before, after] = joints[joint] else continue
+    if not (cuts.has(joint) or are_in_line(joining(before, joint), joining(joint, after))) {
+      continue
+    }
+
     spec pieces = @pieces
     spec gone = removed
     if not @merge(before, joint, after, edit removed) { continue }
@@ -333,6 +350,14 @@ fn Fences.straighten(edit self) {
       pieces.has(line) or (line.ends_at(before) and line.ends_at(after))
     }
   }
+}
+
+// Whether each piece, if it were carried on, would come within rounding of the other's far end. It
+// isn't enough that their joint is near the straight line, since a short piece's joint always is,
+// and peg after peg would then drag a long fence round.
+fn are_in_line(first: Line, second: Line) -> Bool {
+  first.direction().cross(second.direction()).abs()
+    <= rounding_distance * min(first.length(), second.length())
 }
 
 // Returns false if the two pieces have to stay as they are.

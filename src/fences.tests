@@ -153,9 +153,11 @@ test "erasing a new gate puts back the fence that was there" {
 }
 
 test "a line from a joint that was straightened away still meets the fence" {
-  joint = Point { x: 500, y: 102 }
+  // The second of these is a bend, which stays.
+  (y, met_y) = each((101, 100), (102, 102))
+  joint = Point { x: 500, y }
   fences = drawn([(joint, at(100, 10)), (at(0, 10), joint), (joint, at(50, 60))])
-  expect fences.joints()[at(50, 10)].size == 3
+  expect fences.joints()[Point { x: 500, y: met_y }].size == 3
 }
 
 test "a gate in new fence doesn't forget the standing fence that shares its place" {
@@ -203,4 +205,14 @@ test "pegging onward from a slight bend leaves the bend where it is" {
   for east in 500..1000 by 10 { fences.draw(joining(at(east, 10), at(east + 10, 10)), false) }
   expect Set.of(fences.pieces.keys())
     == Set.of([joining(at(0, 0), at(500, 10)), joining(at(500, 10), at(1000, 10))])
+}
+
+test "a slanting fence that's marked as standing in stages ends up in one piece" (line: Line) {
+  var fences = drawn([(line.a, line.b)])
+  middle = line.point_at(line.length() / 30)
+  for part in [Line.between(line.a, middle), Line.between(middle, line.b)] {
+    fences.draw(part else continue, true)
+  }
+
+  expect fences.pieces == Map.of_pairs([(line, old_wire)])
 }
