@@ -216,3 +216,21 @@ test "a slanting fence that's marked as standing in stages ends up in one piece"
 
   expect fences.pieces == Map.of_pairs([(line, old_wire)])
 }
+
+test "tracing a slanting boundary costs nothing, though many fences have been run across it" {
+  boundary = joining(at(0, 100), at(1300, 140))
+  var fences = Fences.new()
+  fences.draw(boundary, true)
+  for east in 30..1300 by 30 { fences.draw(joining(at(east, 50), at(east, 200)), true) }
+  fences.draw(boundary, false)
+  expect fences.new_wire() == []
+}
+
+test "tracing a fence costs nothing, though it was led through joints on both sides" {
+  var fences = Fences.new()
+  fences.draw(joining(at(30, 0), Point { x: 300, y: 196 }), true)
+  fences.draw(joining(at(60, 40), Point { x: 600, y: 204 }), true)
+  fences.draw(joining(at(0, 20), at(100, 20)), true)
+  fences.draw(joining(Point { x: 300, y: 196 }, at(100, 20)), false)
+  expect fences.new_wire() == []
+}
