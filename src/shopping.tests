@@ -140,3 +140,43 @@ test "tracing a straight standing fence through its junctions and gates costs no
     for last in standing_wire(farm) { expect_free_tracing(farm, edit rng, first, last) }
   }
 }
+
+// A boundary that's drawn as one straight line, past the ends of some fences that are there
+// already. Then others are run across it, from one end to the other. All of them are standing.
+fn much_cut_boundary(edit rng: Rng) -> (Farm, Line) {
+  (step, strips) = (rng.between(100, 300), rng.between(3, 60))
+  end = Point { x: strips * step, y: 1000 + rng.below(strips * step / 2) }
+  var farm = Farm.new()
+  line = joining(Point { x: 0, y: 1000 }, end)
+  for strip in 0..strips {
+    if not rng.chance(0.1) { continue }
+    near = line.point_at(line.length() * (2 * strip + 1) / (2 * strips))
+    side = if rng.chance(0.5) { 1 } else { -1 }
+    farm.draw_fence(
+      joining(Point { ..near, y: near.y + 4 * side }, Point { ..near, y: near.y + 100 * side }),
+      true,
+    )
+  }
+
+  farm.draw_fence(line, true)
+  for x in step..end.x by step {
+    farm.draw_fence(joining(Point { x, y: 0 }, Point { x, y: end.y + 1000 }), true)
+  }
+
+  (farm, line)
+}
+
+test "tracing a fence that was drawn straight costs nothing, however it's been cut" (seed: u64) {
+  var rng = random.new(seed)
+  (farm, line) = much_cut_boundary(edit rng)
+  pieces = farm.fences.pieces.keys()
+    .filter(piece => piece.a.x != piece.b.x and line.passes_near(piece.middle(), 30))
+  for _ in 0..5 {
+    (first, last) = (pieces[rng.below(pieces.size)], pieces[rng.below(pieces.size)])
+    expect_free_tracing(farm, edit rng, first, last)
+  }
+
+  var traced = copy farm
+  traced.draw_fence(line, false)
+  expect traced == farm
+}
