@@ -2,7 +2,6 @@
 
 ## Open questions
 - **Should the file remember which joints are my own pegs?** Here it doesn't, so where a branch is erased or a gate is taken back, a bend of up to 0.2 m is taken for rounding and straightened. That can add up. Let a fence turn by 1 degree after 500 m, with a branch at the bend and every 10 m beyond it. Erasing those in order, starting at the bend, leaves one straight fence, metres from where the bend was. Preventing that means changing the saved format.
-- **Is a fence still straight once it's been led through a joint?** Here it isn't, since it has a bend of up to 0.5 m. A line that's traced along it follows only the joints that it passes within 0.5 m of. So if the fence was led to both sides, tracing across both bends can buy wire. Tracing within one piece never does.
 
 ## Rules that must always hold
 1. I never pay twice for a fence, however many paddocks share it and however often I draw over it.
@@ -29,6 +28,7 @@
 - `t` takes away the troughs that are in the cursor's cell or at the point that it snaps to, and places one if there are none.
 - A second peg in the same cell ends the line, wherever the cursor now snaps to.
 - A line that passes within 0.5 m of a joint is led through it, unless it's following a fence that goes past that joint. A line that adds nothing leaves the farm as it was.
+- Joining other fences to a straight one can bow it, since it's led through their joints and each cut is rounded. So a line also follows a fence that strays from it and comes back, if that's by 20 degrees or less, and only at junctions, gateways and changes from new to standing. It may stray by 1 m, and by 0.05 m more for each of those.
 - A joint at which a fence carries straight on is removed, so that its posts are spaced over the whole run. A peg counts as straight if each of its two pieces, carried on, would come within 0.2 m of the other's far end. Otherwise it's a bend, with its own post. A cut that's no longer needed, as where a branch is erased, need only be within 0.2 m of the straight line. Either stays if removing it would take the fence more than 0.2 m from a joint that the same change has removed.
 - A bend is sharp if the fence turns by more than 20 degrees. A gentler one has a stout post with no brace. Every junction is braced.
 - A braced post has a brace for each wire that no other wire balances, and at least one.

@@ -50,6 +50,12 @@ fn gateways(fences: Fences) -> Map<Line, Kind> {
   }))
 }
 
+// How far a line may be from a fence that it follows: 1 m, and 0.05 m for each joint on the way.
+fn bow_reach(fences: Fences, line: Line) -> F64 {
+  joints = fences.joints().keys().count(at => distance((F64(at.x), F64(at.y)), line) <= 20.0)
+  2.0 * lead + F64(joints.ceil_div(2))
+}
+
 fn check_drawing(before: Fences, after: Fences, line: Line, is_standing: Bool) {
   expect gateways(after) == gateways(before)
   expect all_follow(before.pieces.keys(), after.pieces.keys())
@@ -59,9 +65,22 @@ fn check_drawing(before: Fences, after: Fences, line: Line, is_standing: Bool) {
   // standing if both of its ends are joined to the same point of a fence.
   is_a_point = line.length() <= 5 and after == before
   own = if is_standing and not is_a_point { standing(after) } else { after.pieces.keys() }
-  expect spots(line).all(spot => is_near(spot, own, drift + lead))
-  expect all_follow(after.pieces.keys(), before.pieces.keys(), line)
-  expect all_follow(standing(after), standing(before), if is_standing { line } else { none })
+  (old_lines, reach) = (before.pieces.keys(), drift + bow_reach(before, line))
+  expect spots(line).all(spot => {
+    is_near(spot, own, if is_near(spot, old_lines, reach) { reach } else { drift + lead })
+  })
+
+  expect all_follow(after.pieces.keys(), old_lines, line)
+  for marked in standing(after).filter(piece => not standing(before).has(piece)) {
+    for spot in spots(marked).filter(each => not is_near(each, standing(before), drift)) {
+      expect is_standing
+      expect is_near(
+        spot,
+        [line],
+        if is_near(spot, old_lines, drift) { reach } else { drift + lead },
+      )
+    }
+  }
 }
 
 fn check_gateway(before: Fences, after: Fences, line: Line, kind: Kind, is_standing: Bool) {

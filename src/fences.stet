@@ -12,6 +12,9 @@ const joining_distance = 5
 // A cut that's no further than this from the straight line is only off it by rounding.
 const rounding_distance = 2
 
+// A line doesn't follow a fence that strays from it by a steeper angle than this, in degrees.
+const steepest_bow = 20.0
+
 pub const gateway_width = 4 * metre
 
 // A gateway goes right up to a piece's end, and doesn't leave less wire than this beside it.
@@ -121,11 +124,11 @@ pub fn Fences.draw(edit self, drawn: Line, is_standing: Bool) {
 }
 
 // The joints that give the fences their shape. That's all but those where a straight fence only
-// changes its sort, as from new to standing.
+// changes its sort.
 fn Fences.pegs(self) -> Set<Point> {
   Set.of(@joints().filter_map((joint, ends) => {
     is_seam = ends is [before, after]
-      and @pieces[joining(before, joint)] != @pieces[joining(joint, after)]
+      and @changes_sort(before, joint, after)
       and joining(before, after).passes_near(joint, rounding_distance)
     if is_seam { none } else { joint }
   }))
@@ -152,8 +155,12 @@ fn Fences.lay_across(edit self, leg: Line, piece: Piece) {
 // The legs of a line that's led through the joints near it. Where a fence already runs from one of
 // those to a later one, it may follow that and miss any between, so as to add the least fence.
 fn Fences.route(self, line: Line) -> List<Line> {
+  joints = @joints()
   path =
-    path_through(line, @joints().keys().filter(joint => line.passes_near(joint, joining_distance)))
+    path_through(line, joints.keys().filter(joint => line.passes_near(joint, joining_distance)))
+  bows = path.map(start => {
+    (joints.get(start) else []).filter_map(next => @bow(joints, line, path, start, next))
+  })
 
   // The best route to each point of the path.
   var routes: List<List<Line>> = [[]]
@@ -162,6 +169,9 @@ fn Fences.route(self, line: Line) -> List<Line> {
     for from in 0..to {
       leg = joining(path[from], path[to])
       if from == to - 1 or @pieces.has(leg) { choices.push(routes[from] + [leg]) }
+      for bow in bows[from] {
+        if bow.end == path[to] { choices.push(routes[from] + bow.pieces) }
+      }
     }
 
     routes.push(
@@ -171,6 +181,47 @@ fn Fences.route(self, line: Line) -> List<Line> {
   }
 
   routes[path.size - 1]
+}
+
+// A stretch of fence that strays from a line, and comes back to it.
+data Bow { pieces: List<Line>, end: Point }
+
+// Follows the fence that leaves a line's path by this piece, until it's back on the path. Returns
+// none unless it could have been drawn straight, and have been bent only by what has joined it.
+fn Fences.bow(
+  self,
+  joints: Map<Point, List<Point>>,
+  line: Line,
+  path: [Point],
+  start: Point,
+  next: Point,
+) -> Bow? {
+  var strayed = List<Point>(), pieces = List<Line>(), from = start, to = next
+  loop {
+    if slant(line, from, to) > steepest_bow { return none }
+    pieces.push(joining(from, to))
+    if path.has(to) { break }
+    ends = joints[to]
+    if ends is [before, after] and not @changes_sort(before, to, after) { return none }
+    strayed.push(to)
+    (from, to) = (to, try ends.min_by(end => slant(line, to, end)))
+  }
+
+  // The fence and the line may have been led opposite ways. And each cut is rounded from the piece
+  // that the last one left, so each can add up to half a decimetre.
+  reach = 2 * joining_distance + strayed.size.ceil_div(2)
+  if strayed.all(joint => line.passes_near(joint, reach)) { Bow { pieces, end: to } } else { none }
+}
+
+// The angle in degrees, from 0 to 180, between a line and the way from one point to another.
+fn slant(line: Line, from: Point, to: Point) -> F64 {
+  (along, way) = (line.direction(), vector(from, to))
+  F64(along.cross(way).abs()).atan2(F64(along.dot(way))).to_degrees()
+}
+
+// Whether the pieces on either side of a joint differ, as where new fence meets standing fence.
+fn Fences.changes_sort(self, before: Point, joint: Point, after: Point) -> Bool {
+  @pieces[joining(before, joint)] != @pieces[joining(joint, after)]
 }
 
 fn Fences.length_added_by(self, route: [Line]) -> Int {

@@ -234,3 +234,13 @@ test "tracing a fence costs nothing, though it was led through joints on both si
   fences.draw(joining(Point { x: 300, y: 196 }, at(100, 20)), false)
   expect fences.new_wire() == []
 }
+
+test "a line doesn't follow a fence that was pegged out away from it" {
+  (west, east) = (at(0, 10), at(100, 10))
+  wedge = drawn([(west, at(50, 11)), (at(50, 11), east)])
+  race = drawn([(west, at(0, 50)), (at(0, 11), at(100, 11)), (east, at(100, 50))])
+  fork = drawn([(west, at(50, 12)), (at(50, 12), east), (at(50, 12), at(50, 50))])
+  var fences = each(wedge, race, fork)
+  fences.draw(joining(west, east), false)
+  expect fences.pieces.has(joining(west, east))
+}
