@@ -1,7 +1,9 @@
 # Notes
 
 ## Open questions
-- **Should the file remember which joints are my own pegs?** Here it doesn't, so where a branch is erased or a gate is taken back, a bend of up to 0.2 m is taken for rounding and straightened. That can add up. Let a fence turn by 1 degree after 500 m, with a branch at the bend and every 10 m beyond it. Erasing those in order, starting at the bend, leaves one straight fence, metres from where the bend was. Preventing that means changing the saved format.
+- **Should the file remember which joints are my own pegs?** Here it doesn't, so where a branch is erased or a gate is taken back, a bend of up to 0.2 m is taken for rounding and straightened. That can add up. Let a fence turn by 1 degree after 500 m, with a branch at the bend and every 10 m beyond it. Erasing those in order, starting at the bend, leaves one straight fence, 5 m from where the bend was. Preventing that means changing the saved format.
+- **Should any part of a stream water a paddock?** Here only the centre of a square does, so a lane 3 m wide can cross a stream and be reported as having no water. Counting any part would also water a paddock that only clips the bank.
+- **Is there a widest gate?** Here a file may have a gate of any width, even 900 m. It's bought as one gate, with no warning. The keys only make gates of under 5 m.
 
 ## Rules that must always hold
 1. I never pay twice for a fence, however many paddocks share it and however often I draw over it.

@@ -79,11 +79,13 @@ The proofs rely on these two checks, and show that no change and no file gets pa
 
 ## What's only tested
 - Where the cursor snaps to, at every angle and zoom, which is compared with the map as it's drawn. Pegs, gates, openings, troughs and erasing are tried at those places.
-- That tracing over a straight standing fence costs nothing, even with other fences crowded along it.
+- That tracing over a straight standing fence costs nothing, even with other fences crowded along it, or dozens run across it.
+- That a fence stays by its pegs as more are added. The proofs cover one change at a time, and erasing many branches can still move a slight bend, as NOTES.md describes.
+- That a patch of rock or grass covers the cells that were marked, at every zoom.
 - Joining a drawn line to the fences that it meets. Random changes in a crowded yard are measured, to see that each adds what it should, and neither moves nor invents other fence.
 - Areas and water, which are compared with a flood fill, and that stock can't walk out of an enclosed paddock among slanting pens.
 - The wording of the report, and the screen and its keys, including undo and redo through a whole history.
 - That a saved farm reads back the same, that a file that can't be read is left alone, and saving with a failing disk or two copies that share a file.
-- A farm of 10,000 paddocks that fills the map, which takes a second or two to report on.
+- A farm of 10,000 paddocks that fills the map, which takes a second or two to report on. With a trough in each, it takes about five.
 
 NOTES.md has the rules that were chosen where SPEC.md is silent.
