@@ -1,20 +1,21 @@
 # Notes
 
 ## Open questions
-- **Should the file remember which joints are my own pegs?** Here it doesn't, so where a branch is erased or a gate is taken back, a bend of up to 0.2 m is taken for rounding and straightened. That can add up. Let a fence turn by 1 degree after 500 m, with a branch at the bend and every 10 m beyond it. Erasing those in order, starting at the bend, leaves one straight fence, 5 m from where the bend was. Preventing that means changing the saved format.
-- **Should any part of a stream water a paddock?** Here only the centre of a square does, so a lane 3 m wide can cross a stream and be reported as having no water. Counting any part would also water a paddock that only clips the bank.
-- **Is there a widest gate?** Here a file may have a gate of any width, even 900 m. It's bought as one gate, with no warning. The keys only make gates of under 5 m.
+None.
 
 ## Rules that must always hold
 1. I never pay twice for a fence, however many paddocks share it and however often I draw over it.
 2. I never pay for fence that's already standing.
 3. No post is placed on rock or in a stream.
-4. Every gap between new posts that's longer than my limit is flagged.
+4. Every gap between new posts that's longer than its own kind's limit is flagged.
 5. A paddock with an ungated opening is never reported as enclosed.
 6. Every end, gate and sharp bend has a braced post.
 7. What I drew isn't lost, and a file that can't be read isn't overwritten.
 8. If the cursor is on a fence, what I draw from or to there joins that fence.
 9. I never pay for tracing over a straight piece of standing fence from one place on it to another.
+10. Every metre of new fence is bought once, as exactly one kind. Each kind's rolls cover its wire, with less than one roll over.
+11. Wherever two kinds of wire meet, there's a braced post.
+12. A total that leaves something out never passes for the whole cost.
 
 ## Other rules
 - The map is 10 km each way, measured east and south from its north-west corner. Fences are placed to 0.1 m, and the ground is mapped in 5 m squares.
@@ -23,17 +24,25 @@
 - A gap is measured along the wire, and the width of a gate or an opening isn't one.
 - A paddock is still enclosed where a gap between posts is too long. The gap is flagged by itself.
 - A change that would put an end, corner, junction or gate post on rock or in a stream is refused.
-- A new farm has 4 strands and a longest gap of 6 m. They can be from 1 to 50, and from 0.5 m to 100 m.
+- A farm has one to nine kinds of fence. Each has a name of 1 to 12 characters, 1 to 50 strands, a longest gap of 0.5 m to 100 m, and rolls of 1 to 5,000 whole metres. A price is from 0.00 to 99,999.99, or is unset.
+- A new kind has 4 strands, 6 m gaps, 500 m rolls and no prices. A new farm has one, called "Fence". So has an older file, with its own strands and gap.
+- Two names are alike if they differ only in capitals or spacing. A name can't be blank or have a control character.
+- A kind keeps its number, and so its key and its colour, when another is removed. A new one takes the lowest that's free.
+- The last kind can't be removed, nor can one that's in use, even if only a new gate or opening was cut from it.
+- The kind in hand isn't saved. It's the first kind at the start, and whenever the one in hand is removed or undone. Choosing one changes neither the tool nor the peg.
+- Drawing over a fence never changes its kind, but standing fence has none. Where a cut rounds two fences that were there already into one, that stretch has the kind of one of them.
+- A new gate or opening that's taken back leaves the kind that it was cut from, even if the wire beside it has changed. One that's marked as already there has no kind.
+- On the `e` page, a refused entry stays open to be mended, and an empty one unsets a price. A comma may only separate thousands, so 7,50 is refused.
 - The cursor is on a fence that passes through its cell, even across a corner, or whose dots or posts are drawn in the character under it. A cell includes its north and west edges, and not the other two.
 - With a fence tool, the cursor stands for a joint in its cell, or else for the nearest point of the nearest fence that it's on, which may be outside the cell. Anywhere else it stays where it is.
-- Gates, openings and erasing take the nearest piece that the cursor is on, with any tool. A gate or an opening comes first if its middle is in the cell, or if the cursor is past the end of the wire beside it.
+- Gates, openings, erasing and `a` take the nearest piece that the cursor is on, with any tool. A gate or an opening comes first if its middle is in the cell, or if the cursor is past the end of the wire beside it.
 - `t` takes away the troughs that are in the cursor's cell or at the point that it snaps to, and places one if there are none.
 - A second peg in the same cell ends the line, wherever the cursor now snaps to.
 - A line that passes within 0.5 m of a joint is led through it, unless it's following a fence that goes past that joint. A line that adds nothing leaves the farm as it was.
-- Joining other fences to a straight one can bow it, since it's led through their joints and each cut is rounded. So a line also follows a fence that strays from it and comes back, if that's by 20 degrees or less, and only at junctions, gateways and changes from new to standing. It may stray by 1 m, and by 0.05 m more for each of those.
-- A joint at which a fence carries straight on is removed, so that its posts are spaced over the whole run. A peg counts as straight if each of its two pieces, carried on, would come within 0.2 m of the other's far end. Otherwise it's a bend, with its own post. A cut that's no longer needed, as where a branch is erased, need only be within 0.2 m of the straight line. Either stays if removing it would take the fence more than 0.2 m from a joint that the same change has removed.
-- A bend is sharp if the fence turns by more than 20 degrees. A gentler one has a stout post with no brace. Every junction is braced.
-- A braced post has a brace for each wire that no other wire balances, and at least one.
+- Joining other fences to a straight one can bow it, since it's led through their joints and each cut is rounded. So a line also follows a fence that strays from it and comes back, if that's by 20 degrees or less, and only at junctions, gateways, changes of kind and changes from new to standing. It may stray by 1 m, and by 0.05 m more for each of those.
+- A joint at which a fence of one kind carries straight on is removed, so that its posts are spaced over the whole run. A peg counts as straight if each of its two pieces, carried on, would come within 0.2 m of the other's far end. Otherwise it's a bend, with its own post. A cut that's no longer needed, as where a branch is erased or two kinds become one, need only be within 0.2 m of the straight line. Either stays if removing it would take the fence more than 0.2 m from a joint that the same change has removed.
+- A bend is sharp if the fence turns by more than 20 degrees. A gentler one has a stout post with no brace, unless two kinds meet there, and then it's a braced "Change" post. Every junction is braced.
+- A braced post has a brace for each wire that no other wire balances, and at least one. Wires of different kinds never balance each other, and standing wire balances any kind.
 - Where even spacing would put a post on rock or in a stream, a post goes on the edge, and each side is spaced evenly by itself.
 - A gate or an opening is 4 m wide, or fills a piece of fence that's under 5 m. A fence can't cross one, even where a file plans wire in place of one that stands. Drawing over one leaves it there.
 - An opening makes the paddocks on both sides of it open, even if they're the same paddock. A loop of fence that isn't closed makes no paddock, and two paddocks become one if a piece between them is erased.
@@ -42,4 +51,7 @@
 - A stretch that's drawn both as new and as standing is standing, and so is one where a new fence and a standing one are rounded together. Erasing standing fence means that it was never there.
 - Standing fence is taken to be sound, and braced as a new one would be. Its ordinary posts aren't known, so its gaps aren't flagged. A gate, an opening or a junction in the middle of it takes new braced posts.
 - Wire is the length of the strands, with nothing added for tying off. Wire that's cut out for a gate isn't reused.
+- Each kind's wire is rounded up to a metre, and then to whole rolls, once for the whole farm.
+- The total says "at least" only if something that's to be bought has no price. A price of 0.00 is a price.
+- A file is refused if it breaks a limit, uses a kind that it doesn't define, leaves new fence without a kind or gives one to standing fence. An older file is written in the new form only once the farm is changed.
 - If another program changes the file, this one stops saving and says so. A farm that can't be saved by the end is printed, and the exit code is 1.
