@@ -1,7 +1,7 @@
 // The state of the interface, and what the farmer can do to it. It knows nothing about keys.
 import ./canvas { has_dot_in, place_of }
 import ./farm { Farm, NoFooting, Strands }
-import ./fences { GatewayInTheWay, Kind }
+import ./fences { GatewayInTheWay, Form }
 import ./geometry { Area, Point }
 import ./lines { Line, vector }
 import ./plan { Plan }
@@ -187,10 +187,10 @@ pub fn App.place_peg(edit self) {
   }
 }
 
-pub fn App.add_gateway(edit self, kind: Kind, is_standing: Bool) {
+pub fn App.add_gateway(edit self, form: Form, is_standing: Bool) {
   line = @line_here() else return @notice.add("Put the cursor on a fence first.")
   cursor = @viewport.cursor
-  _ = @change(farm => farm.add_gateway(line, cursor, kind, is_standing))
+  _ = @change(farm => farm.add_gateway(line, cursor, form, is_standing))
 }
 
 pub fn App.erase(edit self) {

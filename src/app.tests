@@ -224,9 +224,9 @@ test "troughs, gateways and erasing go where the cursor stands" (seed: u64) {
     here.toggle_trough()
     expect here.design.farm == app.design.farm
 
-    kind: Kind = if rng.chance(0.5) { :gate } else { :opening }
-    here.add_gateway(kind, false)
-    [gateway] = here.design.farm.fences.pieces.filter((_, piece) => piece.planned == kind).keys()
+    form: Form = if rng.chance(0.5) { :gate } else { :opening }
+    here.add_gateway(form, false)
+    [gateway] = here.design.farm.fences.pieces.filter((_, piece) => piece.planned == form).keys()
       else panic("there should be one gateway at {centre}")
     spot = line.nearest_point(centre)
     expect distance(spot, foot(gateway, spot)) <= 1.5

@@ -1,7 +1,7 @@
 // These make changes at random in a small yard, and look at the fences before and after each one.
 // They measure with floats, and use none of the code's own geometry.
 import random { Rng }
-import ./fences { Fences, GatewayInTheWay, Kind, Piece }
+import ./fences { Fences, GatewayInTheWay, Form, Piece }
 import ./geometry { Point }
 import ./lines { Line, joining }
 
@@ -44,7 +44,7 @@ fn standing(fences: Fences) -> List<Line> {
   fences.pieces.filter((_, piece) => piece.standing is not none).keys()
 }
 
-fn gateways(fences: Fences) -> Map<Line, Kind> {
+fn gateways(fences: Fences) -> Map<Line, Form> {
   Map.of_pairs(fences.pieces.filter_map((line, piece) => {
     if piece.planned is :wire { none } else { (line, piece.planned) }
   }))
@@ -83,19 +83,19 @@ fn check_drawing(before: Fences, after: Fences, line: Line, is_standing: Bool) {
   }
 }
 
-fn check_gateway(before: Fences, after: Fences, line: Line, kind: Kind, is_standing: Bool) {
+fn check_gateway(before: Fences, after: Fences, line: Line, form: Form, is_standing: Bool) {
   var others = gateways(before)
   _ = others.swap_remove(line)
   [gateway] = gateways(after).keys().filter(each => not others.has(each))
     else panic("there should be one new gateway")
-  others[gateway] = kind
+  others[gateway] = form
   expect gateways(after) == others and all_follow([gateway], [line])
   expect all_follow(before.pieces.keys(), after.pieces.keys())
   expect all_follow(after.pieces.keys(), before.pieces.keys())
   expect all_follow(standing(before), standing(after))
 
   if is_standing {
-    expect after.pieces[gateway].standing == kind
+    expect after.pieces[gateway].standing == form
     expect all_follow(standing(after), standing(before) + [gateway])
   } else {
     expect all_follow(standing(after), standing(before))
@@ -139,9 +139,9 @@ fn change_and_check(edit rng: Rng, before: Fences, width: Int, height: Int) -> F
     after.erase(line)
     check_erasing(before, after, line)
   } else if chosen is some(line) {
-    kind: Kind = if rng.chance(0.5) { :gate } else { :opening }
-    after.add_gateway(line, ends[0], kind, is_standing)
-    check_gateway(before, after, line, kind, is_standing)
+    form: Form = if rng.chance(0.5) { :gate } else { :opening }
+    after.add_gateway(line, ends[0], form, is_standing)
+    check_gateway(before, after, line, form, is_standing)
   } else if Line.between(ends[0], ends[1]) is some(line) {
     after.draw(line, is_standing)
     check_drawing(before, after, line, is_standing)
@@ -165,8 +165,8 @@ fn fences_from_a_file(edit rng: Rng) -> Fences {
   var fences = Fences.new(), from = Point { x: 0, y: 50 }
   for _ in 0..6 {
     to = Point { x: from.x + rng.between(20, 100), y: from.y }
-    planned: Kind = if rng.chance(0.7) { :wire } else { Kind.all[rng.below(3)] }
-    today = if rng.chance(0.8) { rng.choice(Kind.all) } else { none }
+    planned: Form = if rng.chance(0.7) { :wire } else { Form.all[rng.below(3)] }
+    today = if rng.chance(0.8) { rng.choice(Form.all) } else { none }
     expect fences.insert(Line { a: from, b: to }, Piece { planned, standing: today })
     from = to
   }

@@ -1,5 +1,5 @@
 // Everything that the farmer has drawn. A change that's refused leaves the farm as it was.
-import ./fences { Fences, Kind, has_gateway_put_in, is_drawn_over, is_erased }
+import ./fences { Fences, Form, has_gateway_put_in, is_drawn_over, is_erased }
 import ./geometry { Area, Point, metre }
 import ./lines { Line }
 import ./spacing { GapLimit }
@@ -115,15 +115,15 @@ pub fn Farm.draw_fence(edit self, line: Line, is_standing: Bool) {
   @set_fences(fences)
 }
 
-pub fn Farm.add_gateway(edit self, line: Line, near: Point, kind: Kind, is_standing: Bool) {
+pub fn Farm.add_gateway(edit self, line: Line, near: Point, form: Form, is_standing: Bool) {
   claim if succeeds {
-    has_gateway_put_in(old @fences.pieces, @fences.pieces, line, kind, is_standing)
+    has_gateway_put_in(old @fences.pieces, @fences.pieces, line, form, is_standing)
   }
 
   claim is_same_but_for_fences(old self, self)
 
   var fences = @fences
-  fences.add_gateway(line, near, kind, is_standing)
+  fences.add_gateway(line, near, form, is_standing)
   @set_fences(fences)
 }
 

@@ -21,10 +21,10 @@ pub const gateway_width = 4 * metre
 const shortest_stub = metre
 
 // An opening is a gap that's left in a fence, with no gate.
-pub type Kind = wire | gate | opening
+pub type Form = wire | gate | opening
 
 // `standing` is what's there today, if anything is.
-pub data Piece { planned: Kind, standing: Kind? = none }
+pub data Piece { planned: Form, standing: Form? = none }
 
 // It's a gate or an opening, either in the plan or as it stands today.
 fn Piece.has_gateway(self) -> Bool { @planned is not :wire or @standing is some(:gate | :opening) }
@@ -238,10 +238,10 @@ fn Fences.attached(self, point: Point) -> Point {
 }
 
 // Puts a gate or an opening in one of the pieces, as near to this point as it fits. If the piece is
-// a gateway already, it just changes its kind.
-pub fn Fences.add_gateway(edit self, line: Line, near: Point, kind: Kind, is_standing: Bool) {
+// a gateway already, it just changes its form.
+pub fn Fences.add_gateway(edit self, line: Line, near: Point, form: Form, is_standing: Bool) {
   claim if succeeds {
-    has_gateway_put_in(old @pieces, @pieces, line, kind, is_standing)
+    has_gateway_put_in(old @pieces, @pieces, line, form, is_standing)
   }
 
   gateway = if @pieces[line].has_gateway() { line } else { gateway_in(line, near) }
@@ -250,8 +250,8 @@ pub fn Fences.add_gateway(edit self, line: Line, near: Point, kind: Kind, is_sta
   // The cuts can bring another fence to the same place, and that one may be standing.
   there = @pieces.get(gateway) else fail GatewayInTheWay {}
   @pieces[gateway] = Piece {
-    planned: kind,
-    standing: if is_standing { kind } else { there.standing },
+    planned: form,
+    standing: if is_standing { form } else { there.standing },
   }
 }
 

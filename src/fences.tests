@@ -166,7 +166,7 @@ test "a gate in new fence doesn't forget the standing fence that shares its plac
   var fences = Fences.new()
   fences.draw(old_line, true)
   fences.draw(new_line, false)
-  fences.add_gateway(new_line, at(0, 0), each(Kind.gate, :opening), false)
+  fences.add_gateway(new_line, at(0, 0), each(Form.gate, :opening), false)
   gateway = joining(at(0, 0), at(4, 0))
   expect fences.pieces[gateway].standing == :wire
 
@@ -176,7 +176,7 @@ test "a gate in new fence doesn't forget the standing fence that shares its plac
 
 test "wire that's planned for a gap can be marked as standing" {
   var fences = Fences.new()
-  expect fences.insert(road_side, Piece { planned: :wire, standing: each(Kind.gate, :opening) })
+  expect fences.insert(road_side, Piece { planned: :wire, standing: each(Form.gate, :opening) })
   fences.draw(road_side, true)
   expect fences.pieces == Map.of_pairs([(road_side, old_wire)])
 }

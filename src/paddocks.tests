@@ -1,5 +1,5 @@
 import random
-import ./fences { GatewayInTheWay, Kind }
+import ./fences { GatewayInTheWay, Form }
 import ./helpers { at, box, fenced }
 import ./lines { vector }
 
@@ -52,9 +52,9 @@ fn centre_of(square: Square) -> Point {
 }
 
 // The walls on the north and west sides of each square.
-type Board { north: Map<Square, Kind> = Map(), west: Map<Square, Kind> = Map() }
+type Board { north: Map<Square, Form> = Map(), west: Map<Square, Form> = Map() }
 
-fn Board.sides(self, square: Square) -> List<(Square, Kind?)> {
+fn Board.sides(self, square: Square) -> List<(Square, Form?)> {
   (x, y) = square
   [
     ((x, y - 1), @north.get((x, y))),
@@ -80,8 +80,8 @@ fn Board.range_from(self, start: Square) -> List<Square>? {
   reached
 }
 
-fn random_wall(edit farm: Farm, from: Square, to: Square, edit rng: random.Rng) -> Kind? {
-  kind: Kind = match rng.below(16) {
+fn random_wall(edit farm: Farm, from: Square, to: Square, edit rng: random.Rng) -> Form? {
+  form: Form = match rng.below(16) {
     0..=3 => return none
     4 => :opening
     5 => :gate
@@ -94,22 +94,22 @@ fn random_wall(edit farm: Farm, from: Square, to: Square, edit rng: random.Rng) 
   )
 
   farm.draw_fence(wall, rng.below(2) == 0)
-  if kind is :wire { return kind }
+  if form is :wire { return form }
   piece = farm.fences.pieces.keys().first_where(line => line.runs_over(wall.middle()))
-  farm.add_gateway(piece else panic("it was just drawn"), wall.middle(), kind, false)
-  kind
+  farm.add_gateway(piece else panic("it was just drawn"), wall.middle(), form, false)
+  form
 }
 
 test "paddocks agree with where stock can wander on a board" (seed: u64) {
   var rng = random.new(seed), farm = Farm.new(), board = Board {}
   for line in 1..board_size {
     for step in 1..board_size - 1 {
-      if random_wall(edit farm, (step, line), (step + 1, line), edit rng) is some(kind) {
-        board.north[(step, line)] = kind
+      if random_wall(edit farm, (step, line), (step + 1, line), edit rng) is some(form) {
+        board.north[(step, line)] = form
       }
 
-      if random_wall(edit farm, (line, step), (line, step + 1), edit rng) is some(kind) {
-        board.west[(line, step)] = kind
+      if random_wall(edit farm, (line, step), (line, step + 1), edit rng) is some(form) {
+        board.west[(line, step)] = form
       }
     }
   }
@@ -160,8 +160,8 @@ fn slanting_pens(edit rng: random.Rng) -> Farm {
 
   for _ in 0..rng.below(4) {
     line = rng.choice(farm.fences.pieces.keys()) else panic("there's a boundary")
-    kind: Kind = if rng.chance(0.7) { :opening } else { :gate }
-    farm.add_gateway(line, line.middle(), kind, false) catch GatewayInTheWay(_) {}
+    form: Form = if rng.chance(0.7) { :opening } else { :gate }
+    farm.add_gateway(line, line.middle(), form, false) catch GatewayInTheWay(_) {}
   }
 
   farm

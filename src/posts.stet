@@ -1,7 +1,7 @@
 // Chooses the post for each joint, and works out what of it is standing already.
 part proofs/posts
 
-import ./fences { Kind, Piece }
+import ./fences { Form, Piece }
 import ./geometry { Point }
 import ./lines { Vector }
 
@@ -31,10 +31,10 @@ pub data JointPost {
 // The wires and gates that a post holds.
 data Load { wires: List<Vector>, has_gate: Bool }
 
-fn load_of(arms: [Arm], kind_of: fn(Piece) -> Kind?) -> Load {
+fn load_of(arms: [Arm], form_of: fn(Piece) -> Form?) -> Load {
   Load {
-    wires: arms.filter(arm => kind_of(arm.piece) == :wire).map(arm => arm.way),
-    has_gate: arms.any(arm => kind_of(arm.piece) == :gate),
+    wires: arms.filter(arm => form_of(arm.piece) == :wire).map(arm => arm.way),
+    has_gate: arms.any(arm => form_of(arm.piece) == :gate),
   }
 }
 

@@ -5,7 +5,7 @@ const west = Vector { x: -100, y: 0 }
 const north = Vector { x: 0, y: -100 }
 const south = Vector { x: 0, y: 100 }
 
-fn arm(way: Vector, planned: Kind = :wire, standing: Kind? = none) -> Arm {
+fn arm(way: Vector, planned: Form = :wire, standing: Form? = none) -> Arm {
   Arm { way, piece: Piece { planned, standing } }
 }
 

@@ -42,7 +42,7 @@ pub spec fn is_straightened(before: Pieces, after: Pieces) -> Bool {
 // What's left of a piece when it's erased: whatever was there before its gateway was planned.
 spec fn erased(piece: Piece) -> Piece? {
   match piece.standing {
-    some(kind) => if piece.planned == kind { none } else { Piece { planned: kind, standing: kind } }
+    some(form) => if piece.planned == form { none } else { Piece { planned: form, standing: form } }
     none => if piece.planned is :wire { none } else { Piece { planned: :wire } }
   }
 }
@@ -62,7 +62,7 @@ spec fn differs_only_at(line: Line, before: Pieces, after: Pieces) -> Bool {
   every other: Line { other == line or after.get(other) == before.get(other) }
 }
 
-// What stands still stands, a gateway is still of its kind, and no wire is bought for wire that's
+// What stands still stands, a gateway is still of its form, and no wire is bought for wire that's
 // standing. Wire gives way to a gateway, where there's one already.
 spec fn preserves(now: Piece, was: Piece) -> Bool {
   (was.planned is :wire or now.planned == was.planned)
@@ -125,7 +125,7 @@ pub spec fn has_gateway_put_in(
   before: Pieces,
   after: Pieces,
   line: Line,
-  kind: Kind,
+  form: Form,
   is_standing: Bool,
 ) -> Bool {
   opaque
@@ -135,7 +135,7 @@ pub spec fn has_gateway_put_in(
         and (gateway == line or there.planned is :wire)
         and differs_only_at(gateway, cut, after)
         and after.get(gateway)
-          == Piece { planned: kind, standing: if is_standing { kind } else { there.standing } }
+          == Piece { planned: form, standing: if is_standing { form } else { there.standing } }
     }
   }
 }

@@ -2,7 +2,7 @@
 import json { Json }
 import system
 import ./farm { Farm, Rules, Strands }
-import ./fences { Fences, Kind, Piece }
+import ./fences { Fences, Form, Piece }
 import ./geometry { Coordinate, Point }
 import ./lines { Line }
 import ./spacing { GapLimit }
@@ -11,7 +11,7 @@ import ./terrain { Ground, Terrain, max_squares }
 type Metres = Decimal(1)
 
 data SavedPoint { east: Metres, south: Metres }
-data SavedFence { from: SavedPoint, to: SavedPoint, planned: Kind = :wire, standing: Kind? = none }
+data SavedFence { from: SavedPoint, to: SavedPoint, planned: Form = :wire, standing: Form? = none }
 
 // `ground` has a character for each square, and a string for each row of them.
 data SavedFarm {
