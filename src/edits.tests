@@ -3,6 +3,7 @@
 import random { Rng }
 import ./fences { Fences, GatewayInTheWay, Form, Piece }
 import ./geometry { Point }
+import ./kinds { KindNumber }
 import ./lines { Line, joining }
 
 // How far, in decimetres, a change may move a fence that it cuts and straightens.
@@ -104,7 +105,7 @@ fn check_gateway(before: Fences, after: Fences, line: Line, form: Form, is_stand
 
 fn check_erasing(before: Fences, after: Fences, line: Line) {
   var left = copy before.pieces
-  Piece { planned, standing: today } = left[line]
+  Piece { planned, standing: today, kind } = left[line]
   if planned == (today else :wire) {
     _ = left.swap_remove(line)
 
@@ -113,7 +114,11 @@ fn check_erasing(before: Fences, after: Fences, line: Line) {
       other.ends_at(end) and not after.pieces.has(other) and all_follow([other], [line])
     }))
   } else {
-    left[line].planned = today else :wire
+    left[line] = Piece {
+      planned: today else :wire,
+      standing: today,
+      kind: if today is none { kind } else { none },
+    }
   }
 
   expect after.pieces.size <= left.size
@@ -126,7 +131,31 @@ fn check_erasing(before: Fences, after: Fences, line: Line) {
   }
 }
 
-fn change_and_check(edit rng: Rng, before: Fences, width: Int, height: Int) -> Fences {
+fn of_kind(fences: Fences, kind: KindNumber) -> List<Line> {
+  fences.pieces.filter((_, piece) => piece.kind == kind).keys()
+}
+
+// No kind but the one that's drawn gains any fence. And that one takes no stretch from another
+// kind.
+fn check_kinds(before: Fences, after: Fences, drawn: KindNumber?) {
+  for kind in 1..=3 {
+    if kind != drawn {
+      expect all_follow(of_kind(after, kind), of_kind(before, kind))
+    }
+  }
+
+  own = drawn else return
+  others = after.pieces.filter((_, piece) => piece.kind != own).keys() + of_kind(before, own)
+  for kind in 1..=3 { expect all_follow(of_kind(before, kind), others) }
+}
+
+fn change_and_check(
+  edit rng: Rng,
+  before: Fences,
+  width: Int,
+  height: Int,
+  kinds: KindNumber,
+) -> Fences {
   var after = copy before
   is_standing = rng.chance(0.4)
   chosen = if rng.chance(0.4) { rng.choice(before.pieces.keys()) } else { none }
@@ -142,9 +171,12 @@ fn change_and_check(edit rng: Rng, before: Fences, width: Int, height: Int) -> F
     form: Form = if rng.chance(0.5) { :gate } else { :opening }
     after.add_gateway(line, ends[0], form, is_standing)
     check_gateway(before, after, line, form, is_standing)
+    check_kinds(before, after, none)
   } else if Line.between(ends[0], ends[1]) is some(line) {
-    after.draw(line, is_standing)
+    kind = rng.between(1, kinds)
+    after.draw(line, is_standing, kind)
     check_drawing(before, after, line, is_standing)
+    check_kinds(before, after, if is_standing { none } else { kind })
   }
 
   after
@@ -155,8 +187,11 @@ test "a change loses no fence and invents none, standing or not" (seed: u64) {
 
   // In a narrow yard, fences run so close together that rounding joins them.
   (width, height) = (rng.between(20, 600), rng.between(2, 2 + rng.below(300)))
+  kinds = rng.between(1, 3)
   for _ in 0..20 {
-    fences = change_and_check(edit rng, fences, width, height) catch GatewayInTheWay(_) { continue }
+    fences = change_and_check(edit rng, fences, width, height, kinds) catch GatewayInTheWay(_) {
+      continue
+    }
   }
 }
 
@@ -167,7 +202,7 @@ fn fences_from_a_file(edit rng: Rng) -> Fences {
     to = Point { x: from.x + rng.between(20, 100), y: from.y }
     planned: Form = if rng.chance(0.7) { :wire } else { Form.all[rng.below(3)] }
     today = if rng.chance(0.8) { rng.choice(Form.all) } else { none }
-    expect fences.insert(Line { a: from, b: to }, Piece { planned, standing: today })
+    expect fences.insert(Line { a: from, b: to }, Piece.of(planned, today, rng.between(1, 2)))
     from = to
   }
 
@@ -178,7 +213,7 @@ test "a gate or an opening that stands is never divided, or joined to the next" 
   var rng = random.new(seed)
   before = fences_from_a_file(edit rng)
   for _ in 0..10 {
-    after = change_and_check(edit rng, before, 600, 100) catch GatewayInTheWay(_) { continue }
+    after = change_and_check(edit rng, before, 600, 100, 2) catch GatewayInTheWay(_) { continue }
 
     // One that isn't where it was has just been marked as standing.
     for line, piece in after.pieces {
@@ -211,5 +246,18 @@ test "however a fence is pegged out, it stays within 0.3 m of every peg" (seed: 
 
     lines = fences.pieces.keys()
     expect pegs.all(peg => is_near((F64(peg.x), F64(peg.y)), lines, 3.0))
+  }
+}
+
+test "drawing along and across crowded fences never gives one of them the new kind" (seed: u64) {
+  var rng = random.new(seed), fences = Fences.new()
+  (width, height) = (rng.between(100, 1000), rng.between(2, 15))
+  for step in 0..20 {
+    ends = List.filled_by(2, _ => Point { x: rng.below(width), y: rng.below(height) })
+    line = Line.between(ends[0], ends[1]) else continue
+    var after = copy fences
+    after.draw(line, false, 2)
+    expect all_follow(fences.pieces.keys(), of_kind(after, 1))
+    if step % 2 == 0 { fences.draw(line, false, 1) }
   }
 }

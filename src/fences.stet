@@ -3,6 +3,7 @@
 part promises, proofs/fences
 
 import ./geometry { Point, metre }
+import ./kinds { KindNumber, first_kind }
 import ./lines { Line, joining, vector }
 
 // A new line is led through any end that it misses by no more than this. That way, a line drawn
@@ -23,16 +24,29 @@ const shortest_stub = metre
 // An opening is a gap that's left in a fence, with no gate.
 pub type Form = wire | gate | opening
 
-// `standing` is what's there today, if anything is.
-pub data Piece { planned: Form, standing: Form? = none }
+// `standing` is what's there today, if anything is. `kind` is that of new wire, or of the new wire
+// that a gateway was cut from.
+pub data Piece { planned: Form, standing: Form? = none, kind: KindNumber? = none }
+  where (kind is not none) == needs_kind(planned, standing)
+
+// The piece is new wire, or would be if its gateway were taken back.
+pub fn needs_kind(planned: Form, standing: Form?) -> Bool {
+  standing is none or (planned is :wire and standing != :wire)
+}
+
+// Leaves out the kind, unless such a piece has one.
+pub fn Piece.of(planned: Form, standing: Form?, kind: KindNumber?) -> Piece {
+  Piece { planned, standing, kind: if needs_kind(planned, standing) { kind } else { none } }
+}
 
 // It's a gate or an opening, either in the plan or as it stands today.
 fn Piece.has_gateway(self) -> Bool { @planned is not :wire or @standing is some(:gate | :opening) }
 
-// A piece that's drawn over stays as it's planned, but may turn out to be standing.
+// A piece that's drawn over stays as it's planned, and of its kind, but may turn out to be
+// standing.
 fn Piece.drawn_over(self, other: Piece) -> Piece {
-  if @planned is :wire and other.standing == :wire { return Piece { ..self, standing: :wire } }
-  Piece { ..self, standing: @standing else other.standing }
+  if @planned is :wire and other.standing == :wire { return Piece.of(:wire, :wire, none) }
+  Piece.of(@planned, @standing else other.standing, @kind)
 }
 
 // A gate or an opening is never cut, since each half would then count as a whole one.
@@ -92,12 +106,12 @@ pub fn Fences.insert(edit self, line: Line, piece: Piece) -> Bool {
 }
 
 // Draws a wire fence. Where there's a fence already, that stays as it's planned.
-pub fn Fences.draw(edit self, drawn: Line, is_standing: Bool) {
+pub fn Fences.draw(edit self, drawn: Line, is_standing: Bool, kind: KindNumber = first_kind) {
   claim if succeeds { is_drawn_over(old @pieces, @pieces) }
 
   proof nothing_changed(@pieces)
   line = Line.between(@attached(drawn.a), @attached(drawn.b)) else return
-  piece = Piece { planned: :wire, standing: if is_standing { :wire } else { none } }
+  piece = Piece.of(:wire, if is_standing { :wire } else { none }, kind)
   uncut = copy @pieces
   pegs = @pegs()
   _ = @cut_at([line.a, line.b])
@@ -142,12 +156,12 @@ fn Fences.lay_across(edit self, leg: Line, piece: Piece) {
     is_recut(old @pieces, @pieces) and survives(@pieces, leg, piece)
   }
 
-  _ = @cut_at([leg.a, leg.b])
+  _ = @cut_at([leg.a, leg.b], yielding: piece.kind)
   spec cut_once = @pieces
   crossings = @pieces.filter_map((other, _) => leg.crossing(other))
-  stops = @cut_at([leg.a, leg.b] + crossings)
+  stops = @cut_at([leg.a, leg.b] + crossings, yielding: piece.kind)
   spec cut_twice = @pieces
-  @lay(leg, piece, stops)
+  @lay(leg, piece, stops, yielding: none)
   proof recutting_twice(old @pieces, cut_once, cut_twice)
   proof adding_loses_nothing(cut_twice, @pieces)
 }
@@ -219,7 +233,7 @@ fn slant(line: Line, from: Point, to: Point) -> F64 {
   F64(along.cross(way).abs()).atan2(F64(along.dot(way))).to_degrees()
 }
 
-// Whether the pieces on either side of a joint differ, as where new fence meets standing fence.
+// Whether the pieces on either side of a joint differ, as in kind or in whether they're standing.
 fn Fences.changes_sort(self, before: Point, joint: Point, after: Point) -> Bool {
   @pieces[joining(before, joint)] != @pieces[joining(joint, after)]
 }
@@ -244,15 +258,15 @@ pub fn Fences.add_gateway(edit self, line: Line, near: Point, form: Form, is_sta
     has_gateway_put_in(old @pieces, @pieces, line, form, is_standing)
   }
 
-  gateway = if @pieces[line].has_gateway() { line } else { gateway_in(line, near) }
+  chosen = @pieces[line]
+  gateway = if chosen.has_gateway() { line } else { gateway_in(line, near) }
   _ = @cut_at([gateway.a, gateway.b])
 
-  // The cuts can bring another fence to the same place, and that one may be standing.
+  // The cuts can bring another fence to the same place, and that one may be standing, or of
+  // another kind.
   there = @pieces.get(gateway) else fail GatewayInTheWay {}
-  @pieces[gateway] = Piece {
-    planned: form,
-    standing: if is_standing { form } else { there.standing },
-  }
+  @pieces[gateway] =
+    Piece.of(form, if is_standing { form } else { there.standing }, chosen.kind else there.kind)
 }
 
 fn gateway_in(line: Line, near: Point) -> Line {
@@ -282,7 +296,7 @@ pub fn Fences.erase(edit self, line: Line) {
   if piece.planned == before {
     _ = @pieces.swap_remove(line)
   } else {
-    @pieces[line] = Piece { ..piece, planned: before }
+    @pieces[line] = Piece.of(before, piece.standing, piece.kind)
   }
 
   spec left = @pieces
@@ -300,7 +314,10 @@ fn path_through(line: Line, points: [Point]) -> List<Point> {
 }
 
 // Cuts each piece that runs over one of these points. Returns them, and all the other joints.
-fn Fences.cut_at(edit self, points: [Point]) -> List<Point> {
+//
+// A cut can round a piece onto a leg of the line that's being drawn. So that the piece keeps its
+// kind, wire of the `yielding` kind gives way to it.
+fn Fences.cut_at(edit self, points: [Point], yielding: KindNumber? = none) -> List<Point> {
   claim if succeeds { is_recut(old @pieces, @pieces) }
 
   var stops = Set.of(@joints().keys())
@@ -325,7 +342,7 @@ fn Fences.cut_at(edit self, points: [Point]) -> List<Point> {
     invariant every other, was in cut { _rest.has(other) or survives(@pieces, other, was) }
 
     spec earlier = @pieces
-    @lay(line, piece, all_stops)
+    @lay(line, piece, all_stops, yielding)
     proof adding_loses_nothing(earlier, @pieces)
   }
 
@@ -337,7 +354,7 @@ fn Fences.cut_at(edit self, points: [Point]) -> List<Point> {
 // Rounding a crossing to a decimetre moves both lines a little, which could make them cross others.
 // Leading each line through every stop that it runs over, and then doing the same to its legs,
 // prevents that. This is Halperin and Packer's iterated snap rounding.
-fn Fences.lay(edit self, line: Line, piece: Piece, stops: [Point]) {
+fn Fences.lay(edit self, line: Line, piece: Piece, stops: [Point], yielding: KindNumber?) {
   proved require piece.planned is :wire
 
   claim only_adds(old @pieces, @pieces) and survives(@pieces, line, piece)
@@ -350,13 +367,14 @@ fn Fences.lay(edit self, line: Line, piece: Piece, stops: [Point]) {
       invariant every i in 1..next { leg_survives(@pieces, path[i - 1], path[i], piece) }
 
       spec earlier = @pieces
-      @lay(joining(path[next - 1], path[next]), piece, stops)
+      @lay(joining(path[next - 1], path[next]), piece, stops, yielding)
       proof adding_loses_nothing(earlier, @pieces)
     }
 
     proof legs_make_the_line(@pieces, line, piece, path)
   } else if @pieces.get(line) is some(there) {
-    @pieces[line] = there.drawn_over(piece)
+    gives_way = not there.has_gateway() and there.kind is some(kind) and kind == yielding
+    @pieces[line] = if gives_way { piece } else { there.drawn_over(piece) }
   } else if not @insert(line, piece) {
     panic("snap rounding left two fences that cross")
   }

@@ -1,6 +1,6 @@
 import ./helpers { at }
 
-const new_wire = Piece { planned: :wire }
+const new_wire = Piece { planned: :wire, kind: 1 }
 const old_wire = Piece { planned: :wire, standing: :wire }
 
 fn drawn(ends: [(Point, Point)]) -> Fences {
@@ -176,7 +176,7 @@ test "a gate in new fence doesn't forget the standing fence that shares its plac
 
 test "wire that's planned for a gap can be marked as standing" {
   var fences = Fences.new()
-  expect fences.insert(road_side, Piece { planned: :wire, standing: each(Form.gate, :opening) })
+  expect fences.insert(road_side, Piece.of(:wire, each(Form.gate, :opening), 1))
   fences.draw(road_side, true)
   expect fences.pieces == Map.of_pairs([(road_side, old_wire)])
 }
@@ -196,7 +196,7 @@ test "a curve that was surveyed every 2 m isn't pulled straight by changes elsew
 
 test "wire that's planned over a standing gate isn't cut into two gates" {
   var fences = Fences.new()
-  expect fences.insert(joining(at(18, 0), at(22, 0)), Piece { planned: :wire, standing: :gate })
+  expect fences.insert(joining(at(18, 0), at(22, 0)), Piece.of(:wire, :gate, 1))
   expect fences.draw(joining(at(20, 0), at(20, 20)), false) fails GatewayInTheWay {}
 }
 
@@ -243,4 +243,51 @@ test "a line doesn't follow a fence that was pegged out away from it" {
   var fences = each(wedge, race, fork)
   fences.draw(joining(west, east), false)
   expect fences.pieces.has(joining(west, east))
+}
+
+test "drawing over a fence leaves its kind, and only what's added has the new one" {
+  var fences = drawn([(at(0, 0), at(100, 0))])
+  fences.draw(joining(at(50, 0), at(200, 0)), false, 2)
+  expect fences.pieces == Map.of_pairs([
+    (road_side, new_wire),
+    (joining(at(100, 0), at(200, 0)), Piece { ..new_wire, kind: 2 }),
+  ])
+}
+
+test "fences of any kind become one when they're marked as standing" {
+  var fences = drawn([(at(0, 0), at(40, 0))])
+  fences.draw(road_side, false, 2)
+  fences.draw(road_side, true, 3)
+  expect fences.pieces == Map.of_pairs([(road_side, old_wire)])
+}
+
+test "a gateway that's taken back leaves the kind that it was cut from" {
+  var fences = Fences.new()
+  fences.draw(road_side, false, 2)
+  before = copy fences
+  gateway = joining(at(48, 0), at(52, 0))
+  fences.add_gateway(road_side, at(50, 0), each(Form.gate, :opening), false)
+  fences.add_gateway(gateway, at(50, 0), each(Form.gate, :opening), false)
+  fences.draw(road_side, false, 3)
+  fences.erase(gateway)
+  expect fences == before
+}
+
+test "a gate remembers its own fence's kind, though another shares its place" {
+  lines = [joining(at(0, 0), at(100, 0)), joining(at(0, 0), at(100, 1))]
+  var fences = Fences.new()
+  for index, line in lines { fences.draw(line, false, index + 1) }
+  chosen = each(0, 1)
+  fences.add_gateway(lines[chosen], at(0, 0), :gate, false)
+  expect fences.pieces[joining(at(0, 0), at(4, 0))].kind == chosen + 1
+}
+
+test "a fence keeps its kind where a cut rounds it onto a leg of the line that's being drawn" {
+  (west, middle, east) = (Point { x: 152, y: 2 }, Point { x: 214, y: 4 }, Point { x: 238, y: 4 })
+  var fences = Fences.new()
+  expect fences.insert(joining(west, east), new_wire)
+    and fences.insert(joining(middle, east), new_wire)
+  fences.draw(joining(Point { x: 3, y: 0 }, Point { x: 236, y: 0 }), false, 2)
+  between = Point { x: 183, y: 3 }
+  expect fences.pieces.filter((line, _) => line.passes_near(between, 1)).values() == [new_wire]
 }

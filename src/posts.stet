@@ -83,7 +83,10 @@ pub spec fn kind_for(arms: [Arm]) -> PostKind? {
 
 // The pieces as they are today. Where nothing stands, there's as little to hold as in an opening.
 spec fn as_they_stand(arms: [Arm]) -> [Arm] {
-  arms.map(arm => Arm { ..arm, piece: Piece { planned: arm.piece.standing else :opening } })
+  arms.map(arm => {
+    form = arm.piece.standing else :opening
+    Arm { ..arm, piece: Piece { planned: form, standing: form } }
+  })
 }
 
 // There's a wire this way, and no other wire to balance it.

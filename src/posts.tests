@@ -6,7 +6,7 @@ const north = Vector { x: 0, y: -100 }
 const south = Vector { x: 0, y: 100 }
 
 fn arm(way: Vector, planned: Form = :wire, standing: Form? = none) -> Arm {
-  Arm { way, piece: Piece { planned, standing } }
+  Arm { way, piece: Piece.of(planned, standing, 1) }
 }
 
 fn old_wire(way: Vector) -> Arm { arm(way, :wire, :wire) }

@@ -43,7 +43,7 @@ pub spec fn is_straightened(before: Pieces, after: Pieces) -> Bool {
 spec fn erased(piece: Piece) -> Piece? {
   match piece.standing {
     some(form) => if piece.planned == form { none } else { Piece { planned: form, standing: form } }
-    none => if piece.planned is :wire { none } else { Piece { planned: :wire } }
+    none => if piece.planned is :wire { none } else { Piece { planned: :wire, kind: piece.kind } }
   }
 }
 
@@ -120,7 +120,8 @@ pub spec fn is_drawn_over(before: Pieces, after: Pieces) -> Bool {
 }
 
 // Every piece survives the cuts for the gateway's posts. Then one stretch of this piece becomes the
-// gateway, and what stands there is kept, unless the gateway is itself marked as standing.
+// gateway, and what stands there is kept, unless the gateway is itself marked as standing. If
+// nothing stands there, the gateway remembers the piece's kind.
 pub spec fn has_gateway_put_in(
   before: Pieces,
   after: Pieces,
@@ -134,8 +135,11 @@ pub spec fn has_gateway_put_in(
       is_stretch_of(line, gateway)
         and (gateway == line or there.planned is :wire)
         and differs_only_at(gateway, cut, after)
-        and after.get(gateway)
-          == Piece { planned: form, standing: if is_standing { form } else { there.standing } }
+        and after.get(gateway) is some(now)
+        and now.planned == form
+        and now.standing == (if is_standing { form } else { there.standing })
+        and (now.standing is not none
+          or (before.get(line) is some(was) and (was.kind is none or now.kind == was.kind)))
     }
   }
 }

@@ -4,6 +4,7 @@ import system
 import ./farm { Farm, Rules, Strands }
 import ./fences { Fences, Form, Piece }
 import ./geometry { Coordinate, Point }
+import ./kinds { first_kind }
 import ./lines { Line }
 import ./spacing { GapLimit }
 import ./terrain { Ground, Terrain, max_squares }
@@ -97,7 +98,7 @@ fn decode_fences(saved: [SavedFence]) -> Fences {
     line = Line.between(decode_point(fence.from), decode_point(fence.to))
       else fail Invalid { reason: "fence {index + 1} has no length" }
 
-    if not fences.insert(line, Piece { planned: fence.planned, standing: fence.standing }) {
+    if not fences.insert(line, Piece.of(fence.planned, fence.standing, first_kind)) {
       fail Invalid { reason: "fence {index + 1} meets an earlier one, other than end to end" }
     }
   }
