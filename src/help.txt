@@ -23,7 +23,7 @@ Other keys
 
 On the map
   ───  new fence, in yellow         ═══  standing fence, in white
-  ●    braced end post              ■    braced corner, junction or gate post
+  ●    braced end post              ■    any other braced post
   ◆    post at a gentle bend        •    line post, from close up
   G    gate                         O    opening with no gate
   ~~   stream                       ▲▲   rock

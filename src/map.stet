@@ -35,9 +35,9 @@ fn paddock_color(paddock: Paddock) -> Color {
 }
 
 table post_mark(kind: PostKind) -> Str {
-  :end                          => "●"
-  :corner or :junction or :gate => "■"
-  :bend                         => "◆"
+  :end                                     => "●"
+  :corner or :junction or :gate or :change => "■"
+  :bend                                    => "◆"
 }
 
 pub fn draw(edit frame: Frame, app: App) {

@@ -6,7 +6,7 @@ import ./fences { Fences, Piece }
 import ./geometry { Point }
 import ./lines { Line, squared_distance, vector }
 import ./paddocks { Paddock }
-import ./posts { Arm, JointPost, PostKind, is_gentle }
+import ./posts { Arm, JointPost, PostKind, are_two_kinds, is_gentle }
 import ./regions { Regions }
 import ./spacing { GapLimit }
 import ./terrain { Terrain }
@@ -49,7 +49,7 @@ pub spec fn is_unchanged_at(fences: Fences, point: Point) -> Bool {
 }
 
 // There's a post at this end of the piece. It's braced, unless the piece is wire and another wire
-// carries on from it with no sharp bend.
+// carries on from it with no sharp bend and no change of kind.
 spec fn is_held(fences: Fences, joint_posts: [JointPost], line: Line, end: Point) -> Bool {
   opaque
   piece = fences.pieces.get(line) else return false
@@ -57,10 +57,24 @@ spec fn is_held(fences: Fences, joint_posts: [JointPost], line: Line, end: Point
     other != line
       and other.ends_at(end)
       and next.planned is :wire
+      and not are_two_kinds(piece.kind, next.kind)
       and is_gentle(arm_from(end, line, piece).way, arm_from(end, other, next).way)
   }
 
   any post in joint_posts { post.point == end and (post.kind.is_braced or is_carried_on) }
+}
+
+// Wires of two different kinds end at this point.
+spec fn kinds_meet_at(fences: Fences, point: Point) -> Bool {
+  any line, piece in fences.pieces {
+    any other, next in fences.pieces {
+      line.ends_at(point)
+        and other.ends_at(point)
+        and piece.planned is :wire
+        and next.planned is :wire
+        and are_two_kinds(piece.kind, next.kind)
+    }
+  }
 }
 
 // A tape measure would find the posts within the limit, plus the 0.15 m that rounding can add.
@@ -84,6 +98,13 @@ pub fn Plan.of(farm: Farm) -> Plan {
     if piece.planned is not :opening {
       is_held(farm.fences, result.joint_posts, line, line.a)
         and is_held(farm.fences, result.joint_posts, line, line.b)
+    }
+  }
+
+  // Wherever two kinds of wire meet, there's a braced post.
+  claim every point: Point {
+    if kinds_meet_at(farm.fences, point) {
+      any post in result.joint_posts { post.point == point and post.kind.is_braced }
     }
   }
 

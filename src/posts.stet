@@ -3,18 +3,21 @@ part proofs/posts
 
 import ./fences { Form, Piece }
 import ./geometry { Point }
+import ./kinds { KindNumber }
 import ./lines { Vector }
 
 // A bend is sharp if the fence turns by more than 20 degrees. This is its tangent, in thousandths.
 const sharp_tangent = 364
 
-// A bend post is as stout as a braced one, but has no brace.
+// A bend post is as stout as a braced one, but has no brace. A change post is where one kind of
+// wire carries on from another.
 pub table PostKind | title: Str | is_braced: Bool {
   end              | "End"      | true
   corner           | "Corner"   | true
   junction         | "Junction" | true
   gate             | "Gate"     | true
   bend             | "Bend"     | false
+  change           | "Change"   | true
 }
 
 // A piece of fence, and the way that it leaves a joint.
@@ -28,13 +31,27 @@ pub data JointPost {
   new_braces: Size,
 }
 
-// The wires and gates that a post holds.
-data Load { wires: List<Vector>, has_gate: Bool }
+// Standing wire has no kind.
+data Wire { way: Vector, kind: KindNumber? }
 
-fn load_of(arms: [Arm], form_of: fn(Piece) -> Form?) -> Load {
+// The wires and gates that a post holds.
+data Load { wires: List<Wire>, has_gate: Bool }
+
+fn load_of(arms: [Arm]) -> Load {
   Load {
-    wires: arms.filter(arm => form_of(arm.piece) == :wire).map(arm => arm.way),
-    has_gate: arms.any(arm => form_of(arm.piece) == :gate),
+    wires: arms
+      .filter(arm => arm.piece.planned is :wire)
+      .map(arm => Wire { way: arm.way, kind: arm.piece.kind }),
+    has_gate: arms.any(arm => arm.piece.planned is :gate),
+  }
+}
+
+fn standing_load_of(arms: [Arm]) -> Load {
+  Load {
+    wires: arms
+      .filter(arm => arm.piece.standing == :wire)
+      .map(arm => Wire { way: arm.way, kind: none }),
+    has_gate: arms.any(arm => arm.piece.standing == :gate),
   }
 }
 
@@ -45,23 +62,33 @@ fn carries_on(one: Vector, other: Vector) -> Bool {
   one.dot(other) < 0 and 1000 * one.cross(other).abs() <= -one.dot(other) * sharp_tangent
 }
 
+// Wires of different kinds are each tied off at the post, so neither takes the other's pull.
+fn Wire.balances(self, other: Wire) -> Bool {
+  claim result == (is_gentle(@way, other.way) and not are_two_kinds(@kind, other.kind))
+
+  carries_on(@way, other.way) and (@kind is none or other.kind is none or @kind == other.kind)
+}
+
 // Returns none if there's nothing to hold, as at the loose end of an opening.
 fn Load.post_kind(self) -> PostKind? {
   if @has_gate { return :gate }
   match @wires {
     [] => none
     [_] => :end
-    [one, other] => if carries_on(one, other) { :bend } else { :corner }
+    [one, other] if one.balances(other) => :bend
+    [one, other] => if carries_on(one.way, other.way) { :change } else { :corner }
     else => :junction
   }
 }
 
 // The wires that pull on the post with no other wire to balance them. Each needs its own brace.
-fn Load.pulls(self) -> List<Vector> {
+fn Load.pulls(self) -> List<Wire> {
   claim result == @wires.filter(wire => is_unbalanced(@wires, wire))
 
-  @wires.filter(wire => not @wires.any(other => carries_on(wire, other)))
+  @wires.filter(wire => not @wires.any(other => wire.balances(other)))
 }
+
+fn Load.is_pulled(self, way: Vector) -> Bool { @pulls().any(pull => pull.way == way) }
 
 // A wire that leaves a post one way and a wire that leaves it the other way are within 20 degrees
 // of a straight line. The tangent of that is 0.364.
@@ -71,6 +98,10 @@ pub spec fn is_gentle(one: Vector, other: Vector) -> Bool {
   onward > 0 and -364 * onward <= 1000 * sideways <= 364 * onward
 }
 
+pub spec fn are_two_kinds(one: KindNumber?, other: KindNumber?) -> Bool {
+  one is some(first) and other is some(second) and first != second
+}
+
 // The post that these pieces call for, if any.
 pub spec fn kind_for(arms: [Arm]) -> PostKind? {
   wires = arms.filter(arm => arm.piece.planned is :wire)
@@ -78,7 +109,8 @@ pub spec fn kind_for(arms: [Arm]) -> PostKind? {
   if wires.size == 0 { return none }
   if wires.size == 1 { return :end }
   if wires.size > 2 { return :junction }
-  if is_gentle(wires[0].way, wires[1].way) { :bend } else { :corner }
+  if not is_gentle(wires[0].way, wires[1].way) { return :corner }
+  if are_two_kinds(wires[0].piece.kind, wires[1].piece.kind) { :change } else { :bend }
 }
 
 // The pieces as they are today. Where nothing stands, there's as little to hold as in an opening.
@@ -89,10 +121,24 @@ spec fn as_they_stand(arms: [Arm]) -> [Arm] {
   })
 }
 
-// There's a wire this way, and no other wire to balance it.
-spec fn is_pulled(arms: [Arm], way: Vector) -> Bool {
-  arms.any(arm => arm.piece.planned is :wire and arm.way == way)
-    and not arms.any(arm => arm.piece.planned is :wire and is_gentle(way, arm.way))
+// None of the wires balances one of this kind that leaves this way.
+spec fn is_unopposed(arms: [Arm], way: Vector, kind: KindNumber?) -> Bool {
+  not arms.any(
+    arm => arm.piece.planned is :wire
+      and is_gentle(way, arm.way)
+      and not are_two_kinds(kind, arm.piece.kind)
+  )
+}
+
+// The arm is a wire, and there's no other wire to balance it.
+spec fn is_pulling(arms: [Arm], arm: Arm) -> Bool {
+  arm.piece.planned is :wire and is_unopposed(arms, arm.way, arm.piece.kind)
+}
+
+// A wire stands this way, and no other stands to balance it.
+spec fn is_pulled_today(arms: [Arm], way: Vector) -> Bool {
+  as_they_stand(arms).any(arm => arm.piece.planned is :wire and arm.way == way)
+    and is_unopposed(as_they_stand(arms), way, none)
 }
 
 spec fn wire_count(arms: [Arm]) -> Int { arms.count(arm => arm.piece.planned is :wire) }
@@ -112,6 +158,17 @@ pub fn post_for(point: Point, arms: [Arm]) -> JointPost? {
       if arm.piece.planned is :wire {
         any other in arms {
           other.piece.planned is :wire and is_gentle(arm.way, other.way)
+        }
+      }
+    }
+  }
+
+  // So is every post that holds two kinds of wire.
+  claim if result is some(post) and not post.kind.is_braced {
+    every one in arms {
+      every other in arms {
+        if one.piece.planned is :wire and other.piece.planned is :wire {
+          not are_two_kinds(one.piece.kind, other.piece.kind)
         }
       }
     }
@@ -138,19 +195,19 @@ pub fn post_for(point: Point, arms: [Arm]) -> JointPost? {
 
   // A new post has a brace for each pull, and a standing one for each pull that's new.
   claim if result is some(post) {
-    pulls = arms.filter(arm => arm.piece.planned is :wire and is_pulled(arms, arm.way))
+    pulls = arms.filter(arm => is_pulling(arms, arm))
     post.new_braces
       == if post.kind is :bend {
         0
       } else if post.is_standing {
-        pulls.count(arm => not is_pulled(as_they_stand(arms), arm.way))
+        pulls.count(arm => not is_pulled_today(arms, arm.way))
       } else {
         max(pulls.size, 1)
       }
   }
 
-  planned = load_of(arms, piece => piece.planned)
-  standing = load_of(arms, piece => piece.standing)
+  planned = load_of(arms)
+  standing = standing_load_of(arms)
   proof loads_agree(planned, arms)
   proof standing_load_agrees(standing, arms)
   proof loads_agree(standing, as_they_stand(arms))
@@ -158,19 +215,17 @@ pub fn post_for(point: Point, arms: [Arm]) -> JointPost? {
 
   kind = try planned.post_kind()
   is_standing = standing.post_kind() is some(there) and (there.is_braced or not kind.is_braced)
-  spec pulling = arms.filter(arm => arm.piece.planned is :wire and is_pulled(arms, arm.way))
-  prove planned.pulls() == pulling.map(arm => arm.way)
-  prove every way: Vector {
-    standing.pulls().has(way) == is_pulled(as_they_stand(arms), way)
-  }
+  spec pulling = arms.filter(arm => is_pulling(arms, arm))
+  prove planned.pulls() == pulling.map(wire_of)
+  prove every way: Vector { standing.is_pulled(way) == is_pulled_today(arms, way) }
 
-  prove planned.pulls().count(pull => not standing.pulls().has(pull))
-    == pulling.count(arm => not is_pulled(as_they_stand(arms), arm.way))
+  prove planned.pulls().count(pull => not standing.is_pulled(pull.way))
+    == pulling.count(arm => not is_pulled_today(arms, arm.way))
 
   new_braces = if not kind.is_braced {
     0
   } else if is_standing {
-    planned.pulls().count(pull => not standing.pulls().has(pull))
+    planned.pulls().count(pull => not standing.is_pulled(pull.way))
   } else {
     max(planned.pulls().size, 1)
   }

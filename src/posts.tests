@@ -56,3 +56,28 @@ test "cutting into the middle of a standing fence takes a new braced post" {
   expect chosen([old_wire(west), arm(east, :gate, :wire)]) == (:gate, false, 1)
   expect chosen([old_wire(west), arm(east, :opening, :wire)]) == (:end, false, 1)
 }
+
+fn of_kind(way: Vector, kind: KindNumber) -> Arm {
+  Arm { way, piece: Piece { planned: :wire, kind } }
+}
+
+test "where one kind carries on from another, each is tied off at a change post" {
+  onward = each(east, Vector { x: 100, y: 30 })
+  expect chosen([of_kind(west, 1), of_kind(onward, 2)]) == (:change, false, 2)
+  expect chosen([of_kind(west, 2), of_kind(onward, 2)]) == (:bend, false, 0)
+  expect chosen([of_kind(west, 1), of_kind(onward, 2), arm(south, :opening)]) == (:change, false, 2)
+}
+
+test "two kinds don't balance each other at a corner, a junction or a gate" {
+  through = [of_kind(west, 1), of_kind(east, 2)]
+  expect chosen([of_kind(west, 1), of_kind(south, 2)]) == (:corner, false, 2)
+  expect chosen(through + [of_kind(south, 1)]) == (:junction, false, 3)
+  expect chosen(through + [of_kind(south, 3), of_kind(north, 3)]) == (:junction, false, 2)
+  expect chosen(through + [arm(south, :gate)]) == (:gate, false, 2)
+}
+
+test "standing wire balances any kind" {
+  kind = each(1, 2)
+  expect chosen([old_wire(west), of_kind(east, kind)]) == (:bend, true, 0)
+  expect chosen([old_wire(west), of_kind(east, kind), of_kind(south, 3)]) == (:junction, true, 1)
+}

@@ -27,6 +27,7 @@ test "a report has the paddocks, the warnings and the shopping list" {
       Junction                 2
       Gate                     0
       Bend                     0
+      Change                   0
       Line                     9
 
     To buy for 60 m of new fence (4 strands, posts at most 6 m apart)
