@@ -26,7 +26,7 @@ None.
 - A change that would put an end, corner, junction or gate post on rock or in a stream is refused.
 - A farm has one to nine kinds of fence. Each has a name of 1 to 12 characters, 1 to 50 strands, a longest gap of 0.5 m to 100 m, and rolls of 1 to 5,000 whole metres. A price is from 0.00 to 99,999.99, or is unset.
 - A new kind has 4 strands, 6 m gaps, 500 m rolls and no prices. A new farm has one, called "Fence". So has an older file, with its own strands and gap.
-- Two names are alike if they differ only in capitals or spacing. A name can't be blank or have a control character.
+- Two names are alike if they differ only in capitals, or in spaces at either end. A name can't be blank or have a control character.
 - A kind keeps its number, and so its key and its colour, when another is removed. A new one takes the lowest that's free.
 - The last kind can't be removed, nor can one that's in use, even if only a new gate or opening was cut from it.
 - The kind in hand isn't saved. It's the first kind at the start, and whenever the one in hand is removed or undone. Choosing one changes neither the tool nor the peg.
