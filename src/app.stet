@@ -1,10 +1,11 @@
 // The state of the interface, and what the farmer can do to it. It knows nothing about keys.
 import ./canvas { has_dot_in, place_of }
-import ./farm { Farm, NoFooting, Strands }
+import ./farm { Farm, KindInUse, NoFooting }
 import ./fences { GatewayInTheWay, Form }
 import ./geometry { Area, Point }
+import ./kinds { Kind, KindNumber, Refusal, Strands, first_kind }
 import ./lines { Line, vector }
-import ./plan { Plan }
+import ./plan { Plan, Run }
 import ./report
 import ./shopping { Shopping }
 import ./spacing { GapLimit }
@@ -42,6 +43,8 @@ pub fn Design.of(take farm: Farm) -> Design {
 pub type App {
   pub readonly design: Frozen<Design>,
   pub readonly tool: Tool = :new_fence,
+  // The kind that new fence is drawn in.
+  pub readonly in_hand: KindNumber = first_kind,
   // Where the line or patch that's being drawn begins.
   pub readonly peg: Point? = none,
   pub viewport: Viewport = Viewport.new(),
@@ -76,6 +79,8 @@ pub fn App.resize_map(edit self, columns: Size, rows: Size) {
 
 pub fn App.choose(edit self, tool: Tool) { (@tool, @peg) = (tool, none) }
 
+pub fn App.kind_in_hand(self) -> read Kind { @design.farm.kinds.at(@in_hand) }
+
 pub fn App.lift_peg(edit self) { @peg = none }
 
 fn App.distance_from_cursor(self, point: Point) -> Int {
@@ -84,8 +89,8 @@ fn App.distance_from_cursor(self, point: Point) -> Int {
 }
 
 // From further off, the ordinary posts would hide the wire.
-pub fn App.shows_line_posts(self) -> Bool {
-  @design.farm.rules.gap_limit >= 2 * @viewport.cell_size()
+pub fn App.shows_line_posts(self, run: Run) -> Bool {
+  @design.farm.kind_of(run.line).gap_limit >= 2 * @viewport.cell_size()
 }
 
 // The pieces that the cursor is on: those that enter its cell, or are drawn in its character. Dots
@@ -99,13 +104,9 @@ fn App.lines_here(self) -> List<Line> {
     if is_here { line } else { none }
   })
 
-  if @shows_line_posts() {
-    for run in @design.plan.runs {
-      if not run.line.bounds().overlaps(area) { continue }
-      if run.line_posts.any(post => place_of(@viewport, post) == place) {
-        here.push_unique(run.line)
-      }
-    }
+  for run in @design.plan.runs {
+    if not (run.line.bounds().overlaps(area) and @shows_line_posts(run)) { continue }
+    if run.line_posts.any(post => place_of(@viewport, post) == place) { here.push_unique(run.line) }
   }
 
   here
@@ -210,15 +211,20 @@ pub fn App.toggle_trough(edit self) {
 }
 
 pub fn App.adjust_gap_limit(edit self, by: Int) {
-  limit = GapLimit.of(@design.farm.rules.gap_limit + by)
-    else return @notice.add("The longest gap can be from 0.5 m to 100 m.")
-  _ = @change(farm => farm.rules.gap_limit = limit)
+  @adjust_kind(kind => kind.gap_limit = GapLimit.of(kind.gap_limit + by) else fail Refusal.bad_gap)
 }
 
 pub fn App.adjust_strands(edit self, by: Int) {
-  strands = Strands.of(@design.farm.rules.strands + by)
-    else return @notice.add("A fence has from 1 to 50 strands.")
-  _ = @change(farm => farm.rules.strands = strands)
+  @adjust_kind(kind => kind.strands = Strands.of(kind.strands + by) else fail Refusal.bad_strands)
+}
+
+fn App.adjust_kind(edit self, adjust: fn(edit Kind) fails Refusal) {
+  number = @in_hand
+  _ = @change(farm => {
+    var kind = copy farm.kinds.at(number)
+    adjust(edit kind)
+    farm.put_kind(number, kind)
+  })
 }
 
 // Takes the cursor to each warning in turn.
@@ -232,7 +238,10 @@ pub fn App.visit_warning(edit self) {
 }
 
 // Makes a change that can be undone. If it's refused, this says why and returns false.
-fn App.change(edit self, apply: fn(edit Farm) fails NoFooting | GatewayInTheWay) -> Bool {
+fn App.change(
+  edit self,
+  apply: fn(edit Farm) fails NoFooting | GatewayInTheWay | KindInUse | Refusal,
+) -> Bool {
   claim result or identical(@design, old @design)
   claim identical(@design, old @design)
     or (@earlier.last() is some(kept) and identical(kept.value, old @design.farm))

@@ -1,41 +1,44 @@
 // Everything that the farmer has drawn. A change that's refused leaves the farm as it was.
 import ./fences { Fences, Form, has_gateway_put_in, is_drawn_over, is_erased }
-import ./geometry { Area, Point, metre }
+import ./geometry { Area, Point }
+import ./kinds { Kind, KindNumber, Kinds, first_kind }
 import ./lines { Line }
-import ./spacing { GapLimit }
 import ./terrain { Ground, Terrain }
-
-pub type Strands = Int where 1 <= it <= 50
-
-// How new fence is built.
-pub data Rules { gap_limit: GapLimit = 6 * metre, strands: Strands = 4 }
 
 // The terrain is frozen so that copies of a farm can share it.
 pub type Farm {
   pub readonly terrain: Frozen<Terrain> = Frozen.of(Terrain.new()),
   pub readonly fences: Fences = Fences.new(),
   pub readonly troughs: Set<Point> = Set(),
-  pub rules: Rules = Rules {},
+  pub readonly kinds: Kinds = Kinds.new(),
 }
   // There's a post at each end of a piece of fence, so both are on grass.
   claim every line, _ in @fences.pieces {
     @terrain.at(line.a) is :grass and @terrain.at(line.b) is :grass
   }
-  // A change that's refused leaves the farm as it was.
-  claim every method {
-    succeeds or identical((@terrain, @fences, @troughs), (old @terrain, old @fences, old @troughs))
+  // A kind that's in use is one of the farm's.
+  claim every _, piece in @fences.pieces {
+    if piece.kind is some(number) { @kinds.has(number) }
   }
+  // A change that's refused leaves the farm as it was.
+  claim every method { succeeds or identical(self, old self) }
 
 spec fn is_same_but_for_fences(before: Farm, after: Farm) -> Bool {
   identical(after.terrain, before.terrain)
     and identical(after.troughs, before.troughs)
-    and after.rules == before.rules
+    and identical(after.kinds, before.kinds)
 }
 
 spec fn is_same_but_for_terrain(before: Farm, after: Farm) -> Bool {
   identical(after.fences, before.fences)
     and identical(after.troughs, before.troughs)
-    and after.rules == before.rules
+    and identical(after.kinds, before.kinds)
+}
+
+spec fn is_same_but_for_kinds(before: Farm, after: Farm) -> Bool {
+  identical(after.terrain, before.terrain)
+    and identical(after.fences, before.fences)
+    and identical(after.troughs, before.troughs)
 }
 
 // A post would have to stand on rock or in a stream.
@@ -46,6 +49,26 @@ pub NoFooting is Shown {
     place = if @ground is :stream { "in a stream" } else { "on rock" }
     "That would put a post {place}, at {@point}."
   }
+}
+
+// The place may be hard to find, since a gate that was cut from the kind is enough.
+pub data KindInUse { name: Text, point: Point }
+
+pub KindInUse is Shown {
+  fn text(self) -> Text { "{@name} is in use, at {@point}." }
+}
+
+// A piece whose kind isn't one of these.
+fn stray_piece(kinds: Kinds, fences: Fences) -> Line? {
+  claim (result is none) == every _, piece in fences.pieces {
+    if piece.kind is some(number) { kinds.has(number) }
+  }
+
+  for line, piece in fences.pieces {
+    if piece.kind is some(number) and not kinds.has(number) { return line }
+  }
+
+  none
 }
 
 fn check_footings(terrain: Terrain, fences: Fences) {
@@ -66,9 +89,11 @@ fn check_footing(terrain: Terrain, point: Point) {
 
 pub fn Farm.new() -> Farm { Farm {} }
 
-pub fn Farm.of(take terrain: Terrain, take fences: Fences) -> Farm {
+pub fn Farm.of(take terrain: Terrain, take fences: Fences, take kinds: Kinds) -> Farm {
+  require stray_piece(kinds, fences) is none
+
   check_footings(terrain, fences)
-  Farm { terrain: Frozen.of(terrain), fences }
+  Farm { terrain: Frozen.of(terrain), fences, kinds }
 }
 
 // The smallest area that holds the fences and troughs, or none if there aren't any.
@@ -80,12 +105,19 @@ pub fn Farm.bounds(self) -> Area? {
   area
 }
 
+// The kind of a piece of new wire.
+pub fn Farm.kind_of(self, line: Line) -> read Kind {
+  @kinds.at(@fences.pieces[line].kind else panic("new wire has a kind"))
+}
+
 fn Farm.set_terrain(edit self, take terrain: Terrain) {
   check_footings(terrain, @fences)
   @terrain = Frozen.of(terrain)
 }
 
 fn Farm.set_fences(edit self, take fences: Fences) {
+  require stray_piece(@kinds, fences) is none
+
   check_footings(@terrain.value, fences)
   @fences = fences
 }
@@ -106,12 +138,12 @@ pub fn Farm.add_stream(edit self, from: Point, to: Point) {
   @set_terrain(terrain)
 }
 
-pub fn Farm.draw_fence(edit self, line: Line, is_standing: Bool) {
+pub fn Farm.draw_fence(edit self, line: Line, is_standing: Bool, kind: KindNumber = first_kind) {
   claim if succeeds { is_drawn_over(old @fences.pieces, @fences.pieces) }
   claim is_same_but_for_fences(old self, self)
 
   var fences = @fences
-  fences.draw(line, is_standing)
+  fences.draw(line, is_standing, kind)
   @set_fences(fences)
 }
 
@@ -134,6 +166,33 @@ pub fn Farm.erase_fence(edit self, line: Line) {
   var fences = @fences
   fences.erase(line)
   @set_fences(fences)
+}
+
+pub fn Farm.add_kind(edit self, name: Str) {
+  claim is_same_but_for_kinds(old self, self)
+
+  @kinds.add(name)
+}
+
+pub fn Farm.put_kind(edit self, number: KindNumber, take kind: Kind) {
+  claim is_same_but_for_kinds(old self, self)
+  claim every other: KindNumber {
+    other == number or @kinds.by_number.get(other) == (old @kinds).by_number.get(other)
+  }
+
+  @kinds.put(number, kind)
+}
+
+pub fn Farm.remove_kind(edit self, number: KindNumber) {
+  claim is_same_but_for_kinds(old self, self)
+
+  var kinds = @kinds
+  kinds.remove(number)
+  if stray_piece(kinds, @fences) is some(line) {
+    fail KindInUse { name: @kinds.at(number).name, point: line.middle() }
+  }
+
+  @kinds = kinds
 }
 
 pub fn Farm.add_trough(edit self, point: Point) { @troughs.add(point) }

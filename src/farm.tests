@@ -1,4 +1,4 @@
-import ./helpers { at }
+import ./helpers { at, two_kinds }
 import ./lines { joining }
 
 // A stream runs from north to south at 50 m east, and a fence crosses it at 50 m south.
@@ -47,4 +47,20 @@ test "a gate can't hang in a stream" {
     false,
   ) fails NoFooting { .. }
   expect farm == farm_with_stream()
+}
+
+test "a kind can't be removed while a fence has it, or a gateway that was cut from it" {
+  var farm = two_kinds()
+  line = joining(at(0, 0), at(4, 0))
+  farm.draw_fence(line, false, 2)
+  if each(false, true) {
+    farm.add_gateway(line, at(2, 0), each(Form.gate, :opening), false)
+  }
+
+  expect farm.remove_kind(2) fails KindInUse { name: "Electric", point: at(2, 0) }
+  expect farm.kinds == two_kinds().kinds
+
+  farm.draw_fence(line, true, 2)
+  farm.remove_kind(2)
+  expect farm.remove_kind(1) fails :no_kind_left
 }

@@ -98,6 +98,10 @@ pub fn Fences.new_wire(self) -> List<Line> {
   @pieces.keys().filter(line => @pieces[line].planned is :wire and @pieces[line].standing != :wire)
 }
 
+pub fn Fences.is_of_kind(self, line: Line, kind: KindNumber) -> Bool {
+  @pieces.get(line) is some(piece) and piece.kind == kind
+}
+
 // Adds a piece just as it is. Returns false if there's a fence in its way.
 pub fn Fences.insert(edit self, line: Line, piece: Piece) -> Bool {
   if @pieces.has(line) or @pieces.any((other, _) => line.clashes(other)) { return false }

@@ -1,15 +1,21 @@
 import ./farm { Farm }
 import ./geometry { Point, metre }
+import ./kinds { Kind, KindNumber }
 import ./lines { joining }
 
 // A point, in metres.
 pub fn at(east: Int, south: Int) -> Point { Point { x: east * metre, y: south * metre } }
 
 // Draws fence through these corners, which are in metres.
-pub fn draw_path(edit farm: Farm, corners: [(Int, Int)], is_standing: Bool = false) {
+pub fn draw_path(
+  edit farm: Farm,
+  corners: [(Int, Int)],
+  is_standing: Bool = false,
+  kind: KindNumber = 1,
+) {
   for index in 1..corners.size {
     (from, to) = (corners[index - 1], corners[index])
-    farm.draw_fence(joining(at(from.0, from.1), at(to.0, to.1)), is_standing)
+    farm.draw_fence(joining(at(from.0, from.1), at(to.0, to.1)), is_standing, kind)
   }
 }
 
@@ -20,5 +26,16 @@ pub fn box(left: Int, top: Int, right: Int, bottom: Int) -> List<(Int, Int)> {
 pub fn fenced(paths: [List<(Int, Int)>]) -> Farm {
   var farm = Farm.new()
   for path in paths { draw_path(edit farm, path) }
+  farm
+}
+
+pub const boundary = Kind { name: "Boundary", strands: 5, gap_limit: 4 * metre, roll_metres: 400 }
+pub const electric = Kind { name: "Electric", strands: 2, gap_limit: 12 * metre, roll_metres: 1000 }
+
+// Empty grass, on which kind 1 is Boundary and kind 2 is Electric.
+pub fn two_kinds() -> Farm {
+  var farm = Farm.new()
+  farm.put_kind(1, boundary)
+  farm.put_kind(2, electric)
   farm
 }

@@ -101,10 +101,9 @@ fn draw_fences(edit canvas: Canvas, app: App) {
 }
 
 fn draw_posts(edit canvas: Canvas, app: App) {
-  if app.shows_line_posts() {
-    for run in app.design.plan.runs {
-      for post in run.line_posts { canvas.mark(post, "•", new_style) }
-    }
+  for run in app.design.plan.runs {
+    if not app.shows_line_posts(run) { continue }
+    for post in run.line_posts { canvas.mark(post, "•", new_style) }
   }
 
   for post in app.design.plan.joint_posts {

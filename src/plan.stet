@@ -128,13 +128,13 @@ pub fn Plan.of(farm: Farm) -> Plan {
     every post in run.line_posts { farm.terrain.at(post) is :grass }
   }
 
-  // Each piece of new wire is laid out, and nothing else is.
+  // Each piece of new wire is laid out by its own kind's limit, and nothing else is laid out.
   claim result.runs.map(run => run.line) == farm.fences.new_wire()
   claim every run in result.runs {
-    run == lay_out(farm.terrain.value, run.line, farm.rules.gap_limit)
+    run == lay_out(farm.terrain.value, run.line, farm.kind_of(run.line).gap_limit)
   }
 
-  claim every run in result.runs { hides_no_gap(run, farm.rules.gap_limit) }
+  claim every run in result.runs { hides_no_gap(run, farm.kind_of(run.line).gap_limit) }
 
   claim every paddock in result.paddocks {
     paddock.is_enclosed == paddocks.is_barred_all_round(farm.fences, paddock.rings)
@@ -158,7 +158,7 @@ pub fn Plan.of(farm: Farm) -> Plan {
     regions,
     joint_posts: joint_posts(farm),
     runs: farm.fences.new_wire()
-      .map(line => lay_out(farm.terrain.value, line, farm.rules.gap_limit)),
+      .map(line => lay_out(farm.terrain.value, line, farm.kind_of(line).gap_limit)),
   }
 }
 

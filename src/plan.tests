@@ -1,6 +1,7 @@
 import random
 import ./geometry { Area }
-import ./helpers { at, box, draw_path, fenced }
+import ./helpers { at, box, draw_path, fenced, two_kinds }
+import ./kinds { Kind }
 import ./lines { joining }
 
 test "a wide stream stretches a gap, which is flagged until the limit allows it" {
@@ -9,7 +10,7 @@ test "a wide stream stretches a gap, which is flagged until the limit allows it"
   expect Plan.of(farm).long_gaps()
     == [Gap { from: Point { x: 474, y: 0 }, to: Point { x: 575, y: 0 }, length: 101 }]
 
-  farm.rules.gap_limit = 101
+  farm.put_kind(1, Kind { name: "Fence", gap_limit: 101 })
   expect Plan.of(farm).long_gaps() == []
 }
 
@@ -47,10 +48,11 @@ fn distance(from: Point, to: Point) -> F64 { F64(vector(from, to).dot(vector(fro
 
 test "on rough ground, a tape measure finds no long gap that isn't flagged" (
   seed: u64,
-  limit: GapLimit,
+  limits: (GapLimit, GapLimit),
 ) {
   var rng = random.new(seed), farm = Farm.new()
-  farm.rules.gap_limit = limit
+  farm.put_kind(1, Kind { name: "One", gap_limit: limits.0 })
+  farm.put_kind(2, Kind { name: "Two", gap_limit: limits.1 })
   for _ in 0..30 {
     (from, to) = (at(rng.below(200), rng.below(200)), at(rng.below(200), rng.below(200)))
 
@@ -59,7 +61,7 @@ test "on rough ground, a tape measure finds no long gap that isn't flagged" (
       match rng.below(6) {
         0 => farm.add_stream(from, to)
         1 => farm.fill(Area.around(from, Point { x: from.x + 120, y: from.y + 70 }), :rock)
-        else => farm.draw_fence(Line.between(from, to) else continue, false)
+        else => farm.draw_fence(Line.between(from, to) else continue, false, rng.between(1, 2))
       }
     } catch _ {}
   }
@@ -67,6 +69,7 @@ test "on rough ground, a tape measure finds no long gap that isn't flagged" (
   plan = Plan.of(farm)
   expect plan.joint_posts.size == farm.fences.joints().size
   for run in plan.runs {
+    limit = if farm.fences.pieces[run.line].kind == 1 { limits.0 } else { limits.1 }
     stops = [run.line.a] + run.line_posts + [run.line.b]
     for i in 1..stops.size {
       expect farm.terrain.at(stops[i]) is :grass
@@ -77,4 +80,14 @@ test "on rough ground, a tape measure finds no long gap that isn't flagged" (
       expect if is_flagged { measured > F64(limit) - 1.5 } else { measured < F64(limit) + 1.5 }
     }
   }
+}
+
+test "each piece is spaced and flagged by its own kind's limit" {
+  var farm = two_kinds()
+  farm.add_stream(at(70, 0), at(70, 60))
+  draw_path(edit farm, [(20, 20), (120, 20)], kind: 1)
+  draw_path(edit farm, [(20, 40), (120, 40)], kind: 2)
+  plan = Plan.of(farm)
+  expect plan.runs.map(run => run.line_posts.size) == [24, 8]
+  expect plan.long_gaps().map(gap => (gap.from.y, gap.length)) == [(200, 51)]
 }

@@ -1,10 +1,11 @@
 // Puts a plan into words.
-import ./farm { Farm, Rules }
+import ./farm { Farm }
 import ./geometry { Point, metres }
+import ./kinds { Kind }
 import ./paddocks { Paddock }
 import ./plan { Gap, Plan }
 import ./posts { PostKind }
-import ./shopping { Shopping }
+import ./shopping { ForKind, Shopping }
 
 const hectare = 10_000
 
@@ -23,7 +24,7 @@ pub fn enclosure(paddock: Paddock) -> Str {
   if paddock.is_enclosed { "enclosed" } else { "OPEN" }
 }
 
-// Each thing to buy, and how much of it.
+// Each thing to buy, and how much of it, with all the kinds of fence together.
 pub fn purchases(list: Shopping) -> List<(Text, Text)> {
   [
     ("Wire", "{list.wire_metres.with_commas()} m"),
@@ -33,10 +34,6 @@ pub fn purchases(list: Shopping) -> List<(Text, Text)> {
     ("Line posts", list.line_posts.with_commas()),
     ("Gates", list.gates.with_commas()),
   ]
-}
-
-pub fn rules(chosen: Rules) -> Text {
-  "{chosen.strands.with_noun("strand", "strands")}, posts at most {metres(chosen.gap_limit)} apart"
 }
 
 // Something that the farmer should look at, and where it is.
@@ -93,10 +90,7 @@ pub fn full(farm: Farm, plan: Plan, list: Shopping) -> List<Text> {
     section("Paddocks", paddock_lines(plan)),
     section("Warnings", warnings(plan).map(warning => warning.text)),
     section("New posts", post_lines(plan, list)),
-    section(
-      "To buy for {metres(list.new_fence)} of new fence ({rules(farm.rules)})",
-      amounts(purchases(list)),
-    ),
+    section("To buy for {metres(list.new_fence)} of new fence", purchase_lines(farm, list)),
     section("Standing, and reused", amounts([
       ("Fence", metres(list.reused.fence)),
       ("Joint posts", list.reused.posts.with_commas()),
@@ -160,3 +154,24 @@ fn post_lines(plan: Plan, list: Shopping) -> List<Text> {
 
   amounts(at_joints + [("Line", list.line_posts.with_commas())])
 }
+
+fn purchase_lines(farm: Farm, list: Shopping) -> List<Text> {
+  list.by_kind.flat_map(part => kind_lines(farm.kinds.at(part.number), part)) + [
+    quantity("Braced posts", list.braced_posts.with_commas()),
+    quantity("Braces", list.braces.with_commas()),
+    quantity("Bend posts", list.bend_posts.with_commas()),
+    quantity("Gates", list.gates.with_commas()),
+  ]
+}
+
+fn kind_lines(kind: Kind, part: ForKind) -> List<Text> {
+  [
+    "{kind.name} ({kind.strands.with_noun("strand", "strands")}, posts at most {metres(kind.gap_limit)} apart)",
+    quantity("  Fence", metres(part.new_fence)),
+    quantity("  Wire", "{part.wire_metres.with_commas()} m"),
+    quantity("  Rolls of {kind.roll_metres.with_commas()} m", part.rolls.with_commas()),
+    quantity("  Line posts", part.line_posts.with_commas()),
+  ]
+}
+
+fn quantity(item: Str, amount: Str) -> Text { "{item.pad_end(18)} {amount.pad_start(13)}" }

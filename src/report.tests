@@ -30,13 +30,16 @@ test "a report has the paddocks, the warnings and the shopping list" {
       Change                   0
       Line                     9
 
-    To buy for 60 m of new fence (4 strands, posts at most 6 m apart)
-      Wire                 240 m
-      Braced posts             2
-      Braces                   2
-      Bend posts               0
-      Line posts               9
-      Gates                    0
+    To buy for 60 m of new fence
+      Fence (4 strands, posts at most 6 m apart)
+        Fence                     60 m
+        Wire                     240 m
+        Rolls of 500 m               1
+        Line posts                   9
+      Braced posts                   2
+      Braces                         2
+      Bend posts                     0
+      Gates                          0
 
     Standing, and reused
       Fence                356 m
@@ -77,6 +80,7 @@ test "each warning names its own paddock or gap, and says where to look" {
 
 test "each amount to buy is beside its own name" {
   list = Shopping {
+    by_kind: [],
     new_fence: 2500,
     wire_metres: 1000,
     braced_posts: 2,

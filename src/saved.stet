@@ -1,10 +1,10 @@
 // A farm as JSON, in a form that people can read and write. Lengths are in metres.
 import json { Json }
 import system
-import ./farm { Farm, Rules, Strands }
+import ./farm { Farm }
 import ./fences { Fences, Form, Piece }
 import ./geometry { Coordinate, Point }
-import ./kinds { first_kind }
+import ./kinds { Kind, Kinds, Strands, first_kind, first_name }
 import ./lines { Line }
 import ./spacing { GapLimit }
 import ./terrain { Ground, Terrain, max_squares }
@@ -40,8 +40,8 @@ pub Invalid is Shown {
 
 pub fn encode(farm: Farm) -> Text {
   saved = SavedFarm {
-    longest_gap: Metres.units(farm.rules.gap_limit),
-    strands: farm.rules.strands,
+    longest_gap: Metres.units(farm.kinds.at(first_kind).gap_limit),
+    strands: farm.kinds.at(first_kind).strands,
     ground: farm.terrain.rows.map(encode_row),
     troughs: farm.troughs.map(encode_point),
     fences: farm.fences.pieces.map((line, piece) => SavedFence {
@@ -72,11 +72,18 @@ pub fn decode(bytes: [u8]) -> Farm {
     else fail Invalid { reason: "longest_gap must be from 0.5 to 100" }
 
   (terrain, fences) = (decode_ground(saved.ground), decode_fences(saved.fences))
-  var farm = Farm.of(terrain, fences) catch refusal {
+  kinds = Kinds.of(first_kind, Kind {
+    name: first_name,
+    gap_limit,
+    strands: saved.strands,
+  }) catch e {
+    fail Invalid { reason: "{e}" }
+  }
+
+  var farm = Farm.of(terrain, fences, kinds) catch refusal {
     fail Invalid { reason: "a fence ends on {refusal.ground} at {refusal.point}" }
   }
 
-  farm.rules = Rules { gap_limit, strands: saved.strands }
   for trough in saved.troughs { farm.add_trough(decode_point(trough)) }
   farm
 }

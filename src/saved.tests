@@ -48,9 +48,13 @@ fn report_of(farm: Farm) -> List<Text> {
   report.full(farm, plan, Shopping.of(farm, plan))
 }
 
-test "whatever is drawn reads back, with the same report" (steps: List<Step>, rules: Rules) {
+test "whatever is drawn reads back, with the same report" (
+  steps: List<Step>,
+  gap_limit: GapLimit,
+  strands: Strands,
+) {
   var farm = Farm.new()
-  farm.rules = rules
+  farm.put_kind(1, Kind { name: first_name, gap_limit, strands })
   for step in steps.first_items(40) {
     before = copy farm
     take_step(edit farm, step) catch _ { expect farm == before }

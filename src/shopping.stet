@@ -2,10 +2,13 @@
 import ./farm { Farm }
 import ./fences { Fences, Piece }
 import ./geometry { metre }
+import ./kinds { KindNumber }
 import ./plan { Plan, is_unchanged_at }
 
-// Lengths of fence are in decimetres.
+// Lengths of fence are in decimetres. The fence, wire and line posts are those of all the kinds.
 pub data Shopping {
+  // Just the kinds that have fence to build.
+  by_kind: List<ForKind>,
   new_fence: Size,
   wire_metres: Size,
   braced_posts: Size,
@@ -14,6 +17,14 @@ pub data Shopping {
   braces: Size,
   gates: Size,
   reused: Reused,
+}
+
+pub data ForKind {
+  number: KindNumber,
+  new_fence: Size,
+  wire_metres: Size,
+  rolls: Size,
+  line_posts: Size,
 }
 
 // `posts` counts those at joints. How many ordinary ones are standing isn't known.
@@ -27,6 +38,27 @@ spec fn length_to_build(fences: Fences) -> Int {
   })
 }
 
+spec fn length_of_kind(fences: Fences, number: KindNumber) -> Int {
+  fences.pieces.keys().sum(line => {
+    piece = fences.pieces[line]
+    if piece.planned is :wire and piece.kind == number { line.length() } else { 0 }
+  })
+}
+
+// There's enough wire for every strand of the kind, and less than a metre over. Its rolls hold that
+// much, with less than a roll over.
+spec fn is_enough(farm: Farm, plan: Plan, part: ForKind) -> Bool {
+  kind = farm.kinds.by_number.get(part.number) else return false
+  part.new_fence == length_of_kind(farm.fences, part.number)
+    and 0 <= part.wire_metres * metre - part.new_fence * kind.strands < metre
+    and 0
+      <= part.rolls * kind.roll_metres * metre - part.new_fence * kind.strands
+      < kind.roll_metres * metre
+    and part.line_posts == plan.runs.sum(run => {
+      if farm.fences.is_of_kind(run.line, part.number) { run.line_posts.size } else { 0 }
+    })
+}
+
 spec fn length_of_wire(fences: Fences) -> Int {
   fences.pieces.keys()
     .sum(line => if fences.pieces[line].planned is :wire { line.length() } else { 0 })
@@ -35,8 +67,11 @@ spec fn length_of_wire(fences: Fences) -> Int {
 pub fn Shopping.of(farm: Farm, plan: Plan) -> Shopping {
   claim result.new_fence == length_to_build(farm.fences)
 
-  // There's enough wire for every strand, and less than a metre over.
-  claim 0 <= result.wire_metres * metre - length_to_build(farm.fences) * farm.rules.strands < metre
+  // Each metre is bought once, as just one kind.
+  claim result.by_kind.sum(part => part.new_fence) == length_to_build(farm.fences)
+  claim result.by_kind.all_distinct(part => part.number)
+  claim every part in result.by_kind { part.new_fence > 0 and is_enough(farm, plan, part) }
+  claim result.wire_metres == result.by_kind.sum(part => part.wire_metres)
 
   // Each of the plan's posts is either bought or reused.
   claim result.braced_posts + result.bend_posts + result.reused.posts == plan.joint_posts.size
@@ -57,9 +92,13 @@ pub fn Shopping.of(farm: Farm, plan: Plan) -> Shopping {
   kept_wire =
     pieces.keys().filter(line => pieces[line] == Piece { planned: :wire, standing: :wire })
   gate_pieces = pieces.values().filter(piece => piece.planned is :gate)
+  by_kind = farm.kinds.numbers()
+    .map(number => ForKind.of(farm, plan, number))
+    .filter(part => part.new_fence > 0)
   Shopping {
+    wire_metres: by_kind.sum(part => part.wire_metres),
+    by_kind,
     new_fence,
-    wire_metres: (new_fence * farm.rules.strands).ceil_div(metre),
     braced_posts: plan.joint_posts.count(post => not post.is_standing and post.kind.is_braced),
     bend_posts: plan.joint_posts.count(post => not post.is_standing and not post.kind.is_braced),
     line_posts: plan.runs.sum(run => run.line_posts.size),
@@ -73,12 +112,32 @@ pub fn Shopping.of(farm: Farm, plan: Plan) -> Shopping {
   }
 }
 
+fn ForKind.of(farm: Farm, plan: Plan, number: KindNumber) -> ForKind {
+  claim result.number == number and is_enough(farm, plan, result)
+
+  (fences, kind) = (farm.fences, farm.kinds.at(number))
+  new_fence =
+    fences.new_wire().sum(line => if fences.is_of_kind(line, number) { line.length() } else { 0 })
+  wire_metres = (new_fence * kind.strands).ceil_div(metre)
+  ForKind {
+    number,
+    new_fence,
+    wire_metres,
+    rolls: wire_metres.ceil_div(kind.roll_metres),
+    line_posts: plan.runs.sum(run => if fences.is_of_kind(run.line, number) {
+      run.line_posts.size
+    } else {
+      0
+    }),
+  }
+}
+
 // A farm that's all standing as it's planned has nothing at all to buy.
 pub proof fn standing_farm_is_free(farm: Farm, plan: Plan, list: Shopping) {
   require every _, piece in farm.fences.pieces { piece.standing == piece.planned }
   require identical(plan, Plan.of(farm)) and list == Shopping.of(farm, plan)
 
-  claim list.wire_metres == 0 and list.gates == 0 and list.braces == 0
+  claim list.by_kind.is_empty() and list.wire_metres == 0 and list.gates == 0 and list.braces == 0
   claim list.braced_posts == 0 and list.bend_posts == 0 and list.line_posts == 0
 
   prove every post in plan.joint_posts { is_unchanged_at(farm.fences, post.point) }

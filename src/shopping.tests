@@ -1,7 +1,8 @@
 import random { Rng }
 import ./fences { GatewayInTheWay }
 import ./geometry { Point }
-import ./helpers { at, box, draw_path, fenced }
+import ./helpers { at, box, draw_path, fenced, two_kinds }
+import ./kinds { Kind, RollMetres, Strands }
 import ./lines { Line, joining }
 import ./report { purchases }
 
@@ -11,6 +12,7 @@ test "a paddock with a gate" {
   var farm = fenced([box(0, 0, 120, 60)])
   farm.add_gateway(joining(at(0, 0), at(120, 0)), at(62, 0), :gate, false)
   expect list_for(farm) == Shopping {
+    by_kind: [ForKind { number: 1, new_fence: 3560, wire_metres: 1424, rolls: 3, line_posts: 55 }],
     new_fence: 3560,
     wire_metres: 1424,
     braced_posts: 6,
@@ -34,6 +36,7 @@ test "dividing a standing paddock buys only the new fence and its ends" {
   farm.add_gateway(joining(at(0, 0), at(120, 0)), at(20, 0), :gate, true)
   draw_path(edit farm, box(0, 0, 60, 60))
   expect list_for(farm) == Shopping {
+    by_kind: [ForKind { number: 1, new_fence: 600, wire_metres: 240, rolls: 1, line_posts: 9 }],
     new_fence: 600,
     wire_metres: 240,
     braced_posts: 2,
@@ -48,13 +51,49 @@ test "dividing a standing paddock buys only the new fence and its ends" {
 test "an opening takes no wire, and a gentle bend no brace" {
   var farm = fenced([[(0, 0), (96, 28), (196, 28)]])
   farm.add_gateway(joining(at(96, 28), at(196, 28)), at(150, 28), :opening, false)
-  farm.rules.strands = 1
+  farm.put_kind(1, Kind { name: "Fence", strands: 1 })
   list = list_for(farm)
   expect (list.wire_metres, list.braced_posts, list.bend_posts, list.braces, list.gates)
     == (196, 4, 1, 4, 0)
 }
 
+test "each kind has its own wire, rolls and line posts" {
+  var farm = two_kinds()
+  draw_path(edit farm, [(20, 20), (120, 20)], kind: 1)
+  draw_path(edit farm, [(70, 20), (220, 20)], kind: 2)
+  farm.add_kind("Unused")
+  list = list_for(farm)
+  expect list.by_kind == [
+    ForKind { number: 1, new_fence: 1000, wire_metres: 500, rolls: 2, line_posts: 24 },
+    ForKind { number: 2, new_fence: 1000, wire_metres: 200, rolls: 1, line_posts: 8 },
+  ]
+
+  expect (list.wire_metres, list.line_posts, list.braced_posts, list.braces) == (700, 32, 3, 4)
+}
+
+test "rolls are rounded up once, over the whole farm" {
+  var farm = two_kinds()
+  for south in 0..4 { draw_path(edit farm, [(0, 10 * south), (20, 10 * south)]) }
+  expect list_for(farm).by_kind.map(part => (part.wire_metres, part.rolls)) == [(400, 1)]
+  farm.draw_fence(joining(at(20, 0), Point { x: 201, y: 0 }), false)
+  expect list_for(farm).by_kind.map(part => (part.wire_metres, part.rolls)) == [(401, 2)]
+}
+
 type Step = Int where 0 <= it <= 5
+
+// The middle of each 10 m length of a box's sides.
+fn middles_round(left: Int, top: Int, right: Int, bottom: Int) -> List<(Int, Int)> {
+  var middles = List<(Int, Int)>()
+  for x in left..right {
+    middles.extend([(10 * x + 5, 10 * top), (10 * x + 5, 10 * bottom)])
+  }
+
+  for y in top..bottom {
+    middles.extend([(10 * left, 10 * y + 5), (10 * right, 10 * y + 5)])
+  }
+
+  middles
+}
 
 // The model lists the 10 m lengths of a grid that have been drawn over.
 test "boxes that overlap cost just the lengths that aren't standing" (
@@ -64,15 +103,7 @@ test "boxes that overlap cost just the lengths that aren't standing" (
   for (left, top, width, height, is_standing) in boxes.first_items(12) {
     (right, bottom) = (left + width + 1, top + height + 1)
     draw_path(edit farm, box(10 * left, 10 * top, 10 * right, 10 * bottom), is_standing)
-    var middles = List<(Int, Int)>()
-    for x in left..right {
-      middles.extend([(10 * x + 5, 10 * top), (10 * x + 5, 10 * bottom)])
-    }
-
-    for y in top..bottom {
-      middles.extend([(10 * left, 10 * y + 5), (10 * right, 10 * y + 5)])
-    }
-
+    middles = middles_round(left, top, right, bottom)
     drawn.extend(middles)
     if is_standing { standing.extend(middles) }
   }
@@ -80,6 +111,38 @@ test "boxes that overlap cost just the lengths that aren't standing" (
   list = list_for(farm)
   expect list.wire_metres == 4 * 10 * drawn.difference(standing).size
   expect list.reused.fence == 100 * standing.size
+}
+
+// In the model, a length of the grid has the kind that was first drawn over it. Kind 0 is standing.
+test "boxes of several kinds buy each length once, as the kind that was drawn there first" (
+  boxes: List<(Step, Step, Step, Step, Step)>,
+  strands: [Strands; 5],
+  rolls: [RollMetres; 5],
+) {
+  var farm = Farm.new(), lengths = Map<(Int, Int), Int>()
+  for i in 0..5 {
+    farm.put_kind(i + 1, Kind { name: "Kind {i}", strands: strands[i], roll_metres: rolls[i] })
+  }
+
+  for (left, top, width, height, kind) in boxes.first_items(12) {
+    (right, bottom) = (left + width + 1, top + height + 1)
+    draw_path(edit farm, box(10 * left, 10 * top, 10 * right, 10 * bottom), kind == 0, max(kind, 1))
+    for middle in middles_round(left, top, right, bottom) {
+      if kind == 0 or not lengths.has(middle) { lengths[middle] = kind }
+    }
+  }
+
+  var expected = List<(Int, Int, Int)>()
+  for kind in 1..=5 {
+    wire = 10 * strands[kind - 1] * lengths.count((_, there) => there == kind)
+    var bought = 0
+    while bought * rolls[kind - 1] < wire { bought += 1 }
+    if wire > 0 { expected.push((kind, wire, bought)) }
+  }
+
+  expect list_for(farm).by_kind
+      .map(part => (Int(part.number), Int(part.wire_metres), Int(part.rolls)))
+    == expected
 }
 
 // A point within a metre of the line, each way.

@@ -96,10 +96,10 @@ fn map_panel(edit app: App) {
 }
 
 fn shopping_panel(app: App) {
-  rules = app.design.farm.rules
+  kind = app.kind_in_hand()
   ui.panel("To buy", () => {
     ui.label(
-      "{rules.strands.with_noun("strand", "strands")}, gaps to {metres(rules.gap_limit)}",
+      "{kind.strands.with_noun("strand", "strands")}, gaps to {metres(kind.gap_limit)}",
       style: hint_style,
     )
     for (item, amount) in report.purchases(app.design.shopping) {
