@@ -3,6 +3,7 @@ import ./fences { Fences, Form, has_gateway_put_in, is_drawn_over, is_erased }
 import ./geometry { Area, Point }
 import ./kinds { Kind, KindNumber, Kinds, first_kind }
 import ./lines { Line }
+import ./prices { Hardware, Price, Prices }
 import ./terrain { Ground, Terrain }
 
 // The terrain is frozen so that copies of a farm can share it.
@@ -11,6 +12,7 @@ pub type Farm {
   pub readonly fences: Fences = Fences.new(),
   pub readonly troughs: Set<Point> = Set(),
   pub readonly kinds: Kinds = Kinds.new(),
+  pub readonly prices: Prices = Prices {},
 }
   // There's a post at each end of a piece of fence, so both are on grass.
   claim every line, _ in @fences.pieces {
@@ -26,12 +28,14 @@ pub type Farm {
 spec fn is_same_but_for_fences(before: Farm, after: Farm) -> Bool {
   identical(after.terrain, before.terrain)
     and identical(after.troughs, before.troughs)
+    and after.prices == before.prices
     and identical(after.kinds, before.kinds)
 }
 
 spec fn is_same_but_for_terrain(before: Farm, after: Farm) -> Bool {
   identical(after.fences, before.fences)
     and identical(after.troughs, before.troughs)
+    and after.prices == before.prices
     and identical(after.kinds, before.kinds)
 }
 
@@ -39,6 +43,7 @@ spec fn is_same_but_for_kinds(before: Farm, after: Farm) -> Bool {
   identical(after.terrain, before.terrain)
     and identical(after.fences, before.fences)
     and identical(after.troughs, before.troughs)
+    and after.prices == before.prices
 }
 
 // A post would have to stand on rock or in a stream.
@@ -194,6 +199,8 @@ pub fn Farm.remove_kind(edit self, number: KindNumber) {
 
   @kinds = kinds
 }
+
+pub fn Farm.set_price(edit self, item: Hardware, price: Price?) { @prices.set(item, price) }
 
 pub fn Farm.add_trough(edit self, point: Point) { @troughs.add(point) }
 

@@ -29,13 +29,32 @@ pub fn fenced(paths: [List<(Int, Int)>]) -> Farm {
   farm
 }
 
-pub const boundary = Kind { name: "Boundary", strands: 5, gap_limit: 4 * metre, roll_metres: 400 }
-pub const electric = Kind { name: "Electric", strands: 2, gap_limit: 12 * metre, roll_metres: 1000 }
+pub const boundary = Kind {
+  name: "Boundary",
+  strands: 5,
+  gap_limit: 4 * metre,
+  roll_metres: 400,
+  roll_price: 90.00,
+  post_price: 7.50,
+}
 
-// Empty grass, on which kind 1 is Boundary and kind 2 is Electric.
+pub const electric = Kind {
+  name: "Electric",
+  strands: 2,
+  gap_limit: 12 * metre,
+  roll_metres: 1000,
+  roll_price: 65.50,
+  post_price: 3.20,
+}
+
+// Empty grass, on which kind 1 is Boundary and kind 2 is Electric. Everything has a price.
 pub fn two_kinds() -> Farm {
   var farm = Farm.new()
   farm.put_kind(1, boundary)
   farm.put_kind(2, electric)
+  farm.set_price(:braced_post, 28.00)
+  farm.set_price(:brace, 12.00)
+  farm.set_price(:bend_post, 15.00)
+  farm.set_price(:gate, 140.00)
   farm
 }

@@ -1,6 +1,7 @@
 // The kinds of fence that a farm is built with.
 import unicode
 import ./geometry { metre }
+import ./prices { Price }
 import ./spacing { GapLimit }
 
 pub const max_kinds = 9
@@ -22,6 +23,9 @@ pub data Kind {
   strands: Strands = 4,
   gap_limit: GapLimit = 6 * metre,
   roll_metres: RollMetres = 500,
+  roll_price: Price? = none,
+  // The price of a line post.
+  post_price: Price? = none,
 }
 
 // Why a value, or a change to the kinds, is refused.

@@ -1,10 +1,12 @@
 // Puts a plan into words.
+import ./bill { Charge, Total }
 import ./farm { Farm }
 import ./geometry { Point, metres }
 import ./kinds { Kind }
 import ./paddocks { Paddock }
 import ./plan { Gap, Plan }
 import ./posts { PostKind }
+import ./prices { Hardware, money }
 import ./shopping { ForKind, Shopping }
 
 const hectare = 10_000
@@ -86,6 +88,11 @@ pub fn warnings(plan: Plan) -> List<Warning> {
 pub fn full(farm: Farm, plan: Plan, list: Shopping) -> List<Text> {
   claim every warning in warnings(plan) { result.has(indented(warning.text)) }
 
+  // It gives the total, and names each thing that the total leaves out.
+  spec total = Total.of(farm, list)
+  claim result.has(indented(total_line(total)))
+  claim every charge in total.unpriced { result.has(indented(unpriced_line(charge))) }
+
   sections = [
     section("Paddocks", paddock_lines(plan)),
     section("Warnings", warnings(plan).map(warning => warning.text)),
@@ -156,12 +163,19 @@ fn post_lines(plan: Plan, list: Shopping) -> List<Text> {
 }
 
 fn purchase_lines(farm: Farm, list: Shopping) -> List<Text> {
-  list.by_kind.flat_map(part => kind_lines(farm.kinds.at(part.number), part)) + [
-    quantity("Braced posts", list.braced_posts.with_commas()),
-    quantity("Braces", list.braces.with_commas()),
-    quantity("Bend posts", list.bend_posts.with_commas()),
-    quantity("Gates", list.gates.with_commas()),
-  ]
+  claim result.has(total_line(Total.of(farm, list)))
+  claim every charge in Total.of(farm, list).unpriced { result.has(unpriced_line(charge)) }
+
+  total = Total.of(farm, list)
+  var lines: List<Text> = [priced(quantity("", ""), "Price", "Cost")]
+  for part in list.by_kind { lines.extend(kind_lines(farm.kinds.at(part.number), part)) }
+  for item in Hardware.all {
+    lines.push(charge_line(item.plural, bill.for_hardware(farm, list, item)))
+  }
+
+  lines.push(total_line(total))
+  for charge in total.unpriced { lines.push(unpriced_line(charge)) }
+  lines
 }
 
 fn kind_lines(kind: Kind, part: ForKind) -> List<Text> {
@@ -169,9 +183,25 @@ fn kind_lines(kind: Kind, part: ForKind) -> List<Text> {
     "{kind.name} ({kind.strands.with_noun("strand", "strands")}, posts at most {metres(kind.gap_limit)} apart)",
     quantity("  Fence", metres(part.new_fence)),
     quantity("  Wire", "{part.wire_metres.with_commas()} m"),
-    quantity("  Rolls of {kind.roll_metres.with_commas()} m", part.rolls.with_commas()),
-    quantity("  Line posts", part.line_posts.with_commas()),
+    charge_line("  Rolls of {kind.roll_metres.with_commas()} m", bill.for_rolls(kind, part)),
+    charge_line("  Line posts", bill.for_line_posts(kind, part)),
   ]
 }
 
 fn quantity(item: Str, amount: Str) -> Text { "{item.pad_end(18)} {amount.pad_start(13)}" }
+
+fn priced(line: Str, price: Str, cost: Str) -> Text {
+  "{line} {price.pad_start(11)} {cost.pad_start(16)}"
+}
+
+fn charge_line(item: Str, charge: Charge) -> Text {
+  line = quantity(item, charge.count.with_commas())
+  if charge.count == 0 { return line }
+  (some(price), some(cost)) =
+    (charge.price, charge.cost()) else return priced(line, "no price", "?")
+  priced(line, money(price), money(cost))
+}
+
+fn total_line(total: Total) -> Text { "Total {total.text().pad_start(55)}" }
+
+fn unpriced_line(charge: Charge) -> Text { "  Unpriced, and left out: {charge.title}" }

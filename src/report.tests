@@ -1,5 +1,5 @@
 import ./geometry { Area }
-import ./helpers { at, box, draw_path }
+import ./helpers { at, box, draw_path, two_kinds }
 import ./lines { joining }
 import ./shopping { Reused }
 
@@ -31,15 +31,21 @@ test "a report has the paddocks, the warnings and the shopping list" {
       Line                     9
 
     To buy for 60 m of new fence
+                                             Price             Cost
       Fence (4 strands, posts at most 6 m apart)
         Fence                     60 m
         Wire                     240 m
-        Rolls of 500 m               1
-        Line posts                   9
-      Braced posts                   2
-      Braces                         2
+        Rolls of 500 m               1    no price                ?
+        Line posts                   9    no price                ?
+      Braced posts                   2    no price                ?
+      Braces                         2    no price                ?
       Bend posts                     0
       Gates                          0
+      Total                                           at least 0.00
+        Unpriced, and left out: Rolls for Fence
+        Unpriced, and left out: Line posts for Fence
+        Unpriced, and left out: Braced posts
+        Unpriced, and left out: Braces
 
     Standing, and reused
       Fence                356 m
@@ -93,4 +99,28 @@ test "each amount to buy is beside its own name" {
 
   expect purchases(list).map(((item, amount)) => "{item} {amount}")
     == ["Wire 1,000 m", "Braced posts 2", "Braces 3", "Bend posts 4", "Line posts 5,000", "Gates 6"]
+}
+
+test "each kind is listed by itself, and each thing to buy has its price and cost" {
+  var farm = two_kinds()
+  draw_path(edit farm, [(0, 0), (100, 0), (196, 28)], kind: 1)
+  draw_path(edit farm, [(0, 50), (100, 50)], kind: 2)
+  farm.add_gateway(joining(at(0, 50), at(100, 50)), at(50, 50), :gate, false)
+  expect purchase_lines(farm, Shopping.of(farm, Plan.of(farm)))[1..].join("\n") == """
+    Boundary (5 strands, posts at most 4 m apart)
+      Fence                    200 m
+      Wire                   1,000 m
+      Rolls of 400 m               3       90.00           270.00
+      Line posts                  48        7.50           360.00
+    Electric (2 strands, posts at most 12 m apart)
+      Fence                     96 m
+      Wire                     192 m
+      Rolls of 1,000 m             1       65.50            65.50
+      Line posts                   6        3.20            19.20
+    Braced posts                   6       28.00           168.00
+    Braces                         6       12.00            72.00
+    Bend posts                     1       15.00            15.00
+    Gates                          1      140.00           140.00
+    Total                                                1,109.70
+    """
 }
