@@ -92,9 +92,13 @@ test "drawing goes on while the disk is full, and is saved once there's room" wi
 
 test "a file that isn't a farm is left alone" with scenarios {
   on_machine(() => {
-    write_file("farm.json", "shopping list")
+    contents = each(
+      "shopping list",
+      saved.encode(paddock_farm()).replace(`"name": "Fence"`, `"name": "Other"`),
+    )
+    write_file("farm.json", contents)
     process = start_command("farm.json", has_terminal: true)
-    expect process.wait_for_exit(5s) == 1 and read_file("farm.json") == "shopping list"
+    expect process.wait_for_exit(5s) == 1 and read_file("farm.json") == contents
     expect process.terminal_output().contains("can't read the farm")
   })
 }
@@ -115,5 +119,18 @@ test "--report prints the report of a farm that exists, with no terminal" with s
     result = run_command("--report farm.json")
     expect result.exit_code == 0 and result.stdout.contains("0.50 ha  enclosed  NO WATER")
     expect result.stdout.contains("1,200 m")
+  })
+}
+
+const brook_farm: Str = embed "../examples/brook-farm.json"
+
+test "an older file is left as it was, until the farm is changed" with scenarios {
+  on_machine(() => {
+    write_file("farm.json", brook_farm)
+    printed = run_command("--report farm.json").stdout
+    expect printed.contains("Fence (4 strands") and printed.contains("at least 0.00")
+    process = start()
+    process.type_text("q")
+    expect process.wait_for_exit(5s) == 0 and read_file("farm.json") == brook_farm
   })
 }

@@ -2,20 +2,66 @@
 import json { Json }
 import system
 import ./farm { Farm }
-import ./fences { Fences, Form, Piece }
+import ./fences { Fences, Form, Piece, needs_kind }
 import ./geometry { Coordinate, Point }
-import ./kinds { Kind, Kinds, Strands, first_kind, first_name }
+import ./kinds { Kind, KindNumber, Kinds, Refusal, RollMetres, Strands, first_name }
 import ./lines { Line }
+import ./prices { Hardware, Price, Prices }
 import ./spacing { GapLimit }
 import ./terrain { Ground, Terrain, max_squares }
 
 type Metres = Decimal(1)
 
 data SavedPoint { east: Metres, south: Metres }
-data SavedFence { from: SavedPoint, to: SavedPoint, planned: Form = :wire, standing: Form? = none }
+
+// `kind` is the name of one of the farm's kinds.
+data SavedFence {
+  from: SavedPoint,
+  to: SavedPoint,
+  planned: Form = :wire,
+  standing: Form? = none,
+  kind: Text? = none,
+}
+
+// If a kind has no number, that's its place in the list.
+data SavedKind {
+  number: KindNumber? = none,
+  name: Text,
+  strands: Strands = 4,
+  longest_gap: Metres = 6.0,
+  roll_length: RollMetres = 500,
+  price_per_roll: Price? = none,
+  price_per_line_post: Price? = none,
+}
 
 // `ground` has a character for each square, and a string for each row of them.
 data SavedFarm {
+  kinds: List<SavedKind>,
+  prices: Prices = Prices {},
+  ground: List<Text> = [],
+  troughs: List<SavedPoint> = [],
+  fences: List<SavedFence> = [],
+}
+
+SavedFarm is Json {
+  is_saved = true
+  version = 2
+
+  fn upgrade(take old: SavedFarmV1) -> SavedFarm {
+    SavedFarm {
+      kinds: [SavedKind { name: first_name, strands: old.strands, longest_gap: old.longest_gap }],
+      ground: old.ground,
+      troughs: old.troughs,
+      fences: old.fences.map(fence => {
+        lacks_kind = fence.kind is none and needs_kind(fence.planned, fence.standing)
+        if lacks_kind { SavedFence { ..fence, kind: first_name } } else { fence }
+      }),
+    }
+  }
+}
+
+// A farm from before there were kinds of fence.
+data SavedFarmV1 {
   longest_gap: Metres = 6.0,
   strands: Strands = 4,
   ground: List<Text> = [],
@@ -23,7 +69,7 @@ data SavedFarm {
   fences: List<SavedFence> = [],
 }
 
-SavedFarm is Json { is_saved = true }
+SavedFarmV1 is Json
 
 table symbol(ground: Ground) -> Char {
   :grass  => '.'
@@ -40,8 +86,8 @@ pub Invalid is Shown {
 
 pub fn encode(farm: Farm) -> Text {
   saved = SavedFarm {
-    longest_gap: Metres.units(farm.kinds.at(first_kind).gap_limit),
-    strands: farm.kinds.at(first_kind).strands,
+    kinds: farm.kinds.numbers().map(number => encode_kind(number, farm.kinds.at(number))),
+    prices: farm.prices,
     ground: farm.terrain.rows.map(encode_row),
     troughs: farm.troughs.map(encode_point),
     fences: farm.fences.pieces.map((line, piece) => SavedFence {
@@ -49,10 +95,23 @@ pub fn encode(farm: Farm) -> Text {
       to: encode_point(line.b),
       planned: piece.planned,
       standing: piece.standing,
+      kind: piece.kind.map(number => copy farm.kinds.at(number).name),
     }),
   }
 
   "{json.pretty(json.encode(saved))}\n"
+}
+
+fn encode_kind(number: KindNumber, kind: Kind) -> SavedKind {
+  SavedKind {
+    number,
+    name: kind.name,
+    strands: kind.strands,
+    longest_gap: Metres.units(kind.gap_limit),
+    roll_length: kind.roll_metres,
+    price_per_roll: kind.roll_price,
+    price_per_line_post: kind.post_price,
+  }
 }
 
 fn encode_row(row: List<Ground>) -> Text {
@@ -68,24 +127,48 @@ fn encode_point(point: Point) -> SavedPoint {
 // The file may have been edited by hand, so it's held to the same rules as a farm that's drawn.
 pub fn decode(bytes: [u8]) -> Farm {
   saved = json.decode_saved<SavedFarm>(bytes) catch e { fail Invalid { reason: "{e}" } }
-  gap_limit = GapLimit.of(saved.longest_gap.units)
-    else fail Invalid { reason: "longest_gap must be from 0.5 to 100" }
-
-  (terrain, fences) = (decode_ground(saved.ground), decode_fences(saved.fences))
-  kinds = Kinds.of(first_kind, Kind {
-    name: first_name,
-    gap_limit,
-    strands: saved.strands,
-  }) catch e {
-    fail Invalid { reason: "{e}" }
+  kinds = decode_kinds(saved.kinds) catch Refusal(refusal) {
+    fail Invalid { reason: refusal.reason }
   }
 
+  (terrain, fences) = (decode_ground(saved.ground), decode_fences(saved.fences, kinds))
   var farm = Farm.of(terrain, fences, kinds) catch refusal {
     fail Invalid { reason: "a fence ends on {refusal.ground} at {refusal.point}" }
   }
 
+  for item in Hardware.all { farm.set_price(item, saved.prices.at(item)) }
   for trough in saved.troughs { farm.add_trough(decode_point(trough)) }
   farm
+}
+
+fn decode_kinds(saved: [SavedKind]) -> Kinds {
+  first = saved.first() else fail Refusal.no_kind_left
+  var kinds = Kinds.of(first.number else 1, decode_kind(first))
+  for index in 1..saved.size {
+    place = KindNumber.of(index + 1) else fail Refusal.too_many_kinds
+    number = saved[index].number else place
+    if kinds.has(number) {
+      fail Invalid { reason: "two kinds have the number {number}" }
+    }
+
+    kinds.put(number, decode_kind(saved[index]))
+  }
+
+  kinds
+}
+
+fn decode_kind(saved: SavedKind) -> Kind {
+  gap_limit = GapLimit.of(saved.longest_gap.units)
+    else fail Invalid { reason: "longest_gap must be from 0.5 to 100" }
+
+  Kind {
+    name: saved.name,
+    strands: saved.strands,
+    gap_limit,
+    roll_metres: saved.roll_length,
+    roll_price: saved.price_per_roll,
+    post_price: saved.price_per_line_post,
+  }
 }
 
 fn decode_ground(rows: [Text]) -> Terrain {
@@ -99,18 +182,33 @@ fn decode_ground(rows: [Text]) -> Terrain {
   })))
 }
 
-fn decode_fences(saved: [SavedFence]) -> Fences {
+fn decode_fences(saved: [SavedFence], kinds: Kinds) -> Fences {
   var fences = Fences.new()
   for index, fence in saved {
     line = Line.between(decode_point(fence.from), decode_point(fence.to))
       else fail Invalid { reason: "fence {index + 1} has no length" }
 
-    if not fences.insert(line, Piece.of(fence.planned, fence.standing, first_kind)) {
+    if not fences.insert(line, decode_piece(index, fence, kinds)) {
       fail Invalid { reason: "fence {index + 1} meets an earlier one, other than end to end" }
     }
   }
 
   fences
+}
+
+fn decode_piece(index: Size, fence: SavedFence, kinds: Kinds) -> Piece {
+  kind = fence.kind.map(name => {
+    kinds.numbers().first_where(number => kinds.at(number).name == name)
+      else fail Invalid { reason: "fence {index + 1} has a kind that the file doesn't define" }
+  })
+
+  match (needs_kind(fence.planned, fence.standing), kind) {
+    (true, none) => fail Invalid { reason: "fence {index + 1} is new, and has no kind" }
+    (false, some(_)) => fail Invalid {
+      reason: "fence {index + 1} is standing, so it can't have a kind",
+    }
+    else => Piece { planned: fence.planned, standing: fence.standing, kind }
+  }
 }
 
 fn decode_point(point: SavedPoint) -> Point {
