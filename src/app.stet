@@ -3,7 +3,7 @@ import ./canvas { has_dot_in, place_of }
 import ./farm { Farm, KindInUse, NoFooting }
 import ./fences { GatewayInTheWay, Form }
 import ./geometry { Area, Point }
-import ./kinds { Kind, KindNumber, Refusal, Strands, first_kind }
+import ./kinds { Kind, KindNumber, Refusal, Strands }
 import ./lines { Line, vector }
 import ./plan { Plan, Run }
 import ./report
@@ -44,7 +44,7 @@ pub type App {
   pub readonly design: Frozen<Design>,
   pub readonly tool: Tool = :new_fence,
   // The kind that new fence is drawn in.
-  pub readonly in_hand: KindNumber = first_kind,
+  pub readonly in_hand: KindNumber,
   // Where the line or patch that's being drawn begins.
   pub readonly peg: Point? = none,
   pub viewport: Viewport = Viewport.new(),
@@ -61,12 +61,15 @@ pub type App {
   undone: List<Frozen<Farm>> = [],
   earlier: List<Frozen<Farm>> = [],
 }
+  claim @design.farm.kinds.has(@in_hand)
   // Saving goes by the revision, so no change may leave that as it was.
   claim every method {
     @revision > old @revision or (@revision == old @revision and identical(@design, old @design))
   }
 
-pub fn App.new(take farm: Farm) -> App { App { design: Frozen.of(Design.of(farm)) } }
+pub fn App.new(take farm: Farm) -> App {
+  App { in_hand: farm.kinds.first_number(), design: Frozen.of(Design.of(farm)) }
+}
 
 pub fn App.show_whole_farm(edit self) { @viewport.show(@design.farm.bounds() else return) }
 
@@ -78,6 +81,11 @@ pub fn App.resize_map(edit self, columns: Size, rows: Size) {
 }
 
 pub fn App.choose(edit self, tool: Tool) { (@tool, @peg) = (tool, none) }
+
+pub fn App.choose_kind(edit self, number: KindNumber) {
+  if not @design.farm.kinds.has(number) { return @notice.add("There's no kind {number}.") }
+  @in_hand = number
+}
 
 pub fn App.kind_in_hand(self) -> read Kind { @design.farm.kinds.at(@in_hand) }
 
@@ -131,6 +139,12 @@ pub fn App.line_here(self) -> Line? {
     else line
 }
 
+// The piece that would be erased, if that's new wire.
+pub fn App.new_wire_here(self) -> Line? {
+  line = try @line_here()
+  if @design.farm.fences.pieces[line].is_new_wire() { line } else { none }
+}
+
 // The cursor snaps to a joint in its cell, or else to the nearest point of a fence that it's on, so
 // that fences which look joined are joined. That point may be outside the cell.
 fn App.snapped(self) -> Point {
@@ -172,10 +186,10 @@ pub fn App.place_peg(edit self) {
   }
 
   to = if @is_at_peg() { from } else { aim }
-  (tool, patch) = (@tool, @patch(from))
+  (tool, kind, patch) = (@tool, @in_hand, @patch(from))
   is_drawn = @change(farm => match tool {
     :new_fence | :standing_fence => if Line.between(from, to) is some(line) {
-      farm.draw_fence(line, tool is :standing_fence)
+      farm.draw_fence(line, tool is :standing_fence, kind)
     }
     :stream => farm.add_stream(from, to)
     :rock => farm.fill(patch, :rock)
@@ -197,6 +211,12 @@ pub fn App.add_gateway(edit self, form: Form, is_standing: Bool) {
 pub fn App.erase(edit self) {
   line = @line_here() else return @notice.add("There's no fence here.")
   _ = @change(farm => farm.erase_fence(line))
+}
+
+pub fn App.apply_kind(edit self) {
+  line = @new_wire_here() else return @notice.add("Put the cursor on new wire to change its kind.")
+  kind = @in_hand
+  _ = @change(farm => farm.change_kind(line, kind))
 }
 
 // Takes away the troughs that are in the cursor's cell or where it snaps to, or else places one.
@@ -263,6 +283,7 @@ fn App.change(
 // Returns the farm that's replaced.
 fn App.switch_to(edit self, take farm: Farm) -> Frozen<Farm> {
   replaced = Frozen.of(@design.farm)
+  if not farm.kinds.has(@in_hand) { @in_hand = farm.kinds.first_number() }
   @design = Frozen.of(Design.of(farm))
   @revision += 1
   replaced

@@ -121,6 +121,11 @@ fn check_erasing(before: Fences, after: Fences, line: Line) {
     }
   }
 
+  check_straightening(left, after)
+}
+
+// Each sort of piece still runs where it did, and nowhere else.
+fn check_straightening(left: Map<Line, Piece>, after: Fences) {
   expect after.pieces.size <= left.size
   for piece in Set.of(left.values() + after.pieces.values()) {
     (was, now) = (
@@ -164,7 +169,13 @@ fn change_and_check(
     joint else Point { x: rng.below(width), y: rng.below(height) }
   })
 
-  if chosen is some(line) and rng.chance(0.5) {
+  if chosen is some(line) and kinds > 1 and before.pieces[line].is_new_wire() and rng.chance(0.4) {
+    var changed = copy before.pieces
+    kind = rng.between(1, kinds)
+    changed[line] = Piece { ..changed[line], kind }
+    after.change_kind(line, kind)
+    check_straightening(changed, after)
+  } else if chosen is some(line) and rng.chance(0.5) {
     after.erase(line)
     check_erasing(before, after, line)
   } else if chosen is some(line) {

@@ -1,5 +1,5 @@
 // Everything that the farmer has drawn. A change that's refused leaves the farm as it was.
-import ./fences { Fences, Form, has_gateway_put_in, is_drawn_over, is_erased }
+import ./fences { Fences, Form, has_gateway_put_in, has_kind_changed, is_drawn_over, is_erased }
 import ./geometry { Area, Point }
 import ./kinds { Kind, KindNumber, Kinds, first_kind }
 import ./lines { Line }
@@ -170,6 +170,18 @@ pub fn Farm.erase_fence(edit self, line: Line) {
 
   var fences = @fences
   fences.erase(line)
+  @set_fences(fences)
+}
+
+pub fn Farm.change_kind(edit self, line: Line, kind: KindNumber) {
+  claim if succeeds {
+    has_kind_changed(old @fences.pieces, @fences.pieces, line, kind)
+  }
+
+  claim is_same_but_for_fences(old self, self)
+
+  var fences = @fences
+  fences.change_kind(line, kind)
   @set_fences(fences)
 }
 

@@ -39,6 +39,8 @@ pub fn Piece.of(planned: Form, standing: Form?, kind: KindNumber?) -> Piece {
   Piece { planned, standing, kind: if needs_kind(planned, standing) { kind } else { none } }
 }
 
+pub fn Piece.is_new_wire(self) -> Bool { @planned is :wire and @standing != :wire }
+
 // It's a gate or an opening, either in the plan or as it stands today.
 fn Piece.has_gateway(self) -> Bool { @planned is not :wire or @standing is some(:gate | :opening) }
 
@@ -95,7 +97,7 @@ pub fn Fences.joints(self) -> Map<Point, List<Point>> {
 
 // The pieces that need wire and don't have it yet.
 pub fn Fences.new_wire(self) -> List<Line> {
-  @pieces.keys().filter(line => @pieces[line].planned is :wire and @pieces[line].standing != :wire)
+  @pieces.keys().filter(line => @pieces[line].is_new_wire())
 }
 
 pub fn Fences.is_of_kind(self, line: Line, kind: KindNumber) -> Bool {
@@ -307,6 +309,20 @@ pub fn Fences.erase(edit self, line: Line) {
   prove left.get(line) == erased(at_first[line]) and differs_only_at(line, at_first, left)
   @straighten(cuts: Set.of([line.a, line.b]))
   prove is_straightened(left, @pieces)
+}
+
+// Makes one of the pieces of new wire another kind.
+pub fn Fences.change_kind(edit self, line: Line, kind: KindNumber) {
+  require @pieces.get(line) is some(piece) and piece.is_new_wire()
+
+  claim has_kind_changed(old @pieces, @pieces, line, kind)
+
+  if @pieces[line].kind == kind { return }
+  spec at_first = @pieces
+  @pieces[line] = Piece { ..@pieces[line], kind }
+  spec changed = @pieces
+  @straighten(cuts: Set.of([line.a, line.b]))
+  prove is_straightened(changed, @pieces) and differs_only_at(line, at_first, changed)
 }
 
 // The line's ends, with these points between them in order of their distance along it.

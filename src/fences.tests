@@ -291,3 +291,21 @@ test "a fence keeps its kind where a cut rounds it onto a leg of the line that's
   between = Point { x: 183, y: 3 }
   expect fences.pieces.filter((line, _) => line.passes_near(between, 1)).values() == [new_wire]
 }
+
+test "a slanting fence whose pieces become alike is one piece again" (line: Line, near: Point) {
+  var fences = drawn([(line.a, line.b)])
+  fences.add_gateway(line, near, :gate, false)
+  side = fences.new_wire().first() else return
+  fences.change_kind(side, 2)
+  fences.erase(fences.gates()[0])
+  expect fences.pieces.size == 2
+  fences.change_kind(side, 1)
+  expect fences.pieces == Map.of_pairs([(line, new_wire)])
+}
+
+test "giving a piece the kind that it has leaves a slight bend alone" {
+  bent = drawn([(at(0, 0), at(500, 10)), (at(500, 10), at(510, 10))])
+  var fences = copy bent
+  fences.change_kind(joining(at(500, 10), at(510, 10)), 1)
+  expect fences == bent
+}

@@ -17,8 +17,12 @@ At the cursor
   t  place or remove a trough
   x  take back a new gate or opening, or else erase the piece of fence
 
+Kinds of fence
+  1 to 9  choose the kind in hand, which new fence is drawn in
+  a       change the piece of new wire at the cursor to that kind
+  [ ]     its longest gap between posts     < >  its strands of wire
+
 Other keys
-  [ ]  the longest gap between posts        < >  strands of wire
   u  undo      U  redo      p  report      q  quit
 
 On the map

@@ -78,6 +78,12 @@ pub fn Kinds.at(self, number: KindNumber) -> read Kind { @by_number[number] }
 // The kinds' numbers, from the lowest up.
 pub fn Kinds.numbers(self) -> List<KindNumber> { kind_numbers.filter(number => @has(number)) }
 
+pub fn Kinds.first_number(self) -> KindNumber {
+  claim @has(result)
+
+  @numbers().first() else panic("there's always a kind")
+}
+
 // Adds or replaces the kind that has this number.
 pub fn Kinds.put(edit self, number: KindNumber, take kind: Kind) {
   if fault_in(kind.name) is some(fault) { fail fault }

@@ -58,6 +58,19 @@ pub spec fn is_erased(before: Pieces, after: Pieces, line: Line) -> Bool {
   }
 }
 
+// That piece takes the kind and no other piece does, and then the fences are straightened.
+pub spec fn has_kind_changed(before: Pieces, after: Pieces, line: Line, kind: KindNumber) -> Bool {
+  opaque
+  was = before.get(line) else return false
+  any changed: Pieces {
+    is_straightened(changed, after)
+      and differs_only_at(line, before, changed)
+      and changed.get(line) is some(now)
+      and (now.planned, now.standing) == (was.planned, was.standing)
+      and now.kind == kind
+  }
+}
+
 spec fn differs_only_at(line: Line, before: Pieces, after: Pieces) -> Bool {
   every other: Line { other == line or after.get(other) == before.get(other) }
 }

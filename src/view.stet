@@ -2,7 +2,9 @@
 import extra/term_ui as ui
 import extra/tui
 import ./app { App, Tool }
+import ./bill { Total }
 import ./geometry { metre, metres }
+import ./kinds { kind_numbers }
 import ./map
 import ./report
 
@@ -15,6 +17,7 @@ const help: Str = embed "help.txt"
 const map_hints = "Space peg  g gate  t trough  x erase  u undo  p report  ? help  q quit"
 
 const hint_style = tui.Style { dim: true }
+const total_style = tui.Style { bold: true }
 const warning_style = tui.Style { color: :red, bold: true }
 
 table Direction | arrow: tui.Key | letter: Char | capital: Char | dx: Int | dy: Int {
@@ -64,6 +67,7 @@ fn map_page(edit app: App) {
   ui.row(height: :fill, () => {
     map_panel(edit app)
     ui.column(width: :fixed(sidebar_width), () => {
+      kind_in_hand(app)
       shopping_panel(app)
       paddock_panel(app)
       warning_count(app)
@@ -74,7 +78,7 @@ fn map_page(edit app: App) {
   hint_line(app, map_hints)
   movement_keys(edit app)
   drawing_keys(edit app)
-  rule_keys(edit app)
+  kind_keys(edit app)
   if ui.is_pressed(:char('n')) { app.visit_warning() }
 }
 
@@ -88,26 +92,41 @@ fn text_page(edit app: App, title: Str, lines: [Text]) {
 }
 
 fn map_panel(edit app: App) {
-  title = "Map: {metres(app.viewport.cell_size())} a step"
+  var title = "Map: {metres(app.viewport.cell_size())} a step"
+  if app.new_wire_here() is some(line) {
+    title.add(" ─ Cursor on {app.design.farm.kind_of(line).name}")
+  }
+
   ui.panel(title, width: :fill, height: :fill, () => ui.with_size((columns, rows) => {
     app.resize_map(columns / 2, rows)
     ui.canvas((edit frame) => map.draw(edit frame, app))
   }))
 }
 
-fn shopping_panel(app: App) {
+fn kind_in_hand(app: App) {
   kind = app.kind_in_hand()
+  ui.label(" In hand: {app.in_hand} {kind.name}")
+  ui.label(
+    " {kind.strands.with_noun("strand", "strands")}, gaps to {metres(kind.gap_limit)}",
+    style: hint_style,
+  )
+}
+
+fn shopping_panel(app: App) {
   ui.panel("To buy", () => {
-    ui.label(
-      "{kind.strands.with_noun("strand", "strands")}, gaps to {metres(kind.gap_limit)}",
-      style: hint_style,
-    )
     for (item, amount) in report.purchases(app.design.shopping) {
       ui.row(() => {
         ui.label(item)
         ui.label(amount, align: :right, width: :fill)
       })
     }
+
+    // A long total goes on to the next row, so that none of it is cut off.
+    total = Total.of(app.design.farm, app.design.shopping)
+    ui.row(gap: 1, () => {
+      ui.label("Total")
+      ui.text("{total}", style: total_style, align: :right, width: :fill)
+    })
   })
 }
 
@@ -170,7 +189,12 @@ fn drawing_keys(edit app: App) {
   if ui.is_pressed(:char('U')) { app.redo() }
 }
 
-fn rule_keys(edit app: App) {
+fn kind_keys(edit app: App) {
+  for number in kind_numbers {
+    if ui.is_pressed(:char(Char(u8('0' + number)))) { app.choose_kind(number) }
+  }
+
+  if ui.is_pressed(:char('a')) { app.apply_kind() }
   if ui.is_pressed(:char('[')) { app.adjust_gap_limit(-gap_step) }
   if ui.is_pressed(:char(']')) { app.adjust_gap_limit(gap_step) }
   if ui.is_pressed(:char('<')) { app.adjust_strands(-1) }

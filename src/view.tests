@@ -5,12 +5,15 @@ import random
 import ./app { Design }
 import ./farm { Farm }
 import ./geometry { Point }
+import ./helpers { two_kinds }
+import ./kinds { Kind }
+import ./posts { PostKind }
 
 const escape = "\x1b"
 
 // Returns the state and the text on an 80 by 24 screen after these keys are typed.
-fn type_keys(keys: Str) -> (App, Text) {
-  var app = App.new(Farm.new()), session = ui.Session.new((80, 24))
+fn type_keys(keys: Str, farm: Farm = Farm.new()) -> (App, Text) {
+  var app = App.new(farm), session = ui.Session.new((80, 24))
   session.send_keys(keys, uses_alt: false)
   frame = session.render((edit provider) => with ui.View = edit provider { show(edit app) })
   (app, frame.text())
@@ -217,10 +220,10 @@ test "z shows the whole farm" {
 }
 
 // Moves and pegs are listed several times, so that random typing builds something.
-const common_keys = "hjklHJKLhjklJL      ffswrcgGoOtxuUnz+-[]<>pp"
+const common_keys = "hjklHJKLhjklJL      ffswrcgGoOtxuUnz+-[]<>pp12a"
 
 test "no keys make the view panic, on a screen of any size" (seed: u64, columns: u8, rows: u8) {
-  var rng = random.new(seed), app = App.new(Farm.new())
+  var rng = random.new(seed), app = App.new(two_kinds())
   var session = ui.Session.new((columns % 100, rows % 30))
   for _ in 0..15 {
     for _ in 0..10 {
@@ -234,9 +237,9 @@ test "no keys make the view panic, on a screen of any size" (seed: u64, columns:
 
 test "undo goes back through every farm that was drawn, and redo comes forward again" (seed: u64) {
   set_time_limit(120s)
-  var rng = random.new(seed), app = App.new(Farm.new()), session = ui.Session.new((80, 24))
-  var farms: List<Farm> = [Farm.new()]
-  keys = "hjklHJKLhjklJL      ffswrcgGoOtx[]<>"
+  var rng = random.new(seed), app = App.new(two_kinds()), session = ui.Session.new((80, 24))
+  var farms: List<Farm> = [two_kinds()]
+  keys = "hjklHJKLhjklJL      ffswrcgGoOtx[]<>12a"
   for _ in 0..60 {
     press(edit app, edit session, "{Char(keys[rng.below(keys.size)])}")
     if app.design.farm != farms[farms.size - 1] { farms.push(app.design.farm) }
@@ -262,4 +265,128 @@ test "rock that's marked from close up goes under the cursor, and can be cleared
   expect screen_after("++hkr  ").contains("18 m east, 18 m south, on rock")
   expect screen_after("+++r llll ").contains("24 m east, 20 m south, on rock")
   expect screen_after("w  ++hkc  ").contains("18 m east, 18 m south, on grass")
+}
+
+// Types on a farm whose kinds are Boundary and Electric.
+fn with_kinds(keys: Str) -> (App, Text) { type_keys(keys, two_kinds()) }
+
+// The keys that draw one line, between places that are within 500 m of the map's corner.
+fn stroke(from: (Int, Int), end: (Int, Int)) -> Text {
+  "{to(0, 0)}{to(from.0, from.1)} {to(0, 0)}{to(end.0, end.1)} {escape}"
+}
+
+// Each kind's number, metres of fence, metres of wire, rolls and line posts.
+fn App.bought(self) -> List<(Int, Int, Int, Int, Int)> {
+  @design.shopping.by_kind.map(
+    part => (part.number, part.new_fence / metre, part.wire_metres, part.rolls, part.line_posts)
+  )
+}
+
+fn App.new_posts(self, kind: PostKind) -> Int {
+  @design.plan.joint_posts.count(post => post.kind == kind and not post.is_standing)
+}
+
+fn App.braced_posts_and_braces(self) -> (Int, Int) {
+  (@design.shopping.braced_posts, @design.shopping.braces)
+}
+
+// What follows "Total" on the screen.
+fn total_on(screen: Str) -> Text {
+  rest = screen.cut_text("Total").1 else return "not shown"
+  rest.cut_text("│").0.replace("┃", "").trim()
+}
+
+const eight_paddocks = "1 LLLLLLLL JJJJJJ HHHHHHHH KKKKKK {escape}2"
+  + [120, 220, 320].map(east => stroke((east, 20), (east, 320))).join("")
+  + stroke((20, 170), (420, 170))
+
+test "a boundary and its divisions are each bought as their own kind" {
+  (app, screen) = with_kinds(eight_paddocks)
+  expect app.design.areas() == List.filled(8, "1.50 ha") and screen.count("1.50 ha") == 8
+  expect app.bought() == [(1, 1400, 7000, 18, 340), (2, 1300, 2600, 3, 104)]
+  expect app.braced_posts_and_braces() == (15, 19)
+  expect total_on(screen) == "5,347.30" and screen.contains("9,600 m")
+  expect total_on(with_kinds("{eight_paddocks}p\x1b[F").1) == "5,347.30"
+}
+
+const overlapping = "1{stroke((20, 20), (120, 20))}2{stroke((70, 20), (220, 20))}"
+
+test "one kind carries on from another at a change post" {
+  (app, screen) = with_kinds(overlapping)
+  expect app.bought() == [(1, 100, 500, 2, 24), (2, 100, 200, 1, 8)]
+  expect (app.new_posts(:end), app.new_posts(:change)) == (2, 1)
+  expect app.braced_posts_and_braces() == (3, 4) and total_on(screen) == "583.10"
+  expect with_kinds("{overlapping}p").1.contains("Change                   1")
+}
+
+test "a changes a piece to the kind in hand, and pieces that become alike are one run" {
+  keys = "{overlapping}1{to(170, 20)}a"
+  (app, screen) = with_kinds(keys)
+  expect app.design.plan.runs.size == 1 and app.bought() == [(1, 200, 1000, 3, 49)]
+  expect app.braced_posts_and_braces() == (2, 2) and total_on(screen) == "717.50"
+  expect with_kinds("{keys}u").0.design.farm == with_kinds(overlapping).0.design.farm
+}
+
+test "standing fence has no kind, and balances any" {
+  keys = "s{stroke((20, 20), (120, 20))}f2{stroke((20, 20), (220, 20))}"
+  (app, screen) = with_kinds(keys)
+  expect app.bought() == [(2, 100, 200, 1, 8)] and app.braced_posts_and_braces() == (1, 1)
+  expect app.new_posts(:change) == 0 and total_on(screen) == "131.10"
+
+  (refused, told) = with_kinds("{keys}{to(70, 20)}a")
+  expect told.contains("Put the cursor on new wire") and refused.revision == app.revision
+}
+
+test "a is refused on grass, and in a gate or an opening" {
+  keys = each("", " LL HgJ", " LL Hg", " LL Ho")
+  (app, screen) = with_kinds("{keys}2a")
+  expect screen.contains("Put the cursor on new wire")
+  expect app.design.farm == with_kinds(keys).0.design.farm
+}
+
+test "an unpriced gate makes the total a least, until it's taken back" {
+  var farm = two_kinds()
+  farm.set_price(:gate, none)
+  keys = "2{stroke((20, 20), (120, 20))}{to(70, 20)}g"
+  (gated, screen) = type_keys(keys, farm)
+  expect gated.bought() == [(2, 96, 192, 1, 6)] and gated.braced_posts_and_braces() == (4, 4)
+  expect gated.design.shopping.gates == 1 and total_on(screen) == "at least 244.70"
+  printed = type_keys("{keys}p\x1b[F", farm).1
+  expect total_on(printed) == "at least 244.70" and printed.count("Unpriced") == 1
+  expect printed.contains("Unpriced, and left out: Gates")
+
+  (whole, after) = type_keys("{keys}1x", farm)
+  expect whole.design.plan.runs.size == 1 and whole.bought() == [(2, 100, 200, 1, 8)]
+  expect total_on(after) == "171.10"
+}
+
+test "the gap and the strands change for the kind in hand alone" {
+  keys =
+    "w{stroke((70, 0), (70, 60))}f1{stroke((20, 20), (120, 20))}2{stroke((20, 40), (120, 40))}1"
+  expect with_kinds("{keys}n").1
+    .contains("1 of 1: Posts are 5.1 m apart at 69.9 m east, 20 m south.")
+  (app, screen) = with_kinds("{keys}]]]>n")
+  expect screen.contains("There are no warnings.") and screen.contains("6 strands, gaps to 5.5 m")
+  expect app.design.farm.kinds.at(2) == two_kinds().kinds.at(2)
+}
+
+test "the screen names the kind in hand, and the kind under the cursor" {
+  expect with_kinds("").1.contains("In hand: 1 Boundary")
+  expect with_kinds("2").1.contains("In hand: 2 Electric")
+  refused = with_kinds("23").1
+  expect refused.contains("There's no kind 3.") and refused.contains("In hand: 2 Electric")
+  expect with_kinds("{overlapping}{to(70, 20)}").1.contains("Cursor on Boundary")
+  expect with_kinds("{overlapping}1{to(170, 20)}").1.contains("Cursor on Electric")
+  expect not with_kinds(each("{overlapping}j", "s LL H")).1.contains("Cursor on")
+}
+
+test "a line can go on in another kind from its last peg" {
+  expect with_kinds(" LL 2LL ").0.design.farm == with_kinds(overlapping).0.design.farm
+}
+
+test "a total that's too long for its row is still shown whole" {
+  var farm = Farm.new()
+  farm.put_kind(1, Kind { name: "Gold", strands: 50, roll_metres: 1, roll_price: 99_999.99 })
+  screen = type_keys(" LL ", farm).1
+  expect total_on(screen) == "at least" and screen.contains(" 499,999,950.00│")
 }
