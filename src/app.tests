@@ -264,3 +264,12 @@ test "a patch covers each of its cells, and from close up a cell shows its own g
     }
   }
 }
+
+test "a kind's mark is only ever drawn where the cursor is on its fence" (seed: u64) {
+  var rng = random.new(seed)
+  var (app, centres) = new_plot(edit rng)
+  line = app.add_some_fence(edit rng, centres, false)
+  unmarked = app.cells_on(line, centres)
+  expect app.change(farm => farm.add_kind("Second"))
+  expect app.cells_on(line, centres) == unmarked
+}

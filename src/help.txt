@@ -26,7 +26,8 @@ Other keys
   u  undo      U  redo      p  report      q  quit
 
 On the map
-  ───  new fence, in yellow         ═══  standing fence, in white
+  ───  new fence, coloured by kind  ═══  standing fence, in white
+  ─²─  the kind's number, if the farm has more than one
   ●    braced end post              ■    any other braced post
   ◆    post at a gentle bend        •    line post, from close up
   G    gate                         O    opening with no gate

@@ -2,7 +2,9 @@
 import extra/tui { Color, Frame, Style }
 import ./app { App }
 import ./canvas { Canvas, Pen, place_of }
+import ./fences { Piece }
 import ./geometry { Point }
+import ./kinds { KindNumber }
 import ./lines { vector }
 import ./paddocks { Paddock }
 import ./posts { PostKind }
@@ -20,6 +22,18 @@ const peg_style = Style { color: :numbered(213), bold: true }
 const new_pen = Pen { level: "─", upright: "│", style: new_style }
 const standing_pen = Pen { level: "═", upright: "║", style: standing_style }
 const peg_pen = Pen { level: "┄", upright: "┆", style: peg_style }
+
+// Each kind has a colour. Its number is marked too, since some terminals and eyes can't tell nine
+// colours apart. That's raised, so that it isn't taken for a paddock's.
+const kind_colors: [u8; 9] = [220, 51, 208, 118, 141, 203, 111, 229, 43]
+const kind_marks: [Str; 9] = ["¹", "²", "³", "⁴", "⁵", "⁶", "⁷", "⁸", "⁹"]
+
+pub fn kind_style(number: KindNumber) -> Style {
+  Style { color: :numbered(kind_colors[number - 1]) }
+}
+
+// New gateways in standing fence have no kind.
+fn new_style_of(piece: Piece) -> Style { piece.kind.map(kind_style) else new_style }
 
 fn ground_look(ground: Ground, grass_color: Color) -> (Str, Style) {
   match ground {
@@ -96,15 +110,26 @@ fn most_central(points: [Point]) -> Point {
 fn draw_fences(edit canvas: Canvas, app: App) {
   for line, piece in app.design.farm.fences.pieces {
     if piece.planned is :opening { continue }
-    canvas.trace(line, if piece.standing == piece.planned { standing_pen } else { new_pen })
+    canvas.trace(
+      line,
+      if piece.standing == piece.planned {
+        standing_pen
+      } else {
+        Pen { ..new_pen, style: new_style_of(piece) }
+      },
+    )
   }
 }
 
 fn draw_posts(edit canvas: Canvas, app: App) {
+  farm = app.design.farm
   for run in app.design.plan.runs {
     if not app.shows_line_posts(run) { continue }
-    for post in run.line_posts { canvas.mark(post, "•", new_style) }
+    style = new_style_of(farm.fences.pieces[run.line])
+    for post in run.line_posts { canvas.mark(post, "•", style) }
   }
+
+  if farm.kinds.by_number.size > 1 { draw_kind_marks(edit canvas, app) }
 
   for post in app.design.plan.joint_posts {
     canvas.mark(
@@ -112,6 +137,14 @@ fn draw_posts(edit canvas: Canvas, app: App) {
       post_mark(post.kind),
       if post.is_standing { standing_style } else { new_style },
     )
+  }
+}
+
+fn draw_kind_marks(edit canvas: Canvas, app: App) {
+  for line, piece in app.design.farm.fences.pieces {
+    if piece.is_new_wire() and piece.kind is some(number) {
+      canvas.label(line, kind_marks[number - 1], kind_style(number))
+    }
   }
 }
 

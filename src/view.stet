@@ -105,7 +105,7 @@ fn map_panel(edit app: App) {
 
 fn kind_in_hand(app: App) {
   kind = app.kind_in_hand()
-  ui.label(" In hand: {app.in_hand} {kind.name}")
+  ui.label(" In hand: {app.in_hand} {kind.name}", style: map.kind_style(app.in_hand))
   ui.label(
     " {kind.strands.with_noun("strand", "strands")}, gaps to {metres(kind.gap_limit)}",
     style: hint_style,

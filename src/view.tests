@@ -390,3 +390,39 @@ test "a total that's too long for its row is still shown whole" {
   screen = type_keys(" LL ", farm).1
   expect total_on(screen) == "at least" and screen.contains(" 499,999,950.00│")
 }
+
+test "if there are several kinds, each piece of new wire is marked with its number" {
+  expect with_kinds(overlapping).1.contains("●──────¹────────────■──────²────────────●")
+  expect with_kinds("2 jjjj  ").1.contains("· ² · ")
+  expect with_kinds("2 LLjjj  ").1.count("²") == 1
+  expect with_kinds("s lll  ").1.contains("●═════●")
+
+  // From close up most of it is out of sight, so the mark is on what can be seen.
+  expect with_kinds("{overlapping}+++").1.count("²") == 1
+}
+
+fn nine_kinds() -> Farm {
+  var farm = two_kinds()
+  for number in 3..=9 { farm.add_kind("Long name {number}{number}") }
+  farm
+}
+
+test "with nine kinds, each has its own colour and mark, and the map page shows all that it did" {
+  keys =
+    kind_numbers.map(number => "{number}{stroke((20, 20 * number), (120, 20 * number))}").join("")
+  var app = App.new(nine_kinds()), session = ui.Session.new((80, 24))
+  session.send_keys(
+    "{keys}{stroke((20, 20), (20, 180))}{stroke((120, 20), (120, 180))}hhh",
+    uses_alt: false,
+  )
+  frame = session.render((edit provider) => with ui.View = edit provider { show(edit app) })
+  screen = frame.text()
+  marks = "¹²³⁴⁵⁶⁷⁸⁹".char_list().map(mark => "─{mark}─")
+  expect marks.all(mark => screen.contains(mark))
+  marked =
+    frame.runs().flat_map(row => row.filter(run => marks.any(mark => run.text.contains(mark))))
+  expect Set.of(marked.map(run => "{run.style.color}")).size == 9
+  expect screen.contains("In hand: 9 Long name 99") and screen.contains("Cursor on Long name 99")
+  expect screen.count("0.20 ha") == 8 and screen.contains("8 warnings") and not screen.contains("…")
+  expect total_on(screen).starts_with("at least ")
+}
