@@ -1,0 +1,115 @@
+// The kinds and prices as a sheet of cells, each with a value that the farmer can type.
+import unicode
+import ./farm { Farm }
+import ./geometry { metre, metres }
+import ./kinds { Kind, KindNumber, Refusal, RollMetres, Strands }
+import ./prices { Hardware, Money, Price, money }
+import ./spacing { GapLimit }
+
+pub table Field | title: Str      | prompt: Str {
+  name          | "Name"          | "1 to 12 characters"
+  strands       | "Strands"       | "1 to 50"
+  gap_limit     | "Longest gap"   | "0.5 to 100 metres"
+  roll_metres   | "Roll"          | "1 to 5,000 whole metres"
+  roll_price    | "Per roll"      | price_prompt
+  post_price    | "Per line post" | price_prompt
+}
+
+const price_prompt = "0.00 to 99,999.99, or nothing to unset it"
+
+// `new_kind` stands for the name of a kind that's yet to be added.
+pub type Cell = of_kind(KindNumber, Field) | price(Hardware) | new_kind
+
+pub fn Cell.title(self, farm: Farm) -> Text {
+  match self {
+    :of_kind(number, field) => "{farm.kinds.at(number).name}: {field.title}"
+    :price(item) => "{item.title}: Price"
+    :new_kind => "New kind: Name"
+  }
+}
+
+pub fn Cell.prompt(self) -> Str {
+  match self {
+    :of_kind(_, field) => field.prompt
+    :price(_) => price_prompt
+    :new_kind => Field.name.prompt
+  }
+}
+
+pub fn Cell.value(self, farm: Farm) -> Text {
+  match self {
+    :of_kind(number, field) => field_value(farm.kinds.at(number), field)
+    :price(item) => price_value(farm.prices.at(item))
+    :new_kind => ""
+  }
+}
+
+fn field_value(kind: Kind, field: Field) -> Text {
+  match field {
+    :name => kind.name
+    :strands => "{kind.strands}"
+    :gap_limit => metres(kind.gap_limit)
+    :roll_metres => "{kind.roll_metres.with_commas()} m"
+    :roll_price => price_value(kind.roll_price)
+    :post_price => price_value(kind.post_price)
+  }
+}
+
+fn price_value(price: Price?) -> Text {
+  if price is some(amount) { money(amount) } else { "unset" }
+}
+
+// Gives the cell the value that was typed.
+pub fn Cell.enter(self, edit farm: Farm, typed: Str) {
+  claim succeeds or identical(farm, old farm)
+
+  text = unicode.trim(typed)
+  match self {
+    :of_kind(number, field) => farm.put_kind(number, with_field(farm.kinds.at(number), field, text))
+    :price(item) => farm.set_price(item, read_price(text))
+    :new_kind => farm.add_kind(text)
+  }
+}
+
+fn with_field(take kind: Kind, field: Field, text: Str) -> Kind {
+  match field {
+    :name => kind.name = text
+    :strands => kind.strands = read_strands(text) else fail Refusal.bad_strands
+    :gap_limit => kind.gap_limit = read_gap(text) else fail Refusal.bad_typed_gap
+    :roll_metres => kind.roll_metres = read_roll(text) else fail Refusal.bad_roll
+    :roll_price => kind.roll_price = read_price(text)
+    :post_price => kind.post_price = read_price(text)
+  }
+
+  kind
+}
+
+// Reads a number as a count of its hundredths. Commas may only part its thousands, since 7,50 may
+// have been meant as 7.50.
+fn read_hundredths(text: Str) -> Int? {
+  plain = text.replace(",", "")
+  if not plain.bytes.all(byte => byte.is_digit() or byte == '.') { return none }
+  if text != plain and (text != plain.with_commas() or text.starts_with("0")) { return none }
+  (try Money.read(plain)).units
+}
+
+// Returns none unless it's a whole number of steps, each of so many hundredths.
+fn read_steps(text: Str, step: Int) -> Int? {
+  hundredths = try read_hundredths(text)
+  if hundredths % step == 0 { hundredths / step } else { none }
+}
+
+fn without_unit(length: Str) -> Str { length.trim_suffix("m").trim() }
+
+fn read_strands(text: Str) -> Strands? { Strands.of(try read_steps(text, 100)) }
+
+fn read_gap(text: Str) -> GapLimit? { GapLimit.of(try read_steps(without_unit(text), 100 / metre)) }
+
+fn read_roll(text: Str) -> RollMetres? { RollMetres.of(try read_steps(without_unit(text), 100)) }
+
+// An empty text unsets the price.
+fn read_price(text: Str) -> Price? {
+  if text.is_empty() { return none }
+  cents = read_hundredths(text) else fail Refusal.bad_price
+  Price.of(Money.units(cents)) else fail Refusal.bad_price
+}
