@@ -7,6 +7,7 @@ import ./kinds { Kind, KindNumber, Refusal, Strands }
 import ./lines { Line, vector }
 import ./plan { Plan, Run }
 import ./report
+import ./sheet { Sheet }
 import ./shopping { Shopping }
 import ./spacing { GapLimit }
 import ./terrain { square_centre }
@@ -21,7 +22,7 @@ pub table Tool   | title: Str       | draws_lines: Bool {
   grass          | "grass"          | false
 }
 
-pub type Page = map | report | help
+pub type Page = map | report | help | kinds
 
 // A farm, and what's worked out from it. That's done once for each change, and not for each key.
 pub type Design {
@@ -49,6 +50,7 @@ pub type App {
   pub readonly peg: Point? = none,
   pub viewport: Viewport = Viewport.new(),
   pub page: Page = :map,
+  pub sheet: Sheet = Sheet.new(),
   // A message about the last key.
   pub notice: Text = "",
   // Why the farm isn't saved, if saving it has failed.
@@ -245,6 +247,27 @@ fn App.adjust_kind(edit self, adjust: fn(edit Kind) fails Refusal) {
     adjust(edit kind)
     farm.put_kind(number, kind)
   })
+}
+
+// The kind is added once it has a name.
+pub fn App.begin_new_kind(edit self) {
+  if @design.farm.kinds.free_number() is none { return @notice.add(Refusal.too_many_kinds.reason) }
+  @sheet.open(:new_kind)
+}
+
+pub fn App.remove_selected_kind(edit self) {
+  :of_kind(number, _) =
+    @sheet.selected(@design.farm) else return @notice.add("Move to a kind first.")
+  _ = @change(farm => farm.remove_kind(number))
+}
+
+// An entry that's refused stays open, so that it can be mended.
+pub fn App.accept_entry(edit self) {
+  (cell, typed) = (@sheet.entry else return, copy @sheet.typed)
+  free = @design.farm.kinds.free_number()
+  if not @change(farm => cell.enter(edit farm, typed)) { return }
+  @sheet.entry = none
+  if cell is :new_kind and free is some(added) { @sheet.select_kind(@design.farm, added) }
 }
 
 // Takes the cursor to each warning in turn.

@@ -21,6 +21,7 @@ Kinds of fence
   1 to 9  choose the kind in hand, which new fence is drawn in
   a       change the piece of new wire at the cursor to that kind
   [ ]     its longest gap between posts     < >  its strands of wire
+  e       add and remove kinds, and type their values and the prices
 
 Other keys
   u  undo      U  redo      p  report      q  quit

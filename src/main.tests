@@ -3,7 +3,7 @@ import extra/tui
 import server/scenarios {
   HostProcess, becomes_true, read_file, run_command, start_command, write_file,
 }
-import ./helpers { box, fenced }
+import ./helpers { box, fenced, two_kinds }
 
 // Draws a paddock of half a hectare.
 const paddock_keys = " LL J HH K  "
@@ -132,5 +132,29 @@ test "an older file is left as it was, until the farm is changed" with scenarios
     process = start()
     process.type_text("q")
     expect process.wait_for_exit(5s) == 0 and read_file("farm.json") == brook_farm
+  })
+}
+
+test "kinds and prices are there the next time, with the same total" with scenarios {
+  on_machine(() => {
+    write_file("farm.json", saved.encode(two_kinds()))
+    first = start()
+    press(
+      first,
+      " LLLLLLLL JJJJJJ HHHHHHHH KKKKKK  2LL JJJJJJ  LL KKKKKK  LL JJJJJJ  LLKKK HHHHHHHH  ",
+      "5,347.30",
+    )
+    first.type_text("q")
+    expect first.wait_for_exit(5s) == 0
+    expect run_command("--report farm.json").stdout.contains("  5,347.30\n")
+
+    second = start()
+    press(second, "", "5,347.30")
+    press(second, "eaEquine pen?\rjj\r\r", "at least 5,119.30")
+    second.type_text("q")
+    expect second.wait_for_exit(5s) == 0
+    third = start()
+    press(third, "", "at least 5,119.30")
+    press(third, "3", "In hand: 3 Equine pen?")
   })
 }

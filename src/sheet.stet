@@ -20,6 +20,43 @@ const price_prompt = "0.00 to 99,999.99, or nothing to unset it"
 // `new_kind` stands for the name of a kind that's yet to be added.
 pub type Cell = of_kind(KindNumber, Field) | price(Hardware) | new_kind
 
+// Where the farmer is on the sheet. There's a row for each kind, and then one for each price.
+pub type Sheet {
+  row: Size = 0,
+  field: Field = :name,
+  // The cell that's being typed into.
+  pub entry: Cell? = none,
+  pub typed: Text = "",
+}
+
+pub fn Sheet.new() -> Sheet { Sheet {} }
+
+fn last_row(farm: Farm) -> Size { farm.kinds.numbers().size + Hardware.all.size - 1 }
+
+// Rows can go from under the selection, as when a kind is removed.
+fn Sheet.row_in(self, farm: Farm) -> Size { min(@row, last_row(farm)) }
+
+pub fn Sheet.selected(self, farm: Farm) -> Cell {
+  (numbers, row) = (farm.kinds.numbers(), @row_in(farm))
+  if row < numbers.size {
+    :of_kind(numbers[row], @field)
+  } else {
+    :price(Hardware.all[row - numbers.size])
+  }
+}
+
+// The selection stops at the sheet's edges.
+pub fn Sheet.move(edit self, farm: Farm, right: Int, down: Int) {
+  if @selected(farm) is :of_kind(_, _) { @field = Field.all.get(Int(@field) + right) else @field }
+  @row = (@row_in(farm) + down).clamp(0, last_row(farm))
+}
+
+pub fn Sheet.select_kind(edit self, farm: Farm, number: KindNumber) {
+  (@row, @field) = (farm.kinds.numbers().count(other => other < number), :name)
+}
+
+pub fn Sheet.open(edit self, cell: Cell) { (@entry, @typed) = (cell, "") }
+
 pub fn Cell.title(self, farm: Farm) -> Text {
   match self {
     :of_kind(number, field) => "{farm.kinds.at(number).name}: {field.title}"

@@ -1,12 +1,18 @@
 // What the screen shows, and what each key does.
+part kinds_page
+
+import unicode
 import extra/term_ui as ui
 import extra/tui
 import ./app { App, Tool }
 import ./bill { Total }
+import ./farm { Farm }
 import ./geometry { metre, metres }
 import ./kinds { kind_numbers }
 import ./map
+import ./prices { Hardware }
 import ./report
+import ./sheet { Cell, Field }
 
 // How many cells the cursor moves with Shift.
 const stride = 5
@@ -14,7 +20,7 @@ const gap_step = metre / 2
 const sidebar_width = 28
 
 const help: Str = embed "help.txt"
-const map_hints = "Space peg  g gate  t trough  x erase  u undo  p report  ? help  q quit"
+const map_hints = "Space peg  g gate  t trough  x erase  u undo  e kinds  p report  ? help  q quit"
 
 const hint_style = tui.Style { dim: true }
 const total_style = tui.Style { bold: true }
@@ -50,6 +56,11 @@ pub fn show(edit app: App) {
       report.full(app.design.farm, app.design.plan, app.design.shopping),
     )
     :help => text_page(edit app, "Help", help.lines().map(line => "{line}"))
+    :kinds => kinds_page(edit app)
+  }
+
+  if ui.is_pressed(:char('e')) {
+    app.page = if app.page is :kinds { :map } else { :kinds }
   }
 
   if ui.is_pressed(:char('p')) {

@@ -3,11 +3,11 @@
 
 import random
 import ./app { Design }
-import ./farm { Farm }
 import ./geometry { Point }
 import ./helpers { two_kinds }
 import ./kinds { Kind }
 import ./posts { PostKind }
+import ./saved
 
 const escape = "\x1b"
 
@@ -220,14 +220,14 @@ test "z shows the whole farm" {
 }
 
 // Moves and pegs are listed several times, so that random typing builds something.
-const common_keys = "hjklHJKLhjklJL      ffswrcgGoOtxuUnz+-[]<>pp12a"
+const common_keys = "hjklHJKLhjklJL      ffswrcgGoOtxuUnz+-[]<>pp12aee\r\r\x1b"
 
 test "no keys make the view panic, on a screen of any size" (seed: u64, columns: u8, rows: u8) {
   var rng = random.new(seed), app = App.new(two_kinds())
   var session = ui.Session.new((columns % 100, rows % 30))
   for _ in 0..15 {
     for _ in 0..10 {
-      session.send_keys("{Char(common_keys[rng.below(common_keys.size)])}")
+      session.send_keys("{Char(common_keys[rng.below(common_keys.size)])}", uses_alt: false)
     }
 
     _ = session.render((edit provider) => with ui.View = edit provider { show(edit app) })
@@ -257,7 +257,7 @@ test "undo goes back through every farm that was drawn, and redo comes forward a
 }
 
 fn press(edit app: App, edit session: ui.Session, key: Str) {
-  session.send_keys(key)
+  session.send_keys(key, uses_alt: false)
   _ = session.render((edit provider) => with ui.View = edit provider { show(edit app) })
 }
 
@@ -425,4 +425,117 @@ test "with nine kinds, each has its own colour and mark, and the map page shows 
   expect screen.contains("In hand: 9 Long name 99") and screen.contains("Cursor on Long name 99")
   expect screen.count("0.20 ha") == 8 and screen.contains("8 warnings") and not screen.contains("…")
   expect total_on(screen).starts_with("at least ")
+}
+
+// The keys that type each of these into a cell, moving on with `step` after each.
+fn entries(values: [Str], step: Str) -> Text { values.map(value => "\r{value}\r{step}").join("") }
+
+const set_up = "e{entries(["Boundary", "5", "4", "400", "90", "7.50"], "l")}"
+  + "aElectric\rl{entries(["2", "12", "1,000", "65.5", "3.20"], "l")}"
+  + "j{entries(["28", "12", "15", "140"], "j")}"
+
+test "kinds and prices are typed on the e page, and each change can be undone" {
+  (app, screen) = type_keys(set_up)
+  expect app.design.farm == two_kinds()
+  expect screen.contains(
+    "2 ── Electric            2         12 m  1,000 m      65.50           3.20"
+  )
+  expect screen.contains("Gate         [   140.00]")
+  expect design_after(set_up + "u".repeat(15)).farm != Farm.new()
+  expect design_after(set_up + "u".repeat(16)).farm == Farm.new()
+  expect design_after(set_up + "u".repeat(16) + "U".repeat(16)).farm == two_kinds()
+  expect screen_after(each("ee", "e{escape}", "ep{escape}")) == screen_after("")
+}
+
+test "typing a name doesn't quit or open another page" {
+  var app = App.new(two_kinds()), session = ui.Session.new((80, 24))
+  keys = "eaEquine pen?\r"
+  if each(true, false) {
+    press(edit app, edit session, keys)
+  } else {
+    for key in keys.chars { press(edit app, edit session, "{key}") }
+  }
+
+  expect not session.has_quit() and app.page == :kinds
+  expect app.design.farm.kinds.at(3) == Kind { name: "Equine pen?" }
+}
+
+test "a bad value is refused with the reason, and the old one stays" {
+  added = "eaEquine pen?\r"
+  (keys, reason) = each(
+    ("\rBoundary\r", "Another kind has that name."),
+    ("aBoundary\r", "Another kind has that name."),
+    ("lll\r0\r", "A roll has from 1 to 5,000 whole metres."),
+    ("llll\r1.234\r", "A price is from 0.00 to 99,999.99, with at most two places."),
+    ("j\r-5\r", "A price is from 0.00 to 99,999.99, with at most two places."),
+  )
+
+  (app, screen) = with_kinds(added + keys)
+  expect screen.contains(reason) and app.design.farm == with_kinds(added).0.design.farm
+}
+
+test "a refused entry can be mended, and Esc abandons one" {
+  expect with_kinds("el\r55\r\x7f\x7f7\r").0.design.farm.kinds.at(1).strands == 7
+  expect with_kinds(each("e\rOther", "eaOther", "e\rElectric\r") + escape).1 == with_kinds("e").1
+  expect with_kinds("e\rOther{escape}\rA\r").0.design.farm.kinds.at(1).name == "A"
+}
+
+test "an empty entry unsets a price, and 0.00 counts as priced" {
+  gate_price = "2 LL Hgejjjjj\r"
+  expect total_on(with_kinds("{gate_price}\re").1) == "at least 244.70"
+  expect total_on(with_kinds("{gate_price}\r\r0.00\re").1) == "244.70"
+}
+
+test "a kind can't be removed if it's in use or the last, and a tenth can't be added" {
+  (app, screen) = with_kinds("{eight_paddocks}ejx")
+  expect screen.contains("Electric is in use, at ") and app.design.farm.kinds == two_kinds().kinds
+  expect screen_after("ex").contains("A farm needs at least one kind of fence.")
+  expect with_kinds("ejjx").1.contains("Move to a kind first.")
+  expect type_keys("ea", nine_kinds()).1.contains("A farm has at most nine kinds of fence.")
+}
+
+test "removing a kind leaves the others their fences and their keys" {
+  (app, screen) = with_kinds("2 LL {escape}exe1")
+  expect app.bought() == [(2, 100, 200, 1, 8)] and screen.contains("There's no kind 1.")
+  expect screen.contains("In hand: 2 Electric")
+  expect with_kinds("exu").0.design.farm == two_kinds()
+}
+
+test "if the kind in hand is removed or undone, the first one takes its place" {
+  (app, screen) = with_kinds(each("2ejxe", "eaThird\re3u") + " LL ")
+  expect screen.contains("In hand: 1 Boundary") and app.bought() == [(1, 100, 500, 2, 24)]
+}
+
+test "the e page shows nine kinds and the prices at 80 by 24, and scrolls on a smaller screen" {
+  screen = type_keys("e", nine_kinds()).1
+  expect ["[Boundary    ]", "9 ── Long name 99", "Per line post", "140.00"].all(
+    text => screen.contains(text)
+  )
+  expect not screen.contains("…")
+
+  var app = App.new(nine_kinds()), session = ui.Session.new((80, 10))
+  session.send_keys("e" + "j".repeat(20))
+  frame = session.render((edit provider) => with ui.View = edit provider { show(edit app) })
+  expect frame.text().contains("[   140.00]")
+}
+
+test "any keys on the e page leave a farm that can be saved, and undone to the start" (seed: u64) {
+  var rng = random.new(seed), app = App.new(two_kinds()), session = ui.Session.new((80, 24))
+  press(edit app, edit session, " LL 2JJ e")
+  start = app.design.farm
+  moves = ["h", "j", "j", "k", "l", "x"]
+  for _ in 0..25 {
+    keys = if rng.chance(0.5) {
+      "{moves[rng.below(moves.size)]}"
+    } else {
+      "{if rng.chance(0.3) { "a" } else { "\r" }}{rng.below(60)}\r"
+    }
+
+    press(edit app, edit session, keys)
+    if app.sheet.entry is not none { press(edit app, edit session, escape) }
+    expect saved.decode(saved.encode(app.design.farm)) == app.design.farm
+  }
+
+  press(edit app, edit session, "u".repeat(app.revision - 2))
+  expect app.design.farm == start
 }

@@ -1,0 +1,110 @@
+// The page on which kinds are added and removed, and their values and prices are typed.
+part of view
+
+const sheet_hints = "Arrows move  Enter change  a add kind  x remove kind  u undo  Esc map  q quit"
+const selected_style = tui.Style { reverse: true }
+
+table field_width(field: Field) -> Size {
+  :name        => 12
+  :strands     => 7
+  :gap_limit   => 11
+  :roll_metres => 7
+  :roll_price  => 9
+  :post_price  => 13
+}
+
+fn kinds_page(edit app: App) {
+  (farm, selected) = (app.design.farm, app.sheet.selected(app.design.farm))
+  (rows, selected_row) = sheet_rows(farm, selected)
+  ui.panel("Kinds of fence, and prices", height: :fill, () => {
+    ui.scroll_list(
+      "sheet",
+      rows.size,
+      takes_focus: false,
+      index => ui.styled_text(rows[index], wraps: false),
+    )
+    if ui.has_changed("row", "{selected_row}") { ui.scroll_to("sheet", selected_row) }
+    ui.label("Total {Total.of(farm, app.design.shopping)}", style: total_style)
+  })
+
+  ui.label(if app.sheet.entry is none { app.notice } else { "" }, style: warning_style)
+  hint_line(app, sheet_hints)
+  if app.sheet.entry is some(cell) { entry_dialog(edit app, cell) } else { sheet_keys(edit app) }
+}
+
+// Returns the rows to show, and which of them has the selected cell.
+fn sheet_rows(farm: Farm, selected: Cell) -> (List<List<tui.Run>>, Size) {
+  headings = Field.all.map(field => " {fitted(field.title, field)} ").join("")
+  var rows: List<List<tui.Run>> = [[tui.Run { text: "    {headings}", style: hint_style }]]
+  var selected_row = 0
+  for number in farm.kinds.numbers() {
+    if selected is :of_kind(chosen, _) and chosen == number { selected_row = rows.size }
+    rows.push(
+      [tui.Run { text: "{number} ──", style: map.kind_style(number) }]
+        + Field.all.map(field => cell_run(farm, :of_kind(number, field), field, selected))
+    )
+  }
+
+  rows.push([])
+  rows.push([tui.Run { text: "     For the farm      Price", style: hint_style }])
+  for item in Hardware.all {
+    if selected == :price(item) { selected_row = rows.size }
+    rows.push([
+      tui.Run { text: "     {fitted(item.title, :name)} " },
+      cell_run(farm, :price(item), :roll_price, selected),
+    ])
+  }
+
+  (rows, selected_row)
+}
+
+// Names go to the left of their column, and numbers to the right.
+fn fitted(text: Str, field: Field) -> Text {
+  if field is :name {
+    unicode.fit(text, field_width(field))
+  } else {
+    text.pad_start(field_width(field))
+  }
+}
+
+fn cell_run(farm: Farm, cell: Cell, column: Field, selected: Cell) -> tui.Run {
+  text = fitted(cell.value(farm), column)
+  if cell == selected {
+    tui.Run { text: "[{text}]", style: selected_style }
+  } else {
+    tui.Run { text: " {text} " }
+  }
+}
+
+fn sheet_keys(edit app: App) {
+  for way in Direction.all {
+    if ui.is_pressed(way.arrow) or ui.is_pressed(:char(way.letter)) {
+      app.sheet.move(app.design.farm, way.dx, way.dy)
+    }
+  }
+
+  if ui.is_pressed(:enter) or ui.is_pressed(:char(' ')) {
+    app.sheet.open(app.sheet.selected(app.design.farm))
+  }
+
+  if ui.is_pressed(:char('a')) { app.begin_new_kind() }
+  if ui.is_pressed(:char('x')) or ui.is_pressed(:delete) { app.remove_selected_kind() }
+  if ui.is_pressed(:char('u')) { app.undo() }
+  if ui.is_pressed(:char('U')) { app.redo() }
+  if ui.is_pressed(:escape) { app.page = :map }
+}
+
+// A dialog takes every key, so what's typed can't quit or open another page.
+fn entry_dialog(edit app: App, cell: Cell) {
+  (title, value) = (cell.title(app.design.farm), cell.value(app.design.farm))
+  ui.dialog("entry", title, width: :fixed(68), () => {
+    if not value.is_empty() { ui.label("Now: {value}") }
+    if ui.text_input("value", edit app.sheet.typed, placeholder: cell.prompt()) {
+      app.accept_entry()
+    }
+
+    ui.text(app.notice, style: warning_style)
+    ui.label("Enter accept  Esc abandon", style: hint_style)
+    if ui.is_pressed(:escape) { app.sheet.entry = none }
+  })
+}
