@@ -32,12 +32,6 @@ pub fn for_hardware(farm: Farm, list: Shopping, item: Hardware) -> Charge {
   Charge { title: item.plural, count, price: farm.prices.at(item) }
 }
 
-fn charges(farm: Farm, list: Shopping) -> List<Charge> {
-  list.by_kind.map(part => for_rolls(farm.kinds.at(part.number), part))
-    + list.by_kind.map(part => for_line_posts(farm.kinds.at(part.number), part))
-    + Hardware.all.map(item => for_hardware(farm, list, item))
-}
-
 // The amount is private, so that it can't be shown without saying whether it's the whole cost.
 pub type Total { amount: Money, pub readonly unpriced: List<Charge> }
 
@@ -60,6 +54,12 @@ spec fn cents_for_kind(farm: Farm, part: ForKind) -> Int {
 
 spec fn is_priced(count: Int, price: Price?) -> Bool { count == 0 or price is not none }
 
+spec fn is_kind_priced(farm: Farm, part: ForKind) -> Bool {
+  farm.kinds.by_number.get(part.number) is some(kind)
+    and is_priced(part.rolls, kind.roll_price)
+    and is_priced(part.line_posts, kind.post_price)
+}
+
 pub fn Total.of(farm: Farm, list: Shopping) -> Total {
   // It's the exact cost of everything on the list that has a price.
   claim result.amount.units
@@ -75,15 +75,27 @@ pub fn Total.of(farm: Farm, list: Shopping) -> Total {
       and is_priced(list.braces, farm.prices.brace)
       and is_priced(list.bend_posts, farm.prices.bend_post)
       and is_priced(list.gates, farm.prices.gate)
-      and every part in list.by_kind {
-        farm.kinds.by_number.get(part.number) is some(kind)
-          and is_priced(part.rolls, kind.roll_price)
-          and is_priced(part.line_posts, kind.post_price)
-      })
+      and every part in list.by_kind { is_kind_priced(farm, part) })
 
-  all = charges(farm, list)
-  Total {
-    amount: all.filter_map(charge => charge.cost()).sum(),
-    unpriced: all.filter(charge => charge.cost() is none),
+  var total = Total { amount: 0, unpriced: [] }
+  for done, part in list.by_kind {
+    invariant total.amount.units == list.by_kind[..done].sum(each => cents_for_kind(farm, each))
+    invariant total.unpriced.is_empty()
+      == every each in list.by_kind[..done] { is_kind_priced(farm, each) }
+
+    kind = farm.kinds.at(part.number)
+    total.add(for_rolls(kind, part))
+    total.add(for_line_posts(kind, part))
   }
+
+  for item in Hardware.all { total.add(for_hardware(farm, list, item)) }
+  total
+}
+
+fn Total.add(edit self, take charge: Charge) {
+  claim @amount.units == (old @amount).units + cents_for((old charge).count, (old charge).price)
+  claim @unpriced.is_empty()
+    == ((old @unpriced).is_empty() and is_priced((old charge).count, (old charge).price))
+
+  if charge.cost() is some(cost) { @amount += cost } else { @unpriced.push(charge) }
 }

@@ -121,8 +121,7 @@ fn Farm.set_terrain(edit self, take terrain: Terrain) {
 }
 
 fn Farm.set_fences(edit self, take fences: Fences) {
-  require stray_piece(@kinds, fences) is none
-
+  if stray_piece(@kinds, fences) is not none { panic("fence is drawn in one of the farm's kinds") }
   check_footings(@terrain.value, fences)
   @fences = fences
 }

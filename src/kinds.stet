@@ -60,6 +60,9 @@ fn are_alike(one: Kind, other: Kind) -> Bool {
 // A change that's refused leaves the kinds as they were.
 pub type Kinds { pub readonly by_number: Map<KindNumber, Kind> }
   claim @by_number.size >= 1
+  claim every number, kind in @by_number {
+    every other, there in @by_number { number == other or not are_alike(there, kind) }
+  }
   claim every method { succeeds or identical(self, old self) }
 
 // Just one kind, at this number.

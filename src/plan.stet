@@ -153,10 +153,12 @@ pub fn Plan.of(farm: Farm) -> Plan {
   claim result.paddocks == paddocks.find(farm, result.regions)
 
   regions = Regions.of(farm.fences)
+  at_joints = joint_posts(farm)
+  proof meetings_are_braced(farm.fences, at_joints)
   Plan {
     paddocks: paddocks.find(farm, regions),
     regions,
-    joint_posts: joint_posts(farm),
+    joint_posts: at_joints,
     runs: farm.fences.new_wire()
       .map(line => lay_out(farm.terrain.value, line, farm.kind_of(line).gap_limit)),
   }

@@ -88,7 +88,10 @@ fn Load.pulls(self) -> List<Wire> {
   @wires.filter(wire => not @wires.any(other => wire.balances(other)))
 }
 
-fn Load.is_pulled(self, way: Vector) -> Bool { @pulls().any(pull => pull.way == way) }
+// This is for the wires that stand today, which have no kinds.
+fn Load.is_pulled(self, way: Vector) -> Bool {
+  @wires.any(wire => wire.way == way) and not @wires.any(other => carries_on(way, other.way))
+}
 
 // A wire that leaves a post one way and a wire that leaves it the other way are within 20 degrees
 // of a straight line. The tangent of that is 0.364.
@@ -212,6 +215,7 @@ pub fn post_for(point: Point, arms: [Arm]) -> JointPost? {
   proof standing_load_agrees(standing, arms)
   proof loads_agree(standing, as_they_stand(arms))
   proof pulls_agree(planned, arms)
+  proof standing_pulls_agree(standing, arms)
 
   kind = try planned.post_kind()
   is_standing = standing.post_kind() is some(there) and (there.is_braced or not kind.is_braced)

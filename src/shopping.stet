@@ -1,8 +1,11 @@
 // What has to be bought to build a plan, and what's reused.
+part proofs/shopping
+
 import ./farm { Farm }
 import ./fences { Fences, Piece }
 import ./geometry { metre }
-import ./kinds { KindNumber }
+import ./kinds { KindNumber, max_kinds }
+import ./lines { Line }
 import ./plan { Plan, is_unchanged_at }
 
 // Lengths of fence are in decimetres. The fence, wire and line posts are those of all the kinds.
@@ -92,9 +95,7 @@ pub fn Shopping.of(farm: Farm, plan: Plan) -> Shopping {
   kept_wire =
     pieces.keys().filter(line => pieces[line] == Piece { planned: :wire, standing: :wire })
   gate_pieces = pieces.values().filter(piece => piece.planned is :gate)
-  by_kind = farm.kinds.numbers()
-    .map(number => ForKind.of(farm, plan, number))
-    .filter(part => part.new_fence > 0)
+  by_kind = by_kinds(farm, plan)
   Shopping {
     wire_metres: by_kind.sum(part => part.wire_metres),
     by_kind,
@@ -110,6 +111,31 @@ pub fn Shopping.of(farm: Farm, plan: Plan) -> Shopping {
       gates: gate_pieces.count(piece => piece.standing == :gate),
     },
   }
+}
+
+fn by_kinds(farm: Farm, plan: Plan) -> List<ForKind> {
+  claim result.sum(part => part.new_fence) == length_to_build(farm.fences)
+  claim result.all_distinct(part => part.number)
+  claim every part in result { part.new_fence > 0 and is_enough(farm, plan, part) }
+
+  var parts = List<ForKind>()
+  spec lines = farm.fences.pieces.keys()
+  proof no_length_below_one(farm.fences, lines)
+  for number in 1..max_kinds + 1 {
+    invariant parts.sum(part => part.new_fence) == length_below(farm.fences, lines, number)
+    invariant every part in parts {
+      part.number < number and part.new_fence > 0 and is_enough(farm, plan, part)
+    }
+
+    invariant parts.all_distinct(part => part.number)
+
+    proof next_kind_adds_its_length(farm.fences, lines, number)
+    if not farm.kinds.has(number) { continue }
+    part = ForKind.of(farm, plan, number)
+    if part.new_fence > 0 { parts.push(part) }
+  }
+
+  parts
 }
 
 fn ForKind.of(farm: Farm, plan: Plan, number: KindNumber) -> ForKind {
@@ -143,4 +169,5 @@ pub proof fn standing_farm_is_free(farm: Farm, plan: Plan, list: Shopping) {
   prove every post in plan.joint_posts { is_unchanged_at(farm.fences, post.point) }
   prove every post in plan.joint_posts { post.is_standing and post.new_braces == 0 }
   prove plan.runs.size == 0
+  prove length_to_build(farm.fences) == 0
 }

@@ -24,6 +24,34 @@ proof fn right_kind_holds(fences: Fences, joint_posts: [JointPost], line: Line, 
   }
 }
 
+proof fn meetings_are_braced(fences: Fences, joint_posts: [JointPost]) {
+  require every line, piece in fences.pieces {
+    if piece.planned is not :opening {
+      is_held(fences, joint_posts, line, line.a) and is_held(fences, joint_posts, line, line.b)
+    }
+  }
+
+  require every post in joint_posts { posts.kind_for(arms_at(fences, post.point)) == post.kind }
+
+  claim every point: Point {
+    if kinds_meet_at(fences, point) {
+      any post in joint_posts { post.point == point and post.kind.is_braced }
+    }
+  } by {
+    prove any post in joint_posts { post.point == point }
+    two_kinds_make_no_bend(fences, point)
+  }
+}
+
+proof fn two_kinds_make_no_bend(fences: Fences, point: Point) {
+  claim if kinds_meet_at(fences, point) { posts.kind_for(arms_at(fences, point)) != :bend }
+
+  wires = arms_at(fences, point).filter(arm => arm.piece.planned is :wire)
+  prove every line, piece in fences.pieces {
+    if line.ends_at(point) and piece.planned is :wire { wires.has(arm_from(point, line, piece)) }
+  }
+}
+
 spec fn is_at(line: Line, mark: Int, point: Point) -> Bool {
   lines.is_rounded_from(line, mark, line.length(), point)
 }

@@ -42,6 +42,12 @@ proof fn loads_agree(load: Load, arms: [Arm]) {
   }
 }
 
+proof fn standing_pulls_agree(standing: Load, arms: [Arm]) {
+  require is_load_of(standing, as_they_stand(arms))
+
+  claim every way: Vector { standing.is_pulled(way) == is_pulled_today(arms, way) }
+}
+
 proof fn pulls_agree(planned: Load, arms: [Arm]) {
   require is_load_of(planned, arms)
 
