@@ -79,6 +79,7 @@ pub fn Total.of(farm: Farm, list: Shopping) -> Total {
 
   var total = Total { amount: 0, unpriced: [] }
   for done, part in list.by_kind {
+    // Each kind so far has been added in full, or has had something set aside as unpriced.
     invariant total.amount.units == list.by_kind[..done].sum(each => cents_for_kind(farm, each))
     invariant total.unpriced.is_empty()
       == every each in list.by_kind[..done] { is_kind_priced(farm, each) }

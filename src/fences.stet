@@ -318,11 +318,8 @@ pub fn Fences.change_kind(edit self, line: Line, kind: KindNumber) {
   claim has_kind_changed(old @pieces, @pieces, line, kind)
 
   if @pieces[line].kind == kind { return }
-  spec at_first = @pieces
   @pieces[line] = Piece { ..@pieces[line], kind }
-  spec changed = @pieces
   @straighten(cuts: Set.of([line.a, line.b]))
-  prove is_straightened(changed, @pieces) and differs_only_at(line, at_first, changed)
 }
 
 // The line's ends, with these points between them in order of their distance along it.

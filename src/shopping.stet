@@ -120,14 +120,11 @@ fn by_kinds(farm: Farm, plan: Plan) -> List<ForKind> {
 
   var parts = List<ForKind>()
   spec lines = farm.fences.pieces.keys()
-  proof no_length_below_one(farm.fences, lines)
   for number in 1..max_kinds + 1 {
     invariant parts.sum(part => part.new_fence) == length_below(farm.fences, lines, number)
     invariant every part in parts {
       part.number < number and part.new_fence > 0 and is_enough(farm, plan, part)
     }
-
-    invariant parts.all_distinct(part => part.number)
 
     proof next_kind_adds_its_length(farm.fences, lines, number)
     if not farm.kinds.has(number) { continue }

@@ -38,7 +38,6 @@ proof fn meetings_are_braced(fences: Fences, joint_posts: [JointPost]) {
       any post in joint_posts { post.point == point and post.kind.is_braced }
     }
   } by {
-    prove any post in joint_posts { post.point == point }
     two_kinds_make_no_bend(fences, point)
   }
 }

@@ -11,10 +11,6 @@ spec fn length_below(fences: Fences, lines: [Line], limit: Int) -> Int {
   })
 }
 
-proof fn no_length_below_one(fences: Fences, lines: [Line]) {
-  claim length_below(fences, lines, 1) == 0
-}
-
 proof fn next_kind_adds_its_length(fences: Fences, lines: [Line], number: KindNumber) {
   require lines == fences.pieces.keys()
 
