@@ -112,6 +112,10 @@ pub fn Farm.bounds(self) -> Area? {
 
 // The kind of a piece of new wire.
 pub fn Farm.kind_of(self, line: Line) -> read Kind {
+  claim @fences.pieces.get(line) is some(piece)
+    and piece.kind is some(number)
+    and @kinds.by_number.get(number) == result
+
   @kinds.at(@fences.pieces[line].kind else panic("new wire has a kind"))
 }
 

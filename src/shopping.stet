@@ -113,6 +113,7 @@ pub fn Shopping.of(farm: Farm, plan: Plan) -> Shopping {
   }
 }
 
+// What to buy for each kind that has fence to build.
 fn by_kinds(farm: Farm, plan: Plan) -> List<ForKind> {
   claim result.sum(part => part.new_fence) == length_to_build(farm.fences)
   claim result.all_distinct(part => part.number)
