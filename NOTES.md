@@ -1,7 +1,7 @@
 # Notes
 
 ## Open questions
-None.
+- Where should a strainer go if equal strains would put it on rock or in a stream? Rule 3 comes first, so for now it goes on the edge, as a line post does. That piece's strains are then unequal, and it may take more strainers.
 
 ## Rules that must always hold
 1. I never pay twice for a fence, however many paddocks share it and however often I draw over it.
@@ -16,6 +16,8 @@ None.
 10. Every metre of new fence is bought once, as exactly one kind. Each kind's rolls cover its wire, with less than one roll over.
 11. Wherever two kinds of wire meet, there's a braced post.
 12. A total that leaves something out never passes for the whole cost.
+13. Every strainer is bought once, with its two braces, and no line post is bought for the same spot.
+14. A kind with no longest strain has no strainers, and its line posts are spaced over each whole piece.
 
 ## Other rules
 - The map is 10 km each way, measured east and south from its north-west corner. Fences are placed to 0.1 m, and the ground is mapped in 5 m squares.
@@ -24,15 +26,15 @@ None.
 - A gap is measured along the wire, and the width of a gate or an opening isn't one.
 - A paddock is still enclosed where a gap between posts is too long. The gap is flagged by itself.
 - A change that would put an end, corner, junction or gate post on rock or in a stream is refused.
-- A farm has one to nine kinds of fence. Each has a name of 1 to 12 characters, 1 to 50 strands, a longest gap of 0.5 m to 100 m, and rolls of 1 to 5,000 whole metres. A price is from 0.00 to 99,999.99, or is unset.
-- A new kind has 4 strands, 6 m gaps, 500 m rolls and no prices. A new farm has one, called "Fence". So has an older file, with its own strands and gap.
+- A farm has one to nine kinds of fence. Each has a name of 1 to 12 characters, 1 to 50 strands, a longest gap of 0.5 m to 100 m, and rolls of 1 to 5,000 whole metres. Its longest strain is 20 to 5,000 whole metres, or is unset. A price is from 0.00 to 99,999.99, or is unset.
+- A new kind has 4 strands, 6 m gaps, 500 m rolls, no longest strain and no prices. A new farm has one, called "Fence". So has a file from before there were kinds, with its own strands and gap.
 - Two names are alike if they differ only in capitals, or in spaces at either end. A name can't be blank or have a control character.
 - A kind keeps its number, and so its key and its colour, when another is removed. A new one takes the lowest that's free.
 - The last kind can't be removed, nor can one that's in use, even if only a new gate or opening was cut from it.
 - The kind in hand isn't saved. It's the first kind at the start, and whenever the one in hand is removed or undone. Choosing one changes neither the tool nor the peg.
 - Drawing over a fence never changes its kind, but standing fence has none. Where a cut rounds two fences that were there already into one, that stretch has the kind of one of them.
 - A new gate or opening that's taken back leaves the kind that it was cut from, even if the wire beside it has changed. One that's marked as already there has no kind.
-- On the `e` page, a refused entry stays open to be mended, and an empty one unsets a price. A comma may only separate thousands, so 7,50 is refused.
+- On the `e` page, a refused entry stays open to be mended, and an empty one unsets a price or a longest strain. A comma may only separate thousands, so 7,50 is refused.
 - The cursor is on a fence that passes through its cell, even across a corner, or whose dots or posts are drawn in the character under it. A cell includes its north and west edges, and not the other two.
 - With a fence tool, the cursor stands for a joint in its cell, or else for the nearest point of the nearest fence that it's on, which may be outside the cell. Anywhere else it stays where it is.
 - Gates, openings, erasing and `a` take the nearest piece that the cursor is on, with any tool. A gate or an opening comes first if its middle is in the cell, or if the cursor is past the end of the wire beside it.
@@ -43,7 +45,10 @@ None.
 - A joint at which a fence of one kind carries straight on is removed, so that its posts are spaced over the whole run. A peg counts as straight if each of its two pieces, carried on, would come within 0.2 m of the other's far end. Otherwise it's a bend, with its own post. A cut that's no longer needed, as where a branch is erased or two kinds become one, need only be within 0.2 m of the straight line. Either stays if removing it would take the fence more than 0.2 m from a joint that the same change has removed.
 - A bend is sharp if the fence turns by more than 20 degrees. A gentler one has a stout post with no brace, unless two kinds meet there, and then it's a braced "Change" post. Every junction is braced.
 - A braced post has a brace for each wire that no other wire balances, and at least one. Wires of different kinds never balance each other, and standing wire balances any kind.
-- Where even spacing would put a post on rock or in a stream, a post goes on the edge, and each side is spaced evenly by itself.
+- A piece of new wire that's longer than its kind's longest strain is divided into the fewest equal strains that are no longer, to 0.1 m, with a strainer at each division. Line posts are spaced within each strain.
+- A strainer is a braced post with two braces. It isn't a joint, so it doesn't divide the piece for erasing, `a`, gates or openings, and the cursor doesn't snap to it.
+- Where even spacing would put a line post or a strainer on rock or in a stream, one goes on the edge, and each side is spaced evenly by itself.
+- A strain is too long only where rock or a stream is wider than the longest strain. It then has a warning of its own, beside any for the gap.
 - A gate or an opening is 4 m wide, or fills a piece of fence that's under 5 m. A fence can't cross one, even where a file plans wire in place of one that stands. Drawing over one leaves it there.
 - An opening makes the paddocks on both sides of it open, even if they're the same paddock. A loop of fence that isn't closed makes no paddock, and two paddocks become one if a piece between them is erased.
 - A paddock's area includes its rock and streams, but not the pens inside it.
