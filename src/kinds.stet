@@ -16,12 +16,15 @@ pub const first_kind: KindNumber = 1
 pub const first_name = "Fence"
 
 pub type Strands = Int where 1 <= it <= 50
+pub type StrainMetres = Int where 20 <= it <= 5000
 pub type RollMetres = Int where 1 <= it <= 5000
 
 pub data Kind {
   name: Text,
   strands: Strands = 4,
   gap_limit: GapLimit = 6 * metre,
+  // The longest stretch of wire that can be pulled tight.
+  strain_metres: StrainMetres? = none,
   roll_metres: RollMetres = 500,
   roll_price: Price? = none,
   // The price of a line post.

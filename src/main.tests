@@ -95,6 +95,7 @@ test "a file that isn't a farm is left alone" with scenarios {
     contents = each(
       "shopping list",
       saved.encode(paddock_farm()).replace(`"name": "Fence"`, `"name": "Other"`),
+      saved.encode(paddock_farm()).replace(`"roll_length"`, `"longest_strain": 19, "roll_length"`),
     )
     write_file("farm.json", contents)
     process = start_command("farm.json", has_terminal: true)
@@ -132,6 +133,18 @@ test "an older file is left as it was, until the farm is changed" with scenarios
     process = start()
     process.type_text("q")
     expect process.wait_for_exit(5s) == 0 and read_file("farm.json") == brook_farm
+  })
+}
+
+const eight_paddocks: Str = embed "../examples/eight-paddocks.json"
+
+test "a file from before there were strainers has none, and is left as it was" with scenarios {
+  on_machine(() => {
+    write_file("farm.json", eight_paddocks)
+    expect saved_farm() is some(farm)
+      and farm.kinds.by_number.values().map(kind => kind.strain_metres) == [none, none]
+    expect run_command("--report farm.json").stdout.contains("  5,347.30\n")
+    expect read_file("farm.json") == eight_paddocks
   })
 }
 

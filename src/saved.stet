@@ -4,7 +4,7 @@ import system
 import ./farm { Farm }
 import ./fences { Fences, Form, Piece, needs_kind }
 import ./geometry { Coordinate, Point }
-import ./kinds { Kind, KindNumber, Kinds, Refusal, RollMetres, Strands, first_name }
+import ./kinds { Kind, KindNumber, Kinds, Refusal, RollMetres, StrainMetres, Strands, first_name }
 import ./lines { Line }
 import ./prices { Hardware, Price, Prices }
 import ./spacing { GapLimit }
@@ -29,6 +29,7 @@ data SavedKind {
   name: Text,
   strands: Strands = 4,
   longest_gap: Metres = 6.0,
+  longest_strain: StrainMetres? = none,
   roll_length: RollMetres = 500,
   price_per_roll: Price? = none,
   price_per_line_post: Price? = none,
@@ -108,6 +109,7 @@ fn encode_kind(number: KindNumber, kind: Kind) -> SavedKind {
     name: kind.name,
     strands: kind.strands,
     longest_gap: Metres.units(kind.gap_limit),
+    longest_strain: kind.strain_metres,
     roll_length: kind.roll_metres,
     price_per_roll: kind.roll_price,
     price_per_line_post: kind.post_price,
@@ -165,6 +167,7 @@ fn decode_kind(saved: SavedKind) -> Kind {
     name: saved.name,
     strands: saved.strands,
     gap_limit,
+    strain_metres: saved.longest_strain,
     roll_metres: saved.roll_length,
     roll_price: saved.price_per_roll,
     post_price: saved.price_per_line_post,

@@ -121,6 +121,7 @@ test "a file with a number that's out of range is refused, and the field is name
     ("number", ["0", "10", "1.5"]),
     ("strands", ["0", "51", "1.5"]),
     ("longest_gap", ["0.4", "100.1", "4.25"]),
+    ("longest_strain", ["19", "5001", "150.5", "0"]),
     ("roll_length", ["0", "5001", "1.5"]),
     ("price_per_roll", ["-0.01", "100000", "1.234"]),
     ("price_per_line_post", ["-0.01", "100000", "1.234"]),
@@ -134,6 +135,13 @@ test "a file with a number that's out of range is refused, and the field is name
     text = with_kinds([kind_a]).replace(`"kinds"`, "\"prices\":\{\"gate\":{price}},\"kinds\"")
     expect reason(text).contains("gate")
   }
+}
+
+test "a longest strain is read and saved, at either end of its range" {
+  longest = each(20, 5000)
+  farm = decode(with_kinds(["\{\"name\":\"A\",\"longest_strain\":{longest}}"]))
+  expect farm.kinds.at(1) == Kind { name: "A", strain_metres: longest }
+  expect decode(encode(farm)) == farm
 }
 
 test "just the fences that need a kind have one, which the file defines" {
