@@ -39,6 +39,7 @@ pub table Refusal  | reason: Str {
   bad_strands      | "A fence has from 1 to 50 strands."
   bad_gap          | "The longest gap can be from 0.5 m to 100 m."
   bad_typed_gap    | "The longest gap can be from 0.5 m to 100 m, in steps of 0.1 m."
+  bad_strain       | "The longest strain can be from 20 to 5,000 whole metres."
   bad_roll         | "A roll has from 1 to 5,000 whole metres."
   bad_price        | "A price is from 0.00 to 99,999.99, with at most two places."
   too_many_kinds   | "A farm has at most nine kinds of fence."

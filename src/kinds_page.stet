@@ -5,12 +5,13 @@ const sheet_hints = "Arrows move  Enter change  a add kind  x remove kind  u und
 const selected_style = tui.Style { reverse: true }
 
 table field_width(field: Field) -> Size {
-  :name        => 12
-  :strands     => 7
-  :gap_limit   => 11
-  :roll_metres => 7
-  :roll_price  => 9
-  :post_price  => 13
+  :name          => 12
+  :strands       => 7
+  :gap_limit     => 7
+  :strain_metres => 7
+  :roll_metres   => 7
+  :roll_price    => 9
+  :post_price    => 9
 }
 
 fn kinds_page(edit app: App) {
@@ -34,8 +35,7 @@ fn kinds_page(edit app: App) {
 
 // Returns the rows to show, and which of them has the selected cell.
 fn sheet_rows(farm: Farm, selected: Cell) -> (List<List<tui.Run>>, Size) {
-  headings = Field.all.map(field => " {fitted(field.title, field)} ").join("")
-  var rows: List<List<tui.Run>> = [[tui.Run { text: "    {headings}", style: hint_style }]]
+  var rows: List<List<tui.Run>> = [heading_row(0), heading_row(1)]
   var selected_row = 0
   for number in farm.kinds.numbers() {
     if selected is :of_kind(chosen, _) and chosen == number { selected_row = rows.size }
@@ -56,6 +56,21 @@ fn sheet_rows(farm: Farm, selected: Cell) -> (List<List<tui.Run>>, Size) {
   }
 
   (rows, selected_row)
+}
+
+// A title that's wider than its column has only its last word on the second row.
+fn heading(field: Field) -> [Str; 2] {
+  (start, last_word) = field.title.cut_last(' ')
+  if field.title.size > field_width(field) and last_word is some(word) {
+    [start, word]
+  } else {
+    ["", field.title]
+  }
+}
+
+fn heading_row(row: Size) -> List<tui.Run> {
+  headings = Field.all.map(field => " {fitted(heading(field)[row], field)} ").join("")
+  [tui.Run { text: "    {headings}", style: hint_style }]
 }
 
 // Names go to the left of their column, and numbers to the right.

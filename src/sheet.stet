@@ -2,19 +2,21 @@
 import unicode
 import ./farm { Farm }
 import ./geometry { metre, metres }
-import ./kinds { Kind, KindNumber, Refusal, RollMetres, Strands }
+import ./kinds { Kind, KindNumber, Refusal, RollMetres, StrainMetres, Strands }
 import ./prices { Hardware, Money, Price, money }
 import ./spacing { GapLimit }
 
-pub table Field | title: Str      | prompt: Str {
-  name          | "Name"          | "1 to 12 characters"
-  strands       | "Strands"       | "1 to 50"
-  gap_limit     | "Longest gap"   | "0.5 to 100 metres"
-  roll_metres   | "Roll"          | "1 to 5,000 whole metres"
-  roll_price    | "Per roll"      | price_prompt
-  post_price    | "Per line post" | price_prompt
+pub table Field | title: Str       | prompt: Str {
+  name          | "Name"           | "1 to 12 characters"
+  strands       | "Strands"        | "1 to 50"
+  gap_limit     | "Longest gap"    | "0.5 to 100 metres"
+  strain_metres | "Longest strain" | "20 to 5,000 whole metres, or nothing to unset it"
+  roll_metres   | "Roll"           | "1 to 5,000 whole metres"
+  roll_price    | "Per roll"       | price_prompt
+  post_price    | "Per line post"  | price_prompt
 }
 
+const unset = "unset"
 const price_prompt = "0.00 to 99,999.99, or nothing to unset it"
 
 // `new_kind` stands for the name of a kind that's yet to be added.
@@ -86,6 +88,7 @@ fn field_value(kind: Kind, field: Field) -> Text {
     :name => kind.name
     :strands => "{kind.strands}"
     :gap_limit => metres(kind.gap_limit)
+    :strain_metres => kind.strain_metres.map(longest => metres(longest * metre)) else unset
     :roll_metres => "{kind.roll_metres.with_commas()} m"
     :roll_price => price_value(kind.roll_price)
     :post_price => price_value(kind.post_price)
@@ -93,7 +96,7 @@ fn field_value(kind: Kind, field: Field) -> Text {
 }
 
 fn price_value(price: Price?) -> Text {
-  if price is some(amount) { money(amount) } else { "unset" }
+  if price is some(amount) { money(amount) } else { unset }
 }
 
 // Gives the cell the value that was typed.
@@ -113,6 +116,7 @@ fn with_field(take kind: Kind, field: Field, text: Str) -> Kind {
     :name => kind.name = text
     :strands => kind.strands = read_strands(text) else fail Refusal.bad_strands
     :gap_limit => kind.gap_limit = read_gap(text) else fail Refusal.bad_typed_gap
+    :strain_metres => kind.strain_metres = read_strain(text)
     :roll_metres => kind.roll_metres = read_roll(text) else fail Refusal.bad_roll
     :roll_price => kind.roll_price = read_price(text)
     :post_price => kind.post_price = read_price(text)
@@ -143,6 +147,13 @@ fn read_strands(text: Str) -> Strands? { Strands.of(try read_steps(text, 100)) }
 fn read_gap(text: Str) -> GapLimit? { GapLimit.of(try read_steps(without_unit(text), 100 / metre)) }
 
 fn read_roll(text: Str) -> RollMetres? { RollMetres.of(try read_steps(without_unit(text), 100)) }
+
+// An empty text unsets the longest strain.
+fn read_strain(text: Str) -> StrainMetres? {
+  if text.is_empty() { return none }
+  whole = read_steps(without_unit(text), 100) else fail Refusal.bad_strain
+  StrainMetres.of(whole) else fail Refusal.bad_strain
+}
 
 // An empty text unsets the price.
 fn read_price(text: Str) -> Price? {

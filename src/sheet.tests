@@ -50,6 +50,15 @@ test "strands, gaps and rolls are held to their ranges" {
   expect in_field(:roll_metres, each("0", "0 m", "5001", "2.5", "", "-1")) == "bad_roll"
 }
 
+test "a longest strain is from 20 to 5,000 whole metres, and an empty entry unsets it" {
+  expect ["20", "5000", "5,000 m", "250m"].map(typed => in_field(:strain_metres, typed))
+    == ["20 m", "5,000 m", "5,000 m", "250 m"]
+  expect in_field(:strain_metres, each("19", "5001", "5,001", "150.5", "0", "-200", "m"))
+    == "bad_strain"
+  expect with_field(Kind { name: "A", strain_metres: 200 }, :strain_metres, "")
+    == Kind { name: "A" }
+}
+
 test "a name is trimmed, and can't be another kind's" {
   expect in_field(:name, " Equine pen? ") == "Equine pen?"
   expect in_field(:name, "Electric") == "Electric"

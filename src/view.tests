@@ -430,15 +430,15 @@ test "with nine kinds, each has its own colour and mark, and the map page shows 
 // The keys that type each of these into a cell, moving on with `step` after each.
 fn entries(values: [Str], step: Str) -> Text { values.map(value => "\r{value}\r{step}").join("") }
 
-const set_up = "e{entries(["Boundary", "5", "4", "400", "90", "7.50"], "l")}"
-  + "aElectric\rl{entries(["2", "12", "1,000", "65.5", "3.20"], "l")}"
+const set_up = "e{entries(["Boundary", "5", "4", "", "400", "90", "7.50"], "l")}"
+  + "aElectric\rl{entries(["2", "12", "", "1,000", "65.5", "3.20"], "l")}"
   + "j{entries(["28", "12", "15", "140"], "j")}"
 
 test "kinds and prices are typed on the e page, and each change can be undone" {
   (app, screen) = type_keys(set_up)
   expect app.design.farm == two_kinds()
   expect screen.contains(
-    "2 ── Electric            2         12 m  1,000 m      65.50           3.20"
+    "2 ── Electric            2     12 m    unset  1,000 m      65.50       3.20"
   )
   expect screen.contains("Gate         [   140.00]")
   expect design_after(set_up + "u".repeat(15)).farm != Farm.new()
@@ -465,8 +465,8 @@ test "a bad value is refused with the reason, and the old one stays" {
   (keys, reason) = each(
     ("\rBoundary\r", "Another kind has that name."),
     ("aBoundary\r", "Another kind has that name."),
-    ("lll\r0\r", "A roll has from 1 to 5,000 whole metres."),
-    ("llll\r1.234\r", "A price is from 0.00 to 99,999.99, with at most two places."),
+    ("llll\r0\r", "A roll has from 1 to 5,000 whole metres."),
+    ("lllll\r1.234\r", "A price is from 0.00 to 99,999.99, with at most two places."),
     ("j\r-5\r", "A price is from 0.00 to 99,999.99, with at most two places."),
   )
 
@@ -508,8 +508,12 @@ test "if the kind in hand is removed or undone, the first one takes its place" {
 
 test "the e page shows nine kinds and the prices at 80 by 24, and scrolls on a smaller screen" {
   screen = type_keys("e", nine_kinds()).1
-  expect ["[Boundary    ]", "9 ── Long name 99", "Per line post", "140.00"].all(
-    text => screen.contains(text)
+  expect ["[Boundary    ]", "9 ── Long name 99", "140.00"].all(text => screen.contains(text))
+  expect screen.contains(
+    "│                            Longest  Longest                       Per line   │"
+  )
+  expect screen.contains(
+    "│     Name          Strands      gap   strain     Roll   Per roll       post   │"
   )
   expect not screen.contains("…")
 
@@ -538,4 +542,47 @@ test "any keys on the e page leave a farm that can be saved, and undone to the s
 
   press(edit app, edit session, "u".repeat(app.revision - 2))
   expect app.design.farm == start
+}
+
+// The keys that type the first kind's longest strain, when the e page is first opened.
+fn strain_entry(typed: Str) -> Text { "elll\r{typed}\r" }
+
+fn App.first_strain(self) -> Int? {
+  @design.farm.kinds.at(1).strain_metres.map(longest => Int(longest))
+}
+
+test "a longest strain is typed on the e page, where it can be unset and undone" {
+  longest = each(20, 5000)
+  keys = strain_entry("{longest}")
+  (app, screen) = with_kinds(keys)
+  expect app.first_strain() == longest and screen.contains("{longest.with_commas()} m]")
+  expect with_kinds(keys + each("u", "\r\r")).0.design.farm == two_kinds()
+  expect with_kinds("{keys}\r\ru").0.first_strain() == longest
+  expect with_kinds("{keys}aNew\r").0.design.farm.kinds.at(3).strain_metres is none
+}
+
+test "a bad longest strain is refused with the reason, and the old one stays" {
+  (app, screen) = with_kinds("{strain_entry("200")}\r{each("19", "5,001", "150.5")}\r")
+  expect screen.contains("The longest strain can be from 20 to 5,000 whole metres.")
+  expect app.first_strain() == 200
+}
+
+const widest_kind = Kind {
+  name: "Twelve chars",
+  strands: 50,
+  gap_limit: 995,
+  strain_metres: 5000,
+  roll_metres: 5000,
+  roll_price: 99_999.99,
+  post_price: 99_999.99,
+}
+
+test "the e page has room for the widest of every value" {
+  var farm = nine_kinds()
+  farm.put_kind(9, widest_kind)
+  screen = type_keys("e{"j".repeat(8)}{"l".repeat(6)}", farm).1
+  expect screen.contains(
+    "9 ── Twelve chars       50   99.5 m  5,000 m  5,000 m  99,999.99 [99,999.99]"
+  )
+  expect screen.contains("140.00") and screen.contains("Total 0.00") and not screen.contains("…")
 }
