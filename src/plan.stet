@@ -8,7 +8,7 @@ import ./lines { Line, squared_distance, vector }
 import ./paddocks { Paddock }
 import ./posts { Arm, JointPost, PostKind, are_two_kinds, is_gentle }
 import ./regions { Regions }
-import ./spacing { GapLimit }
+import ./spacing { GapLimit, Stretch }
 import ./terrain { Terrain }
 
 // The space between two neighbouring posts.
@@ -259,7 +259,7 @@ fn lay_out(terrain: Terrain, line: Line, limit: GapLimit) -> Run {
   claim every post in result.line_posts { terrain.at(post) is :grass }
 
   // There's a post at each mark between the ends, and just the gaps over the limit are flagged.
-  spec placed = spacing.marks(terrain, line, limit)
+  spec placed = spacing.marks(terrain, Stretch.whole(line), limit)
   claim result.line_posts == placed[1..placed.size - 1].map(mark => line.point_at(mark))
   claim every gap in result.long_gaps {
     gap.length > limit
@@ -274,7 +274,7 @@ fn lay_out(terrain: Terrain, line: Line, limit: GapLimit) -> Run {
 
   claim hides_no_gap(result, limit)
 
-  marks = spacing.marks(terrain, line, limit)
+  marks = spacing.marks(terrain, Stretch.whole(line), limit)
   var long_gaps = List<Gap>()
   for i in 1..marks.size {
     if marks[i] - marks[i - 1] > limit { long_gaps.push(gap_between(line, marks[i - 1], marks[i])) }

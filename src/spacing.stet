@@ -8,6 +8,14 @@ import ./terrain { Terrain }
 // The longest gap that the farmer wants between two posts.
 pub type GapLimit = Int where metre / 2 <= it <= 100 * metre
 
+// The longest distance between two marks, whether they're for line posts or for strainers.
+type Limit = Int where it > 0
+
+// The part of a line that's between two marks.
+pub data Stretch { line: Line, from: Size, to: Size } where from < to <= line.length()
+
+pub fn Stretch.whole(line: Line) -> Stretch { Stretch { line, from: 0, to: line.length() } }
+
 pub fn is_firm(terrain: Terrain, line: Line, mark: Int) -> Bool {
   terrain.at(line.point_at(mark)) is :grass
 }
@@ -15,31 +23,36 @@ pub fn is_firm(terrain: Terrain, line: Line, mark: Int) -> Bool {
 // Returns the marks of all the posts, including those at the ends. They're evenly spaced, unless
 // that would put one on rock or in a stream. Then there's a post on its edge, and they're evenly
 // spaced on either side.
-pub fn marks(terrain: Terrain, line: Line, limit: GapLimit) -> List<Int> {
-  claim result.size >= 2 and result[0] == 0 and result[result.size - 1] == line.length()
+pub fn marks(terrain: Terrain, stretch: Stretch, limit: Limit) -> List<Int> {
+  claim result.size >= 2 and result[0] == stretch.from and result[result.size - 1] == stretch.to
   claim every i in 1..result.size { result[i - 1] < result[i] }
-  claim every i in 1..result.size - 1 { is_firm(terrain, line, result[i]) }
+  claim every i in 1..result.size - 1 { is_firm(terrain, stretch.line, result[i]) }
 
   // A gap is too long only if there's nowhere in it for a post.
   claim every i in 1..result.size {
-    if result[i] - result[i - 1] > limit { is_blocked(terrain, line, result[i - 1], result[i]) }
+    if result[i] - result[i - 1] > limit {
+      is_blocked(terrain, stretch.line, result[i - 1], result[i])
+    }
   }
 
-  claim is_even_between_edges(terrain, line, result)
+  claim is_even_between_edges(terrain, stretch, result)
 
   // Unless the ground is in the way, the gaps are the fewest that the limit allows.
-  claim if is_clear(terrain, line, limit) { is_divided(result, 0, line.length(), limit) }
+  claim if is_clear(terrain, stretch, limit) { is_divided(result, stretch.from, stretch.to, limit) }
 
-  var posts: List<Int> = [0]
-  while posts[posts.size - 1] < line.length() {
-    invariant every i in 1..posts.size { is_good_gap(terrain, line, limit, posts[i - 1], posts[i]) }
-    invariant posts.size == 1 or is_end_or_edge(terrain, line, posts[posts.size - 1])
-    invariant if is_clear(terrain, line, limit) {
-      posts == [0] or is_divided(posts, 0, line.length(), limit)
+  var posts: List<Int> = [stretch.from]
+  while posts[posts.size - 1] < stretch.to {
+    invariant every i in 1..posts.size {
+      is_good_gap(terrain, stretch, limit, posts[i - 1], posts[i])
     }
 
-    next = next_marks(terrain, line, limit, posts[posts.size - 1])
-    proof stretches_join(terrain, line, posts, next)
+    invariant posts.size == 1 or is_end_or_edge(terrain, stretch, posts[posts.size - 1])
+    invariant if is_clear(terrain, stretch, limit) {
+      posts == [stretch.from] or is_divided(posts, stretch.from, stretch.to, limit)
+    }
+
+    next = next_marks(terrain, stretch, limit, posts[posts.size - 1])
+    proof stretches_join(terrain, stretch, posts, next)
     posts.extend(next[1..])
   }
 
@@ -50,20 +63,20 @@ spec fn is_blocked(terrain: Terrain, line: Line, from: Int, to: Int) -> Bool {
   every mark in from + 1..to { not is_firm(terrain, line, mark) }
 }
 
-// The mark is at an end of the line, or there's rock or a stream right beside it.
-spec fn is_end_or_edge(terrain: Terrain, line: Line, mark: Int) -> Bool {
-  mark <= 0
-    or mark >= line.length()
-    or not is_firm(terrain, line, mark - 1)
-    or not is_firm(terrain, line, mark + 1)
+// The mark is at an end of the stretch, or there's rock or a stream right beside it.
+spec fn is_end_or_edge(terrain: Terrain, stretch: Stretch, mark: Int) -> Bool {
+  mark <= stretch.from
+    or mark >= stretch.to
+    or not is_firm(terrain, stretch.line, mark - 1)
+    or not is_firm(terrain, stretch.line, mark + 1)
 }
 
 // Two gaps differ by no more than 0.1 m, unless there's a post on an edge between them.
-spec fn is_even_between_edges(terrain: Terrain, line: Line, posts: [Int]) -> Bool {
+spec fn is_even_between_edges(terrain: Terrain, stretch: Stretch, posts: [Int]) -> Bool {
   opaque
   every j in 1..posts.size {
     every i in 1..j {
-      are_alike(posts, i, j) or any k in i..j { is_end_or_edge(terrain, line, posts[k]) }
+      are_alike(posts, i, j) or any k in i..j { is_end_or_edge(terrain, stretch, posts[k]) }
     }
   }
 }
@@ -74,7 +87,7 @@ spec fn are_alike(posts: [Int], i: Int, j: Int) -> Bool {
 }
 
 // The posts divide the stretch into as few equal gaps as the limit allows, rounding down.
-spec fn is_divided(posts: [Int], from: Int, end: Int, limit: GapLimit) -> Bool {
+spec fn is_divided(posts: [Int], from: Int, end: Int, limit: Limit) -> Bool {
   opaque
   gaps = (end - from).ceil_div(limit)
   gaps > 0
@@ -82,57 +95,66 @@ spec fn is_divided(posts: [Int], from: Int, end: Int, limit: GapLimit) -> Bool {
     and every step, mark in posts { mark == from + (end - from) * step / gaps }
 }
 
-// Dividing the whole line like that would put no post on rock or in a stream.
-spec fn is_clear(terrain: Terrain, line: Line, limit: GapLimit) -> Bool {
+// Dividing the whole stretch like that would put no post on rock or in a stream.
+spec fn is_clear(terrain: Terrain, stretch: Stretch, limit: Limit) -> Bool {
   opaque
-  gaps = line.length().ceil_div(limit)
-  every step in 1..gaps { is_firm(terrain, line, line.length() * step / gaps) }
+  length = stretch.to - stretch.from
+  gaps = length.ceil_div(limit)
+  every step in 1..gaps {
+    is_firm(terrain, stretch.line, stretch.from + length * step / gaps)
+  }
 }
 
-spec fn is_good_gap(terrain: Terrain, line: Line, limit: Int, from: Int, to: Int) -> Bool {
-  0 <= from < to <= line.length()
-    and (to == line.length() or is_firm(terrain, line, to))
-    and (to - from <= limit or is_blocked(terrain, line, from, to))
+spec fn is_good_gap(terrain: Terrain, stretch: Stretch, limit: Int, from: Int, to: Int) -> Bool {
+  stretch.from <= from < to <= stretch.to
+    and (to == stretch.to or is_firm(terrain, stretch.line, to))
+    and (to - from <= limit or is_blocked(terrain, stretch.line, from, to))
 }
 
-// Returns `from` and the next few marks. It aims for the end of the line, and pulls back to the
+// Returns `from` and the next few marks. It aims for the end of the stretch, and pulls back to the
 // edge of whatever a post would land on, until none does.
-fn next_marks(terrain: Terrain, line: Line, limit: GapLimit, from: Int) -> List<Int> {
-  require 0 <= from < line.length()
+fn next_marks(terrain: Terrain, stretch: Stretch, limit: Limit, from: Int) -> List<Int> {
+  require stretch.from <= from < stretch.to
 
   claim result.size >= 2 and result[0] == from
-  claim every i in 1..result.size { is_good_gap(terrain, line, limit, result[i - 1], result[i]) }
-
-  claim is_end_or_edge(terrain, line, result[result.size - 1]) and are_all_alike(result)
-  claim if from == 0 and is_clear(terrain, line, limit) {
-    is_divided(result, 0, line.length(), limit)
+  claim every i in 1..result.size {
+    is_good_gap(terrain, stretch, limit, result[i - 1], result[i])
   }
 
-  var end = line.length()
+  claim is_end_or_edge(terrain, stretch, result[result.size - 1]) and are_all_alike(result)
+  claim if from == stretch.from and is_clear(terrain, stretch, limit) {
+    is_divided(result, stretch.from, stretch.to, limit)
+  }
+
+  var end = stretch.to
   loop {
-    invariant is_end_or_edge(terrain, line, end)
-    invariant if from == 0 and is_clear(terrain, line, limit) { end == line.length() }
-    invariant from < end <= line.length() and (end == line.length() or is_firm(terrain, line, end))
+    invariant is_end_or_edge(terrain, stretch, end)
+    invariant if from == stretch.from and is_clear(terrain, stretch, limit) { end == stretch.to }
+    invariant from < end <= stretch.to
+      and (end == stretch.to or is_firm(terrain, stretch.line, end))
 
     even = even_marks(from, end, limit)
-    prove if from == 0 and is_clear(terrain, line, limit) {
+    prove if from == stretch.from and is_clear(terrain, stretch, limit) {
       every mark in even {
-        if from < mark < end { is_firm(terrain, line, mark) }
+        if from < mark < end { is_firm(terrain, stretch.line, mark) }
       }
     }
 
-    blocked = even.first_where(mark => from < mark < end and not is_firm(terrain, line, mark))
-      else return even
+    blocked = even.first_where(
+      mark => from < mark < end and not is_firm(terrain, stretch.line, mark)
+    ) else return even
 
     var near_edge = blocked, far_edge = blocked
-    while near_edge > from and not is_firm(terrain, line, near_edge) {
-      invariant from <= near_edge <= blocked and is_blocked(terrain, line, near_edge, blocked + 1)
+    while near_edge > from and not is_firm(terrain, stretch.line, near_edge) {
+      invariant from <= near_edge <= blocked
+        and is_blocked(terrain, stretch.line, near_edge, blocked + 1)
 
       near_edge -= 1
     }
 
-    while far_edge < end and not is_firm(terrain, line, far_edge) {
-      invariant blocked <= far_edge <= end and is_blocked(terrain, line, blocked - 1, far_edge)
+    while far_edge < end and not is_firm(terrain, stretch.line, far_edge) {
+      invariant blocked <= far_edge <= end
+        and is_blocked(terrain, stretch.line, blocked - 1, far_edge)
 
       far_edge += 1
     }
@@ -143,7 +165,7 @@ fn next_marks(terrain: Terrain, line: Line, limit: GapLimit, from: Int) -> List<
 }
 
 // Divides a stretch into as few equal gaps as the limit allows.
-fn even_marks(from: Int, end: Int, limit: GapLimit) -> List<Int> {
+fn even_marks(from: Int, end: Int, limit: Limit) -> List<Int> {
   require 0 <= from < end
 
   claim result.size >= 2 and result[0] == from and result[result.size - 1] == end

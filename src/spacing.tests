@@ -7,11 +7,11 @@ import ./lines { joining }
 fn marks_over(length: Int, rocks: [Int]) -> List<Int> {
   var terrain = Terrain.new()
   for east in rocks { terrain.fill(Area.around(at(east, 0), at(east, 0)), :rock) }
-  marks(terrain, joining(at(0, 0), at(length, 0)), 60)
+  marks(terrain, Stretch.whole(joining(at(0, 0), at(length, 0))), 60)
 }
 
 test "on grass, the posts are as few as will do, and evenly spaced" (line: Line, limit: GapLimit) {
-  posts = marks(Terrain.new(), line, limit)
+  posts = marks(Terrain.new(), Stretch.whole(line), limit)
   gaps = List.filled_by(posts.size - 1, i => posts[i + 1] - posts[i])
   expect gaps.all(gap => gap <= limit and (gap * gaps.size - line.length()).abs() < gaps.size)
   expect (gaps.size - 1) * limit < line.length()
@@ -34,5 +34,13 @@ test "posts go on the edges of rock, and are spaced evenly on each side" {
 test "no post is wasted on an edge that's within reach of the other edge" {
   var terrain = Terrain.new()
   terrain.fill(Area.around(at(5, 0), at(5, 0)), :stream)
-  expect marks(terrain, joining(at(2, 0), at(12, 0)), 60) == [0, 55, 100]
+  expect marks(terrain, Stretch.whole(joining(at(2, 0), at(12, 0))), 60) == [0, 55, 100]
+}
+
+test "part of a line is spaced by itself, with its marks still measured from the line's end" {
+  var terrain = Terrain.new()
+  stretch = Stretch { line: joining(at(0, 0), at(100, 0)), from: 500, to: 900 }
+  expect marks(terrain, stretch, 100) == [500, 600, 700, 800, 900]
+  terrain.fill(Area.around(at(70, 0), at(70, 0)), :rock)
+  expect marks(terrain, stretch, 100) == [500, 587, 674, 749, 824, 900]
 }

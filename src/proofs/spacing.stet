@@ -7,7 +7,7 @@ spec fn are_all_alike(posts: [Int]) -> Bool {
   }
 }
 
-proof fn divided_gaps_are_alike(posts: [Int], from: Int, end: Int, limit: GapLimit) {
+proof fn divided_gaps_are_alike(posts: [Int], from: Int, end: Int, limit: Limit) {
   require from < end and is_divided(posts, from, end, limit)
 
   claim are_all_alike(posts)
@@ -17,10 +17,10 @@ proof fn divided_gaps_are_alike(posts: [Int], from: Int, end: Int, limit: GapLim
 }
 
 // Two evenly spaced stretches may be joined at an edge.
-proof fn stretches_join(terrain: Terrain, line: Line, posts: [Int], next: [Int]) {
+proof fn stretches_join(terrain: Terrain, stretch: Stretch, posts: [Int], next: [Int]) {
   require posts.size >= 1 and next.size >= 2 and next[0] == posts[posts.size - 1]
-  require is_even_between_edges(terrain, line, posts) and are_all_alike(next)
-  require posts.size == 1 or is_end_or_edge(terrain, line, next[0])
+  require is_even_between_edges(terrain, stretch, posts) and are_all_alike(next)
+  require posts.size == 1 or is_end_or_edge(terrain, stretch, next[0])
 
-  claim is_even_between_edges(terrain, line, posts + next[1..])
+  claim is_even_between_edges(terrain, stretch, posts + next[1..])
 }
