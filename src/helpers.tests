@@ -58,3 +58,10 @@ pub fn two_kinds() -> Farm {
   farm.set_price(:gate, 140.00)
   farm
 }
+
+// The same, but Boundary's longest strain is 200 m.
+pub fn with_strains() -> Farm {
+  var farm = two_kinds()
+  farm.put_kind(1, Kind { ..boundary, strain_metres: 200 })
+  farm
+}

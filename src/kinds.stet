@@ -31,6 +31,11 @@ pub data Kind {
   post_price: Price? = none,
 }
 
+// The longest strain in a piece of this length. With none set, that's the whole piece.
+pub fn Kind.strain_limit(self, length: Size) -> Size {
+  if @strain_metres is some(longest) { longest * metre } else { length }
+}
+
 // Why a value, or a change to the kinds, is refused.
 pub table Refusal  | reason: Str {
   bad_name         | "A name has from 1 to 12 characters."

@@ -3,7 +3,7 @@ import extra/tui
 import server/scenarios {
   HostProcess, becomes_true, read_file, run_command, start_command, write_file,
 }
-import ./helpers { box, fenced, two_kinds }
+import ./helpers { box, fenced, two_kinds, with_strains }
 
 // Draws a paddock of half a hectare.
 const paddock_keys = " LL J HH K  "
@@ -169,5 +169,18 @@ test "kinds and prices are there the next time, with the same total" with scenar
     third = start()
     press(third, "", "at least 5,119.30")
     press(third, "3", "In hand: 3 Equine pen?")
+  })
+}
+
+test "a longest strain is there the next time, with the same total" with scenarios {
+  on_machine(() => {
+    write_file("farm.json", saved.encode(two_kinds()))
+    first = start()
+    press(first, "elll\r200\re LLLLLLLLLL  ", "1,736.50")
+    first.type_text("q")
+    expect first.wait_for_exit(5s) == 0
+    expect saved_farm() is some(farm) and farm.kinds == with_strains().kinds
+    expect run_command("--report farm.json").stdout.contains("  1,736.50\n")
+    press(start(), "", "1,736.50")
   })
 }

@@ -4,6 +4,7 @@ part proofs/plan
 import ./farm { Farm }
 import ./fences { Fences, Piece }
 import ./geometry { Point }
+import ./kinds { Kind }
 import ./lines { Line, squared_distance, vector }
 import ./paddocks { Paddock }
 import ./posts { Arm, JointPost, PostKind, are_two_kinds, is_gentle }
@@ -16,8 +17,8 @@ pub data Gap { from: Point, to: Point, length: Int }
 
 pub fn Gap.middle(self) -> Point { Point { x: (@from.x + @to.x) / 2, y: (@from.y + @to.y) / 2 } }
 
-// A piece of new wire fence, with the ordinary posts between its ends.
-pub data Run { line: Line, line_posts: List<Point>, long_gaps: List<Gap> }
+// A piece of new wire fence, with the posts between its ends.
+pub data Run { line: Line, strainers: Set<Point>, line_posts: List<Point>, long_gaps: List<Gap> }
 
 pub data Plan {
   regions: Regions,
@@ -85,7 +86,14 @@ spec fn is_within_reach(from: Point, to: Point, limit: Int) -> Bool {
 
 // From one end of the run to the other, each post is in reach of the next, or the gap is flagged.
 spec fn hides_no_gap(run: Run, limit: Int) -> Bool {
-  stops = [run.line.a] + run.line_posts + [run.line.b]
+  any between: List<Point> {
+    run.line_posts == between.filter(post => not run.strainers.has(post))
+      and has_no_hidden_gap(run, between, limit)
+  }
+}
+
+spec fn has_no_hidden_gap(run: Run, between: [Point], limit: Int) -> Bool {
+  stops = [run.line.a] + between + [run.line.b]
   every i in 1..stops.size {
     is_within_reach(stops[i - 1], stops[i], limit)
       or any gap in run.long_gaps { gap.from == stops[i - 1] and gap.to == stops[i] }
@@ -128,10 +136,14 @@ pub fn Plan.of(farm: Farm) -> Plan {
     every post in run.line_posts { farm.terrain.at(post) is :grass }
   }
 
-  // Each piece of new wire is laid out by its own kind's limit, and nothing else is laid out.
+  claim every run in result.runs {
+    every post in run.strainers { farm.terrain.at(post) is :grass }
+  }
+
+  // Each piece of new wire is laid out by its own kind's limits, and nothing else is laid out.
   claim result.runs.map(run => run.line) == farm.fences.new_wire()
   claim every run in result.runs {
-    run == lay_out(farm.terrain.value, run.line, farm.kind_of(run.line).gap_limit)
+    run == lay_out(farm.terrain.value, run.line, farm.kind_of(run.line))
   }
 
   claim every run in result.runs { hides_no_gap(run, farm.kind_of(run.line).gap_limit) }
@@ -159,8 +171,7 @@ pub fn Plan.of(farm: Farm) -> Plan {
     paddocks: paddocks.find(farm, regions),
     regions,
     joint_posts: at_joints,
-    runs: farm.fences.new_wire()
-      .map(line => lay_out(farm.terrain.value, line, farm.kind_of(line).gap_limit)),
+    runs: farm.fences.new_wire().map(line => lay_out(farm.terrain.value, line, farm.kind_of(line))),
   }
 }
 
@@ -173,6 +184,8 @@ pub fn Plan.long_gaps(self) -> List<Gap> {
 
   @runs.flat_map(run => run.long_gaps)
 }
+
+pub fn Plan.strainer_count(self) -> Size { @runs.sum(run => run.strainers.size) }
 
 fn joint_posts(farm: Farm) -> List<JointPost> {
   claim every post in result { farm.terrain.at(post.point) is :grass }
@@ -254,40 +267,59 @@ fn arms_by_joint(fences: Fences) -> Map<Point, List<Arm>> {
   joints
 }
 
-fn lay_out(terrain: Terrain, line: Line, limit: GapLimit) -> Run {
+fn lay_out(terrain: Terrain, line: Line, kind: Kind) -> Run {
   claim result.line == line
   claim every post in result.line_posts { terrain.at(post) is :grass }
+  claim every post in result.strainers { terrain.at(post) is :grass }
 
-  // There's a post at each mark between the ends, and just the gaps over the limit are flagged.
-  spec placed = spacing.marks(terrain, Stretch.whole(line), limit)
-  claim result.line_posts == placed[1..placed.size - 1].map(mark => line.point_at(mark))
-  claim every gap in result.long_gaps {
-    gap.length > limit
-      and any i in 1..placed.size { gap == gap_between(line, placed[i - 1], placed[i]) }
-  }
+  // There's a strainer between each two strains, and a line post at each other mark.
+  spec divided = spacing.marks(terrain, Stretch.whole(line), kind.strain_limit(line.length()))
+  spec placed = spacing.marks_within(terrain, line, divided, kind.gap_limit)
+  claim result.strainers == Set.of(points_between_ends(line, divided))
+  claim result.line_posts
+    == points_between_ends(line, placed).filter(post => not result.strainers.has(post))
 
-  claim every i in 1..placed.size {
-    if placed[i] - placed[i - 1] > limit {
-      result.long_gaps.has(gap_between(line, placed[i - 1], placed[i]))
-    }
-  }
+  // Just the gaps over the limit are flagged.
+  claim result.long_gaps == gaps_over(line, placed, kind.gap_limit)
+  claim hides_no_gap(result, kind.gap_limit)
 
-  claim hides_no_gap(result, limit)
+  strain_ends = spacing.marks(terrain, Stretch.whole(line), kind.strain_limit(line.length()))
+  marks = spacing.marks_within(terrain, line, strain_ends, kind.gap_limit)
 
-  marks = spacing.marks(terrain, Stretch.whole(line), limit)
-  var long_gaps = List<Gap>()
-  for i in 1..marks.size {
-    if marks[i] - marks[i - 1] > limit { long_gaps.push(gap_between(line, marks[i - 1], marks[i])) }
-  }
-
+  // Two marks at the edge of rock can round to one spot, so strainers go by spot and not by mark.
+  strainers = Set.of(points_between_ends(line, strain_ends))
+  between = points_between_ends(line, marks)
   run = Run {
     line,
-    line_posts: marks[1..marks.size - 1].map(mark => line.point_at(mark)),
-    long_gaps,
+    line_posts: between.filter(post => not strainers.has(post)),
+    strainers,
+    long_gaps: gaps_over(line, marks, kind.gap_limit),
   }
 
-  proof flags_are_enough(run, marks, limit)
+  proof flags_are_enough(run, between, marks, kind.gap_limit)
   run
+}
+
+fn points_between_ends(line: Line, marks: [Int]) -> List<Point> {
+  marks[1..marks.size - 1].map(mark => line.point_at(mark))
+}
+
+fn gaps_over(line: Line, marks: [Int], limit: Int) -> List<Gap> {
+  claim every gap in result {
+    gap.length > limit
+      and any i in 1..marks.size { gap == gap_between(line, marks[i - 1], marks[i]) }
+  }
+
+  claim every i in 1..marks.size {
+    if marks[i] - marks[i - 1] > limit { result.has(gap_between(line, marks[i - 1], marks[i])) }
+  }
+
+  var gaps = List<Gap>()
+  for i in 1..marks.size {
+    if marks[i] - marks[i - 1] > limit { gaps.push(gap_between(line, marks[i - 1], marks[i])) }
+  }
+
+  gaps
 }
 
 fn gap_between(line: Line, from: Int, to: Int) -> Gap {

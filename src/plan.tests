@@ -1,7 +1,7 @@
 import random
 import ./geometry { Area }
-import ./helpers { at, box, draw_path, fenced, two_kinds }
-import ./kinds { Kind }
+import ./helpers { at, box, draw_path, fenced, two_kinds, with_strains }
+import ./kinds { StrainMetres }
 import ./lines { joining }
 
 test "a wide stream stretches a gap, which is flagged until the limit allows it" {
@@ -46,13 +46,17 @@ test "each joint gets the post for the fences that meet there, whichever way the
 
 fn distance(from: Point, to: Point) -> F64 { F64(vector(from, to).dot(vector(from, to))).sqrt() }
 
+// This is short enough to divide the fences of a small farm.
+type ShortStrain = Int where 20 <= it <= 60
+
 test "on rough ground, a tape measure finds no long gap that isn't flagged" (
   seed: u64,
   limits: (GapLimit, GapLimit),
+  longest: ShortStrain?,
 ) {
   var rng = random.new(seed), farm = Farm.new()
   farm.put_kind(1, Kind { name: "One", gap_limit: limits.0 })
-  farm.put_kind(2, Kind { name: "Two", gap_limit: limits.1 })
+  farm.put_kind(2, Kind { name: "Two", gap_limit: limits.1, strain_metres: longest })
   for _ in 0..30 {
     (from, to) = (at(rng.below(200), rng.below(200)), at(rng.below(200), rng.below(200)))
 
@@ -70,7 +74,8 @@ test "on rough ground, a tape measure finds no long gap that isn't flagged" (
   expect plan.joint_posts.size == farm.fences.joints().size
   for run in plan.runs {
     limit = if farm.fences.pieces[run.line].kind == 1 { limits.0 } else { limits.1 }
-    stops = [run.line.a] + run.line_posts + [run.line.b]
+    stops = stops_of(run, run.line_posts + run.strainers.keys())
+    expect run.line_posts == stops[1..stops.size - 1].filter(post => not run.strainers.has(post))
     for i in 1..stops.size {
       expect farm.terrain.at(stops[i]) is :grass
       is_flagged = run.long_gaps.any(gap => gap.from == stops[i - 1] and gap.to == stops[i])
@@ -90,4 +95,80 @@ test "each piece is spaced and flagged by its own kind's limit" {
   plan = Plan.of(farm)
   expect plan.runs.map(run => run.line_posts.size) == [24, 8]
   expect plan.long_gaps().map(gap => (gap.from.y, gap.length)) == [(200, 51)]
+}
+
+fn strainers_of(farm: Farm) -> List<Point> {
+  Plan.of(farm).runs.flat_map(run => run.strainers.keys())
+}
+
+test "a strain may be exactly the longest" {
+  var farm = with_strains()
+  draw_path(edit farm, [(0, 0), (200, 0)])
+  expect strainers_of(farm) == []
+  farm.draw_fence(joining(at(200, 0), Point { x: 2001, y: 0 }), false)
+  expect strainers_of(farm) == [at(100, 0)]
+}
+
+test "each piece is divided by itself, so a strain isn't followed round a gentle bend" {
+  var farm = with_strains()
+  draw_path(edit farm, [(0, 0), (150, 0), (300, 20)])
+  expect strainers_of(farm) == []
+}
+
+// A run's posts in order, with those at its ends.
+fn stops_of(run: Run, between: [Point]) -> List<Point> {
+  ([run.line.a, run.line.b] + between).sorted_by(post => distance(run.line.a, post))
+}
+
+test "on grass, the strains are the fewest equal ones, and each has the fewest line posts" (
+  line: Line,
+  gap_limit: GapLimit,
+  longest: StrainMetres,
+) {
+  run = lay_out(Terrain.new(), line, Kind { name: "A", gap_limit, strain_metres: longest })
+  var strains = 1
+  while strains * longest * 10 < line.length() { strains += 1 }
+  expect run.strainers.size == strains - 1 and run.long_gaps == []
+
+  var line_posts = 0
+  for i, strainer in stops_of(run, run.strainers.keys())[1..] {
+    (from, to) = (line.length() * i / strains, line.length() * (i + 1) / strains)
+    expect (distance(line.a, strainer) - F64(to)).abs() < 2.0
+    line_posts += (to - from - 1) / gap_limit
+  }
+
+  expect run.line_posts.size == line_posts
+}
+
+test "a strainer that would be in a stream or on rock goes on its edge" {
+  var farm = with_strains()
+  draw_path(edit farm, [(0, 0), (500, 0)])
+  farm.fill(Area.around(at(165, 0), at(165, 0)), each(:stream, :rock))
+  expect strainers_of(farm) == [Point { x: 1675, y: 0 }, Point { x: 3337, y: 0 }]
+}
+
+test "rock can take one more strainer, so that no strain is too long" {
+  var farm = with_strains()
+  draw_path(edit farm, [(0, 0), (400, 0)])
+  farm.fill(Area.around(at(200, 0), at(200, 0)), :rock)
+  expect strainers_of(farm) == [Point { x: 1974, y: 0 }, Point { x: 2987, y: 0 }]
+}
+
+test "no line post shares a strainer's spot, where the edge of rock rounds to it" {
+  var farm = with_strains()
+  farm.draw_fence(joining(at(0, 0), Point { x: 2048, y: 2048 }), false)
+  farm.fill(Area.around(at(105, 105), at(110, 110)), :rock)
+  (run, spot) = (Plan.of(farm).runs[0], Point { x: 1024, y: 1024 })
+  expect run.strainers.keys() == [spot] and not run.line_posts.has(spot)
+  expect run.line_posts.size == 69 and run.long_gaps.map(gap => gap.from) == [spot]
+}
+
+test "where the edges of two rocks round to one spot, it has one strainer" {
+  var terrain = Terrain.new()
+  terrain.fill(Area.around(at(25, 25), at(50, 50)), :rock)
+  terrain.fill(Area.around(at(55, 55), at(80, 80)), :rock)
+  line = joining(Point { x: 1, y: 0 }, Point { x: 1001, y: 1000 })
+  run = lay_out(terrain, line, Kind { name: "A", strain_metres: 20 })
+  expect run.strainers.map(post => Int(post.x)) == [113, 225, 525, 825, 913]
+  expect not run.line_posts.any(post => run.strainers.has(post))
 }

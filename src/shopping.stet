@@ -8,6 +8,9 @@ import ./kinds { KindNumber, max_kinds }
 import ./lines { Line }
 import ./plan { Plan, is_unchanged_at }
 
+// Wire is tied off on both sides of a strainer.
+const braces_per_strainer = 2
+
 // Lengths of fence are in decimetres. The fence, wire and line posts are those of all the kinds.
 pub data Shopping {
   // Just the kinds that have fence to build.
@@ -76,12 +79,14 @@ pub fn Shopping.of(farm: Farm, plan: Plan) -> Shopping {
   claim every part in result.by_kind { part.new_fence > 0 and is_enough(farm, plan, part) }
   claim result.wire_metres == result.by_kind.sum(part => part.wire_metres)
 
-  // Each of the plan's posts is either bought or reused.
-  claim result.braced_posts + result.bend_posts + result.reused.posts == plan.joint_posts.size
+  // Each of the plan's posts is either bought or reused. A strainer is bought, with two braces.
+  spec strainers = plan.runs.sum(run => run.strainers.size)
+  claim result.braced_posts + result.bend_posts + result.reused.posts
+    == plan.joint_posts.size + strainers
   claim result.reused.posts == plan.joint_posts.count(post => post.is_standing)
   claim result.bend_posts
     == plan.joint_posts.count(post => post.kind is :bend and not post.is_standing)
-  claim result.braces == plan.joint_posts.sum(post => post.new_braces)
+  claim result.braces == plan.joint_posts.sum(post => post.new_braces) + 2 * strainers
   claim result.line_posts == plan.runs.sum(run => run.line_posts.size)
 
   // So is each length of wire fence, and each gate. A gate is reused just if it hangs there today.
@@ -100,10 +105,12 @@ pub fn Shopping.of(farm: Farm, plan: Plan) -> Shopping {
     wire_metres: by_kind.sum(part => part.wire_metres),
     by_kind,
     new_fence,
-    braced_posts: plan.joint_posts.count(post => not post.is_standing and post.kind.is_braced),
+    braced_posts: plan.joint_posts.count(post => not post.is_standing and post.kind.is_braced)
+      + plan.strainer_count(),
     bend_posts: plan.joint_posts.count(post => not post.is_standing and not post.kind.is_braced),
     line_posts: plan.runs.sum(run => run.line_posts.size),
-    braces: plan.joint_posts.sum(post => post.new_braces),
+    braces: plan.joint_posts.sum(post => post.new_braces)
+      + braces_per_strainer * plan.strainer_count(),
     gates: gate_pieces.count(piece => piece.standing != :gate),
     reused: Reused {
       fence: kept_wire.sum(line => line.length()),

@@ -59,6 +59,19 @@ pub fn marks(terrain: Terrain, stretch: Stretch, limit: Limit) -> List<Int> {
   posts
 }
 
+// Returns the marks of all the posts along a line, given those at the ends of its strains. Each
+// strain is spaced by itself.
+pub fn marks_within(terrain: Terrain, line: Line, ends: [Int], limit: Limit) -> List<Int> {
+  require ends.size >= 2
+
+  var posts: List<Int> = [ends[0]]
+  for i in 1..ends.size {
+    posts.extend(marks(terrain, Stretch { line, from: ends[i - 1], to: ends[i] }, limit)[1..])
+  }
+
+  posts
+}
+
 spec fn is_blocked(terrain: Terrain, line: Line, from: Int, to: Int) -> Bool {
   every mark in from + 1..to { not is_firm(terrain, line, mark) }
 }

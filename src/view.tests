@@ -4,7 +4,7 @@
 import random
 import ./app { Design }
 import ./geometry { Point }
-import ./helpers { two_kinds }
+import ./helpers { two_kinds, with_strains }
 import ./kinds { Kind }
 import ./posts { PostKind }
 import ./saved
@@ -585,4 +585,75 @@ test "the e page has room for the widest of every value" {
     "9 ── Twelve chars       50   99.5 m  5,000 m  5,000 m  99,999.99 [99,999.99]"
   )
   expect screen.contains("140.00") and screen.contains("Total 0.00") and not screen.contains("…")
+}
+
+// Types on a farm of Boundary, whose longest strain is 200 m, and Electric, which has none.
+fn strained(keys: Str) -> (App, Text) { type_keys(keys, with_strains()) }
+
+// The keys that go to a place from anywhere within 1,250 m of the map's corner.
+fn far_to(east: Int, south: Int) -> Text { to(0, 0).repeat(4) + to(east, south) }
+
+// How far east each strainer is, in decimetres.
+fn App.strainers(self) -> List<Int> {
+  @design.plan.runs.flat_map(run => run.strainers.map(post => Int(post.x))).sorted()
+}
+
+const long_side = " {far_to(520, 20)} {escape}"
+
+test "a long fence is divided into equal strains, with a strainer at each division" {
+  (app, screen) = strained(long_side)
+  expect app.strainers() == [1866, 3533] and app.bought() == [(1, 500, 2500, 7, 123)]
+  expect app.braced_posts_and_braces() == (4, 6) and total_on(screen) == "1,736.50"
+  expect total_on(strained("{long_side}p\x1b[F").1) == "1,736.50"
+}
+
+test "a fence gets a strainer once it's carried on past the longest strain" {
+  (short, before) = strained(" LLLL ")
+  expect short.strainers() == [] and total_on(before) == "717.50"
+  (app, screen) = strained(" LLLL l ")
+  expect app.strainers() == [1250] and app.bought() == [(1, 210, 1050, 3, 52)]
+  expect app.braced_posts_and_braces() == (3, 4) and total_on(screen) == "792.00"
+}
+
+test "strainers are worked out afresh round a gate, and x erases the whole piece" {
+  keys = "{long_side}{far_to(270, 20)}g"
+  (app, screen) = strained(keys)
+  expect app.strainers() == [1440, 3960] and app.bought() == [(1, 496, 2480, 7, 120)]
+  expect app.braced_posts_and_braces() == (6, 8) and app.design.shopping.gates == 1
+  expect total_on(screen) == "1,934.00"
+
+  (whole, after) = strained("{keys}x")
+  expect whole.strainers() == [1866, 3533] and total_on(after) == "1,736.50"
+  expect strained("{keys}x{far_to(100, 20)}x").0.design.farm == with_strains()
+}
+
+test "a changes the whole piece, whose strainers then go by its new kind" {
+  keys = "{long_side}{far_to(100, 20)}2a"
+  (app, screen) = strained(keys)
+  expect app.strainers() == [] and app.bought() == [(2, 500, 1000, 1, 41)]
+  expect total_on(screen) == "276.70"
+
+  set = "{keys}ejlll\r250\re"
+  (divided, after) = strained(set)
+  expect divided.strainers() == [2700] and divided.bought() == [(2, 500, 1000, 1, 40)]
+  expect total_on(after) == "325.50" and total_on(strained("{set}u").1) == "276.70"
+}
+
+test "standing fence gets no strainers, even if it's drawn over" {
+  (app, screen) = strained("s{long_side}f{far_to(20, 20)}{long_side}")
+  expect app.design.shopping.reused.fence == 500 * metre
+  expect app.strainers() == [] and total_on(screen) == "0.00"
+}
+
+test "each piece of a boundary has its own strainers, until the longest strain is unset" {
+  corners = [(50, 50), (1250, 50), (1250, 850), (50, 850), (50, 50)]
+  keys = corners.map(((east, south)) => "{far_to(east, south)} ").join("")
+    + "{escape}2{far_to(650, 50)} {far_to(650, 850)} {escape}"
+  var app = App.new(with_strains()), session = ui.Session.new((80, 24))
+  press(edit app, edit session, keys)
+  expect app.design.areas() == ["48.00 ha", "48.00 ha"] and app.strainers().size == 14
+  expect app.design.shopping.by_kind.map(part => part.line_posts) == [980, 66]
+  expect app.braced_posts_and_braces() == (20, 38)
+  expect "{Total.of(app.design.farm, app.design.shopping)}" == "13,208.20"
+  expect total_on(type_keys(strain_entry(""), app.design.farm).1) == "12,585.20"
 }

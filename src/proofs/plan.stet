@@ -62,20 +62,20 @@ proof fn marks_have_one_point(line: Line, mark: Int, p: Point, q: Point) {
 }
 
 // Flagging the gaps by their marks is enough to satisfy a tape measure.
-proof fn flags_are_enough(run: Run, marks: [Int], limit: GapLimit) {
+proof fn flags_are_enough(run: Run, between: [Point], marks: [Int], limit: GapLimit) {
   require marks.size >= 2 and marks[0] == 0 and marks[marks.size - 1] == run.line.length()
   require every i in 1..marks.size { marks[i - 1] < marks[i] }
-  require run.line_posts.size == marks.size - 2
-  require every i, post in run.line_posts { is_at(run.line, marks[i + 1], post) }
+  require between.size == marks.size - 2
+  require every i, post in between { is_at(run.line, marks[i + 1], post) }
   require every i in 1..marks.size {
     marks[i] - marks[i - 1] <= limit or any gap in run.long_gaps {
       is_at(run.line, marks[i - 1], gap.from) and is_at(run.line, marks[i], gap.to)
     }
   }
 
-  claim hides_no_gap(run, limit)
+  claim has_no_hidden_gap(run, between, limit)
 
-  stops = [run.line.a] + run.line_posts + [run.line.b]
+  stops = [run.line.a] + between + [run.line.b]
   prove every i in 1..marks.size {
     is_within_reach(stops[i - 1], stops[i], limit)
       or any gap in run.long_gaps { gap.from == stops[i - 1] and gap.to == stops[i] }
