@@ -1,7 +1,7 @@
 // Puts a plan into words.
 import ./bill { Charge, Total }
 import ./farm { Farm }
-import ./geometry { Point, metres }
+import ./geometry { Point, metre, metres }
 import ./kinds { Kind }
 import ./paddocks { Paddock }
 import ./plan { Gap, Plan }
@@ -159,7 +159,11 @@ fn post_lines(plan: Plan, list: Shopping) -> List<Text> {
     ("{kind.title}", count.with_commas())
   })
 
-  amounts(at_joints + [("Line", list.line_posts.with_commas())])
+  in_runs: List<(Text, Text)> = [
+    ("Strainer", plan.strainer_count().with_commas()),
+    ("Line", list.line_posts.with_commas()),
+  ]
+  amounts(at_joints + in_runs)
 }
 
 fn purchase_lines(farm: Farm, list: Shopping) -> List<Text> {
@@ -178,9 +182,15 @@ fn purchase_lines(farm: Farm, list: Shopping) -> List<Text> {
   lines
 }
 
+fn kind_heading(kind: Kind) -> Text {
+  strands = kind.strands.with_noun("strand", "strands")
+  strains = kind.strain_metres.map(longest => ", strains to {metres(longest * metre)}") else ""
+  "{kind.name} ({strands}, posts at most {metres(kind.gap_limit)} apart{strains})"
+}
+
 fn kind_lines(kind: Kind, part: ForKind) -> List<Text> {
   [
-    "{kind.name} ({kind.strands.with_noun("strand", "strands")}, posts at most {metres(kind.gap_limit)} apart)",
+    kind_heading(kind),
     quantity("  Fence", metres(part.new_fence)),
     quantity("  Wire", "{part.wire_metres.with_commas()} m"),
     charge_line("  Rolls of {kind.roll_metres.with_commas()} m", bill.for_rolls(kind, part)),

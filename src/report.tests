@@ -1,5 +1,5 @@
 import ./geometry { Area }
-import ./helpers { at, box, draw_path, two_kinds }
+import ./helpers { at, box, draw_path, two_kinds, with_strains }
 import ./lines { joining }
 import ./shopping { Reused }
 
@@ -28,6 +28,7 @@ test "a report has the paddocks, the warnings and the shopping list" {
       Gate                     0
       Bend                     0
       Change                   0
+      Strainer                 0
       Line                     9
 
     To buy for 60 m of new fence
@@ -123,4 +124,34 @@ test "each kind is listed by itself, and each thing to buy has its price and cos
     Gates                          1      140.00           140.00
     Total                                                1,109.70
     """
+}
+
+test "strainers are counted under the new posts, and bought as braced posts" {
+  var farm = with_strains()
+  draw_path(edit farm, [(20, 20), (520, 20)])
+  plan = Plan.of(farm)
+  expect full(farm, plan, Shopping.of(farm, plan)).join("\n").contains("""
+    New posts
+      End                      2
+      Corner                   0
+      Junction                 0
+      Gate                     0
+      Bend                     0
+      Change                   0
+      Strainer                 2
+      Line                   123
+
+    To buy for 500 m of new fence
+                                             Price             Cost
+      Boundary (5 strands, posts at most 4 m apart, strains to 200 m)
+        Fence                    500 m
+        Wire                   2,500 m
+        Rolls of 400 m               7       90.00           630.00
+        Line posts                 123        7.50           922.50
+      Braced posts                   4       28.00           112.00
+      Braces                         6       12.00            72.00
+      Bend posts                     0
+      Gates                          0
+      Total                                                1,736.50
+    """)
 }

@@ -587,6 +587,13 @@ test "the e page has room for the widest of every value" {
   expect screen.contains("140.00") and screen.contains("Total 0.00") and not screen.contains("…")
 }
 
+test "the report page has room for the widest kind's heading" {
+  var farm = Farm.new()
+  farm.put_kind(1, widest_kind)
+  expect type_keys(" L  p", farm).1
+    .contains("Twelve chars (50 strands, posts at most 99.5 m apart, strains to 5,000 m)")
+}
+
 // Types on a farm of Boundary, whose longest strain is 200 m, and Electric, which has none.
 fn strained(keys: Str) -> (App, Text) { type_keys(keys, with_strains()) }
 
