@@ -115,8 +115,10 @@ fn App.lines_here(self) -> List<Line> {
   })
 
   for run in @design.plan.runs {
-    if not (run.line.bounds().overlaps(area) and @shows_line_posts(run)) { continue }
-    if run.line_posts.any(post => place_of(@viewport, post) == place) { here.push_unique(run.line) }
+    if not run.line.bounds().overlaps(area) { continue }
+    has_post_here = run.strainers.any(post => place_of(@viewport, post) == place)
+      or (@shows_line_posts(run) and run.line_posts.any(post => place_of(@viewport, post) == place))
+    if has_post_here { here.push_unique(run.line) }
   }
 
   here

@@ -46,6 +46,11 @@ fn App.add_some_fence(edit self, edit rng: Rng, centres: [Point], is_standing: B
   }
 }
 
+fn App.set_some_strain(edit self, edit rng: Rng) {
+  kind = Kind { ..@kind_in_hand(), strain_metres: rng.between(20, 300) }
+  expect @change(farm => farm.put_kind(1, kind))
+}
+
 // The same view, with the cursor moved.
 fn App.at(self, centre: Point) -> App {
   var moved = self
@@ -118,6 +123,7 @@ test "the cursor is on a fence just where it enters the cell or is drawn under t
   var rng = random.new(seed)
   for _ in 0..10 {
     var (app, centres) = new_plot(edit rng)
+    if rng.chance(0.5) { app.set_some_strain(edit rng) }
     line = app.add_some_fence(edit rng, centres, rng.chance(0.5))
     on = app.cells_on(line, centres)
     for centre in centres {
@@ -144,6 +150,26 @@ test "the cursor is on a fence whose post is rounded into its character" {
   app.viewport.go_to(centre)
   expect app.cells_on(line, [centre]) == [centre] and not enters_cell(line, centre, 10)
   expect app.aim() == Point { x: 110, y: 15 }
+}
+
+test "the cursor is on a fence whose strainer is rounded into its character" {
+  line = joining(Point { x: 0, y: 14 }, Point { x: 600, y: 17 })
+  var app = App.new(Farm.new())
+
+  // The gaps are too long for any line post, and the strainers are 15 m apart.
+  expect app.change(farm => farm.put_kind(1, Kind {
+    name: "A",
+    gap_limit: 1000,
+    strain_metres: 20,
+  }))
+
+  expect app.change(farm => farm.draw_fence(line, false))
+  centre = Point { x: 150, y: 20 }
+  app.resize_map(20, 20)
+  for _ in 0..3 { app.viewport.zoom_in() }
+  app.viewport.go_to(centre)
+  expect app.cells_on(line, [centre]) == [centre] and not enters_cell(line, centre, 10)
+  expect app.line_here() == line
 }
 
 test "among several fences, the cursor takes a joint in its cell, or else the nearest" (seed: u64) {

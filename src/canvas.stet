@@ -80,10 +80,11 @@ pub fn Canvas.trace(edit self, line: Line, pen: Pen) {
 }
 
 // Puts a mark on what's in sight of a line, in a character that it's traced through. That's a third
-// of the way along, since a narrow paddock's number would cover it in the middle.
-pub fn Canvas.label(edit self, line: Line, text: Str, style: Style) {
+// of the way along, since a narrow paddock's number would cover it in the middle. It keeps clear of
+// `posts`, which would cover it too.
+pub fn Canvas.label(edit self, line: Line, posts: Set<Point>, text: Str, style: Style) {
   ((left, top), (right, bottom)) = (place_of(@viewport, line.a), place_of(@viewport, line.b))
-  places = if line.a.y == line.b.y {
+  var places = if line.a.y == line.b.y {
     overlap(left, right, 0, @frame.columns).map(column => (column, top))
   } else if line.a.x == line.b.x {
     overlap(top, bottom, 0, @frame.rows).map(row => (left, row))
@@ -92,6 +93,9 @@ pub fn Canvas.label(edit self, line: Line, text: Str, style: Style) {
       .map(((x, y)) => (x.floor_div(2), y.floor_div(4)))
   }
 
+  if places.is_empty() { return }
+  covered = Set.of(posts.map(post => place_of(@viewport, post)))
+  places.retain(place => not covered.has(place))
   if not places.is_empty() { @put(places[places.size / 3], text, style) }
 }
 

@@ -48,9 +48,11 @@ fn paddock_color(paddock: Paddock) -> Color {
   :numbered(if not paddock.is_enclosed { 52 } else if paddock.water is :dry { 58 } else { 22 })
 }
 
+const braced_mark = "■"
+
 table post_mark(kind: PostKind) -> Str {
   :end                                     => "●"
-  :corner or :junction or :gate or :change => "■"
+  :corner or :junction or :gate or :change => braced_mark
   :bend                                    => "◆"
 }
 
@@ -131,6 +133,10 @@ fn draw_posts(edit canvas: Canvas, app: App) {
 
   if farm.kinds.by_number.size > 1 { draw_kind_marks(edit canvas, app) }
 
+  for run in app.design.plan.runs {
+    for post in run.strainers { canvas.mark(post, braced_mark, new_style) }
+  }
+
   for post in app.design.plan.joint_posts {
     canvas.mark(
       post.point,
@@ -141,9 +147,9 @@ fn draw_posts(edit canvas: Canvas, app: App) {
 }
 
 fn draw_kind_marks(edit canvas: Canvas, app: App) {
-  for line, piece in app.design.farm.fences.pieces {
-    if piece.is_new_wire() and piece.kind is some(number) {
-      canvas.label(line, kind_marks[number - 1], kind_style(number))
+  for run in app.design.plan.runs {
+    if app.design.farm.fences.pieces[run.line].kind is some(number) {
+      canvas.label(run.line, run.strainers, kind_marks[number - 1], kind_style(number))
     }
   }
 }

@@ -664,3 +664,15 @@ test "each piece of a boundary has its own strainers, until the longest strain i
   expect "{Total.of(app.design.farm, app.design.shopping)}" == "13,208.20"
   expect total_on(type_keys(strain_entry(""), app.design.farm).1) == "12,585.20"
 }
+
+test "the map shows strainers as braced posts, and a kind's mark keeps clear of them" {
+  // A step is 50 m, and the mark would be on the first strainer.
+  expect strained("{long_side}--").1.contains("●─────■¹─────■──────●")
+  expect strained("{long_side}{far_to(190, 20)}").1.count("■") == 1
+}
+
+test "a strainer isn't a joint, so the cursor doesn't snap to it, and x erases all round it" {
+  on_strainer = "{long_side}{far_to(190, 20)}"
+  expect strained(on_strainer).1.contains("at 190 m east, 20 m south")
+  expect strained("{on_strainer}x").0.design.farm == with_strains()
+}
