@@ -29,9 +29,9 @@ Other keys
 On the map
   ───  new fence, coloured by kind  ═══  standing fence, in white
   ─²─  the kind's number, if the farm has more than one
-  ●    braced end post              ■    any other braced post
+  ●    braced end post              ■    strainer or other braced post
   ◆    post at a gentle bend        •    line post, from close up
   G    gate                         O    opening with no gate
   ~~   stream                       ▲▲   rock
-  T    trough                       !    posts that are too far apart
+  T    trough                       !    posts or strainers too far apart
   A paddock is red if it's open, brown if it's dry, and otherwise green.

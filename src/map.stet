@@ -67,7 +67,10 @@ pub fn draw(edit frame: Frame, app: App) {
 
   draw_gateways(edit canvas, app)
   for trough in app.design.farm.troughs { canvas.mark(trough, "T", trough_style) }
-  for gap in app.design.plan.long_gaps() { canvas.mark(gap.middle(), "!", warning_style) }
+  for gap in app.design.plan.long_gaps() + app.design.plan.long_strains() {
+    canvas.mark(gap.middle(), "!", warning_style)
+  }
+
   draw_peg(edit canvas, app)
   frame.put_frame(0, 0, canvas.frame)
   frame.cursor = place_of(app.viewport, app.aim())

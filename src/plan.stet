@@ -12,13 +12,19 @@ import ./regions { Regions }
 import ./spacing { GapLimit, Stretch }
 import ./terrain { Terrain }
 
-// The space between two neighbouring posts.
+// The space between two neighbouring posts, or between the ends of a strain.
 pub data Gap { from: Point, to: Point, length: Int }
 
 pub fn Gap.middle(self) -> Point { Point { x: (@from.x + @to.x) / 2, y: (@from.y + @to.y) / 2 } }
 
 // A piece of new wire fence, with the posts between its ends.
-pub data Run { line: Line, strainers: Set<Point>, line_posts: List<Point>, long_gaps: List<Gap> }
+pub data Run {
+  line: Line,
+  strainers: Set<Point>,
+  line_posts: List<Point>,
+  long_gaps: List<Gap>,
+  long_strains: List<Gap>,
+}
 
 pub data Plan {
   regions: Regions,
@@ -185,6 +191,16 @@ pub fn Plan.long_gaps(self) -> List<Gap> {
   @runs.flat_map(run => run.long_gaps)
 }
 
+pub fn Plan.long_strains(self) -> List<Gap> {
+  claim every run in @runs {
+    every strain in run.long_strains { result.has(strain) }
+  }
+
+  claim result.size == @runs.sum(run => run.long_strains.size)
+
+  @runs.flat_map(run => run.long_strains)
+}
+
 pub fn Plan.strainer_count(self) -> Size { @runs.sum(run => run.strainers.size) }
 
 fn joint_posts(farm: Farm) -> List<JointPost> {
@@ -279,11 +295,13 @@ fn lay_out(terrain: Terrain, line: Line, kind: Kind) -> Run {
   claim result.line_posts
     == points_between_ends(line, placed).filter(post => not result.strainers.has(post))
 
-  // Just the gaps over the limit are flagged.
+  // Just the gaps and strains that are over their limits are flagged.
+  claim result.long_strains == gaps_over(line, divided, kind.strain_limit(line.length()))
   claim result.long_gaps == gaps_over(line, placed, kind.gap_limit)
   claim hides_no_gap(result, kind.gap_limit)
 
-  strain_ends = spacing.marks(terrain, Stretch.whole(line), kind.strain_limit(line.length()))
+  strain_limit = kind.strain_limit(line.length())
+  strain_ends = spacing.marks(terrain, Stretch.whole(line), strain_limit)
   marks = spacing.marks_within(terrain, line, strain_ends, kind.gap_limit)
 
   // Two marks at the edge of rock can round to one spot, so strainers go by spot and not by mark.
@@ -294,6 +312,7 @@ fn lay_out(terrain: Terrain, line: Line, kind: Kind) -> Run {
     line_posts: between.filter(post => not strainers.has(post)),
     strainers,
     long_gaps: gaps_over(line, marks, kind.gap_limit),
+    long_strains: gaps_over(line, strain_ends, strain_limit),
   }
 
   proof flags_are_enough(run, between, marks, kind.gap_limit)

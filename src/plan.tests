@@ -49,7 +49,21 @@ fn distance(from: Point, to: Point) -> F64 { F64(vector(from, to).dot(vector(fro
 // This is short enough to divide the fences of a small farm.
 type ShortStrain = Int where 20 <= it <= 60
 
-test "on rough ground, a tape measure finds no long gap that isn't flagged" (
+fn expect_no_hidden_strain(run: Run, longest: ShortStrain?) {
+  metres = longest else {
+    expect run.strainers.is_empty() and run.long_strains == []
+    return
+  }
+
+  ends = stops_of(run, run.strainers.keys())
+  for i in 1..ends.size {
+    is_flagged = run.long_strains.any(strain => strain.from == ends[i - 1] and strain.to == ends[i])
+    over = distance(ends[i - 1], ends[i]) - F64(10 * metres)
+    expect if is_flagged { over > -1.5 } else { over < 1.5 }
+  }
+}
+
+test "on rough ground, a tape measure finds no long gap or strain that isn't flagged" (
   seed: u64,
   limits: (GapLimit, GapLimit),
   longest: ShortStrain?,
@@ -84,6 +98,11 @@ test "on rough ground, a tape measure finds no long gap that isn't flagged" (
       measured = distance(stops[i - 1], stops[i])
       expect if is_flagged { measured > F64(limit) - 1.5 } else { measured < F64(limit) + 1.5 }
     }
+
+    expect_no_hidden_strain(
+      run,
+      if farm.fences.pieces[run.line].kind == 1 { none } else { longest },
+    )
   }
 }
 

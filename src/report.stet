@@ -54,12 +54,17 @@ fn gap_warning(gap: Gap) -> Warning {
   Warning { place, text: "Posts are {metres(gap.length)} apart at {place}." }
 }
 
+fn strain_warning(strain: Gap) -> Warning {
+  place = strain.middle()
+  Warning { place, text: "A strain is {metres(strain.length)} long at {place}." }
+}
+
 spec fn warnings_due(paddock: Paddock) -> Int {
   paddock.openings.size + if paddock.water is :dry { 1 } else { 0 }
 }
 
 pub fn warnings(plan: Plan) -> List<Warning> {
-  // Every opening, dry paddock and long gap has its warning, and there are no others.
+  // Every opening, dry paddock, long gap and long strain has its warning, and there are no others.
   claim every index, paddock in plan.paddocks {
     every place in paddock.openings { result.has(opening_warning(index, place)) }
   }
@@ -72,7 +77,14 @@ pub fn warnings(plan: Plan) -> List<Warning> {
     every gap in run.long_gaps { result.has(gap_warning(gap)) }
   }
 
-  claim result.size == plan.paddocks.sum(warnings_due) + plan.runs.sum(run => run.long_gaps.size)
+  claim every run in plan.runs {
+    every strain in run.long_strains { result.has(strain_warning(strain)) }
+  }
+
+  claim result.size
+    == plan.paddocks.sum(warnings_due)
+      + plan.runs.sum(run => run.long_gaps.size)
+      + plan.runs.sum(run => run.long_strains.size)
 
   var found = List<Warning>()
   for index, paddock in plan.paddocks {
@@ -81,6 +93,7 @@ pub fn warnings(plan: Plan) -> List<Warning> {
   }
 
   for gap in plan.long_gaps() { found.push(gap_warning(gap)) }
+  for strain in plan.long_strains() { found.push(strain_warning(strain)) }
   found
 }
 

@@ -676,3 +676,14 @@ test "a strainer isn't a joint, so the cursor doesn't snap to it, and x erases a
   expect strained(on_strainer).1.contains("at 190 m east, 20 m south")
   expect strained("{on_strainer}x").0.design.farm == with_strains()
 }
+
+test "a strain that rock stretches is marked and has a warning, even if the gap is allowed" {
+  var farm = Farm.new()
+  farm.put_kind(1, Kind { name: "Fence", gap_limit: 100 * metre, strain_metres: 20 })
+  keys = "{stroke((20, 20), (120, 20))}r{stroke((60, 20), (80, 20))}"
+  expect type_keys(keys, farm).1.contains("●──■──■──!───■──■───●")
+  warning = "A strain is 30.1 m long at 67.4 m east, 20 m south."
+  expect type_keys("{keys}n", farm).1.contains("1 of 1: {warning}")
+  expect type_keys("{keys}p", farm).1.contains(warning)
+  expect not type_keys("{keys}{strain_entry("31")}e", farm).1.contains("warning")
+}
