@@ -52,3 +52,12 @@ report = report_on({
 things = len(fences) * SIDE * 50 + (SIDE + 1) ** 2 + 2 * len(fences)
 whole, cents = divmod(things * 9_999_999, 100)
 assert f"  {whole:,}.{cents:02}\n" in report and "at least" not in report
+
+# The shortest strains put four strainers in each piece, and they all miss the streams.
+report = report_on({
+    "stet_version": 2,
+    "kinds": [{"name": f"Kind {number}", "longest_strain": 20} for number in range(9)],
+})
+
+strainers = 4 * len(fences)
+assert f"  Strainer{strainers:>18,}\n" in report and "A strain is" not in report
