@@ -198,3 +198,15 @@ pub proof fn rounding_adds_little(line: Line, from: Int, to: Int, p: Point, q: P
   (dx, dy) = (line.b.x - line.a.x, line.b.y - line.a.y)
   rounded_step_is_short(dx, dy, line.length(), to - from, q.x - p.x, q.y - p.y)
 }
+
+// On a line of a metre or more, no spot between the ends rounds to one of them.
+pub proof fn inner_mark_is_no_end(line: Line, mark: Int, point: Point) {
+  require line.length() >= 10 and 0 < mark < line.length()
+  require is_rounded_from(line, mark, line.length(), point)
+
+  claim not line.ends_at(point)
+
+  (dx, dy) = (line.b.x - line.a.x, line.b.y - line.a.y)
+  step_leaves_its_spot(dx, dy, line.length(), mark)
+  step_leaves_its_spot(dx, dy, line.length(), line.length() - mark)
+}

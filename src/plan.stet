@@ -3,7 +3,7 @@ part proofs/plan
 
 import ./farm { Farm }
 import ./fences { Fences, Piece }
-import ./geometry { Point }
+import ./geometry { Point, metre }
 import ./kinds { Kind }
 import ./lines { Line, squared_distance, vector }
 import ./paddocks { Paddock }
@@ -94,15 +94,31 @@ spec fn is_within_reach(from: Point, to: Point, limit: Int) -> Bool {
 spec fn hides_no_gap(run: Run, limit: Int) -> Bool {
   any between: List<Point> {
     run.line_posts == between.filter(post => not run.strainers.has(post))
-      and has_no_hidden_gap(run, between, limit)
+      and are_near_or_flagged(run.line, between, run.long_gaps, limit)
   }
 }
 
-spec fn has_no_hidden_gap(run: Run, between: [Point], limit: Int) -> Bool {
-  stops = [run.line.a] + between + [run.line.b]
+// The same goes for the posts that the wire is tied off at, and the strains between them.
+spec fn hides_no_strain(run: Run, limit: Int) -> Bool {
+  any between: List<Point> {
+    run.strainers == Set.of(between)
+      and are_near_or_flagged(run.line, between, run.long_strains, limit)
+  }
+}
+
+spec fn are_near_or_flagged(line: Line, between: [Point], flagged: [Gap], limit: Int) -> Bool {
+  opaque
+  stops = [line.a] + between + [line.b]
   every i in 1..stops.size {
     is_within_reach(stops[i - 1], stops[i], limit)
-      or any gap in run.long_gaps { gap.from == stops[i - 1] and gap.to == stops[i] }
+      or any gap in flagged { gap.from == stops[i - 1] and gap.to == stops[i] }
+  }
+}
+
+// No other post of the piece is at a strainer's spot.
+spec fn shares_no_spot(run: Run) -> Bool {
+  every strainer in run.strainers {
+    not run.line.ends_at(strainer) and not run.line_posts.has(strainer)
   }
 }
 
@@ -153,6 +169,14 @@ pub fn Plan.of(farm: Farm) -> Plan {
   }
 
   claim every run in result.runs { hides_no_gap(run, farm.kind_of(run.line).gap_limit) }
+  claim every run in result.runs { shares_no_spot(run) }
+  claim every run in result.runs {
+    if farm.kind_of(run.line).strain_metres is some(longest) {
+      hides_no_strain(run, longest * metre)
+    } else {
+      run.strainers.is_empty()
+    }
+  }
 
   claim every paddock in result.paddocks {
     paddock.is_enclosed == paddocks.is_barred_all_round(farm.fences, paddock.rings)
@@ -288,57 +312,95 @@ fn lay_out(terrain: Terrain, line: Line, kind: Kind) -> Run {
   claim every post in result.line_posts { terrain.at(post) is :grass }
   claim every post in result.strainers { terrain.at(post) is :grass }
 
-  // There's a strainer between each two strains, and a line post at each other mark.
-  spec divided = spacing.marks(terrain, Stretch.whole(line), kind.strain_limit(line.length()))
-  spec placed = spacing.marks_within(terrain, line, divided, kind.gap_limit)
-  claim result.strainers == Set.of(points_between_ends(line, divided))
-  claim result.line_posts
-    == points_between_ends(line, placed).filter(post => not result.strainers.has(post))
+  // There's a strainer between each two strains, and just the strains over the limit are flagged.
+  spec longest = if kind.strain_metres is some(metres) { metres * metre } else { line.length() }
+  spec divided = spacing.marks(terrain, Stretch.whole(line), longest)
+  claim result.strainers == Set.of(place(line, divided, longest).points)
+  claim result.long_strains == place(line, divided, longest).too_long
 
-  // Just the gaps and strains that are over their limits are flagged.
-  claim result.long_strains == gaps_over(line, divided, kind.strain_limit(line.length()))
-  claim result.long_gaps == gaps_over(line, placed, kind.gap_limit)
+  // There's a line post at each other mark, and just the gaps over the limit are flagged.
+  spec spaced = spacing.marks_within(terrain, line, divided, kind.gap_limit)
+  claim result.line_posts
+    == apart_from(result.strainers, place(line, spaced, kind.gap_limit).points)
+  claim result.long_gaps == place(line, spaced, kind.gap_limit).too_long
+
+  // With no longest strain, the piece is spaced as a whole.
+  claim if kind.strain_metres is none {
+    whole = place(line, spacing.marks(terrain, Stretch.whole(line), kind.gap_limit), kind.gap_limit)
+    result.strainers.is_empty()
+      and result.long_strains.is_empty()
+      and result.line_posts == whole.points
+      and result.long_gaps == whole.too_long
+  }
+
   claim hides_no_gap(result, kind.gap_limit)
+  claim if kind.strain_metres is some(limit) { hides_no_strain(result, limit * metre) }
+  claim shares_no_spot(result)
 
   strain_limit = kind.strain_limit(line.length())
   strain_ends = spacing.marks(terrain, Stretch.whole(line), strain_limit)
   marks = spacing.marks_within(terrain, line, strain_ends, kind.gap_limit)
-
-  // Two marks at the edge of rock can round to one spot, so strainers go by spot and not by mark.
-  strainers = Set.of(points_between_ends(line, strain_ends))
-  between = points_between_ends(line, marks)
-  run = Run {
-    line,
-    line_posts: between.filter(post => not strainers.has(post)),
-    strainers,
-    long_gaps: gaps_over(line, marks, kind.gap_limit),
-    long_strains: gaps_over(line, strain_ends, strain_limit),
+  divisions = place(line, strain_ends, strain_limit)
+  all_posts = place(line, marks, kind.gap_limit)
+  prove every post in divisions.points { terrain.at(post) is :grass }
+  prove every i in 1..marks.size - 1 { spacing.is_firm(terrain, line, marks[i]) }
+  prove every post in all_posts.points { terrain.at(post) is :grass }
+  prove every i, strainer in divisions.points { not line.ends_at(strainer) } by {
+    lines.inner_mark_is_no_end(line, strain_ends[i + 1], strainer)
   }
 
-  proof flags_are_enough(run, between, marks, kind.gap_limit)
-  run
+  // Two marks at the edge of rock can round to one spot, so strainers go by spot and not by mark.
+  strainers = Set.of(divisions.points)
+  Run {
+    line,
+    line_posts: apart_from(strainers, all_posts.points),
+    strainers,
+    long_gaps: all_posts.too_long,
+    long_strains: divisions.too_long,
+  }
 }
 
-fn points_between_ends(line: Line, marks: [Int]) -> List<Point> {
-  marks[1..marks.size - 1].map(mark => line.point_at(mark))
+fn apart_from(strainers: Set<Point>, points: [Point]) -> List<Point> {
+  claim result == points.filter(point => not strainers.has(point))
+  claim every point in result { points.has(point) and not strainers.has(point) }
+  claim if strainers.is_empty() { result == points }
+
+  points.filter(point => not strainers.has(point))
 }
 
-fn gaps_over(line: Line, marks: [Int], limit: Int) -> List<Gap> {
-  claim every gap in result {
+// The points between the ends of a line, and the gaps between them that are over a limit.
+data Placed { points: List<Point>, too_long: List<Gap> }
+
+fn place(line: Line, marks: [Int], limit: Int) -> Placed {
+  proved require marks.size >= 2 and marks[0] == 0 and marks[marks.size - 1] == line.length()
+  proved require every i in 1..marks.size { 0 <= marks[i - 1] < marks[i] <= line.length() }
+
+  // There's a point at each mark between the ends, and just the gaps over the limit are flagged.
+  claim result.points.size == marks.size - 2
+  claim every i, point in result.points { point == line.point_at(marks[i + 1]) }
+  claim every i, point in result.points { is_at(line, marks[i + 1], point) }
+  claim every gap in result.too_long {
     gap.length > limit
       and any i in 1..marks.size { gap == gap_between(line, marks[i - 1], marks[i]) }
   }
 
   claim every i in 1..marks.size {
-    if marks[i] - marks[i - 1] > limit { result.has(gap_between(line, marks[i - 1], marks[i])) }
+    if marks[i] - marks[i - 1] > limit {
+      result.too_long.has(gap_between(line, marks[i - 1], marks[i]))
+    }
   }
 
-  var gaps = List<Gap>()
+  claim if line.length() <= limit { result.too_long.is_empty() }
+  claim are_near_or_flagged(line, result.points, result.too_long, limit)
+
+  var too_long = List<Gap>()
   for i in 1..marks.size {
-    if marks[i] - marks[i - 1] > limit { gaps.push(gap_between(line, marks[i - 1], marks[i])) }
+    if marks[i] - marks[i - 1] > limit { too_long.push(gap_between(line, marks[i - 1], marks[i])) }
   }
 
-  gaps
+  points = marks[1..marks.size - 1].map(mark => line.point_at(mark))
+  proof flags_are_enough(line, points, too_long, marks, limit)
+  Placed { points, too_long }
 }
 
 fn gap_between(line: Line, from: Int, to: Int) -> Gap {

@@ -92,9 +92,7 @@ pub fn warnings(plan: Plan) -> List<Warning> {
     if paddock.water is :dry { found.push(dry_warning(index, paddock)) }
   }
 
-  for gap in plan.long_gaps() { found.push(gap_warning(gap)) }
-  for strain in plan.long_strains() { found.push(strain_warning(strain)) }
-  found
+  found + plan.long_gaps().map(gap_warning) + plan.long_strains().map(strain_warning)
 }
 
 // The whole report, as lines that fit a screen or a page.

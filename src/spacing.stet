@@ -25,7 +25,7 @@ pub fn is_firm(terrain: Terrain, line: Line, mark: Int) -> Bool {
 // spaced on either side.
 pub fn marks(terrain: Terrain, stretch: Stretch, limit: Limit) -> List<Int> {
   claim result.size >= 2 and result[0] == stretch.from and result[result.size - 1] == stretch.to
-  claim every i in 1..result.size { result[i - 1] < result[i] }
+  claim every i in 1..result.size { stretch.from <= result[i - 1] < result[i] <= stretch.to }
   claim every i in 1..result.size - 1 { is_firm(terrain, stretch.line, result[i]) }
 
   // A gap is too long only if there's nowhere in it for a post.
@@ -36,6 +36,8 @@ pub fn marks(terrain: Terrain, stretch: Stretch, limit: Limit) -> List<Int> {
   }
 
   claim is_even_between_edges(terrain, stretch, result)
+
+  claim if stretch.to - stretch.from <= limit { result == [stretch.from, stretch.to] }
 
   // Unless the ground is in the way, the gaps are the fewest that the limit allows.
   claim if is_clear(terrain, stretch, limit) { is_divided(result, stretch.from, stretch.to, limit) }
@@ -62,10 +64,57 @@ pub fn marks(terrain: Terrain, stretch: Stretch, limit: Limit) -> List<Int> {
 // Returns the marks of all the posts along a line, given those at the ends of its strains. Each
 // strain is spaced by itself.
 pub fn marks_within(terrain: Terrain, line: Line, ends: [Int], limit: Limit) -> List<Int> {
-  require ends.size >= 2
+  proved require ends.size >= 2 and ends[0] == 0 and ends[ends.size - 1] == line.length()
+  proved require every i in 1..ends.size { 0 <= ends[i - 1] < ends[i] <= line.length() }
+  proved require every i in 1..ends.size - 1 { is_firm(terrain, line, ends[i]) }
 
-  var posts: List<Int> = [ends[0]]
+  claim result.size >= 2 and result[0] == 0 and result[result.size - 1] == line.length()
+  claim every i in 1..result.size {
+    is_good_gap(terrain, Stretch.whole(line), limit, result[i - 1], result[i])
+  }
+
+  // It has the marks of each strain, and no others.
+  claim every i in 1..ends.size {
+    every mark in marks(terrain, Stretch { line, from: ends[i - 1], to: ends[i] }, limit) {
+      result.has(mark)
+    }
+  }
+
+  claim every mark in result {
+    any i in 1..ends.size {
+      marks(terrain, Stretch { line, from: ends[i - 1], to: ends[i] }, limit).has(mark)
+    }
+  }
+
+  claim if ends.size == 2 { result == marks(terrain, Stretch.whole(line), limit) }
+
+  var posts: List<Int> = [0]
   for i in 1..ends.size {
+    invariant posts.size >= i and posts[0] == 0 and posts[posts.size - 1] == ends[i - 1]
+    invariant every j in 1..posts.size {
+      is_good_gap(terrain, Stretch.whole(line), limit, posts[j - 1], posts[j])
+    }
+
+    invariant every j in 1..i {
+      every mark in marks(terrain, Stretch { line, from: ends[j - 1], to: ends[j] }, limit) {
+        posts.has(mark)
+      }
+    }
+
+    invariant if i == 1 {
+      posts == [0]
+    } else {
+      every mark in posts {
+        any j in 1..i {
+          marks(terrain, Stretch { line, from: ends[j - 1], to: ends[j] }, limit).has(mark)
+        }
+      }
+    }
+
+    invariant if i == 2 {
+      posts == marks(terrain, Stretch { line, from: 0, to: ends[1] }, limit)
+    }
+
     posts.extend(marks(terrain, Stretch { line, from: ends[i - 1], to: ends[i] }, limit)[1..])
   }
 

@@ -49,3 +49,12 @@ proof fn side_is_small(dx: Int, dy: Int, ex: Int, ey: Int, whole: Int, side: Int
 
   claim side.abs() < dx.abs() + dy or side == dx - dy
 }
+
+// A step along (dx, dy) goes more than half a decimetre, either east or west, or north or south.
+proof fn step_leaves_its_spot(dx: Int, dy: Int, length: Int, step: Int) {
+  require length >= 10 and step >= 1 and (length - 1) * (length - 1) < dx * dx + dy * dy
+
+  claim (2 * dx * step).abs() > length or (2 * dy * step).abs() > length
+
+  prove 2 * dx.abs() > length or 2 * dy.abs() > length
+}

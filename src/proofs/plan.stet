@@ -62,32 +62,32 @@ proof fn marks_have_one_point(line: Line, mark: Int, p: Point, q: Point) {
 }
 
 // Flagging the gaps by their marks is enough to satisfy a tape measure.
-proof fn flags_are_enough(run: Run, between: [Point], marks: [Int], limit: GapLimit) {
-  require marks.size >= 2 and marks[0] == 0 and marks[marks.size - 1] == run.line.length()
+proof fn flags_are_enough(line: Line, between: [Point], flagged: [Gap], marks: [Int], limit: Int) {
+  require marks.size >= 2 and marks[0] == 0 and marks[marks.size - 1] == line.length()
   require every i in 1..marks.size { marks[i - 1] < marks[i] }
   require between.size == marks.size - 2
-  require every i, post in between { is_at(run.line, marks[i + 1], post) }
+  require every i, post in between { is_at(line, marks[i + 1], post) }
   require every i in 1..marks.size {
-    marks[i] - marks[i - 1] <= limit or any gap in run.long_gaps {
-      is_at(run.line, marks[i - 1], gap.from) and is_at(run.line, marks[i], gap.to)
+    marks[i] - marks[i - 1] <= limit or any gap in flagged {
+      is_at(line, marks[i - 1], gap.from) and is_at(line, marks[i], gap.to)
     }
   }
 
-  claim has_no_hidden_gap(run, between, limit)
+  claim are_near_or_flagged(line, between, flagged, limit)
 
-  stops = [run.line.a] + between + [run.line.b]
+  stops = [line.a] + between + [line.b]
   prove every i in 1..marks.size {
     is_within_reach(stops[i - 1], stops[i], limit)
-      or any gap in run.long_gaps { gap.from == stops[i - 1] and gap.to == stops[i] }
+      or any gap in flagged { gap.from == stops[i - 1] and gap.to == stops[i] }
   } by {
-    lines.rounding_adds_little(run.line, marks[i - 1], marks[i], stops[i - 1], stops[i])
-    prove every gap in run.long_gaps {
-      if is_at(run.line, marks[i - 1], gap.from) and is_at(run.line, marks[i], gap.to) {
+    lines.rounding_adds_little(line, marks[i - 1], marks[i], stops[i - 1], stops[i])
+    prove every gap in flagged {
+      if is_at(line, marks[i - 1], gap.from) and is_at(line, marks[i], gap.to) {
         gap.from == stops[i - 1] and gap.to == stops[i]
       }
     } by {
-      marks_have_one_point(run.line, marks[i - 1], gap.from, stops[i - 1])
-      marks_have_one_point(run.line, marks[i], gap.to, stops[i])
+      marks_have_one_point(line, marks[i - 1], gap.from, stops[i - 1])
+      marks_have_one_point(line, marks[i], gap.to, stops[i])
     }
   }
 }
