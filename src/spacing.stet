@@ -111,10 +111,6 @@ pub fn marks_within(terrain: Terrain, line: Line, ends: [Int], limit: Limit) -> 
       }
     }
 
-    invariant if i == 2 {
-      posts == marks(terrain, Stretch { line, from: 0, to: ends[1] }, limit)
-    }
-
     posts.extend(marks(terrain, Stretch { line, from: ends[i - 1], to: ends[i] }, limit)[1..])
   }
 

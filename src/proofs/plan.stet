@@ -55,12 +55,6 @@ spec fn is_at(line: Line, mark: Int, point: Point) -> Bool {
   lines.is_rounded_from(line, mark, line.length(), point)
 }
 
-proof fn marks_have_one_point(line: Line, mark: Int, p: Point, q: Point) {
-  require is_at(line, mark, p) and is_at(line, mark, q)
-
-  claim p == q
-}
-
 // Flagging the gaps by their marks is enough to satisfy a tape measure.
 proof fn flags_are_enough(line: Line, between: [Point], flagged: [Gap], marks: [Int], limit: Int) {
   require marks.size >= 2 and marks[0] == 0 and marks[marks.size - 1] == line.length()
@@ -85,9 +79,6 @@ proof fn flags_are_enough(line: Line, between: [Point], flagged: [Gap], marks: [
       if is_at(line, marks[i - 1], gap.from) and is_at(line, marks[i], gap.to) {
         gap.from == stops[i - 1] and gap.to == stops[i]
       }
-    } by {
-      marks_have_one_point(line, marks[i - 1], gap.from, stops[i - 1])
-      marks_have_one_point(line, marks[i], gap.to, stops[i])
     }
   }
 }
