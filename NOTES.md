@@ -48,7 +48,7 @@
 - A piece of new wire that's longer than its kind's longest strain is divided into the fewest equal strains that are no longer, to 0.1 m, with a strainer at each division. Line posts are spaced within each strain.
 - A strainer is a braced post with two braces. It isn't a joint, so it doesn't divide the piece for erasing, `a`, gates or openings, and the cursor doesn't snap to it.
 - Where even spacing would put a line post or a strainer on rock or in a stream, one goes on the edge, and each side is spaced evenly by itself.
-- A strain is too long only where rock or a stream is wider than the longest strain. It then has a warning of its own, beside any for the gap.
+- A strain is too long only where rock or a stream leaves nowhere in it for a strainer. It then has a warning of its own, beside any for the gap.
 - A gate or an opening is 4 m wide, or fills a piece of fence that's under 5 m. A fence can't cross one, even where a file plans wire in place of one that stands. Drawing over one leaves it there.
 - An opening makes the paddocks on both sides of it open, even if they're the same paddock. A loop of fence that isn't closed makes no paddock, and two paddocks become one if a piece between them is erased.
 - A paddock's area includes its rock and streams, but not the pens inside it.
