@@ -74,33 +74,37 @@ A strainer that would be on rock or in a stream goes on the edge, and each side 
 - A file may have a gate of any width, and it's bought as one gate. The keys only make gates of under 5 m.
 
 ## What's proved
-Each proof covers every farm, and each says below where it stops. None of them rules out a crash or a hang.
+A *piece* is a straight stretch of wire, a gate or an opening, from one joint to the next. Each proof covers every farm, and none rules out a crash or a hang. Two jobs are only tested throughout:
+- Turning a key into a change: where a peg lands, which piece is chosen, and reading what's typed.
+- Writing the answers in the report and on the screen, including the amounts and the words "enclosed" and "at least".
 
-- **Changes lose no fence.** Which change a key makes, and to which piece, is only tested.
-  - *Drawing* leaves every gate and opening where it was, and adds none. Every piece of wire still runs unbroken from end to end, though each cut in it is rounded to 0.1 m. What was standing is still standing. Wire that's rounded onto an existing gate or opening gives way to it.
-  - *A gate or an opening* takes one stretch of the chosen piece, and everything else survives in the same way. Unless it's marked as already there, what stood in its place is remembered, or else the kind that it was cut from.
-  - *Erasing* removes the chosen piece, or takes back the gateway that's planned in it, and no other. A gateway that's taken back from new wire leaves the kind that it remembers.
-  - *Changing a kind* gives it to the chosen piece, and to no other.
-  - After drawing, erasing or changing a kind, pieces of wire are joined into one only if they're alike: both standing, or both new and of one kind. That moves none of them by more than about 0.2 m in one change, and leaves no other fence hanging.
-  - A change that's refused leaves the farm as it was. One that's made keeps the farm before it for undo.
-  - That a fair change is accepted, that a new line or gate goes where it was put, that nothing else is added or marked as standing, and that drawing changes no fence's kind, are only tested.
-- **Enclosure.** A paddock with an opening in any piece that it's beside is never called enclosed. One with wire or gates all the way round it, and round the pens inside it, always is.
-  - Each side of every piece is on exactly one ring. A ring closes on itself, and at each corner it takes the next piece round, so it passes none by.
-  - Each clockwise ring is a paddock's outline. Any other, such as the outside of a pen, goes to the paddock that's on the near side of the first fence to its west. Points on the map are placed by the same rule.
-  - That these rules pick out just the fences round a piece of ground is geometry that's only tested, and so is telling which way a ring goes.
-- **Braced posts.** Both ends of every piece of wire and of every gate have a post in the plan, and no joint has two. It's braced unless just two wires meet there, with a bend of 20 degrees or less. Wherever two kinds of wire meet, it's braced. Its sort, its braces and whether a standing post will do all follow from the pieces that meet there, by the rules in NOTES.md.
-- **Footing.** No post in a plan is on a spot that the map gives as rock or stream. Reading the map at a spot is only tested.
-- **Gaps.** On new wire, the plan flags each gap that's over the limit for that piece's kind, and no other. The limit is measured along the fence, and rounding can put two posts up to 0.15 m further apart than that. A gap is over the limit only if there's nowhere in it that a post could stand.
-- **Spacing.** A piece with no strainer is one strain. Two gaps in a strain differ by at most 0.1 m, unless there's a post on the edge of rock or a stream between them. Where the ground allows it, the whole strain has the fewest equal gaps that the limit does. That no post is wasted beside rock or a stream is only tested.
-- **Strainers.** Where the ground allows it, a piece of new wire has the fewest equal strains that its kind's longest strain does, to 0.1 m, with a strainer at each division. A strain is longer only if there's nowhere in it that a post could stand, and then it's flagged. It's measured as a gap is.
+The rules:
+- **Changes lose no fence.**
+  - *Drawing* leaves every gate and opening where it was, and adds none. All wire still runs unbroken, though each cut in it is rounded to 0.1 m. What was standing is still standing. Wire that's rounded onto a gate or an opening gives way to it.
+  - *A gate or an opening* replaces one stretch of the chosen piece, and the rest is kept. It remembers the standing fence or the kind of wire that it replaced, unless it's marked as already there.
+  - *Erasing* removes just the chosen piece. If that's a new gate or opening, it puts back what was there.
+  - *Changing a kind* changes just the chosen piece.
+  - Afterwards, pieces of wire may be joined into one, but only if both are standing, or both are new and of one kind. That leaves no other fence hanging, and moves no wire sideways by more than about 0.2 m in one change. It can move a slight bend further than that along the fence.
+  - A change that's refused leaves the farm as it was. One that's made keeps the earlier farm for undo.
+  - Only tested: that a fair change is accepted, that a new line goes where it was put, a new gate's place and width, that nothing else is added or marked as standing, and that drawing changes no fence's kind.
+- **Enclosure.** A paddock with an opening in its fences is never counted as enclosed. One with wire or gates all the way round it, and round the pens inside it, always is. A paddock's fences are found by following them round, and that's proved to come back to its start and to miss no turning. That this finds just the right fences for each piece of ground is only tested.
+- **Braced posts.** Both ends of every piece of wire and of every gate have a post, and no joint has two. It's braced unless just two wires meet there, with a bend of 20 degrees or less. Wherever two kinds of wire meet, it's braced. Its sort, its braces and whether a standing post will do all follow the rules in NOTES.md.
+- **Footing.** No post is on a spot that the map gives as rock or stream. Reading the map at a spot is only tested.
+- **Gaps.** On new wire, each gap that's over its kind's limit is flagged, and no other. A gap is that long only if there's nowhere in it that a post could stand. It's measured along the fence, and rounding can put two posts up to 0.15 m further apart than that.
+- **Strainers.** A piece of new wire is divided into the fewest equal strains that its kind allows, to 0.1 m, unless that would put a strainer on rock or in a stream. A strain is too long only if there's nowhere in it that a post could stand, and then it's flagged. It's measured as a gap is.
   - Each strainer is bought once, as a braced post with two braces, and no other post of its piece is at the same spot.
-  - A kind with no longest strain has no strainers, and each of its pieces is spaced as a whole. That this gives the posts and the cost that it did before there were strainers is only tested.
-- **Warnings.** Every flagged gap or strain, every opening in a paddock's fence and every paddock that's found to be dry has a warning, and each warning is a line of the report. Finding the water, the wording and the screen are only tested.
-- **Shopping.** Each piece of wire that isn't standing is counted once, under its own kind. A kind's wire is enough for all its strands, with less than a metre over, and its rolls hold that, with less than a roll over. Each piece's length is rounded up to 0.1 m. The posts and braces are just those of the plan, and each kind has the line posts of its own pieces. Each joint post, gate and length of wire is either bought or reused, and a farm that's all standing has nothing to buy. The plan and the list are always those of the farm as it is now. Putting the numbers on the page is only tested.
-- **Cost.** The total is the exact cost of all that's on the list and has a price. It says "at least" whenever something to buy has none, and the report has that total. Writing out the amount, each line's price and cost, naming what's unpriced and the total on the screen are only tested.
-- **Kinds.** A farm has from one to nine, no two have names that are alike, and the kind in hand is one of them. Changing one changes no other, and a change that's refused leaves the farm as it was. Reading what's typed, the length of a name and which names count as alike are only tested.
-- **Saving.** Every change marks the farm as due to be saved, and only one function can write a file. The rest of saving is only tested.
-- **Corners.** A fence with any spot in a cell counts as passing through it, however small a corner it cuts. Working out the cursor's cell, and the rest of snapping, are only tested.
+  - A kind with no longest strain has no strainers, so each of its pieces is one strain. That it costs what it did before there were strainers is only tested.
+- **Spacing.** Each strain is divided into the fewest equal gaps that its kind allows, to 0.1 m, unless that would put a line post on rock or in a stream. Even then, the spacing changes only at a post on the edge of one. Such a strain may get more line posts than it needs.
+- **Warnings.** Every flagged gap or strain, every opening in a paddock's fence and every paddock that's found to be dry has a warning, and a line in the report. Finding the water is only tested.
+- **Shopping.** The plan and the list are always those of the farm as it is now.
+  - Each piece of new wire is counted once, under its own kind, with its length rounded up to 0.1 m. A kind's wire is enough for all its strands, with less than a metre over. Its rolls hold that, with less than a roll over.
+  - The posts and braces are just those of the plan, and each kind has the line posts of its own pieces.
+  - Each joint post, gate and length of wire is either bought or reused, and a farm that's all standing has nothing to buy.
+  - A new piece that lies close beside another counts as a fence of its own. So never paying twice also depends on a traced line landing on the fence that's there, which is only tested.
+- **Cost.** The total is the exact cost of all that's on the list and has a price. It's marked "at least" whenever something to buy has none. Each line's own cost, and which things are named as unpriced, are only tested.
+- **Kinds.** A farm has from one to nine, no two have names that are alike, and the kind in hand is one of them. Changing one's values changes no other kind. The length of a name, and which names count as alike, are only tested.
+- **Saving.** Every change marks the farm as due to be saved, and only the code that saves it can write a file. The rest of saving is only tested.
+- **The cursor.** A fence counts as passing through a cell of the map however small a corner it cuts.
 
 ## What's checked as it runs
 The proofs rely on these checks, and show that no change and no file gets past them.
@@ -109,6 +113,7 @@ The proofs rely on these checks, and show that no change and no file gets past t
 - New wire has just one kind, which the farm defines, and standing fence has none. A file that breaks this is refused, and so is removing a kind that's in use. If a change to the fences ever broke it, that key would end in a panic.
 
 ## What's only tested
+REVIEWS.md has cases that these tests miss, in tracing a fence and in taking back a gate.
 - Where the cursor snaps to, at every angle and zoom, which is compared with the map as it's drawn. Pegs, gates, openings, troughs and erasing are tried at those places.
 - That tracing over a straight standing fence costs nothing, even with other fences crowded along it, or dozens run across it.
 - That a fence stays by its pegs as more are added. The proofs cover one change at a time, and erasing many branches can still move a slight bend, as Limits describes.
