@@ -4,7 +4,7 @@
 import random
 import ./app { Design }
 import ./geometry { Point }
-import ./helpers { two_kinds, with_strains }
+import ./helpers { box, two_kinds, with_strains }
 import ./kinds { Kind }
 import ./posts { PostKind }
 import ./saved
@@ -686,4 +686,55 @@ test "a strain that rock stretches is marked and has a warning, even if the gap 
   expect type_keys("{keys}n", farm).1.contains("1 of 1: {warning}")
   expect type_keys("{keys}p", farm).1.contains(warning)
   expect not type_keys("{keys}{strain_entry("31")}e", farm).1.contains("warning")
+}
+
+// The keys that peg out a line, at 10 m a step, and leave the cursor on its last peg.
+fn pegged(pegs: [(Int, Int)]) -> Text {
+  pegs.map(((east, south)) => "{far_to(east, south)} ").join("") + escape
+}
+
+// Quits, opens the farm again, and types these keys.
+fn App.reopened(self, keys: Str) -> (App, Text) {
+  type_keys(keys, saved.decode(saved.encode(@design.farm)))
+}
+
+const rectangle = pegged(box(20, 20, 420, 320))
+
+// The rectangle, divided at this many metres east.
+fn divided_at(east: Int) -> Text { rectangle + pegged([(east, 320), (east, 20)]) }
+
+test "x takes back a gate at a corner, and leaves both sides" {
+  (app, screen) = strained("{rectangle}++gx")
+  expect app.design.farm == strained(rectangle).0.design.farm
+  expect app.design.areas() == ["12.00 ha"] and total_on(screen) == "4,616.00"
+}
+
+test "g at a corner changes the gate or the opening that's just been put there" {
+  (app, screen) = strained(rectangle + each("++gg", "++og"))
+  expect app.design.shopping.gates == 1 and app.design.areas() == ["12.00 ha"]
+  expect total_on(screen) == "4,784.00"
+}
+
+test "x away from a corner's gate still erases the side" {
+  (app, screen) = strained("{rectangle}++g--{far_to(20, 100)}x")
+  expect app.design.shopping.gates == 1 and total_on(screen) == "3,805.00"
+}
+
+test "x takes back a gate at a corner that's on the edge of the cell" {
+  keys = pegged(box(20, 20, 410, 320))
+  (app, screen) = each(strained("{keys}{far_to(410, 20)}-gx"), strained(keys).0.reopened("LLKKjgx"))
+
+  expect app.design.farm == strained(keys).0.design.farm and total_on(screen) == "4,586.00"
+}
+
+test "x takes back a gate at a junction, and leaves the dividing fence" {
+  (app, screen) = strained("{divided_at(220)}+++gx")
+  expect app.design.areas() == ["6.00 ha", "6.00 ha"] and total_on(screen) == "5,559.00"
+}
+
+test "x takes back a gate at a corner after the farm is reopened" {
+  keys = pegged(box(20, 20, 410, 320))
+  gated = strained(keys).0.reopened("LLKKjg").0
+  expect gated.design.shopping.gates == 1
+  expect gated.reopened("LLKKjx").0.design.farm == strained(keys).0.design.farm
 }
