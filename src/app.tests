@@ -1,6 +1,7 @@
 // These draw fences at random, at every angle and zoom, and try the cursor in the cells round them.
 import random { Rng }
 import extra/tui { Frame }
+import ./fences { Piece }
 import ./geometry { extent }
 import ./lines { joining }
 import ./map
@@ -257,15 +258,83 @@ test "troughs, gateways and erasing go where the cursor stands" (seed: u64) {
     spot = line.nearest_point(centre)
     expect distance(spot, foot(gateway, spot)) <= 1.5
 
-    // Cutting the fence may move its dots from under the cursor.
-    if here.line_here() is not none {
-      here.erase()
-      expect here.design.farm == app.design.farm
-    }
+    here.erase()
+    expect here.design.farm == app.design.farm
 
     here = app.at(centre)
     here.erase()
     expect here.design.farm == Farm.new()
+  }
+}
+
+// A plot with a line of fence round a few corners, and others that branch from it or cross it.
+fn fenced_plot(edit rng: Rng) -> (App, List<Point>) {
+  var (app, centres) = new_plot(edit rng)
+  var from = some_end(edit rng, centres)
+  for _ in 0..5 {
+    (to, is_standing) = (some_end(edit rng, centres), rng.chance(0.5))
+    line = Line.between(from, to) else continue
+    expect app.change(farm => farm.draw_fence(line, is_standing))
+    if rng.chance(0.7) { from = to }
+  }
+
+  (app, centres)
+}
+
+// Puts in a new gate or opening at the cursor, and returns it. That's none if there's no wire here.
+fn App.add_some_gateway(edit self, edit rng: Rng) -> Line? {
+  before = copy @design.farm.fences.pieces
+  if before[try @line_here()].planned is not :wire { return none }
+  @add_gateway(if rng.chance(0.5) { :gate } else { :opening }, false)
+  @design.farm.fences.pieces.keys().first_where(line => {
+    @design.farm.fences.pieces[line].planned is not :wire
+      and before.get(line) is none | some(Piece { planned: :wire, .. })
+  })
+}
+
+// Each of g, G, o, O and x does to this gateway what it would if that had been pointed out.
+fn App.expect_keys_act_on(self, gateway: Line) {
+  for form in [Form.gate, :opening] {
+    for is_standing in [false, true] {
+      var pressed = self, farm = @design.farm
+      pressed.add_gateway(form, is_standing)
+      farm.add_gateway(gateway, gateway.middle(), form, is_standing)
+      expect pressed.design.farm == farm
+    }
+  }
+
+  var pressed = self, farm = @design.farm
+  pressed.erase()
+  farm.erase_fence(gateway)
+  expect pressed.design.farm == farm
+}
+
+test "the keys act on a gateway from wherever it was put in, and x loses no fence" (seed: u64) {
+  set_time_limit(120s)
+  var rng = random.new(seed)
+  (app, centres) = fenced_plot(edit rng)
+  for centre in centres {
+    var here = app.at(centre)
+    gateway = here.add_some_gateway(edit rng) else continue
+    here.expect_keys_act_on(gateway)
+
+    // Cutting and straightening may move a fence by 0.4 m.
+    here.erase()
+    left = here.design.farm.fences.pieces
+    expect left.all((_, piece) => piece.planned is :wire)
+    for line, _ in app.design.farm.fences.pieces {
+      spots = [line.a, line.middle(), line.b]
+      expect spots.all(spot => left.any((other, _) => distance(spot, foot(other, spot)) <= 4.0))
+    }
+
+    // It's the same after an undo, and after putting in another from the next cell or zoom.
+    here.undo()
+    if rng.chance(0.5) { here.viewport.zoom_in() }
+    here.viewport.move_cursor(rng.between(-1, 1), rng.between(-1, 1))
+    if here.viewport.cursor_area() == app.at(centre).viewport.cursor_area() { continue }
+    _ = here.add_some_gateway(edit rng)
+    here.viewport = app.at(centre).viewport
+    here.expect_keys_act_on(gateway)
   }
 }
 
