@@ -18,6 +18,7 @@
 12. A total that leaves something out never passes for the whole cost.
 13. Every strainer is bought once, with its two braces, and no line post is bought for the same spot.
 14. A kind with no longest strain has no strainers, and its line posts are spaced over each whole piece.
+15. If I put in a new gate or opening and take it back without moving, no fence is lost.
 
 ## Other rules
 - The map is 10 km each way, measured east and south from its north-west corner. Fences are placed to 0.1 m, and the ground is mapped in 5 m squares.
@@ -38,6 +39,7 @@
 - The cursor is on a fence that passes through its cell, even across a corner, or whose dots or posts are drawn in the character under it. A cell includes its north and west edges, and not the other two.
 - With a fence tool, the cursor stands for a joint in its cell, or else for the nearest point of the nearest fence that it's on, which may be outside the cell. Anywhere else it stays where it is.
 - Gates, openings, erasing and `a` take the nearest piece that the cursor is on, with any tool. A gate or an opening comes first if its middle is in the cell, or if the cursor is past the end of the wire beside it.
+- For `g`, `G`, `o`, `O` and `x`, a gate or an opening that was put in from this very cursor and zoom comes before all of those, even if I've been elsewhere since. `a`, and the kind in the map's title, don't go by that.
 - `t` takes away the troughs that are in the cursor's cell or at the point that it snaps to, and places one if there are none.
 - A second peg in the same cell ends the line, wherever the cursor now snaps to.
 - A line that passes within 0.5 m of a joint is led through it, unless it's following a fence that goes past that joint. A line that adds nothing leaves the farm as it was.

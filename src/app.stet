@@ -1,7 +1,7 @@
 // The state of the interface, and what the farmer can do to it. It knows nothing about keys.
 import ./canvas { has_dot_in, place_of }
 import ./farm { Farm, KindInUse, NoFooting }
-import ./fences { GatewayInTheWay, Form }
+import ./fences { GatewayInTheWay, Form, rounding_distance }
 import ./geometry { Area, Point }
 import ./kinds { Kind, KindNumber, Refusal, Strands }
 import ./lines { Line, vector }
@@ -40,6 +40,10 @@ pub fn Design.of(take farm: Farm) -> Design {
   Design { shopping: Shopping.of(farm, plan), farm, plan }
 }
 
+// A gate or an opening, and the cell that the cursor was in when it was put in. No two zooms have a
+// cell in common.
+data PutIn { gateway: Line, cell: Area }
+
 // The state is copied for every key, so its large parts are frozen.
 pub type App {
   pub readonly design: Frozen<Design>,
@@ -59,6 +63,8 @@ pub type App {
   pub readonly revision: Int = 0,
   // The cell that the cursor was in when the peg was placed. The peg may be just outside it.
   peg_cell: Area? = none,
+  // Those that have been taken back are kept, since an undo may bring them back.
+  put_in: List<PutIn> = [],
   next_warning: Size = 0,
   undone: List<Frozen<Farm>> = [],
   earlier: List<Frozen<Farm>> = [],
@@ -133,8 +139,8 @@ fn App.nearest_line(self) -> Line? {
   })
 }
 
-// The piece to erase or put a gateway in. A gateway comes before the wire beside it, even from
-// outside the cell, since that's where it goes if the fence only crosses a corner.
+// The piece under the cursor. A gateway comes before the wire beside it, even from outside the
+// cell, since that's where it goes if the fence only crosses a corner.
 pub fn App.line_here(self) -> Line? {
   (pieces, line) = (@design.farm.fences.pieces, try @nearest_line())
   if pieces[line].planned is not :wire { return line }
@@ -143,7 +149,31 @@ pub fn App.line_here(self) -> Line? {
     else line
 }
 
-// The piece that would be erased, if that's new wire.
+// The piece to erase or put a gateway in. A gateway that was put in from here comes first, though
+// another piece may be as near, and its cuts may have moved the fence from under the cursor.
+fn App.piece_to_change(self) -> Line? {
+  (fences, cell) = (@design.farm.fences, @viewport.cursor_area())
+  latest = @put_in.last_where(each => each.cell == cell and fences.is_gateway(each.gateway))
+  if latest is some(found) { return found.gateway }
+  line = try @line_here()
+  if fences.is_gateway(line) { line } else { @saved_gateway_as_near_as(line) else line }
+}
+
+// The file doesn't say where its gateways were put in from. It may have been here, for one that's
+// as near as the wire, to within the rounding of its posts.
+fn App.saved_gateway_as_near_as(self, wire: Line) -> Line? {
+  reach = @distance_to(wire) + rounding_distance
+  try @lines_here()
+    .filter(line => @design.farm.fences.is_gateway(line) and @distance_to(line) <= reach)
+    .filter(line => not @put_in.any(each => each.gateway == line))
+    .min_by(line => @distance_to(line))
+}
+
+fn App.distance_to(self, line: Line) -> Int {
+  @distance_from_cursor(line.nearest_point(@viewport.cursor)).isqrt()
+}
+
+// The piece under the cursor, if that's new wire.
 pub fn App.new_wire_here(self) -> Line? {
   line = try @line_here()
   if @design.farm.fences.pieces[line].is_new_wire() { line } else { none }
@@ -207,13 +237,16 @@ pub fn App.place_peg(edit self) {
 }
 
 pub fn App.add_gateway(edit self, form: Form, is_standing: Bool) {
-  line = @line_here() else return @notice.add("Put the cursor on a fence first.")
-  cursor = @viewport.cursor
-  _ = @change(farm => farm.add_gateway(line, cursor, form, is_standing))
+  line = @piece_to_change() else return @notice.add("Put the cursor on a fence first.")
+  (cursor, cell) = (@viewport.cursor, @viewport.cursor_area())
+  gateway = @design.farm.fences.gateway_site(line, cursor)
+  if @change(farm => farm.add_gateway(line, cursor, form, is_standing)) {
+    @put_in.push(PutIn { gateway, cell })
+  }
 }
 
 pub fn App.erase(edit self) {
-  line = @line_here() else return @notice.add("There's no fence here.")
+  line = @piece_to_change() else return @notice.add("There's no fence here.")
   _ = @change(farm => farm.erase_fence(line))
 }
 

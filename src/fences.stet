@@ -11,7 +11,7 @@ import ./lines { Line, joining, vector }
 const joining_distance = 5
 
 // A cut that's no further than this from the straight line is only off it by rounding.
-const rounding_distance = 2
+pub const rounding_distance = 2
 
 // A line doesn't follow a fence that strays from it by a steeper angle than this, in degrees.
 const steepest_bow = 20.0
@@ -257,15 +257,25 @@ fn Fences.attached(self, point: Point) -> Point {
   missed.nearest_point(point)
 }
 
-// Puts a gate or an opening in one of the pieces, as near to this point as it fits. If the piece is
-// a gateway already, it just changes its form.
+// Whether a gate or an opening is planned on just this line.
+pub fn Fences.is_gateway(self, line: Line) -> Bool {
+  @pieces.get(line) is some(piece) and piece.planned is not :wire
+}
+
+// Where a gateway goes in one of the pieces, which is as near to this point as it fits.
+pub fn Fences.gateway_site(self, line: Line, near: Point) -> Line {
+  if @pieces[line].has_gateway() { line } else { gateway_in(line, near) }
+}
+
+// Puts a gate or an opening in one of the pieces. If the piece is a gateway already, it just
+// changes its form.
 pub fn Fences.add_gateway(edit self, line: Line, near: Point, form: Form, is_standing: Bool) {
   claim if succeeds {
     has_gateway_put_in(old @pieces, @pieces, line, form, is_standing)
   }
 
   chosen = @pieces[line]
-  gateway = if chosen.has_gateway() { line } else { gateway_in(line, near) }
+  gateway = @gateway_site(line, near)
   _ = @cut_at([gateway.a, gateway.b])
 
   // The cuts can bring another fence to the same place, and that one may be standing, or of

@@ -738,3 +738,7 @@ test "x takes back a gate at a corner after the farm is reopened" {
   expect gated.design.shopping.gates == 1
   expect gated.reopened("LLKKjx").0.design.farm == strained(keys).0.design.farm
 }
+
+test "once the cursor has moved to a gate's post, g can put a second gate beside it" {
+  expect strained("{rectangle}L++ghg").0.design.shopping.gates == 2
+}
