@@ -4,8 +4,9 @@
 import random
 import ./app { Design }
 import ./geometry { Point }
-import ./helpers { box, two_kinds, with_strains }
+import ./helpers { at, box, two_kinds, with_strains }
 import ./kinds { Kind }
+import ./lines { joining }
 import ./posts { PostKind }
 import ./saved
 
@@ -741,4 +742,31 @@ test "x takes back a gate at a corner after the farm is reopened" {
 
 test "once the cursor has moved to a gate's post, g can put a second gate beside it" {
   expect strained("{rectangle}L++ghg").0.design.shopping.gates == 2
+}
+
+const far_side = pegged([(510, 470), (100, 520)])
+
+// The middle peg joins the far side outside its cell, where the second leg is then the nearer.
+const wedge = pegged([(380, 330), (220, 500), (260, 340)])
+
+test "tracing standing fence by the pegs that drew it costs nothing" {
+  keys = "s{far_side}{wedge}f"
+  (app, screen) = strained(keys + pegged(each([(380, 330), (220, 500)], [(220, 500), (380, 330)])))
+  expect app.design.farm == strained(keys).0.design.farm
+  expect app.design.plan.paddocks.is_empty() and total_on(screen) == "0.00"
+}
+
+test "tracing new fence by the pegs that drew it doesn't buy it again" {
+  (once, before) = strained(far_side + wedge)
+  (twice, after) = strained(far_side + wedge + wedge)
+  expect twice.design.farm == once.design.farm
+  expect total_on(before) == "2,821.00" and total_on(after) == "2,821.00"
+}
+
+test "a peg still goes to a joint beside a fence, so that a gap can be closed" {
+  branch = "{to(100, 20)}+++jjj {"J".repeat(15)}jj {escape}---"
+  keys = "s{pegged([(20, 20), (220, 20)])}{branch}f{pegged([(100, 20), (110, 20)])}"
+  (app, screen) = strained(keys)
+  expect app.design.farm.fences.new_wire() == [joining(at(100, 23), at(110, 20))]
+  expect total_on(screen) == "157.00"
 }
