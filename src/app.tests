@@ -309,6 +309,11 @@ fn App.expect_keys_act_on(self, gateway: Line) {
   expect pressed.design.farm == farm
 }
 
+// Cutting and straightening may move a fence by 0.4 m.
+fn App.has_fence_near(self, spot: Point) -> Bool {
+  @design.farm.fences.pieces.any((line, _) => distance(spot, foot(line, spot)) <= 4.0)
+}
+
 test "the keys act on a gateway from wherever it was put in, and x loses no fence" (seed: u64) {
   set_time_limit(120s)
   var rng = random.new(seed)
@@ -318,13 +323,10 @@ test "the keys act on a gateway from wherever it was put in, and x loses no fenc
     gateway = here.add_some_gateway(edit rng) else continue
     here.expect_keys_act_on(gateway)
 
-    // Cutting and straightening may move a fence by 0.4 m.
     here.erase()
-    left = here.design.farm.fences.pieces
-    expect left.all((_, piece) => piece.planned is :wire)
+    expect here.design.farm.fences.pieces.all((_, piece) => piece.planned is :wire)
     for line, _ in app.design.farm.fences.pieces {
-      spots = [line.a, line.middle(), line.b]
-      expect spots.all(spot => left.any((other, _) => distance(spot, foot(other, spot)) <= 4.0))
+      expect [line.a, line.middle(), line.b].all(spot => here.has_fence_near(spot))
     }
 
     // It's the same after an undo, and after putting in another from the next cell or zoom.
@@ -335,6 +337,45 @@ test "the keys act on a gateway from wherever it was put in, and x loses no fenc
     _ = here.add_some_gateway(edit rng)
     here.viewport = app.at(centre).viewport
     here.expect_keys_act_on(gateway)
+  }
+}
+
+// The cells in which the cursor is on one of the pieces, and doesn't go to a joint that's off it.
+fn App.places_on(self, line: Line, centres: [Point]) -> List<Point> {
+  var alone = App.new(Farm.new())
+  alone.viewport = @viewport
+  is_standing = not @design.farm.fences.pieces[line].is_new_wire()
+  expect alone.change(farm => farm.draw_fence(line, is_standing))
+  joints = @design.farm.fences.joints().keys()
+  alone.cells_on(line, centres).filter(centre => {
+    aim = @at(centre).aim()
+    line.ends_at(aim) or not (joints.has(aim) and @viewport.area_around(centre).holds(aim))
+  })
+}
+
+test "among other fences, tracing a piece from one place on it to another is free" (seed: u64) {
+  set_time_limit(120s)
+  var rng = random.new(seed)
+  (app, centres) = fenced_plot(edit rng)
+  for line, _ in app.design.farm.fences.pieces {
+    places = app.places_on(line, centres)
+    for from in places {
+      to = places[rng.below(places.size)]
+      for tool in [Tool.new_fence, :standing_fence] {
+        var tracing = app.at(from)
+        tracing.choose(tool)
+        tracing.place_peg()
+        tracing.viewport.go_to(to)
+        tracing.place_peg()
+        expect tracing.notice == ""
+        if tool is :new_fence { expect tracing.design.farm == app.design.farm }
+
+        // Marking a stretch as standing cuts the piece, but puts no fence beside it.
+        for piece, _ in tracing.design.farm.fences.pieces {
+          expect app.has_fence_near(piece.middle())
+        }
+      }
+    }
   }
 }
 
