@@ -11,8 +11,8 @@
 5. A paddock with an ungated opening is never reported as enclosed.
 6. Every end, gate and sharp bend has a braced post.
 7. What I drew isn't lost, and a file that can't be read isn't overwritten.
-8. If the cursor is on a fence, what I draw from or to there joins that fence.
-9. I never pay for tracing over a straight piece of standing fence from one place on it to another.
+8. If the cursor is on a fence, what I draw from or to there joins that fence. If it's on several, it joins one of them.
+9. I never pay for tracing a piece of fence, new or standing, from one place on it to another.
 10. Every metre of new fence is bought once, as exactly one kind. Each kind's rolls cover its wire, with less than one roll over.
 11. Wherever two kinds of wire meet, there's a braced post.
 12. A total that leaves something out never passes for the whole cost.
@@ -38,6 +38,7 @@
 - On the `e` page, a refused entry stays open to be mended, and an empty one unsets a price or a longest strain. A comma may only separate thousands, so 7,50 is refused.
 - The cursor is on a fence that passes through its cell, even across a corner, or whose dots or posts are drawn in the character under it. A cell includes its north and west edges, and not the other two.
 - With a fence tool, the cursor stands for a joint in its cell, or else for the nearest point of the nearest fence that it's on, which may be outside the cell. Anywhere else it stays where it is.
+- A line that runs along a piece moves a peg that snapped to another fence onto that piece, at the point that's nearest its cursor. Of several such pieces, it takes the one that moves the pegs least. A peg stays at a joint only if that was in the cursor's cell before the peg was placed. The next line goes on from where this one ended.
 - Gates, openings, erasing and `a` take the nearest piece that the cursor is on, with any tool. A gate or an opening comes first if its middle is in the cell, or if the cursor is past the end of the wire beside it.
 - For `g`, `G`, `o`, `O` and `x`, a gate or an opening that was put in from this very cursor and zoom comes before all of those, even if I've been elsewhere since. `a`, and the kind in the map's title, don't go by that.
 - `t` takes away the troughs that are in the cursor's cell or at the point that it snaps to, and places one if there are none.

@@ -52,6 +52,8 @@ The farm is saved in its file as you change it. Move with the arrows, and press 
 | `+` `-` `z` | zoom in, out, and to the whole farm |
 | `n` `p` `q` | next warning, report, quit |
 
+If the cursor is on the same piece of fence at both pegs, the line runs along that piece and buys nothing, even where another fence is nearer. The exception is a peg that goes to a joint that isn't on the piece, so that you can close a gap beside it.
+
 While the cursor and the zoom are as they were when you put in a gate or an opening, `g`, `G`, `o`, `O` and `x` act on that one, even at a corner or a junction.
 
 ## Kinds and prices
@@ -71,6 +73,8 @@ A strainer that would be on rock or in a stream goes on the edge, and each side 
 ## Limits
 - Each piece is divided into strains by itself, so a strain isn't followed round a gentle bend. Two pieces of 150 m that meet at one get no strainer, even if the longest strain is 200 m.
 - Where rock or a stream moves a strainer, the piece may get more strainers than placing them by hand would need.
+- From far off, a peg can snap to a fence that's well outside its cell. The cursor may then not be on a piece at the very peg that drew it, and a line to there is a new fence. Zoom in to trace that piece.
+- Tracing goes by one piece at a time. A line past a junction or a gate is free only if both of its pegs land on that fence, and not on a nearer one.
 - The file doesn't remember which joints are your own pegs. Where a branch is erased, a gate is taken back or two kinds become one, a bend of up to 0.2 m is taken for rounding and straightened. That can add up: erasing 50 closely spaced branches in order, from a bend of 1 degree, can move a fence by 5 m.
 - The file doesn't remember where the cursor was when a gate or an opening was put in. After reopening, the keys act on one if the cursor is on it, and no other piece is nearer by more than 0.2 m.
 - Only the centre of a 5 m square of stream waters a paddock. So a lane 3 m wide can cross a stream and be reported as having no water.
@@ -116,9 +120,9 @@ The proofs rely on these checks, and show that no change and no file gets past t
 - New wire has just one kind, which the farm defines, and standing fence has none. A file that breaks this is refused, and so is removing a kind that's in use. If a change to the fences ever broke it, that key would end in a panic.
 
 ## What's only tested
-REVIEWS.md has cases that these tests miss, in tracing a fence and in taking back a gate.
 - Where the cursor snaps to, at every angle and zoom, which is compared with the map as it's drawn. Pegs, gates, openings, troughs and erasing are tried at those places.
 - That the keys act on a gate or an opening from wherever it was put in, among corners and junctions, and that taking it back from there loses no fence.
+- That tracing a piece, new or standing, costs nothing, among other fences and at every zoom.
 - That tracing over a straight standing fence costs nothing, even with other fences crowded along it, or dozens run across it.
 - That a fence stays by its pegs as more are added. The proofs cover one change at a time, and erasing many branches can still move a slight bend, as Limits describes.
 - That a patch of rock or grass covers the cells that were marked, at every zoom.

@@ -14,12 +14,12 @@ import ./terrain { square_centre }
 import ./viewport { Viewport }
 
 // A line goes on from each peg to the next, while a patch is a rectangle between two pegs.
-pub table Tool   | title: Str       | draws_lines: Bool {
-  new_fence      | "new fence"      | true
-  standing_fence | "standing fence" | true
-  stream         | "stream"         | true
-  rock           | "rock"           | false
-  grass          | "grass"          | false
+pub table Tool   | title: Str       | draws_lines: Bool | draws_fence: Bool {
+  new_fence      | "new fence"      | true              | true
+  standing_fence | "standing fence" | true              | true
+  stream         | "stream"         | true              | false
+  rock           | "rock"           | false             | false
+  grass          | "grass"          | false             | false
 }
 
 pub type Page = map | report | help | kinds
@@ -40,6 +40,10 @@ pub fn Design.of(take farm: Farm) -> Design {
   Design { shopping: Shopping.of(farm, plan), farm, plan }
 }
 
+// `view` has the cursor and the zoom that the peg was placed with. The peg may be just outside the
+// cursor's cell, unless it went to a joint there.
+pub data Peg { point: Point, view: Viewport, went_to_joint: Bool }
+
 // A gate or an opening, and the cell that the cursor was in when it was put in. No two zooms have a
 // cell in common.
 data PutIn { gateway: Line, cell: Area }
@@ -51,7 +55,7 @@ pub type App {
   // The kind that new fence is drawn in.
   pub readonly in_hand: KindNumber,
   // Where the line or patch that's being drawn begins.
-  pub readonly peg: Point? = none,
+  pub readonly peg: Peg? = none,
   pub viewport: Viewport = Viewport.new(),
   pub page: Page = :map,
   pub sheet: Sheet = Sheet.new(),
@@ -61,8 +65,6 @@ pub type App {
   pub save_problem: Text = "",
   // This goes up with each change to the farm.
   pub readonly revision: Int = 0,
-  // The cell that the cursor was in when the peg was placed. The peg may be just outside it.
-  peg_cell: Area? = none,
   // Those that have been taken back are kept, since an undo may bring them back.
   put_in: List<PutIn> = [],
   next_warning: Size = 0,
@@ -99,31 +101,31 @@ pub fn App.kind_in_hand(self) -> read Kind { @design.farm.kinds.at(@in_hand) }
 
 pub fn App.lift_peg(edit self) { @peg = none }
 
-fn App.distance_from_cursor(self, point: Point) -> Int {
-  offset = vector(@viewport.cursor, point)
-  offset.dot(offset)
-}
+fn squared_length(from: Point, to: Point) -> Int { vector(from, to).dot(vector(from, to)) }
+
+fn App.distance_from_cursor(self, point: Point) -> Int { squared_length(@viewport.cursor, point) }
 
 // From further off, the ordinary posts would hide the wire.
-pub fn App.shows_line_posts(self, run: Run) -> Bool {
-  @design.farm.kind_of(run.line).gap_limit >= 2 * @viewport.cell_size()
+pub fn App.shows_line_posts(self, view: Viewport, run: Run) -> Bool {
+  @design.farm.kind_of(run.line).gap_limit >= 2 * view.cell_size()
 }
 
-// The pieces that the cursor is on: those that enter its cell, or are drawn in its character. Dots
-// and marks are rounded, so they can be drawn in a cell that their fence only comes close to.
-fn App.lines_here(self) -> List<Line> {
-  (area, place) = (@viewport.cursor_area(), place_of(@viewport, @viewport.cursor))
+// The pieces that a view's cursor is on: those that enter its cell, or are drawn in its character.
+// Dots and marks are rounded, so they can be drawn in a cell that their fence only comes close to.
+fn App.lines_under(self, view: Viewport) -> List<Line> {
+  (area, place) = (view.cursor_area(), place_of(view, view.cursor))
   var here = @design.farm.fences.pieces.filter_map((line, piece) => {
     is_here = line.enters(area)
-      or (piece.planned is not :opening and has_dot_in(@viewport, line, place))
+      or (piece.planned is not :opening and has_dot_in(view, line, place))
       or (piece.planned is not :wire and area.holds(line.middle()))
     if is_here { line } else { none }
   })
 
   for run in @design.plan.runs {
     if not run.line.bounds().overlaps(area) { continue }
-    has_post_here = run.strainers.any(post => place_of(@viewport, post) == place)
-      or (@shows_line_posts(run) and run.line_posts.any(post => place_of(@viewport, post) == place))
+    has_post_here = run.strainers.any(post => place_of(view, post) == place)
+      or (@shows_line_posts(view, run)
+        and run.line_posts.any(post => place_of(view, post) == place))
     if has_post_here { here.push_unique(run.line) }
   }
 
@@ -133,7 +135,7 @@ fn App.lines_here(self) -> List<Line> {
 // The nearest piece that the cursor is on. A gateway that's marked in its cell comes first.
 fn App.nearest_line(self) -> Line? {
   (area, cursor) = (@viewport.cursor_area(), @viewport.cursor)
-  try @lines_here().min_by(line => {
+  try @lines_under(@viewport).min_by(line => {
     is_gateway = @design.farm.fences.pieces[line].planned is not :wire and area.holds(line.middle())
     (not is_gateway, @distance_from_cursor(line.nearest_point(cursor)))
   })
@@ -163,7 +165,7 @@ fn App.piece_to_change(self) -> Line? {
 // as near as the wire, to within the rounding of its posts.
 fn App.saved_gateway_as_near_as(self, wire: Line) -> Line? {
   reach = @distance_to(wire) + rounding_distance
-  try @lines_here()
+  try @lines_under(@viewport)
     .filter(line => @design.farm.fences.is_gateway(line) and @distance_to(line) <= reach)
     .filter(line => not @put_in.any(each => each.gateway == line))
     .min_by(line => @distance_to(line))
@@ -181,26 +183,61 @@ pub fn App.new_wire_here(self) -> Line? {
 
 // The cursor snaps to a joint in its cell, or else to the nearest point of a fence that it's on, so
 // that fences which look joined are joined. That point may be outside the cell.
-fn App.snapped(self) -> Point {
+fn App.snapped(self) -> Peg {
   (area, cursor) = (@viewport.cursor_area(), @viewport.cursor)
-  ends = @design.farm.fences.pieces.keys()
+  joint = @design.farm.fences.pieces.keys()
     .flat_map(line => [line.a, line.b].filter(end => area.holds(end)))
-  if ends.min_by(end => @distance_from_cursor(end)) is some(joint) { return joint }
-  if @nearest_line() is some(line) { line.nearest_point(cursor) } else { cursor }
+    .min_by(end => @distance_from_cursor(end))
+  point = joint else @nearest_line().map(line => line.nearest_point(cursor)) else cursor
+  Peg { point, view: @viewport, went_to_joint: joint is not none }
 }
 
-// The point that the cursor stands for.
-pub fn App.aim(self) -> Point {
-  if @tool is :stream | :rock | :grass { @viewport.cursor } else { @snapped() }
+// A peg at the cursor, as it would be if it began a line.
+fn App.peg_here(self) -> Peg {
+  if @tool.draws_fence { return @snapped() }
+  Peg { point: @viewport.cursor, view: @viewport, went_to_joint: false }
 }
 
 // In the cell where the peg was placed, the cursor is at the peg, even if the fence that was drawn
 // to it has changed what the cursor snaps to.
-fn App.is_at_peg(self) -> Bool { @peg is not none and @peg_cell == @viewport.cursor_area() }
+fn App.is_at(self, peg: Peg) -> Bool { peg.view.cursor_area() == @viewport.cursor_area() }
 
-// The line that the next peg would draw, given the point that the cursor stands for.
-pub fn App.line_from_peg(self, aim: Point) -> Line? {
-  if @is_at_peg() { none } else { Line.between(try @peg, aim) }
+// Where a line between two pegs begins and ends. If the cursor was on one piece at both, the line
+// runs along that piece, though other fences may have been nearer. Of several such pieces, it takes
+// the one that moves the pegs least.
+fn App.ends_between(self, from: Peg, to: Peg) -> (Point, Point) {
+  if not @tool.draws_fence or @is_at(from) { return (from.point, to.point) }
+
+  // The last line may have straightened away the joint that it ended at.
+  start = Peg { ..from, point: @design.farm.fences.attached(from.point) }
+  @lines_under(to.view)
+      .filter_map(line => (try @moved_onto(line, start), try @moved_onto(line, to)))
+      .min_by(
+        ((first, last)) => squared_length(start.point, first) + squared_length(to.point, last)
+      )
+    else (from.point, to.point)
+}
+
+// The peg's place on a piece. That's none if the cursor wasn't on the piece, or if the peg went to
+// a joint that isn't, as it does when a gap beside the piece is being closed.
+fn App.moved_onto(self, line: Line, peg: Peg) -> Point? {
+  if line.ends_at(peg.point) or line.runs_over(peg.point) { return peg.point }
+  if peg.went_to_joint or not @lines_under(peg.view).has(line) { return none }
+  line.nearest_point(peg.view.cursor)
+}
+
+// The point that the cursor stands for.
+pub fn App.aim(self) -> Point {
+  here = @peg_here()
+  if @peg is some(peg) { @ends_between(peg, here).1 } else { here.point }
+}
+
+// The line that the next peg would draw.
+pub fn App.line_from_peg(self) -> Line? {
+  peg = try @peg
+  if @is_at(peg) { return none }
+  (from, to) = @ends_between(peg, @peg_here())
+  Line.between(from, to)
 }
 
 // The cells between the peg and the cursor. From close up a cell is only part of a square of
@@ -213,13 +250,13 @@ pub fn App.patch(self, peg: Point) -> Area {
 // Begins a line or a patch, or draws it as far as the cursor. A second peg in the same place ends
 // a line.
 pub fn App.place_peg(edit self) {
-  (aim, cell) = (@aim(), @viewport.cursor_area())
-  from = @peg else {
-    (@peg, @peg_cell) = (aim, cell)
+  here = @peg_here()
+  peg = @peg else {
+    @peg = here
     return
   }
 
-  to = if @is_at_peg() { from } else { aim }
+  (from, to) = if @is_at(peg) { (peg.point, peg.point) } else { @ends_between(peg, here) }
   (tool, kind, patch) = (@tool, @in_hand, @patch(from))
   is_drawn = @change(farm => match tool {
     :new_fence | :standing_fence => if Line.between(from, to) is some(line) {
@@ -231,8 +268,7 @@ pub fn App.place_peg(edit self) {
   })
 
   if is_drawn {
-    @peg = if tool.draws_lines and from != to { to } else { none }
-    @peg_cell = cell
+    @peg = if tool.draws_lines and from != to { Peg { ..here, point: to } } else { none }
   }
 }
 
@@ -258,7 +294,7 @@ pub fn App.apply_kind(edit self) {
 
 // Takes away the troughs that are in the cursor's cell or where it snaps to, or else places one.
 pub fn App.toggle_trough(edit self) {
-  (area, snapped, aim) = (@viewport.cursor_area(), @snapped(), @aim())
+  (area, snapped, aim) = (@viewport.cursor_area(), @snapped().point, @peg_here().point)
   here = @design.farm.troughs.keys().filter(trough => area.holds(trough) or trough == snapped)
   _ = @change(farm => if here.is_empty() {
     farm.add_trough(aim)

@@ -379,6 +379,31 @@ test "among other fences, tracing a piece from one place on it to another is fre
   }
 }
 
+test "tracing is free partway through a line too, and at another zoom than the last peg's" (
+  seed: u64,
+) {
+  set_time_limit(120s)
+  var rng = random.new(seed)
+  (app, centres) = fenced_plot(edit rng)
+  for line, _ in app.design.farm.fences.pieces {
+    for from in app.places_on(line, centres) {
+      var tracing = app.at(centres[rng.below(centres.size)])
+      tracing.place_peg()
+      tracing.viewport.go_to(from)
+      tracing.place_peg()
+
+      // The line so far may have ended, or have cut the piece.
+      if tracing.peg is none or not tracing.design.farm.fences.pieces.has(line) { continue }
+      before = tracing.design.farm
+      tracing.viewport.zoom_in()
+      tracing.viewport.go_to(line.point_at(rng.below(line.length())))
+      if tracing.places_on(line, [tracing.viewport.cursor]).is_empty() { continue }
+      tracing.place_peg()
+      expect tracing.design.farm == before
+    }
+  }
+}
+
 test "a patch covers each of its cells, and from close up a cell shows its own ground" (seed: u64) {
   var rng = random.new(seed)
   var (app, centres) = new_plot(edit rng)

@@ -272,3 +272,19 @@ test "drawing along and across crowded fences never gives one of them the new ki
     if step % 2 == 0 { fences.draw(line, false, 1) }
   }
 }
+
+test "in a crowded yard, a line between two points of one piece adds nothing" (seed: u64) {
+  var rng = random.new(seed), fences = Fences.new()
+  (width, height) = (rng.between(20, 600), rng.between(2, 2 + rng.below(300)))
+  for _ in 0..12 {
+    ends = List.filled_by(2, _ => Point { x: rng.below(width), y: rng.below(height) })
+    fences.draw(Line.between(ends[0], ends[1]) else continue, rng.chance(0.5))
+  }
+
+  for line, _ in fences.pieces {
+    ends = List.filled_by(2, _ => line.point_at(rng.between(0, line.length())))
+    var after = copy fences
+    after.draw(Line.between(ends[0], ends[1]) else continue, false, 2)
+    expect after == fences
+  }
+}

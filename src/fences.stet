@@ -250,7 +250,7 @@ fn Fences.length_added_by(self, route: [Line]) -> Int {
 
 // Moves a point onto a piece that it misses only by rounding, as it does if it was a joint that has
 // since been straightened away.
-fn Fences.attached(self, point: Point) -> Point {
+pub fn Fences.attached(self, point: Point) -> Point {
   if @pieces.any((line, _) => line.ends_at(point) or line.runs_over(point)) { return point }
   missed =
     @pieces.keys().first_where(line => line.passes_near(point, rounding_distance)) else return point

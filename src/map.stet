@@ -80,7 +80,7 @@ pub fn draw(edit frame: Frame, app: App) {
 fn draw_ground(edit canvas: Canvas, app: App) -> Map<Size, List<Point>> {
   viewport = app.viewport
   plan = app.design.plan
-  patch = if app.tool.draws_lines { none } else { app.peg.map(peg => app.patch(peg)) }
+  patch = if app.tool.draws_lines { none } else { app.peg.map(peg => app.patch(peg.point)) }
   var paddock_cells = Map<Size, List<Point>>()
   for row in viewport.top_left.row..viewport.top_left.row + viewport.rows {
     transect = plan.regions.transect(row * viewport.cell_size())
@@ -129,7 +129,7 @@ fn draw_fences(edit canvas: Canvas, app: App) {
 fn draw_posts(edit canvas: Canvas, app: App) {
   farm = app.design.farm
   for run in app.design.plan.runs {
-    if not app.shows_line_posts(run) { continue }
+    if not app.shows_line_posts(app.viewport, run) { continue }
     style = new_style_of(farm.fences.pieces[run.line])
     for post in run.line_posts { canvas.mark(post, "•", style) }
   }
@@ -170,9 +170,7 @@ fn draw_gateways(edit canvas: Canvas, app: App) {
 
 fn draw_peg(edit canvas: Canvas, app: App) {
   peg = app.peg else return
-  if app.tool.draws_lines and app.line_from_peg(app.aim()) is some(line) {
-    canvas.trace(line, peg_pen)
-  }
+  if app.tool.draws_lines and app.line_from_peg() is some(line) { canvas.trace(line, peg_pen) }
 
-  canvas.mark(peg, "×", peg_style)
+  canvas.mark(peg.point, "×", peg_style)
 }

@@ -224,7 +224,7 @@ fn status_line(app: App) {
   if not app.notice.is_empty() { return ui.label(app.notice, style: warning_style) }
   aim = app.aim()
   var status = "Drawing {app.tool.title} at {aim}, on {app.design.farm.terrain.at(aim)}"
-  if app.line_from_peg(aim) is some(line) { status.add(", {metres(line.length())} from the peg") }
+  if app.line_from_peg() is some(line) { status.add(", {metres(line.length())} from the peg") }
 
   ui.label(status)
 }
