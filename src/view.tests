@@ -770,3 +770,28 @@ test "a peg still goes to a joint beside a fence, so that a gap can be closed" {
   expect app.design.farm.fences.new_wire() == [joining(at(100, 23), at(110, 20))]
   expect total_on(screen) == "157.00"
 }
+
+fn App.dry_paddocks(self) -> Int {
+  @design.plan.paddocks.count(paddock => paddock.water is :dry)
+}
+
+test "from far off, a trough stays inside its paddock, and the next one still has a warning" {
+  keys = "{divided_at(220)}{far_to(200, 150)}--t"
+  (app, screen) = strained("{keys}n")
+  expect app.design.farm.troughs.keys() == [at(200, 150)] and app.dry_paddocks() == 1
+  expect screen.contains("1 of 1: Paddock 2 has no water.")
+  expect strained("{keys}t").0.design.farm.troughs.is_empty()
+}
+
+test "a trough snaps 10 m to a dividing fence, and waters both sides" {
+  app = strained("{divided_at(230)}{far_to(240, 160)}-t").0
+  expect app.design.farm.troughs.keys() == [at(230, 160)] and app.dry_paddocks() == 0
+}
+
+test "a saved trough stays on the fence that it was snapped to, and t takes it away" {
+  var farm = strained(divided_at(220)).0.design.farm
+  farm.add_trough(at(220, 150))
+  app = App.new(farm)
+  expect app.reopened("").0.design.farm == farm and app.dry_paddocks() == 0
+  expect app.reopened("+kkk--t").0.design.farm.troughs.is_empty()
+}
