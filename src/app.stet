@@ -2,9 +2,9 @@
 import ./canvas { has_dot_in, place_of }
 import ./farm { Farm, KindInUse, NoFooting }
 import ./fences { GatewayInTheWay, Form, rounding_distance }
-import ./geometry { Area, Point }
+import ./geometry { Area, Point, metre }
 import ./kinds { Kind, KindNumber, Refusal, Strands }
-import ./lines { Line, vector }
+import ./lines { Line, squared_distance, vector }
 import ./plan { Plan, Run }
 import ./report
 import ./sheet { Sheet }
@@ -294,6 +294,12 @@ pub fn App.apply_kind(edit self) {
 
 // Takes away the troughs that are in the cursor's cell or where it snaps to, or else places one.
 pub fn App.toggle_trough(edit self) {
+  // No trough is placed more than 10 m from the cursor, where it could water another paddock.
+  claim every trough in @design.farm.troughs {
+    (old @design).farm.troughs.has(trough)
+      or squared_distance(old @viewport.cursor, trough) <= 10 * metre * 10 * metre
+  }
+
   (area, snapped, aim) = (@viewport.cursor_area(), @snapped().point, @peg_here().point)
   here = @design.farm.troughs.keys().filter(trough => area.holds(trough) or trough == snapped)
   _ = @change(farm => if here.is_empty() {

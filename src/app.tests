@@ -247,7 +247,8 @@ test "troughs, gateways and erasing go where the cursor stands" (seed: u64) {
     var here = app.at(centre)
     aim = here.aim()
     here.toggle_trough()
-    expect here.design.farm.troughs.keys() == [aim]
+    is_near = distance(aim, (F64(centre.x), F64(centre.y))) <= 100.0
+    expect here.design.farm.troughs.keys() == [if is_near { aim } else { centre }]
     here.toggle_trough()
     expect here.design.farm == app.design.farm
 
