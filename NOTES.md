@@ -41,7 +41,7 @@
 - A line that runs along a piece moves a peg that snapped to another fence onto that piece, at the point that's nearest its cursor. Of several such pieces, it takes the one that moves the pegs least. A peg stays at a joint only if that was in the cursor's cell before the peg was placed. The next line goes on from where this one ended.
 - Gates, openings, erasing and `a` take the nearest piece that the cursor is on, with any tool. A gate or an opening comes first if its middle is in the cell, or if the cursor is past the end of the wire beside it.
 - For `g`, `G`, `o`, `O` and `x`, a gate or an opening that was put in from this very cursor and zoom comes before all of those, even if I've been elsewhere since. `a`, and the kind in the map's title, don't go by that.
-- `t` takes away the troughs that are in the cursor's cell or at the point that it snaps to, and places one if there are none.
+- `t` takes away the troughs that are in the cursor's cell or at the point that it snaps to, however far that is, and places one if there are none.
 - A second peg in the same cell ends the line, wherever the cursor now snaps to.
 - A line that passes within 0.5 m of a joint is led through it, unless it's following a fence that goes past that joint. A line that adds nothing leaves the farm as it was.
 - Joining other fences to a straight one can bow it, since it's led through their joints and each cut is rounded. So a line also follows a fence that strays from it and comes back, if that's by 20 degrees or less, and only at junctions, gateways, changes of kind and changes from new to standing. It may stray by 1 m, and by 0.05 m more for each of those.

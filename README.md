@@ -56,6 +56,8 @@ If the cursor is on the same piece of fence at both pegs, the line runs along th
 
 While the cursor and the zoom are as they were when you put in a gate or an opening, `g`, `G`, `o`, `O` and `x` act on that one, even at a corner or a junction.
 
+With a fence tool, a trough snaps to a fence or a joint too, but only if that moves it 10 m or less. Otherwise it goes at the cursor. One that's on a fence waters both sides.
+
 ## Kinds and prices
 Each kind has a name, strands, a longest gap, a longest strain, a roll length, and prices for a roll and a line post. The farm has one price each for a braced post, a brace, a bend post and a gate. On the `e` page, move to a value with the arrows and press Enter to type it. `a` adds a kind, `x` removes one, and `u` undoes any of these.
 
@@ -112,6 +114,7 @@ The rules:
 - **Kinds.** A farm has from one to nine, no two have names that are alike, and the kind in hand is one of them. Changing one's values changes no other kind. The length of a name, and which names count as alike, are only tested.
 - **Saving.** Every change marks the farm as due to be saved, and only the code that saves it can write a file. The rest of saving is only tested.
 - **The cursor.** A fence counts as passing through a cell of the map however small a corner it cuts.
+- **Troughs.** `t` never places one more than 10 m from the cursor. That it does place one, snaps it and takes it away again is only tested.
 
 ## What's checked as it runs
 The proofs rely on these checks, and show that no change and no file gets past them.

@@ -13,6 +13,9 @@ import ./spacing { GapLimit }
 import ./terrain { square_centre }
 import ./viewport { Viewport }
 
+// A trough on a fence waters both sides, so one that jumped there could hide a dry paddock.
+const longest_trough_snap = 10 * metre
+
 // A line goes on from each peg to the next, while a patch is a rectangle between two pegs.
 pub table Tool   | title: Str       | draws_lines: Bool | draws_fence: Bool {
   new_fence      | "new fence"      | true              | true
@@ -292,6 +295,13 @@ pub fn App.apply_kind(edit self) {
   _ = @change(farm => farm.change_kind(line, kind))
 }
 
+// A trough snaps as a line's first peg would, unless that's too far.
+fn App.trough_spot(self) -> Point {
+  point = @peg_here().point
+  is_near = @distance_from_cursor(point) <= longest_trough_snap * longest_trough_snap
+  if is_near { point } else { @viewport.cursor }
+}
+
 // Takes away the troughs that are in the cursor's cell or where it snaps to, or else places one.
 pub fn App.toggle_trough(edit self) {
   // No trough is placed more than 10 m from the cursor, where it could water another paddock.
@@ -300,13 +310,17 @@ pub fn App.toggle_trough(edit self) {
       or squared_distance(old @viewport.cursor, trough) <= 10 * metre * 10 * metre
   }
 
-  (area, snapped, aim) = (@viewport.cursor_area(), @snapped().point, @peg_here().point)
+  (area, snapped, spot) = (@viewport.cursor_area(), @snapped().point, @trough_spot())
   here = @design.farm.troughs.keys().filter(trough => area.holds(trough) or trough == snapped)
   _ = @change(farm => if here.is_empty() {
-    farm.add_trough(aim)
+    farm.add_trough(spot)
   } else {
     farm.remove_troughs(here)
   })
+
+  prove every trough in @design.farm.troughs {
+    trough == spot or (old @design).farm.troughs.has(trough)
+  }
 }
 
 pub fn App.adjust_gap_limit(edit self, by: Int) {
@@ -382,6 +396,8 @@ fn App.change(
 
 // Returns the farm that's replaced.
 fn App.switch_to(edit self, take farm: Farm) -> Frozen<Farm> {
+  claim identical(@design.farm, old farm)
+
   replaced = Frozen.of(@design.farm)
   if not farm.kinds.has(@in_hand) { @in_hand = farm.kinds.first_number() }
   @design = Frozen.of(Design.of(farm))
