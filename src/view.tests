@@ -795,3 +795,16 @@ test "a saved trough stays on the fence that it was snapped to, and t takes it a
   expect app.reopened("").0.design.farm == farm and app.dry_paddocks() == 0
   expect app.reopened("+kkk--t").0.design.farm.troughs.is_empty()
 }
+
+test "a gate or an opening that's taken back leaves a slight bend where it was pegged" {
+  pegs = each([(20, 30), (410, 20), (610, 20)], [(20, 20), (220, 20), (610, 30)])
+  pegged_out = strained(pegged(pegs)).0
+  keys = pegged(pegs) + far_to(pegs[1].0, pegs[1].1) + each("g", "o")
+
+  // The farm opens at 50 m a step.
+  (app, screen) =
+    each(strained("{keys}x"), strained(keys).0.reopened("++{far_to(pegs[1].0, pegs[1].1)}x"))
+
+  expect app.design.farm == pegged_out.design.farm
+  expect app.strainers().size == 1 and total_on(screen) == "1,954.50"
+}
