@@ -288,3 +288,70 @@ test "in a crowded yard, a line between two points of one piece adds nothing" (s
     expect after == fences
   }
 }
+
+// How far a joint is from the straight line between two others.
+fn offset(joint: Point, from: Point, to: Point) -> F64 {
+  distance((F64(joint.x), F64(joint.y)), joining(from, to))
+}
+
+// Three pegs, with a bend of up to 6 degrees at the second, in any direction.
+fn pegs_round_a_bend(edit rng: Rng) -> (Point, Point, Point) {
+  heading = F64(rng.below(3600)) / 10.0
+  turn = F64(rng.between(-60, 60)) / 10.0
+  [from, to] = [heading + 180.0, heading + turn].map(degrees => {
+    length = F64(rng.between(100, 4000))
+    Point {
+      x: (5000.0 + length * degrees.to_radians().cos()).to_int_clamped(0, 10_000),
+      y: (5000.0 + length * degrees.to_radians().sin()).to_int_clamped(0, 10_000),
+    }
+  }) else panic("there are two")
+
+  (from, Point { x: 5000, y: 5000 }, to)
+}
+
+fn bent_at(bend: Point, from: Point, to: Point, is_standing: Bool) -> Fences {
+  var fences = Fences.new()
+  for end in [from, to] { fences.draw(joining(end, bend), is_standing) }
+  fences
+}
+
+test "taking back a gateway leaves a bend at its peg, or at the better of two that it could be" (
+  seed: u64,
+) {
+  var rng = random.new(seed)
+  for _ in 0..20 {
+    (from, bend, to) = pegs_round_a_bend(edit rng)
+
+    // A bend of up to 0.2 m is taken for rounding, as README.md says.
+    if offset(bend, from, to) <= 2.1 { continue }
+    is_standing = rng.chance(0.3)
+    form: Form = if rng.chance(0.5) { :gate } else { :opening }
+    var fences = bent_at(bend, from, to, is_standing)
+    fences.add_gateway(joining(from, bend), bend, form, false)
+    [gateway] = gateways(fences).keys() else panic("there should be one gateway")
+    cut = if gateway.a == bend { gateway.b } else { gateway.a }
+
+    // The other post could have been the peg if a gateway there would give the very same fences.
+    var other = bent_at(cut, from, to, is_standing)
+    if other.pieces.size == 2 { other.add_gateway(joining(cut, to), cut, form, false) }
+    lead_of_peg = offset(bend, cut, to) - offset(cut, from, bend)
+    var plain = copy fences
+    plain.erase(gateway)
+    if other != fences or lead_of_peg > 0.01 {
+      expect plain == bent_at(bend, from, to, is_standing)
+    } else if lead_of_peg < -0.01 {
+      expect plain == bent_at(cut, from, to, is_standing)
+    }
+
+    // The peg also stays if the other post has since become a junction or a change of kind.
+    if is_standing or rng.chance(0.5) {
+      aside = Point { x: cut.x + (to.y - bend.y) / 4, y: cut.y - (to.x - bend.x) / 4 }
+      fences.draw(joining(cut, aside), false)
+    } else {
+      fences.change_kind(joining(from, cut), 2)
+    }
+
+    fences.erase(gateway)
+    if other.pieces.size == 3 and not other.pieces.has(gateway) { expect fences.joints().has(bend) }
+  }
+}

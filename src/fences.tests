@@ -309,3 +309,20 @@ test "giving a piece the kind that it has leaves a slight bend alone" {
   fences.change_kind(joining(at(500, 10), at(510, 10)), 1)
   expect fences == bent
 }
+
+test "a slight bend stays at its peg when a short piece beside it becomes like the rest" {
+  (west, seam, bend, east) = (at(20, 20), at(216, 20), at(220, 20), at(610, 30))
+  short = joining(seam, bend)
+  is_standing = each(false, true)
+  var fences = Fences.new()
+  for line in each(
+    [joining(west, seam), joining(bend, east)],
+    [joining(bend, east), joining(west, seam)],
+  ) {
+    fences.draw(line, is_standing)
+  }
+
+  fences.draw(short, false, 2)
+  if is_standing { fences.draw(short, true) } else { fences.change_kind(short, 1) }
+  expect Set.of(fences.pieces.keys()) == Set.of([joining(west, bend), joining(bend, east)])
+}
