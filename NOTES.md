@@ -2,6 +2,7 @@
 
 ## Open questions
 - Where should a strainer go if equal strains would put it on rock or in a stream? Rule 3 comes first, so for now it goes on the edge, as a line post does. That piece's strains are then unequal, and it may take more strainers.
+- Should the file record which joints are my pegs? It doesn't, so a bend that's within 0.2 m of the straight line between the joints on either side can't be told from a rounded cut. Taking back a gate there straightens it, which can change the total.
 
 ## Rules that must always hold
 1. I never pay twice for a fence, however many paddocks share it and however often I draw over it.
@@ -45,7 +46,8 @@
 - A second peg in the same cell ends the line, wherever the cursor now snaps to.
 - A line that passes within 0.5 m of a joint is led through it, unless it's following a fence that goes past that joint. A line that adds nothing leaves the farm as it was.
 - Joining other fences to a straight one can bow it, since it's led through their joints and each cut is rounded. So a line also follows a fence that strays from it and comes back, if that's by 20 degrees or less, and only at junctions, gateways, changes of kind and changes from new to standing. It may stray by 1 m, and by 0.05 m more for each of those.
-- A joint at which a fence of one kind carries straight on is removed, so that its posts are spaced over the whole run. A peg counts as straight if each of its two pieces, carried on, would come within 0.2 m of the other's far end. Otherwise it's a bend, with its own post. A cut that's no longer needed, as where a branch is erased or two kinds become one, need only be within 0.2 m of the straight line. Either stays if removing it would take the fence more than 0.2 m from a joint that the same change has removed.
+- A joint at which a fence of one kind carries straight on is removed, so that its posts are spaced over the whole run. A peg counts as straight if each of its two pieces, carried on, would come within 0.2 m of the other's far end. Otherwise it's a bend, with its own post. A cut that's no longer needed, as where a branch is erased or two kinds become one, need only be within 0.2 m of the straight line. Either stays if removing it would take the fence more than 0.2 m from a joint that the same change has removed. Of several such cuts, the one that's nearest its straight line goes first.
+- When a gate or an opening at a bend is taken back, its post at the bend isn't counted as a cut, if a peg at its other post wouldn't have given the same gateway. That holds even if the other post has to stay.
 - A bend is sharp if the fence turns by more than 20 degrees. A gentler one has a stout post with no brace, unless two kinds meet there, and then it's a braced "Change" post. Every junction is braced.
 - A braced post has a brace for each wire that no other wire balances, and at least one. Wires of different kinds never balance each other, and standing wire balances any kind.
 - A piece of new wire that's longer than its kind's longest strain is divided into the fewest equal strains that are no longer, to 0.1 m, with a strainer at each division. Line posts are spaced within each strain.

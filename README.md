@@ -78,6 +78,8 @@ A strainer that would be on rock or in a stream goes on the edge, and each side 
 - From far off, a peg can snap to a fence that's well outside its cell. The cursor may then not be on a piece at the very peg that drew it, and a line to there is a new fence. Zoom in to trace that piece.
 - Tracing goes by one piece at a time. A line past a junction or a gate is free only if both of its pegs land on that fence, and not on a nearer one.
 - The file doesn't remember which joints are your own pegs. Where a branch is erased, a gate is taken back or two kinds become one, a bend of up to 0.2 m is taken for rounding and straightened. That can add up: erasing 50 closely spaced branches in order, from a bend of 1 degree, can move a fence by 5 m.
+- Taking back a gate or an opening leaves any greater bend where you pegged it, unless it's so slight that a peg at either post would have given the same gate. That needs a bend of under about 2 degrees. Then the one that fits the fence better is kept. That can move the bend 4 m along the fence, and change the total.
+- Where two fences part so slowly that they're under 0.1 m apart at a gate's post, they become one fence as far as that post, and stay so if the gate is taken back.
 - The file doesn't remember where the cursor was when a gate or an opening was put in. After reopening, the keys act on one if the cursor is on it, and no other piece is nearer by more than 0.2 m.
 - Only the centre of a 5 m square of stream waters a paddock. So a lane 3 m wide can cross a stream and be reported as having no water.
 - A file may have a gate of any width, and it's bought as one gate. The keys only make gates of under 5 m.
@@ -128,6 +130,7 @@ The proofs rely on these checks, and show that no change and no file gets past t
 - That tracing a piece, new or standing, costs nothing, among other fences and at every zoom.
 - That tracing over a straight standing fence costs nothing, even with other fences crowded along it, or dozens run across it.
 - That a fence stays by its pegs as more are added. The proofs cover one change at a time, and erasing many branches can still move a slight bend, as Limits describes.
+- That taking back a gate or an opening leaves a slight bend at its peg, in any direction, but for the cases in Limits.
 - That a patch of rock or grass covers the cells that were marked, at every zoom.
 - Joining a drawn line to the fences that it meets. Random changes in a crowded yard are measured, to see that each adds what it should, and neither moves nor invents other fence.
 - That drawing over a fence leaves its kind, even where fences are crowded. Boxes of several kinds are compared with a model that gives each length the kind that was drawn there first.

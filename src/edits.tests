@@ -352,6 +352,10 @@ test "taking back a gateway leaves a bend at its peg, or at the better of two th
     }
 
     fences.erase(gateway)
-    if other.pieces.size == 3 and not other.pieces.has(gateway) { expect fences.joints().has(bend) }
+    if other.pieces.size == 3 and not other.pieces.has(gateway) {
+      // Like any peg, it goes if the short piece, carried on, would be within 0.2 m of the far end.
+      miss = offset(bend, cut, to) * F64(joining(cut, to).length()) / F64(gateway.length())
+      expect fences.joints().has(bend) or miss <= 2.1
+    }
   }
 }

@@ -309,6 +309,7 @@ pub fn Fences.erase(edit self, line: Line) {
   spec at_first = @pieces
   piece = @pieces[line]
   before = piece.standing else :wire
+  cuts = Set.of([line.a, line.b].filter(end => not @is_pegged_bend(line, end)))
   if piece.planned == before {
     _ = @pieces.swap_remove(line)
   } else {
@@ -317,8 +318,22 @@ pub fn Fences.erase(edit self, line: Line) {
 
   spec left = @pieces
   prove left.get(line) == erased(at_first[line]) and differs_only_at(line, at_first, left)
-  @straighten(cuts: Set.of([line.a, line.b]))
+  @straighten(cuts)
   prove is_straightened(left, @pieces)
+}
+
+// Whether this end of a gateway is a peg at a bend, and the other end can't have been. Beside so
+// short a piece, a slight bend is as near to the straight line as a cut is.
+fn Fences.is_pegged_bend(self, gateway: Line, end: Point) -> Bool {
+  if not @is_gateway(gateway) { return false }
+  other = if end == gateway.a { gateway.b } else { gateway.a }
+  joints = @joints()
+  [next] = joints[end].filter(point => point != other) else return false
+  gateway_in(joining(other, next), other) != gateway and joints[other].any(far => {
+    far != end
+      and gateway_in(joining(far, end), end) == gateway
+      and not (Line.between(far, next) is some(whole) and whole.passes_near(end, rounding_distance))
+  })
 }
 
 // Makes one of the pieces of new wire another kind.
@@ -412,12 +427,17 @@ type Removed = Map<Line, List<Point>>
 
 // Removes each joint at which one wire fence just carries straight on, so that its posts can be
 // spaced evenly over the whole run. The cuts may have been rounded off the line, and they go first,
-// so that any other joint is judged by the whole pieces on either side of it.
+// so that any other joint is judged by the whole pieces on either side of it. Among the cuts, the
+// straightest goes first, since the next may be the peg of a slight bend.
 fn Fences.straighten(edit self, cuts: Set<Point>) {
   claim is_straightened(old @pieces, @pieces)
 
   var joints = @joints(), removed = Removed()
-  for joint in joints.keys().sorted_by(point => not cuts.has(point)) {
+  order = joints.keys().sorted_by(point => {
+    if cuts.has(point) { offset_of(point, joints[point]) } else { F64.infinity() }
+  })
+
+  for joint in order {
     invariant is_merged(old @pieces, @pieces, removed)
     invariant lists_every_piece(joints, @pieces)
 
@@ -446,6 +466,13 @@ fn Fences.straighten(edit self, cuts: Set<Point>) {
       pieces.has(line) or (line.ends_at(before) and line.ends_at(after))
     }
   }
+}
+
+// How far a joint is from the straight line between the far ends of its pieces, if it has just two.
+fn offset_of(joint: Point, ends: [Point]) -> F64 {
+  [before, after] = ends else return 0.0
+  whole = joining(before, after)
+  F64(whole.direction().cross(vector(whole.a, joint)).abs()) / F64(whole.length())
 }
 
 // Whether each piece, if it were carried on, would come within rounding of the other's far end. It
