@@ -808,3 +808,14 @@ test "a gate or an opening that's taken back leaves a slight bend where it was p
   expect app.design.farm == pegged_out.design.farm
   expect app.strainers().size == 1 and total_on(screen) == "1,954.50"
 }
+
+test "a slanting fence across a stream has one line post for each spot" {
+  (stream, fence, posts, total) = each(
+    ([(120, 140), (150, 120)], [(130, 150), (180, 60)], 23, "432.50"),
+    ([(110, 90), (70, 110)], [(110, 80), (70, 120)], 11, "252.50"),
+  )
+
+  (app, screen) = strained("w{pegged(stream)}f{pegged(fence)}")
+  expect app.design.shopping.line_posts == posts and total_on(screen) == total
+  expect app.design.plan.long_gaps().size == 2
+}
