@@ -115,11 +115,13 @@ spec fn are_near_or_flagged(line: Line, between: [Point], flagged: [Gap], limit:
   }
 }
 
-// No other post of the piece is at a strainer's spot.
+// No two posts of the piece are at the same spot, counting those at its ends.
 spec fn shares_no_spot(run: Run) -> Bool {
-  every strainer in run.strainers {
+  (every strainer in run.strainers {
     not run.line.ends_at(strainer) and not run.line_posts.has(strainer)
-  }
+  })
+    and (every post in run.line_posts { not run.line.ends_at(post) })
+    and run.line_posts.all_distinct(post => post)
 }
 
 pub fn Plan.of(farm: Farm) -> Plan {

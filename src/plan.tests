@@ -3,6 +3,7 @@ import ./geometry { Area }
 import ./helpers { at, box, draw_path, fenced, two_kinds, with_strains }
 import ./kinds { StrainMetres }
 import ./lines { joining }
+import ./terrain { Ground }
 
 test "a wide stream stretches a gap, which is flagged until the limit allows it" {
   var farm = fenced([[(0, 0), (100, 0)]])
@@ -190,4 +191,24 @@ test "where the edges of two rocks round to one spot, it has one strainer" {
   run = lay_out(terrain, line, Kind { name: "A", strain_metres: 20 })
   expect run.strainers.map(post => Int(post.x)) == [113, 225, 525, 825, 913]
   expect not run.line_posts.any(post => run.strainers.has(post))
+}
+
+test "where rock and streams leave slivers of grass, no spot has two posts" (seed: u64) {
+  var rng = random.new(seed), terrain = Terrain.new()
+  for square in 0..100 {
+    centre = at(square % 10 * 5, square / 10 * 5)
+    terrain.fill(Area.around(centre, centre), Ground.all[rng.below(3)])
+  }
+
+  for _ in 0..20 {
+    // The line passes close to the corner between four squares, in the middle of the patch.
+    from = Point { x: rng.below(448), y: rng.below(448) }
+    to = Point { x: 449 - from.x + rng.between(-1, 1), y: 449 - from.y + rng.between(-1, 1) }
+    line = Line.between(from, to) else continue
+    strain_metres = if rng.chance(0.5) { 20 } else { none }
+    run = lay_out(terrain, line, Kind { name: "A", gap_limit: rng.between(5, 60), strain_metres })
+    stops = stops_of(run, run.line_posts + run.strainers.keys())
+    expect Set.of(stops).size == stops.size
+    expect run.long_gaps.all(gap => stops.has(gap.from) and stops.has(gap.to))
+  }
 }
