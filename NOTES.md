@@ -20,6 +20,7 @@
 13. Every strainer is bought once, with its two braces, and no line post is bought for the same spot.
 14. A kind with no longest strain has no strainers, and its line posts are spaced over each whole piece.
 15. If I put in a new gate or opening and take it back without moving, no fence is lost.
+16. No two posts of a piece are bought for the same spot.
 
 ## Other rules
 - The map is 10 km each way, measured east and south from its north-west corner. Fences are placed to 0.1 m, and the ground is mapped in 5 m squares.

@@ -101,9 +101,10 @@ The rules:
 - **Enclosure.** A paddock with an opening in its fences is never counted as enclosed. One with wire or gates all the way round it, and round the pens inside it, always is. A paddock's fences are found by following them round, and that's proved to come back to its start and to miss no turning. That this finds just the right fences for each piece of ground is only tested.
 - **Braced posts.** Both ends of every piece of wire and of every gate have a post, and no joint has two. It's braced unless just two wires meet there, with a bend of 20 degrees or less. Wherever two kinds of wire meet, it's braced. Its sort, its braces and whether a standing post will do all follow the rules in NOTES.md.
 - **Footing.** No post is on a spot that the map gives as rock or stream. Reading the map at a spot is only tested.
+- **One post to a spot.** No two posts of a piece are at the same spot, counting its strainers and its ends. Every spot that the spacing calls for still has one.
 - **Gaps.** On new wire, each gap that's over its kind's limit is flagged, and no other. A gap is that long only if there's nowhere in it that a post could stand. It's measured along the fence, and rounding can put two posts up to 0.15 m further apart than that.
 - **Strainers.** A piece of new wire is divided into the fewest equal strains that its kind allows, to 0.1 m, unless that would put a strainer on rock or in a stream. A strain is too long only if there's nowhere in it that a post could stand, and then it's flagged. It's measured as a gap is.
-  - Each strainer is bought once, as a braced post with two braces, and no other post of its piece is at the same spot.
+  - Each strainer is bought once, as a braced post with two braces.
   - A kind with no longest strain has no strainers, so each of its pieces is one strain. That it costs what it did before there were strainers is only tested.
 - **Spacing.** Each strain is divided into the fewest equal gaps that its kind allows, to 0.1 m, unless that would put a line post on rock or in a stream. Even then, the spacing changes only at a post on the edge of one. Such a strain may get more line posts than it needs.
 - **Warnings.** Every flagged gap or strain, every opening in a paddock's fence and every paddock that's found to be dry has a warning, and a line in the report. Finding the water is only tested.

@@ -93,7 +93,7 @@ spec fn is_within_reach(from: Point, to: Point, limit: Int) -> Bool {
 // From one end of the run to the other, each post is in reach of the next, or the gap is flagged.
 spec fn hides_no_gap(run: Run, limit: Int) -> Bool {
   any between: List<Point> {
-    run.line_posts == between.filter(post => not run.strainers.has(post))
+    run.line_posts == between.filter(post => not run.strainers.has(post)).deduped()
       and are_near_or_flagged(run.line, between, run.long_gaps, limit)
   }
 }
@@ -320,10 +320,11 @@ fn lay_out(terrain: Terrain, line: Line, kind: Kind) -> Run {
   claim result.strainers == Set.of(place(line, divided, longest).points)
   claim result.long_strains == place(line, divided, longest).too_long
 
-  // There's a line post at each other mark, and just the gaps over the limit are flagged.
+  // There's a line post at the spot of each other mark, and just the gaps over the limit are
+  // flagged.
   spec spaced = spacing.marks_within(terrain, line, divided, kind.gap_limit)
   claim result.line_posts
-    == apart_from(result.strainers, place(line, spaced, kind.gap_limit).points)
+    == spots_apart_from(result.strainers, place(line, spaced, kind.gap_limit).points)
   claim result.long_gaps == place(line, spaced, kind.gap_limit).too_long
 
   // With no longest strain, the piece is spaced as a whole.
@@ -331,7 +332,7 @@ fn lay_out(terrain: Terrain, line: Line, kind: Kind) -> Run {
     whole = place(line, spacing.marks(terrain, Stretch.whole(line), kind.gap_limit), kind.gap_limit)
     result.strainers.is_empty()
       and result.long_strains.is_empty()
-      and result.line_posts == whole.points
+      and result.line_posts == whole.points.deduped()
       and result.long_gaps == whole.too_long
   }
 
@@ -351,23 +352,35 @@ fn lay_out(terrain: Terrain, line: Line, kind: Kind) -> Run {
     lines.inner_mark_is_no_end(line, strain_ends[i + 1], strainer)
   }
 
-  // Two marks at the edge of rock can round to one spot, so strainers go by spot and not by mark.
+  // Two marks on the edges of rock or a stream can round to one spot, so posts go by spot and not
+  // by mark.
   strainers = Set.of(divisions.points)
+  line_posts = spots_apart_from(strainers, all_posts.points)
+  prove if line.length() < 5 { strain_ends.size == 2 and marks.size == 2 }
+  prove every i, post in all_posts.points { not line.ends_at(post) } by {
+    lines.inner_mark_is_no_end(line, marks[i + 1], post)
+  }
+
+  proof spots_are_distinct(line, marks, all_posts.points, strainers)
   Run {
     line,
-    line_posts: apart_from(strainers, all_posts.points),
+    line_posts,
     strainers,
     long_gaps: all_posts.too_long,
     long_strains: divisions.too_long,
   }
 }
 
-fn apart_from(strainers: Set<Point>, points: [Point]) -> List<Point> {
-  claim result == points.filter(point => not strainers.has(point))
+// One post for each spot that has no strainer. The points are in order along their line, so those
+// at one spot are together.
+fn spots_apart_from(strainers: Set<Point>, points: [Point]) -> List<Point> {
+  claim result == points.filter(point => not strainers.has(point)).deduped()
   claim every point in result { points.has(point) and not strainers.has(point) }
-  claim if strainers.is_empty() { result == points }
+  claim if strainers.is_empty() { result == points.deduped() }
 
-  points.filter(point => not strainers.has(point))
+  var spots = points.filter(point => not strainers.has(point))
+  spots.dedup()
+  spots
 }
 
 // The points between the ends of a line, and the gaps between them that are over a limit.

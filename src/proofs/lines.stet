@@ -52,9 +52,17 @@ proof fn side_is_small(dx: Int, dy: Int, ex: Int, ey: Int, whole: Int, side: Int
 
 // A step along (dx, dy) goes more than half a decimetre, either east or west, or north or south.
 proof fn step_leaves_its_spot(dx: Int, dy: Int, length: Int, step: Int) {
-  require length >= 10 and step >= 1 and (length - 1) * (length - 1) < dx * dx + dy * dy
+  require length >= 5 and step >= 1 and (length - 1) * (length - 1) < dx * dx + dy * dy
 
   claim (2 * dx * step).abs() > length or (2 * dy * step).abs() > length
 
   prove 2 * dx.abs() > length or 2 * dy.abs() > length
+}
+
+proof fn rounded_steps_keep_order(far: Int, whole: Int, from: Int, to: Int, p: Int, q: Int) {
+  require from <= to and -whole < 2 * (p * whole - far * from) <= whole
+  require -whole < 2 * (q * whole - far * to) <= whole
+
+  claim if far >= 0 { p <= q }
+  claim if far <= 0 { p >= q }
 }

@@ -82,3 +82,29 @@ proof fn flags_are_enough(line: Line, between: [Point], flagged: [Gap], marks: [
     }
   }
 }
+
+spec fn go_along(line: Line, points: [Point]) -> Bool {
+  every j in 0..points.size {
+    every i in 0..j { lines.are_in_order(line, points[i], points[j]) }
+  }
+}
+
+// Posts at rising marks never come back to a spot, so it's enough to drop those that repeat the
+// last.
+proof fn spots_are_distinct(line: Line, marks: [Int], points: [Point], strainers: Set<Point>) {
+  require points.size == marks.size - 2
+  require every i in 1..marks.size { marks[i - 1] < marks[i] }
+  require every i, point in points { is_at(line, marks[i + 1], point) }
+
+  claim points.filter(point => not strainers.has(point)).deduped().all_distinct(point => point)
+
+  prove every i in 1..points.size { lines.are_in_order(line, points[i - 1], points[i]) } by {
+    lines.rounding_keeps_order(line, marks[i], marks[i + 1], points[i - 1], points[i])
+  }
+
+  prove go_along(line, points)
+
+  kept = points.filter(point => not strainers.has(point))
+  prove go_along(line, kept)
+  prove go_along(line, kept.deduped())
+}
