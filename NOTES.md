@@ -1,7 +1,6 @@
 # Notes
 
 ## Open questions
-- Where should a strainer go if equal strains would put it on rock or in a stream? Rule 3 comes first, so for now it goes on the edge, as a line post does. That piece's strains are then unequal, and it may take more strainers.
 - Should the file record which joints are my pegs? It doesn't, so a bend that's within 0.2 m of the straight line between the joints on either side can't be told from a rounded cut. Taking back a gate there straightens it, which can change the total.
 
 ## Rules that must always hold
@@ -21,6 +20,7 @@
 14. A kind with no longest strain has no strainers, and its line posts are spaced over each whole piece.
 15. If I put in a new gate or opening and take it back without moving, no fence is lost.
 16. No two posts of a piece are bought for the same spot.
+17. A strainer that would be on rock or in a stream goes on the edge, and a strain that's left too long has a warning.
 
 ## Other rules
 - The map is 10 km each way, measured east and south from its north-west corner. Fences are placed to 0.1 m, and the ground is mapped in 5 m squares.
@@ -53,7 +53,7 @@
 - A braced post has a brace for each wire that no other wire balances, and at least one. Wires of different kinds never balance each other, and standing wire balances any kind.
 - A piece of new wire that's longer than its kind's longest strain is divided into the fewest equal strains that are no longer, to 0.1 m, with a strainer at each division. Line posts are spaced within each strain.
 - A strainer is a braced post with two braces. It isn't a joint, so it doesn't divide the piece for erasing, `a`, gates or openings, and the cursor doesn't snap to it.
-- Where even spacing would put a line post or a strainer on rock or in a stream, one goes on the edge, and each side is spaced evenly by itself.
+- Where even spacing would put a line post or a strainer on rock or in a stream, one goes on the edge, and each side is spaced evenly by itself. That piece's strains may then be unequal, and it may take more strainers.
 - A strain is too long only where rock or a stream leaves nowhere in it for a strainer. It then has a warning of its own, beside any for the gap.
 - A gate or an opening is 4 m wide, or fills a piece of fence that's under 5 m. A fence can't cross one, even where a file plans wire in place of one that stands. Drawing over one leaves it there.
 - An opening makes the paddocks on both sides of it open, even if they're the same paddock. A loop of fence that isn't closed makes no paddock, and two paddocks become one if a piece between them is erased.
