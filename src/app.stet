@@ -318,6 +318,7 @@ pub fn App.toggle_trough(edit self) {
     farm.remove_troughs(here)
   })
 
+  // Only the one at that spot can be new.
   prove every trough in @design.farm.troughs {
     trough == spot or (old @design).farm.troughs.has(trough)
   }

@@ -210,33 +210,3 @@ pub proof fn inner_mark_is_no_end(line: Line, mark: Int, point: Point) {
   step_leaves_its_spot(dx, dy, line.length(), mark)
   step_leaves_its_spot(dx, dy, line.length(), line.length() - mark)
 }
-
-// Going from a to b, you'd come to q no sooner than to p, both southward and east or west.
-pub spec fn are_in_order(line: Line, p: Point, q: Point) -> Bool {
-  p.y <= q.y and if line.a.x <= line.b.x { p.x <= q.x } else { p.x >= q.x }
-}
-
-pub proof fn rounding_keeps_order(line: Line, from: Int, to: Int, p: Point, q: Point) {
-  require from <= to
-  require is_rounded_from(line, from, line.length(), p)
-    and is_rounded_from(line, to, line.length(), q)
-
-  claim are_in_order(line, p, q)
-
-  rounded_steps_keep_order(
-    line.b.x - line.a.x,
-    line.length(),
-    from,
-    to,
-    p.x - line.a.x,
-    q.x - line.a.x,
-  )
-  rounded_steps_keep_order(
-    line.b.y - line.a.y,
-    line.length(),
-    from,
-    to,
-    p.y - line.a.y,
-    q.y - line.a.y,
-  )
-}

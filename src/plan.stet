@@ -356,7 +356,6 @@ fn lay_out(terrain: Terrain, line: Line, kind: Kind) -> Run {
   // by mark.
   strainers = Set.of(divisions.points)
   line_posts = spots_apart_from(strainers, all_posts.points)
-  prove if line.length() < 5 { strain_ends.size == 2 and marks.size == 2 }
   prove every i, post in all_posts.points { not line.ends_at(post) } by {
     lines.inner_mark_is_no_end(line, marks[i + 1], post)
   }

@@ -58,11 +58,3 @@ proof fn step_leaves_its_spot(dx: Int, dy: Int, length: Int, step: Int) {
 
   prove 2 * dx.abs() > length or 2 * dy.abs() > length
 }
-
-proof fn rounded_steps_keep_order(far: Int, whole: Int, from: Int, to: Int, p: Int, q: Int) {
-  require from <= to and -whole < 2 * (p * whole - far * from) <= whole
-  require -whole < 2 * (q * whole - far * to) <= whole
-
-  claim if far >= 0 { p <= q }
-  claim if far <= 0 { p >= q }
-}

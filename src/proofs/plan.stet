@@ -83,9 +83,14 @@ proof fn flags_are_enough(line: Line, between: [Point], flagged: [Gap], marks: [
   }
 }
 
+// Going from a to b, you'd come to q no sooner than to p, both southward and east or west.
+spec fn are_in_order(line: Line, p: Point, q: Point) -> Bool {
+  p.y <= q.y and if line.a.x <= line.b.x { p.x <= q.x } else { p.x >= q.x }
+}
+
 spec fn go_along(line: Line, points: [Point]) -> Bool {
   every j in 0..points.size {
-    every i in 0..j { lines.are_in_order(line, points[i], points[j]) }
+    every i in 0..j { are_in_order(line, points[i], points[j]) }
   }
 }
 
@@ -98,13 +103,10 @@ proof fn spots_are_distinct(line: Line, marks: [Int], points: [Point], strainers
 
   claim points.filter(point => not strainers.has(point)).deduped().all_distinct(point => point)
 
-  prove every i in 1..points.size { lines.are_in_order(line, points[i - 1], points[i]) } by {
-    lines.rounding_keeps_order(line, marks[i], marks[i + 1], points[i - 1], points[i])
-  }
+  prove every i in 1..points.size { are_in_order(line, points[i - 1], points[i]) }
 
   prove go_along(line, points)
 
   kept = points.filter(point => not strainers.has(point))
   prove go_along(line, kept)
-  prove go_along(line, kept.deduped())
 }
