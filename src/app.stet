@@ -213,12 +213,13 @@ fn App.ends_between(self, from: Peg, to: Peg) -> (Point, Point) {
 
   // The last line may have straightened away the joint that it ended at.
   start = Peg { ..from, point: @design.farm.fences.attached(from.point) }
-  @lines_under(to.view)
-      .filter_map(line => (try @moved_onto(line, start), try @moved_onto(line, to)))
-      .min_by(
-        ((first, last)) => squared_length(start.point, first) + squared_length(to.point, last)
-      )
-    else (from.point, to.point)
+  traces = @lines_under(to.view)
+    .filter_map(line => (try @moved_onto(line, start), try @moved_onto(line, to)))
+  closest = traces.min_by(((first, last)) => {
+    squared_length(start.point, first) + squared_length(to.point, last)
+  })
+
+  closest else (from.point, to.point)
 }
 
 // The peg's place on a piece. That's none if the cursor wasn't on the piece, or if the peg went to
