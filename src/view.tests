@@ -819,3 +819,68 @@ test "a slanting fence across a stream has one line post for each spot" {
   expect app.design.shopping.line_posts == posts and total_on(screen) == total
   expect app.design.plan.long_gaps().size == 2
 }
+
+test "x takes back a corner's gate after a has changed the side beside it" {
+  (changed, before) = strained("{rectangle}++g2a")
+  west = joining(at(20, 20), at(20, 320))
+  expect changed.design.farm.fences.is_gateway(joining(at(20, 20), at(24, 20)))
+  expect changed.design.farm.fences.is_of_kind(west, 2) and total_on(before) == "3,959.30"
+
+  (app, after) = strained("{rectangle}++g2ax")
+  expect app.design.shopping.gates == 0 and app.design.areas() == ["12.00 ha"]
+  expect app.design.farm.fences.is_of_kind(west, 2) and total_on(after) == "3,791.30"
+}
+
+test "a trough doesn't snap with the rock tool" {
+  app = strained("{divided_at(230)}{far_to(240, 160)}-rt").0
+  expect app.design.farm.troughs.keys() == [at(240, 160)]
+  expect app.design.plan.paddocks.map(paddock => (paddock.top_corner(), paddock.water))
+    == [(at(20, 20), :dry), (at(230, 20), :trough)]
+}
+
+test "= zooms in, Enter places a peg, and Delete erases" {
+  keys = "=\rLLLL\r"
+  (drawn, before) = strained(keys)
+  expect drawn.design.farm.fences.new_wire() == [joining(at(20, 20), at(120, 20))]
+  expect total_on(before) == "440.00"
+
+  (erased, after) = strained("{keys}\x1b[D\x1b[3~")
+  expect erased.design.farm == with_strains() and total_on(after) == "0.00"
+}
+
+test "x on a gate that's already there leaves a hole, with no paddock and no warning" {
+  (app, screen) = strained("{rectangle}{far_to(200, 20)}Gx")
+  expect app.design.plan.joint_posts
+      .filter(post => post.kind is :end)
+      .map(post => post.point.x)
+      .sorted()
+    == [198 * metre, 202 * metre]
+  expect app.design.plan.paddocks.is_empty() and not screen.contains("warning")
+  expect total_on(screen) == "4,696.00"
+}
+
+test "a gate that's taken back leaves its own kind, though the wire on both sides has changed" {
+  (app, screen) =
+    strained("{long_side}{far_to(270, 20)}g2{far_to(100, 20)}a{far_to(400, 20)}a{far_to(270, 20)}x")
+  expect app.bought() == [(1, 4, 20, 1, 0), (2, 496, 992, 1, 40)] and total_on(screen) == "467.50"
+}
+
+test "a stream under a dividing fence waters only the side that has the centres of its squares" {
+  (app, screen) = strained("{divided_at(120)}w{pegged([(120, 100), (120, 200)])}n")
+  expect app.design.plan.paddocks.map(paddock => (paddock.top_corner(), paddock.water))
+    == [(at(20, 20), :stream), (at(120, 20), :dry)]
+
+  // The other warning is for the gap in the fence over the stream.
+  expect screen.contains("1 of 2: Paddock 2 has no water.")
+}
+
+test "repeating a peg that snapped from outside its cell can draw a new fence" {
+  keys = pegged([(30, 370), (250, 350), (210, 360), (500, 430)])
+  (once, before) = strained(keys)
+  expect once.design.farm.fences.joints().has(Point { x: 2094, y: 3537 })
+  expect total_on(before) == "1,809.50"
+
+  (twice, after) = strained(keys + keys)
+  expect twice.design.farm.fences.new_wire().has(joining(at(250, 350), Point { x: 2115, y: 3543 }))
+  expect total_on(after) == "2,019.00"
+}
