@@ -120,7 +120,7 @@ fn App.lines_under(self, view: Viewport) -> List<Line> {
   var here = @design.farm.fences.pieces.filter_map((line, piece) => {
     is_here = line.enters(area)
       or (piece.planned is not :opening and has_dot_in(view, line, place))
-      or (piece.planned is not :wire and area.holds(line.middle()))
+      or (piece.is_gateway() and area.holds(line.middle()))
     if is_here { line } else { none }
   })
 
@@ -139,7 +139,7 @@ fn App.lines_under(self, view: Viewport) -> List<Line> {
 fn App.nearest_line(self) -> Line? {
   (area, cursor) = (@viewport.cursor_area(), @viewport.cursor)
   try @lines_under(@viewport).min_by(line => {
-    is_gateway = @design.farm.fences.pieces[line].planned is not :wire and area.holds(line.middle())
+    is_gateway = @design.farm.fences.is_gateway(line) and area.holds(line.middle())
     (not is_gateway, @distance_from_cursor(line.nearest_point(cursor)))
   })
 }
@@ -148,10 +148,9 @@ fn App.nearest_line(self) -> Line? {
 // cell, since that's where it goes if the fence only crosses a corner.
 pub fn App.line_here(self) -> Line? {
   (pieces, line) = (@design.farm.fences.pieces, try @nearest_line())
-  if pieces[line].planned is not :wire { return line }
+  if pieces[line].is_gateway() { return line }
   post = line.end_before(@viewport.cursor) else return line
-  pieces.keys().first_where(other => other.ends_at(post) and pieces[other].planned is not :wire)
-    else line
+  pieces.keys().first_where(other => other.ends_at(post) and pieces[other].is_gateway()) else line
 }
 
 // The piece to erase or put a gateway in. A gateway that was put in from here comes first, though

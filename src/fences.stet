@@ -41,8 +41,13 @@ pub fn Piece.of(planned: Form, standing: Form?, kind: KindNumber?) -> Piece {
 
 pub fn Piece.is_new_wire(self) -> Bool { @planned is :wire and @standing != :wire }
 
+// A gate or an opening is planned here.
+pub fn Piece.is_gateway(self) -> Bool { @planned is not :wire }
+
 // It's a gate or an opening, either in the plan or as it stands today.
-fn Piece.has_gateway(self) -> Bool { @planned is not :wire or @standing is some(:gate | :opening) }
+fn Piece.is_or_replaces_gateway(self) -> Bool {
+  @is_gateway() or @standing is some(:gate | :opening)
+}
 
 // A piece that's drawn over stays as it's planned, and of its kind, but may turn out to be
 // standing.
@@ -257,14 +262,14 @@ pub fn Fences.attached(self, point: Point) -> Point {
   missed.nearest_point(point)
 }
 
-// Whether a gate or an opening is planned on just this line.
+// Whether there's a piece on just this line, and it's a gateway.
 pub fn Fences.is_gateway(self, line: Line) -> Bool {
-  @pieces.get(line) is some(piece) and piece.planned is not :wire
+  @pieces.get(line) is some(piece) and piece.is_gateway()
 }
 
 // Where a gateway goes in one of the pieces, which is as near to this point as it fits.
 pub fn Fences.gateway_site(self, line: Line, near: Point) -> Line {
-  if @pieces[line].has_gateway() { line } else { gateway_in(line, near) }
+  if @pieces[line].is_or_replaces_gateway() { line } else { gateway_in(line, near) }
 }
 
 // Puts a gate or an opening in one of the pieces. If the piece is a gateway already, it just
@@ -367,7 +372,7 @@ fn Fences.cut_at(edit self, points: [Point], yielding: KindNumber? = none) -> Li
   all_stops = stops.keys()
 
   cut = @pieces.filter((line, _) => points.any(point => line.runs_over(point)))
-  if cut.any((_, piece) => piece.has_gateway()) { fail GatewayInTheWay {} }
+  if cut.any((_, piece) => piece.is_or_replaces_gateway()) { fail GatewayInTheWay {} }
   prove every line, piece in cut { @pieces.get(line) == piece and piece.planned is :wire }
   for line, _ in cut {
     invariant every other: Line {
@@ -415,7 +420,7 @@ fn Fences.lay(edit self, line: Line, piece: Piece, stops: [Point], yielding: Kin
 
     proof legs_make_the_line(@pieces, line, piece, path)
   } else if @pieces.get(line) is some(there) {
-    gives_way = not there.has_gateway() and there.kind is some(kind) and kind == yielding
+    gives_way = not there.is_or_replaces_gateway() and there.kind is some(kind) and kind == yielding
     @pieces[line] = if gives_way { piece } else { there.drawn_over(piece) }
   } else if not @insert(line, piece) {
     panic("snap rounding left two fences that cross")
@@ -499,7 +504,7 @@ fn Fences.merge(
 
   (first, second, whole) = (joining(before, joint), joining(joint, after), joining(before, after))
   piece = @pieces[first]
-  if piece.has_gateway() or piece != @pieces[second] { return false }
+  if piece.is_or_replaces_gateway() or piece != @pieces[second] { return false }
 
   // The joints that are gone already count too, or a curve would be pulled straight bit by bit.
   passed = (removed.get(first) else []) + [joint] + (removed.get(second) else [])
