@@ -104,9 +104,9 @@ pub fn App.kind_in_hand(self) -> read Kind { @design.farm.kinds.at(@in_hand) }
 
 pub fn App.lift_peg(edit self) { @peg = none }
 
-fn squared_length(from: Point, to: Point) -> Int { vector(from, to).dot(vector(from, to)) }
-
-fn App.distance_from_cursor(self, point: Point) -> Int { squared_length(@viewport.cursor, point) }
+fn App.distance_from_cursor(self, point: Point) -> Int {
+  vector(@viewport.cursor, point).squared_length()
+}
 
 // From further off, the ordinary posts would hide the wire.
 pub fn App.shows_line_posts(self, view: Viewport, run: Run) -> Bool {
@@ -215,7 +215,7 @@ fn App.ends_between(self, from: Peg, to: Peg) -> (Point, Point) {
   traces = @lines_under(to.view)
     .filter_map(line => (try @moved_onto(line, start), try @moved_onto(line, to)))
   closest = traces.min_by(((first, last)) => {
-    squared_length(start.point, first) + squared_length(to.point, last)
+    vector(start.point, first).squared_length() + vector(to.point, last).squared_length()
   })
 
   closest else (from.point, to.point)

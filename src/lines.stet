@@ -12,6 +12,8 @@ pub fn vector(from: Point, to: Point) -> Vector { Vector { x: to.x - from.x, y: 
 
 pub fn Vector.dot(self, other: Vector) -> Int { @x * other.x + @y * other.y }
 
+pub fn Vector.squared_length(self) -> Int { @dot(self) }
+
 // This is positive if `other` is clockwise from this vector, as the map is drawn.
 pub fn Vector.cross(self, other: Vector) -> Int { @x * other.y - @y * other.x }
 
@@ -44,7 +46,7 @@ pub fn Line.length(self) -> Size {
   spec exact = squared_distance(@a, @b)
   claim result > 0 and (result - 1) * (result - 1) < exact <= result * result
 
-  squared = @direction().dot(@direction())
+  squared = @direction().squared_length()
   root = squared.isqrt()
   if root * root == squared { root } else { root + 1 }
 }
@@ -83,7 +85,7 @@ pub fn Line.middle(self) -> Point { @fraction(1, 2) }
 pub fn Line.distance_along(self, point: Point) -> Int {
   length = @length()
   along = @direction().dot(vector(@a, point))
-  squared = @direction().dot(@direction())
+  squared = @direction().squared_length()
   (2 * along.clamp(0, squared) * length + squared) / (2 * squared)
 }
 
@@ -92,14 +94,14 @@ pub fn Line.nearest_point(self, point: Point) -> Point { @point_at(@distance_alo
 // Whether the point is beside the line, not beyond its ends, and within this distance of it.
 pub fn Line.passes_near(self, point: Point, distance: Int) -> Bool {
   (direction, offset) = (@direction(), vector(@a, point))
-  0 < direction.dot(offset) < direction.dot(direction)
+  0 < direction.dot(offset) < direction.squared_length()
     and direction.cross(offset).abs() <= distance * @length()
 }
 
 // The end that this point is beyond, if it isn't beside the line.
 pub fn Line.end_before(self, point: Point) -> Point? {
   along = @direction().dot(vector(@a, point))
-  if along < 0 { @a } else if along > @direction().dot(@direction()) { @b } else { none }
+  if along < 0 { @a } else if along > @direction().squared_length() { @b } else { none }
 }
 
 // Whether any spot on the line is in the area, which is taken to reach up to the next decimetre

@@ -108,8 +108,7 @@ fn most_central(points: [Point]) -> Point {
     y: points.sum(point => Int(point.y)) / points.size,
   }
 
-  points.min_by(point => vector(mean, point).dot(vector(mean, point)))
-    else panic("there are points")
+  points.min_by(point => vector(mean, point).squared_length()) else panic("there are points")
 }
 
 fn draw_fences(edit canvas: Canvas, app: App) {

@@ -390,8 +390,7 @@ pub fn Region.square_metres(self) -> Size { (@rings.sum(ring => doubled_area(rin
 // The regions on either side of the fences that are within this distance of a point.
 pub fn Regions.beside(self, point: Point, distance: Int) -> List<Size> {
   near = @borders.filter(border => {
-    offset = vector(point, border.line.nearest_point(point))
-    offset.dot(offset) <= distance * distance
+    vector(point, border.line.nearest_point(point)).squared_length() <= distance * distance
   })
 
   near.flat_map(border => [border.right, border.left].filter_map(ring => @owners[ring]))
