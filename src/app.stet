@@ -1,14 +1,14 @@
 // The state of the interface, and what the farmer can do to it. It knows nothing about keys.
 import ./canvas { has_dot_in, place_of }
+import ./design { Design }
 import ./farm { Farm, KindInUse, NoFooting }
 import ./fences { GatewayInTheWay, Form, rounding_distance }
 import ./geometry { Area, Point, metre }
 import ./kinds { Kind, KindNumber, Refusal, Strands }
 import ./lines { Line, squared_distance, vector }
-import ./plan { Plan, Run }
+import ./plan { Run }
 import ./report
 import ./sheet { Sheet }
-import ./shopping { Shopping }
 import ./spacing { GapLimit }
 import ./terrain { square_centre }
 import ./viewport { Viewport }
@@ -26,22 +26,6 @@ pub table Tool   | title: Str       | draws_lines: Bool | draws_fence: Bool {
 }
 
 pub type Page = map | report | help | kinds
-
-// A farm, and what's worked out from it. That's done once for each change, and not for each key.
-pub type Design {
-  pub readonly farm: Farm,
-  pub readonly plan: Plan,
-  pub readonly shopping: Shopping,
-}
-  // What's shown is never left over from another farm.
-  claim identical(@plan, Plan.of(@farm)) and @shopping == Shopping.of(@farm, @plan)
-
-pub fn Design.of(take farm: Farm) -> Design {
-  claim identical(result.farm, old farm)
-
-  plan = Plan.of(farm)
-  Design { shopping: Shopping.of(farm, plan), farm, plan }
-}
 
 // `view` has the cursor and the zoom that the peg was placed with. The peg may be just outside the
 // cursor's cell, unless it went to a joint there.

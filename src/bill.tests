@@ -1,8 +1,8 @@
+import ./design { Design }
 import ./helpers { at, box, draw_path, electric, fenced, two_kinds }
 import ./lines { joining }
-import ./plan { Plan }
 
-fn total_of(farm: Farm) -> Total { Total.of(farm, Shopping.of(farm, Plan.of(farm))) }
+fn total_of(farm: Farm) -> Total { Design.of(farm).total() }
 
 // It has something of everything to buy, in two kinds.
 fn with_everything() -> Farm {

@@ -25,7 +25,7 @@ fn kinds_page(edit app: App) {
       index => ui.styled_text(rows[index], wraps: false),
     )
     if ui.has_changed("row", "{selected_row}") { ui.scroll_to("sheet", selected_row) }
-    ui.label("Total {Total.of(farm, app.design.shopping)}", style: total_style)
+    ui.label("Total {app.design.total()}", style: total_style)
   })
 
   ui.label(if app.sheet.entry is none { app.notice } else { "" }, style: warning_style)

@@ -7,10 +7,10 @@ import io
 import screen_io { ScreenIo }
 import terminal
 import extra/term_ui as ui
-import ./app { App, Design }
+import ./app { App }
+import ./design { Design }
 import ./farm { Farm }
 import ./farm_file { FarmFile }
-import ./report
 import ./saved
 import ./view
 
@@ -81,7 +81,7 @@ fn plan_on_screen(take file: FarmFile, take farm: Farm) -> u8 {
 }
 
 fn print_report(design: Design) {
-  for line in report.full(design.farm, design.plan, design.shopping) { Console.print(line) }
+  for line in design.report() { Console.print(line) }
 }
 
 fn main() -> u8 {

@@ -1,3 +1,4 @@
+import ./design { Design }
 import ./geometry { Area }
 import ./helpers { at, box, draw_path, two_kinds, with_strains }
 import ./lines { joining }
@@ -10,8 +11,7 @@ test "a report has the paddocks, the warnings and the shopping list" {
   farm.add_gateway(joining(at(60, 0), at(120, 0)), at(90, 0), :opening, true)
   farm.fill(Area.around(at(60, 30), at(60, 35)), :rock)
   farm.add_trough(at(100, 30))
-  plan = Plan.of(farm)
-  expect full(farm, plan, Shopping.of(farm, plan)).join("\n") == """
+  expect Design.of(farm).report().join("\n") == """
     Paddocks
       1        0.36 ha  enclosed  NO WATER  from 0 m east, 0 m south
       2        0.36 ha  OPEN      trough    from 60 m east, 0 m south
@@ -107,7 +107,7 @@ test "each kind is listed by itself, and each thing to buy has its price and cos
   draw_path(edit farm, [(0, 0), (100, 0), (196, 28)], kind: 1)
   draw_path(edit farm, [(0, 50), (100, 50)], kind: 2)
   farm.add_gateway(joining(at(0, 50), at(100, 50)), at(50, 50), :gate, false)
-  expect purchase_lines(farm, Shopping.of(farm, Plan.of(farm)))[1..].join("\n") == """
+  expect purchase_lines(farm, Design.of(farm).shopping)[1..].join("\n") == """
     Boundary (5 strands, posts at most 4 m apart)
       Fence                    200 m
       Wire                   1,000 m
@@ -129,8 +129,7 @@ test "each kind is listed by itself, and each thing to buy has its price and cos
 test "strainers are counted under the new posts, and bought as braced posts" {
   var farm = with_strains()
   draw_path(edit farm, [(20, 20), (520, 20)])
-  plan = Plan.of(farm)
-  expect full(farm, plan, Shopping.of(farm, plan)).join("\n").contains("""
+  expect Design.of(farm).report().join("\n").contains("""
     New posts
       End                      2
       Corner                   0

@@ -1,8 +1,6 @@
+import ./design { Design }
 import ./geometry { Area }
 import ./helpers { at, box, draw_path, two_kinds }
-import ./plan { Plan }
-import ./report
-import ./shopping { Shopping }
 
 fn fence(from: Str, to: Str) -> Text { "\{\"from\":{point(from)},\"to\":{point(to)}}" }
 
@@ -53,11 +51,6 @@ fn take_step(edit farm: Farm, step: Step) {
   }
 }
 
-fn report_of(farm: Farm) -> List<Text> {
-  plan = Plan.of(farm)
-  report.full(farm, plan, Shopping.of(farm, plan))
-}
-
 test "whatever is drawn reads back, with the same report" (steps: List<Step>) {
   var farm = two_kinds()
   for step in steps.first_items(40) {
@@ -66,7 +59,7 @@ test "whatever is drawn reads back, with the same report" (steps: List<Step>) {
   }
 
   expect decode(encode(farm)) == farm
-  expect report_of(decode(encode(farm))) == report_of(farm)
+  expect Design.of(decode(encode(farm))).report() == Design.of(farm).report()
 }
 
 test "a file can leave out what it doesn't need" {
@@ -173,7 +166,7 @@ const eight_paddocks: [u8] = embed "../examples/eight-paddocks.json"
 
 test "the older example has the quantities that it always had" {
   farm = decode(brook_farm)
-  list = Shopping.of(farm, Plan.of(farm))
+  list = Design.of(farm).shopping
   expect farm.kinds == Kinds.new() and decode(encode(farm)) == farm
   expect list.by_kind.map(part => (part.wire_metres, part.rolls, part.line_posts))
     == [(1032, 3, 36)]

@@ -1,4 +1,5 @@
 import random { Rng }
+import ./design { Design }
 import ./fences { GatewayInTheWay }
 import ./geometry { Point }
 import ./helpers { at, box, draw_path, fenced, two_kinds }
@@ -6,7 +7,7 @@ import ./kinds { Kind, RollMetres, Strands }
 import ./lines { Line, joining }
 import ./report { purchases }
 
-fn list_for(farm: Farm) -> Shopping { Shopping.of(farm, Plan.of(farm)) }
+fn list_for(farm: Farm) -> Shopping { Design.of(farm).shopping }
 
 test "a paddock with a gate" {
   var farm = fenced([box(0, 0, 120, 60)])

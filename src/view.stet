@@ -5,7 +5,6 @@ import unicode
 import extra/term_ui as ui
 import extra/tui
 import ./app { App, Tool }
-import ./bill { Total }
 import ./farm { Farm }
 import ./geometry { metre, metres }
 import ./kinds { kind_numbers }
@@ -50,11 +49,7 @@ pub fn show(edit app: App) {
 
   match app.page {
     :map => map_page(edit app)
-    :report => text_page(
-      edit app,
-      "Report",
-      report.full(app.design.farm, app.design.plan, app.design.shopping),
-    )
+    :report => text_page(edit app, "Report", app.design.report())
     :help => text_page(edit app, "Help", help.lines().map(line => "{line}"))
     :kinds => kinds_page(edit app)
   }
@@ -133,10 +128,9 @@ fn shopping_panel(app: App) {
     }
 
     // A long total goes on to the next row, so that none of it is cut off.
-    total = Total.of(app.design.farm, app.design.shopping)
     ui.row(gap: 1, () => {
       ui.label("Total")
-      ui.text("{total}", style: total_style, align: :right, width: :fill)
+      ui.text("{app.design.total()}", style: total_style, align: :right, width: :fill)
     })
   })
 }

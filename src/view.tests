@@ -2,7 +2,7 @@
 // moves 10 m at a step.
 
 import random
-import ./app { Design }
+import ./design { Design }
 import ./geometry { Point }
 import ./helpers { at, box, two_kinds, with_strains }
 import ./kinds { Kind }
@@ -662,7 +662,7 @@ test "each piece of a boundary has its own strainers, until the longest strain i
   expect app.design.areas() == ["48.00 ha", "48.00 ha"] and app.strainers().size == 14
   expect app.design.shopping.by_kind.map(part => part.line_posts) == [980, 66]
   expect app.braced_posts_and_braces() == (20, 38)
-  expect "{Total.of(app.design.farm, app.design.shopping)}" == "13,208.20"
+  expect "{app.design.total()}" == "13,208.20"
   expect total_on(type_keys(strain_entry(""), app.design.farm).1) == "12,585.20"
 }
 
