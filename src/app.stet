@@ -1,12 +1,11 @@
 // The state of the interface, and what the farmer can do to it. It knows nothing about keys.
-import ./canvas { has_dot_in, place_of }
+import ./cursor { Cursor, PutIn }
 import ./design { Design }
 import ./farm { Farm, KindInUse, NoFooting }
-import ./fences { GatewayInTheWay, Form, rounding_distance }
+import ./fences { GatewayInTheWay, Form }
 import ./geometry { Area, Point, metre }
 import ./kinds { Kind, KindNumber, Refusal, Strands }
 import ./lines { Line, squared_distance, vector }
-import ./plan { Run }
 import ./report
 import ./sheet { Sheet }
 import ./spacing { GapLimit }
@@ -30,10 +29,6 @@ pub type Page = map | report | help | kinds
 // `view` has the cursor and the zoom that the peg was placed with. The peg may be just outside the
 // cursor's cell, unless it went to a joint there.
 pub data Peg { point: Point, view: Viewport, went_to_joint: Bool }
-
-// A gate or an opening, and the cell that the cursor was in when it was put in. No two zooms have a
-// cell in common.
-data PutIn { gateway: Line, cell: Area }
 
 // The state is copied for every key, so its large parts are frozen.
 pub type App {
@@ -88,82 +83,15 @@ pub fn App.kind_in_hand(self) -> read Kind { @design.farm.kinds.at(@in_hand) }
 
 pub fn App.lift_peg(edit self) { @peg = none }
 
-fn App.distance_from_cursor(self, point: Point) -> Int {
+fn App.squared_distance_to(self, point: Point) -> Int {
   vector(@viewport.cursor, point).squared_length()
 }
 
-// From further off, the ordinary posts would hide the wire.
-pub fn App.shows_line_posts(self, view: Viewport, run: Run) -> Bool {
-  @design.farm.kind_of(run.line).gap_limit >= 2 * view.cell_size()
-}
-
-// The pieces that a view's cursor is on: those that enter its cell, or are drawn in its character.
-// Dots and marks are rounded, so they can be drawn in a cell that their fence only comes close to.
-fn App.lines_under(self, view: Viewport) -> List<Line> {
-  (area, place) = (view.cursor_area(), place_of(view, view.cursor))
-  var here = @design.farm.fences.pieces.filter_map((line, piece) => {
-    is_here = line.enters(area)
-      or (piece.planned is not :opening and has_dot_in(view, line, place))
-      or (piece.is_gateway() and area.holds(line.middle()))
-    if is_here { line } else { none }
-  })
-
-  for run in @design.plan.runs {
-    if not run.line.bounds().overlaps(area) { continue }
-    has_post_here = run.strainers.any(post => place_of(view, post) == place)
-      or (@shows_line_posts(view, run)
-        and run.line_posts.any(post => place_of(view, post) == place))
-    if has_post_here { here.push_unique(run.line) }
-  }
-
-  here
-}
-
-// The nearest piece that the cursor is on. A gateway that's marked in its cell comes first.
-fn App.nearest_line(self) -> Line? {
-  (area, cursor) = (@viewport.cursor_area(), @viewport.cursor)
-  try @lines_under(@viewport).min_by(line => {
-    is_gateway = @design.farm.fences.is_gateway(line) and area.holds(line.middle())
-    (not is_gateway, @distance_from_cursor(line.nearest_point(cursor)))
-  })
-}
-
-// The piece under the cursor. A gateway comes before the wire beside it, even from outside the
-// cell, since that's where it goes if the fence only crosses a corner.
-pub fn App.line_here(self) -> Line? {
-  (pieces, line) = (@design.farm.fences.pieces, try @nearest_line())
-  if pieces[line].is_gateway() { return line }
-  post = line.end_before(@viewport.cursor) else return line
-  pieces.keys().first_where(other => other.ends_at(post) and pieces[other].is_gateway()) else line
-}
-
-// The piece to erase or put a gateway in. A gateway that was put in from here comes first, though
-// another piece may be as near, and its cuts may have moved the fence from under the cursor.
-fn App.piece_to_change(self) -> Line? {
-  (fences, cell) = (@design.farm.fences, @viewport.cursor_area())
-  latest = @put_in.last_where(each => each.cell == cell and fences.is_gateway(each.gateway))
-  if latest is some(found) { return found.gateway }
-  line = try @line_here()
-  if fences.is_gateway(line) { line } else { @saved_gateway_as_near_as(line) else line }
-}
-
-// The file doesn't say where its gateways were put in from. It may have been here, for one that's
-// as near as the wire, to within the rounding of its posts.
-fn App.saved_gateway_as_near_as(self, wire: Line) -> Line? {
-  reach = @distance_to(wire) + rounding_distance
-  try @lines_under(@viewport)
-    .filter(line => @design.farm.fences.is_gateway(line) and @distance_to(line) <= reach)
-    .filter(line => not @put_in.any(each => each.gateway == line))
-    .min_by(line => @distance_to(line))
-}
-
-fn App.distance_to(self, line: Line) -> Int {
-  @distance_from_cursor(line.nearest_point(@viewport.cursor)).isqrt()
-}
+fn App.cursor(self) -> Cursor { Cursor.of(@design.value, @viewport) }
 
 // The piece under the cursor, if that's new wire.
 pub fn App.new_wire_here(self) -> Line? {
-  line = try @line_here()
+  line = try @cursor().piece()
   if @design.farm.fences.pieces[line].is_new_wire() { line } else { none }
 }
 
@@ -173,8 +101,9 @@ fn App.snapped(self) -> Peg {
   (area, cursor) = (@viewport.cursor_area(), @viewport.cursor)
   joint = @design.farm.fences.pieces.keys()
     .flat_map(line => [line.a, line.b].filter(end => area.holds(end)))
-    .min_by(end => @distance_from_cursor(end))
-  point = joint else @nearest_line().map(line => line.nearest_point(cursor)) else cursor
+    .min_by(end => @squared_distance_to(end))
+  point =
+    joint else @cursor().piece_to_snap_to().map(line => line.nearest_point(cursor)) else cursor
   Peg { point, view: @viewport, went_to_joint: joint is not none }
 }
 
@@ -196,7 +125,7 @@ fn App.ends_between(self, from: Peg, to: Peg) -> (Point, Point) {
 
   // The last line may have straightened away the joint that it ended at.
   start = Peg { ..from, point: @design.farm.fences.attached(from.point) }
-  traces = @lines_under(to.view)
+  traces = Cursor.of(@design.value, to.view).pieces
     .filter_map(line => (try @moved_onto(line, start), try @moved_onto(line, to)))
   closest = traces.min_by(((first, last)) => {
     vector(start.point, first).squared_length() + vector(to.point, last).squared_length()
@@ -209,7 +138,7 @@ fn App.ends_between(self, from: Peg, to: Peg) -> (Point, Point) {
 // a joint that isn't, as it does when a gap beside the piece is being closed.
 fn App.moved_onto(self, line: Line, peg: Peg) -> Point? {
   if line.ends_at(peg.point) or line.runs_over(peg.point) { return peg.point }
-  if peg.went_to_joint or not @lines_under(peg.view).has(line) { return none }
+  if peg.went_to_joint or not Cursor.of(@design.value, peg.view).pieces.has(line) { return none }
   line.nearest_point(peg.view.cursor)
 }
 
@@ -260,7 +189,8 @@ pub fn App.place_peg(edit self) {
 }
 
 pub fn App.add_gateway(edit self, form: Form, is_standing: Bool) {
-  line = @piece_to_change() else return @notice.add("Put the cursor on a fence first.")
+  line =
+    @cursor().piece_to_change(@put_in) else return @notice.add("Put the cursor on a fence first.")
   (cursor, cell) = (@viewport.cursor, @viewport.cursor_area())
   gateway = @design.farm.fences.gateway_site(line, cursor)
   if @change(farm => farm.add_gateway(line, cursor, form, is_standing)) {
@@ -269,7 +199,7 @@ pub fn App.add_gateway(edit self, form: Form, is_standing: Bool) {
 }
 
 pub fn App.erase(edit self) {
-  line = @piece_to_change() else return @notice.add("There's no fence here.")
+  line = @cursor().piece_to_change(@put_in) else return @notice.add("There's no fence here.")
   _ = @change(farm => farm.erase_fence(line))
 }
 
@@ -282,7 +212,7 @@ pub fn App.apply_kind(edit self) {
 // A trough snaps as a line's first peg would, unless that's too far.
 fn App.trough_spot(self) -> Point {
   point = @peg_here().point
-  is_near = @distance_from_cursor(point) <= longest_trough_snap * longest_trough_snap
+  is_near = @squared_distance_to(point) <= longest_trough_snap * longest_trough_snap
   if is_near { point } else { @viewport.cursor }
 }
 

@@ -131,11 +131,12 @@ test "the cursor is on a fence just where it enters the cell or is drawn under t
       here = app.at(centre)
       ends = [line.a, line.b].filter(end => here.viewport.cursor_area().holds(end))
       if not on.has(centre) {
-        expect here.line_here() is none and here.aim() == centre
+        expect here.cursor().piece() is none and here.aim() == centre
       } else if ends.is_empty() {
-        expect here.line_here() == line and is_within_a_decimetre(here.aim(), foot(line, centre))
+        expect here.cursor().piece() == line
+          and is_within_a_decimetre(here.aim(), foot(line, centre))
       } else {
-        expect here.line_here() == line and ends.has(here.aim())
+        expect here.cursor().piece() == line and ends.has(here.aim())
       }
     }
   }
@@ -170,7 +171,7 @@ test "the cursor is on a fence whose strainer is rounded into its character" {
   for _ in 0..3 { app.viewport.zoom_in() }
   app.viewport.go_to(centre)
   expect app.cells_on(line, [centre]) == [centre] and not enters_cell(line, centre, 10)
-  expect app.line_here() == line
+  expect app.cursor().piece() == line
 }
 
 test "among several fences, the cursor takes a joint in its cell, or else the nearest" (seed: u64) {
@@ -189,7 +190,7 @@ test "among several fences, the cursor takes a joint in its cell, or else the ne
   for centre, candidates in under {
     here = app.at(centre)
     joints = fences.joints().keys().filter(joint => here.viewport.cursor_area().holds(joint))
-    chosen = here.line_here() else panic("the cursor is on a fence at {centre}")
+    chosen = here.cursor().piece() else panic("the cursor is on a fence at {centre}")
     expect candidates.has(chosen)
     expect if joints.is_empty() {
       is_within_a_decimetre(here.aim(), foot(chosen, centre))
@@ -285,7 +286,7 @@ fn fenced_plot(edit rng: Rng) -> (App, List<Point>) {
 // Puts in a new gate or opening at the cursor, and returns it. That's none if there's no wire here.
 fn App.add_some_gateway(edit self, edit rng: Rng) -> Line? {
   before = copy @design.farm.fences.pieces
-  if before[try @line_here()].planned is not :wire { return none }
+  if before[try @cursor().piece()].planned is not :wire { return none }
   @add_gateway(if rng.chance(0.5) { :gate } else { :opening }, false)
   @design.farm.fences.pieces.keys().first_where(line => {
     @design.farm.fences.pieces[line].planned is not :wire

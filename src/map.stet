@@ -128,7 +128,7 @@ fn draw_fences(edit canvas: Canvas, app: App) {
 fn draw_posts(edit canvas: Canvas, app: App) {
   farm = app.design.farm
   for run in app.design.plan.runs {
-    if not app.shows_line_posts(app.viewport, run) { continue }
+    if not app.viewport.shows_line_posts(farm.kind_of(run.line).gap_limit) { continue }
     style = new_style_of(farm.fences.pieces[run.line])
     for post in run.line_posts { canvas.mark(post, "•", style) }
   }

@@ -25,6 +25,9 @@ pub fn Viewport.new() -> Viewport { Viewport {} }
 
 pub fn Viewport.cell_size(self) -> Size { cell_sizes[@zoom] * metre }
 
+// From further off, the line posts would hide the wire.
+pub fn Viewport.shows_line_posts(self, gap_limit: Size) -> Bool { gap_limit >= 2 * @cell_size() }
+
 pub fn Viewport.cell_of(self, point: Point) -> Cell {
   size = @cell_size()
   Cell { column: (point.x + size / 2) / size, row: (point.y + size / 2) / size }
