@@ -6,6 +6,7 @@ import ./fences { GatewayInTheWay, Form }
 import ./geometry { Area, Point, metre }
 import ./kinds { Kind, KindNumber, Refusal, Strands }
 import ./lines { Line, squared_distance, vector }
+import ./peg { Peg, fence_ends }
 import ./report
 import ./sheet { Sheet }
 import ./spacing { GapLimit }
@@ -26,9 +27,8 @@ pub table Tool   | title: Str       | draws_lines: Bool | draws_fence: Bool {
 
 pub type Page = map | report | help | kinds
 
-// `view` has the cursor and the zoom that the peg was placed with. The peg may be just outside the
-// cursor's cell, unless it went to a joint there.
-pub data Peg { point: Point, view: Viewport, went_to_joint: Bool }
+// A line or a patch that's about to be drawn, and the peg that it ends at.
+data Stroke { from: Point, to: Peg }
 
 // The state is copied for every key, so its large parts are frozen.
 pub type App {
@@ -83,10 +83,6 @@ pub fn App.kind_in_hand(self) -> read Kind { @design.farm.kinds.at(@in_hand) }
 
 pub fn App.lift_peg(edit self) { @peg = none }
 
-fn App.squared_distance_to(self, point: Point) -> Int {
-  vector(@viewport.cursor, point).squared_length()
-}
-
 fn App.cursor(self) -> Cursor { Cursor.of(@design.value, @viewport) }
 
 // The piece under the cursor, if that's new wire.
@@ -95,65 +91,28 @@ pub fn App.new_wire_here(self) -> Line? {
   if @design.farm.fences.pieces[line].is_new_wire() { line } else { none }
 }
 
-// The cursor snaps to a joint in its cell, or else to the nearest point of a fence that it's on, so
-// that fences which look joined are joined. That point may be outside the cell.
-fn App.snapped(self) -> Peg {
-  (area, cursor) = (@viewport.cursor_area(), @viewport.cursor)
-  joint = @design.farm.fences.pieces.keys()
-    .flat_map(line => [line.a, line.b].filter(end => area.holds(end)))
-    .min_by(end => @squared_distance_to(end))
-  point =
-    joint else @cursor().piece_to_snap_to().map(line => line.nearest_point(cursor)) else cursor
-  Peg { point, view: @viewport, went_to_joint: joint is not none }
-}
-
 // A peg at the cursor, as it would be if it began a line.
 fn App.peg_here(self) -> Peg {
-  if @tool.draws_fence { return @snapped() }
-  Peg { point: @viewport.cursor, view: @viewport, went_to_joint: false }
+  if @tool.draws_fence { Peg.snapped(@design.value, @viewport) } else { Peg.unsnapped(@viewport) }
 }
 
-// In the cell where the peg was placed, the cursor is at the peg, even if the fence that was drawn
-// to it has changed what the cursor snaps to.
-fn App.is_at(self, peg: Peg) -> Bool { peg.view.cursor_area() == @viewport.cursor_area() }
-
-// Where a line between two pegs begins and ends. If the cursor was on one piece at both, the line
-// runs along that piece, though other fences may have been nearer. Of several such pieces, it takes
-// the one that moves the pegs least.
-fn App.ends_between(self, from: Peg, to: Peg) -> (Point, Point) {
-  if not @tool.draws_fence or @is_at(from) { return (from.point, to.point) }
-
-  // The last line may have straightened away the joint that it ended at.
-  start = Peg { ..from, point: @design.farm.fences.attached(from.point) }
-  traces = Cursor.of(@design.value, to.view).pieces
-    .filter_map(line => (try @moved_onto(line, start), try @moved_onto(line, to)))
-  closest = traces.min_by(((first, last)) => {
-    vector(start.point, first).squared_length() + vector(to.point, last).squared_length()
-  })
-
-  closest else (from.point, to.point)
-}
-
-// The peg's place on a piece. That's none if the cursor wasn't on the piece, or if the peg went to
-// a joint that isn't, as it does when a gap beside the piece is being closed.
-fn App.moved_onto(self, line: Line, peg: Peg) -> Point? {
-  if line.ends_at(peg.point) or line.runs_over(peg.point) { return peg.point }
-  if peg.went_to_joint or not Cursor.of(@design.value, peg.view).pieces.has(line) { return none }
-  line.nearest_point(peg.view.cursor)
+// What the next peg would draw. That's none until the cursor has left the last one.
+fn App.next_stroke(self) -> Stroke? {
+  last = try @peg
+  if last.is_at_cursor(@viewport) { return none }
+  here = @peg_here()
+  if not @tool.draws_fence { return Stroke { from: last.point, to: here } }
+  (from, to) = fence_ends(@design.value, last, here)
+  Stroke { from, to: Peg { ..here, point: to } }
 }
 
 // The point that the cursor stands for.
-pub fn App.aim(self) -> Point {
-  here = @peg_here()
-  if @peg is some(peg) { @ends_between(peg, here).1 } else { here.point }
-}
+pub fn App.aim(self) -> Point { (@next_stroke()?.to else @peg_here()).point }
 
 // The line that the next peg would draw.
 pub fn App.line_from_peg(self) -> Line? {
-  peg = try @peg
-  if @is_at(peg) { return none }
-  (from, to) = @ends_between(peg, @peg_here())
-  Line.between(from, to)
+  stroke = try @next_stroke()
+  Line.between(stroke.from, stroke.to.point)
 }
 
 // The cells between the peg and the cursor. From close up a cell is only part of a square of
@@ -166,13 +125,13 @@ pub fn App.patch(self, peg: Point) -> Area {
 // Begins a line or a patch, or draws it as far as the cursor. A second peg in the same place ends
 // a line.
 pub fn App.place_peg(edit self) {
-  here = @peg_here()
-  peg = @peg else {
-    @peg = here
+  last = @peg else {
+    @peg = @peg_here()
     return
   }
 
-  (from, to) = if @is_at(peg) { (peg.point, peg.point) } else { @ends_between(peg, here) }
+  stroke = @next_stroke() else Stroke { from: last.point, to: last }
+  (from, to) = (stroke.from, stroke.to.point)
   (tool, kind, patch) = (@tool, @in_hand, @patch(from))
   is_drawn = @change(farm => match tool {
     :new_fence | :standing_fence => if Line.between(from, to) is some(line) {
@@ -184,7 +143,7 @@ pub fn App.place_peg(edit self) {
   })
 
   if is_drawn {
-    @peg = if tool.draws_lines and from != to { Peg { ..here, point: to } } else { none }
+    @peg = if tool.draws_lines and from != to { stroke.to } else { none }
   }
 }
 
@@ -212,7 +171,8 @@ pub fn App.apply_kind(edit self) {
 // A trough snaps as a line's first peg would, unless that's too far.
 fn App.trough_spot(self) -> Point {
   point = @peg_here().point
-  is_near = @squared_distance_to(point) <= longest_trough_snap * longest_trough_snap
+  snap = vector(@viewport.cursor, point)
+  is_near = snap.squared_length() <= longest_trough_snap * longest_trough_snap
   if is_near { point } else { @viewport.cursor }
 }
 
@@ -224,7 +184,8 @@ pub fn App.toggle_trough(edit self) {
       or squared_distance(old @viewport.cursor, trough) <= 10 * metre * 10 * metre
   }
 
-  (area, snapped, spot) = (@viewport.cursor_area(), @snapped().point, @trough_spot())
+  (area, spot) = (@viewport.cursor_area(), @trough_spot())
+  snapped = Peg.snapped(@design.value, @viewport).point
   here = @design.farm.troughs.keys().filter(trough => area.holds(trough) or trough == snapped)
   _ = @change(farm => if here.is_empty() {
     farm.add_trough(spot)
