@@ -1,7 +1,7 @@
 // The farm's fences, as pieces that meet only at their ends. A line that's drawn across or along
 // others is cut up until that's so, and so each stretch of fence is in just one piece.
-part fences/routing, fences/cutting, fences/gateways, fences/straightening
-part promises, proofs/fences
+part fences/routing, fences/cutting, fences/gateways, fences/pegs_and_cuts
+part fences/straightening, promises, proofs/fences
 
 import ./geometry { Point, metre }
 import ./kinds { KindNumber, first_kind }
@@ -98,6 +98,11 @@ pub fn Fences.is_of_kind(self, line: Line, kind: KindNumber) -> Bool {
   @pieces.get(line) is some(piece) and piece.kind == kind
 }
 
+// Whether the pieces on either side of a joint differ, as in kind or in whether they're standing.
+fn Fences.changes_sort(self, before: Point, joint: Point, after: Point) -> Bool {
+  @pieces[joining(before, joint)] != @pieces[joining(joint, after)]
+}
+
 // Adds a piece just as it is. Returns false if there's a fence in its way.
 pub fn Fences.insert(edit self, line: Line, piece: Piece) -> Bool {
   if @pieces.has(line) or @pieces.any((other, _) => line.clashes(other)) { return false }
@@ -133,24 +138,8 @@ pub fn Fences.draw(edit self, drawn: Line, is_standing: Bool, kind: KindNumber =
   }
 
   spec cut = @pieces
-  @straighten(cuts: Set.of(@joints().keys()).difference(pegs))
+  @straighten(cuts: @cuts_apart_from(pegs))
   proof straightening_ends_a_drawing(old @pieces, cut, @pieces)
-}
-
-// The joints that give the fences their shape. That's all but those where a straight fence only
-// changes its sort.
-fn Fences.pegs(self) -> Set<Point> {
-  Set.of(@joints().filter_map((joint, ends) => {
-    is_seam = ends is [before, after]
-      and @changes_sort(before, joint, after)
-      and joining(before, after).passes_near(joint, rounding_distance)
-    if is_seam { none } else { joint }
-  }))
-}
-
-// Whether the pieces on either side of a joint differ, as in kind or in whether they're standing.
-fn Fences.changes_sort(self, before: Point, joint: Point, after: Point) -> Bool {
-  @pieces[joining(before, joint)] != @pieces[joining(joint, after)]
 }
 
 // Takes back a gateway that's planned in one of the pieces, or if there's none, removes the piece.
@@ -160,7 +149,7 @@ pub fn Fences.erase(edit self, line: Line) {
   spec at_first = @pieces
   piece = @pieces[line]
   before = piece.standing else :wire
-  cuts = Set.of([line.a, line.b].filter(end => not @is_pegged_bend(line, end)))
+  cuts = @cuts_at_ends_of(line)
   if piece.planned == before {
     _ = @pieces.swap_remove(line)
   } else {
@@ -173,20 +162,6 @@ pub fn Fences.erase(edit self, line: Line) {
   prove is_straightened(left, @pieces)
 }
 
-// Whether this end of a gateway is a peg at a bend, and the other end can't have been. Beside so
-// short a piece, a slight bend is as near to the straight line as a cut is.
-fn Fences.is_pegged_bend(self, gateway: Line, end: Point) -> Bool {
-  if not @is_gateway(gateway) { return false }
-  other = if end == gateway.a { gateway.b } else { gateway.a }
-  joints = @joints()
-  [next] = joints[end].filter(point => point != other) else return false
-  gateway_in(joining(other, next), other) != gateway and joints[other].any(far => {
-    far != end
-      and gateway_in(joining(far, end), end) == gateway
-      and not (Line.between(far, next) is some(whole) and whole.passes_near(end, rounding_distance))
-  })
-}
-
 // Makes one of the pieces of new wire another kind.
 pub fn Fences.change_kind(edit self, line: Line, kind: KindNumber) {
   require @pieces.get(line) is some(piece) and piece.is_new_wire()
@@ -195,5 +170,5 @@ pub fn Fences.change_kind(edit self, line: Line, kind: KindNumber) {
 
   if @pieces[line].kind == kind { return }
   @pieces[line] = Piece { ..@pieces[line], kind }
-  @straighten(cuts: Set.of([line.a, line.b]))
+  @straighten(cuts: @cuts_at_ends_of(line))
 }

@@ -5,18 +5,13 @@ part of fences
 type Removed = Map<Line, List<Point>>
 
 // Removes each joint at which one wire fence just carries straight on, so that its posts can be
-// spaced evenly over the whole run. The cuts may have been rounded off the line, and they go first,
-// so that any other joint is judged by the whole pieces on either side of it. Among the cuts, the
-// straightest goes first, since the next may be the peg of a slight bend.
+// spaced evenly over the whole run. One of the `cuts` need only be near the straight line, since it
+// may have been rounded off it. Any other joint is a peg, and its two pieces have to be in line.
 fn Fences.straighten(edit self, cuts: Set<Point>) {
   claim is_straightened(old @pieces, @pieces)
 
   var joints = @joints(), removed = Removed()
-  order = joints.keys().sorted_by(point => {
-    if cuts.has(point) { offset_of(point, joints[point]) } else { F64.infinity() }
-  })
-
-  for joint in order {
+  for joint in cuts_first(joints, cuts) {
     invariant is_merged(old @pieces, @pieces, removed)
     invariant lists_every_piece(joints, @pieces)
 
@@ -45,13 +40,6 @@ fn Fences.straighten(edit self, cuts: Set<Point>) {
       pieces.has(line) or (line.ends_at(before) and line.ends_at(after))
     }
   }
-}
-
-// How far a joint is from the straight line between the far ends of its pieces, if it has just two.
-fn offset_of(joint: Point, ends: [Point]) -> F64 {
-  [before, after] = ends else return 0.0
-  whole = joining(before, after)
-  F64(whole.direction().cross(vector(whole.a, joint)).abs()) / F64(whole.length())
 }
 
 // Whether each piece, if it were carried on, would come within rounding of the other's far end. It
