@@ -42,7 +42,7 @@ fn App.add_some_fence(edit self, edit rng: Rng, centres: [Point], is_standing: B
   loop {
     (from, to) = (some_end(edit rng, centres), some_end(edit rng, centres))
     line = Line.between(from, to) else continue
-    expect @change(farm => farm.draw_fence(line, is_standing))
+    expect @change(farm => farm.draw_fence(line, is_standing, 1))
     return line
   }
 }
@@ -146,7 +146,7 @@ test "the cursor is on a fence whose post is rounded into its character" {
   line = joining(Point { x: 0, y: 14 }, Point { x: 600, y: 17 })
   centre = Point { x: 110, y: 20 }
   var app = App.new(Farm.new())
-  expect app.change(farm => farm.draw_fence(line, false))
+  expect app.change(farm => farm.draw_fence(line, false, 1))
   app.resize_map(20, 20)
   for _ in 0..3 { app.viewport.zoom_in() }
   app.viewport.go_to(centre)
@@ -165,7 +165,7 @@ test "the cursor is on a fence whose strainer is rounded into its character" {
     strain_metres: 20,
   }))
 
-  expect app.change(farm => farm.draw_fence(line, false))
+  expect app.change(farm => farm.draw_fence(line, false, 1))
   centre = Point { x: 150, y: 20 }
   app.resize_map(20, 20)
   for _ in 0..3 { app.viewport.zoom_in() }
@@ -183,7 +183,7 @@ test "among several fences, the cursor takes a joint in its cell, or else the ne
   var under = Map<Point, List<Line>>()
   for line, piece in fences.pieces {
     var alone = copy empty
-    expect alone.change(farm => farm.draw_fence(line, piece.standing is not none))
+    expect alone.change(farm => farm.draw_fence(line, piece.standing is not none, 1))
     for centre in alone.cells_on(line, centres) { under.get_or_insert(centre, []).push(line) }
   }
 
@@ -276,7 +276,7 @@ fn fenced_plot(edit rng: Rng) -> (App, List<Point>) {
   for _ in 0..5 {
     (to, is_standing) = (some_end(edit rng, centres), rng.chance(0.5))
     line = Line.between(from, to) else continue
-    expect app.change(farm => farm.draw_fence(line, is_standing))
+    expect app.change(farm => farm.draw_fence(line, is_standing, 1))
     if rng.chance(0.7) { from = to }
   }
 
@@ -347,7 +347,7 @@ fn App.places_on(self, line: Line, centres: [Point]) -> List<Point> {
   var alone = App.new(Farm.new())
   alone.viewport = @viewport
   is_standing = not @design.farm.fences.pieces[line].is_new_wire()
-  expect alone.change(farm => farm.draw_fence(line, is_standing))
+  expect alone.change(farm => farm.draw_fence(line, is_standing, 1))
   joints = @design.farm.fences.joints().keys()
   alone.cells_on(line, centres).filter(centre => {
     aim = @at(centre).aim()

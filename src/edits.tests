@@ -252,7 +252,7 @@ test "however a fence is pegged out, it stays within 0.3 m of every peg" (seed: 
   for is_standing in [false, true] {
     for i in 1..pegs.size {
       back = if overlaps and i > 2 { 2 } else { 1 }
-      fences.draw(joining(pegs[i - back], pegs[i]), is_standing)
+      fences.draw(joining(pegs[i - back], pegs[i]), is_standing, 1)
     }
 
     lines = fences.pieces.keys()
@@ -278,7 +278,7 @@ test "in a crowded yard, a line between two points of one piece adds nothing" (s
   (width, height) = (rng.between(20, 600), rng.between(2, 2 + rng.below(300)))
   for _ in 0..12 {
     ends = List.filled_by(2, _ => Point { x: rng.below(width), y: rng.below(height) })
-    fences.draw(Line.between(ends[0], ends[1]) else continue, rng.chance(0.5))
+    fences.draw(Line.between(ends[0], ends[1]) else continue, rng.chance(0.5), 1)
   }
 
   for line, _ in fences.pieces {
@@ -311,7 +311,7 @@ fn pegs_round_a_bend(edit rng: Rng) -> (Point, Point, Point) {
 
 fn bent_at(bend: Point, from: Point, to: Point, is_standing: Bool) -> Fences {
   var fences = Fences.new()
-  for end in [from, to] { fences.draw(joining(end, bend), is_standing) }
+  for end in [from, to] { fences.draw(joining(end, bend), is_standing, 1) }
   fences
 }
 
@@ -346,7 +346,7 @@ test "taking back a gateway leaves a bend at its peg, or at the better of two th
     // The peg also stays if the other post has since become a junction or a change of kind.
     if is_standing or rng.chance(0.5) {
       aside = Point { x: cut.x + (to.y - bend.y) / 4, y: cut.y - (to.x - bend.x) / 4 }
-      fences.draw(joining(cut, aside), false)
+      fences.draw(joining(cut, aside), false, 1)
     } else {
       fences.change_kind(joining(from, cut), 2)
     }

@@ -1,7 +1,7 @@
 // Everything that the farmer has drawn. A change that's refused leaves the farm as it was.
 import ./fences { Fences, Form, has_gateway_put_in, has_kind_changed, is_drawn_over, is_erased }
 import ./geometry { Area, Point }
-import ./kinds { Kind, KindNumber, Kinds, first_kind }
+import ./kinds { Kind, KindNumber, Kinds }
 import ./lines { Line }
 import ./prices { Hardware, Price, Prices }
 import ./terrain { Ground, Terrain }
@@ -146,7 +146,7 @@ pub fn Farm.add_stream(edit self, from: Point, to: Point) {
   @set_terrain(terrain)
 }
 
-pub fn Farm.draw_fence(edit self, line: Line, is_standing: Bool, kind: KindNumber = first_kind) {
+pub fn Farm.draw_fence(edit self, line: Line, is_standing: Bool, kind: KindNumber) {
   claim if succeeds { is_drawn_over(old @fences.pieces, @fences.pieces) }
   claim is_same_but_for_fences(old self, self)
 

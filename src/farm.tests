@@ -5,13 +5,13 @@ import ./lines { joining }
 fn farm_with_stream() -> Farm {
   var farm = Farm.new()
   farm.add_stream(at(50, 0), at(50, 100))
-  farm.draw_fence(joining(at(0, 50), at(100, 50)), false)
+  farm.draw_fence(joining(at(0, 50), at(100, 50)), false, 1)
   farm
 }
 
 test "a fence can't end in a stream" {
   var farm = farm_with_stream()
-  expect farm.draw_fence(joining(at(0, 0), at(51, 20)), each(true, false)) fails NoFooting {
+  expect farm.draw_fence(joining(at(0, 0), at(51, 20)), each(true, false), 1) fails NoFooting {
     point: at(51, 20),
     ground: :stream,
   }
@@ -21,7 +21,7 @@ test "a fence can't end in a stream" {
 
 test "two fences can't cross in a stream" {
   var farm = farm_with_stream()
-  expect farm.draw_fence(joining(at(0, 0), at(100, 100)), false) fails NoFooting {
+  expect farm.draw_fence(joining(at(0, 0), at(100, 100)), false, 1) fails NoFooting {
     point: at(50, 50),
     ground: :stream,
   }

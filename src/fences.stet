@@ -4,7 +4,7 @@ part fences/routing, fences/cutting, fences/gateways, fences/pegs_and_cuts
 part fences/straightening, promises, proofs/fences
 
 import ./geometry { Point, metre }
-import ./kinds { KindNumber, first_kind }
+import ./kinds { KindNumber }
 import ./lines { Line, joining, vector }
 
 // A cut that's no further than this from the straight line is only off it by rounding.
@@ -111,7 +111,7 @@ pub fn Fences.insert(edit self, line: Line, piece: Piece) -> Bool {
 }
 
 // Draws a wire fence. Where there's a fence already, that stays as it's planned.
-pub fn Fences.draw(edit self, drawn: Line, is_standing: Bool, kind: KindNumber = first_kind) {
+pub fn Fences.draw(edit self, drawn: Line, is_standing: Bool, kind: KindNumber) {
   claim if succeeds { is_drawn_over(old @pieces, @pieces) }
 
   proof nothing_changed(@pieces)

@@ -5,7 +5,7 @@ const old_wire = Piece { planned: :wire, standing: :wire }
 
 fn drawn(ends: [(Point, Point)]) -> Fences {
   var fences = Fences.new()
-  for (from, to) in ends { fences.draw(joining(from, to), false) }
+  for (from, to) in ends { fences.draw(joining(from, to), false, 1) }
   fences
 }
 
@@ -31,7 +31,7 @@ test "drawing along a slanting fence follows it through its junctions" {
   line = joining(at(0, 0), at(170, 70))
   var fences = drawn([(line.a, line.b), (at(50, 0), at(50, 70)), (at(110, 0), at(110, 70))])
   before = fences.pieces.keys()
-  fences.draw(joining(line.point_at(133), line.point_at(1700)), false)
+  fences.draw(joining(line.point_at(133), line.point_at(1700)), false, 1)
   expect Set.of(fences.pieces.keys()) == Set.of(before)
 }
 
@@ -40,25 +40,25 @@ test "drawing along a slanting fence follows it through its junctions" {
 fn beside_a_gate_post(is_standing: Bool) -> Fences {
   lane = joining(at(0, 0), at(100, 10))
   var fences = Fences.new()
-  fences.draw(joining(at(0, 0), at(100, 0)), is_standing)
-  fences.draw(lane, true)
+  fences.draw(joining(at(0, 0), at(100, 0)), is_standing, 1)
+  fences.draw(lane, true, 1)
   fences.add_gateway(lane, at(0, 0), :gate, true)
   fences
 }
 
 test "tracing over a standing fence isn't led off it by another fence's gate post" {
   var fences = beside_a_gate_post(is_standing: true)
-  fences.draw(joining(at(each(0, 2), 0), at(90, 0)), each(false, true))
+  fences.draw(joining(at(each(0, 2), 0), at(90, 0)), each(false, true), 1)
   expect fences.new_wire() == [] and fences == beside_a_gate_post(is_standing: true)
 }
 
 test "a line follows a fence past a nearby post to extend it, or to mark it as standing" {
   var longer = beside_a_gate_post(is_standing: true)
-  longer.draw(joining(at(2, 0), at(120, 0)), false)
+  longer.draw(joining(at(2, 0), at(120, 0)), false, 1)
   expect longer.new_wire() == [joining(at(100, 0), at(120, 0))]
 
   var marked = beside_a_gate_post(is_standing: false)
-  marked.draw(joining(at(0, 0), at(100, 0)), true)
+  marked.draw(joining(at(0, 0), at(100, 0)), true, 1)
   expect marked == beside_a_gate_post(is_standing: true)
 }
 
@@ -66,7 +66,7 @@ test "a stretch is standing if it was ever drawn as standing" {
   var fences = Fences.new()
   order = each([true, false], [false, true])
   for is_standing in order {
-    fences.draw(joining(at(if is_standing { 40 } else { 0 }, 0), at(100, 0)), is_standing)
+    fences.draw(joining(at(if is_standing { 40 } else { 0 }, 0), at(100, 0)), is_standing, 1)
   }
 
   expect fences.pieces == Map.of_pairs([
@@ -93,7 +93,7 @@ test "fences never clash, however crowded they are" (
   var fences = Fences.new()
   for (ax, ay, bx, by) in ends.first_items(20) {
     line = Line.between(Point { x: ax, y: ay }, Point { x: bx, y: by }) else continue
-    fences.draw(line, ax % 2 == 0)
+    fences.draw(line, ax % 2 == 0, 1)
     lines = fences.pieces.keys()
     expect lines.all(first => lines.all(second => not first.clashes(second)))
   }
@@ -113,7 +113,7 @@ const road_side = joining(at(0, 0), at(100, 0))
 // A standing fence with a new gate in it.
 fn with_gate(near: Point) -> Fences {
   var fences = Fences.new()
-  fences.draw(road_side, true)
+  fences.draw(road_side, true, 1)
   fences.add_gateway(road_side, near, :gate, false)
   fences
 }
@@ -136,14 +136,14 @@ test "any fence can have a gate anywhere" (line: Line, near: Point) {
 
 test "drawing over a gate leaves it there" {
   var fences = with_gate(at(50, 0))
-  fences.draw(road_side, each(true, false))
+  fences.draw(road_side, each(true, false), 1)
   expect fences == with_gate(at(50, 0))
 }
 
 test "a fence can't cross a gate, or end in one" {
   var fences = with_gate(at(50, 0))
   line = each(joining(at(50, 0), at(50, 30)), joining(at(0, 0), at(50, 0)))
-  expect fences.draw(line, false) fails GatewayInTheWay {}
+  expect fences.draw(line, false, 1) fails GatewayInTheWay {}
 }
 
 test "erasing a new gate puts back the fence that was there" {
@@ -164,8 +164,8 @@ test "a gate in new fence doesn't forget the standing fence that shares its plac
   // These part so slowly that they're one fence for the width of the gate.
   (old_line, new_line) = (joining(at(0, 0), at(100, 0)), joining(at(0, 0), at(100, 1)))
   var fences = Fences.new()
-  fences.draw(old_line, true)
-  fences.draw(new_line, false)
+  fences.draw(old_line, true, 1)
+  fences.draw(new_line, false, 1)
   fences.add_gateway(new_line, at(0, 0), each(Form.gate, :opening), false)
   gateway = joining(at(0, 0), at(4, 0))
   expect fences.pieces[gateway].standing == :wire
@@ -177,7 +177,7 @@ test "a gate in new fence doesn't forget the standing fence that shares its plac
 test "wire that's planned for a gap can be marked as standing" {
   var fences = Fences.new()
   expect fences.insert(road_side, Piece.of(:wire, each(Form.gate, :opening), 1))
-  fences.draw(road_side, true)
+  fences.draw(road_side, true, 1)
   expect fences.pieces == Map.of_pairs([(road_side, old_wire)])
 }
 
@@ -188,7 +188,7 @@ test "a curve that was surveyed every 2 m isn't pulled straight by changes elsew
     expect fences.insert(joining(corners[i - 1], corners[i]), old_wire)
   }
 
-  for south in 100..105 { fences.draw(joining(at(0, south), at(50, south)), false) }
+  for south in 100..105 { fences.draw(joining(at(0, south), at(50, south)), false, 1) }
   for corner in corners {
     expect fences.pieces.any((line, _) => line.ends_at(corner) or line.passes_near(corner, 2))
   }
@@ -197,12 +197,15 @@ test "a curve that was surveyed every 2 m isn't pulled straight by changes elsew
 test "wire that's planned over a standing gate isn't cut into two gates" {
   var fences = Fences.new()
   expect fences.insert(joining(at(18, 0), at(22, 0)), Piece.of(:wire, :gate, 1))
-  expect fences.draw(joining(at(20, 0), at(20, 20)), false) fails GatewayInTheWay {}
+  expect fences.draw(joining(at(20, 0), at(20, 20)), false, 1) fails GatewayInTheWay {}
 }
 
 test "pegging onward from a slight bend leaves the bend where it is" {
   var fences = drawn([(at(0, 0), at(500, 10))])
-  for east in 500..1000 by 10 { fences.draw(joining(at(east, 10), at(east + 10, 10)), false) }
+  for east in 500..1000 by 10 {
+    fences.draw(joining(at(east, 10), at(east + 10, 10)), false, 1)
+  }
+
   expect Set.of(fences.pieces.keys())
     == Set.of([joining(at(0, 0), at(500, 10)), joining(at(500, 10), at(1000, 10))])
 }
@@ -211,7 +214,7 @@ test "a slanting fence that's marked as standing in stages ends up in one piece"
   var fences = drawn([(line.a, line.b)])
   middle = line.point_at(line.length() / 30)
   for part in [Line.between(line.a, middle), Line.between(middle, line.b)] {
-    fences.draw(part else continue, true)
+    fences.draw(part else continue, true, 1)
   }
 
   expect fences.pieces == Map.of_pairs([(line, old_wire)])
@@ -220,18 +223,18 @@ test "a slanting fence that's marked as standing in stages ends up in one piece"
 test "tracing a slanting boundary costs nothing, though many fences have been run across it" {
   boundary = joining(at(0, 100), at(1300, 140))
   var fences = Fences.new()
-  fences.draw(boundary, true)
-  for east in 30..1300 by 30 { fences.draw(joining(at(east, 50), at(east, 200)), true) }
-  fences.draw(boundary, false)
+  fences.draw(boundary, true, 1)
+  for east in 30..1300 by 30 { fences.draw(joining(at(east, 50), at(east, 200)), true, 1) }
+  fences.draw(boundary, false, 1)
   expect fences.new_wire() == []
 }
 
 test "tracing a fence costs nothing, though it was led through joints on both sides" {
   var fences = Fences.new()
-  fences.draw(joining(at(30, 0), Point { x: 300, y: 196 }), true)
-  fences.draw(joining(at(60, 40), Point { x: 600, y: 204 }), true)
-  fences.draw(joining(at(0, 20), at(100, 20)), true)
-  fences.draw(joining(Point { x: 300, y: 196 }, at(100, 20)), false)
+  fences.draw(joining(at(30, 0), Point { x: 300, y: 196 }), true, 1)
+  fences.draw(joining(at(60, 40), Point { x: 600, y: 204 }), true, 1)
+  fences.draw(joining(at(0, 20), at(100, 20)), true, 1)
+  fences.draw(joining(Point { x: 300, y: 196 }, at(100, 20)), false, 1)
   expect fences.new_wire() == []
 }
 
@@ -241,7 +244,7 @@ test "a line doesn't follow a fence that was pegged out away from it" {
   race = drawn([(west, at(0, 50)), (at(0, 11), at(100, 11)), (east, at(100, 50))])
   fork = drawn([(west, at(50, 12)), (at(50, 12), east), (at(50, 12), at(50, 50))])
   var fences = each(wedge, race, fork)
-  fences.draw(joining(west, east), false)
+  fences.draw(joining(west, east), false, 1)
   expect fences.pieces.has(joining(west, east))
 }
 
@@ -319,10 +322,10 @@ test "a slight bend stays at its peg when a short piece beside it becomes like t
     [joining(west, seam), joining(bend, east)],
     [joining(bend, east), joining(west, seam)],
   ) {
-    fences.draw(line, is_standing)
+    fences.draw(line, is_standing, 1)
   }
 
   fences.draw(short, false, 2)
-  if is_standing { fences.draw(short, true) } else { fences.change_kind(short, 1) }
+  if is_standing { fences.draw(short, true, 1) } else { fences.change_kind(short, 1) }
   expect Set.of(fences.pieces.keys()) == Set.of([joining(west, bend), joining(bend, east)])
 }

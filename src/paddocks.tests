@@ -93,7 +93,7 @@ fn random_wall(edit farm: Farm, from: Square, to: Square, edit rng: random.Rng) 
     at(to.0 * square_metres, to.1 * square_metres),
   )
 
-  farm.draw_fence(wall, rng.below(2) == 0)
+  farm.draw_fence(wall, rng.below(2) == 0, 1)
   if form is :wire { return form }
   piece = farm.fences.pieces.keys().first_where(line => line.runs_over(wall.middle()))
   farm.add_gateway(piece else panic("it was just drawn"), wall.middle(), form, false)
@@ -154,7 +154,7 @@ fn slanting_pens(edit rng: random.Rng) -> Farm {
     (left, top) = (rng.below(200 - size), rng.below(200 - size))
     corners = List.filled_by(3, _ => at(left + rng.below(size), top + rng.below(size)))
     for i in 0..3 {
-      farm.draw_fence(Line.between(corners[i], corners[(i + 1) % 3]) else continue, false)
+      farm.draw_fence(Line.between(corners[i], corners[(i + 1) % 3]) else continue, false, 1)
     }
   }
 

@@ -125,7 +125,7 @@ test "a strain may be exactly the longest" {
   var farm = with_strains()
   draw_path(edit farm, [(0, 0), (200, 0)])
   expect strainers_of(farm) == []
-  farm.draw_fence(joining(at(200, 0), Point { x: 2001, y: 0 }), false)
+  farm.draw_fence(joining(at(200, 0), Point { x: 2001, y: 0 }), false, 1)
   expect strainers_of(farm) == [at(100, 0)]
 }
 
@@ -176,7 +176,7 @@ test "rock can take one more strainer, so that no strain is too long" {
 
 test "no line post shares a strainer's spot, where the edge of rock rounds to it" {
   var farm = with_strains()
-  farm.draw_fence(joining(at(0, 0), Point { x: 2048, y: 2048 }), false)
+  farm.draw_fence(joining(at(0, 0), Point { x: 2048, y: 2048 }), false, 1)
   farm.fill(Area.around(at(105, 105), at(110, 110)), :rock)
   (run, spot) = (Plan.of(farm).runs[0], Point { x: 1024, y: 1024 })
   expect run.strainers.keys() == [spot] and not run.line_posts.has(spot)

@@ -42,7 +42,7 @@ test "among slanting fences, only a fence changes the region that you're in" (se
   var rng = random.new(seed), fences = Fences.new()
   for _ in 0..10 {
     ends = List.filled_by(2, _ => at(rng.below(20), rng.below(20)))
-    fences.draw(Line.between(ends[0], ends[1]) else continue, false)
+    fences.draw(Line.between(ends[0], ends[1]) else continue, false, 1)
   }
 
   regions = Regions.of(fences)

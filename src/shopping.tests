@@ -76,7 +76,7 @@ test "rolls are rounded up once, over the whole farm" {
   var farm = two_kinds()
   for south in 0..4 { draw_path(edit farm, [(0, 10 * south), (20, 10 * south)]) }
   expect list_for(farm).by_kind.map(part => (part.wire_metres, part.rolls)) == [(400, 1)]
-  farm.draw_fence(joining(at(20, 0), Point { x: 201, y: 0 }), false)
+  farm.draw_fence(joining(at(20, 0), Point { x: 201, y: 0 }), false, 1)
   expect list_for(farm).by_kind.map(part => (part.wire_metres, part.rolls)) == [(401, 2)]
 }
 
@@ -157,11 +157,11 @@ fn beside(edit rng: Rng, line: Line) -> Point {
 fn crowded_fence(edit rng: Rng, others_may_stand: Bool) -> Farm {
   line = joining(at(50, 50), Point { x: rng.between(100, 900), y: rng.between(501, 900) })
   var farm = Farm.new()
-  farm.draw_fence(line, true)
+  farm.draw_fence(line, true, 1)
   for _ in 0..rng.below(8) {
     far = if rng.chance(0.3) { beside(edit rng, line) } else { at(rng.below(100), rng.below(100)) }
     other = Line.between(beside(edit rng, line), far) else continue
-    farm.draw_fence(other, others_may_stand and rng.chance(0.5)) catch _ {}
+    farm.draw_fence(other, others_may_stand and rng.chance(0.5), 1) catch _ {}
     if rng.chance(0.2) and rng.choice(farm.fences.pieces.keys()) is some(piece) {
       farm.add_gateway(piece, beside(edit rng, line), :gate, false) catch _ {}
     }
@@ -183,9 +183,9 @@ fn expect_free_tracing(farm: Farm, edit rng: Rng, first: Line, last: Line) {
   // A gate can be so close to the wire that a point is in both.
   gates = farm.fences.pieces.filter((_, piece) => piece.planned is :gate).keys()
   if gates.any(gate => gate.runs_over(line.a) or gate.runs_over(line.b)) {
-    expect traced.draw_fence(line, false) fails GatewayInTheWay {}
+    expect traced.draw_fence(line, false, 1) fails GatewayInTheWay {}
   } else {
-    traced.draw_fence(line, false)
+    traced.draw_fence(line, false, 1)
   }
 
   expect purchases(list_for(traced)) == purchases(list_for(farm))
@@ -219,12 +219,13 @@ fn much_cut_boundary(edit rng: Rng) -> (Farm, Line) {
     farm.draw_fence(
       joining(Point { ..near, y: near.y + 4 * side }, Point { ..near, y: near.y + 100 * side }),
       true,
+      1,
     )
   }
 
-  farm.draw_fence(line, true)
+  farm.draw_fence(line, true, 1)
   for x in step..end.x by step {
-    farm.draw_fence(joining(Point { x, y: 0 }, Point { x, y: end.y + 1000 }), true)
+    farm.draw_fence(joining(Point { x, y: 0 }, Point { x, y: end.y + 1000 }), true, 1)
   }
 
   (farm, line)
@@ -241,6 +242,6 @@ test "tracing a fence that was drawn straight costs nothing, however it's been c
   }
 
   var traced = copy farm
-  traced.draw_fence(line, false)
+  traced.draw_fence(line, false, 1)
   expect traced == farm
 }
