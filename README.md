@@ -99,7 +99,7 @@ The rules:
   - A change that's refused leaves the farm as it was. One that's made keeps the earlier farm for undo.
   - Only tested: that a fair change is accepted, that a new line goes where it was put, a new gate's place and width, that nothing else is added or marked as standing, and that drawing changes no fence's kind.
 - **Enclosure.** A paddock with an opening in its fences is never counted as enclosed. One with wire or gates all the way round it, and round the pens inside it, always is. A paddock's fences are found by following them round, and that's proved to come back to its start and to miss no turning. That this finds just the right fences for each piece of ground is only tested.
-- **Braced posts.** Both ends of every piece of wire and of every gate have a post, and no joint has two. It's braced unless just two wires meet there, with a bend of 20 degrees or less. Wherever two kinds of wire meet, it's braced. Its sort, its braces and whether a standing post will do all follow the rules in NOTES.md.
+- **Braced posts.** Both ends of every piece of wire and of every gate have a post, and no joint has two. It's braced unless just two wires meet there, with a bend of 20 degrees or less. Wherever two kinds of wire meet, it's braced. Its role, its braces and whether a standing post will do all follow the rules in NOTES.md.
 - **Footing.** No post is on a spot that the map gives as rock or stream. Reading the map at a spot is only tested.
 - **One post to a spot.** No two posts of a piece are at the same spot, counting its strainers and its ends. Every spot that the spacing calls for still has one.
 - **Gaps.** On new wire, each gap that's over its kind's limit is flagged, and no other. A gap is that long only if there's nowhere in it that a post could stand. It's measured along the fence, and rounding can put two posts up to 0.15 m further apart than that.

@@ -124,7 +124,7 @@ fn check_erasing(before: Fences, after: Fences, line: Line) {
   check_straightening(left, after)
 }
 
-// Each sort of piece still runs where it did, and nowhere else.
+// Pieces that are alike still run where they did, and nowhere else.
 fn check_straightening(left: Map<Line, Piece>, after: Fences) {
   expect after.pieces.size <= left.size
   for piece in Set.of(left.values() + after.pieces.values()) {

@@ -99,7 +99,7 @@ pub fn Fences.is_of_kind(self, line: Line, kind: KindNumber) -> Bool {
 }
 
 // Whether the pieces on either side of a joint differ, as in kind or in whether they're standing.
-fn Fences.changes_sort(self, before: Point, joint: Point, after: Point) -> Bool {
+fn Fences.differs_across(self, before: Point, joint: Point, after: Point) -> Bool {
   @pieces[joining(before, joint)] != @pieces[joining(joint, after)]
 }
 

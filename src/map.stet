@@ -7,7 +7,7 @@ import ./geometry { Point }
 import ./kinds { KindNumber }
 import ./lines { vector }
 import ./paddocks { Paddock }
-import ./posts { PostKind }
+import ./posts { PostRole }
 import ./terrain { Ground }
 import ./viewport { Cell }
 
@@ -50,7 +50,7 @@ fn paddock_color(paddock: Paddock) -> Color {
 
 const braced_mark = "■"
 
-table post_mark(kind: PostKind) -> Str {
+table post_mark(role: PostRole) -> Str {
   :end                                     => "●"
   :corner or :junction or :gate or :change => braced_mark
   :bend                                    => "◆"
@@ -142,7 +142,7 @@ fn draw_posts(edit canvas: Canvas, app: App) {
   for post in app.design.plan.joint_posts {
     canvas.mark(
       post.point,
-      post_mark(post.kind),
+      post_mark(post.role),
       if post.is_standing { standing_style } else { new_style },
     )
   }

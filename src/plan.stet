@@ -7,7 +7,7 @@ import ./geometry { Point, metre }
 import ./kinds { Kind }
 import ./lines { Line, squared_distance, vector }
 import ./paddocks { Paddock }
-import ./posts { Arm, JointPost, PostKind, are_two_kinds, is_gentle }
+import ./posts { Arm, JointPost, PostRole, are_two_kinds, is_gentle }
 import ./regions { Regions }
 import ./spacing { GapLimit, Stretch }
 import ./terrain { Terrain }
@@ -68,7 +68,7 @@ spec fn is_held(fences: Fences, joint_posts: [JointPost], line: Line, end: Point
       and is_gentle(arm_from(end, line, piece).way, arm_from(end, other, next).way)
   }
 
-  any post in joint_posts { post.point == end and (post.kind.is_braced or is_carried_on) }
+  any post in joint_posts { post.point == end and (post.role.is_braced or is_carried_on) }
 }
 
 // Wires of two different kinds end at this point.
@@ -136,7 +136,7 @@ pub fn Plan.of(farm: Farm) -> Plan {
   // Wherever two kinds of wire meet, there's a braced post.
   claim every point: Point {
     if kinds_meet_at(farm.fences, point) {
-      any post in result.joint_posts { post.point == point and post.kind.is_braced }
+      any post in result.joint_posts { post.point == point and post.role.is_braced }
     }
   }
 
@@ -263,7 +263,7 @@ fn joint_posts(farm: Farm) -> List<JointPost> {
     }
 
     invariant every joint, meeting in joints {
-      _rest.has(joint) or has_post(found, joint, posts.kind_for(meeting))
+      _rest.has(joint) or has_post(found, joint, posts.role_for(meeting))
     }
 
     prove if is_unchanged_at(farm.fences, point) {
@@ -278,10 +278,10 @@ fn joint_posts(farm: Farm) -> List<JointPost> {
       is_held(farm.fences, found, line, line.a) and is_held(farm.fences, found, line, line.b)
     }
   } by {
-    prove has_post(found, line.a, posts.kind_for(joints[line.a]))
-    prove has_post(found, line.b, posts.kind_for(joints[line.b]))
-    right_kind_holds(farm.fences, found, line, line.a)
-    right_kind_holds(farm.fences, found, line, line.b)
+    prove has_post(found, line.a, posts.role_for(joints[line.a]))
+    prove has_post(found, line.b, posts.role_for(joints[line.b]))
+    right_role_holds(farm.fences, found, line, line.a)
+    right_role_holds(farm.fences, found, line, line.b)
   }
 
   found

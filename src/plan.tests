@@ -32,9 +32,9 @@ test "each joint gets the post for the fences that meet there, whichever way the
   var farm = fenced([[(0, 50), (50, 50), (100, 40), (100, 0)], [(25, 50), (25, 90)]])
   farm.add_gateway(joining(at(100, 0), at(100, 40)), at(100, 20), :gate, false)
   farm.add_gateway(joining(at(25, 50), at(25, 90)), at(25, 90), :opening, false)
-  found = Map.of(Plan.of(farm).joint_posts, post => (post.point, (post.kind, post.new_braces)))
+  found = Map.of(Plan.of(farm).joint_posts, post => (post.point, (post.role, post.new_braces)))
   expect found == Map.of_pairs([
-    (at(0, 50), (PostKind.end, 1)),
+    (at(0, 50), (PostRole.end, 1)),
     (at(25, 50), (:junction, 1)),
     (at(25, 86), (:end, 1)),
     (at(50, 50), (:bend, 0)),

@@ -9,9 +9,9 @@ import ./lines { Vector }
 // A bend is sharp if the fence turns by more than 20 degrees. This is its tangent, in thousandths.
 const sharp_tangent = 364
 
-// A bend post is as stout as a braced one, but has no brace. A change post is where one kind of
-// wire carries on from another.
-pub table PostKind | title: Str | is_braced: Bool {
+// What a joint's post is for. A bend post is as stout as a braced one, but has no brace. A change
+// post is where one kind of wire carries on from another.
+pub table PostRole | title: Str | is_braced: Bool {
   end              | "End"      | true
   corner           | "Corner"   | true
   junction         | "Junction" | true
@@ -25,7 +25,7 @@ pub data Arm { way: Vector, piece: Piece }
 
 pub data JointPost {
   point: Point,
-  kind: PostKind,
+  role: PostRole,
   // Whether a post that's there today will do.
   is_standing: Bool,
   new_braces: Size,
@@ -70,7 +70,7 @@ fn Wire.balances(self, other: Wire) -> Bool {
 }
 
 // Returns none if there's nothing to hold, as at the loose end of an opening.
-fn Load.post_kind(self) -> PostKind? {
+fn Load.post_role(self) -> PostRole? {
   if @has_gate { return :gate }
   match @wires {
     [] => none
@@ -106,7 +106,7 @@ pub spec fn are_two_kinds(one: KindNumber?, other: KindNumber?) -> Bool {
 }
 
 // The post that these pieces call for, if any.
-pub spec fn kind_for(arms: [Arm]) -> PostKind? {
+pub spec fn role_for(arms: [Arm]) -> PostRole? {
   wires = arms.filter(arm => arm.piece.planned is :wire)
   if arms.any(arm => arm.piece.planned is :gate) { return :gate }
   if wires.size == 0 { return none }
@@ -149,14 +149,14 @@ spec fn wire_count(arms: [Arm]) -> Int { arms.count(arm => arm.piece.planned is 
 // A standing fence is taken to have the posts and braces that it would be given if it were new.
 pub fn post_for(point: Point, arms: [Arm]) -> JointPost? {
   claim (result is none) == arms.all(arm => arm.piece.planned is :opening)
-  claim if result is some(post) { post.point == point and kind_for(arms) == post.kind }
+  claim if result is some(post) { post.point == point and role_for(arms) == post.role }
 
   // Every gate and end is braced, and so is every post but a gentle bend between two wires.
-  claim if result is some(post) and not post.kind.is_braced {
+  claim if result is some(post) and not post.role.is_braced {
     wire_count(arms) == 2 and not arms.any(arm => arm.piece.planned is :gate)
   }
 
-  claim if result is some(post) and not post.kind.is_braced {
+  claim if result is some(post) and not post.role.is_braced {
     every arm in arms {
       if arm.piece.planned is :wire {
         any other in arms {
@@ -167,7 +167,7 @@ pub fn post_for(point: Point, arms: [Arm]) -> JointPost? {
   }
 
   // So is every post that holds two kinds of wire.
-  claim if result is some(post) and not post.kind.is_braced {
+  claim if result is some(post) and not post.role.is_braced {
     every one in arms {
       every other in arms {
         if one.piece.planned is :wire and other.piece.planned is :wire {
@@ -177,7 +177,7 @@ pub fn post_for(point: Point, arms: [Arm]) -> JointPost? {
     }
   }
 
-  claim if result is some(post) and post.kind.is_braced and not post.is_standing {
+  claim if result is some(post) and post.role.is_braced and not post.is_standing {
     post.new_braces >= 1
   }
 
@@ -193,14 +193,14 @@ pub fn post_for(point: Point, arms: [Arm]) -> JointPost? {
   // A post is reused just if one stands there that's strong enough.
   claim if result is some(post) {
     post.is_standing
-      == (kind_for(as_they_stand(arms)) is some(there) and (there.is_braced or post.kind is :bend))
+      == (role_for(as_they_stand(arms)) is some(there) and (there.is_braced or post.role is :bend))
   }
 
   // A new post has a brace for each pull, and a standing one for each pull that's new.
   claim if result is some(post) {
     pulls = arms.filter(arm => is_pulling(arms, arm))
     post.new_braces
-      == if post.kind is :bend {
+      == if post.role is :bend {
         0
       } else if post.is_standing {
         pulls.count(arm => not is_pulled_today(arms, arm.way))
@@ -217,8 +217,8 @@ pub fn post_for(point: Point, arms: [Arm]) -> JointPost? {
   proof pulls_agree(planned, arms)
   proof standing_pulls_agree(standing, arms)
 
-  kind = try planned.post_kind()
-  is_standing = standing.post_kind() is some(there) and (there.is_braced or not kind.is_braced)
+  role = try planned.post_role()
+  is_standing = standing.post_role() is some(there) and (there.is_braced or not role.is_braced)
   spec pulling = arms.filter(arm => is_pulling(arms, arm))
   prove planned.pulls() == pulling.map(wire_of)
   prove every way: Vector { standing.is_pulled(way) == is_pulled_today(arms, way) }
@@ -226,7 +226,7 @@ pub fn post_for(point: Point, arms: [Arm]) -> JointPost? {
   prove planned.pulls().count(pull => not standing.is_pulled(pull.way))
     == pulling.count(arm => not is_pulled_today(arms, arm.way))
 
-  new_braces = if not kind.is_braced {
+  new_braces = if not role.is_braced {
     0
   } else if is_standing {
     planned.pulls().count(pull => not standing.is_pulled(pull.way))
@@ -234,5 +234,5 @@ pub fn post_for(point: Point, arms: [Arm]) -> JointPost? {
     max(planned.pulls().size, 1)
   }
 
-  JointPost { point, kind, is_standing, new_braces }
+  JointPost { point, role, is_standing, new_braces }
 }

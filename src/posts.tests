@@ -11,10 +11,10 @@ fn arm(way: Vector, planned: Form = :wire, standing: Form? = none) -> Arm {
 
 fn old_wire(way: Vector) -> Arm { arm(way, :wire, :wire) }
 
-// The kind of post, whether it's standing, and how many braces to buy.
-fn chosen(arms: [Arm]) -> (PostKind, Bool, Int) {
+// The post's role, whether it's standing, and how many braces to buy.
+fn chosen(arms: [Arm]) -> (PostRole, Bool, Int) {
   post = post_for(at(0, 0), arms) else panic("there should be a post")
-  (post.kind, post.is_standing, post.new_braces)
+  (post.role, post.is_standing, post.new_braces)
 }
 
 test "each wire that ends at a post has a brace" {
@@ -39,7 +39,7 @@ test "a bend is sharp beyond 20 degrees, either way" {
       y: (angle.sin() * 10_000.0).to_int_clamped(-10_000, 10_000),
     }
 
-    expected: PostKind = if -20 <= degrees < 20 { :bend } else { :corner }
+    expected: PostRole = if -20 <= degrees < 20 { :bend } else { :corner }
     expect chosen([arm(west), arm(way)]).0 == expected
   }
 }

@@ -21,7 +21,7 @@ spec fn reaches(pieces: Pieces, whole: Line, end: Point) -> Bool {
   whole.ends_at(end) or (is_alongside(whole, end) and not is_joint(pieces, end))
 }
 
-// Each piece is as it was, or is wire that's become part of a longer piece of just the same sort.
+// Each piece is as it was, or is wire that's become part of a longer piece that's just like it.
 // Nothing else is added.
 pub spec fn is_straightened(before: Pieces, after: Pieces) -> Bool {
   opaque

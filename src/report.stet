@@ -5,7 +5,7 @@ import ./geometry { Point, metre, metres }
 import ./kinds { Kind }
 import ./paddocks { Paddock }
 import ./plan { Gap, Plan }
-import ./posts { PostKind }
+import ./posts { PostRole }
 import ./prices { Hardware, money }
 import ./shopping { ForKind, Shopping }
 
@@ -165,9 +165,9 @@ fn paddock_lines(plan: Plan) -> List<Text> {
 
 // The posts to put in. Those that are standing are left out.
 fn post_lines(plan: Plan, list: Shopping) -> List<Text> {
-  at_joints = PostKind.all.map(kind => {
-    count = plan.joint_posts.count(post => post.kind == kind and not post.is_standing)
-    ("{kind.title}", count.with_commas())
+  at_joints = PostRole.all.map(role => {
+    count = plan.joint_posts.count(post => post.role == role and not post.is_standing)
+    ("{role.title}", count.with_commas())
   })
 
   in_runs: List<(Text, Text)> = [

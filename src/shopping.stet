@@ -85,7 +85,7 @@ pub fn Shopping.of(farm: Farm, plan: Plan) -> Shopping {
     == plan.joint_posts.size + strainers
   claim result.reused.posts == plan.joint_posts.count(post => post.is_standing)
   claim result.bend_posts
-    == plan.joint_posts.count(post => post.kind is :bend and not post.is_standing)
+    == plan.joint_posts.count(post => post.role is :bend and not post.is_standing)
   claim result.braces == plan.joint_posts.sum(post => post.new_braces) + 2 * strainers
   claim result.line_posts == plan.runs.sum(run => run.line_posts.size)
 
@@ -105,9 +105,9 @@ pub fn Shopping.of(farm: Farm, plan: Plan) -> Shopping {
     wire_metres: by_kind.sum(part => part.wire_metres),
     by_kind,
     new_fence,
-    braced_posts: plan.joint_posts.count(post => not post.is_standing and post.kind.is_braced)
+    braced_posts: plan.joint_posts.count(post => not post.is_standing and post.role.is_braced)
       + plan.strainer_count(),
-    bend_posts: plan.joint_posts.count(post => not post.is_standing and not post.kind.is_braced),
+    bend_posts: plan.joint_posts.count(post => not post.is_standing and not post.role.is_braced),
     line_posts: plan.runs.sum(run => run.line_posts.size),
     braces: plan.joint_posts.sum(post => post.new_braces)
       + braces_per_strainer * plan.strainer_count(),

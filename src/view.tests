@@ -7,7 +7,7 @@ import ./geometry { Point }
 import ./helpers { at, box, two_kinds, with_strains }
 import ./kinds { Kind }
 import ./lines { joining }
-import ./posts { PostKind }
+import ./posts { PostRole }
 import ./saved
 
 const escape = "\x1b"
@@ -100,7 +100,7 @@ test "the cursor stays where it is beside a slanting fence" {
 test "a fence that's run up to a slanting side divides the pasture" {
   design = design_after("{pasture}{to(130, 200)} {to(130, 70)} ")
   expect design.areas() == ["1.75 ha", "1.05 ha"]
-  expect design.plan.joint_posts.filter(post => not post.is_standing).map(post => post.kind)
+  expect design.plan.joint_posts.filter(post => not post.is_standing).map(post => post.role)
     == [:junction, :junction]
   list = design.shopping
   expect (list.wire_metres, list.braces, list.line_posts) == (542, 2, 22)
@@ -181,7 +181,7 @@ test "closing a loop makes a paddock, and the lists follow each change" {
   expect screen_after("{loop_keys}u").contains("None yet")
 }
 
-test "posts are marked by their kind, and ordinary ones show from close up" {
+test "posts are marked by their role, and ordinary ones show from close up" {
   expect screen_after(" L Lj  ").contains("●─────────◆")
   expect screen_after("+++ LL Lj  ").contains("●─────────•─────────◆")
 }
@@ -283,8 +283,8 @@ fn App.bought(self) -> List<(Int, Int, Int, Int, Int)> {
   )
 }
 
-fn App.new_posts(self, kind: PostKind) -> Int {
-  @design.plan.joint_posts.count(post => post.kind == kind and not post.is_standing)
+fn App.new_posts(self, role: PostRole) -> Int {
+  @design.plan.joint_posts.count(post => post.role == role and not post.is_standing)
 }
 
 fn App.braced_posts_and_braces(self) -> (Int, Int) {
@@ -851,7 +851,7 @@ test "= zooms in, Enter places a peg, and Delete erases" {
 test "x on a gate that's already there leaves a hole, with no paddock and no warning" {
   (app, screen) = strained("{rectangle}{far_to(200, 20)}Gx")
   expect app.design.plan.joint_posts
-      .filter(post => post.kind is :end)
+      .filter(post => post.role is :end)
       .map(post => post.point.x)
       .sorted()
     == [198 * metre, 202 * metre]

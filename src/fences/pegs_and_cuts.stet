@@ -8,7 +8,7 @@ part of fences
 fn Fences.pegs(self) -> Set<Point> {
   Set.of(@joints().filter_map((joint, ends) => {
     is_seam = ends is [before, after]
-      and @changes_sort(before, joint, after)
+      and @differs_across(before, joint, after)
       and joining(before, after).passes_near(joint, rounding_distance)
     if is_seam { none } else { joint }
   }))

@@ -67,7 +67,7 @@ fn Fences.bow(
     pieces.push(joining(from, to))
     if path.has(to) { break }
     ends = joints[to]
-    if ends is [before, after] and not @changes_sort(before, to, after) { return none }
+    if ends is [before, after] and not @differs_across(before, to, after) { return none }
     strayed.push(to)
     (from, to) = (to, try ends.min_by(end => slant(line, to, end)))
   }

@@ -1,13 +1,13 @@
 part of plan
 
-spec fn has_post(joint_posts: [JointPost], point: Point, kind: PostKind?) -> Bool {
-  kind is none or any post in joint_posts { post.point == point and kind == post.kind }
+spec fn has_post(joint_posts: [JointPost], point: Point, role: PostRole?) -> Bool {
+  role is none or any post in joint_posts { post.point == point and role == post.role }
 }
 
-// A post of the kind that the pieces at a joint call for holds each one of them.
-proof fn right_kind_holds(fences: Fences, joint_posts: [JointPost], line: Line, end: Point) {
+// A post in the role that the pieces at a joint call for holds each one of them.
+proof fn right_role_holds(fences: Fences, joint_posts: [JointPost], line: Line, end: Point) {
   require fences.pieces.get(line) is some(piece) and piece.planned is not :opening
-  require line.ends_at(end) and has_post(joint_posts, end, posts.kind_for(arms_at(fences, end)))
+  require line.ends_at(end) and has_post(joint_posts, end, posts.role_for(arms_at(fences, end)))
 
   claim is_held(fences, joint_posts, line, end)
 
@@ -16,7 +16,7 @@ proof fn right_kind_holds(fences: Fences, joint_posts: [JointPost], line: Line, 
   wires = arms.filter(arm => arm.piece.planned is :wire)
   prove arms.has(own)
   prove own.piece.planned is :gate or wires.has(own)
-  if posts.kind_for(arms) is some(:bend) {
+  if posts.role_for(arms) is some(:bend) {
     prove wires.size == 2 and own.piece.planned is :wire
     second = if wires[0] == own { wires[1] } else { wires[0] }
     prove is_gentle(own.way, second.way)
@@ -31,11 +31,11 @@ proof fn meetings_are_braced(fences: Fences, joint_posts: [JointPost]) {
     }
   }
 
-  require every post in joint_posts { posts.kind_for(arms_at(fences, post.point)) == post.kind }
+  require every post in joint_posts { posts.role_for(arms_at(fences, post.point)) == post.role }
 
   claim every point: Point {
     if kinds_meet_at(fences, point) {
-      any post in joint_posts { post.point == point and post.kind.is_braced }
+      any post in joint_posts { post.point == point and post.role.is_braced }
     }
   } by {
     two_kinds_make_no_bend(fences, point)
@@ -43,7 +43,7 @@ proof fn meetings_are_braced(fences: Fences, joint_posts: [JointPost]) {
 }
 
 proof fn two_kinds_make_no_bend(fences: Fences, point: Point) {
-  claim if kinds_meet_at(fences, point) { posts.kind_for(arms_at(fences, point)) != :bend }
+  claim if kinds_meet_at(fences, point) { posts.role_for(arms_at(fences, point)) != :bend }
 
   wires = arms_at(fences, point).filter(arm => arm.piece.planned is :wire)
   prove every line, piece in fences.pieces {

@@ -36,7 +36,7 @@ proof fn standing_wires_agree(arms: [Arm]) {
 proof fn loads_agree(load: Load, arms: [Arm]) {
   require is_load_of(load, arms)
 
-  claim load.post_kind() == kind_for(arms)
+  claim load.post_role() == role_for(arms)
   claim every wire: Wire {
     is_unopposed(arms, wire.way, wire.kind) == is_unbalanced(load.wires, wire)
   }
