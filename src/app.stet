@@ -230,11 +230,11 @@ pub fn App.remove_selected_kind(edit self) {
 
 // An entry that's refused stays open, so that it can be mended.
 pub fn App.accept_entry(edit self) {
-  (cell, typed) = (@sheet.entry else return, copy @sheet.typed)
+  (slot, typed) = (@sheet.entry else return, copy @sheet.typed)
   free = @design.farm.kinds.free_number()
-  if not @change(farm => cell.enter(edit farm, typed)) { return }
+  if not @change(farm => slot.enter(edit farm, typed)) { return }
   @sheet.entry = none
-  if cell is :new_kind and free is some(added) { @sheet.select_kind(@design.farm, added) }
+  if slot is :new_kind and free is some(added) { @sheet.select_kind(@design.farm, added) }
 }
 
 // Takes the cursor to each warning in turn.

@@ -30,18 +30,18 @@ fn kinds_page(edit app: App) {
 
   ui.label(if app.sheet.entry is none { app.notice } else { "" }, style: warning_style)
   hint_line(app, sheet_hints)
-  if app.sheet.entry is some(cell) { entry_dialog(edit app, cell) } else { sheet_keys(edit app) }
+  if app.sheet.entry is some(slot) { entry_dialog(edit app, slot) } else { sheet_keys(edit app) }
 }
 
-// Returns the rows to show, and which of them has the selected cell.
-fn sheet_rows(farm: Farm, selected: Cell) -> (List<List<tui.Run>>, Size) {
+// Returns the rows to show, and which of them has the selected slot.
+fn sheet_rows(farm: Farm, selected: Slot) -> (List<List<tui.Run>>, Size) {
   var rows: List<List<tui.Run>> = [heading_row(0), heading_row(1)]
   var selected_row = 0
   for number in farm.kinds.numbers() {
     if selected is :of_kind(chosen, _) and chosen == number { selected_row = rows.size }
     rows.push(
       [tui.Run { text: "{number} ──", style: map.kind_style(number) }]
-        + Field.all.map(field => cell_run(farm, :of_kind(number, field), field, selected))
+        + Field.all.map(field => slot_run(farm, :of_kind(number, field), field, selected))
     )
   }
 
@@ -51,7 +51,7 @@ fn sheet_rows(farm: Farm, selected: Cell) -> (List<List<tui.Run>>, Size) {
     if selected == :price(item) { selected_row = rows.size }
     rows.push([
       tui.Run { text: "     {fitted(item.title, :name)} " },
-      cell_run(farm, :price(item), :roll_price, selected),
+      slot_run(farm, :price(item), :roll_price, selected),
     ])
   }
 
@@ -82,9 +82,9 @@ fn fitted(text: Str, field: Field) -> Text {
   }
 }
 
-fn cell_run(farm: Farm, cell: Cell, column: Field, selected: Cell) -> tui.Run {
-  text = fitted(cell.value(farm), column)
-  if cell == selected {
+fn slot_run(farm: Farm, slot: Slot, column: Field, selected: Slot) -> tui.Run {
+  text = fitted(slot.value(farm), column)
+  if slot == selected {
     tui.Run { text: "[{text}]", style: selected_style }
   } else {
     tui.Run { text: " {text} " }
@@ -110,11 +110,11 @@ fn sheet_keys(edit app: App) {
 }
 
 // A dialog takes every key, so what's typed can't quit or open another page.
-fn entry_dialog(edit app: App, cell: Cell) {
-  (title, value) = (cell.title(app.design.farm), cell.value(app.design.farm))
+fn entry_dialog(edit app: App, slot: Slot) {
+  (title, value) = (slot.title(app.design.farm), slot.value(app.design.farm))
   ui.dialog("entry", title, width: :fixed(68), () => {
     if not value.is_empty() { ui.label("Now: {value}") }
-    if ui.text_input("value", edit app.sheet.typed, placeholder: cell.prompt()) {
+    if ui.text_input("value", edit app.sheet.typed, placeholder: slot.prompt()) {
       app.accept_entry()
     }
 

@@ -1,4 +1,4 @@
-// The kinds and prices as a sheet of cells, each with a value that the farmer can type.
+// The kinds and prices as a sheet of slots, each with a value that the farmer can type.
 import unicode
 import ./farm { Farm }
 import ./geometry { metre, metres }
@@ -20,14 +20,14 @@ const unset = "unset"
 const price_prompt = "0.00 to 99,999.99, or nothing to unset it"
 
 // `new_kind` stands for the name of a kind that's yet to be added.
-pub type Cell = of_kind(KindNumber, Field) | price(Hardware) | new_kind
+pub type Slot = of_kind(KindNumber, Field) | price(Hardware) | new_kind
 
 // Where the farmer is on the sheet. There's a row for each kind, and then one for each price.
 pub type Sheet {
   row: Size = 0,
   field: Field = :name,
-  // The cell that's being typed into.
-  pub entry: Cell? = none,
+  // The slot that's being typed into.
+  pub entry: Slot? = none,
   pub typed: Text = "",
 }
 
@@ -38,7 +38,7 @@ fn last_row(farm: Farm) -> Size { farm.kinds.numbers().size + Hardware.all.size 
 // Rows can go from under the selection, as when a kind is removed.
 fn Sheet.row_in(self, farm: Farm) -> Size { min(@row, last_row(farm)) }
 
-pub fn Sheet.selected(self, farm: Farm) -> Cell {
+pub fn Sheet.selected(self, farm: Farm) -> Slot {
   (numbers, row) = (farm.kinds.numbers(), @row_in(farm))
   if row < numbers.size {
     :of_kind(numbers[row], @field)
@@ -57,9 +57,9 @@ pub fn Sheet.select_kind(edit self, farm: Farm, number: KindNumber) {
   (@row, @field) = (farm.kinds.numbers().count(other => other < number), :name)
 }
 
-pub fn Sheet.open(edit self, cell: Cell) { (@entry, @typed) = (cell, "") }
+pub fn Sheet.open(edit self, slot: Slot) { (@entry, @typed) = (slot, "") }
 
-pub fn Cell.title(self, farm: Farm) -> Text {
+pub fn Slot.title(self, farm: Farm) -> Text {
   match self {
     :of_kind(number, field) => "{farm.kinds.at(number).name}: {field.title}"
     :price(item) => "{item.title}: Price"
@@ -67,7 +67,7 @@ pub fn Cell.title(self, farm: Farm) -> Text {
   }
 }
 
-pub fn Cell.prompt(self) -> Str {
+pub fn Slot.prompt(self) -> Str {
   match self {
     :of_kind(_, field) => field.prompt
     :price(_) => price_prompt
@@ -75,7 +75,7 @@ pub fn Cell.prompt(self) -> Str {
   }
 }
 
-pub fn Cell.value(self, farm: Farm) -> Text {
+pub fn Slot.value(self, farm: Farm) -> Text {
   match self {
     :of_kind(number, field) => field_value(farm.kinds.at(number), field)
     :price(item) => price_value(farm.prices.at(item))
@@ -99,8 +99,8 @@ fn price_value(price: Price?) -> Text {
   if price is some(amount) { money(amount) } else { unset }
 }
 
-// Gives the cell the value that was typed.
-pub fn Cell.enter(self, edit farm: Farm, typed: Str) {
+// Gives the slot the value that was typed.
+pub fn Slot.enter(self, edit farm: Farm, typed: Str) {
   claim succeeds or identical(farm, old farm)
 
   text = unicode.trim(typed)

@@ -1,22 +1,22 @@
 import ./helpers { two_kinds }
 
-// What the cell shows after this is typed into it, or else why that's refused.
-fn after_typing(cell: Cell, typed: Str) -> Text {
+// What the slot shows after this is typed into it, or else why that's refused.
+fn after_typing(slot: Slot, typed: Str) -> Text {
   var farm = two_kinds()
-  cell.enter(edit farm, typed) catch refusal {
+  slot.enter(edit farm, typed) catch refusal {
     expect farm == two_kinds()
     return refusal.name
   }
 
-  cell.value(farm)
+  slot.value(farm)
 }
 
 fn in_field(field: Field, typed: Str) -> Text { after_typing(:of_kind(2, field), typed) }
 
 test "a price has at most two places, and no sign" {
-  cell = each(Cell.price(:gate), Cell.of_kind(2, :roll_price), Cell.of_kind(2, :post_price))
+  slot = each(Slot.price(:gate), Slot.of_kind(2, :roll_price), Slot.of_kind(2, :post_price))
   expect ["0", "0.00", " 7.5 ", ".5", "99999.99", "99,999.99", "", " "].map(
-    typed => after_typing(cell, typed)
+    typed => after_typing(slot, typed)
   ) == ["0.00", "0.00", "7.50", "0.50", "99,999.99", "99,999.99", "unset", "unset"]
   for typed in [
     "1.234",
@@ -35,7 +35,7 @@ test "a price has at most two places, and no sign" {
     "5 m",
     "9".repeat(30),
   ] {
-    expect after_typing(cell, typed) == "bad_price"
+    expect after_typing(slot, typed) == "bad_price"
   }
 }
 
@@ -65,16 +65,16 @@ test "a name is trimmed, and can't be another kind's" {
   expect in_field(:name, "Boundary") == "name_taken" and in_field(:name, "") == "bad_name"
 }
 
-fn all_cells() -> List<Cell> {
-  Field.all.flat_map(field => [Cell.of_kind(1, field), Cell.of_kind(2, field)])
-    + Hardware.all.map(item => Cell.price(item))
+fn all_slots() -> List<Slot> {
+  Field.all.flat_map(field => [Slot.of_kind(1, field), Slot.of_kind(2, field)])
+    + Hardware.all.map(item => Slot.price(item))
 }
 
-test "an entry changes its own cell, and no other" {
+test "an entry changes its own slot, and no other" {
   var farm = two_kinds()
-  cell = each(all_cells())
-  cell.enter(edit farm, "33")
-  expect all_cells().filter(other => other.value(farm) != other.value(two_kinds())) == [cell]
+  slot = each(all_slots())
+  slot.enter(edit farm, "33")
+  expect all_slots().filter(other => other.value(farm) != other.value(two_kinds())) == [slot]
 }
 
 test "a value can be typed just as it's shown" (kind: Kind) {
@@ -85,5 +85,5 @@ test "a value can be typed just as it's shown" (kind: Kind) {
 }
 
 test "whatever is typed, it's taken or refused" (typed: Text) {
-  for cell in all_cells() { _ = after_typing(cell, typed) }
+  for slot in all_slots() { _ = after_typing(slot, typed) }
 }

@@ -1,4 +1,5 @@
-// Spaces the ordinary posts along one piece of fence. A mark is a post's distance from the end a.
+// Spaces posts evenly along one piece of fence: first its strainers, and then the line posts within
+// each strain. A mark is a post's distance from the end a.
 part proofs/spacing
 
 import ./geometry { metre }

@@ -11,7 +11,7 @@ import ./kinds { kind_numbers }
 import ./map
 import ./prices { Hardware }
 import ./report
-import ./sheet { Cell, Field }
+import ./sheet { Field, Slot }
 
 // How many cells the cursor moves with Shift.
 const stride = 5

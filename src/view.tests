@@ -428,7 +428,7 @@ test "with nine kinds, each has its own colour and mark, and the map page shows 
   expect total_on(screen).starts_with("at least ")
 }
 
-// The keys that type each of these into a cell, moving on with `step` after each.
+// The keys that type each of these into a slot, moving on with `step` after each.
 fn entries(values: [Str], step: Str) -> Text { values.map(value => "\r{value}\r{step}").join("") }
 
 const set_up = "e{entries(["Boundary", "5", "4", "", "400", "90", "7.50"], "l")}"
