@@ -38,10 +38,9 @@ fn dot_of(viewport: Viewport, point: Point) -> Dot {
   )
 }
 
-pub fn place_of(viewport: Viewport, point: Point) -> Place {
-  (x, y) = dot_of(viewport, point)
-  (x.floor_div(2), y.floor_div(4))
-}
+fn place_of_dot(dot: Dot) -> Place { (dot.0.floor_div(2), dot.1.floor_div(4)) }
+
+pub fn place_of(viewport: Viewport, point: Point) -> Place { place_of_dot(dot_of(viewport, point)) }
 
 // Fills the cell whose centre this is.
 pub fn Canvas.fill(edit self, centre: Point, text: Str, style: Style) {
@@ -65,17 +64,11 @@ pub fn Canvas.mark(edit self, point: Point, text: Str, style: Style) {
 pub data Pen { level: Str, upright: Str, style: Style }
 
 pub fn Canvas.trace(edit self, line: Line, pen: Pen) {
-  ((left, top), (right, bottom)) = (place_of(@viewport, line.a), place_of(@viewport, line.b))
-  if line.a.y == line.b.y {
-    for column in overlap(left, right, 0, @frame.columns) {
-      @put((column, top), pen.level, pen.style)
-    }
-  } else if line.a.x == line.b.x {
-    for row in overlap(top, bottom, 0, @frame.rows) { @put((left, row), pen.upright, pen.style) }
+  if is_slanting(line) {
+    for dot in @dots_along(line) { @add_dot(dot, pen.style) }
   } else {
-    for (x, y) in dots_in(@viewport, line, (0, 0), @frame.columns, @frame.rows) {
-      @add_dot(x, y, pen.style)
-    }
+    text = if line.a.y == line.b.y { pen.level } else { pen.upright }
+    for place in @places_along(line) { @put(place, text, pen.style) }
   }
 }
 
@@ -83,27 +76,33 @@ pub fn Canvas.trace(edit self, line: Line, pen: Pen) {
 // of the way along, since a narrow paddock's number would cover it in the middle. It keeps clear of
 // `posts`, which would cover it too.
 pub fn Canvas.label(edit self, line: Line, posts: Set<Point>, text: Str, style: Style) {
-  ((left, top), (right, bottom)) = (place_of(@viewport, line.a), place_of(@viewport, line.b))
-  var places = if line.a.y == line.b.y {
-    overlap(left, right, 0, @frame.columns).map(column => (column, top))
-  } else if line.a.x == line.b.x {
-    overlap(top, bottom, 0, @frame.rows).map(row => (left, row))
-  } else {
-    dots_in(@viewport, line, (0, 0), @frame.columns, @frame.rows)
-      .map(((x, y)) => (x.floor_div(2), y.floor_div(4)))
-  }
-
+  var places = @places_along(line)
   if places.is_empty() { return }
   covered = Set.of(posts.map(post => place_of(@viewport, post)))
   places.retain(place => not covered.has(place))
   if not places.is_empty() { @put(places[places.size / 3], text, style) }
 }
 
+fn is_slanting(line: Line) -> Bool { line.a.x != line.b.x and line.a.y != line.b.y }
+
+// The characters that a line passes through on the screen. A slanting line has one for each dot.
+fn Canvas.places_along(self, line: Line) -> List<Place> {
+  if is_slanting(line) { return @dots_along(line).map(place_of_dot) }
+  ((left, top), (right, bottom)) = (place_of(@viewport, line.a), place_of(@viewport, line.b))
+  if line.a.y == line.b.y {
+    overlap(left, right, 0, @frame.columns, column => (column, top))
+  } else {
+    overlap(top, bottom, 0, @frame.rows, row => (left, row))
+  }
+}
+
+fn Canvas.dots_along(self, line: Line) -> List<Dot> {
+  dots_in(@viewport, line, (0, 0), @frame.columns, @frame.rows)
+}
+
 // Whether tracing the line puts a dot in this character.
 pub fn has_dot_in(viewport: Viewport, line: Line, place: Place) -> Bool {
-  line.a.x != line.b.x
-    and line.a.y != line.b.y
-    and not dots_in(viewport, line, place, 1, 1).is_empty()
+  is_slanting(line) and not dots_in(viewport, line, place, 1, 1).is_empty()
 }
 
 // The dots of a slanting line that are in a block of characters, given its top left one.
@@ -111,31 +110,35 @@ fn dots_in(viewport: Viewport, line: Line, corner: Place, columns: Size, rows: S
   ((ax, ay), (bx, by)) = (dot_of(viewport, line.a), dot_of(viewport, line.b))
   (left, top, width, height) = (2 * corner.0, 4 * corner.1, 2 * columns, 4 * rows)
   if (bx - ax).abs() > (by - ay).abs() {
-    overlap(ax, bx, left, width)
-      .map(x => (x, between(ax, ay, bx, by, x)))
+    overlap(ax, bx, left, width, x => (x, between(ax, ay, bx, by, x)))
       .filter(((_, y)) => top <= y < top + height)
   } else if ay != by {
-    overlap(ay, by, top, height)
-      .map(y => (between(ay, ax, by, bx, y), y))
+    overlap(ay, by, top, height, y => (between(ay, ax, by, bx, y), y))
       .filter(((x, _)) => left <= x < left + width)
   } else {
     []
   }
 }
 
-fn Canvas.add_dot(edit self, x: Int, y: Int, style: Style) {
-  place = (x.floor_div(2), y.floor_div(4))
+fn Canvas.add_dot(edit self, dot: Dot, style: Style) {
+  ((x, y), place) = (dot, place_of_dot(dot))
   bits = @dots.get_or_insert(place, blank_braille) | dot_bits[y.floor_mod(4)][x.floor_mod(2)]
   @dots[place] = bits
   @put(place, "{Char.of(bits) else panic("every pattern of dots is a character")}", style)
 }
 
-// The numbers from one end to the other that are among the `count` that begin at `first`.
-fn overlap(one_end: Int, other_end: Int, first: Int, count: Size) -> List<Int> {
+// An item for each number from one end to the other that's among the `count` that begin at `first`.
+fn overlap<T>(
+  one_end: Int,
+  other_end: Int,
+  first: Int,
+  count: Size,
+  item: fn(Int) -> T,
+) -> List<T> {
   (low, high) = (min(one_end, other_end), max(one_end, other_end))
-  var numbers = List<Int>()
-  for number in max(low, first)..min(high + 1, first + count) { numbers.push(number) }
-  numbers
+  var items = List<T>()
+  for number in max(low, first)..min(high + 1, first + count) { items.push(item(number)) }
+  items
 }
 
 // The nearest y to the line from (ax, ay) to (bx, by), at x.
