@@ -4,14 +4,16 @@ part of view
 const sheet_hints = "Arrows move  Enter change  a add kind  x remove kind  u undo  Esc map  q quit"
 const selected_style = tui.Style { reverse: true }
 
-table field_width(field: Field) -> Size {
-  :name          => 12
-  :strands       => 7
-  :gap_limit     => 7
-  :strain_metres => 7
-  :roll_metres   => 7
-  :roll_price    => 9
-  :post_price    => 9
+data Column { width: Size, is_for_names: Bool = false }
+
+const name_column = Column { width: 12, is_for_names: true }
+const number_column = Column { width: 7 }
+const price_column = Column { width: 9 }
+
+table column_of(field: Field) -> Column {
+  :name                      => name_column
+  :strands or :gap_limit or :strain_metres or :roll_metres => number_column
+  :roll_price or :post_price => price_column
 }
 
 fn kinds_page(edit app: App) {
@@ -40,8 +42,9 @@ fn sheet_rows(farm: Farm, selected: Slot) -> (List<List<tui.Run>>, Size) {
   for number in farm.kinds.numbers() {
     if selected is :of_kind(chosen, _) and chosen == number { selected_row = rows.size }
     rows.push(
-      [tui.Run { text: "{number} ──", style: map.kind_style(number) }]
-        + Field.all.map(field => slot_run(farm, :of_kind(number, field), field, selected))
+      [tui.Run { text: "{number} ──", style: map.kind_style(number) }] + Field.all.map(
+        field => slot_run(farm, :of_kind(number, field), column_of(field), selected)
+      )
     )
   }
 
@@ -50,8 +53,8 @@ fn sheet_rows(farm: Farm, selected: Slot) -> (List<List<tui.Run>>, Size) {
   for item in Hardware.all {
     if selected == :price(item) { selected_row = rows.size }
     rows.push([
-      tui.Run { text: "     {fitted(item.title, :name)} " },
-      slot_run(farm, :price(item), :roll_price, selected),
+      tui.Run { text: "     {name_column.fit(item.title)} " },
+      slot_run(farm, :price(item), price_column, selected),
     ])
   }
 
@@ -61,7 +64,7 @@ fn sheet_rows(farm: Farm, selected: Slot) -> (List<List<tui.Run>>, Size) {
 // A title that's wider than its column has only its last word on the second row.
 fn heading(field: Field) -> [Str; 2] {
   (start, last_word) = field.title.cut_last(' ')
-  if field.title.size > field_width(field) and last_word is some(word) {
+  if field.title.size > column_of(field).width and last_word is some(word) {
     [start, word]
   } else {
     ["", field.title]
@@ -69,21 +72,17 @@ fn heading(field: Field) -> [Str; 2] {
 }
 
 fn heading_row(row: Size) -> List<tui.Run> {
-  headings = Field.all.map(field => " {fitted(heading(field)[row], field)} ").join("")
+  headings = Field.all.map(field => " {column_of(field).fit(heading(field)[row])} ").join("")
   [tui.Run { text: "    {headings}", style: hint_style }]
 }
 
 // Names go to the left of their column, and numbers to the right.
-fn fitted(text: Str, field: Field) -> Text {
-  if field is :name {
-    unicode.fit(text, field_width(field))
-  } else {
-    text.pad_start(field_width(field))
-  }
+fn Column.fit(self, text: Str) -> Text {
+  if @is_for_names { unicode.fit(text, @width) } else { text.pad_start(@width) }
 }
 
-fn slot_run(farm: Farm, slot: Slot, column: Field, selected: Slot) -> tui.Run {
-  text = fitted(slot.value(farm), column)
+fn slot_run(farm: Farm, slot: Slot, column: Column, selected: Slot) -> tui.Run {
+  text = column.fit(slot.value(farm))
   if slot == selected {
     tui.Run { text: "[{text}]", style: selected_style }
   } else {
