@@ -145,13 +145,13 @@ pub fn Plan.of(farm: Farm) -> Plan {
     posts.post_for(post.point, arms_at(farm.fences, post.point)) == post
   }
 
+  claim every i in 0..result.joint_posts.size {
+    every j in 0..i { result.joint_posts[i].point != result.joint_posts[j].point }
+  }
+
   // Nothing is bought for a joint where nothing changes.
   claim every post in result.joint_posts {
     if is_unchanged_at(farm.fences, post.point) { post.is_standing and post.new_braces == 0 }
-  }
-
-  claim every i in 0..result.joint_posts.size {
-    every j in 0..i { result.joint_posts[i].point != result.joint_posts[j].point }
   }
 
   // No post is on rock or in a stream.
@@ -230,6 +230,7 @@ pub fn Plan.long_strains(self) -> List<Gap> {
 pub fn Plan.strainer_count(self) -> Size { @runs.sum(run => run.strainers.size) }
 
 fn joint_posts(farm: Farm) -> List<JointPost> {
+  // `Plan.of` makes each of these promises, and its proof takes them from here.
   claim every post in result { farm.terrain.at(post.point) is :grass }
   claim every post in result {
     posts.post_for(post.point, arms_at(farm.fences, post.point)) == post
@@ -336,6 +337,7 @@ fn lay_out(terrain: Terrain, line: Line, kind: Kind) -> Run {
       and result.long_gaps == whole.too_long
   }
 
+  // `Plan.of` makes these promises, and its proof takes them from here.
   claim hides_no_gap(result, kind.gap_limit)
   claim if kind.strain_metres is some(limit) { hides_no_strain(result, limit * metre) }
   claim shares_no_spot(result)
@@ -374,6 +376,8 @@ fn lay_out(terrain: Terrain, line: Line, kind: Kind) -> Run {
 // at one spot are together.
 fn spots_apart_from(strainers: Set<Point>, points: [Point]) -> List<Point> {
   claim result == points.filter(point => not strainers.has(point)).deduped()
+
+  // These follow from that, and are steps in `lay_out`'s proof, which is far slower without either.
   claim every point in result { points.has(point) and not strainers.has(point) }
   claim if strainers.is_empty() { result == points.deduped() }
 
@@ -392,7 +396,6 @@ fn place(line: Line, marks: [Int], limit: Int) -> Placed {
   // There's a point at each mark between the ends, and just the gaps over the limit are flagged.
   claim result.points.size == marks.size - 2
   claim every i, point in result.points { point == line.point_at(marks[i + 1]) }
-  claim every i, point in result.points { is_at(line, marks[i + 1], point) }
   claim every gap in result.too_long {
     gap.length > limit
       and any i in 1..marks.size { gap == gap_between(line, marks[i - 1], marks[i]) }
@@ -404,6 +407,7 @@ fn place(line: Line, marks: [Int], limit: Int) -> Placed {
     }
   }
 
+  // These follow from that, and are steps in `lay_out`'s proof.
   claim if line.length() <= limit { result.too_long.is_empty() }
   claim are_near_or_flagged(line, result.points, result.too_long, limit)
 

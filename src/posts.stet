@@ -20,6 +20,8 @@ pub table PostRole | title: Str | is_braced: Bool {
   change           | "Change"   | true
 }
 
+claim every role: PostRole { role.is_braced == (role is not :bend) }
+
 // A piece of fence, and the way that it leaves a joint.
 pub data Arm { way: Vector, piece: Piece }
 
@@ -144,51 +146,11 @@ spec fn is_pulled_today(arms: [Arm], way: Vector) -> Bool {
     and is_unopposed(as_they_stand(arms), way, none)
 }
 
-spec fn wire_count(arms: [Arm]) -> Int { arms.count(arm => arm.piece.planned is :wire) }
-
 // A standing fence is taken to have the posts and braces that it would be given if it were new.
 pub fn post_for(point: Point, arms: [Arm]) -> JointPost? {
+  // The rules, which give the exact answer. There's a post in the role that the pieces call for.
   claim (result is none) == arms.all(arm => arm.piece.planned is :opening)
   claim if result is some(post) { post.point == point and role_for(arms) == post.role }
-
-  // Every gate and end is braced, and so is every post but a gentle bend between two wires.
-  claim if result is some(post) and not post.role.is_braced {
-    wire_count(arms) == 2 and not arms.any(arm => arm.piece.planned is :gate)
-  }
-
-  claim if result is some(post) and not post.role.is_braced {
-    every arm in arms {
-      if arm.piece.planned is :wire {
-        any other in arms {
-          other.piece.planned is :wire and is_gentle(arm.way, other.way)
-        }
-      }
-    }
-  }
-
-  // So is every post that holds two kinds of wire.
-  claim if result is some(post) and not post.role.is_braced {
-    every one in arms {
-      every other in arms {
-        if one.piece.planned is :wire and other.piece.planned is :wire {
-          not are_two_kinds(one.piece.kind, other.piece.kind)
-        }
-      }
-    }
-  }
-
-  claim if result is some(post) and post.role.is_braced and not post.is_standing {
-    post.new_braces >= 1
-  }
-
-  // Nothing is bought where nothing changes, and nothing is reused where nothing stands.
-  claim if result is some(post) and arms.all(arm => arm.piece.standing == arm.piece.planned) {
-    post.is_standing and post.new_braces == 0
-  }
-
-  claim if result is some(post) and arms.all(arm => arm.piece.standing is none) {
-    not post.is_standing
-  }
 
   // A post is reused just if one stands there that's strong enough.
   claim if result is some(post) {
@@ -207,6 +169,16 @@ pub fn post_for(point: Point, arms: [Arm]) -> JointPost? {
       } else {
         max(pulls.size, 1)
       }
+  }
+
+  // The harm that must never happen, said without the rules' spec functions so that a slip in one
+  // can't hide it. Nothing is bought where nothing changes, or reused where nothing stands.
+  claim if result is some(post) and arms.all(arm => arm.piece.standing == arm.piece.planned) {
+    post.is_standing and post.new_braces == 0
+  }
+
+  claim if result is some(post) and arms.all(arm => arm.piece.standing is none) {
+    not post.is_standing
   }
 
   planned = load_of(arms)

@@ -38,10 +38,11 @@ pub fn marks(terrain: Terrain, stretch: Stretch, limit: Limit) -> List<Int> {
 
   claim is_even_between_edges(terrain, stretch, result)
 
-  claim if stretch.to - stretch.from <= limit { result == [stretch.from, stretch.to] }
-
   // Unless the ground is in the way, the gaps are the fewest that the limit allows.
   claim if is_clear(terrain, stretch, limit) { is_divided(result, stretch.from, stretch.to, limit) }
+
+  // `lay_out`'s proof needs this step for a kind that has no longest strain.
+  claim if stretch.to - stretch.from <= limit { result == [stretch.from, stretch.to] }
 
   var posts: List<Int> = [stretch.from]
   while posts[posts.size - 1] < stretch.to {
@@ -87,6 +88,7 @@ pub fn marks_within(terrain: Terrain, line: Line, ends: [Int], limit: Limit) -> 
     }
   }
 
+  // `lay_out`'s proof needs this step for a kind that has no longest strain.
   claim if ends.size == 2 { result == marks(terrain, Stretch.whole(line), limit) }
 
   var posts: List<Int> = [0]
