@@ -65,3 +65,10 @@ pub fn with_strains() -> Farm {
   farm.put_kind(1, Kind { ..boundary, strain_metres: 200 })
   farm
 }
+
+// The two kinds, and seven more with names as long as they can be.
+pub fn nine_kinds() -> Farm {
+  var farm = two_kinds()
+  for number in 3..=9 { farm.add_kind("Long name {number}{number}") }
+  farm
+}
