@@ -5,6 +5,7 @@ import ./fences { Piece }
 import ./geometry { extent }
 import ./lines { joining }
 import ./map
+import ./measuring { distance, distance_to_line, foot, spot_at }
 import ./terrain { Ground, square_size }
 import ./viewport { Cell }
 
@@ -91,19 +92,10 @@ fn App.cells_on(self, line: Line, centres: [Point]) -> List<Point> {
   })
 }
 
-// The exact point of the line that's nearest to this one.
-fn foot(line: Line, point: Point) -> (F64, F64) {
-  way = line.direction()
-  share = (F64(way.dot(vector(line.a, point))) / F64(way.dot(way))).clamp(0.0, 1.0)
-  (F64(line.a.x) + share * F64(way.x), F64(line.a.y) + share * F64(way.y))
-}
-
-fn distance(point: Point, spot: (F64, F64)) -> F64 {
-  ((F64(point.x) - spot.0).powi(2) + (F64(point.y) - spot.1).powi(2)).sqrt()
-}
-
-fn is_within_a_decimetre(point: Point, spot: (F64, F64)) -> Bool {
-  (F64(point.x) - spot.0).abs() <= 1.0 and (F64(point.y) - spot.1).abs() <= 1.0
+// Whether the aim is within a decimetre, each way, of the line's nearest spot to the cursor.
+fn is_at_foot(aim: Point, line: Line, cursor: Point) -> Bool {
+  (east, south) = foot(line, spot_at(cursor))
+  (F64(aim.x) - east).abs() <= 1.0 and (F64(aim.y) - south).abs() <= 1.0
 }
 
 // Whether you can walk along fences from this joint to all of the others.
@@ -133,8 +125,7 @@ test "the cursor is on a fence just where it enters the cell or is drawn under t
       if not on.has(centre) {
         expect here.cursor().piece() is none and here.aim() == centre
       } else if ends.is_empty() {
-        expect here.cursor().piece() == line
-          and is_within_a_decimetre(here.aim(), foot(line, centre))
+        expect here.cursor().piece() == line and is_at_foot(here.aim(), line, centre)
       } else {
         expect here.cursor().piece() == line and ends.has(here.aim())
       }
@@ -193,14 +184,14 @@ test "among several fences, the cursor takes a joint in its cell, or else the ne
     chosen = here.cursor().piece() else panic("the cursor is on a fence at {centre}")
     expect candidates.has(chosen)
     expect if joints.is_empty() {
-      is_within_a_decimetre(here.aim(), foot(chosen, centre))
+      is_at_foot(here.aim(), chosen, centre)
     } else {
       joints.has(here.aim())
     }
 
     // Each of the two nearest points is rounded, by up to 0.071 m.
     expect candidates.all(other => {
-      distance(centre, foot(chosen, centre)) <= distance(centre, foot(other, centre)) + 1.5
+      distance_to_line(spot_at(centre), chosen) <= distance_to_line(spot_at(centre), other) + 1.5
     })
   }
 }
@@ -248,7 +239,7 @@ test "troughs, gateways and erasing go where the cursor stands" (seed: u64) {
     var here = app.at(centre)
     aim = here.aim()
     here.toggle_trough()
-    is_near = distance(aim, (F64(centre.x), F64(centre.y))) <= 100.0
+    is_near = distance(aim, centre) <= 100.0
     expect here.design.farm.troughs.keys() == [if is_near { aim } else { centre }]
     here.toggle_trough()
     expect here.design.farm == app.design.farm
@@ -258,7 +249,7 @@ test "troughs, gateways and erasing go where the cursor stands" (seed: u64) {
     [gateway] = here.design.farm.fences.pieces.filter((_, piece) => piece.planned == form).keys()
       else panic("there should be one gateway at {centre}")
     spot = line.nearest_point(centre)
-    expect distance(spot, foot(gateway, spot)) <= 1.5
+    expect distance_to_line(spot_at(spot), gateway) <= 1.5
 
     here.erase()
     expect here.design.farm == app.design.farm
@@ -313,7 +304,7 @@ fn App.expect_keys_act_on(self, gateway: Line) {
 
 // Cutting and straightening may move a fence by 0.4 m.
 fn App.has_fence_near(self, spot: Point) -> Bool {
-  @design.farm.fences.pieces.any((line, _) => distance(spot, foot(line, spot)) <= 4.0)
+  @design.farm.fences.pieces.any((line, _) => distance_to_line(spot_at(spot), line) <= 4.0)
 }
 
 test "the keys act on a gateway from wherever it was put in, and x loses no fence" (seed: u64) {

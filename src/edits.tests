@@ -5,6 +5,7 @@ import ./fences { Fences, GatewayInTheWay, Form, Piece }
 import ./geometry { Point }
 import ./kinds { KindNumber }
 import ./lines { Line, joining }
+import ./measuring { Spot, distance_to_line, spot_at, spot_on }
 
 // How far, in decimetres, a change may move a fence that it cuts and straightens.
 const drift = 4.0
@@ -12,26 +13,10 @@ const drift = 4.0
 // A line that's drawn may also be led through a joint that's 0.5 m away.
 const lead = 5.0
 
-type Spot = (F64, F64)
-
-fn spot_on(line: Line, share: F64) -> Spot {
-  (
-    F64(line.a.x) + share * F64(line.b.x - line.a.x),
-    F64(line.a.y) + share * F64(line.b.y - line.a.y),
-  )
-}
-
 fn spots(line: Line) -> List<Spot> { List.filled_by(5, i => spot_on(line, F64(i) / 4.0)) }
 
-fn distance(spot: Spot, line: Line) -> F64 {
-  (east, south) = (F64(line.b.x - line.a.x), F64(line.b.y - line.a.y))
-  along = (spot.0 - F64(line.a.x)) * east + (spot.1 - F64(line.a.y)) * south
-  nearest = spot_on(line, (along / (east * east + south * south)).clamp(0.0, 1.0))
-  ((spot.0 - nearest.0).powi(2) + (spot.1 - nearest.1).powi(2)).sqrt()
-}
-
 fn is_near(spot: Spot, lines: [Line], reach: F64) -> Bool {
-  lines.any(line => distance(spot, line) <= reach)
+  lines.any(line => distance_to_line(spot, line) <= reach)
 }
 
 // Whether each of the lines runs along the others, or else along the one that was drawn.
@@ -53,7 +38,7 @@ fn gateways(fences: Fences) -> Map<Line, Form> {
 
 // How far a line may be from a fence that it follows: 1 m, and 0.05 m for each joint on the way.
 fn bow_reach(fences: Fences, line: Line) -> F64 {
-  joints = fences.joints().keys().count(at => distance((F64(at.x), F64(at.y)), line) <= 20.0)
+  joints = fences.joints().keys().count(at => distance_to_line(spot_at(at), line) <= 20.0)
   2.0 * lead + F64(joints.ceil_div(2))
 }
 
@@ -256,7 +241,7 @@ test "however a fence is pegged out, it stays within 0.3 m of every peg" (seed: 
     }
 
     lines = fences.pieces.keys()
-    expect pegs.all(peg => is_near((F64(peg.x), F64(peg.y)), lines, 3.0))
+    expect pegs.all(peg => is_near(spot_at(peg), lines, 3.0))
   }
 }
 
@@ -291,7 +276,7 @@ test "in a crowded yard, a line between two points of one piece adds nothing" (s
 
 // How far a joint is from the straight line between two others.
 fn offset(joint: Point, from: Point, to: Point) -> F64 {
-  distance((F64(joint.x), F64(joint.y)), joining(from, to))
+  distance_to_line(spot_at(joint), joining(from, to))
 }
 
 // Three pegs, with a bend of up to 6 degrees at the second, in any direction.

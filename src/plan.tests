@@ -3,6 +3,7 @@ import ./geometry { Area }
 import ./helpers { at, box, draw_path, fenced, two_kinds, with_strains }
 import ./kinds { StrainMetres }
 import ./lines { joining }
+import ./measuring { distance }
 import ./terrain { Ground }
 
 test "a wide stream stretches a gap, which is flagged until the limit allows it" {
@@ -44,8 +45,6 @@ test "each joint gets the post for the fences that meet there, whichever way the
     (at(100, 0), (:end, 1)),
   ])
 }
-
-fn distance(from: Point, to: Point) -> F64 { F64(vector(from, to).dot(vector(from, to))).sqrt() }
 
 // This is short enough to divide the fences of a small farm.
 type ShortStrain = Int where 20 <= it <= 60

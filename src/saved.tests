@@ -7,7 +7,7 @@ fn fence(from: Str, to: Str) -> Text { "\{\"from\":{point(from)},\"to\":{point(t
 // Turns "1,2" into a point's JSON.
 fn point(pair: Str) -> Text { "\{\"east\":{pair.replace(",", `,"south":`)}}" }
 
-fn with_fences(all: [Text]) -> Text { "\{\"ground\":[\"..#\"],\"fences\":[{all.join(",")}]}" }
+fn file_with_fences(all: [Text]) -> Text { "\{\"ground\":[\"..#\"],\"fences\":[{all.join(",")}]}" }
 
 fn reason(text: Str) -> Text {
   _ = decode(text) catch e { return e.reason }
@@ -64,17 +64,17 @@ test "whatever is drawn reads back, with the same report" (steps: List<Step>) {
 
 test "a file can leave out what it doesn't need" {
   expect decode("\{}") == Farm.new()
-  farm = decode(with_fences([fence("20.5,0", "0,0")]))
+  farm = decode(file_with_fences([fence("20.5,0", "0,0")]))
   expect farm.terrain.at(at(10, 0)) == :rock
   expect farm.fences.new_wire() == [Line { a: at(0, 0), b: Point { x: 205, y: 0 } }]
 }
 
 test "a file that breaks a rule is refused, with the reason" {
-  expect reason(with_fences([fence("0,0", "10,0")]))
+  expect reason(file_with_fences([fence("0,0", "10,0")]))
     == "a fence ends on rock at 10 m east, 0 m south"
-  expect reason(with_fences([fence("1,1", "1,1")])) == "fence 1 has no length"
-  expect reason(with_fences([fence("0,0", "-1,0")])) == "-1.0 east, 0.0 south is off the map"
-  expect reason(with_fences([fence("0,0", "0,9"), fence("0,9", each("0,0", "0,5"))]))
+  expect reason(file_with_fences([fence("1,1", "1,1")])) == "fence 1 has no length"
+  expect reason(file_with_fences([fence("0,0", "-1,0")])) == "-1.0 east, 0.0 south is off the map"
+  expect reason(file_with_fences([fence("0,0", "0,9"), fence("0,9", each("0,0", "0,5"))]))
     == "fence 2 meets an earlier one, other than end to end"
 
   expect reason(`{"longest_gap":0}`) == "longest_gap must be from 0.5 to 100"
@@ -86,7 +86,7 @@ test "a file that breaks a rule is refused, with the reason" {
 }
 
 // A file with these kinds, and one fence with these fields.
-fn with_kinds(kinds: [Str], fields: Str = `"kind":"A"`) -> Text {
+fn file_with_kinds(kinds: [Str], fields: Str = `"kind":"A"`) -> Text {
   piece = fence("0,0", "9,0").replace(`"from"`, "{fields},\"from\"")
   "\{\"stet_version\":2,\"kinds\":[{kinds.join(",")}],\"fences\":[{piece}]}"
 }
@@ -94,18 +94,19 @@ fn with_kinds(kinds: [Str], fields: Str = `"kind":"A"`) -> Text {
 const kind_a = `{"name":"A"}`
 
 test "a file's kinds are numbered in order, unless it says otherwise" {
-  farm = decode(with_kinds([`{"name":"B"}`, kind_a, `{"name":"C","number":7}`]))
+  farm = decode(file_with_kinds([`{"name":"B"}`, kind_a, `{"name":"C","number":7}`]))
   expect farm.kinds.numbers() == [1, 2, 7] and farm.kinds.at(2) == Kind { name: "A" }
   expect farm.fences.pieces.values().map(piece => piece.kind) == [2]
 }
 
 test "a file whose kinds or prices break a limit is refused" {
   ten = List.filled_by(10, i => "\{\"name\":\"{i}\"}")
-  expect reason(with_kinds([ten.join(",")])) == "A farm has at most nine kinds of fence."
-  expect reason(with_kinds([])) == "A farm needs at least one kind of fence."
-  expect reason(with_kinds([kind_a, kind_a])) == "Another kind has that name."
-  expect reason(with_kinds([kind_a, `{"name":"B","number":1}`])) == "two kinds have the number 1"
-  expect reason(with_kinds([each(`{"name":""}`, `{"name":"Thirteen char"}`)]))
+  expect reason(file_with_kinds([ten.join(",")])) == "A farm has at most nine kinds of fence."
+  expect reason(file_with_kinds([])) == "A farm needs at least one kind of fence."
+  expect reason(file_with_kinds([kind_a, kind_a])) == "Another kind has that name."
+  expect reason(file_with_kinds([kind_a, `{"name":"B","number":1}`]))
+    == "two kinds have the number 1"
+  expect reason(file_with_kinds([each(`{"name":""}`, `{"name":"Thirteen char"}`)]))
     == "A name has from 1 to 12 characters."
 }
 
@@ -121,30 +122,30 @@ test "a file with a number that's out of range is refused, and the field is name
   )
 
   for value in values {
-    expect reason(with_kinds(["\{\"name\":\"A\",\"{field}\":{value}}"])).contains(field)
+    expect reason(file_with_kinds(["\{\"name\":\"A\",\"{field}\":{value}}"])).contains(field)
   }
 
   for price in ["-0.01", "100000", "1.234"] {
-    text = with_kinds([kind_a]).replace(`"kinds"`, "\"prices\":\{\"gate\":{price}},\"kinds\"")
+    text = file_with_kinds([kind_a]).replace(`"kinds"`, "\"prices\":\{\"gate\":{price}},\"kinds\"")
     expect reason(text).contains("gate")
   }
 }
 
 test "a longest strain is read and saved, at either end of its range" {
   longest = each(20, 5000)
-  farm = decode(with_kinds(["\{\"name\":\"A\",\"longest_strain\":{longest}}"]))
+  farm = decode(file_with_kinds(["\{\"name\":\"A\",\"longest_strain\":{longest}}"]))
   expect farm.kinds.at(1) == Kind { name: "A", strain_metres: longest }
   expect decode(encode(farm)) == farm
 }
 
 test "just the fences that need a kind have one, which the file defines" {
   undefined = "fence 1 has a kind that the file doesn't define"
-  expect reason(with_kinds([kind_a], `"kind":"B"`)) == undefined
-  expect reason(with_fences([fence("0,0", "5,0").replace(`"from"`, `"kind":"B","from"`)]))
+  expect reason(file_with_kinds([kind_a], `"kind":"B"`)) == undefined
+  expect reason(file_with_fences([fence("0,0", "5,0").replace(`"from"`, `"kind":"B","from"`)]))
     == undefined
-  expect reason(with_kinds([kind_a], each(`"planned":"wire"`, `"planned":"gate"`)))
+  expect reason(file_with_kinds([kind_a], each(`"planned":"wire"`, `"planned":"gate"`)))
     == "fence 1 is new, and has no kind"
-  expect reason(with_kinds([kind_a], `"kind":"A","standing":"wire"`))
+  expect reason(file_with_kinds([kind_a], `"kind":"A","standing":"wire"`))
     == "fence 1 is standing, so it can't have a kind"
 }
 
@@ -156,7 +157,7 @@ test "an older file has one kind, with the file's own strands and gap" {
 test "every sort of piece in an older file is read, and saved again" {
   (planned, standing) = (each(Form.all), each("null", `"wire"`, `"gate"`, `"opening"`))
   fields = "\"planned\":\"{planned}\",\"standing\":{standing},\"from\""
-  farm = decode(with_fences([fence("0,0", "4,0").replace(`"from"`, fields)]))
+  farm = decode(file_with_fences([fence("0,0", "4,0").replace(`"from"`, fields)]))
   expect farm.fences.pieces.size == 1 and decode(encode(farm)) == farm
 }
 
