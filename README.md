@@ -108,7 +108,7 @@ A farm starts with one kind of fence, and `a` on the `e` page adds more, up to n
 There are two more farms to try in examples/. Open a copy, since changes are saved. NOTES.md has the exact rules.
 
 ## Limits
-The first of these are the ones that you're likeliest to meet.
+These begin with the ones that you're likeliest to meet.
 
 - A strain isn't followed round a gentle bend. A long fence of short pieces can have no strainer, and no warning.
 - Only the centre of a 5 m square of stream waters a paddock. A stream under a shared fence may water just one side, and a 3 m lane across one may be reported as dry.
@@ -128,11 +128,11 @@ The first of these are the ones that you're likeliest to meet.
 ## What's proved
 Each proof covers every farm, but none rules out a crash or a hang.
 
-- **Changes lose no fence.** Drawing leaves all wire unbroken, to within rounding, and keeps what's standing and every gate and opening. A gate or an opening replaces one stretch of the chosen piece, and remembers what was there. Erasing and changing a kind affect just the chosen piece. Pieces that are alike may then be joined, which moves no wire sideways by more than about 0.2 m in one change.
+- **Changes lose no fence.** Drawing keeps every gate and opening and all that's standing. Wire stays unbroken, though its cuts are rounded, unless it's rounded onto a gate or an opening. A new one of those replaces one stretch of the chosen piece, and remembers what was there. Erasing and changing a kind affect just the chosen piece. Pieces that are alike may then be joined, which moves no wire sideways by more than about 0.2 m in one change.
 - **Undo.** A change that's refused leaves the farm as it was, and one that's made keeps the earlier farm.
 - **Enclosure.** A paddock with an opening in its fences is never counted as enclosed, and one with wire or gates all round always is. The walk round its fences comes back to its start, and misses no turning.
-- **Posts.** Both ends of every wire and gate have one post, which is braced unless two wires meet there at a gentle bend with no change of kind. Its role, its braces and its reuse follow NOTES.md. No post is on a spot that the map gives as rock or stream, and no two posts of a piece share a spot.
-- **Spacing.** A piece has the fewest equal strains, and a strain the fewest equal gaps, that its kind allows, unless rock or a stream is in the way. Just those that are over the limit are flagged, and one is that long only if no post could stand in it. Rounding can put two posts up to 0.15 m further apart than is measured.
+- **Posts.** Both ends of every wire and gate have one post, which is braced unless just two wires meet there at a gentle bend with no change of kind. Its role, its braces and its reuse follow NOTES.md. No post is on a spot that the map gives as rock or stream, and no two posts of a piece share a spot.
+- **Spacing.** A piece of new wire has the fewest equal strains, and a strain the fewest equal gaps, that its kind allows, to 0.1 m, unless rock or a stream is in the way. Just those that are over the limit are flagged, and one is that long only if no post could stand in it. Rounding can put two posts up to 0.15 m further apart than is measured.
 - **Warnings.** Every flagged gap or strain, every opening in a paddock's fence and every paddock that's found to be dry has a warning in the report.
 - **Shopping.** The list is always that of the farm as it is now. Each piece of new wire is counted once, under its own kind, with less than a metre and less than a roll over for each kind. The posts and braces are just those of the plan, with two braces for each strainer. A farm that's all standing has nothing to buy.
 - **Cost.** The total is the exact cost of all that's on the list and has a price. It's marked as incomplete whenever something to buy has none.
